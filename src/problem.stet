@@ -1,0 +1,77 @@
+// A problem is two proper fractions and an operation.
+import ./fraction { Fraction }
+
+pub const max_bottom = 12
+
+pub table Operation | sign: Str | title: Str {
+  add               | "+"       | "Adding"
+  subtract          | "-"       | "Subtracting"
+  multiply          | "×"       | "Multiplying"
+  divide            | "÷"       | "Dividing"
+}
+
+pub data Problem { left: Fraction, operation: Operation, right: Fraction }
+  where is_problem(left, operation, right)
+
+pub Problem is Shown {
+  fn text(self) -> Text { "{@left} {@operation.sign} {@right}" }
+}
+
+fn is_problem(left: Fraction, operation: Operation, right: Fraction) -> Bool {
+  left.top < left.bottom <= max_bottom
+    and right.top < right.bottom <= max_bottom
+    and (operation != :subtract or left.exceeds(right))
+}
+
+pub fn every_problem(operation: Operation) -> List<Problem> {
+  var fractions = List<Fraction>(), problems = List<Problem>()
+  for bottom in 2..=max_bottom {
+    for top in 1..bottom { fractions.push(Fraction(top, bottom)) }
+  }
+
+  for left in fractions {
+    for right in fractions {
+      if is_problem(left, operation, right) { problems.push(Problem { left, operation, right }) }
+    }
+  }
+
+  problems
+}
+
+// What "the correct value" means. Subtracting and dividing are defined by undoing them. Claims and
+// tests judge the code by this, so the code that works out answers must not call it.
+pub fn Problem.has_value(self, value: Fraction) -> Bool {
+  (a, b, c, d) = (@left.top, @left.bottom, @right.top, @right.bottom)
+  match @operation {
+    :add => value.top * b * d == (a * d + c * b) * value.bottom
+    :subtract => (value.top * d + c * value.bottom) * b == a * value.bottom * d
+    :multiply => value.top * b * d == a * c * value.bottom
+    :divide => value.top * c * b == a * value.bottom * d
+  }
+}
+
+// Returns both fractions written over their least common bottom number.
+pub fn Problem.renamed(self) -> (Fraction, Fraction) {
+  claim result.0.equals(@left) and result.1.equals(@right)
+  claim result.0.bottom == result.1.bottom
+
+  factor = @left.bottom.gcd(@right.bottom)
+  (left_scale, right_scale) = (@right.bottom / factor, @left.bottom / factor)
+  bottom = @left.bottom * left_scale
+  (Fraction(@left.top * left_scale, bottom), Fraction(@right.top * right_scale, bottom))
+}
+
+pub fn Problem.common_bottom(self) -> Int { @renamed().0.bottom }
+
+// Returns the correct answer as the usual method leaves it, before it's put in lowest terms.
+pub fn Problem.solution(self) -> Fraction {
+  claim @has_value(result)
+
+  (left, right) = @renamed()
+  match @operation {
+    :add => Fraction(left.top + right.top, left.bottom)
+    :subtract => Fraction(left.top - right.top, left.bottom)
+    :multiply => Fraction(@left.top * @right.top, @left.bottom * @right.bottom)
+    :divide => Fraction(@left.top * @right.bottom, @left.bottom * @right.top)
+  }
+}
