@@ -50,6 +50,29 @@ pub fn Problem.has_value(self, value: Fraction) -> Bool {
   }
 }
 
+// A problem has just one correct value.
+pub proof fn value_is_unique(problem: Problem, correct: Fraction, other: Fraction) {
+  require problem.has_value(correct)
+  claim problem.has_value(other) == other.equals(correct)
+
+  spec (a, b) = (problem.left.top, problem.left.bottom)
+  spec (c, d) = (problem.right.top, problem.right.bottom)
+  match problem.operation {
+    :add => same_ratio(a * d + c * b, b * d, correct, other)
+    :subtract => same_ratio(a * d - c * b, b * d, correct, other)
+    :multiply => same_ratio(a * c, b * d, correct, other)
+    :divide => same_ratio(a * d, b * c, correct, other)
+  }
+}
+
+proof fn same_ratio(top: Int, bottom: Int, first: Fraction, second: Fraction) {
+  require bottom > 0 and first.top * bottom == top * first.bottom
+  claim (second.top * bottom == top * second.bottom) == second.equals(first)
+
+  prove (second.top * first.bottom - first.top * second.bottom) * bottom
+    == (second.top * bottom - top * second.bottom) * first.bottom
+}
+
 // Returns both fractions written over their least common bottom number.
 pub fn Problem.renamed(self) -> (Fraction, Fraction) {
   claim result.0.equals(@left) and result.1.equals(@right)

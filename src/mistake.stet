@@ -1,0 +1,74 @@
+// The faulty methods that the tutor knows, and the answer that each one gives.
+import ./fraction { Fraction }
+import ./problem { Operation, Problem, value_is_unique }
+
+// `habit` is read by both the learner and the teacher.
+pub table Mistake             | operation: Operation | habit: Str {
+  add_across                  | :add                 | "adding the bottom numbers together"
+  add_larger_bottom           | :add                 | "adding the tops and keeping the larger bottom"
+  add_unchanged_tops          | :add                 | "finding a common bottom but not changing the tops"
+  add_multiplied_bottoms      | :add                 | "adding the tops and multiplying the bottoms"
+  add_common_bottoms          | :add                 | "finding a common bottom, then adding the bottoms too"
+  subtract_across             | :subtract            | "subtracting the bottom numbers"
+  subtract_larger_bottom      | :subtract            | "subtracting the tops and keeping the larger bottom"
+  subtract_unchanged_tops     | :subtract            | "finding a common bottom but not changing the tops"
+  subtract_multiplied_bottoms | :subtract            | "subtracting the tops and multiplying the bottoms"
+  multiply_crosswise          | :multiply            | "cross-multiplying"
+  multiply_added_bottoms      | :multiply            | "multiplying the tops and adding the bottoms"
+  multiply_larger_bottom      | :multiply            | "multiplying the tops and keeping the larger bottom"
+  multiply_common_bottom      | :multiply            | "finding a common bottom, then multiplying only the tops"
+  divide_without_flip         | :divide              | "multiplying without flipping the second fraction"
+  divide_flip_first           | :divide              | "flipping the first fraction instead of the second"
+  divide_flip_both            | :divide              | "flipping both fractions"
+  divide_common_bottom        | :divide              | "dividing the tops and keeping a common bottom"
+}
+
+pub fn mistakes_in(operation: Operation) -> List<Mistake> {
+  Mistake.all.filter(mistake => mistake.operation == operation)
+}
+
+// Returns what someone with this habit would write. It's none for another operation's problem, and
+// where the habit leads to a zero. A learner who subtracts takes the smaller number from the
+// larger.
+fn Mistake.answer(self, problem: Problem) -> Fraction? {
+  if problem.operation != @operation { return none }
+  (a, b, c, d) = (problem.left.top, problem.left.bottom, problem.right.top, problem.right.bottom)
+  (left, right) = problem.renamed()
+  common = left.bottom
+  (top, bottom): (Int, Int) = match self {
+    :add_across => (a + c, b + d)
+    :add_larger_bottom => (a + c, max(b, d))
+    :add_unchanged_tops => (a + c, common)
+    :add_multiplied_bottoms => (a + c, b * d)
+    :add_common_bottoms => (left.top + right.top, common + common)
+    :subtract_across => ((a - c).abs(), (b - d).abs())
+    :subtract_larger_bottom => ((a - c).abs(), max(b, d))
+    :subtract_unchanged_tops => ((a - c).abs(), common)
+    :subtract_multiplied_bottoms => ((a - c).abs(), b * d)
+    :multiply_crosswise => (a * d, b * c)
+    :multiply_added_bottoms => (a * c, b + d)
+    :multiply_larger_bottom => (a * c, max(b, d))
+    :multiply_common_bottom => (left.top * right.top, common)
+    :divide_without_flip => (a * c, b * d)
+    :divide_flip_first => (b * c, a * d)
+    :divide_flip_both => (b * d, a * c)
+    :divide_common_bottom => (left.top, right.top * common)
+  }
+
+  if top == 0 or bottom == 0 { none } else { Fraction(top, bottom) }
+}
+
+// A faulty method sometimes lands on the correct value, and such a problem says nothing about it.
+pub fn Mistake.wrong_answer(self, problem: Problem) -> Fraction? {
+  claim if result is some(answer) { not problem.has_value(answer) }
+
+  answer = try @answer(problem)
+  solution = problem.solution()
+  proof value_is_unique(problem, solution, answer)
+  if answer.equals(solution) { none } else { answer }
+}
+
+// Returns whether this mistake leads to a wrong answer that has this value.
+pub fn Mistake.gives(self, problem: Problem, value: Fraction) -> Bool {
+  @wrong_answer(problem) is some(answer) and answer.equals(value)
+}
