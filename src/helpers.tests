@@ -1,6 +1,8 @@
 // Shorthand for the tests.
 import ./fraction { Fraction }
+import ./mistake { mistakes_in }
 import ./problem { Operation, Problem }
+import ./question { Answer, Question }
 
 // Reads a fraction such as "2/6".
 pub fn fraction_of(text: Str) -> Fraction {
@@ -13,4 +15,19 @@ pub fn problem_of(text: Str) -> Problem {
   [left, sign, right] = text.words().list() else panic("not a problem: {text}")
   operation = Operation.all.first_where(it => it.sign == sign) else panic("bad sign in {text}")
   Problem { left: fraction_of(left), operation, right: fraction_of(right) }
+}
+
+// Offers the answers of the first mistakes in the table, with the correct choice first.
+pub fn question_of(text: Str) -> Question {
+  problem = problem_of(text)
+  Question.of(problem, mistakes_in(problem.operation), 0) else panic("too few choices for {text}")
+}
+
+// Reads an answer such as "1/2 + 1/3 = 2/5", or "1/2 + 1/3 = ?" for none of the choices.
+pub fn answer_of(text: Str) -> Answer {
+  (problem, some(value)) = text.cut_text(" = ") else panic("no answer in {text}")
+  question = question_of(problem)
+  if value == "?" { return Answer { question, picked: none } }
+  picked = question.choices.find_where(choice => choice.equals(fraction_of(value)))
+  Answer { question, picked: picked else panic("not a choice: {text}") }
 }
