@@ -1,0 +1,130 @@
+// Works out, from a learner's answers, which mistakes to suspect and what may be reported.
+import ./mistake { Mistake }
+import ./question { Answer }
+
+// A suspect is dropped when the learner has passed over its answer this often since picking it.
+const passes_to_clear = 2
+
+// To be named as possible, a mistake has to fit this many answers.
+const fits_to_mention = 2
+
+// To be confirmed, it has to fit this many answers, of which some have to fit no other mistake.
+const fits_to_confirm = 3
+const sole_fits_to_confirm = 2
+
+// A check ends after this many correct answers in a row, or as many with no choice picked.
+const streak_to_end = 3
+
+// Sittings are short, so a check ends here even if it hasn't found anything.
+pub const longest_check = 8
+
+pub type Finding =
+  | no_mistake
+  | confirmed(Mistake)
+  // The list has the mistakes that are still possible, and may be empty.
+  | unclear(List<Mistake>)
+
+pub fn Finding.names(self, mistake: Mistake) -> Bool {
+  match self {
+    :no_mistake => false
+    :confirmed(found) => found == mistake
+    :unclear(possible) => possible.has(mistake)
+  }
+}
+
+pub fn fit_count(answers: [Answer], mistake: Mistake) -> Int {
+  answers.count(answer => answer.fits(mistake))
+}
+
+fn fits_only(answer: Answer, mistake: Mistake) -> Bool {
+  claim every other: Mistake {
+    if result { answer.fits(other) == (other == mistake) }
+  }
+
+  Mistake.all.all(other => answer.fits(other) == (other == mistake))
+}
+
+fn is_suspected(answers: [Answer], mistake: Mistake) -> Bool {
+  latest = answers.find_last_where(answer => answer.fits(mistake)) else return false
+  answers[latest + 1..].count(answer => answer.passes_over(mistake)) < passes_to_clear
+}
+
+// Returns the mistakes under suspicion, starting with those that fit the most answers. These steer
+// the next problem, and aren't for showing: one answer is enough to put a mistake here.
+pub fn suspects(answers: [Answer]) -> List<Mistake> {
+  // Every mistake that gives the latest answer is suspected, whatever came before it.
+  claim every mistake: Mistake {
+    if answers.last() is some(latest) and latest.fits(mistake) { result.has(mistake) }
+  }
+
+  claim every mistake in result { answers.any(answer => answer.fits(mistake)) }
+
+  Mistake.all
+    .filter(mistake => is_suspected(answers, mistake))
+    .sorted_by(mistake => -fit_count(answers, mistake))
+}
+
+proof fn sole_fits_rule_out(answers: [Answer], mistake: Mistake, other: Mistake) {
+  require other != mistake
+  claim answers.count(answer => fits_only(answer, mistake))
+    <= answers.count(answer => answer.fits(mistake) and not answer.fits(other))
+
+  if answers.size > 0 {
+    sole_fits_rule_out(answers[..answers.size - 1], mistake, other)
+  }
+}
+
+fn is_confirmed(answers: [Answer], mistake: Mistake) -> Bool {
+  fits = fit_count(answers, mistake)
+  fits >= fits_to_confirm
+    and fits > answers.count(answer => answer.passes_over(mistake))
+    and answers.count(answer => fits_only(answer, mistake)) >= sole_fits_to_confirm
+}
+
+fn ends_in_streak(answers: [Answer], counts: fn(Answer) -> Bool) -> Bool {
+  answers.size >= streak_to_end and answers.last_items(streak_to_end).all(counts)
+}
+
+// Every screen and note that names a learner's mistake gets it from here.
+pub fn finding_from(answers: [Answer]) -> Finding {
+  // No mistake is named, even as possible, on the evidence of one answer.
+  claim every mistake: Mistake {
+    if result.names(mistake) { answers.count(answer => answer.fits(mistake)) >= 2 }
+  }
+
+  // Nobody is told that they make one mistake when another explains their answers as well.
+  claim if result is :confirmed(found) {
+    every other: Mistake {
+      if other != found {
+        answers.count(answer => answer.fits(found) and not answer.fits(other)) >= 2
+      }
+    }
+  }
+
+  suspected = suspects(answers)
+  if suspected.first_where(mistake => is_confirmed(answers, mistake)) is some(found) {
+    prove fit_count(answers, found) >= 2
+    prove answers.count(answer => fits_only(answer, found)) >= 2
+    prove every other: Mistake {
+      if other != found {
+        answers.count(answer => answer.fits(found) and not answer.fits(other)) >= 2
+      }
+    } by {
+      if other != found { sole_fits_rule_out(answers, found, other) }
+    }
+
+    return :confirmed(found)
+  }
+
+  if suspected.is_empty() and ends_in_streak(answers, answer => answer.is_correct()) {
+    return :no_mistake
+  }
+
+  :unclear(suspected.filter(mistake => fit_count(answers, mistake) >= fits_to_mention))
+}
+
+pub fn is_check_over(answers: [Answer]) -> Bool {
+  finding_from(answers) is not :unclear(_)
+    or answers.size >= longest_check
+    or ends_in_streak(answers, answer => answer.picked is none)
+}
