@@ -5,11 +5,13 @@ import ./question { Answer }
 // A suspect is dropped when the learner has passed over its answer this often since picking it.
 const passes_to_clear = 2
 
-// To be named as possible, a mistake has to fit this many answers.
+// To be named as possible, a mistake has to fit this many answers, and be picked at least as often
+// as it's passed over.
 const fits_to_mention = 2
 
-// To be confirmed, it has to fit this many answers, of which some have to fit no other mistake.
-const fits_to_confirm = 3
+// To be confirmed, it has to be picked this many more times than it's passed over, and some of
+// those answers have to fit no other mistake. A smaller lead is often reached by guessing.
+const lead_to_confirm = 4
 const sole_fits_to_confirm = 2
 
 // A check ends after this many correct answers in a row, or as many with no choice picked.
@@ -34,6 +36,10 @@ pub fn Finding.names(self, mistake: Mistake) -> Bool {
 
 pub fn fit_count(answers: [Answer], mistake: Mistake) -> Int {
   answers.count(answer => answer.fits(mistake))
+}
+
+fn lead(answers: [Answer], mistake: Mistake) -> Int {
+  fit_count(answers, mistake) - answers.count(answer => answer.passes_over(mistake))
 }
 
 fn fits_only(answer: Answer, mistake: Mistake) -> Bool {
@@ -75,10 +81,12 @@ proof fn sole_fits_rule_out(answers: [Answer], mistake: Mistake, other: Mistake)
 }
 
 fn is_confirmed(answers: [Answer], mistake: Mistake) -> Bool {
-  fits = fit_count(answers, mistake)
-  fits >= fits_to_confirm
-    and fits > answers.count(answer => answer.passes_over(mistake))
+  lead(answers, mistake) >= lead_to_confirm
     and answers.count(answer => fits_only(answer, mistake)) >= sole_fits_to_confirm
+}
+
+fn is_possible(answers: [Answer], mistake: Mistake) -> Bool {
+  fit_count(answers, mistake) >= fits_to_mention and lead(answers, mistake) >= 0
 }
 
 fn ends_in_streak(answers: [Answer], counts: fn(Answer) -> Bool) -> Bool {
@@ -120,7 +128,7 @@ pub fn finding_from(answers: [Answer]) -> Finding {
     return :no_mistake
   }
 
-  :unclear(suspected.filter(mistake => fit_count(answers, mistake) >= fits_to_mention))
+  :unclear(suspected.filter(mistake => is_possible(answers, mistake)))
 }
 
 pub fn is_check_over(answers: [Answer]) -> Bool {

@@ -2,7 +2,7 @@ import ./helpers { answer_of }
 
 fn answers_of(lines: [Str]) -> List<Answer> { lines.map(line => answer_of(line)) }
 
-const across = ["1/2 + 1/3 = 2/5", "1/2 + 1/4 = 2/6", "3/4 + 1/6 = 4/10"]
+const across = ["1/2 + 1/3 = 2/5", "1/2 + 1/4 = 2/6", "3/4 + 1/6 = 4/10", "1/4 + 1/6 = 2/10"]
 const correct = ["1/2 + 1/3 = 5/6", "1/2 + 1/4 = 3/4", "3/4 + 1/6 = 11/12"]
 
 // Where one bottom divides the other, keeping the larger is the same as finding a common one.
@@ -14,9 +14,9 @@ test "one answer raises a suspicion, and reports nothing" {
   expect finding_from(answers) == :unclear([]) and not is_check_over(answers)
 }
 
-test "two answers make a mistake possible, and three confirm it" {
+test "two answers make a mistake possible, and four confirm it" {
   expect finding_from(answers_of(across[..2])) == :unclear([:add_across])
-  expect not is_check_over(answers_of(across[..2]))
+  expect not is_check_over(answers_of(across[..3]))
   expect finding_from(answers_of(across)) == :confirmed(:add_across)
   expect is_check_over(answers_of(across))
 }
@@ -50,6 +50,11 @@ test "a suspect isn't cleared by problems that didn't offer its answer" {
 test "a mistake that's passed over as often as it's picked isn't confirmed" {
   answers = answers_of([correct[0], across[0], correct[1], across[1], correct[2], across[2]])
   expect finding_from(answers) == :unclear([:add_across]) and not is_check_over(answers)
+}
+
+test "a mistake that's mostly passed over is suspected, but isn't named" {
+  answers = answers_of([correct[0], across[0], correct[1], correct[2], across[1]])
+  expect suspects(answers) == [:add_across] and finding_from(answers) == :unclear([])
 }
 
 test "a check ends after eight answers, or three in a row with no choice picked" {

@@ -1,8 +1,8 @@
 // Shorthand for the tests.
 import ./fraction { Fraction }
-import ./mistake { mistakes_in }
+import ./mistake { Mistake, mistakes_in }
 import ./problem { Operation, Problem }
-import ./question { Answer, Question }
+import ./question { Answer, Position, Question }
 
 // Reads a fraction such as "2/6".
 pub fn fraction_of(text: Str) -> Fraction {
@@ -30,4 +30,13 @@ pub fn answer_of(text: Str) -> Answer {
   if value == "?" { return Answer { question, picked: none } }
   picked = question.choices.find_where(choice => choice.equals(fraction_of(value)))
   Answer { question, picked: picked else panic("not a choice: {text}") }
+}
+
+// Returns the choice of a learner who always uses this method, which is the correct one if none.
+pub fn pick_by(method: Mistake?, question: Question) -> Position? {
+  if method is some(mistake) and mistake.wrong_answer(question.problem) is not none {
+    return question.choice_for(mistake)
+  }
+
+  try question.choices.find_where(choice => question.problem.has_value(choice))
 }

@@ -1,0 +1,99 @@
+// Simulated learners take whole checks.
+import ./diagnosis { Finding, finding_from, is_check_over, longest_check }
+import ./helpers { answer_of, pick_by }
+import ./question { Position }
+
+// `pick` gets each question and the number of answers before it.
+fn take_check(
+  operation: Operation,
+  seed: Int,
+  pick: fn(Question, Int) -> Position?,
+) -> List<Answer> {
+  var rng = random.new(seed), answers = List<Answer>()
+  while not is_check_over(answers) {
+    question = next_question(operation, answers, edit rng)
+    expect question.problem.operation == operation
+    expect times_asked(answers, question.problem) == 0
+    answers.push(Answer { question, picked: pick(question, answers.size) })
+  }
+
+  answers
+}
+
+test "any three mistakes can be separated, by enough problems for a whole check" {
+  operation = each(Operation.all)
+  mistakes = mistakes_in(operation)
+  var rng = random.new(0)
+  for i in 0..mistakes.size {
+    for j in 0..i {
+      for k in 0..j {
+        leading = [mistakes[i], mistakes[j], mistakes[k]]
+        expect questions_separating(operation, leading, mistakes, edit rng).size >= longest_check
+      }
+    }
+  }
+}
+
+test "two mistakes that shared an answer get different choices next" {
+  var rng = random.new(each(0..20))
+  question = next_question(:add, [answer_of("1/2 + 1/4 = 2/4")], edit rng)
+  larger = question.choice_for(:add_larger_bottom)
+  unchanged = question.choice_for(:add_unchanged_tops)
+  expect larger is not none and unchanged is not none and larger != unchanged
+}
+
+test "each mistake is found within six answers" {
+  mistake = each(Mistake.all)
+  for seed in 0..20 {
+    answers = take_check(mistake.operation, seed, (question, _) => pick_by(mistake, question))
+    expect finding_from(answers) == :confirmed(mistake) and answers.size <= 6
+  }
+}
+
+test "a learner who picks at random when their answer isn't offered is still understood" {
+  mistake = each(Mistake.all)
+  var rng = random.new(1)
+  for seed in 0..20 {
+    answers = take_check(
+      mistake.operation,
+      seed,
+      (question, _) => pick_by(mistake, question) else rng.below(choice_count),
+    )
+    expect finding_from(answers) == :confirmed(mistake)
+  }
+}
+
+test "a learner who knows the method is done in three, and has seen every mistake's answer" {
+  operation = each(Operation.all)
+  answers = take_check(operation, each(0..20), (question, _) => pick_by(none, question))
+  expect finding_from(answers) == :no_mistake and answers.size == 3
+  expect mistakes_in(operation).all(mistake => times_offered(answers, mistake) > 0)
+}
+
+test "one slip by a learner who knows the method is never reported" {
+  (slip_at, slip) = (each(0..3), each(0..choice_count))
+  answers = take_check(each(Operation.all), 0, (question, number) => {
+    if number == slip_at { slip } else { pick_by(none, question) }
+  })
+
+  expect finding_from(answers) == :no_mistake
+}
+
+test "pure guessing seldom confirms a mistake" {
+  var rng = random.new(1), confirmed = 0
+  for seed in 0..200 {
+    answers = take_check(Operation.all[seed % 4], seed, (_, _) => rng.below(choice_count))
+    if finding_from(answers) is :confirmed(_) { confirmed += 1 }
+  }
+
+  expect confirmed <= 10
+}
+
+test "the correct choice is spread over the four places" {
+  var rng = random.new(1), counts = [0; choice_count]
+  for _ in 0..200 {
+    counts[pick_by(none, next_question(:add, [], edit rng)) else panic("no correct choice")] += 1
+  }
+
+  expect counts.all(count => count >= 30)
+}
