@@ -1,0 +1,99 @@
+// The correct method, one step at a time.
+import ./fraction { Fraction }
+import ./problem { Operation, Problem }
+
+// One way of writing a problem's value.
+pub type Work =
+  | pair(Fraction, Operation, Fraction)
+  | single(Fraction)
+  | mixed(whole: Int, rest: Fraction)
+
+// `work` is none for a step that writes nothing down yet.
+pub data Step { instruction: Text, work: Work? = none }
+
+pub fn steps_for(problem: Problem) -> List<Step> {
+  method = match problem.operation {
+    :add => renaming_steps(problem) + [tops_step(problem, "Add")]
+    :subtract => renaming_steps(problem) + [tops_step(problem, "Subtract")]
+    :multiply => multiplying_steps(problem.left, problem.right, problem.solution())
+    :divide => dividing_steps(problem)
+  }
+
+  method + tidying_steps(problem.solution())
+}
+
+fn renaming_steps(problem: Problem) -> List<Step> {
+  (left, right) = problem.renamed()
+  (first, second) = (problem.left.bottom, problem.right.bottom)
+  if first == second {
+    return [Step { instruction: "The bottoms are the same, so the pieces are the same size." }]
+  }
+
+  [
+    Step {
+      instruction: "The pieces must be the same size, so find a common bottom. The smallest number that both {first} and {second} go into is {left.bottom}.",
+    },
+    Step {
+      instruction: "{renaming(problem.left, left)}\n{renaming(problem.right, right)}",
+      work: :pair(left, problem.operation, right),
+    },
+  ]
+}
+
+fn renaming(before: Fraction, after: Fraction) -> Text {
+  if before == after { return "{before} already has {after.bottom} on the bottom." }
+  "Multiply the top and bottom of {before} by {after.bottom / before.bottom} to get {after}."
+}
+
+fn tops_step(problem: Problem, verb: Str) -> Step {
+  (left, right) = problem.renamed()
+  solution = problem.solution()
+  sum = "{left.top} {problem.operation.sign} {right.top} = {solution.top}"
+  Step {
+    instruction: "{verb} the tops: {sum}. The bottom stays {solution.bottom}.",
+    work: :single(solution),
+  }
+}
+
+fn multiplying_steps(left: Fraction, right: Fraction, product: Fraction) -> List<Step> {
+  [
+    Step { instruction: "Multiply the tops: {left.top} × {right.top} = {product.top}." },
+    Step {
+      instruction: "Multiply the bottoms: {left.bottom} × {right.bottom} = {product.bottom}.",
+      work: :single(product),
+    },
+  ]
+}
+
+fn dividing_steps(problem: Problem) -> List<Step> {
+  flipped = problem.right.flipped()
+  flip = Step {
+    instruction: "Keep the first fraction. Change ÷ to ×. Flip the second fraction, so {problem.right} becomes {flipped.top}/{flipped.bottom}.",
+    work: :pair(problem.left, :multiply, flipped),
+  }
+
+  [flip] + multiplying_steps(problem.left, flipped, problem.solution())
+}
+
+fn tidying_steps(solution: Fraction) -> List<Step> {
+  var steps = List<Step>()
+  lowest = solution.in_lowest_terms()
+  if lowest != solution {
+    factor = solution.bottom / lowest.bottom
+    steps.push(Step {
+      instruction: "Simplify. Divide the top and bottom by {factor} to get {lowest}.",
+      work: :single(lowest),
+    })
+  }
+
+  (whole, left_over) = (lowest.top / lowest.bottom, lowest.top % lowest.bottom)
+  if whole > 0 and left_over > 0 {
+    rest = Fraction(left_over, lowest.bottom)
+    steps.push(Step {
+      instruction: "{lowest.top} ÷ {lowest.bottom} is {whole} with {left_over} left over, so you can also write {whole} {rest}.",
+      work: :mixed(whole, rest),
+    })
+  }
+
+  steps
+}
