@@ -1,5 +1,7 @@
 // Shorthand for the tests.
+import random
 import ./fraction { Fraction }
+import ./lesson { Lesson }
 import ./mistake { Mistake, mistakes_in }
 import ./problem { Operation, Problem }
 import ./question { Answer, Position, Question }
@@ -39,4 +41,23 @@ pub fn pick_by(method: Mistake?, question: Question) -> Position? {
   }
 
   try question.choices.find_where(choice => question.problem.has_value(choice))
+}
+
+// Answers the lesson's question by this method.
+pub fn answer_by(method: Mistake?, edit lesson: Lesson, edit rng: random.Rng) {
+  (:checking(question) | :practicing(question)) = lesson.stage else panic("there's no question")
+  lesson.apply(:answer(pick_by(method, question)), edit rng)
+}
+
+// Returns a lesson whose check was answered throughout by this method.
+pub fn checked_lesson(operation: Operation, method: Mistake?, edit rng: random.Rng) -> Lesson {
+  var lesson = Lesson(operation, edit rng)
+  while lesson.stage is :checking(_) { answer_by(method, edit lesson, edit rng) }
+  lesson
+}
+
+// Goes on to the next practice problem, and answers it by this method.
+pub fn practice_by(method: Mistake?, edit lesson: Lesson, edit rng: random.Rng) {
+  while lesson.stage is not :practicing(_) { lesson.apply(:go_on, edit rng) }
+  answer_by(method, edit lesson, edit rng)
 }

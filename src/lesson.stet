@@ -1,0 +1,107 @@
+// One learner's work on one operation: a check, its result, the correct steps and then practice.
+import random
+import ./builder { next_question }
+import ./diagnosis { Finding, finding_from, is_check_over }
+import ./mistake { Mistake }
+import ./problem { Operation, Problem }
+import ./question { Answer, Position, Question }
+import ./steps { steps_for }
+
+pub type Stage =
+  | checking(Question)
+  | showing_result
+  | showing_steps(problem: Problem, shown: Size)
+  | offering_practice
+  | practicing(Question)
+  | giving_feedback(Answer)
+
+pub type Action = answer(Position?) | go_on | see_steps | see_result | check_again
+
+pub type Lesson {
+  pub readonly operation: Operation,
+  pub readonly stage: Stage,
+  pub readonly check: List<Answer> = [],
+  pub readonly practice: List<Answer> = [],
+  // These are kept so that checking again doesn't erase what the teacher needs to know.
+  pub readonly earlier_checks: List<List<Answer>> = [],
+}
+  claim @stage is :checking(_) or @check.size > 0
+
+pub fn Lesson.new(operation: Operation, edit rng: random.Rng) -> Lesson {
+  Lesson { operation, stage: :checking(next_question(operation, [], edit rng)) }
+}
+
+// Returns none until the check is over.
+pub fn Lesson.finding(self) -> Finding? {
+  if @stage is :checking(_) { none } else { finding_from(@check) }
+}
+
+// Returns the mistakes that the check or the practice has confirmed.
+pub fn Lesson.confirmed_mistakes(self) -> List<Mistake> {
+  var mistakes = List<Mistake>()
+  if @finding() is some(:confirmed(mistake)) { mistakes.push(mistake) }
+  if finding_from(@practice) is :confirmed(mistake) { mistakes.push_unique(mistake) }
+  mistakes
+}
+
+// Returns whether the learner is free to choose what comes next.
+pub fn Lesson.is_between_problems(self) -> Bool {
+  @stage is :offering_practice | :giving_feedback(_)
+}
+
+// An action that the stage has no use for changes nothing.
+pub fn Lesson.apply(edit self, action: Action, edit rng: random.Rng) {
+  match action {
+    :answer(picked) => @answer(picked, edit rng)
+    :go_on => @go_on(edit rng)
+    :see_steps => if @is_between_problems() { @start_steps() }
+    :see_result => if @is_between_problems() { @stage = :showing_result }
+    :check_again => if @is_between_problems() { @check_again(edit rng) }
+  }
+}
+
+fn Lesson.answer(edit self, picked: Position?, edit rng: random.Rng) {
+  if @stage is :checking(question) {
+    @check.push(Answer { question, picked })
+    @stage = if is_check_over(@check) {
+      :showing_result
+    } else {
+      :checking(next_question(@operation, @check, edit rng))
+    }
+  } else if @stage is :practicing(question) {
+    answer = Answer { question, picked }
+    @practice.push(answer)
+    @stage = :giving_feedback(answer)
+  }
+}
+
+fn Lesson.go_on(edit self, edit rng: random.Rng) {
+  match @stage {
+    :checking(_) | :practicing(_) => {}
+    :showing_result => @start_steps()
+    :showing_steps(problem, shown) => {
+      @stage = if shown < steps_for(problem).size {
+        :showing_steps(problem, shown + 1)
+      } else {
+        :offering_practice
+      }
+    }
+    :giving_feedback(answer) if not answer.is_correct() => @start_steps()
+    :giving_feedback(_) | :offering_practice => {
+      @stage = :practicing(next_question(@operation, @check + @practice, edit rng))
+    }
+  }
+}
+
+// The steps are for the latest practice problem, or else for one that the learner missed.
+fn Lesson.start_steps(edit self) {
+  require @check.size > 0
+
+  example =
+    @practice.last() else @check.last_where(answer => not answer.is_correct()) else @check[0]
+  @stage = :showing_steps(example.question.problem, 1)
+}
+
+fn Lesson.check_again(edit self, edit rng: random.Rng) {
+  self = Lesson { ..Lesson(@operation, edit rng), earlier_checks: @earlier_checks + [@check] }
+}

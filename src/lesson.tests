@@ -1,0 +1,60 @@
+import ./helpers { answer_by, checked_lesson, practice_by }
+
+test "a check leads to its result, the steps for a missed problem, and an offer of practice" {
+  var rng = random.new(0), lesson = checked_lesson(:add, :add_across, edit rng)
+  expect lesson.stage == :showing_result and lesson.finding() == :confirmed(:add_across)
+
+  missed = lesson.check[lesson.check.size - 1].question.problem
+  for shown in 1..=steps_for(missed).size {
+    lesson.apply(:go_on, edit rng)
+    expect lesson.stage == :showing_steps(missed, shown)
+  }
+
+  lesson.apply(:go_on, edit rng)
+  expect lesson.stage == :offering_practice
+}
+
+test "a check can't be skipped, and has no finding until it's over" {
+  var rng = random.new(0), lesson = Lesson(:divide, edit rng)
+  for _ in 0..2 { answer_by(:divide_flip_first, edit lesson, edit rng) }
+  before = lesson
+  lesson.apply(each(:go_on, :see_steps, :see_result, :check_again), edit rng)
+  expect lesson == before and lesson.finding() is none
+}
+
+test "practice offers the learner's mistake, and a miss leads to that problem's steps" {
+  var rng = random.new(0), lesson = checked_lesson(:add, :add_across, edit rng)
+  practice_by(:add_across, edit lesson, edit rng)
+  expect lesson.practice[0].fits(:add_across)
+  lesson.apply(:go_on, edit rng)
+  expect lesson.stage == :showing_steps(lesson.practice[0].question.problem, 1)
+
+  practice_by(none, edit lesson, edit rng)
+  lesson.apply(:go_on, edit rng)
+  expect lesson.stage is :practicing(_)
+}
+
+test "practice can confirm another mistake, but not from one answer" {
+  var rng = random.new(0), lesson = checked_lesson(:divide, :divide_without_flip, edit rng)
+  while not lesson.practice.any(answer => answer.fits(:divide_flip_first)) {
+    practice_by(:divide_flip_first, edit lesson, edit rng)
+  }
+
+  expect lesson.confirmed_mistakes() == [:divide_without_flip]
+  for _ in 0..3 { practice_by(:divide_flip_first, edit lesson, edit rng) }
+  expect lesson.confirmed_mistakes() == [:divide_without_flip, :divide_flip_first]
+}
+
+test "checking again starts afresh, and keeps the earlier check" {
+  var rng = random.new(0), lesson = checked_lesson(:add, :add_across, edit rng)
+  first = lesson.check
+  practice_by(none, edit lesson, edit rng)
+  lesson.apply(:check_again, edit rng)
+  expect lesson.check.is_empty() and lesson.practice.is_empty() and lesson.earlier_checks == [first]
+}
+
+test "practice goes on after every problem has been used" {
+  var rng = random.new(0), lesson = checked_lesson(:subtract, none, edit rng)
+  for _ in 0..100 { practice_by(:subtract_unchanged_tops, edit lesson, edit rng) }
+  expect lesson.confirmed_mistakes() == [:subtract_unchanged_tops]
+}
