@@ -1,0 +1,74 @@
+// Draws fractions as text: stacked as they are on paper, and as bars that are cut into pieces.
+import ./fraction { Fraction }
+import ./problem { Operation, Problem }
+import ./steps { Work }
+
+// A line of arithmetic, three rows tall.
+pub type Line { pub readonly rows: [Text; 3] = ["", "", ""] }
+
+pub fn Line.of_problem(problem: Problem) -> Line {
+  var line = Line {}
+  line.add_pair(problem.left, problem.operation, problem.right)
+  line
+}
+
+// A learner may or may not simplify, so a choice is shown both ways.
+pub fn Line.of_choice(choice: Fraction) -> Line {
+  var line = Line {}
+  line.add_fraction(choice)
+  lowest = choice.in_lowest_terms()
+  if lowest != choice { line.add_equal(:single(lowest)) }
+  line
+}
+
+pub fn Line.add_text(edit self, text: Str) { @add_column(["", text, ""]) }
+
+pub fn Line.add_equal(edit self, work: Work) {
+  @add_text(" = ")
+  match work {
+    :pair(left, operation, right) => @add_pair(left, operation, right)
+    :single(value) => @add_fraction(value)
+    :mixed(whole, rest) => {
+      @add_text("{whole} ")
+      @add_stacked(rest)
+    }
+  }
+}
+
+fn Line.add_pair(edit self, left: Fraction, operation: Operation, right: Fraction) {
+  @add_stacked(left)
+  @add_text(" {operation.sign} ")
+  @add_stacked(right)
+}
+
+fn Line.add_fraction(edit self, value: Fraction) {
+  if value.bottom == 1 { @add_text("{value.top}") } else { @add_stacked(value) }
+}
+
+fn Line.add_stacked(edit self, value: Fraction) {
+  (top, bottom) = ("{value.top}", "{value.bottom}")
+  @add_column([top, "─".repeat(max(top.size, bottom.size) + 2), bottom])
+}
+
+// Centers each cell on the middle one, which is the widest.
+fn Line.add_column(edit self, cells: [Str; 3]) {
+  width = cells[1].char_count()
+  for row, cell in cells {
+    @rows[row].add(cell.pad_start((width + cell.char_count() + 1) / 2).pad_end(width))
+  }
+}
+
+const bar_width = 48
+
+// Draws one whole with this much of it filled. Bars with the same `common_bottom` are equally long.
+pub fn bar(value: Fraction, common_bottom: Int) -> Text {
+  require common_bottom > 0 and common_bottom % value.bottom == 0
+
+  piece_width = max(bar_width / common_bottom, 2) * (common_bottom / value.bottom)
+  List
+    .filled_by(
+      value.bottom,
+      piece => (if piece < value.top { "█" } else { "░" }).repeat(piece_width - 1),
+    )
+    .join(" ")
+}
