@@ -72,3 +72,19 @@ pub fn Mistake.wrong_answer(self, problem: Problem) -> Fraction? {
 pub fn Mistake.gives(self, problem: Problem, value: Fraction) -> Bool {
   @wrong_answer(problem) is some(answer) and answer.equals(value)
 }
+
+// Tells the learner why this can't be the method.
+pub table why_it_fails(mistake: Mistake) -> Str {
+  :add_across or :add_common_bottoms                      => "The bottom number is the size of the pieces, so it isn't added. Two half dollars make a whole dollar, but adding the bottoms gives 1/2 + 1/2 = 2/4."
+  :add_larger_bottom or :subtract_larger_bottom           => "Different bottoms mean different sizes of piece, like dimes and quarters. Rewrite both fractions in pieces of one size before you count them."
+  :add_unchanged_tops or :subtract_unchanged_tops         => "A common bottom is the right idea. But smaller pieces means more of them, so the top has to change too. Half a dollar is 2 quarters, not 1."
+  :add_multiplied_bottoms or :subtract_multiplied_bottoms => "Multiplying the bottoms does give a common bottom. But each top has to be multiplied by the same number as its bottom: 1/2 is 3/6, not 1/6."
+  :subtract_across                                        => "The bottom number is the size of the pieces, so it isn't subtracted. Three quarters less half a dollar is one quarter, but this way gives 2/2."
+  :multiply_crosswise                                     => "Cross-multiplying is for comparing fractions. To multiply, go straight across. Half of a half dollar is a quarter, but this way gives 2/2."
+  :multiply_added_bottoms                                 => "The bottoms are multiplied too. Cut something in 2, then cut each piece in 3, and you have 6 pieces, not 5. So 1/2 × 1/3 is 1/6."
+  :multiply_larger_bottom or :multiply_common_bottom      => "Keeping the bottom is for adding and subtracting. A part of a part is a smaller piece: half of a half dollar is a quarter, not a half."
+  :divide_without_flip                                    => "Dividing asks how many fit. Two quarters fit in a half dollar, so 1/2 ÷ 1/4 is 2. Multiplying without the flip gives 1/8."
+  :divide_flip_first                                      => "Only the fraction after the ÷ is flipped. Two quarters fit in a half dollar, so 1/2 ÷ 1/4 is 2. Flipping the first one gives 2/4."
+  :divide_flip_both                                       => "Only the fraction after the ÷ is flipped. Two quarters fit in a half dollar, so 1/2 ÷ 1/4 is 2. Flipping both gives 8."
+  :divide_common_bottom                                   => "Dividing asks how many fit, so the bottom isn't kept. One quarter fits in two quarters 2 times, so 2/4 ÷ 1/4 is 2, not 2/4."
+}

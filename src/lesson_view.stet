@@ -1,0 +1,210 @@
+// A lesson's screens. Each returns the action that a key asked for, if any.
+import extra/term_ui as ui
+import extra/tui { Style }
+import ./diagnosis { fit_count, longest_check }
+import ./drawing { Line, bar }
+import ./lesson { Action, Lesson }
+import ./mistake { Mistake, why_it_fails }
+import ./problem { Problem }
+import ./question { Answer, Position, Question, choice_count }
+import ./steps { Step, steps_for }
+import ./widgets { arithmetic, caution, good, is_letter_pressed, key_line, page, strong }
+
+// A letter only marks a choice, and Enter gives it as the answer. So a key that's held down or hit
+// by accident isn't taken as evidence.
+pub type Marked = nothing | choice(Position) | none_of_these
+
+const letters: [Char; choice_count] = ['A', 'B', 'C', 'D']
+
+pub fn show(lesson: Lesson, edit marked: Marked) -> Action? {
+  title = "{lesson.operation.title} fractions"
+  match lesson.stage {
+    :checking(question) => ask(
+      "{title}: problem {lesson.check.size + 1} of at most {longest_check}",
+      question,
+      edit marked,
+    )
+    :showing_result => show_result("{title}: what your answers show", lesson)
+    :showing_steps(problem, shown) => show_steps("{title}: the steps", problem, shown)
+    :offering_practice => {
+      page(
+        "{title}: your turn",
+        () => ui.text(
+          "Would you like to practice? You'll see right away whether each answer is correct, and you can stop at any time."
+        ),
+      )
+      offer_more("practice")
+    }
+    :practicing(question) =>
+      ask("{title}: practice {lesson.practice.size + 1}", question, edit marked)
+    :giving_feedback(answer) =>
+      show_feedback("{title}: practice {lesson.practice.size}", lesson, answer)
+  }
+}
+
+fn enter_to(meaning: Str) -> Action? {
+  key_line([("Enter", meaning)])
+  if ui.is_pressed(:enter) { :go_on } else { none }
+}
+
+fn offer_more(next: Str) -> Action? {
+  key_line([("Enter", next), ("S", "steps"), ("R", "my result"), ("T", "take a new check")])
+  if ui.is_pressed(:enter) { return :go_on }
+  if is_letter_pressed('S') { return :see_steps }
+  if is_letter_pressed('R') { return :see_result }
+  if is_letter_pressed('T') { return :check_again }
+  none
+}
+
+fn ask(title: Str, question: Question, edit marked: Marked) -> Action? {
+  page(title, () => {
+    ui.text("Work it out your usual way. Then pick the choice that equals your answer.")
+    var line = Line.of_problem(question.problem)
+    line.add_text(" = ?")
+    arithmetic(line)
+    ui.row(
+      gap: 1,
+      () => for position in 0..choice_count {
+        style = Style { reverse: marked == :choice(position) }
+        ui.panel(
+          "{letters[position]}",
+          width: :fill,
+          () => ui.column(
+            style: style,
+            () => arithmetic(Line.of_choice(question.choices[position])),
+          ),
+        )
+      },
+    )
+
+    match marked {
+      :nothing => {}
+      :choice(position) =>
+        ui.text("You picked {letters[position]}. Press Enter, or pick again.", style: strong)
+      :none_of_these =>
+        ui.text("You picked none of these. Press Enter, or pick again.", style: strong)
+    }
+  })
+
+  key_line([("A B C D", "pick"), ("N", "none of these, or not sure"), ("Enter", "answer")])
+  for position in 0..choice_count {
+    if is_letter_pressed(letters[position]) { marked = :choice(position) }
+  }
+
+  if is_letter_pressed('N') { marked = :none_of_these }
+  if not ui.is_pressed(:enter) { return none }
+
+  match replace(edit marked, :nothing) {
+    :nothing => none
+    :choice(position) => :answer(position)
+    :none_of_these => :answer(none)
+  }
+}
+
+fn show_result(title: Str, lesson: Lesson) -> Action? {
+  page(title, () => {
+    match lesson.finding() else panic("a result is shown only after a check") {
+      :no_mistake =>
+        ui.text("Your method looks right. I found no pattern of mistakes.", style: good)
+      :confirmed(mistake) => {
+        ui.text(
+          "{fit_count(lesson.check, mistake)} of your {lesson.check.size} answers match one habit, which you can change:\n{mistake.habit}.",
+          style: caution,
+        )
+        ui.text(why_it_fails(mistake))
+      }
+      :unclear(_) => ui.text(
+        "Your answers don't point to one habit. Let's go through the steps together.",
+        style: caution,
+      )
+    }
+
+    ui.column(() => {
+      ui.label(result_row("Problem", "You picked", "Correct answer"), style: strong)
+      for answer in lesson.check {
+        problem = answer.question.problem
+        picked = if answer.value() is some(value) { "{value}" } else { "none" }
+        correct = if answer.is_correct() { "That's right" } else { correct_text(problem) }
+        ui.label(result_row("{problem}", picked, correct))
+      }
+    })
+  })
+
+  enter_to("see the steps")
+}
+
+fn result_row(problem: Str, picked: Str, correct: Str) -> Text {
+  problem.pad_end(18) + picked.pad_end(14) + correct
+}
+
+fn correct_text(problem: Problem) -> Text {
+  solution = problem.solution()
+  lowest = solution.in_lowest_terms()
+  if lowest == solution { "{solution}" } else { "{solution} = {lowest}" }
+}
+
+fn show_steps(title: Str, problem: Problem, shown: Size) -> Action? {
+  all_steps = steps_for(problem)
+  steps = all_steps.first_items(shown)
+  page(title, () => {
+    var line = Line.of_problem(problem)
+    for work in steps.filter_map(step => step.work) { line.add_equal(work) }
+    arithmetic(line, align: :left)
+    if problem.operation is :add | :subtract { show_bars(problem, steps) }
+    ui.column(
+      () => for index, step in steps {
+        ui.row(gap: 1, () => {
+          ui.label("{index + 1}.", width: :fixed(2))
+          ui.text(step.instruction, style: Style { bold: index + 1 == steps.size }, width: :fill)
+        })
+      }
+    )
+  })
+
+  enter_to(if shown < all_steps.size { "next step" } else { "go on" })
+}
+
+// The bars are cut into smaller pieces at the step that renames the fractions.
+fn show_bars(problem: Problem, steps: [Step]) {
+  is_renamed = steps.any(step => step.work is some(:pair(_, _, _)))
+  (left, right) = if is_renamed { problem.renamed() } else { (problem.left, problem.right) }
+  for value in [left, right] {
+    ui.label("{value}".pad_end(7) + bar(value, problem.common_bottom()), style: Style {
+      color: :cyan,
+    })
+  }
+}
+
+fn show_feedback(title: Str, lesson: Lesson, answer: Answer) -> Action? {
+  problem = answer.question.problem
+  page(title, () => {
+    if answer.is_correct() {
+      ui.text("That's right.", style: good)
+    } else if answer.value() is some(value) {
+      ui.text("Not this time. You picked {value}. Here is the correct answer.", style: caution)
+    } else {
+      ui.text("Here is the correct answer.", style: caution)
+    }
+
+    var line = Line.of_problem(problem)
+    solution = problem.solution()
+    line.add_equal(:single(solution))
+    if solution.in_lowest_terms() != solution {
+      line.add_equal(:single(solution.in_lowest_terms()))
+    }
+
+    arithmetic(line)
+
+    // One wrong answer is put down to a mistake only if other answers have confirmed it.
+    if lesson.confirmed_mistakes().first_where(mistake => answer.fits(mistake)) is some(mistake) {
+      ui.text("Your answer matches this habit:\n{mistake.habit}.", style: strong)
+      ui.text(why_it_fails(mistake))
+    }
+
+    ui.text(
+      "Practice so far: {lesson.practice.count(it => it.is_correct())} of {lesson.practice.size} right."
+    )
+  })
+
+  if answer.is_correct() { offer_more("another problem") } else { enter_to("see the steps") }
+}
