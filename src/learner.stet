@@ -1,0 +1,68 @@
+// A learner's name, their lessons and their place.
+import random
+import unicode
+import ./lesson { Action, Lesson }
+import ./problem { Operation }
+
+// A name has to fit on the screen's top line, and in the name of a file.
+pub const longest_name = 40
+
+pub type Name = Text where is_name(it)
+
+fn is_name(text: Str) -> Bool {
+  chars = text.char_list()
+  chars.size <= longest_name
+    and chars.any(char => unicode.is_letter(char) or char.is_digit())
+    and chars.all(
+      char => unicode.is_letter(char) or char.is_digit() or char is ' ' | '-' | '\'' | '.'
+    )
+}
+
+// Drops extra spaces, so that they don't make a second learner. Returns none if it isn't a name.
+pub fn name_from(typed: Str) -> Name? { Name.of(typed.words().list().join(" ")) }
+
+pub type Learner {
+  pub readonly name: Name,
+  pub readonly lessons: List<Lesson> = [],
+  // This is none while the learner is at the menu.
+  pub readonly current: Operation? = none,
+}
+
+pub fn Learner.new(take name: Name) -> Learner { Learner { name } }
+
+pub fn Learner.lesson_on(self, operation: Operation) -> read Lesson? {
+  @lessons.first_where(lesson => lesson.operation == operation)
+}
+
+pub fn Learner.current_lesson(self) -> read Lesson? { @lesson_on(try @current) }
+
+// Starts this lesson, or goes back to where it was left.
+pub fn Learner.open(edit self, operation: Operation, edit rng: random.Rng) {
+  if @lesson_on(operation) is none { @lessons.push(Lesson(operation, edit rng)) }
+  @current = operation
+}
+
+pub fn Learner.go_to_menu(edit self) { @current = none }
+
+pub fn Learner.apply(edit self, action: Action, edit rng: random.Rng) {
+  for edit lesson in @lessons {
+    if lesson.operation == @current { lesson.apply(action, edit rng) }
+  }
+}
+
+expect name_from("  José   O'Neil-Day Jr. ") == "José O'Neil-Day Jr."
+expect name_from("48213") == "48213"
+expect name_from(each("", "  ", "..", "a/b", "a\x1b[2J", "a".repeat(41))) is none
+
+test "each lesson keeps its own place" {
+  var rng = random.new(0), learner = Learner("Ann")
+  learner.open(:add, edit rng)
+  learner.apply(:answer(0), edit rng)
+  adding = copy learner.lessons[0]
+
+  learner.go_to_menu()
+  learner.open(:divide, edit rng)
+  learner.apply(:answer(0), edit rng)
+  learner.open(:add, edit rng)
+  expect learner.current_lesson() == adding and learner.lessons.size == 2
+}
