@@ -1,30 +1,49 @@
-// Who is at the computer. This module knows nothing about the screen.
+// Who is at the computer, and keeping their work saved. This module knows nothing about the screen.
 import random
 import ./learner { Learner, Name }
+import ./records { Records }
 
 pub type Sitting =
   | signing_in
   // The learner is asked whether the name is theirs, since a typing error would start a new record.
-  | confirming(Learner)
+  | confirming(learner: Learner, is_new: Bool)
   | working(Learner)
 
 pub type App {
-  pub sitting: Sitting = :signing_in,
-  pub rng: random.Rng,
-  // What has gone wrong, if anything.
-  pub warning: Text = "",
+  records: Records,
+  rng: random.Rng,
+  pub readonly sitting: Sitting = :signing_in,
+  // Why the latest save failed, or none if the learner's work is all saved.
+  pub readonly save_failure: Text? = none,
 }
 
-pub fn App.new(take rng: random.Rng) -> App { App { rng } }
+pub fn App.new(take records: Records, take rng: random.Rng) -> App { App { records, rng } }
 
 pub fn App.sign_in(edit self, name: Name) {
-  @sitting = :confirming(Learner(name))
-  @warning = ""
+  saved = @records.load(name)
+  @sitting = :confirming(saved else Learner(name), saved is none)
 }
 
-// Makes a change to the learner who is at work.
+pub fn App.confirm(edit self) {
+  if @sitting is :confirming(learner, _) { @sitting = :working(learner) }
+}
+
+// Makes a change to the learner who is at work, and saves it.
 pub fn App.change(edit self, change: fn(edit Learner, edit random.Rng)) {
   if edit @sitting is :working(learner) { change(edit learner, edit @rng) }
+  @save()
 }
 
-pub fn App.sign_out(edit self) { @sitting = :signing_in }
+// A learner can keep working while the disk is full, so a failure is only noted.
+fn App.save(edit self) {
+  :working(learner) = @sitting else return
+  @save_failure = none
+  @records.save(learner) catch e { @save_failure = "{e}" }
+}
+
+pub fn App.retry_save(edit self) {
+  if @save_failure is not none { @save() }
+}
+
+// This drops any work that isn't saved.
+pub fn App.sign_out(edit self) { (@sitting, @save_failure) = (:signing_in, none) }

@@ -38,6 +38,8 @@ fn questions_separating(
   others: [Mistake],
   edit rng: random.Rng,
 ) -> List<Question> {
+  claim every question in result { question.problem.operation == operation }
+
   mistakes = leading + others
   every_problem(operation)
     .filter(problem => is_friendly(problem))
@@ -48,6 +50,7 @@ fn questions_separating(
 pub fn next_question(operation: Operation, answers: [Answer], edit rng: random.Rng) -> Question {
   // Each of the leading suspects has a choice to itself, so the answer tells them apart.
   claim every mistake in suspects(answers).first_items(wrong_count) { singles_out(result, mistake) }
+  claim result.problem.operation == operation
 
   suspected = suspects(answers)
   var others = mistakes_in(operation)

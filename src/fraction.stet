@@ -1,10 +1,13 @@
 // Exact positive fractions. A fraction stays as it was written, because 2/6 and 1/3 are different
 // things to show a learner. So compare values with `equals`, and not with `==`.
+import json { Json }
 
 // No method, right or wrong, makes a larger number from a problem's two fractions.
 pub type Part = Int where 1 <= it <= 100_000
 
 pub data Fraction { top: Part, bottom: Part }
+
+pub Fraction is Json
 
 pub Fraction is Shown {
   fn text(self) -> Text {

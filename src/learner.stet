@@ -1,4 +1,5 @@
 // A learner's name, their lessons and their place.
+import json { Json }
 import random
 import unicode
 import ./lesson { Action, Lesson }
@@ -27,6 +28,8 @@ pub type Learner {
   // This is none while the learner is at the menu.
   pub readonly current: Operation? = none,
 }
+
+pub Learner is Json
 
 pub fn Learner.new(take name: Name) -> Learner { Learner { name } }
 

@@ -1,4 +1,5 @@
 // One learner's work on one operation: a check, its result, the correct steps and then practice.
+import json { Json }
 import random
 import ./builder { next_question }
 import ./diagnosis { Finding, finding_from, is_check_over }
@@ -26,6 +27,14 @@ pub type Lesson {
   pub readonly earlier_checks: List<List<Answer>> = [],
 }
   claim @stage is :checking(_) or @check.size > 0
+  // The next question is built from these, so a file that mixes up operations has to be refused.
+  claim every answer in @check { answer.question.problem.operation == @operation }
+  claim every answer in @practice { answer.question.problem.operation == @operation }
+  claim if @stage is :checking(question) | :practicing(question) {
+    question.problem.operation == @operation
+  }
+
+pub Lesson is Json
 
 pub fn Lesson.new(operation: Operation, edit rng: random.Rng) -> Lesson {
   Lesson { operation, stage: :checking(next_question(operation, [], edit rng)) }

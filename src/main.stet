@@ -1,17 +1,26 @@
-// fraction_tutor
+// fraction_tutor [FOLDER]
 //
 // A fractions tutor for a class that shares one computer.
 import cli
+import error
 import io
 import random
 import screen_io { ScreenIo }
+import settings
+import system
 import terminal
+import zone
 import extra/term_ui as ui
 import ./app { App }
+import ./records { Records }
 import ./view { State }
 
 // Finds the faulty method behind a learner's wrong answers with fractions.
-data Options is cli.Cli {}
+data Options {
+  folder: cli.File?,  // where the class's work is kept
+}
+
+Options is cli.Cli { folder as "FOLDER" }
 
 // How long the program has to finish after a signal such as SIGTERM.
 const time_to_stop = 5s
@@ -31,15 +40,43 @@ fn run_on_screen(edit state: State) -> ui.Ending {
   ending
 }
 
-fn main() -> u8 {
-  _ = cli.read<Options>("fraction_tutor") catch e { return cli.report(e) }
-  var state = State(App(random.new(Random.bytes(8).load_le64(0))))
+fn class_folder(options: Options) -> Path {
+  options.folder?.path()
+    else settings.path("XDG_DATA_HOME/fraction_tutor")
+    else settings.path("LOCALAPPDATA/fraction_tutor")
+    else settings.path("HOME/.local/share/fraction_tutor")
+    else fail error.other("HOME isn't set, so name a folder for the class")
+}
+
+fn tutor(folder: Path) -> u8 {
+  io.make_private_folders(folder)
+
+  // Two copies could each hold the same learner, and overwrite one another's work.
+  _lock = io.lock("{folder}/", 0s) catch io.Error { reason: :busy, .. } {
+    return io.report(1, "fraction_tutor: it's already open for this class, in another window")
+  }
+
+  records = Records { folder, local_zone: zone.local(system.time_zone()) }
+  var state = State(App(records, random.new(Random.bytes(8).load_le64(0))))
   ending = run_on_screen(edit state) catch e {
     return io.report(1, "fraction_tutor: can't use the terminal: {e}")
+  }
+
+  state.app.retry_save()
+  if state.app.save_failure is some(reason) {
+    return io.report(
+      1,
+      "fraction_tutor: the latest work isn't saved: {system.unquoted_line(reason)}",
+    )
   }
 
   match ending {
     :quit => 0
     :interrupted => 130  // as a shell reports Ctrl-C
   }
+}
+
+fn main() -> u8 {
+  options = cli.read<Options>("fraction_tutor") catch e { return cli.report(e) }
+  tutor(class_folder(options)) catch e { io.report(1, "fraction_tutor: {e}") }
 }

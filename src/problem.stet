@@ -1,4 +1,5 @@
 // A problem is two proper fractions and an operation.
+import json { Json }
 import ./fraction { Fraction }
 
 pub const max_bottom = 12
@@ -13,6 +14,8 @@ pub table Operation | sign: Str | title: Str {
 pub data Problem { left: Fraction, operation: Operation, right: Fraction }
   where is_problem(left, operation, right)
 
+pub Problem is Json
+
 pub Problem is Shown {
   fn text(self) -> Text { "{@left} {@operation.sign} {@right}" }
 }
@@ -24,6 +27,8 @@ fn is_problem(left: Fraction, operation: Operation, right: Fraction) -> Bool {
 }
 
 pub fn every_problem(operation: Operation) -> List<Problem> {
+  claim every problem in result { problem.operation == operation }
+
   var fractions = List<Fraction>(), problems = List<Problem>()
   for bottom in 2..=max_bottom {
     for top in 1..bottom { fractions.push(Fraction(top, bottom)) }

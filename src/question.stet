@@ -1,4 +1,5 @@
 // A question is a problem with its choices, and an answer is what the learner did with one.
+import json { Json }
 import ./fraction { Fraction }
 import ./mistake { Mistake }
 import ./problem { Problem }
@@ -16,9 +17,13 @@ pub type Question { pub readonly problem: Problem, pub readonly choices: [Fracti
     every j in 0..i { not @choices[i].equals(@choices[j]) }
   }
 
+pub Question is Json
+
 // Makes the wrong choices from the first of `mistakes` that give different answers. Returns none if
 // they give too few.
 pub fn Question.of(problem: Problem, mistakes: [Mistake], correct_at: Position) -> Question? {
+  claim if result is some(question) { question.problem == problem }
+
   answers = mistakes.filter_map(mistake => mistake.wrong_answer(problem))
   first = try answers.first()
   second = try answers.first_where(it => not it.equals(first))

@@ -8,8 +8,15 @@ import ./lesson_view { Marked }
 import ./problem { Operation }
 import ./widgets { caution, is_letter_pressed, key_line, page, strong }
 
+const retry_interval = 5s
+
 // The app, and what has been typed but not yet entered.
-pub type State { pub app: App, typed_name: Text = "", marked: Marked = :nothing }
+pub type State {
+  pub app: App,
+  typed_name: Text = "",
+  name_problem: Text = "",
+  marked: Marked = :nothing,
+}
 
 pub fn State.new(take app: App) -> State { State { app } }
 
@@ -23,11 +30,10 @@ pub fn show(edit state: State) {
     })
 
     ui.separator()
-    if not state.app.warning.is_empty() { ui.text(state.app.warning, style: caution) }
 
     match state.app.sitting {
       :signing_in => ask_name(edit state)
-      :confirming(learner) => confirm_name(edit state, learner)
+      :confirming(learner, is_new) => confirm_name(edit state, learner, is_new)
       :working(learner) => work(edit state, learner)
     }
   })
@@ -46,35 +52,56 @@ fn ask_name(edit state: State) {
     })
 
     ui.autofocus("name")
+    ui.text(state.name_problem, style: caution)
   })
 
   key_line([("Enter", "sign in"), ("Esc", "clear"), ("Ctrl-Q", "close the program")])
-  if ui.is_pressed(:escape) { (state.typed_name, state.app.warning) = ("", "") }
+  if ui.is_pressed(:escape) { (state.typed_name, state.name_problem) = ("", "") }
   if ui.is_pressed(:char('q'), mods: :ctrl) { ui.quit() }
 }
 
 fn enter_name(edit state: State) {
-  if name_from(state.typed_name) is some(name) {
-    state.app.sign_in(name)
-    state.typed_name.clear()
-  } else {
-    state.app.warning = "Use letters or numbers for your name, up to {longest_name} of them."
+  name = name_from(state.typed_name) else {
+    state.name_problem = "Use letters or numbers for your name, up to {longest_name} of them."
+    return
+  }
+
+  (state.typed_name, state.name_problem) = ("", "")
+  state.app.sign_in(name) catch e {
+    state.name_problem = "I can't open the work for {name}. Please show your teacher: {e}"
   }
 }
 
-fn confirm_name(edit state: State, learner: Learner) {
-  page(
-    "Hello, {learner.name}",
-    () => ui.text(
-      "Is this your first time here? If you've been here before, press N and check how you spelled your name."
-    ),
-  )
+fn confirm_name(edit state: State, learner: Learner, is_new: Bool) {
+  if is_new {
+    page(
+      "Hello, {learner.name}",
+      () => ui.text(
+        "Is this your first time here? If you've been here before, press N and check how you spelled your name."
+      ),
+    )
+  } else {
+    page(
+      "Welcome back, {learner.name}",
+      () => ui.text(
+        "Is this you? If a classmate has the same name, press N and add a number to yours."
+      ),
+    )
+  }
+
   key_line([("Y", "yes"), ("N", "no, go back")])
-  if is_letter_pressed('Y') { state.app.sitting = :working(learner) }
+  if is_letter_pressed('Y') { state.app.confirm() }
   if is_letter_pressed('N') { state.app.sign_out() }
 }
 
 fn work(edit state: State, learner: Learner) {
+  if state.app.save_failure is some(reason) {
+    ui.text("Your latest work isn't saved. Please show your teacher: {reason}", style: caution)
+    ui.text("I'll keep trying. To leave without it, press X.", style: caution)
+    if ui.every("retry", retry_interval) { state.app.retry_save() }
+    if is_letter_pressed('X') { sign_out(edit state) }
+  }
+
   if learner.current_lesson() is some(lesson) {
     if lesson_view.show(lesson, edit state.marked) is some(action) {
       state.app.change((edit changed, edit rng) => changed.apply(action, edit rng))
@@ -89,7 +116,10 @@ fn work(edit state: State, learner: Learner) {
     menu(edit state, learner)
   }
 
-  if is_letter_pressed('Q') { sign_out(edit state) }
+  if is_letter_pressed('Q') {
+    state.app.retry_save()
+    if state.app.save_failure is none { sign_out(edit state) }
+  }
 }
 
 fn sign_out(edit state: State) {

@@ -1,10 +1,16 @@
 // A Session runs the view with no terminal.
 import random
+import system { FakeDisk }
+import zone { Zone }
+import ./records { Records }
+
+with Fs, Disk, FileInfo, FileControl = FakeDisk.new()
 
 type Computer { state: State, session: ui.Session }
 
 fn Computer.new() -> Computer {
-  Computer { state: State(App(random.new(0))), session: ui.Session.new((80, 24)) }
+  records = Records { folder: ".", local_zone: Zone.new_utc() }
+  Computer { state: State(App(records, random.new(0))), session: ui.Session.new((80, 24)) }
 }
 
 // Types the keys, and returns what's then on the screen.

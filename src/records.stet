@@ -1,0 +1,38 @@
+// The class's folder has one file for each learner. The note and the place share that file, so a
+// power cut can't leave one newer than the other.
+import io
+import json { Json }
+import unicode
+import zone { Zone }
+import ./learner { Learner, Name }
+import ./note { note_on }
+
+data Record { note: List<Text>, learner: Learner }
+
+Record is Json { is_saved = true }
+
+// `local_zone` is for the date on a note.
+pub data Records { folder: Path, local_zone: Zone }
+
+fn Records.file_of(self, name: Name) -> Path { "{@folder}/{unicode.name_key(name)}.json" }
+
+// Returns none for a learner who has no file. A file that can't be read is a failure, since
+// starting that learner afresh would overwrite it.
+pub fn Records.load(self, name: Name) -> Learner? {
+  contents = io.read(@file_of(name)) catch io.Error { reason: :missing, .. } { return none }
+  learner = json.decode_saved<Record>(contents).learner
+  if unicode.name_key(learner.name) != unicode.name_key(name) { fail WrongLearner {} }
+  learner
+}
+
+// Someone has renamed or copied a file. Saving its learner would overwrite the original.
+pub data WrongLearner {}
+
+pub WrongLearner is Shown {
+  fn text(self) -> LogLine { "the file has another learner's name in it" }
+}
+
+pub fn Records.save(self, learner: Learner) {
+  today = @local_zone.to_local(Clock.now()).date
+  io.save(@file_of(learner.name), json.encode(Record { note: note_on(learner, today), learner }))
+}

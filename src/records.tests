@@ -1,0 +1,129 @@
+// These tests run the real main on a simulated machine, which can crash or run out of disk.
+import extra/tui
+import server/scenarios {
+  HostProcess, becomes_true, power_loss, read_file, set_disk_fault, start_command, wait, write_file,
+}
+import ./main
+
+with scenarios
+
+fn on_machine(scene: fn()) {
+  scenarios.run(main.main, autostart: false, settings: ["HOME=/home/class"], scene)
+}
+
+fn screen(tutor: HostProcess) -> Text {
+  var pane = tui.Pane.new(80, 24, 0)
+  _ = pane.push(tutor.terminal_output().bytes)
+  pane.frame(0).text()
+}
+
+// Types the keys, and returns what's on the screen a moment later.
+fn press(tutor: HostProcess, keys: Str) -> Text {
+  tutor.type_text(keys)
+  wait(200ms)
+  screen(tutor)
+}
+
+fn start_tutor(arguments: Str = "class") -> HostProcess {
+  tutor = start_command(arguments, has_terminal: true)
+  expect becomes_true(1s, () => screen(tutor).contains("Welcome"))
+  tutor
+}
+
+fn saved_note(file: Str) -> Text {
+  json.decode_saved<Record>(read_file(file) else panic("there's no {file}")).note.join("\n")
+}
+
+test "after a power cut at any screen, the learner is back at that screen" {
+  on_machine(() => {
+    var tutor = start_tutor()
+    _ = press(tutor, "Ann Lee\ry")
+    for keys in ["4", "n\r", "n\r", "n\r", "\r", "\r", "\r\r\r\r\r", "n\r", "\r", "m", "1", "a\r"] {
+      before = press(tutor, keys)
+      power_loss()
+      tutor = start_tutor()
+      expect press(tutor, " ann  LEE\r").contains("Welcome back, Ann Lee")
+      expect press(tutor, "y") == before
+    }
+
+    expect saved_note("class/ann lee.json").ends_with("Place: Adding, problem 2 of the check.")
+  })
+}
+
+test "learners who take turns keep their own places" {
+  on_machine(() => {
+    tutor = start_tutor()
+    ann = press(tutor, "Ann\ry1a\r")
+    bo = press(tutor, "qBo\ry2a\rb\r")
+    expect press(tutor, "qAnn\ry") == ann and press(tutor, "qBo\ry") == bo
+  })
+}
+
+test "a name that isn't confirmed leaves no file" {
+  on_machine(() => {
+    _ = press(start_tutor(), "Anm\rn")
+    expect read_file("class/anm.json") is none
+  })
+}
+
+test "with no folder named, the class is kept under HOME" {
+  on_machine(() => {
+    _ = press(start_tutor(""), "Ann\ry1")
+    expect saved_note("/home/class/.local/share/fraction_tutor/ann.json")
+      .starts_with("Ann, last worked on 2027-03-01")
+  })
+}
+
+test "a second copy for the same class is refused while the first is open" {
+  on_machine(() => {
+    first = start_tutor()
+    second = start_command("class", has_terminal: true)
+    expect second.wait_for_exit(1s) == 1 and screen(second).contains("already open")
+    expect press(first, "Ann\ry1").contains("problem 1 of")
+  })
+}
+
+test "on a full disk the learner is told, can carry on, and is saved once there's room" {
+  on_machine(() => {
+    tutor = start_tutor()
+    _ = press(tutor, "Ann\ry1")
+    set_disk_fault(:full)
+    shown = press(tutor, "a\rq")
+    expect shown.contains("isn't saved") and shown.contains("problem 2 of")
+    expect saved_note("class/ann.json").contains("problem 1 of")
+
+    set_disk_fault(:ok)
+    wait(6s)
+    expect not screen(tutor).contains("isn't saved")
+    expect saved_note("class/ann.json").contains("problem 2 of")
+  })
+}
+
+test "work that can't be saved can be left behind, and closing the program says so" {
+  on_machine(() => {
+    tutor = start_tutor()
+    _ = press(tutor, "Ann\ry1")
+    set_disk_fault(:full)
+    expect press(tutor, "a\rxAnn\ry").contains("problem 1 of")
+    tutor.type_text("a\r\x03")
+    expect tutor.wait_for_exit(1s) == 1 and screen(tutor).contains("the latest work isn't saved")
+  })
+}
+
+test "a file that's damaged, or is someone else's, is refused and left alone" {
+  on_machine(() => {
+    tutor = start_tutor()
+    _ = press(tutor, "Ann\ry1a\rq")
+    good = read_file("class/ann.json") else panic("Ann wasn't saved")
+    bad: Text = each(
+      "",
+      good[..good.size / 2],
+      good.replace(`"name":"Ann"`, `"name":"Bo"`),
+      good.replace(`"operation":"add","right"`, `"operation":"multiply","right"`),
+      good.replace(`"operation":"add","stage"`, `"operation":"divide","stage"`),
+    )
+    write_file("class/ann.json", bad)
+    expect press(tutor, "Ann\ry1").contains("I can't open the work for Ann")
+    expect read_file("class/ann.json") == bad
+  })
+}
