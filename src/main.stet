@@ -1,9 +1,10 @@
-// fraction_tutor [FOLDER]
+// fraction_tutor [--notes] [FOLDER]
 //
 // A fractions tutor for a class that shares one computer.
 import cli
 import error
 import io
+import printf
 import random
 import screen_io { ScreenIo }
 import settings
@@ -12,11 +13,12 @@ import terminal
 import zone
 import extra/term_ui as ui
 import ./app { App }
-import ./records { Records }
+import ./records { Records, files_in, read_note }
 import ./view { State }
 
 // Finds the faulty method behind a learner's wrong answers with fractions.
 data Options {
+  notes: Bool,        // print the notes for the teacher, and exit
   folder: cli.File?,  // where the class's work is kept
 }
 
@@ -76,7 +78,31 @@ fn tutor(folder: Path) -> u8 {
   }
 }
 
+// One damaged file doesn't hide the rest of the class.
+fn print_notes(folder: Path) -> u8 {
+  files = files_in(folder)
+  if files.is_empty() { Console.print("Nobody in this class has started yet.") }
+
+  var exit_code: u8 = 0
+  for file in files {
+    note = read_note("{folder}/{file}") catch e {
+      exit_code = io.report(1, "fraction_tutor: can't read {file}: {e}")
+      continue
+    }
+
+    for line in note { Console.print(printf.replace_control_chars(line)) }
+    Console.print("")
+  }
+
+  exit_code
+}
+
 fn main() -> u8 {
   options = cli.read<Options>("fraction_tutor") catch e { return cli.report(e) }
-  tutor(class_folder(options)) catch e { io.report(1, "fraction_tutor: {e}") }
+  {
+    folder = class_folder(options)
+    if options.notes { print_notes(folder) } else { tutor(folder) }
+  } catch e {
+    io.report(1, "fraction_tutor: {e}")
+  }
 }

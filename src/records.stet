@@ -36,3 +36,10 @@ pub fn Records.save(self, learner: Learner) {
   today = @local_zone.to_local(Clock.now()).date
   io.save(@file_of(learner.name), json.encode(Record { note: note_on(learner, today), learner }))
 }
+
+// Returns the names of the learners' files, in order.
+pub fn files_in(folder: Path) -> List<Text> {
+  io.list_names(folder).filter(name => name.ends_with(".json"))
+}
+
+pub fn read_note(file: Path) -> List<Text> { json.decode_saved<Record>(io.read(file)).note }

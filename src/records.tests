@@ -1,7 +1,8 @@
 // These tests run the real main on a simulated machine, which can crash or run out of disk.
 import extra/tui
 import server/scenarios {
-  HostProcess, becomes_true, power_loss, read_file, set_disk_fault, start_command, wait, write_file,
+  CommandResult, HostProcess, becomes_true, power_loss, read_file, run_command, set_disk_fault,
+  start_command, wait, write_file,
 }
 import ./main
 
@@ -125,5 +126,38 @@ test "a file that's damaged, or is someone else's, is refused and left alone" {
     write_file("class/ann.json", bad)
     expect press(tutor, "Ann\ry1").contains("I can't open the work for Ann")
     expect read_file("class/ann.json") == bad
+  })
+}
+
+test "the teacher can print every note while the tutor is open, even past a damaged file" {
+  on_machine(() => {
+    tutor = start_tutor()
+    expect run_command("--notes class").stdout == "Nobody in this class has started yet.\n"
+
+    _ = press(tutor, "Cy\ry2a\rqAnn\ry1n\rn\rn\r")
+    notes = """
+      Ann, last worked on 2027-03-01
+        Adding: 0 of 3 right in the check.
+          No mistake was confirmed. Ask to see a problem worked on paper.
+        Place: Adding, the check's result.
+
+      Cy, last worked on 2027-03-01
+        Subtracting: the check isn't finished.
+        Place: Subtracting, problem 2 of the check.
+
+
+      """
+    expect run_command("--notes class") == CommandResult { stdout: notes }
+
+    write_file("class/bo.json", "shopping list")
+    printed = run_command("--notes class")
+    expect printed.exit_code == 1 and printed.stdout == notes and printed.stderr.contains("bo.json")
+  })
+}
+
+test "the notes of a folder that isn't there are an error" {
+  on_machine(() => {
+    printed = run_command("--notes clas")
+    expect printed.exit_code == 1 and printed.stderr.contains("no such file or folder")
   })
 }
