@@ -10,18 +10,23 @@ import ./widgets { caution, is_letter_pressed, key_line, page, strong }
 
 const retry_interval = 5s
 
+// This is long enough to work a problem on paper.
+const idle_limit = 10m
+
 // The app, and what has been typed but not yet entered.
 pub type State {
   pub app: App,
   typed_name: Text = "",
   name_problem: Text = "",
   marked: Marked = :nothing,
+  keys_pressed: Int = 0,
 }
 
 pub fn State.new(take app: App) -> State { State { app } }
 
 // This runs again after every key or timer, so change the state only inside a handler.
 pub fn show(edit state: State) {
+  sign_out_when_idle(edit state)
   ui.column(padding: (2, 0), () => {
     ui.row(() => {
       ui.label("Find the Fraction Mistake", style: Style { color: :cyan, bold: true })
@@ -37,6 +42,18 @@ pub fn show(edit state: State) {
       :working(learner) => work(edit state, learner)
     }
   })
+}
+
+// Someone who is called away mustn't come back to find a classmate's answers under their name.
+fn sign_out_when_idle(edit state: State) {
+  if state.app.sitting is :signing_in or state.app.save_failure is not none { return }
+  ui.intercept_keys(_ => {
+    state.keys_pressed += 1
+    false
+  })
+
+  // Each key renames the timer, which starts it again.
+  if ui.after("idle {state.keys_pressed}", idle_limit) { sign_out(edit state) }
 }
 
 fn ask_name(edit state: State) {

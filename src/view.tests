@@ -44,3 +44,29 @@ test "a mark doesn't follow the learner to another lesson" {
   var computer = Computer()
   expect computer.press("Ann\ry1bm2\r").contains("Subtracting fractions: problem 1 of")
 }
+
+fn Computer.wait(edit self, time: Duration) -> Text {
+  @session.advance(time)
+  @press("")
+}
+
+test "a learner is signed out ten minutes after their last key, and keeps their place" {
+  var computer = Computer()
+  welcome = computer.press("")
+  place = computer.press("Ann\ry1a\r")
+  expect computer.wait(9m) == place
+  expect computer.press("z") == place and computer.wait(9m) == place
+  expect computer.wait(1m) == welcome
+  expect computer.press("Ann\ry") == place
+}
+
+test "a learner whose work isn't saved stays signed in until it is" {
+  var computer = Computer()
+  welcome = computer.press("")
+  Fs.free_bytes = 0
+  place = computer.press("Ann\ry1")
+  expect place.contains("isn't saved") and computer.wait(1h) == place
+
+  Fs.free_bytes = 1_000_000
+  expect not computer.wait(5s).contains("isn't saved") and computer.wait(10m) == welcome
+}
