@@ -23,8 +23,8 @@ pub type Lesson {
   pub readonly stage: Stage,
   pub readonly check: List<Answer> = [],
   pub readonly practice: List<Answer> = [],
-  // These are kept so that checking again doesn't erase what the teacher needs to know.
-  pub readonly earlier_checks: List<List<Answer>> = [],
+  // Earlier checks and their practice, so that a new check doesn't erase what the teacher was told.
+  pub readonly earlier_rounds: List<List<Answer>> = [],
 }
   claim @stage is :checking(_) or @check.size > 0
   // The next question is built from these, so a file that mixes up operations has to be refused.
@@ -112,5 +112,8 @@ fn Lesson.start_steps(edit self) {
 }
 
 fn Lesson.check_again(edit self, edit rng: random.Rng) {
-  self = Lesson { ..Lesson(@operation, edit rng), earlier_checks: @earlier_checks + [@check] }
+  self = Lesson {
+    ..Lesson(@operation, edit rng),
+    earlier_rounds: @earlier_rounds + [@check, @practice],
+  }
 }

@@ -45,12 +45,12 @@ test "practice can confirm another mistake, but not from one answer" {
   expect lesson.confirmed_mistakes() == [:divide_without_flip, :divide_flip_first]
 }
 
-test "checking again starts afresh, and keeps the earlier check" {
+test "checking again starts afresh, and keeps the earlier answers" {
   var rng = random.new(0), lesson = checked_lesson(:add, :add_across, edit rng)
-  first = lesson.check
   practice_by(none, edit lesson, edit rng)
+  earlier = [copy lesson.check, copy lesson.practice]
   lesson.apply(:check_again, edit rng)
-  expect lesson.check.is_empty() and lesson.practice.is_empty() and lesson.earlier_checks == [first]
+  expect lesson.check.is_empty() and lesson.practice.is_empty() and lesson.earlier_rounds == earlier
 }
 
 test "practice goes on after every problem has been used" {

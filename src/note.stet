@@ -27,9 +27,9 @@ fn describe(lesson: Lesson) -> (Text, List<Text>) {
     details.push("Mistake in practice: {mistake.habit}.")
   }
 
-  for check in lesson.earlier_checks {
-    if finding_from(check) is :confirmed(mistake) {
-      details.push_unique("In an earlier check: {mistake.habit}.")
+  for answers in lesson.earlier_rounds {
+    if finding_from(answers) is :confirmed(mistake) {
+      details.push_unique("Before this check: {mistake.habit}.")
     }
   }
 

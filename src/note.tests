@@ -51,7 +51,14 @@ test "a note keeps an earlier check's mistake, and adds one that practice confir
     "    No pattern of mistakes.",
     "    Practice: 0 of 6 right.",
     "    Mistake in practice: finding a common bottom, then adding the bottoms too.",
-    "    In an earlier check: adding the bottom numbers together.",
+    "    Before this check: adding the bottom numbers together.",
+  ]
+
+  learner.apply(:check_again, edit rng)
+  expect note_on(learner, today)[1..4] == [
+    "  Adding: the check isn't finished.",
+    "    Before this check: adding the bottom numbers together.",
+    "    Before this check: finding a common bottom, then adding the bottoms too.",
   ]
 }
 
