@@ -11,7 +11,7 @@ const max_common_bottom = 24
 // Taking the best of a few questions, and not the best of all, gives classmates different ones.
 const sample_size = 12
 
-fn is_friendly(problem: Problem) -> Bool {
+pub fn is_friendly(problem: Problem) -> Bool {
   problem.common_bottom() <= max_common_bottom
     and problem.left != problem.right
     and [problem.left, problem.right].all(

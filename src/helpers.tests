@@ -61,3 +61,6 @@ pub fn practice_by(method: Mistake?, edit lesson: Lesson, edit rng: random.Rng) 
   while lesson.stage is not :practicing(_) { lesson.apply(:go_on, edit rng) }
   answer_by(method, edit lesson, edit rng)
 }
+
+// What doesn't fit on a screen gets an ellipsis or a scroll bar.
+pub fn is_cut_off(screen: Str) -> Bool { screen.contains("…") or screen.contains("┃") }

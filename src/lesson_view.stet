@@ -3,6 +3,7 @@ import extra/term_ui as ui
 import extra/tui { Style }
 import ./diagnosis { fit_count, longest_check }
 import ./drawing { Line, bar }
+import ./fraction { Fraction }
 import ./lesson { Action, Lesson }
 import ./mistake { Mistake, why_it_fails }
 import ./problem { Problem }
@@ -15,6 +16,9 @@ import ./widgets { arithmetic, caution, good, is_letter_pressed, key_line, page,
 pub type Marked = nothing | choice(Position) | none_of_these
 
 const letters: [Char; choice_count] = ['A', 'B', 'C', 'D']
+
+// In fewer columns, a box could cut a digit off its choice.
+const columns_for_boxes = 64
 
 pub fn show(lesson: Lesson, edit marked: Marked) -> Action? {
   title = "{lesson.operation.title} fractions"
@@ -62,20 +66,13 @@ fn ask(title: Str, question: Question, edit marked: Marked) -> Action? {
     var line = Line.of_problem(question.problem)
     line.add_text(" = ?")
     arithmetic(line)
-    ui.row(
-      gap: 1,
-      () => for position in 0..choice_count {
-        style = Style { reverse: marked == :choice(position) }
-        ui.panel(
-          "{letters[position]}",
-          width: :fill,
-          () => ui.column(
-            style: style,
-            () => arithmetic(Line.of_choice(question.choices[position])),
-          ),
-        )
-      },
-    )
+    ui.with_size(height: :fit, (columns, _) => {
+      if columns >= columns_for_boxes {
+        choice_boxes(question, marked)
+      } else {
+        choice_list(question, marked)
+      }
+    })
 
     match marked {
       :nothing => {}
@@ -98,6 +95,24 @@ fn ask(title: Str, question: Question, edit marked: Marked) -> Action? {
     :nothing => none
     :choice(position) => :answer(position)
     :none_of_these => :answer(none)
+  }
+}
+
+fn choice_boxes(question: Question, marked: Marked) {
+  ui.row(gap: 1, () => {
+    for position in 0..choice_count {
+      style = Style { reverse: marked == :choice(position) }
+      ui.panel("{letters[position]}", width: :fill, () => {
+        ui.column(style: style, () => arithmetic(Line.of_choice(question.choices[position])))
+      })
+    }
+  })
+}
+
+fn choice_list(question: Question, marked: Marked) {
+  for position in 0..choice_count {
+    style = Style { reverse: marked == :choice(position) }
+    ui.label("[{letters[position]}] {both_ways(question.choices[position])}", style: style)
   }
 }
 
@@ -124,7 +139,7 @@ fn show_result(title: Str, lesson: Lesson) -> Action? {
       for answer in lesson.check {
         problem = answer.question.problem
         picked = if answer.value() is some(value) { "{value}" } else { "none" }
-        correct = if answer.is_correct() { "That's right" } else { correct_text(problem) }
+        correct = if answer.is_correct() { "That's right" } else { both_ways(problem.solution()) }
         ui.label(result_row("{problem}", picked, correct))
       }
     })
@@ -137,10 +152,9 @@ fn result_row(problem: Str, picked: Str, correct: Str) -> Text {
   problem.pad_end(18) + picked.pad_end(14) + correct
 }
 
-fn correct_text(problem: Problem) -> Text {
-  solution = problem.solution()
-  lowest = solution.in_lowest_terms()
-  if lowest == solution { "{solution}" } else { "{solution} = {lowest}" }
+fn both_ways(value: Fraction) -> Text {
+  lowest = value.in_lowest_terms()
+  if lowest == value { "{value}" } else { "{value} = {lowest}" }
 }
 
 fn show_steps(title: Str, problem: Problem, shown: Size) -> Action? {

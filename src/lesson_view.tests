@@ -1,5 +1,8 @@
 import random
-import ./helpers { checked_lesson, practice_by }
+import ./builder { is_friendly }
+import ./helpers { checked_lesson, is_cut_off, practice_by }
+import ./mistake { mistakes_in }
+import ./problem { Operation, every_problem }
 
 // Types the keys, and returns what's then on the screen.
 fn press(edit lesson: Lesson, keys: Str) -> Text {
@@ -82,4 +85,36 @@ test "after a correct practice answer, the learner chooses what's next" {
     ("t", "problem 1 of"),
   )
   expect press(edit lesson, key).contains(title)
+}
+
+test "a narrow terminal lists the choices, so that none is cut off" {
+  lesson = new_lesson()
+  :checking(question) = lesson.stage else panic("a lesson starts with a question")
+  var session = ui.Session.new((40, 20)), marked: Marked = :nothing
+  frame = session.render((edit provider) => with ui.View = edit provider {
+    _ = show(lesson, edit marked)
+  })
+
+  for position, choice in question.choices {
+    expect frame.text().contains("[{letters[position]}] {choice}")
+  }
+}
+
+test "the choices and the steps of every problem that's set fit a standard terminal" {
+  set_time_limit(120s)
+  operation = each(Operation.all)
+  for problem in every_problem(operation).filter(problem => is_friendly(problem)) {
+    for mistake in mistakes_in(operation) {
+      choice = mistake.wrong_answer(problem) else problem.solution()
+      expect choice_count * (Line.of_choice(choice).rows[1].char_count() + 3) <= columns_for_boxes
+    }
+
+    // This is the room that's left inside the frame around every screen.
+    var session = ui.Session.new((76, 21))
+    frame = session.render((edit provider) => with ui.View = edit provider {
+      _ = show_steps("The steps", problem, steps_for(problem).size)
+    })
+
+    expect not is_cut_off(frame.text())
+  }
 }
