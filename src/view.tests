@@ -2,15 +2,19 @@
 import random
 import system { FakeDisk }
 import zone { Zone }
-import ./records { Records }
+import ./helpers { is_cut_off, pick_by }
+import ./mistake { Mistake, mistakes_in }
+import ./question { choice_count }
+import ./records { Records, read_note }
 
 with Fs, Disk, FileInfo, FileControl = FakeDisk.new()
+
+fn records() -> Records { Records { folder: ".", local_zone: Zone.new_utc() } }
 
 type Computer { state: State, session: ui.Session }
 
 fn Computer.new() -> Computer {
-  records = Records { folder: ".", local_zone: Zone.new_utc() }
-  Computer { state: State(App(records, random.new(0))), session: ui.Session.new((80, 24)) }
+  Computer { state: State(App(records(), random.new(0))), session: ui.Session.new((80, 24)) }
 }
 
 // Types the keys, and returns what's then on the screen.
@@ -69,4 +73,72 @@ test "a learner whose work isn't saved stays signed in until it is" {
 
   Fs.free_bytes = 1_000_000
   expect not computer.wait(5s).contains("isn't saved") and computer.wait(10m) == welcome
+}
+
+// `by_habit` picks what a learner with one of two mistakes would, since random letters seldom
+// confirm anything.
+type Move = key(u8) | by_habit(Bool) | go_on
+
+const letter_keys = "abcdnsrtm1234"
+
+fn keys_for(move: Move, learner: Learner) -> Text {
+  match move {
+    :key(number) => "{Char(letter_keys[number % letter_keys.size])}\r"
+    :go_on => "\r\r\r"
+    :by_habit(is_first) => {
+      some(:checking(question) | :practicing(question)) =
+        learner.current_lesson()?.stage else return "\r"
+      position =
+        pick_by(mistakes_in(question.problem.operation)[if is_first { 1 } else { 2 }], question)
+      "{Char(letter_keys[position else choice_count])}\r"
+    }
+  }
+}
+
+fn Computer.learner(self) -> Learner {
+  :working(learner) = @state.app.sitting else panic("nobody is signed in")
+  learner
+}
+
+// Two mistakes can share their wording, so this looks at every mistake that has these words.
+fn has_two_answers_for(learner: Learner, habit: Str) -> Bool {
+  answers = learner.lessons.flat_map(
+    lesson => lesson.check + lesson.practice + lesson.earlier_rounds.flat_map(round => copy round)
+  )
+  Mistake.all.any(
+    mistake => mistake.habit == habit and answers.count(answer => answer.fits(mistake)) >= 2
+  )
+}
+
+test "whatever is typed, it fits the screen, it's saved, and one answer names no mistake" (
+  start: u8,
+  moves: List<Move>,
+) {
+  set_time_limit(120s)
+  run_as_written()
+  var computer = Computer()
+  _ = computer.press("Ann\ry{start % 4 + 1}")
+  for move in moves {
+    screen = computer.press(keys_for(move, computer.learner()))
+    learner = computer.learner()
+    expect not is_cut_off(screen)
+    expect records().load("Ann") == learner
+
+    shown = screen + read_note("ann.json").join("\n")
+    for mistake in Mistake.all {
+      if shown.contains(mistake.habit) { expect has_two_answers_for(learner, mistake.habit) }
+    }
+  }
+}
+
+test "a long result fits the screen" {
+  mistake = each(Mistake.all)
+  var computer = Computer(), screen = computer.press("Ann\ry{Int(mistake.operation) + 1}")
+  while computer.learner().current_lesson() is some(lesson)
+      and lesson.stage is :checking(question) {
+    position = pick_by(if lesson.check.size < 2 { none } else { mistake }, question)
+    screen = computer.press("{Char(letter_keys[position else choice_count])}\r")
+  }
+
+  expect screen.contains("what your answers show") and not is_cut_off(screen)
 }

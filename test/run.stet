@@ -1,6 +1,5 @@
-// Types into the built program, PROGRAM, on a terminal of its own, and checks what it draws.
-//
-// Keep this to starting, a key or two and quitting. Test whole screens with a ui.Session.
+// Runs the built program, PROGRAM, on a terminal of its own. A learner takes a check and stops, and
+// a second run puts them back where they were.
 import exec
 import io
 import net
@@ -8,17 +7,8 @@ import settings
 import tasks
 import extra/tui
 
-// Plays the program's output on `screen`, which is a terminal emulator, until that shows `text`.
-fn wait_for(terminal: net.Conn, edit screen: tui.Pane, text: Str) {
-  while not screen.frame(0).text().contains(text) {
-    output = tasks.limit_waits(10s, () => terminal.next()) catch _ { none }
-    _ = screen.push(output else panic("it didn't show {text}, but {screen.frame(0).text()}"))
-  }
-}
-
-fn main() { io.with_temp_folder(folder => take_a_turn(folder)) }
-
-fn take_a_turn(folder: Path) {
+// Each turn is some keys to type, and a text that the screen should then show.
+fn sit_down(folder: Path, turns: [(Str, Str)]) {
   program = settings.program("PROGRAM") else panic("PROGRAM isn't set")
   options = exec.Start {
     input: :terminal,
@@ -28,16 +18,39 @@ fn take_a_turn(folder: Path) {
     input_permit: exec.any_input(),
   }
 
-  :started(child) = exec.start("{program} {exec.any_argument(folder.display())}", options)
-    else panic("it didn't start")
+  started = exec.start("{program} {exec.any_argument(folder.display())}", options)
+  :started(child) = started else panic("it didn't start")
   terminal = Exec.stream(child, :input) else panic("it has no terminal")
   var screen = tui.Pane.new(80, 24, 0)
-  wait_for(terminal, edit screen, "Welcome")
-  terminal.add("Ann\ry1".bytes)
-  wait_for(terminal, edit screen, "Adding fractions: problem 1")
+  wait_for(terminal, edit screen, "Type your first and last name")
+  for (keys, expected) in turns {
+    terminal.add(keys.bytes)
+    wait_for(terminal, edit screen, expected)
+  }
+
   terminal.add("q\x11".bytes)
 
   // Read to the end, since it can't end while the terminal's buffer is full.
   while tasks.limit_waits(10s, () => terminal.next()) is not none {}
   if not exec.wait_for_end(child) is :exited(0) { panic("it didn't end cleanly") }
+}
+
+// Plays the program's output on `screen`, which is a terminal emulator, until that shows `text`.
+fn wait_for(terminal: net.Conn, edit screen: tui.Pane, text: Str) {
+  while not screen.frame(0).text().contains(text) {
+    output = tasks.limit_waits(10s, () => terminal.next()) catch _ { none }
+    _ = screen.push(output else panic("it didn't show {text}, but {screen.frame(0).text()}"))
+  }
+}
+
+fn main() {
+  io.with_temp_folder(folder => {
+    sit_down(folder, [
+      ("Ann\r", "Hello, Ann"),
+      ("y4", "Dividing fractions: problem 1"),
+      ("n\rn\rn\r", "what your answers show"),
+      ("\r", "Flip the second fraction"),
+    ])
+    sit_down(folder, [("ann\r", "Welcome back, Ann"), ("y", "Flip the second fraction")])
+  })
 }

@@ -1,0 +1,28 @@
+import sim
+import system { FakeDisk }
+import zone { Zone }
+import ./records { read_note }
+
+with Fs, Disk, FileInfo, FileControl = FakeDisk.new()
+
+fn answer_count(learner: Learner) -> Int { learner.lessons.sum(lesson => lesson.check.size) }
+
+test "whatever the disk does, what's said to be saved is kept, and the note matches the place" {
+  records = Records { folder: ".", local_zone: Zone.new_utc() }
+  var app = App(records, random.new(0)), said_saved = 0
+  app.sign_in("Ann")
+  app.confirm()
+  app.change((edit learner, edit rng) => learner.open(:add, edit rng))
+
+  simulate(
+    () => for count in 1..=2 {
+      app.change((edit learner, edit rng) => learner.apply(:answer(0), edit rng))
+      if app.save_failure is none { said_saved = count }
+    }
+  )
+  Disk.restart(Sim.below(9))
+
+  kept = answer_count(records.load("Ann") else panic("the file is gone"))
+  expect kept >= said_saved
+  expect read_note("ann.json").last() == "  Place: Adding, problem {kept + 1} of the check."
+}
