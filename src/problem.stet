@@ -73,9 +73,6 @@ pub proof fn value_is_unique(problem: Problem, correct: Fraction, other: Fractio
 proof fn same_ratio(top: Int, bottom: Int, first: Fraction, second: Fraction) {
   require bottom > 0 and first.top * bottom == top * first.bottom
   claim (second.top * bottom == top * second.bottom) == second.equals(first)
-
-  prove (second.top * first.bottom - first.top * second.bottom) * bottom
-    == (second.top * bottom - top * second.bottom) * first.bottom
 }
 
 // Returns both fractions written over their least common bottom number.
