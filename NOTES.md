@@ -15,3 +15,30 @@
 4. My next problem gives different choices for the mistakes that I'm most suspected of.
 5. The steps that I'm shown are correct.
 6. When I come back, I'm where I left off, and my teacher's note matches my work.
+
+## Other rules
+- A check says nothing about right or wrong until it's over, so that it sees the learner's own
+  method. Practice gives feedback after each answer.
+- A mistake is suspected from the time its answer is picked until that answer has been offered and
+  passed over twice. "None of these" passes over every choice. Suspects aren't shown to anyone.
+- A mistake is confirmed when it's been picked four more times than it's been passed over, and two
+  of those answers fit no other mistake.
+- A check ends when a mistake is confirmed, after three correct answers in a row with no suspect
+  left, after "none of these" three times in a row, or after eight answers.
+- If a check confirms nothing, the note lists as possible each suspect that fits two answers and was
+  picked at least as often as it was passed over. The learner is told only that no one habit showed.
+- Practice answers steer the next problem too, and can confirm a mistake by themselves. That one
+  leaves the note again once the practice answers no longer confirm it.
+- A new check starts that operation's scores again, and the note keeps the mistakes that stood
+  confirmed before it.
+- Problems use different fractions in lowest terms, with bottoms up to 12 other than 7 and 11, and a
+  common bottom of at most 24. One is repeated only when no new one would separate the suspects.
+- A choice is shown as its method leaves it, and also in lowest terms if that differs.
+- A name has up to 40 letters, digits, spaces, hyphens, apostrophes and periods. Case and extra
+  spaces don't make it a different name.
+- Work is saved after every step. If that fails, the learner is told and can carry on, and the save
+  is tried every five seconds. Q then doesn't sign them out, and X does, without the unsaved work.
+- A learner whose work is saved is signed out after ten minutes with no key.
+- A learner whose file is damaged can't sign in until the teacher moves it. `--notes` reports such a
+  file, prints the other notes and exits with 1.
+- Only one copy of the tutor can be open for a class. `--notes` works beside it.

@@ -60,7 +60,7 @@ fn ask_name(edit state: State) {
   ui.column(height: :fill, gap: 1, () => {
     ui.text("Welcome", style: strong)
     ui.text(
-      "Most wrong answers with fractions come from one small habit. Try a few problems, and I'll look for yours and show you the steps that work. There's no timer and no grade."
+      "Wrong answers with fractions often come from one small habit. Try a few problems, and I'll look for yours and show you the steps that work. There's no timer and no grade."
     )
     ui.text("Your place is saved as you go, with a short note for your teacher.")
     ui.text("Type your first and last name, the same way each time.")
