@@ -1,10 +1,11 @@
 // A Session runs the view with no terminal.
+import io
 import random
 import system { FakeDisk }
 import zone { Zone }
 import ./helpers { is_cut_off, pick_by }
 import ./mistake { Mistake, mistakes_in }
-import ./question { choice_count }
+import ./question { Answer, choice_count }
 import ./records { Records, read_note }
 
 with Fs, Disk, FileInfo, FileControl = FakeDisk.new()
@@ -13,8 +14,8 @@ fn records() -> Records { Records { folder: ".", local_zone: Zone.new_utc() } }
 
 type Computer { state: State, session: ui.Session }
 
-fn Computer.new() -> Computer {
-  Computer { state: State(App(records(), random.new(0))), session: ui.Session.new((80, 24)) }
+fn Computer.new(seed: Int = 0) -> Computer {
+  Computer { state: State(App(records(), random.new(seed))), session: ui.Session.new((80, 24)) }
 }
 
 // Types the keys, and returns what's then on the screen.
@@ -141,4 +142,82 @@ test "a long result fits the screen" {
   }
 
   expect screen.contains("what your answers show") and not is_cut_off(screen)
+}
+
+fn Computer.lesson(self) -> Lesson {
+  @learner().current_lesson() else panic("the learner is at the menu")
+}
+
+fn note() -> Text { read_note("ann.json").join("\n") }
+
+fn names_a_mistake(shown: Str) -> Bool { Mistake.all.any(mistake => shown.contains(mistake.habit)) }
+
+// Goes on to each problem in turn. R picks the correct choice, and W the one that only adding the
+// bottoms gives. Returns every screen and note on the way, or none if a W had no such choice.
+fn Computer.answer(edit self, script: Str) -> Text? {
+  var shown = ""
+  for letter in script.chars {
+    while @lesson().stage is not :checking(_) | :practicing(_) { shown.add(@press("\r")) }
+    (:checking(question) | :practicing(question)) = @lesson().stage else panic("no question")
+    position = try if letter == 'W' {
+      question.choice_for(:add_across)
+    } else {
+      pick_by(none, question)
+    }
+
+    answer = Answer { question, picked: position }
+    if Mistake.all.count(mistake => answer.fits(mistake)) > 1 { return none }
+    shown.add(@press("{Char(letter_keys[position])}\r") + note())
+  }
+
+  shown
+}
+
+// Ann starts Adding and answers as the script says, with the first seed whose problems allow that.
+fn ann_answers(script: Str) -> (Computer, Text) {
+  for seed in 0..20 {
+    io.remove("ann.json")
+    var computer = Computer(seed)
+    _ = computer.press("Ann\ry1")
+    if computer.answer(script) is some(shown) { return (computer, shown) }
+  }
+
+  panic("no seed allows {script}")
+}
+
+test "a habit that comes and goes in the check is possible, though later answers cleared it" {
+  (script, score, fits) = each(("WWWRRR", "3 of 6", 3), ("WWRWWRRR", "4 of 8", 4))
+  (computer, shown) = ann_answers(script)
+  expect computer.lesson().stage == :showing_result and computer.lesson().check.size == script.size
+  expect shown.contains("Your answers don't point to one habit")
+  expect not shown.contains("Your method looks right") and not shown.contains("No pattern")
+  expect note().contains("{score} right in the check.\n    No mistake was confirmed")
+  expect note()
+    .contains("Possible: adding the bottom numbers together.\n    It fits {fits} of the answers")
+}
+
+test "two answers that fit one habit are enough to withhold the all-clear" {
+  (computer, shown) = ann_answers("WWRRR")
+  expect computer.lesson().stage == :showing_result and computer.lesson().check.size == 5
+  expect not shown.contains("Your method looks right")
+  expect note().contains("No mistake was confirmed")
+}
+
+test "one slip in the check is no pattern" {
+  (computer, shown) = ann_answers("WRRR")
+  expect computer.lesson().stage == :showing_result and computer.lesson().check.size == 4
+  expect shown.contains("Your method looks right") and note().contains("No pattern of mistakes")
+  expect not names_a_mistake(shown)
+}
+
+// An earlier release saved this after the check W W W R R R.
+const old_file: [u8] = embed "../test/old_learner.json"
+
+test "an older file opens at its place, and its note follows today's rules from its next save" {
+  io.save("ann.json", old_file)
+  var computer = Computer()
+  screen = computer.press("Ann\ry")
+  expect screen.contains("what your answers show") and screen.contains("don't point to one habit")
+  _ = computer.press("\r")
+  expect note().contains("Possible: adding the bottom numbers together")
 }
