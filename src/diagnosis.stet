@@ -109,6 +109,28 @@ pub fn finding_from(answers: [Answer]) -> Finding {
     }
   }
 
+  // Nobody is told that there's no pattern when one mistake fits two of their answers.
+  claim if result is :no_mistake {
+    every mistake: Mistake { answers.count(answer => answer.fits(mistake)) < 2 }
+  }
+
+  // If nothing is confirmed, the teacher hears of just those mistakes that fit two answers and were
+  // picked as often as they were passed over, in whatever order the answers came.
+  claim if result is :unclear(possible) {
+    every mistake: Mistake {
+      possible.has(mistake)
+        == (answers.count(answer => answer.fits(mistake))
+          >= max(2, answers.count(answer => answer.passes_over(mistake))))
+    }
+  }
+
+  // Those that fit the most answers come first.
+  claim if result is :unclear(possible) {
+    every i in 1..possible.size {
+      fit_count(answers, possible[i - 1]) >= fit_count(answers, possible[i])
+    }
+  }
+
   suspected = suspects(answers)
   if suspected.first_where(mistake => is_confirmed(answers, mistake)) is some(found) {
     prove fit_count(answers, found) >= 2
