@@ -15,6 +15,8 @@
 4. My next problem gives different choices for the mistakes that I'm most suspected of.
 5. The steps that I'm shown are correct.
 6. When I come back, I'm where I left off, and my teacher's note matches my work.
+7. Nobody is told, and no teacher reads, that a check showed no pattern when one mistake fits two of
+   its answers.
 
 ## Other rules
 - A check says nothing about right or wrong until it's over, so that it sees the learner's own
@@ -25,8 +27,11 @@
   of those answers fit no other mistake.
 - A check ends when a mistake is confirmed, after three correct answers in a row with no suspect
   left, after "none of these" three times in a row, or after eight answers.
-- If a check confirms nothing, the note lists as possible each suspect that fits two answers and was
-  picked at least as often as it was passed over. The learner is told only that no one habit showed.
+- A check shows no pattern of mistakes if it ends on three correct answers with no suspect left, and
+  no mistake fits two of its answers.
+- Otherwise, if it confirms nothing, the note lists as possible each mistake that fits two answers
+  and was picked at least as often as it was passed over, even one that's no longer suspected. Those
+  that fit most come first. The learner is told only that no one habit showed.
 - Practice answers steer the next problem too, and can confirm a mistake by themselves. That one
   leaves the note again once the practice answers no longer confirm it.
 - A new check starts that operation's scores again, and the note keeps the mistakes that stood
@@ -38,6 +43,8 @@
   spaces don't make it a different name.
 - Work is saved after every step. If that fails, the learner is told and can carry on, and the save
   is tried every five seconds. Q then doesn't sign them out, and X does, without the unsaved work.
+- `--notes` prints each note as it was last saved, so an older note follows these rules only from
+  that learner's next save.
 - A learner whose work is saved is signed out after ten minutes with no key.
 - A learner whose file is damaged can't sign in until the teacher moves it. `--notes` reports such a
   file, prints the other notes and exits with 1.

@@ -5,9 +5,9 @@ import ./question { Answer }
 // A suspect is dropped when the learner has passed over its answer this often since picking it.
 const passes_to_clear = 2
 
-// To be named as possible, a mistake has to fit this many answers, and be picked at least as often
-// as it's passed over.
-const fits_to_mention = 2
+// A mistake that fits this many answers is more than a slip. It's named as possible if it was also
+// picked at least as often as it was passed over.
+const fits_for_pattern = 2
 
 // To be confirmed, it has to be picked this many more times than it's passed over, and some of
 // those answers have to fit no other mistake. A smaller lead is often reached by guessing.
@@ -23,7 +23,7 @@ pub const longest_check = 8
 pub type Finding =
   | no_mistake
   | confirmed(Mistake)
-  // The list has the mistakes that are still possible, and may be empty.
+  // The list has the mistakes that are possible, and may be empty.
   | unclear(List<Mistake>)
 
 pub fn Finding.names(self, mistake: Mistake) -> Bool {
@@ -85,12 +85,19 @@ fn is_confirmed(answers: [Answer], mistake: Mistake) -> Bool {
     and answers.count(answer => fits_only(answer, mistake)) >= sole_fits_to_confirm
 }
 
-fn is_possible(answers: [Answer], mistake: Mistake) -> Bool {
-  fit_count(answers, mistake) >= fits_to_mention and lead(answers, mistake) >= 0
+// These needn't be suspects, since a habit can come and go.
+fn repeated_mistakes(answers: [Answer]) -> List<Mistake> {
+  claim every mistake: Mistake { result.has(mistake) == (fit_count(answers, mistake) >= 2) }
+
+  Mistake.all.filter(mistake => fit_count(answers, mistake) >= fits_for_pattern)
 }
 
 fn ends_in_streak(answers: [Answer], counts: fn(Answer) -> Bool) -> Bool {
   answers.size >= streak_to_end and answers.last_items(streak_to_end).all(counts)
+}
+
+fn ends_well(answers: [Answer]) -> Bool {
+  suspects(answers).is_empty() and ends_in_streak(answers, answer => answer.is_correct())
 }
 
 // Every screen and note that names a learner's mistake gets it from here.
@@ -131,8 +138,7 @@ pub fn finding_from(answers: [Answer]) -> Finding {
     }
   }
 
-  suspected = suspects(answers)
-  if suspected.first_where(mistake => is_confirmed(answers, mistake)) is some(found) {
+  if suspects(answers).first_where(mistake => is_confirmed(answers, mistake)) is some(found) {
     prove fit_count(answers, found) >= 2
     prove answers.count(answer => fits_only(answer, found)) >= 2
     prove every other: Mistake {
@@ -146,15 +152,16 @@ pub fn finding_from(answers: [Answer]) -> Finding {
     return :confirmed(found)
   }
 
-  if suspected.is_empty() and ends_in_streak(answers, answer => answer.is_correct()) {
-    return :no_mistake
-  }
+  repeated = repeated_mistakes(answers)
+  if repeated.is_empty() and ends_well(answers) { return :no_mistake }
 
-  :unclear(suspected.filter(mistake => is_possible(answers, mistake)))
+  possible = repeated.filter(mistake => lead(answers, mistake) >= 0)
+  :unclear(possible.sorted_by(mistake => -fit_count(answers, mistake)))
 }
 
 pub fn is_check_over(answers: [Answer]) -> Bool {
-  finding_from(answers) is not :unclear(_)
+  finding_from(answers) is :confirmed(_)
+    or ends_well(answers)
     or answers.size >= longest_check
     or ends_in_streak(answers, answer => answer.picked is none)
 }

@@ -57,6 +57,18 @@ test "a mistake that's mostly passed over is suspected, but isn't named" {
   expect suspects(answers) == [:add_across] and finding_from(answers) == :unclear([])
 }
 
+test "a cleared mistake is listed with the suspects, by how many answers it fits" {
+  answers = answers_of(across[1..]) + answers_of(["1/2 + 1/4 = 2/8", "1/3 + 1/6 = 2/18"])
+  expect suspects(answers) == [:add_multiplied_bottoms]
+  expect finding_from(answers) == :unclear([:add_across, :add_multiplied_bottoms])
+}
+
+test "a mistake that's picked twice but mostly passed over is neither named nor ruled out" {
+  answers = answers_of(across[..2]) + answers_of(correct)
+  expect finding_from(answers) == :unclear([])
+  expect is_check_over(answers) and not is_check_over(answers[..4])
+}
+
 test "a check ends after eight answers, or three in a row with no choice picked" {
   mixed = answers_of([correct[0], "1/2 + 1/4 = ?"])
   expect not is_check_over(mixed + mixed + mixed + mixed[..1])
