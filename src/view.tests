@@ -221,3 +221,28 @@ test "an older file opens at its place, and its note follows today's rules from 
   _ = computer.press("\r")
   expect note().contains("Possible: adding the bottom numbers together")
 }
+
+// A check that's all right, and then 20 practice problems right.
+fn good_start() -> Text { "R".repeat(3 + 20) }
+
+test "a habit that comes back in practice is named, and is dropped after two correct answers" {
+  var (computer, _) = ann_answers(good_start() + "WWWWWW")
+  expect computer.press("").contains("adding the bottom numbers together")
+  expect note().contains("Practice: 20 of 26 right")
+  expect note().contains("Mistake in practice: adding the bottom numbers together")
+
+  _ = computer.answer("RR")
+  expect note().contains("Practice: 22 of 28 right") and not note().contains("Mistake in practice")
+}
+
+test "a habit that came back in practice stays in the note after a new check is started" {
+  var (computer, _) = ann_answers(good_start() + "WWWWWW")
+  while computer.lesson().stage is not :offering_practice { _ = computer.press("\r") }
+  expect computer.press("t").contains("problem 1 of")
+  expect note().contains("Before this check: adding the bottom numbers together")
+}
+
+test "three wrong answers after a good start in practice name no mistake" {
+  (_, shown) = ann_answers(good_start() + "WWW")
+  expect not names_a_mistake(shown)
+}
