@@ -159,6 +159,28 @@ pub fn finding_from(answers: [Answer]) -> Finding {
   :unclear(possible.sorted_by(mistake => -fit_count(answers, mistake)))
 }
 
+// Returns the habit that a run of practice shows now.
+pub fn current_habit(answers: [Answer]) -> Mistake? {
+  // A habit is named just when the latest eight answers confirm one that's still suspected.
+  spec latest = answers.last_items(8)
+  claim if result is some(habit) { is_suspected(latest, habit) and is_confirmed(latest, habit) }
+  claim every mistake: Mistake {
+    if is_suspected(latest, mistake) and is_confirmed(latest, mistake) { result is not none }
+  }
+
+  // Nothing that came before can hide a mistake that alone fits six answers running.
+  claim every mistake: Mistake {
+    if answers.size >= 6 and answers.last_items(6).all(answer => fits_only(answer, mistake)) {
+      result == mistake
+    }
+  }
+
+  // No mistake is named on the evidence of one answer.
+  claim if result is some(habit) { latest.count(answer => answer.fits(habit)) >= 2 }
+
+  if finding_from(answers) is :confirmed(habit) { habit } else { none }
+}
+
 pub fn is_check_over(answers: [Answer]) -> Bool {
   finding_from(answers) is :confirmed(_)
     or ends_well(answers)

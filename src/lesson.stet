@@ -2,7 +2,7 @@
 import json { Json }
 import random
 import ./builder { next_question }
-import ./diagnosis { Finding, finding_from, is_check_over }
+import ./diagnosis { Finding, current_habit, finding_from, is_check_over }
 import ./mistake { Mistake }
 import ./problem { Operation, Problem }
 import ./question { Answer, Position, Question }
@@ -49,7 +49,7 @@ pub fn Lesson.finding(self) -> Finding? {
 pub fn Lesson.confirmed_mistakes(self) -> List<Mistake> {
   var mistakes = List<Mistake>()
   if @finding() is some(:confirmed(mistake)) { mistakes.push(mistake) }
-  if finding_from(@practice) is :confirmed(mistake) { mistakes.push_unique(mistake) }
+  if current_habit(@practice) is some(mistake) { mistakes.push_unique(mistake) }
   mistakes
 }
 

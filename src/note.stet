@@ -1,6 +1,6 @@
 // The short note for the teacher.
 import time
-import ./diagnosis { Finding, finding_from, fit_count }
+import ./diagnosis { Finding, current_habit, fit_count }
 import ./learner { Learner }
 import ./lesson { Lesson }
 import ./mistake { Mistake }
@@ -23,12 +23,12 @@ fn describe(lesson: Lesson) -> (Text, List<Text>) {
   var details = List<Text>()
   if lesson.finding() is some(finding) { details.append(finding_lines(finding, lesson.check)) }
   if not lesson.practice.is_empty() { details.push("Practice: {score(lesson.practice)}.") }
-  if finding_from(lesson.practice) is :confirmed(mistake) {
+  if current_habit(lesson.practice) is some(mistake) {
     details.push("Mistake in practice: {mistake.habit}.")
   }
 
   for answers in lesson.earlier_rounds {
-    if finding_from(answers) is :confirmed(mistake) {
+    if current_habit(answers) is some(mistake) {
       details.push_unique("Before this check: {mistake.habit}.")
     }
   }

@@ -1,5 +1,6 @@
 import random
-import ./helpers { answer_of, pick_by }
+import ./diagnosis { finding_from }
+import ./helpers { answer_of, checked_lesson, pick_by, practice_by }
 
 const today = time.Date { year: 2027, month: 1, day: 7 }
 
@@ -71,4 +72,30 @@ test "two mistakes that give the same answers are both only possible" {
     "Possible: finding a common bottom but not changing the tops.",
     "It fits 2 of the answers, such as 1/3 + 1/6 = 2/6.",
   ]
+}
+
+type RightAnswers = Int where 0 <= it <= 40
+
+test "no number of right answers hides a habit from the learner or the teacher" (
+  habit: Mistake,
+  right_before: RightAnswers,
+  seed: u8,
+) {
+  set_time_limit(120s)
+  run_as_written()
+  var rng = random.new(seed), lesson = checked_lesson(habit.operation, none, edit rng)
+  for _ in 0..right_before { practice_by(none, edit lesson, edit rng) }
+
+  // Until the habit is suspected, a problem may not offer its answer.
+  while not lesson.practice.any(answer => answer.fits(habit)) {
+    expect lesson.practice.size < right_before + 8
+    practice_by(habit, edit lesson, edit rng)
+  }
+
+  for _ in 0..5 { practice_by(habit, edit lesson, edit rng) }
+  expect lesson.confirmed_mistakes() == [habit]
+  expect describe(lesson).1.has("Mistake in practice: {habit.habit}.")
+
+  lesson.apply(:check_again, edit rng)
+  expect describe(lesson).1 == ["Before this check: {habit.habit}."]
 }
