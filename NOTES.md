@@ -17,6 +17,8 @@
 6. When I come back, I'm where I left off, and my teacher's note matches my work.
 7. Nobody is told, and no teacher reads, that a check showed no pattern when one mistake fits two of
    its answers.
+8. However many practice problems I got right before, they don't hide a habit that my latest answers
+   show.
 
 ## Other rules
 - A check says nothing about right or wrong until it's over, so that it sees the learner's own
@@ -32,10 +34,12 @@
 - Otherwise, if it confirms nothing, the note lists as possible each mistake that fits two answers
   and was picked at least as often as it was passed over, even one that's no longer suspected. Those
   that fit most come first. The learner is told only that no one habit showed.
-- Practice answers steer the next problem too, and can confirm a mistake by themselves. That one
-  leaves the note again once the practice answers no longer confirm it.
-- A new check starts that operation's scores again, and the note keeps the mistakes that stood
-  confirmed before it.
+- All of a lesson's answers steer its next problem, and the practice score counts every practice
+  answer.
+- Practice can confirm a mistake that's still suspected, from its latest eight answers alone. That
+  one leaves the feedback and the note again once the latest eight no longer confirm it.
+- A new check starts that operation's scores again. The note keeps each mistake that an earlier
+  check confirmed, or that the last eight answers of the practice after it did.
 - Problems use different fractions in lowest terms, with bottoms up to 12 other than 7 and 11, and a
   common bottom of at most 24. One is repeated only when no new one would separate the suspects.
 - A choice is shown as its method leaves it, and also in lowest terms if that differs.

@@ -20,6 +20,11 @@ const streak_to_end = 3
 // Sittings are short, so a check ends here even if it hasn't found anything.
 pub const longest_check = 8
 
+// Practice has no end, so it's judged on this many of its latest answers.
+const answers_in_view = 8
+
+claim longest_check <= answers_in_view
+
 pub type Finding =
   | no_mistake
   | confirmed(Mistake)
@@ -63,6 +68,7 @@ pub fn suspects(answers: [Answer]) -> List<Mistake> {
     if answers.last() is some(latest) and latest.fits(mistake) { result.has(mistake) }
   }
 
+  claim every mistake: Mistake { result.has(mistake) == is_suspected(answers, mistake) }
   claim every mistake in result { answers.any(answer => answer.fits(mistake)) }
 
   Mistake.all
@@ -83,6 +89,18 @@ proof fn sole_fits_rule_out(answers: [Answer], mistake: Mistake, other: Mistake)
 fn is_confirmed(answers: [Answer], mistake: Mistake) -> Bool {
   lead(answers, mistake) >= lead_to_confirm
     and answers.count(answer => fits_only(answer, mistake)) >= sole_fits_to_confirm
+}
+
+fn confirmed_mistake(answers: [Answer]) -> Mistake? {
+  claim if result is some(found) {
+    is_suspected(answers, found) and is_confirmed(answers, found)
+  }
+
+  claim every mistake: Mistake {
+    if is_suspected(answers, mistake) and is_confirmed(answers, mistake) { result is not none }
+  }
+
+  suspects(answers).first_where(mistake => is_confirmed(answers, mistake))
 }
 
 // These needn't be suspects, since a habit can come and go.
@@ -138,7 +156,7 @@ pub fn finding_from(answers: [Answer]) -> Finding {
     }
   }
 
-  if suspects(answers).first_where(mistake => is_confirmed(answers, mistake)) is some(found) {
+  if confirmed_mistake(answers) is some(found) {
     prove fit_count(answers, found) >= 2
     prove answers.count(answer => fits_only(answer, found)) >= 2
     prove every other: Mistake {
@@ -159,7 +177,31 @@ pub fn finding_from(answers: [Answer]) -> Finding {
   :unclear(possible.sorted_by(mistake => -fit_count(answers, mistake)))
 }
 
-// Returns the habit that a run of practice shows now.
+proof fn counts_after_run(answers: [Answer], run: Size, mistake: Mistake, other: Mistake) {
+  require run <= answers.size,
+    every i in answers.size - run..answers.size { fits_only(answers[i], mistake) }
+  claim fit_count(answers, mistake) >= run
+  claim answers.count(answer => fits_only(answer, mistake)) >= run
+  claim answers.count(answer => answer.passes_over(mistake)) <= answers.size - run
+  claim if other != mistake { fit_count(answers, other) <= answers.size - run }
+
+  if run > 0 {
+    prove fits_only(answers[answers.size - 1], mistake)
+    counts_after_run(answers[..answers.size - 1], run - 1, mistake, other)
+  }
+}
+
+proof fn six_in_a_row_confirm(answers: [Answer], mistake: Mistake) {
+  require 6 <= answers.size <= 8, answers.last_items(6).all(answer => fits_only(answer, mistake))
+  claim confirmed_mistake(answers) == mistake
+
+  counts_after_run(answers, 6, mistake, confirmed_mistake(answers) else mistake)
+  prove is_confirmed(answers, mistake)
+  prove answers[answers.size - 1].fits(mistake)
+  prove is_suspected(answers, mistake)
+}
+
+// Returns the habit that a run of practice shows now. A check is short enough to be seen whole.
 pub fn current_habit(answers: [Answer]) -> Mistake? {
   // A habit is named just when the latest eight answers confirm one that's still suspected.
   spec latest = answers.last_items(8)
@@ -178,11 +220,19 @@ pub fn current_habit(answers: [Answer]) -> Mistake? {
   // No mistake is named on the evidence of one answer.
   claim if result is some(habit) { latest.count(answer => answer.fits(habit)) >= 2 }
 
-  if finding_from(answers) is :confirmed(habit) { habit } else { none }
+  prove every mistake: Mistake {
+    if answers.size >= 6 and answers.last_items(6).all(answer => fits_only(answer, mistake)) {
+      confirmed_mistake(latest) == mistake
+    }
+  } by {
+    six_in_a_row_confirm(latest, mistake)
+  }
+
+  if finding_from(answers.last_items(answers_in_view)) is :confirmed(habit) { habit } else { none }
 }
 
 pub fn is_check_over(answers: [Answer]) -> Bool {
-  finding_from(answers) is :confirmed(_)
+  confirmed_mistake(answers) is not none
     or ends_well(answers)
     or answers.size >= longest_check
     or ends_in_streak(answers, answer => answer.picked is none)
