@@ -71,6 +71,11 @@ pub fn suspects(answers: [Answer]) -> List<Mistake> {
   claim every mistake: Mistake { result.has(mistake) == is_suspected(answers, mistake) }
   claim every mistake in result { answers.any(answer => answer.fits(mistake)) }
 
+  // This step only shortens the search for the first claim's proof.
+  prove every mistake: Mistake {
+    if answers.last() is some(latest) and latest.fits(mistake) { is_suspected(answers, mistake) }
+  }
+
   Mistake.all
     .filter(mistake => is_suspected(answers, mistake))
     .sorted_by(mistake => -fit_count(answers, mistake))
