@@ -1,13 +1,5 @@
 # Notes
 
-## Open questions
-- **Should a learner's work be protected by a PIN?** The spec doesn't ask for one. Nobody's name or
-  note is listed on the learners' screens, but anyone who types a classmate's name gets that
-  classmate's place. Two learners with one name have to add an initial or a number.
-- **Which fraction skills does the class need?** The spec names only one mistake. The tutor covers
-  adding, subtracting, multiplying and dividing two proper fractions. Problems have no mixed or
-  negative numbers.
-
 ## Rules that must always hold
 1. Every problem has exactly one choice with the correct value, and no two choices are equal.
 2. Nobody is told, and no teacher reads, that they make a mistake because of one answer.
@@ -43,6 +35,7 @@
 - Problems use different fractions in lowest terms, with bottoms up to 12 other than 7 and 11, and a
   common bottom of at most 24. One is repeated only when no new one would separate the suspects.
 - A choice is shown as its method leaves it, and also in lowest terms if that differs.
+- No learner's screen lists anyone else's name or note.
 - A name has up to 40 letters, digits, spaces, hyphens, apostrophes and periods. Case and extra
   spaces don't make it a different name.
 - Work is saved after every step. If that fails, the learner is told and can carry on, and the save
