@@ -25,6 +25,123 @@ test "all that's written for any problem has its value, and it ends in lowest te
   }
 }
 
+// Returns a sentence with # in place of each number, and those numbers.
+fn split_numbers(sentence: Str) -> (Text, List<Int>) {
+  var wording = "", numbers = List<Int>()
+  for run in sentence.bytes.chunks_by(byte => byte.is_digit()) {
+    if run[0].is_digit() {
+      numbers.push(run.to_int() else panic("not a number"))
+      wording.push('#')
+    } else {
+      wording.add(run.utf8_lossy())
+    }
+  }
+
+  (wording, numbers)
+}
+
+expect split_numbers("Add: 12 + 3.") == ("Add: # + #.", [12, 3])
+
+// What a learner has written, who does just what each sentence says.
+type Paper {
+  left: Fraction,
+  operation: Operation,
+  right: Fraction,
+  common_bottom: Int? = none,
+  renamed_count: Int = 0,
+  top: Int? = none,
+  work: Work? = none,
+}
+
+// Expects the sentence to be true, and to be about the numbers that are on the paper.
+fn Paper.follow(edit self, sentence: Str) {
+  (wording, numbers) = split_numbers(sentence)
+  (a, b, c, d) = (@left.top, @left.bottom, @right.top, @right.bottom)
+  match wording {
+    "The bottoms are the same, so the pieces are the same size." => expect b == d
+    "The pieces must be the same size, so find a common bottom. The smallest number that both # and # go into is #." => {
+      var smallest = b
+      while smallest % d != 0 { smallest += b }
+      expect b != d and numbers == [b, d, smallest]
+      @common_bottom = smallest
+    }
+    "#/# already has # on the bottom." => {
+      before = @next_to_rename()
+      expect numbers == [before.top, before.bottom, before.bottom]
+      @write_renamed(before)
+    }
+    "Multiply the top and bottom of #/# by # to get #/#." => {
+      (before, factor) = (@next_to_rename(), numbers[2])
+      after = Fraction(before.top * factor, before.bottom * factor)
+      expect factor > 1 and numbers == [before.top, before.bottom, factor, after.top, after.bottom]
+      @write_renamed(after)
+    }
+    "Add the tops: # + # = #. The bottom stays #." => {
+      expect @operation == :add and b == d and numbers == [a, c, a + c, b]
+      @work = :single(Fraction(a + c, b))
+    }
+    "Subtract the tops: # - # = #. The bottom stays #." => {
+      expect @operation == :subtract and b == d and numbers == [a, c, a - c, b]
+      @work = :single(Fraction(a - c, b))
+    }
+    "Keep the first fraction. Change ÷ to ×. Flip the second fraction, so #/# becomes #/#." => {
+      expect @operation == :divide and numbers == [c, d, d, c]
+      (@operation, @right) = (:multiply, Fraction(d, c))
+      @work = :pair(@left, :multiply, @right)
+    }
+    "Multiply the tops: # × # = #." => {
+      expect @operation == :multiply and numbers == [a, c, a * c]
+      @top = a * c
+    }
+    "Multiply the bottoms: # × # = #." => {
+      expect numbers == [b, d, b * d]
+      @work = :single(Fraction(@top else panic("the tops come first"), b * d))
+    }
+    "Simplify. Divide the top and bottom by # to get #/#."
+        | "Simplify. Divide the top and bottom by # to get #." => {
+      (factor, after) = (numbers[0], Fraction(numbers[1], numbers.get(2) else 1))
+      expect factor > 1 and @answer() == Fraction(after.top * factor, after.bottom * factor)
+      @work = :single(after)
+    }
+    "# ÷ # is # with # left over, so you can also write # #/#." => {
+      (top, bottom, whole, left_over) = (@answer().top, @answer().bottom, numbers[2], numbers[3])
+      expect numbers == [top, bottom, whole, left_over, whole, left_over, bottom]
+      expect whole > 0 and 0 < left_over < bottom and whole * bottom + left_over == top
+      @work = :mixed(whole, Fraction(left_over, bottom))
+    }
+    else => panic("nothing checks this sentence: {sentence}")
+  }
+}
+
+fn Paper.next_to_rename(self) -> Fraction { [@left, @right][@renamed_count] }
+
+fn Paper.write_renamed(edit self, value: Fraction) {
+  expect value.bottom == @common_bottom
+  if @renamed_count == 0 { @left = value } else { @right = value }
+  @renamed_count += 1
+  @work = :pair(@left, @operation, @right)
+}
+
+fn Paper.answer(self) -> Fraction {
+  some(:single(value)) = @work else panic("there's no answer on the paper")
+  value
+}
+
+test "every sentence for any problem is true, and following it gives what's written beside it" {
+  for problem in every_problem(each(Operation.all)) {
+    var paper = Paper { left: problem.left, operation: problem.operation, right: problem.right }
+    for step in steps_for(problem) {
+      before = paper.work
+      for sentence in step.instruction.lines() { paper.follow(sentence) }
+      expect step.work == if paper.work == before { none } else { paper.work }
+    }
+
+    // An answer above one ends as a whole or a mixed number.
+    expect paper.work is some(:single(last) | :mixed(_, last))
+      and (last.top < last.bottom or last.bottom == 1)
+  }
+}
+
 test "adding" {
   expect instructions("5/6 + 1/2") == [
     "The pieces must be the same size, so find a common bottom. The smallest number that both 6 and 2 go into is 6.",
