@@ -27,20 +27,63 @@ fn is_problem(left: Fraction, operation: Operation, right: Fraction) -> Bool {
 }
 
 pub fn every_problem(operation: Operation) -> List<Problem> {
-  claim every problem in result { problem.operation == operation }
-
-  var fractions = List<Fraction>(), problems = List<Problem>()
-  for bottom in 2..=max_bottom {
-    for top in 1..bottom { fractions.push(Fraction(top, bottom)) }
+  // None is left out, so a test that tries all of these has tried every problem.
+  claim every problem: Problem {
+    if problem.operation == operation { result.has(problem) }
   }
 
-  for left in fractions {
-    for right in fractions {
+  claim every problem in result { problem.operation == operation }
+
+  var problems = List<Problem>()
+  fractions = proper_fractions()
+  for i, left in fractions {
+    invariant every problem: Problem {
+      if problem.operation == operation and fractions[..i].has(problem.left) {
+        problems.has(problem)
+      }
+    }
+
+    spec before = problems
+    for j, right in fractions {
+      invariant every problem: Problem {
+        if before.has(problem)
+            or (problem.operation == operation
+              and problem.left == left
+              and fractions[..j].has(problem.right)) {
+          problems.has(problem)
+        }
+      }
+
       if is_problem(left, operation, right) { problems.push(Problem { left, operation, right }) }
     }
   }
 
   problems
+}
+
+fn proper_fractions() -> List<Fraction> {
+  claim every it: Fraction {
+    if it.top < it.bottom <= max_bottom { result.has(it) }
+  }
+
+  var fractions = List<Fraction>()
+  for bottom in 2..max_bottom + 1 {
+    invariant every it: Fraction {
+      if it.top < it.bottom < bottom { fractions.has(it) }
+    }
+
+    for top in 1..bottom {
+      invariant every it: Fraction {
+        if it.top < it.bottom < bottom or (it.bottom == bottom and it.top < top) {
+          fractions.has(it)
+        }
+      }
+
+      fractions.push(Fraction(top, bottom))
+    }
+  }
+
+  fractions
 }
 
 // What "the correct value" means. Subtracting and dividing are defined by undoing them. Claims and

@@ -11,7 +11,31 @@ pub type Work =
 // `work` is none for a step that writes nothing down yet.
 pub data Step { instruction: Text, work: Work? = none }
 
+// Returns the value of what's written, as a top and a bottom.
+spec fn value_of(work: Work) -> (Int, Int) {
+  match work {
+    :single(value) => (value.top, value.bottom)
+    :mixed(whole, rest) => (whole * rest.bottom + rest.top, rest.bottom)
+    :pair(x, :add, y) => (x.top * y.bottom + y.top * x.bottom, x.bottom * y.bottom)
+    :pair(x, :subtract, y) => (x.top * y.bottom - y.top * x.bottom, x.bottom * y.bottom)
+    :pair(x, :multiply, y) => (x.top * y.top, x.bottom * y.bottom)
+    :pair(x, :divide, y) => (x.top * y.bottom, x.bottom * y.top)
+  }
+}
+
+spec fn all_equal(steps: [Step], value: Fraction) -> Bool {
+  every step in steps {
+    if step.work is some(work) {
+      value_of(work).0 * value.bottom == value.top * value_of(work).1
+    }
+  }
+}
+
 pub fn steps_for(problem: Problem) -> List<Step> {
+  // All that's written down equals the correct answer, and the last step writes one number.
+  claim all_equal(result, problem.solution())
+  claim result.last()?.work is some(:single(_) | :mixed(_, _))
+
   method = match problem.operation {
     :add => renaming_steps(problem) + [tops_step(problem, "Add")]
     :subtract => renaming_steps(problem) + [tops_step(problem, "Subtract")]
@@ -23,10 +47,22 @@ pub fn steps_for(problem: Problem) -> List<Step> {
 }
 
 fn renaming_steps(problem: Problem) -> List<Step> {
+  claim if problem.operation is :add | :subtract { all_equal(result, problem.solution()) }
+
   (left, right) = problem.renamed()
   (first, second) = (problem.left.bottom, problem.right.bottom)
   if first == second {
     return [Step { instruction: "The bottoms are the same, so the pieces are the same size." }]
+  }
+
+  spec solution = problem.solution()
+  prove left.bottom == right.bottom
+  prove if problem.operation is :add {
+    solution.top == left.top + right.top and solution.bottom == left.bottom
+  }
+
+  prove if problem.operation is :subtract {
+    solution.top == left.top - right.top and solution.bottom == left.bottom
   }
 
   [
@@ -66,6 +102,8 @@ fn multiplying_steps(left: Fraction, right: Fraction, product: Fraction) -> List
 }
 
 fn dividing_steps(problem: Problem) -> List<Step> {
+  claim if problem.operation is :divide { all_equal(result, problem.solution()) }
+
   flipped = problem.right.flipped()
   flip = Step {
     instruction: "Keep the first fraction. Change ÷ to ×. Flip the second fraction, so {problem.right} becomes {flipped.top}/{flipped.bottom}.",
@@ -76,6 +114,8 @@ fn dividing_steps(problem: Problem) -> List<Step> {
 }
 
 fn tidying_steps(solution: Fraction) -> List<Step> {
+  claim all_equal(result, solution)
+
   var steps = List<Step>()
   lowest = solution.in_lowest_terms()
   if lowest != solution {
