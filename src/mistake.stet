@@ -27,10 +27,68 @@ pub fn mistakes_in(operation: Operation) -> List<Mistake> {
   Mistake.all.filter(mistake => mistake.operation == operation)
 }
 
+// What each habit's words mean, as the top and the bottom that someone would write. This goes by
+// the words that a teacher reads, and not by the mistake's name in the code, so that neither a
+// method nor its words can change alone.
+spec fn written_by(habit: Str, problem: Problem) -> (Int, Int)? {
+  (left, right, common) = (problem.left, problem.right, problem.common_bottom())
+  larger = if left.bottom > right.bottom { left.bottom } else { right.bottom }
+  (new_left, new_right) = (problem.renamed().0.top, problem.renamed().1.top)
+  match problem.operation {
+    :add => match habit {
+      "adding the bottom numbers together" => (left.top + right.top, left.bottom + right.bottom)
+      "adding the tops and keeping the larger bottom" => (left.top + right.top, larger)
+      "finding a common bottom but not changing the tops" => (left.top + right.top, common)
+      "adding the tops and multiplying the bottoms" =>
+        (left.top + right.top, left.bottom * right.bottom)
+      "finding a common bottom, then adding the bottoms too" => (new_left + new_right, 2 * common)
+      else => none
+    }
+    :subtract => match habit {
+      "subtracting the bottom numbers" => (gap(left.top, right.top), gap(left.bottom, right.bottom))
+      "subtracting the tops and keeping the larger bottom" => (gap(left.top, right.top), larger)
+      "finding a common bottom but not changing the tops" => (gap(left.top, right.top), common)
+      "subtracting the tops and multiplying the bottoms" =>
+        (gap(left.top, right.top), left.bottom * right.bottom)
+      else => none
+    }
+    :multiply => match habit {
+      "cross-multiplying" => (left.top * right.bottom, left.bottom * right.top)
+      "multiplying the tops and adding the bottoms" =>
+        (left.top * right.top, left.bottom + right.bottom)
+      "multiplying the tops and keeping the larger bottom" => (left.top * right.top, larger)
+      "finding a common bottom, then multiplying only the tops" => (new_left * new_right, common)
+      else => none
+    }
+    :divide => match habit {
+      "multiplying without flipping the second fraction" => times(left, right)
+      "flipping the first fraction instead of the second" =>
+        times(Fraction(left.bottom, left.top), right)
+      "flipping both fractions" =>
+        times(Fraction(left.bottom, left.top), Fraction(right.bottom, right.top))
+      "dividing the tops and keeping a common bottom" => (new_left, new_right * common)
+      else => none
+    }
+  }
+}
+
+spec fn gap(x: Int, y: Int) -> Int { max(x, y) - min(x, y) }
+
+spec fn times(x: Fraction, y: Fraction) -> (Int, Int) { (x.top * y.top, x.bottom * y.bottom) }
+
 // Returns what someone with this habit would write. It's none for another operation's problem, and
 // where the habit leads to a zero. A learner who subtracts takes the smaller number from the
 // larger.
 fn Mistake.answer(self, problem: Problem) -> Fraction? {
+  claim if problem.operation != @operation {
+    result is none
+  } else {
+    written_by(@habit, problem) is some((top, bottom)) and match result {
+      some(answer) => answer.top == top and answer.bottom == bottom
+      none => top == 0 or bottom == 0
+    }
+  }
+
   if problem.operation != @operation { return none }
   (a, b, c, d) = (problem.left.top, problem.left.bottom, problem.right.top, problem.right.bottom)
   (left, right) = problem.renamed()
@@ -61,6 +119,12 @@ fn Mistake.answer(self, problem: Problem) -> Fraction? {
 // A faulty method sometimes lands on the correct value, and such a problem says nothing about it.
 pub fn Mistake.wrong_answer(self, problem: Problem) -> Fraction? {
   claim if result is some(answer) { not problem.has_value(answer) }
+  claim result
+    == if @answer(problem) is some(answer) and not problem.has_value(answer) {
+      answer
+    } else {
+      none
+    }
 
   answer = try @answer(problem)
   solution = problem.solution()

@@ -13,6 +13,39 @@ expect wrong_answers("3/4 - 1/6") == "2/2 2/6 2/12 2/24"
 expect wrong_answers("3/4 × 5/6") == "18/20 15/10 15/6 90/12"
 expect wrong_answers("3/4 ÷ 5/6") == "15/24 20/18 24/15 9/120"
 
+// In these, the larger bottom comes first.
+expect wrong_answers("1/6 + 1/4") == "2/10 2/6 2/12 2/24 5/24"
+expect wrong_answers("5/6 - 1/4") == "4/2 4/6 4/12 4/24"
+expect wrong_answers("5/6 × 3/4") == "20/18 15/10 15/6 90/12"
+expect wrong_answers("5/6 ÷ 3/4") == "15/24 18/20 24/15 10/108"
+
+test "a learner who subtracts takes the smaller top from the larger" {
+  expect wrong_answers("3/4 - 5/8") == "2/4 2/8 2/8 2/32"
+}
+
+test "the reason why a habit fails works an example by that habit" {
+  (mistake, problem, written, words): (Mistake, Str, Str, Str) = each(
+    (:add_across, "1/2 + 1/2", "2/4", "1/2 + 1/2 = 2/4"),
+    (:add_common_bottoms, "1/2 + 1/2", "2/4", "1/2 + 1/2 = 2/4"),
+    (
+      :subtract_across,
+      "3/4 - 1/2",
+      "2/2",
+      "less half a dollar is one quarter, but this way gives 2/2",
+    ),
+    (:multiply_crosswise, "1/2 × 1/2", "2/2", "half dollar is a quarter, but this way gives 2/2"),
+    (:multiply_added_bottoms, "1/2 × 1/3", "1/5", "6 pieces, not 5"),
+    (:multiply_larger_bottom, "1/2 × 1/2", "1/2", "is a quarter, not a half"),
+    (:multiply_common_bottom, "1/2 × 1/2", "1/2", "is a quarter, not a half"),
+    (:divide_without_flip, "1/2 ÷ 1/4", "1/8", "without the flip gives 1/8"),
+    (:divide_flip_first, "1/2 ÷ 1/4", "2/4", "Flipping the first one gives 2/4"),
+    (:divide_flip_both, "1/2 ÷ 1/4", "8/1", "Flipping both gives 8"),
+    (:divide_common_bottom, "2/4 ÷ 1/4", "2/4", "is 2, not 2/4"),
+  )
+  expect mistake.wrong_answer(problem_of(problem)) == fraction_of(written)
+  expect why_it_fails(mistake).contains(words)
+}
+
 test "a habit that lands on the correct value gives no wrong answer" {
   expect wrong_answers("1/5 + 2/5") == "3/10 - - 3/25 3/10"
 }
