@@ -134,6 +134,10 @@ pub fn Mistake.wrong_answer(self, problem: Problem) -> Fraction? {
 
 // Returns whether this mistake leads to a wrong answer that has this value.
 pub fn Mistake.gives(self, problem: Problem, value: Fraction) -> Bool {
+  claim result
+    == (@wrong_answer(problem) is some(answer)
+      and answer.top * value.bottom == value.top * answer.bottom)
+
   @wrong_answer(problem) is some(answer) and answer.equals(value)
 }
 

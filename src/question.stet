@@ -1,6 +1,6 @@
 // A question is a problem with its choices, and an answer is what the learner did with one.
 import json { Json }
-import ./fraction { Fraction }
+import ./fraction { Fraction, equals_is_transitive }
 import ./mistake { Mistake }
 import ./problem { Problem }
 
@@ -24,6 +24,17 @@ pub Question is Json
 pub fn Question.of(problem: Problem, mistakes: [Mistake], correct_at: Position) -> Question? {
   claim if result is some(question) { question.problem == problem }
 
+  // Every choice but the correct one is written just as some mistake leaves it.
+  claim if result is some(question) {
+    every position, choice in question.choices {
+      if position == correct_at {
+        problem.has_value(choice)
+      } else {
+        any mistake in mistakes { mistake.wrong_answer(problem) == choice }
+      }
+    }
+  }
+
   answers = mistakes.filter_map(mistake => mistake.wrong_answer(problem))
   first = try answers.first()
   second = try answers.first_where(it => not it.equals(first))
@@ -37,6 +48,20 @@ pub fn Question.of(problem: Problem, mistakes: [Mistake], correct_at: Position) 
 
 // Returns the choice that someone who makes this mistake would pick, if it's there and it's wrong.
 pub fn Question.choice_for(self, mistake: Mistake) -> Position? {
+  claim every position, choice in @choices {
+    (result == position) == mistake.gives(@problem, choice)
+  }
+
+  prove every i in 0..choice_count {
+    every j in 0..i {
+      not (mistake.gives(@problem, @choices[i]) and mistake.gives(@problem, @choices[j]))
+    }
+  } by {
+    if mistake.wrong_answer(@problem) is some(answer) {
+      equals_is_transitive(answer, @choices[i], @choices[j])
+    }
+  }
+
   try @choices.find_where(choice => mistake.gives(@problem, choice))
 }
 
@@ -46,15 +71,25 @@ pub data Answer { question: Question, picked: Position? }
 pub fn Answer.value(self) -> Fraction? { @question.choices[try @picked] }
 
 pub fn Answer.is_correct(self) -> Bool {
+  claim result
+    == (@picked is some(position) and @question.problem.has_value(@question.choices[position]))
+
   @value() is some(value) and @question.problem.has_value(value)
 }
 
 // Returns whether the learner picked the wrong answer that this mistake gives.
 pub fn Answer.fits(self, mistake: Mistake) -> Bool {
+  claim result == (@picked is not none and @picked == @question.choice_for(mistake))
+
+  // A correct answer is never held against anyone.
+  claim if result { not @is_correct() }
+
   @value() is some(value) and mistake.gives(@question.problem, value)
 }
 
 // Returns whether this mistake's wrong answer was among the choices, and wasn't picked.
 pub fn Answer.passes_over(self, mistake: Mistake) -> Bool {
+  claim result == (@question.choice_for(mistake) is some(offered) and @picked != offered)
+
   @question.choice_for(mistake) is not none and not @fits(mistake)
 }
