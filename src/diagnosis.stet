@@ -56,6 +56,11 @@ fn fits_only(answer: Answer, mistake: Mistake) -> Bool {
 }
 
 fn is_suspected(answers: [Answer], mistake: Mistake) -> Bool {
+  // It's suspected from an answer that it gives until it's been passed over twice since.
+  claim result == any i in 0..answers.size {
+    answers[i].fits(mistake) and answers[i + 1..].count(later => later.passes_over(mistake)) < 2
+  }
+
   latest = answers.find_last_where(answer => answer.fits(mistake)) else return false
   answers[latest + 1..].count(answer => answer.passes_over(mistake)) < passes_to_clear
 }
@@ -68,6 +73,14 @@ pub fn suspects(answers: [Answer]) -> List<Mistake> {
     if answers.last() is some(latest) and latest.fits(mistake) { result.has(mistake) }
   }
 
+  // Those that fit the most answers come first, and none comes twice.
+  claim every i in 0..result.size {
+    every j in 0..i {
+      fit_count(answers, result[j]) >= fit_count(answers, result[i])
+    }
+  }
+
+  claim every mistake: Mistake { result.count_of(mistake) <= 1 }
   claim every mistake: Mistake { result.has(mistake) == is_suspected(answers, mistake) }
   claim every mistake in result { answers.any(answer => answer.fits(mistake)) }
 
@@ -76,9 +89,67 @@ pub fn suspects(answers: [Answer]) -> List<Mistake> {
     if answers.last() is some(latest) and latest.fits(mistake) { is_suspected(answers, mistake) }
   }
 
-  Mistake.all
-    .filter(mistake => is_suspected(answers, mistake))
-    .sorted_by(mistake => -fit_count(answers, mistake))
+  most_fitting_first(answers, Mistake.all.filter(mistake => is_suspected(answers, mistake)))
+}
+
+fn most_fitting_first(answers: [Answer], mistakes: [Mistake]) -> List<Mistake> {
+  claim is_permutation(result, mistakes)
+  claim every mistake: Mistake { result.has(mistake) == mistakes.has(mistake) }
+  claim every i in 0..result.size {
+    every j in 0..i {
+      fit_count(answers, result[j]) >= fit_count(answers, result[i])
+    }
+  }
+
+  mistakes.sorted_by(mistake => -fit_count(answers, mistake))
+}
+
+// Each mistake that gives an answer stays under suspicion, whatever else gives that answer and
+// whatever is picked later, until two later answers have counted against it.
+pub proof fn stays_suspected(answers: [Answer], at: Size, mistake: Mistake) {
+  require at < answers.size,
+    answers[at].fits(mistake),
+    answers[at + 1..].count(later => later.passes_over(mistake)) < 2
+  claim suspects(answers).has(mistake)
+
+  prove is_suspected(answers, mistake)
+}
+
+// Of two mistakes that gave the same answer, one is never cleared and the other kept unless a later
+// answer tells them apart.
+pub proof fn suspected_alike(answers: [Answer], shared_at: Size, one: Mistake, other: Mistake) {
+  require shared_at < answers.size,
+    answers[shared_at].fits(one),
+    answers[shared_at].fits(other),
+    every later in answers[shared_at + 1..] {
+      later.fits(one) == later.fits(other) and later.passes_over(one) == later.passes_over(other)
+    }
+
+  claim suspects(answers).has(one) == suspects(answers).has(other)
+
+  suspicion_is_shared(answers, shared_at, one, other)
+  suspicion_is_shared(answers, shared_at, other, one)
+}
+
+proof fn suspicion_is_shared(answers: [Answer], shared_at: Size, one: Mistake, other: Mistake) {
+  require shared_at < answers.size,
+    answers[shared_at].fits(one),
+    answers[shared_at].fits(other),
+    every later in answers[shared_at + 1..] {
+      later.fits(one) == later.fits(other) and later.passes_over(one) == later.passes_over(other)
+    }
+
+  claim if is_suspected(answers, one) { is_suspected(answers, other) }
+
+  if answers.find_last_where(answer => answer.fits(one)) is some(latest) {
+    prove latest >= shared_at
+    prove answers[latest].fits(other)
+    count_same(
+      answers[latest + 1..],
+      later => later.passes_over(one),
+      later => later.passes_over(other),
+    )
+  }
 }
 
 proof fn sole_fits_rule_out(answers: [Answer], mistake: Mistake, other: Mistake) {
@@ -113,6 +184,14 @@ fn repeated_mistakes(answers: [Answer]) -> List<Mistake> {
   claim every mistake: Mistake { result.has(mistake) == (fit_count(answers, mistake) >= 2) }
 
   Mistake.all.filter(mistake => fit_count(answers, mistake) >= fits_for_pattern)
+}
+
+fn possible_mistakes(answers: [Answer]) -> List<Mistake> {
+  claim every mistake: Mistake {
+    result.has(mistake) == (fit_count(answers, mistake) >= 2 and lead(answers, mistake) >= 0)
+  }
+
+  repeated_mistakes(answers).filter(mistake => lead(answers, mistake) >= 0)
 }
 
 fn ends_in_streak(answers: [Answer], counts: fn(Answer) -> Bool) -> Bool {
@@ -175,11 +254,8 @@ pub fn finding_from(answers: [Answer]) -> Finding {
     return :confirmed(found)
   }
 
-  repeated = repeated_mistakes(answers)
-  if repeated.is_empty() and ends_well(answers) { return :no_mistake }
-
-  possible = repeated.filter(mistake => lead(answers, mistake) >= 0)
-  :unclear(possible.sorted_by(mistake => -fit_count(answers, mistake)))
+  if repeated_mistakes(answers).is_empty() and ends_well(answers) { return :no_mistake }
+  :unclear(most_fitting_first(answers, possible_mistakes(answers)))
 }
 
 proof fn counts_after_run(answers: [Answer], run: Size, mistake: Mistake, other: Mistake) {

@@ -34,6 +34,13 @@ test "two mistakes that give the same answers both stay, until two answers tell 
   expect finding_from(answers) == :confirmed(:add_unchanged_tops)
 }
 
+test "two mistakes that shared an answer both outlast one pass, and a second clears each" {
+  shared = answers_of(["1/2 + 1/4 = 2/4", "1/3 + 1/6 = 3/6"])
+  expect suspects(shared) == [:add_larger_bottom, :add_unchanged_tops]
+  expect suspects(shared + answers_of(["1/4 + 1/8 = ?"])).is_empty()
+  expect suspects(shared + answers_of(["3/4 + 1/6 = 4/6"])) == [:add_larger_bottom]
+}
+
 test "a slip is forgiven" {
   slip = answers_of(across[..1])
   expect suspects(slip + answers_of(correct[..1])) == [:add_across]
