@@ -48,9 +48,7 @@ fn lead(answers: [Answer], mistake: Mistake) -> Int {
 }
 
 fn fits_only(answer: Answer, mistake: Mistake) -> Bool {
-  claim every other: Mistake {
-    if result { answer.fits(other) == (other == mistake) }
-  }
+  claim result == every other: Mistake { answer.fits(other) == (other == mistake) }
 
   Mistake.all.all(other => answer.fits(other) == (other == mistake))
 }
@@ -163,6 +161,12 @@ proof fn sole_fits_rule_out(answers: [Answer], mistake: Mistake, other: Mistake)
 }
 
 fn is_confirmed(answers: [Answer], mistake: Mistake) -> Bool {
+  // It's been picked four more times than passed over, and twice when no other mistake fit.
+  claim result
+    == (answers.count(answer => answer.fits(mistake))
+        >= answers.count(answer => answer.passes_over(mistake)) + 4
+      and answers.count(answer => fits_only(answer, mistake)) >= 2)
+
   lead(answers, mistake) >= lead_to_confirm
     and answers.count(answer => fits_only(answer, mistake)) >= sole_fits_to_confirm
 }
@@ -199,6 +203,11 @@ fn ends_in_streak(answers: [Answer], counts: fn(Answer) -> Bool) -> Bool {
 }
 
 fn ends_well(answers: [Answer]) -> Bool {
+  claim result
+    == (suspects(answers).size == 0
+      and answers.size >= 3
+      and every answer in answers.last_items(3) { answer.is_correct() })
+
   suspects(answers).is_empty() and ends_in_streak(answers, answer => answer.is_correct())
 }
 
@@ -222,6 +231,11 @@ pub fn finding_from(answers: [Answer]) -> Finding {
   claim if result is :no_mistake {
     every mistake: Mistake { answers.count(answer => answer.fits(mistake)) < 2 }
   }
+
+  // A mistake is confirmed, or the all-clear is given, just when the answers have earned it.
+  claim (result is :confirmed(_)) == (confirmed_mistake(answers) is not none)
+  claim if result is :confirmed(found) { confirmed_mistake(answers) == found }
+  claim (result is :no_mistake) == (ends_well(answers) and repeated_mistakes(answers).size == 0)
 
   // If nothing is confirmed, the teacher hears of just those mistakes that fit two answers and were
   // picked as often as they were passed over, in whatever order the answers came.
@@ -298,7 +312,11 @@ pub fn current_habit(answers: [Answer]) -> Mistake? {
     }
   }
 
+  // A mistake that a check confirmed is found again when the check is looked back on.
+  claim if answers.size <= 8 and finding_from(answers) is :confirmed(found) { result == found }
+
   // No mistake is named on the evidence of one answer.
+  claim if result is some(habit) { answers.count(answer => answer.fits(habit)) >= 2 }
   claim if result is some(habit) { latest.count(answer => answer.fits(habit)) >= 2 }
 
   prove every mistake: Mistake {
@@ -313,6 +331,15 @@ pub fn current_habit(answers: [Answer]) -> Mistake? {
 }
 
 pub fn is_check_over(answers: [Answer]) -> Bool {
+  claim result
+    == (finding_from(answers) is :confirmed(_)
+      or ends_well(answers)
+      or answers.size >= 8
+      or (answers.size >= 3 and every answer in answers.last_items(3) { answer.picked is none }))
+
+  // Nobody is judged on fewer than three answers.
+  claim if result { answers.size >= 3 }
+
   confirmed_mistake(answers) is not none
     or ends_well(answers)
     or answers.size >= longest_check
