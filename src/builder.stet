@@ -1,9 +1,12 @@
 // Builds the next question from the answers so far.
 import random
 import ./diagnosis { suspects }
+import ./fraction { Fraction }
 import ./mistake { Mistake, mistakes_in }
 import ./problem { Operation, Problem, every_problem }
-import ./question { Answer, Question, choice_count, wrong_count }
+import ./question {
+  Answer, Position, Question, choice_count, has_three_different, have_own_answers, wrong_count,
+}
 
 // This keeps the arithmetic easy, so that a wrong answer comes from the method and not the numbers.
 const max_common_bottom = 24
@@ -19,6 +22,37 @@ pub fn is_friendly(problem: Problem) -> Bool {
     )
 }
 
+spec fn tells_all_apart(problem: Problem) -> Bool {
+  is_friendly(problem) and every mistake: Mistake {
+    if mistake.operation == problem.operation { mistake.has_own_answer(problem) }
+  }
+}
+
+// With these two fractions, each mistake of any operation gives a different wrong answer.
+spec fn telling_problem(operation: Operation) -> Problem {
+  claim result.operation == operation and tells_all_apart(result)
+
+  problem = Problem { left: Fraction(3, 4), operation, right: Fraction(1, 6) }
+  prove every mistake: Mistake {
+    if mistake.operation == operation { mistake.has_own_answer(problem) }
+  } by {
+    answers_differ(problem, mistake)
+  }
+
+  problem
+}
+
+proof fn answers_differ(problem: Problem, mistake: Mistake) {
+  require problem.left == Fraction(3, 4),
+    problem.right == Fraction(1, 6),
+    mistake.operation == problem.operation
+  claim mistake.has_own_answer(problem)
+  prove problem.left.bottom.gcd(problem.right.bottom) % 2 == 0
+  prove problem.renamed() == (Fraction(9, 12), Fraction(2, 12))
+
+  cases mistake
+}
+
 // Returns whether this mistake has a wrong choice to itself, which no other mistake gives.
 fn singles_out(question: Question, mistake: Mistake) -> Bool {
   position = question.choice_for(mistake) else return false
@@ -30,40 +64,134 @@ fn times_offered(answers: [Answer], mistake: Mistake) -> Int {
   answers.count(answer => answer.question.choice_for(mistake) is not none)
 }
 
-// Returns every question that singles out all of `leading`. Any choices that are left go to the
-// first of `others`.
+// There's a wrong choice for each of `leading`, and `others` can fill any that are left.
+spec fn fills_choices(operation: Operation, leading: [Mistake], others: [Mistake]) -> Bool {
+  leading.size <= wrong_count
+    and has_three_different(others)
+    and (every mistake in leading { mistake.operation == operation })
+    and (every mistake in others { mistake.operation == operation })
+}
+
+// Returns none unless the question singles out all of `leading`. Any choices that are left go to
+// the first of `others`.
+fn question_separating(
+  problem: Problem,
+  leading: [Mistake],
+  others: [Mistake],
+  correct_at: Position,
+) -> Question? {
+  claim if result is some(question) {
+    question.problem == problem and every mistake in leading { singles_out(question, mistake) }
+  }
+
+  claim if tells_all_apart(problem) and fills_choices(problem.operation, leading, others) {
+    result is not none
+  }
+
+  mistakes = leading + others
+  spec is_sure = tells_all_apart(problem) and fills_choices(problem.operation, leading, others)
+  prove if is_sure { have_own_answers(problem, mistakes) }
+  prove if is_sure { has_three_different(mistakes) }
+  question = try Question.of(problem, mistakes, correct_at)
+  prove every mistake in leading {
+    if is_sure { singles_out(question, mistake) }
+  } by {
+    prove mistakes.first_items(wrong_count).has(mistake)
+    own_answer_singles_out(question, mistake)
+  }
+
+  if leading.all(mistake => singles_out(question, mistake)) { question } else { none }
+}
+
+proof fn own_answer_singles_out(question: Question, mistake: Mistake) {
+  require mistake.has_own_answer(question.problem),
+    mistake.wrong_answer(question.problem) is some(answer) and question.choices.has(answer)
+  claim singles_out(question, mistake)
+}
+
+// Returns every question with easy numbers that singles out all of `leading`.
 fn questions_separating(
   operation: Operation,
   leading: [Mistake],
   others: [Mistake],
   edit rng: random.Rng,
 ) -> List<Question> {
-  claim every question in result { question.problem.operation == operation }
+  claim every question in result {
+    question.problem.operation == operation and is_friendly(question.problem)
+  }
 
-  mistakes = leading + others
-  every_problem(operation)
-    .filter(problem => is_friendly(problem))
-    .filter_map(problem => Question.of(problem, mistakes, rng.below(choice_count)))
-    .filter(question => leading.all(mistake => singles_out(question, mistake)))
+  claim every question in result {
+    every mistake in leading { singles_out(question, mistake) }
+  }
+
+  claim if fills_choices(operation, leading, others) { result.size > 0 }
+
+  var questions = List<Question>()
+  problems = every_problem(operation)
+  spec telling = telling_problem(operation)
+  prove problems.has(telling)
+  for at, problem in problems {
+    invariant if fills_choices(operation, leading, others) and problems[..at].has(telling) {
+      questions.size > 0
+    }
+
+    if not is_friendly(problem) { continue }
+    if question_separating(problem, leading, others, rng.below(choice_count)) is some(question) {
+      questions.push(question)
+    }
+  }
+
+  questions
+}
+
+// Returns the operation's mistakes, starting with those whose answers have been offered least.
+fn least_offered_first(
+  operation: Operation,
+  answers: [Answer],
+  edit rng: random.Rng,
+) -> List<Mistake> {
+  claim every mistake: Mistake { result.has(mistake) == (mistake.operation == operation) }
+
+  var mistakes = mistakes_in(operation)
+  rng.shuffle(edit mistakes)
+  mistakes.sort_by(mistake => times_offered(answers, mistake))
+  mistakes
 }
 
 pub fn next_question(operation: Operation, answers: [Answer], edit rng: random.Rng) -> Question {
+  proved require every answer in answers { answer.question.problem.operation == operation }
+
+  // There's always such a question, whatever has been answered.
+  claim never panics
+
   // Each of the leading suspects has a choice to itself, so the answer tells them apart.
   claim every mistake in suspects(answers).first_items(wrong_count) { singles_out(result, mistake) }
-  claim result.problem.operation == operation
+  claim result.problem.operation == operation and is_friendly(result.problem)
 
   suspected = suspects(answers)
-  var others = mistakes_in(operation)
-  rng.shuffle(edit others)
-  others.sort_by(mistake => times_offered(answers, mistake))
-  untried = others.filter(mistake => times_offered(answers, mistake) == 0)
+  leading = suspected.first_items(wrong_count)
+  others = least_offered_first(operation, answers, edit rng)
+  prove has_three_different(others)
+  prove fills_choices(operation, leading, others)
+  best_of(questions_separating(operation, leading, others, edit rng), answers, others, edit rng)
+}
 
-  var candidates =
-    questions_separating(operation, suspected.first_items(wrong_count), others, edit rng)
+// Best is a new problem, then one that tries the most untried mistakes, then an easy one.
+fn best_of(
+  take candidates: List<Question>,
+  answers: [Answer],
+  mistakes: [Mistake],
+  edit rng: random.Rng,
+) -> Question {
+  require candidates.size > 0
+  claim (old candidates).has(result)
+  claim every other in old candidates {
+    times_asked(answers, result.problem) <= times_asked(answers, other.problem)
+  }
+
+  untried = mistakes.filter(mistake => times_offered(answers, mistake) == 0)
   rng.shuffle(edit candidates)
   candidates.sort_by_int(question => times_asked(answers, question.problem))
-
-  // Best is a new problem, then one that tries the most untried mistakes, then an easy one.
   best = candidates.first_items(sample_size).min_by(
     question => (
       times_asked(answers, question.problem),
@@ -71,7 +199,7 @@ pub fn next_question(operation: Operation, answers: [Answer], edit rng: random.R
       question.problem.left.bottom * question.problem.right.bottom,
     )
   )
-  best else panic("some problem separates any three mistakes of one operation")
+  best else never
 }
 
 fn times_asked(answers: [Answer], problem: Problem) -> Int {

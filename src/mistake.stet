@@ -24,6 +24,8 @@ pub table Mistake             | operation: Operation | habit: Str {
 }
 
 pub fn mistakes_in(operation: Operation) -> List<Mistake> {
+  claim every mistake: Mistake { result.has(mistake) == (mistake.operation == operation) }
+
   Mistake.all.filter(mistake => mistake.operation == operation)
 }
 
@@ -139,6 +141,12 @@ pub fn Mistake.gives(self, problem: Problem, value: Fraction) -> Bool {
       and answer.top * value.bottom == value.top * answer.bottom)
 
   @wrong_answer(problem) is some(answer) and answer.equals(value)
+}
+
+// This mistake leads to a wrong answer that no other mistake gives.
+pub spec fn Mistake.has_own_answer(self, problem: Problem) -> Bool {
+  @wrong_answer(problem) is some(answer)
+    and every other: Mistake { other.gives(problem, answer) == (other == self) }
 }
 
 // Tells the learner why this can't be the method.

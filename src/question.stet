@@ -19,6 +19,19 @@ pub type Question { pub readonly problem: Problem, pub readonly choices: [Fracti
 
 pub Question is Json
 
+// Each of these mistakes has a wrong answer to this problem, which no other mistake gives.
+pub spec fn have_own_answers(problem: Problem, mistakes: [Mistake]) -> Bool {
+  every mistake in mistakes { mistake.has_own_answer(problem) }
+}
+
+pub spec fn has_three_different(mistakes: [Mistake]) -> Bool {
+  any a in mistakes {
+    any b in mistakes {
+      any c in mistakes { a != b and b != c and a != c }
+    }
+  }
+}
+
 // Makes the wrong choices from the first of `mistakes` that give different answers. Returns none if
 // they give too few.
 pub fn Question.of(problem: Problem, mistakes: [Mistake], correct_at: Position) -> Question? {
@@ -35,7 +48,32 @@ pub fn Question.of(problem: Problem, mistakes: [Mistake], correct_at: Position) 
     }
   }
 
+  // Given three mistakes whose answers differ, there's a question, and it offers those of the first
+  // three.
+  claim if have_own_answers(problem, mistakes) {
+    if has_three_different(mistakes) { result is not none }
+  }
+
+  claim if have_own_answers(problem, mistakes) and result is some(question) {
+    every mistake in mistakes.first_items(wrong_count) {
+      mistake.wrong_answer(problem) is some(answer) and question.choices.has(answer)
+    }
+  }
+
   answers = mistakes.filter_map(mistake => mistake.wrong_answer(problem))
+  prove if have_own_answers(problem, mistakes) { answers.size == mistakes.size }
+  prove if have_own_answers(problem, mistakes) {
+    every i in 0..mistakes.size { mistakes[i].wrong_answer(problem) == answers[i] }
+  }
+
+  prove if have_own_answers(problem, mistakes) {
+    every i in 0..mistakes.size {
+      every j in 0..mistakes.size {
+        answers[i].equals(answers[j]) == (mistakes[i] == mistakes[j])
+      }
+    }
+  }
+
   first = try answers.first()
   second = try answers.first_where(it => not it.equals(first))
   third = try answers.first_where(it => not it.equals(first) and not it.equals(second))
