@@ -158,6 +158,78 @@ fn least_offered_first(
   mistakes
 }
 
+// The first three suspects each have a wrong choice that no other mistake would pick. That leaves
+// no room for the rest, so the answer can count neither for them nor against them.
+pub spec fn separates(question: Question, suspected: [Mistake]) -> Bool {
+  every rank, mistake in suspected {
+    if rank < 3 {
+      question.choice_for(mistake) is some(own)
+        and every other: Mistake { other == mistake or question.choice_for(other) != own }
+    } else {
+      question.choice_for(mistake) is none
+    }
+  }
+}
+
+proof fn singling_out_separates(question: Question, suspected: [Mistake]) {
+  require every mistake in suspected.first_items(3) { singles_out(question, mistake) },
+    every mistake: Mistake { suspected.count_of(mistake) <= 1 }
+  claim separates(question, suspected)
+
+  prove every i in 0..suspected.size {
+    every j in 0..i { suspected[i] != suspected[j] }
+  } by {
+    listed_once(suspected, i, j)
+  }
+
+  prove every rank in 0..min(3, suspected.size) {
+    question.choice_for(suspected[rank]) is some(own) and every other: Mistake {
+      other == suspected[rank] or question.choice_for(other) != own
+    }
+  } by {
+    has_choice_alone(question, suspected[rank])
+  }
+
+  prove every rank in 3..suspected.size { question.choice_for(suspected[rank]) is none } by {
+    three_fill_the_choices(question, suspected[0], suspected[1], suspected[2], suspected[rank])
+  }
+}
+
+proof fn listed_once(mistakes: [Mistake], i: Int, j: Int) {
+  require 0 <= j < i < mistakes.size, mistakes.count_of(mistakes[i]) <= 1
+  claim mistakes[i] != mistakes[j]
+
+  count_of_concat(mistakes[..i], mistakes[i..], mistakes[i])
+  prove mistakes[..i] + mistakes[i..] == mistakes
+  prove mistakes[i..].count_of(mistakes[i]) >= 1
+  prove if mistakes[j] == mistakes[i] { mistakes[..i].count_of(mistakes[i]) >= 1 }
+}
+
+proof fn has_choice_alone(question: Question, mistake: Mistake) {
+  require singles_out(question, mistake)
+  claim question.choice_for(mistake) is some(own)
+    and every other: Mistake { other == mistake or question.choice_for(other) != own }
+}
+
+proof fn three_fill_the_choices(
+  question: Question,
+  a: Mistake,
+  b: Mistake,
+  c: Mistake,
+  other: Mistake,
+) {
+  require question.choice_for(a) is some(at_a)
+    and question.choice_for(b) is some(at_b)
+    and question.choice_for(c) is some(at_c)
+    and at_a != at_b
+    and at_b != at_c
+    and at_a != at_c
+    and question.choice_for(other) != at_a
+    and question.choice_for(other) != at_b
+    and question.choice_for(other) != at_c
+  claim question.choice_for(other) is none
+}
+
 pub fn next_question(operation: Operation, answers: [Answer], edit rng: random.Rng) -> Question {
   proved require every answer in answers { answer.question.problem.operation == operation }
 
@@ -168,12 +240,18 @@ pub fn next_question(operation: Operation, answers: [Answer], edit rng: random.R
   claim every mistake in suspects(answers).first_items(wrong_count) { singles_out(result, mistake) }
   claim result.problem.operation == operation and is_friendly(result.problem)
 
+  // However many suspects there are, no two would pick alike unless both have to wait their turn.
+  claim separates(result, suspects(answers))
+
   suspected = suspects(answers)
   leading = suspected.first_items(wrong_count)
   others = least_offered_first(operation, answers, edit rng)
   prove has_three_different(others)
   prove fills_choices(operation, leading, others)
-  best_of(questions_separating(operation, leading, others, edit rng), answers, others, edit rng)
+  question =
+    best_of(questions_separating(operation, leading, others, edit rng), answers, others, edit rng)
+  proof singling_out_separates(question, suspected)
+  question
 }
 
 // Best is a new problem, then one that tries the most untried mistakes, then an easy one.

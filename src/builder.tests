@@ -1,7 +1,6 @@
 // Simulated learners take whole checks.
 import ./diagnosis { Finding, finding_from, is_check_over, longest_check }
-import ./helpers { answer_of, pick_by }
-import ./question { Position }
+import ./helpers { answer_of, pick_by, problem_of }
 
 // `pick` gets each question and the number of answers before it.
 fn take_check(
@@ -40,6 +39,43 @@ test "two mistakes that shared an answer get different choices next" {
   larger = question.choice_for(:add_larger_bottom)
   unchanged = question.choice_for(:add_unchanged_tops)
   expect larger is not none and unchanged is not none and larger != unchanged
+}
+
+// Picks the answer of the first of these mistakes, on a problem where all their answers differ.
+fn answer_among(offered: [Mistake]) -> Answer {
+  question = Question.of(problem_of("3/4 + 1/6"), offered, 0) else panic("too few choices")
+  Answer { question, picked: question.choice_for(offered[0]) }
+}
+
+// The first three of these leave four suspects, and the last adds a fifth.
+fn scattered_answers() -> List<Answer> {
+  [
+    answer_of("1/2 + 1/4 = 2/4"),
+    answer_of("1/2 + 1/3 = 2/6"),
+    answer_among([:add_across, :add_common_bottoms, :add_unchanged_tops]),
+    answer_among([:add_common_bottoms, :add_across, :add_multiplied_bottoms]),
+  ]
+}
+
+test "four suspects would each give a different answer to the next problem" {
+  var rng = random.new(each(0..20))
+  answers = scattered_answers()[..3]
+  question = next_question(:add, answers, edit rng)
+  picks = suspects(answers).map(mistake => pick_by(mistake, question))
+  expect picks.size == 4 and picks.all(pick => picks.count(other => other == pick) == 1)
+}
+
+test "each of five suspects gets its turn, and stays under suspicion until then" {
+  habit = each(mistakes_in(:add))
+  var rng = random.new(each(0..10)), answers = scattered_answers()
+  expect suspects(answers).size == 5
+  for _ in 0..3 {
+    question = next_question(:add, answers, edit rng)
+    answers.push(Answer { question, picked: pick_by(habit, question) })
+    expect suspects(answers).has(habit)
+  }
+
+  expect answers.last_items(3).any(answer => answer.fits(habit))
 }
 
 test "each mistake is found within six answers" {

@@ -86,6 +86,7 @@ pub fn Question.of(problem: Problem, mistakes: [Mistake], correct_at: Position) 
 
 // Returns the choice that someone who makes this mistake would pick, if it's there and it's wrong.
 pub fn Question.choice_for(self, mistake: Mistake) -> Position? {
+  claim if result is some(position) { not @problem.has_value(@choices[position]) }
   claim every position, choice in @choices {
     (result == position) == mistake.gives(@problem, choice)
   }
