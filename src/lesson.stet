@@ -1,8 +1,8 @@
 // One learner's work on one operation: a check, its result, the correct steps and then practice.
 import json { Json }
 import random
-import ./builder { next_question }
-import ./diagnosis { Finding, current_habit, finding_from, is_check_over }
+import ./builder { next_question, separates }
+import ./diagnosis { Finding, current_habit, finding_from, is_check_over, suspects }
 import ./mistake { Mistake }
 import ./problem { Operation, Problem }
 import ./question { Answer, Position, Question }
@@ -37,6 +37,9 @@ pub type Lesson {
 pub Lesson is Json
 
 pub fn Lesson.new(operation: Operation, edit rng: random.Rng) -> Lesson {
+  claim result.operation == operation and result.stage is :checking(_)
+  claim result.check.size == 0 and result.practice.size == 0
+
   Lesson { operation, stage: :checking(next_question(operation, [], edit rng)) }
 }
 
@@ -58,8 +61,57 @@ pub fn Lesson.is_between_problems(self) -> Bool {
   @stage is :offering_practice | :giving_feedback(_)
 }
 
+// Returns the question that's waiting for an answer, if any.
+spec fn Lesson.question(self) -> Question? {
+  if @stage is :checking(question) | :practicing(question) { question } else { none }
+}
+
 // An action that the stage has no use for changes nothing.
 pub fn Lesson.apply(edit self, action: Action, edit rng: random.Rng) {
+  spec before = old self
+
+  // An answer is recorded once, as it was given, with the question that was on the screen.
+  claim if action is :answer(picked) and before.stage is :checking(question) {
+    @check == before.check + [Answer { question, picked }] and @practice == before.practice
+  }
+
+  claim if action is :answer(picked) and before.stage is :practicing(question) {
+    @practice == before.practice + [Answer { question, picked }]
+      and @check == before.check
+      and @stage == :giving_feedback(Answer { question, picked })
+  }
+
+  // Nothing else changes the answers, but for a new check, which puts them with the earlier ones.
+  claim if action is :check_again and before.is_between_problems() {
+    @earlier_rounds == before.earlier_rounds + [before.check, before.practice]
+      and @check.size == 0
+      and @practice.size == 0
+  } else {
+    @earlier_rounds == before.earlier_rounds
+      and ((action is :answer(_) and before.question() is not none)
+        or (@check == before.check and @practice == before.practice))
+  }
+
+  // A check goes on until it's over, and then shows its result.
+  claim if before.stage is :checking(_) {
+    if action is not :answer(_) {
+      @stage == before.stage
+    } else if is_check_over(@check) {
+      @stage is :showing_result
+    } else {
+      @stage is :checking(_)
+    }
+  }
+
+  // Each new question separates the mistakes that this lesson's answers put under suspicion.
+  claim if @stage != before.stage and @stage is :checking(question) {
+    separates(question, suspects(@check))
+  }
+
+  claim if @stage != before.stage and @stage is :practicing(question) {
+    separates(question, suspects(@check + @practice))
+  }
+
   match action {
     :answer(picked) => @answer(picked, edit rng)
     :go_on => @go_on(edit rng)
