@@ -5,7 +5,7 @@ import ./diagnosis { fit_count, longest_check }
 import ./drawing { Line, bar }
 import ./fraction { Fraction }
 import ./lesson { Action, Lesson }
-import ./mistake { Mistake, why_it_fails }
+import ./mistake { Mistake, habit_of, why_it_fails }
 import ./problem { Problem }
 import ./question { Answer, Position, Question, choice_count }
 import ./steps { Step, steps_for }
@@ -123,7 +123,7 @@ fn show_result(title: Str, lesson: Lesson) -> Action? {
         ui.text("Your method looks right. I found no pattern of mistakes.", style: good)
       :confirmed(mistake) => {
         ui.text(
-          "{fit_count(lesson.check, mistake)} of your {lesson.check.size} answers match one habit, which you can change:\n{mistake.habit}.",
+          "{fit_count(lesson.check, mistake)} of your {lesson.check.size} answers match one habit, which you can change:\n{habit_of(mistake)}.",
           style: caution,
         )
         ui.text(why_it_fails(mistake))
@@ -211,7 +211,7 @@ fn show_feedback(title: Str, lesson: Lesson, answer: Answer) -> Action? {
 
     // One wrong answer is put down to a mistake only if other answers have confirmed it.
     if lesson.confirmed_mistakes().first_where(mistake => answer.fits(mistake)) is some(mistake) {
-      ui.text("Your answer matches this habit:\n{mistake.habit}.", style: strong)
+      ui.text("Your answer matches this habit:\n{habit_of(mistake)}.", style: strong)
       ui.text(why_it_fails(mistake))
     }
 

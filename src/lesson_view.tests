@@ -21,7 +21,7 @@ fn new_lesson() -> Lesson {
 }
 
 fn names_a_mistake(screen: Str) -> Bool {
-  Mistake.all.any(mistake => screen.contains(mistake.habit))
+  Mistake.all.any(mistake => screen.contains(habit_of(mistake)))
 }
 
 test "a letter in either case marks a choice, and Enter gives it as the answer" {

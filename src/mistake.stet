@@ -2,25 +2,46 @@
 import ./fraction { Fraction }
 import ./problem { Operation, Problem, value_is_unique }
 
-// `habit` is read by both the learner and the teacher.
-pub table Mistake             | operation: Operation | habit: Str {
-  add_across                  | :add                 | "adding the bottom numbers together"
-  add_larger_bottom           | :add                 | "adding the tops and keeping the larger bottom"
-  add_unchanged_tops          | :add                 | "finding a common bottom but not changing the tops"
-  add_multiplied_bottoms      | :add                 | "adding the tops and multiplying the bottoms"
-  add_common_bottoms          | :add                 | "finding a common bottom, then adding the bottoms too"
-  subtract_across             | :subtract            | "subtracting the bottom numbers"
-  subtract_larger_bottom      | :subtract            | "subtracting the tops and keeping the larger bottom"
-  subtract_unchanged_tops     | :subtract            | "finding a common bottom but not changing the tops"
-  subtract_multiplied_bottoms | :subtract            | "subtracting the tops and multiplying the bottoms"
-  multiply_crosswise          | :multiply            | "cross-multiplying"
-  multiply_added_bottoms      | :multiply            | "multiplying the tops and adding the bottoms"
-  multiply_larger_bottom      | :multiply            | "multiplying the tops and keeping the larger bottom"
-  multiply_common_bottom      | :multiply            | "finding a common bottom, then multiplying only the tops"
-  divide_without_flip         | :divide              | "multiplying without flipping the second fraction"
-  divide_flip_first           | :divide              | "flipping the first fraction instead of the second"
-  divide_flip_both            | :divide              | "flipping both fractions"
-  divide_common_bottom        | :divide              | "dividing the tops and keeping a common bottom"
+pub table Mistake             | operation: Operation {
+  add_across                  | :add
+  add_larger_bottom           | :add
+  add_unchanged_tops          | :add
+  add_multiplied_bottoms      | :add
+  add_common_bottoms          | :add
+  subtract_across             | :subtract
+  subtract_larger_bottom      | :subtract
+  subtract_unchanged_tops     | :subtract
+  subtract_multiplied_bottoms | :subtract
+  multiply_crosswise          | :multiply
+  multiply_added_bottoms      | :multiply
+  multiply_larger_bottom      | :multiply
+  multiply_common_bottom      | :multiply
+  divide_without_flip         | :divide
+  divide_flip_first           | :divide
+  divide_flip_both            | :divide
+  divide_common_bottom        | :divide
+}
+
+// These words are read by both the learner and the teacher. They aren't a column of Mistake,
+// because claims say when a function may be called, and can't say that of a column.
+pub table habit_of(mistake: Mistake) -> Str {
+  :add_across                  => "adding the bottom numbers together"
+  :add_larger_bottom           => "adding the tops and keeping the larger bottom"
+  :add_unchanged_tops          => "finding a common bottom but not changing the tops"
+  :add_multiplied_bottoms      => "adding the tops and multiplying the bottoms"
+  :add_common_bottoms          => "finding a common bottom, then adding the bottoms too"
+  :subtract_across             => "subtracting the bottom numbers"
+  :subtract_larger_bottom      => "subtracting the tops and keeping the larger bottom"
+  :subtract_unchanged_tops     => "finding a common bottom but not changing the tops"
+  :subtract_multiplied_bottoms => "subtracting the tops and multiplying the bottoms"
+  :multiply_crosswise          => "cross-multiplying"
+  :multiply_added_bottoms      => "multiplying the tops and adding the bottoms"
+  :multiply_larger_bottom      => "multiplying the tops and keeping the larger bottom"
+  :multiply_common_bottom      => "finding a common bottom, then multiplying only the tops"
+  :divide_without_flip         => "multiplying without flipping the second fraction"
+  :divide_flip_first           => "flipping the first fraction instead of the second"
+  :divide_flip_both            => "flipping both fractions"
+  :divide_common_bottom        => "dividing the tops and keeping a common bottom"
 }
 
 pub fn mistakes_in(operation: Operation) -> List<Mistake> {
@@ -85,7 +106,7 @@ fn Mistake.answer(self, problem: Problem) -> Fraction? {
   claim if problem.operation != @operation {
     result is none
   } else {
-    written_by(@habit, problem) is some((top, bottom)) and match result {
+    written_by(habit_of(self), problem) is some((top, bottom)) and match result {
       some(answer) => answer.top == top and answer.bottom == bottom
       none => top == 0 or bottom == 0
     }

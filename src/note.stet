@@ -3,11 +3,16 @@ import time
 import ./diagnosis { Finding, current_habit, fit_count }
 import ./learner { Learner }
 import ./lesson { Lesson }
-import ./mistake { Mistake }
+import ./mistake { Mistake, habit_of }
 import ./question { Answer }
+
+const all_clear = "No pattern of mistakes."
 
 // Returns the note's lines.
 pub fn note_on(learner: Learner, today: time.Date) -> List<Text> {
+  // Work is saved with its note, so it would be lost if the note couldn't be written.
+  claim never panics
+
   var lines: List<Text> = ["{learner.name}, last worked on {today}"]
   for lesson in learner.lessons {
     (summary, details) = describe(lesson)
@@ -20,19 +25,36 @@ pub fn note_on(learner: Learner, today: time.Date) -> List<Text> {
 }
 
 fn describe(lesson: Lesson) -> (Text, List<Text>) {
-  var details = List<Text>()
-  if lesson.finding() is some(finding) { details.append(finding_lines(finding, lesson.check)) }
-  if not lesson.practice.is_empty() { details.push("Practice: {score(lesson.practice)}.") }
-  if current_habit(lesson.practice) is some(mistake) {
-    details.push("Mistake in practice: {mistake.habit}.")
+  // A mistake is named only if it fits two answers of one check, or of one run of practice.
+  claim before habit_of(mistake) {
+    fit_count(lesson.check, mistake) >= 2
+      or fit_count(lesson.practice, mistake) >= 2
+      or any answers in lesson.earlier_rounds { fit_count(answers, mistake) >= 2 }
   }
 
-  for answers in lesson.earlier_rounds {
+  // The all-clear is given only after a check in which no mistake fits two answers.
+  claim if result.1.has(all_clear) {
+    lesson.stage is not :checking(_)
+      and every mistake: Mistake { fit_count(lesson.check, mistake) < 2 }
+  }
+
+  // The teacher hears of each mistake that was confirmed.
+  claim if lesson.finding() is some(:confirmed(mistake)) {
+    result.1.has("Mistake: {habit_of(mistake)}.")
+  }
+
+  claim if current_habit(lesson.practice) is some(mistake) {
+    result.1.has("Mistake in practice: {habit_of(mistake)}.")
+  }
+
+  claim every answers in lesson.earlier_rounds {
     if current_habit(answers) is some(mistake) {
-      details.push_unique("Before this check: {mistake.habit}.")
+      result.1.has("Before this check: {habit_of(mistake)}.")
     }
   }
 
+  details =
+    check_lines(lesson) + practice_lines(lesson.practice) + earlier_lines(lesson.earlier_rounds)
   summary = if lesson.finding() is none {
     "the check isn't finished."
   } else {
@@ -42,20 +64,78 @@ fn describe(lesson: Lesson) -> (Text, List<Text>) {
   (summary, details)
 }
 
+fn check_lines(lesson: Lesson) -> List<Text> {
+  claim result.has(all_clear) == (lesson.finding() is some(:no_mistake))
+  claim if lesson.finding() is some(:confirmed(mistake)) {
+    result.has("Mistake: {habit_of(mistake)}.")
+  }
+
+  finding_lines(lesson.finding() else return [], lesson.check)
+}
+
+fn practice_lines(practice: [Answer]) -> List<Text> {
+  claim not result.has(all_clear)
+  claim if current_habit(practice) is some(mistake) {
+    result.has("Mistake in practice: {habit_of(mistake)}.")
+  }
+
+  var lines = List<Text>()
+  if not practice.is_empty() { lines.push("Practice: {score(practice)}.") }
+  if current_habit(practice) is some(mistake) {
+    lines.push("Mistake in practice: {habit_of(mistake)}.")
+  }
+
+  lines
+}
+
+fn earlier_lines(rounds: [List<Answer>]) -> List<Text> {
+  claim not result.has(all_clear)
+  claim every answers in rounds {
+    if current_habit(answers) is some(mistake) {
+      result.has("Before this check: {habit_of(mistake)}.")
+    }
+  }
+
+  var lines = List<Text>()
+  for at, answers in rounds {
+    invariant not lines.has(all_clear)
+    invariant every done in rounds[..at] {
+      if current_habit(done) is some(mistake) {
+        lines.has("Before this check: {habit_of(mistake)}.")
+      }
+    }
+
+    if current_habit(answers) is some(mistake) {
+      lines.push_unique("Before this check: {habit_of(mistake)}.")
+    }
+  }
+
+  lines
+}
+
 fn score(answers: [Answer]) -> Text {
   "{answers.count(answer => answer.is_correct())} of {answers.size} right"
 }
 
 fn finding_lines(finding: Finding, check: [Answer]) -> List<Text> {
+  proved require every mistake: Mistake {
+    if finding.names(mistake) { fit_count(check, mistake) >= 2 }
+  }
+
+  claim result.has(all_clear) == (finding is :no_mistake)
+
   match finding {
-    :no_mistake => ["No pattern of mistakes."]
-    :confirmed(mistake) => ["Mistake: {mistake.habit}.", evidence(mistake, check)]
+    :no_mistake => [all_clear]
+    :confirmed(mistake) => ["Mistake: {habit_of(mistake)}.", evidence(mistake, check)]
     :unclear(possible) => ["No mistake was confirmed. Ask to see a problem worked on paper."]
-      + possible.flat_map(mistake => ["Possible: {mistake.habit}.", evidence(mistake, check)])
+      + possible.flat_map(mistake => ["Possible: {habit_of(mistake)}.", evidence(mistake, check)])
   }
 }
 
 fn evidence(mistake: Mistake, check: [Answer]) -> Text {
+  proved require fit_count(check, mistake) >= 2
+  claim result != all_clear
+
   example =
     check.last_where(answer => answer.fits(mistake)) else panic("a named mistake fits some answer")
   picked = example.value() else panic("an answer that fits has a value")

@@ -94,8 +94,8 @@ test "no number of right answers hides a habit from the learner or the teacher" 
 
   for _ in 0..5 { practice_by(habit, edit lesson, edit rng) }
   expect lesson.confirmed_mistakes() == [habit]
-  expect describe(lesson).1.has("Mistake in practice: {habit.habit}.")
+  expect describe(lesson).1.has("Mistake in practice: {habit_of(habit)}.")
 
   lesson.apply(:check_again, edit rng)
-  expect describe(lesson).1 == ["Before this check: {habit.habit}."]
+  expect describe(lesson).1 == ["Before this check: {habit_of(habit)}."]
 }

@@ -4,7 +4,7 @@ import random
 import system { FakeDisk }
 import zone { Zone }
 import ./helpers { is_cut_off, pick_by }
-import ./mistake { Mistake, mistakes_in }
+import ./mistake { Mistake, habit_of, mistakes_in }
 import ./question { Answer, choice_count }
 import ./records { Records, read_note }
 
@@ -107,7 +107,7 @@ fn has_two_answers_for(learner: Learner, habit: Str) -> Bool {
     lesson => lesson.check + lesson.practice + lesson.earlier_rounds.flat_map(round => copy round)
   )
   Mistake.all.any(
-    mistake => mistake.habit == habit and answers.count(answer => answer.fits(mistake)) >= 2
+    mistake => habit_of(mistake) == habit and answers.count(answer => answer.fits(mistake)) >= 2
   )
 }
 
@@ -127,7 +127,9 @@ test "whatever is typed, it fits the screen, it's saved, and one answer names no
 
     shown = screen + read_note("ann.json").join("\n")
     for mistake in Mistake.all {
-      if shown.contains(mistake.habit) { expect has_two_answers_for(learner, mistake.habit) }
+      if shown.contains(habit_of(mistake)) {
+        expect has_two_answers_for(learner, habit_of(mistake))
+      }
     }
   }
 }
@@ -150,7 +152,9 @@ fn Computer.lesson(self) -> Lesson {
 
 fn note() -> Text { read_note("ann.json").join("\n") }
 
-fn names_a_mistake(shown: Str) -> Bool { Mistake.all.any(mistake => shown.contains(mistake.habit)) }
+fn names_a_mistake(shown: Str) -> Bool {
+  Mistake.all.any(mistake => shown.contains(habit_of(mistake)))
+}
 
 // Goes on to each problem in turn. R picks the correct choice, and W the one that only adding the
 // bottoms gives. Returns every screen and note on the way, or none if a W had no such choice.
