@@ -2,7 +2,7 @@
 import json { Json }
 import random
 import ./builder { next_question, separates }
-import ./diagnosis { Finding, current_habit, finding_from, is_check_over, suspects }
+import ./diagnosis { Finding, current_habit, finding_from, fit_count, is_check_over, suspects }
 import ./mistake { Mistake }
 import ./problem { Operation, Problem }
 import ./question { Answer, Position, Question }
@@ -50,10 +50,38 @@ pub fn Lesson.finding(self) -> Finding? {
 
 // Returns the mistakes that the check or the practice has confirmed.
 pub fn Lesson.confirmed_mistakes(self) -> List<Mistake> {
+  claim every mistake: Mistake {
+    result.has(mistake)
+      == (@finding() == :confirmed(mistake) or current_habit(@practice) == mistake)
+  }
+
+  claim every mistake in result { @stage is :checking(_) or @may_name(mistake) }
+
   var mistakes = List<Mistake>()
+  prove if finding_from(@check) is :confirmed(mistake) {
+    finding_from(@check).names(mistake) and fit_count(@check, mistake) >= 2
+  }
+
+  prove if current_habit(@practice) is some(mistake) { fit_count(@practice, mistake) >= 2 }
   if @finding() is some(:confirmed(mistake)) { mistakes.push(mistake) }
   if current_habit(@practice) is some(mistake) { mistakes.push_unique(mistake) }
   mistakes
+}
+
+// The check is over, and it or the practice has confirmed this mistake on more than one answer.
+pub spec fn Lesson.may_name(self, mistake: Mistake) -> Bool {
+  @stage is not :checking(_)
+    and ((finding_from(@check) == :confirmed(mistake) and fit_count(@check, mistake) >= 2)
+      or (current_habit(@practice) == mistake and fit_count(@practice, mistake) >= 2))
+}
+
+// One wrong answer is put down to a mistake only if other answers have confirmed it.
+pub fn Lesson.habit_behind(self, answer: Answer) -> Mistake? {
+  claim if result is some(habit) { answer.fits(habit) and @confirmed_mistakes().has(habit) }
+  claim if result is some(habit) and @stage is not :checking(_) { @may_name(habit) }
+  claim if @confirmed_mistakes().any(mistake => answer.fits(mistake)) { result is not none }
+
+  @confirmed_mistakes().first_where(mistake => answer.fits(mistake))
 }
 
 // Returns whether the learner is free to choose what comes next.

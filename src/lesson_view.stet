@@ -21,6 +21,16 @@ const letters: [Char; choice_count] = ['A', 'B', 'C', 'D']
 const columns_for_boxes = 64
 
 pub fn show(lesson: Lesson, edit marked: Marked) -> Action? {
+  // A mistake is named or explained only if it's confirmed, and never during a check.
+  claim before habit_of(mistake) { lesson.may_name(mistake) }
+  claim before why_it_fails(mistake) { lesson.may_name(mistake) }
+
+  // The all-clear is given only after a check in which no mistake fits two answers.
+  claim before show_all_clear() {
+    lesson.stage is not :checking(_)
+      and every mistake: Mistake { fit_count(lesson.check, mistake) < 2 }
+  }
+
   title = "{lesson.operation.title} fractions"
   match lesson.stage {
     :checking(question) => ask(
@@ -119,8 +129,7 @@ fn choice_list(question: Question, marked: Marked) {
 fn show_result(title: Str, lesson: Lesson) -> Action? {
   page(title, () => {
     match lesson.finding() else panic("a result is shown only after a check") {
-      :no_mistake =>
-        ui.text("Your method looks right. I found no pattern of mistakes.", style: good)
+      :no_mistake => show_all_clear()
       :confirmed(mistake) => {
         ui.text(
           "{fit_count(lesson.check, mistake)} of your {lesson.check.size} answers match one habit, which you can change:\n{habit_of(mistake)}.",
@@ -146,6 +155,10 @@ fn show_result(title: Str, lesson: Lesson) -> Action? {
   })
 
   enter_to("see the steps")
+}
+
+fn show_all_clear() {
+  ui.text("Your method looks right. I found no pattern of mistakes.", style: good)
 }
 
 fn result_row(problem: Str, picked: Str, correct: Str) -> Text {
@@ -209,8 +222,7 @@ fn show_feedback(title: Str, lesson: Lesson, answer: Answer) -> Action? {
 
     arithmetic(line)
 
-    // One wrong answer is put down to a mistake only if other answers have confirmed it.
-    if lesson.confirmed_mistakes().first_where(mistake => answer.fits(mistake)) is some(mistake) {
+    if lesson.habit_behind(answer) is some(mistake) {
       ui.text("Your answer matches this habit:\n{habit_of(mistake)}.", style: strong)
       ui.text(why_it_fails(mistake))
     }

@@ -13,8 +13,15 @@ import terminal
 import zone
 import extra/term_ui as ui
 import ./app { App }
+import ./lesson_view
+import ./mistake
+import ./note
 import ./records { Records, files_in, read_note }
 import ./view { State }
+
+// Only these two put a mistake into words, and each has claims that say when it may.
+claim never uses mistake.habit_of except [lesson_view.show, note.describe]
+claim never uses mistake.why_it_fails except [lesson_view.show]
 
 // Finds the faulty method behind a learner's wrong answers with fractions.
 data Options {
