@@ -41,6 +41,13 @@ pub fn Learner.current_lesson(self) -> read Lesson? { @lesson_on(try @current) }
 
 // Starts this lesson, or goes back to where it was left.
 pub fn Learner.open(edit self, operation: Operation, edit rng: random.Rng) {
+  claim @current_lesson() is some(lesson) and lesson.operation == operation
+  claim if (old self).lesson_on(operation) is none {
+    (old @lessons).is_prefix_of(@lessons)
+  } else {
+    @lessons == old @lessons
+  }
+
   if @lesson_on(operation) is none { @lessons.push(Lesson(operation, edit rng)) }
   @current = operation
 }
@@ -48,6 +55,10 @@ pub fn Learner.open(edit self, operation: Operation, edit rng: random.Rng) {
 pub fn Learner.go_to_menu(edit self) { @current = none }
 
 pub fn Learner.apply(edit self, action: Action, edit rng: random.Rng) {
+  // Work on one operation leaves the other lessons where they were.
+  claim @lessons.size == old @lessons.size
+    and every i, lesson in old @lessons { lesson.operation == @current or @lessons[i] == lesson }
+
   for edit lesson in @lessons {
     if lesson.operation == @current { lesson.apply(action, edit rng) }
   }

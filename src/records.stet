@@ -2,6 +2,7 @@
 // power cut can't leave one newer than the other.
 import io
 import json { Json }
+import time
 import unicode
 import zone { Zone }
 import ./learner { Learner, Name }
@@ -10,6 +11,12 @@ import ./note { note_on }
 data Record { note: List<Text>, learner: Learner }
 
 Record is Json { is_saved = true }
+
+// What's saved reads back as it was: the place, every answer and the note.
+pub proof fn reads_back(note: List<Text>, learner: Learner) {
+  spec record = Record { note, learner }
+  claim json.decode_saved<Record>(json.encode(record)) == record
+}
 
 // `local_zone` is for the date on a note.
 pub data Records { folder: Path, local_zone: Zone }
@@ -33,6 +40,14 @@ pub WrongLearner is Shown {
 }
 
 pub fn Records.save(self, learner: Learner) {
+  // A save that succeeds has written this learner, with a note on that same work.
+  claim if succeeds { io.save returned _ }
+  claim before io.save(_, contents, _) {
+    any today: time.Date {
+      json.spells(contents, Record { note: note_on(learner, today), learner })
+    }
+  }
+
   today = @local_zone.to_local(Clock.now()).date
   io.save(@file_of(learner.name), json.encode(Record { note: note_on(learner, today), learner }))
 }
