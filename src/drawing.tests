@@ -1,4 +1,5 @@
 import ./helpers { problem_of }
+import ./problem { every_problem }
 
 test "fractions are stacked, and a mixed number has its whole beside it" {
   var line = Line.of_problem(problem_of("3/4 + 5/6"))
@@ -12,6 +13,35 @@ test "a choice is also shown in lowest terms" {
   expect Line.of_choice(Fraction(2, 5)).rows == [" 2 ", "───", " 5 "]
   expect Line.of_choice(Fraction(2, 6)).rows == [" 2     1 ", "─── = ───", " 6     3 "]
   expect Line.of_choice(Fraction(6, 2)).rows == [" 6     ", "─── = 3", " 2     "]
+}
+
+fn words_in(row: Str) -> Text { row.words().list().join(" ") }
+
+test "any choice is drawn with its own numbers, and then in lowest terms" (choice: Fraction) {
+  var factor = min(choice.top, choice.bottom)
+  while choice.top % factor != 0 or choice.bottom % factor != 0 { factor -= 1 }
+  lowest = Fraction(choice.top / factor, choice.bottom / factor)
+  stacked =
+    (if factor > 1 { [choice, lowest][..] } else { [choice][..] }).filter(it => it.bottom > 1)
+
+  [tops, middle, bottoms] = Line.of_choice(choice).rows
+  expect words_in(tops) == stacked.map(it => "{it.top}").join(" ")
+  expect words_in(bottoms) == stacked.map(it => "{it.bottom}").join(" ")
+  expect words_in(middle.replace("─", "").replace("=", ""))
+    == if lowest.bottom == 1 { "{lowest.top}" } else { "" }
+}
+
+test "the bars for any problem are as long as each other, and have the right pieces filled" {
+  for problem in every_problem(:add) {
+    (left, right) = problem.renamed()
+    whole = bar(left, left.bottom).char_count()
+    for value in [problem.left, problem.right, left, right] {
+      drawn = bar(value, problem.common_bottom())
+      pieces = drawn.words().list()
+      expect pieces.size == value.bottom and pieces.count(it => it.contains("█")) == value.top
+      expect drawn.char_count() == whole
+    }
+  }
 }
 
 test "a renamed fraction fills as much of its bar, in smaller pieces" {

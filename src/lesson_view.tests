@@ -1,6 +1,6 @@
 import random
 import ./builder { is_friendly }
-import ./helpers { checked_lesson, is_cut_off, practice_by }
+import ./helpers { checked_lesson, is_cut_off, practice_by, problem_of }
 import ./mistake { mistakes_in }
 import ./problem { Operation, every_problem }
 
@@ -43,6 +43,124 @@ test "each letter's box holds the choice that it picks" {
 
   expect ui.highlighted_text(frame).words().list()
     == Line.of_choice(question.choices[position]).rows.join(" ").words().list()
+}
+
+// Returns a screen's rows with single spaces, so that a test needn't know the layout.
+fn squeezed(screen: Str) -> Text {
+  screen.lines().map(row => row.words().list().join(" ")).join("\n")
+}
+
+fn draws(screen: Str, line: Line) -> Bool {
+  "\n{squeezed(screen)}\n".contains("\n{squeezed(line.rows.join("\n"))}\n")
+}
+
+fn correct_choice(question: Question) -> Fraction {
+  question.choices.first_where(it => question.problem.has_value(it)) else panic("none is correct")
+}
+
+// The keys that pick each choice, and then none of them.
+const answer_keys = ["a\r", "b\r", "c\r", "d\r", "n\r"]
+
+test "a check draws each problem, and says the same whatever was picked before" {
+  var rng = random.new(0), lesson = Lesson(each(Operation.all), edit rng)
+  first = press(edit lesson, "")
+  second = press(edit lesson, each(answer_keys))
+  expect second.bytes.filter(it => it.is_letter()) == first.bytes.filter(it => it.is_letter())
+
+  :checking(question) = lesson.stage else panic("one answer doesn't end a check")
+  var line = Line.of_problem(question.problem)
+  line.add_text(" = ?")
+  expect draws(second, line)
+}
+
+test "the result lists each problem with what was picked and what was correct" {
+  var lesson = new_lesson(), screen = ""
+  while lesson.stage is :checking(_) {
+    screen = press(edit lesson, answer_keys[lesson.check.size % answer_keys.size])
+  }
+
+  var rows = "Problem You picked Correct answer\n"
+  for index, answer in lesson.check {
+    (question, picked) = (answer.question, answer.question.choices.get(index % answer_keys.size))
+    correct = correct_choice(question)
+    rows.add("{question.problem} {picked.map(it => "{it}") else "none"} ")
+    rows.add(if picked == correct { "That's right" } else { "{correct}" })
+    if picked != correct and correct.top.gcd(correct.bottom) > 1 {
+      rows.add(" = {correct.in_lowest_terms()}")
+    }
+
+    rows.add("\n")
+  }
+
+  expect squeezed(screen).contains(rows)
+  expect rows.contains("right") and rows.contains("none") and rows.contains(" = ")
+}
+
+test "the feedback says whether the choice was right, and draws the correct answer" {
+  var rng = random.new(each(0..3)), lesson = checked_lesson(each(Operation.all), none, edit rng)
+  while lesson.stage is not :practicing(_) { lesson.apply(:go_on, edit rng) }
+  :practicing(question) = lesson.stage else panic("there's no question")
+  position = each(0..answer_keys.size)
+  screen = press(edit lesson, answer_keys[position])
+
+  picked = question.choices.get(position)
+  is_right = picked is some(value) and question.problem.has_value(value)
+  expect screen.contains("That's right") == is_right
+  expect screen.contains("Practice so far: {if is_right { 1 } else { 0 }} of 1 right")
+  if picked is some(value) and not is_right { expect screen.contains("You picked {value}.") }
+
+  correct = correct_choice(question)
+  var line = Line.of_problem(question.problem)
+  line.add_equal(:single(correct))
+  if correct.top.gcd(correct.bottom) > 1 { line.add_equal(:single(correct.in_lowest_terms())) }
+  expect draws(screen, line)
+}
+
+fn steps_screen(problem: Str, shown: Size) -> Text {
+  var session = ui.Session.new((80, 24))
+  frame = session.render((edit provider) => with ui.View = edit provider {
+    _ = show_steps("The steps", problem_of(problem), shown)
+  })
+
+  squeezed(frame.text())
+}
+
+test "the steps' screen draws the work so far, and cuts the bars when the fractions are renamed" {
+  expect steps_screen("5/6 + 1/2", 1).starts_with("""
+    The steps
+
+    5 1
+    ─── + ───
+    6 2
+
+    5/6 ███████ ███████ ███████ ███████ ███████ ░░░░░░░
+
+    1/2 ███████████████████████ ░░░░░░░░░░░░░░░░░░░░░░░
+
+    1. The pieces must be the same size, so find a common bottom. The smallest
+    number that both 6 and 2 go into is 6.
+
+
+    """)
+  expect steps_screen("5/6 + 1/2", 5).starts_with("""
+    The steps
+
+    5 1 5 3 8 4 1
+    ─── + ─── = ─── + ─── = ─── = ─── = 1 ───
+    6 2 6 6 6 3 3
+
+    5/6 ███████ ███████ ███████ ███████ ███████ ░░░░░░░
+
+    3/6 ███████ ███████ ███████ ░░░░░░░ ░░░░░░░ ░░░░░░░
+
+    1. The pieces must be the same size, so find a common bottom. The smallest
+    number that both 6 and 2 go into is 6.
+    2. 5/6 already has 6 on the bottom.
+    Multiply the top and bottom of 1/2 by 3 to get 3/6.
+    3. Add the tops: 5 + 3 = 8. The bottom stays 6.
+    4. Simplify. Divide the top and bottom by 2 to get 4/3.
+    5. 4 ÷ 3 is 1 with 1 left over, so you can also write 1 1/3.
+    """)
 }
 
 test "the result names a confirmed mistake, and says why it fails" {
