@@ -1,6 +1,8 @@
 import random
 import ./diagnosis { finding_from }
 import ./helpers { answer_of, checked_lesson, pick_by, practice_by }
+import ./mistake { mistakes_in }
+import ./problem { Operation }
 
 const today = time.Date { year: 2027, month: 1, day: 7 }
 
@@ -98,4 +100,131 @@ test "no number of right answers hides a habit from the learner or the teacher" 
 
   lesson.apply(:check_again, edit rng)
   expect describe(lesson).1 == ["Before this check: {habit_of(habit)}."]
+}
+
+// What NOTES.md says that a note holds, worked out the slow way, with none of the diagnosis.
+data Tally { mistake: Mistake, fits: Int = 0, sole_fits: Int = 0, passes: Int = 0, lives: Int = 0 }
+
+// Those that fit the most answers come first.
+fn tallies(answers: [Answer]) -> List<Tally> {
+  Mistake.all
+    .map(mistake => {
+      var tally = Tally { mistake }
+      for answer in answers {
+        if answer.fits(mistake) {
+          (tally.fits, tally.lives) = (tally.fits + 1, 2)
+          if Mistake.all.count(it => answer.fits(it)) == 1 { tally.sole_fits += 1 }
+        } else if answer.passes_over(mistake) {
+          (tally.passes, tally.lives) = (tally.passes + 1, tally.lives - 1)
+        }
+      }
+
+      tally
+    })
+    .sorted_by(tally => -tally.fits)
+}
+
+fn model_confirmed(answers: [Answer]) -> Tally? {
+  tallies(answers.last_items(8))
+    .first_where(it => it.lives > 0 and it.fits - it.passes >= 4 and it.sole_fits >= 2)
+}
+
+fn model_naming(label: Str, tally: Tally, check: [Answer]) -> List<Text> {
+  example = check.filter(answer => answer.fits(tally.mistake))[tally.fits - 1]
+  picked = example.question.choices[example.picked else panic("it fits nothing")]
+  [
+    "{label}: {habit_of(tally.mistake)}.",
+    "It fits {tally.fits} of the answers, such as {example.question.problem} = {picked}.",
+  ]
+}
+
+fn model_finding(check: [Answer]) -> List<Text> {
+  if model_confirmed(check) is some(tally) { return model_naming("Mistake", tally, check) }
+  if check.last_items(3).all(answer => answer.is_correct())
+      and tallies(check).all(it => it.lives <= 0 and it.fits < 2) {
+    return ["No pattern of mistakes."]
+  }
+
+  possible = tallies(check).filter(it => it.fits >= 2 and it.fits >= it.passes)
+  ["No mistake was confirmed. Ask to see a problem worked on paper."]
+    + possible.flat_map(tally => model_naming("Possible", tally, check))
+}
+
+fn model_note(lesson: Lesson) -> List<Text> {
+  (check, practice) = (lesson.check, lesson.practice)
+  var summary: Text = "the check isn't finished.", details = List<Text>()
+  if lesson.stage is not :checking(_) {
+    summary = "{check.count(it => it.is_correct())} of {check.size} right in the check."
+    details = model_finding(check)
+  }
+
+  if practice.size > 0 {
+    details.push("Practice: {practice.count(it => it.is_correct())} of {practice.size} right.")
+  }
+
+  if model_confirmed(practice) is some(tally) {
+    details.push("Mistake in practice: {habit_of(tally.mistake)}.")
+  }
+
+  for tally in lesson.earlier_rounds.filter_map(answers => model_confirmed(answers)) {
+    details.push_unique("Before this check: {habit_of(tally.mistake)}.")
+  }
+
+  ["  {lesson.operation.title}: {summary}"] + details.map(detail => "    {detail}")
+}
+
+test "a learner who mixes habits, right answers and guesses has the note that the rules give" {
+  set_time_limit(120s)
+  var rng = random.new(0), learner = Learner("Ann"), notes = ""
+  operation = each(Operation.all)
+  learner.open(operation, edit rng)
+  methods = mistakes_in(operation).map(mistake => some(mistake)) + [none, none]
+  var method: Mistake? = none
+  for _ in 0..2000 {
+    if rng.below(12) == 0 { method = methods[rng.below(methods.size)] }
+    if learner.lessons[0].stage is :checking(question) | :practicing(question) {
+      is_guess = rng.below(6) == 0
+      learner.apply(
+        :answer(if is_guess { rng.below(4) } else { pick_by(method, question) }),
+        edit rng,
+      )
+    } else {
+      learner.apply(if rng.below(6) == 0 { :check_again } else { :go_on }, edit rng)
+    }
+
+    note = note_on(learner, today)
+    expect note[1..note.size - 1] == model_note(learner.lessons[0])
+    notes.add(note.join("\n"))
+  }
+
+  for kind in ["Mistake:", "Possible:", "No pattern", "in practice:", "Before this check:"] {
+    expect notes.contains(kind)
+  }
+}
+
+test "a note gives the place at each stage" {
+  var rng = random.new(0), learner = Learner("Ann"), places = List<Text>()
+  places.push(place(learner))
+  learner.open(:multiply, edit rng)
+  while learner.lessons[0].practice.is_empty() {
+    places.push(place(learner))
+    if learner.lessons[0].stage is :checking(_) | :practicing(_) {
+      learner.work(none, 1, edit rng)
+    } else {
+      learner.apply(:go_on, edit rng)
+    }
+  }
+
+  expect places + [place(learner)] == [
+    "the menu",
+    "Multiplying, problem 1 of the check",
+    "Multiplying, problem 2 of the check",
+    "Multiplying, problem 3 of the check",
+    "Multiplying, the check's result",
+    "Multiplying, step 1 of 2/5 × 1/5",
+    "Multiplying, step 2 of 2/5 × 1/5",
+    "Multiplying, ready to practice",
+    "Multiplying, practice",
+    "Multiplying, practice",
+  ]
 }
