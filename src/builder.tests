@@ -115,6 +115,39 @@ test "one slip by a learner who knows the method is never reported" {
   expect finding_from(answers) == :no_mistake
 }
 
+fn has_easy_numbers(problem: Problem) -> Bool {
+  (left, right) = (problem.left, problem.right)
+  var common = left.bottom
+  while common % right.bottom != 0 { common += left.bottom }
+  common <= 24
+    and not left.equals(right)
+    and [left, right].all(it => it.bottom is 2..=6 | 8..=10 | 12 and it.top.gcd(it.bottom) == 1)
+}
+
+test "the problems that may be set are just those with easy numbers" {
+  for problem in every_problem(each(Operation.all)) {
+    expect is_friendly(problem) == has_easy_numbers(problem)
+  }
+}
+
+test "a problem is repeated only when no new one would separate the suspects" {
+  var rng = random.new(0), answers = List<Answer>(), repeats = 0
+  habit = Mistake.subtract_unchanged_tops
+  for _ in 0..100 {
+    question = next_question(:subtract, answers, edit rng)
+    if times_asked(answers, question.problem) > 0 {
+      repeats += 1
+      possible =
+        questions_separating(:subtract, suspects(answers), mistakes_in(:subtract), edit rng)
+      expect possible.all(other => times_asked(answers, other.problem) > 0)
+    }
+
+    answers.push(Answer { question, picked: pick_by(habit, question) })
+  }
+
+  expect repeats > 0
+}
+
 test "pure guessing seldom confirms a mistake" {
   var rng = random.new(1), confirmed = 0
   for seed in 0..200 {

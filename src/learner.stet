@@ -66,6 +66,7 @@ pub fn Learner.apply(edit self, action: Action, edit rng: random.Rng) {
 
 expect name_from("  José   O'Neil-Day Jr. ") == "José O'Neil-Day Jr."
 expect name_from("48213") == "48213"
+expect name_from("é".repeat(40)) == "é".repeat(40)
 expect name_from(each("", "  ", "..", "a/b", "a\x1b[2J", "a".repeat(41))) is none
 
 test "each lesson keeps its own place" {

@@ -2,9 +2,11 @@
 import io
 import random
 import system { FakeDisk }
+import time
 import zone { Zone }
 import ./helpers { is_cut_off, pick_by }
 import ./mistake { Mistake, habit_of, mistakes_in }
+import ./note { note_on }
 import ./question { Answer, choice_count }
 import ./records { Records, read_note }
 
@@ -45,6 +47,19 @@ test "the next learner sees nothing of the last one" {
   expect not computer.press("Bo\ry1").contains("You picked")
 }
 
+test "a learner's screens are the same whoever else is in the class" {
+  var screens = List<Text>()
+  for classmates_keys in ["", "Ann\ry1n\rn\rn\rqBob\ry2a\rq"] {
+    io.remove("bo.json")
+    var earlier = Computer(), computer = Computer()
+    _ = earlier.press(classmates_keys)
+    keys = ["", "Bo", "\r", "y", "1", "n\rn\rn\r", "\r", "m", "q", "Bo\r", "y"]
+    screens.push(keys.map(it => computer.press(it)).join("\n"))
+  }
+
+  expect screens[0] == screens[1] and io.exists("ann.json") and io.exists("bob.json")
+}
+
 test "a mark doesn't follow the learner to another lesson" {
   var computer = Computer()
   expect computer.press("Ann\ry1bm2\r").contains("Subtracting fractions: problem 1 of")
@@ -63,6 +78,12 @@ test "a learner is signed out ten minutes after their last key, and keeps their 
   expect computer.press("z") == place and computer.wait(9m) == place
   expect computer.wait(1m) == welcome
   expect computer.press("Ann\ry") == place
+}
+
+test "a name that's left unconfirmed is cleared after ten minutes" {
+  var computer = Computer()
+  welcome = computer.press("")
+  expect computer.press("Ann\r").contains("Hello, Ann") and computer.wait(10m) == welcome
 }
 
 test "a learner whose work isn't saved stays signed in until it is" {
@@ -124,6 +145,7 @@ test "whatever is typed, it fits the screen, it's saved, and one answer names no
     learner = computer.learner()
     expect not is_cut_off(screen)
     expect records().load("Ann") == learner
+    expect read_note("ann.json") == note_on(learner, time.date(Clock.now()))
 
     shown = screen + read_note("ann.json").join("\n")
     for mistake in Mistake.all {
