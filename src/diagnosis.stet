@@ -190,12 +190,12 @@ fn repeated_mistakes(answers: [Answer]) -> List<Mistake> {
   Mistake.all.filter(mistake => fit_count(answers, mistake) >= fits_for_pattern)
 }
 
-fn possible_mistakes(answers: [Answer]) -> List<Mistake> {
+fn possible_among(answers: [Answer], repeated: [Mistake]) -> List<Mistake> {
   claim every mistake: Mistake {
-    result.has(mistake) == (fit_count(answers, mistake) >= 2 and lead(answers, mistake) >= 0)
+    result.has(mistake) == (repeated.has(mistake) and lead(answers, mistake) >= 0)
   }
 
-  repeated_mistakes(answers).filter(mistake => lead(answers, mistake) >= 0)
+  repeated.filter(mistake => lead(answers, mistake) >= 0)
 }
 
 fn ends_in_streak(answers: [Answer], counts: fn(Answer) -> Bool) -> Bool {
@@ -268,8 +268,9 @@ pub fn finding_from(answers: [Answer]) -> Finding {
     return :confirmed(found)
   }
 
-  if repeated_mistakes(answers).is_empty() and ends_well(answers) { return :no_mistake }
-  :unclear(most_fitting_first(answers, possible_mistakes(answers)))
+  repeated = repeated_mistakes(answers)
+  if repeated.is_empty() and ends_well(answers) { return :no_mistake }
+  :unclear(most_fitting_first(answers, possible_among(answers, repeated)))
 }
 
 proof fn counts_after_run(answers: [Answer], run: Size, mistake: Mistake, other: Mistake) {
