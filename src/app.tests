@@ -26,3 +26,10 @@ test "whatever the disk does, what's said to be saved is kept, and the note matc
   expect kept >= said_saved
   expect read_note("ann.json").last() == "  Place: Adding, problem {kept + 1} of the check."
 }
+
+test "a note has the classroom's date" {
+  // The simulated clock starts on 1 March, just after 09:00 UTC.
+  hawaii = zone.parse_posix("HST10") else panic("not a zone")
+  Records { folder: ".", local_zone: hawaii }.save(Learner("Ann"))
+  expect read_note("ann.json")[0] == "Ann, last worked on 2027-02-28"
+}

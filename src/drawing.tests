@@ -17,6 +17,23 @@ test "a choice is also shown in lowest terms" {
 
 fn words_in(row: Str) -> Text { row.words().list().join(" ") }
 
+test "any problem is drawn with its own numbers and sign" {
+  (operation, sign): (Operation, Str) =
+    each((:add, "+"), (:subtract, "-"), (:multiply, "×"), (:divide, "÷"))
+  for problem in every_problem(operation) {
+    [tops, middle, bottoms] = Line.of_problem(problem).rows
+    expect words_in(tops) == "{problem.left.top} {problem.right.top}"
+    expect words_in(middle.replace("─", "")) == sign
+    expect words_in(bottoms) == "{problem.left.bottom} {problem.right.bottom}"
+  }
+}
+
+test "a step's work is drawn with its own sign, and not the problem's" {
+  var line = Line.of_problem(problem_of("3/4 ÷ 1/8"))
+  line.add_equal(:pair(Fraction(3, 4), :multiply, Fraction(8, 1)))
+  expect line.rows == [" 3     1     3     8 ", "─── ÷ ─── = ─── × ───", " 4     8     4     1 "]
+}
+
 test "any choice is drawn with its own numbers, and then in lowest terms" (choice: Fraction) {
   var factor = min(choice.top, choice.bottom)
   while choice.top % factor != 0 or choice.bottom % factor != 0 { factor -= 1 }

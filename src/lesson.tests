@@ -14,6 +14,14 @@ test "a check leads to its result, the steps for a missed problem, and an offer 
   expect lesson.stage == :offering_practice
 }
 
+test "the steps after a check are for its last miss, though later answers were right" {
+  var rng = random.new(0), lesson = Lesson(:add, edit rng)
+  for _ in 0..2 { lesson.apply(:answer(none), edit rng) }
+  while lesson.stage is :checking(_) { answer_by(none, edit lesson, edit rng) }
+  lesson.apply(:go_on, edit rng)
+  expect lesson.stage == :showing_steps(lesson.check[1].question.problem, 1)
+}
+
 test "a check can't be skipped, and has no finding until it's over" {
   var rng = random.new(0), lesson = Lesson(:divide, edit rng)
   for _ in 0..2 { answer_by(:divide_flip_first, edit lesson, edit rng) }

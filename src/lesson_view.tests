@@ -1,6 +1,6 @@
 import random
 import ./builder { is_friendly }
-import ./helpers { checked_lesson, is_cut_off, practice_by, problem_of }
+import ./helpers { answer_by, checked_lesson, is_cut_off, practice_by, problem_of }
 import ./mistake { mistakes_in }
 import ./problem { Operation, every_problem }
 
@@ -43,6 +43,14 @@ test "each letter's box holds the choice that it picks" {
 
   expect ui.highlighted_text(frame).words().list()
     == Line.of_choice(question.choices[position]).rows.join(" ").words().list()
+
+  // Each box's letter is on its top border, with the choices' top numbers in the row below.
+  rows = frame.text().lines()
+  border = rows.find_where(row => row.contains("A") and row.contains("──"))
+    else panic("there are no boxes")
+  expect rows[border].bytes.filter(it => it.is_letter()) == "ABCD"
+  expect rows[border + 1].replace("│", " ").words().list()
+    == question.choices.map(it => Line.of_choice(it).rows[0]).join(" ").words().list()
 }
 
 // Returns a screen's rows with single spaces, so that a test needn't know the layout.
@@ -171,6 +179,15 @@ test "the result names a confirmed mistake, and says why it fails" {
   expect screen.contains("The bottom number is the size of the pieces")
 }
 
+test "the result counts only the answers that match the habit" {
+  var lesson = new_lesson(), rng = random.new(0)
+  answer_by(none, edit lesson, edit rng)
+  while lesson.stage is :checking(_) { answer_by(:add_across, edit lesson, edit rng) }
+  matching = lesson.check.count(answer => answer.fits(:add_across))
+  expect matching < lesson.check.size
+  expect press(edit lesson, "").contains("{matching} of your {lesson.check.size} answers match")
+}
+
 test "a learner who isn't sure is taken to the steps, one at a time" {
   var lesson = new_lesson()
   expect press(edit lesson, "n\rn\rn\r").contains("don't point to one habit")
@@ -182,6 +199,7 @@ test "one wrong practice answer is put down to a mistake only if that's confirme
   var rng = random.new(0), lesson = checked_lesson(:add, :add_across, edit rng)
   practice_by(:add_across, edit lesson, edit rng)
   expect press(edit lesson, "").contains("adding the bottom numbers together")
+  expect press(edit lesson, "").contains("The bottom number is the size of the pieces")
 
   lesson = checked_lesson(:add, none, edit rng)
   while not lesson.practice.any(answer => answer.fits(:add_across)) {
@@ -214,8 +232,16 @@ test "a narrow terminal lists the choices, so that none is cut off" {
   })
 
   for position, choice in question.choices {
-    expect frame.text().contains("[{letters[position]}] {choice}")
+    in_lowest_terms = if choice.top.gcd(choice.bottom) > 1 {
+      " = {choice.in_lowest_terms()}"
+    } else {
+      ""
+    }
+
+    expect squeezed(frame.text()).contains("[{letters[position]}] {choice}{in_lowest_terms}\n")
   }
+
+  expect question.choices.any(choice => choice.top.gcd(choice.bottom) > 1)
 }
 
 test "the choices and the steps of every problem that's set fit a standard terminal" {

@@ -1,4 +1,5 @@
 // These tests run the real main on a fake terminal. Time is simulated, so waiting takes no time.
+import file_details
 import sockets { FakeSignals }
 import system { FakeDisk, FakeEnv, FakeLog, FakeStdin, FakeStdout }
 import unix { FakeTerminal }
@@ -36,4 +37,11 @@ test "the terminal is put back after SIGTERM" {
 test "it says so if there's no terminal" {
   Terminal.attached = false
   expect main() == 1 and Log.lines.any(line => line.contains("can't use the terminal"))
+}
+
+test "other users of the computer can't open the class's folder" {
+  run_as_written()
+  Stdin.after(1s, "\x11")
+  expect main() == 0
+  expect file_details.metadata("class", true) is some(folder) and (folder.mode & 0o777) == 0o700
 }

@@ -111,6 +111,18 @@ test "work that can't be saved can be left behind, and closing the program says 
   })
 }
 
+test "closing the program saves work that there was no room for a moment before" {
+  on_machine(() => {
+    tutor = start_tutor()
+    _ = press(tutor, "Ann\ry1")
+    set_disk_fault(:full)
+    expect press(tutor, "a\r").contains("isn't saved")
+    set_disk_fault(:ok)
+    tutor.type_text("\x03")
+    expect tutor.wait_for_exit(1s) == 130 and saved_note("class/ann.json").contains("problem 2 of")
+  })
+}
+
 test "a file that's damaged, or is someone else's, is refused and left alone" {
   on_machine(() => {
     tutor = start_tutor()

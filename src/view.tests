@@ -97,6 +97,16 @@ test "a learner whose work isn't saved stays signed in until it is" {
   expect not computer.wait(5s).contains("isn't saved") and computer.wait(10m) == welcome
 }
 
+test "Q saves the work and signs the learner out as soon as there's room" {
+  var computer = Computer()
+  welcome = computer.press("")
+  Fs.free_bytes = 0
+  expect computer.press("Ann\ry1a\rq").contains("isn't saved")
+
+  Fs.free_bytes = 1_000_000
+  expect computer.press("q") == welcome and computer.press("Ann\ry").contains("problem 2 of")
+}
+
 // `by_habit` picks what a learner with one of two mistakes would, since random letters seldom
 // confirm anything.
 type Move = key(u8) | by_habit(Bool) | go_on
@@ -234,6 +244,16 @@ test "one slip in the check is no pattern" {
   expect computer.lesson().stage == :showing_result and computer.lesson().check.size == 4
   expect shown.contains("Your method looks right") and note().contains("No pattern of mistakes")
   expect not names_a_mistake(shown)
+}
+
+test "the menu says how far each lesson has got" {
+  var (computer, _) = ann_answers("RRR")
+  expect computer.press("m").contains("Adding fractions          ready to practice")
+  _ = computer.press("1")
+  _ = computer.answer("RRR")
+  screen = computer.press("\rn\rm")
+  expect screen.contains("Adding fractions          practice: 3 of 4 right")
+  expect screen.contains("Dividing fractions        not started")
 }
 
 // An earlier release saved this after the check W W W R R R.
