@@ -90,13 +90,10 @@ fn question_separating(
 
   mistakes = leading + others
   spec is_sure = tells_all_apart(problem) and fills_choices(problem.operation, leading, others)
-  prove if is_sure { have_own_answers(problem, mistakes) }
-  prove if is_sure { has_three_different(mistakes) }
   question = try Question.of(problem, mistakes, correct_at)
   prove every mistake in leading {
     if is_sure { singles_out(question, mistake) }
   } by {
-    prove mistakes.first_items(wrong_count).has(mistake)
     own_answer_singles_out(question, mistake)
   }
 
@@ -129,7 +126,6 @@ fn questions_separating(
   var questions = List<Question>()
   problems = every_problem(operation)
   spec telling = telling_problem(operation)
-  prove problems.has(telling)
   for at, problem in problems {
     invariant if fills_choices(operation, leading, others) and problems[..at].has(telling) {
       questions.size > 0
@@ -178,8 +174,6 @@ proof fn singling_out_separates(question: Question, suspected: [Mistake]) {
 
   prove every i in 0..suspected.size {
     every j in 0..i { suspected[i] != suspected[j] }
-  } by {
-    listed_once(suspected, i, j)
   }
 
   prove every rank in 0..min(3, suspected.size) {
@@ -193,16 +187,6 @@ proof fn singling_out_separates(question: Question, suspected: [Mistake]) {
   prove every rank in 3..suspected.size { question.choice_for(suspected[rank]) is none } by {
     three_fill_the_choices(question, suspected[0], suspected[1], suspected[2], suspected[rank])
   }
-}
-
-proof fn listed_once(mistakes: [Mistake], i: Int, j: Int) {
-  require 0 <= j < i < mistakes.size, mistakes.count_of(mistakes[i]) <= 1
-  claim mistakes[i] != mistakes[j]
-
-  count_of_concat(mistakes[..i], mistakes[i..], mistakes[i])
-  prove mistakes[..i] + mistakes[i..] == mistakes
-  prove mistakes[i..].count_of(mistakes[i]) >= 1
-  prove if mistakes[j] == mistakes[i] { mistakes[..i].count_of(mistakes[i]) >= 1 }
 }
 
 proof fn has_choice_alone(question: Question, mistake: Mistake) {

@@ -109,8 +109,6 @@ pub proof fn stays_suspected(answers: [Answer], at: Size, mistake: Mistake) {
     answers[at].fits(mistake),
     answers[at + 1..].count(later => later.passes_over(mistake)) < 2
   claim suspects(answers).has(mistake)
-
-  prove is_suspected(answers, mistake)
 }
 
 // Of two mistakes that gave the same answer, one is never cleared and the other kept unless a later
@@ -125,6 +123,7 @@ pub proof fn suspected_alike(answers: [Answer], shared_at: Size, one: Mistake, o
 
   claim suspects(answers).has(one) == suspects(answers).has(other)
 
+  // If either is suspected, so is the other.
   suspicion_is_shared(answers, shared_at, one, other)
   suspicion_is_shared(answers, shared_at, other, one)
 }
@@ -140,8 +139,6 @@ proof fn suspicion_is_shared(answers: [Answer], shared_at: Size, one: Mistake, o
   claim if is_suspected(answers, one) { is_suspected(answers, other) }
 
   if answers.find_last_where(answer => answer.fits(one)) is some(latest) {
-    prove latest >= shared_at
-    prove answers[latest].fits(other)
     count_same(
       answers[latest + 1..],
       later => later.passes_over(one),

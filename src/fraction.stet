@@ -30,10 +30,6 @@ pub fn Fraction.in_lowest_terms(self) -> Fraction {
   Fraction(@top / factor, @bottom / factor)
 }
 
-pub proof fn equals_is_transitive(first: Fraction, second: Fraction, third: Fraction) {
-  claim if first.equals(second) { first.equals(third) == second.equals(third) }
-}
-
 expect Fraction(2, 6).equals(Fraction(1, 3))
 expect not Fraction(33_333, 100_000).equals(Fraction(1, 3))
 expect Fraction(1, 2).exceeds(Fraction(1, 3)) and not Fraction(1, 2).exceeds(Fraction(2, 4))

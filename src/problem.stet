@@ -68,19 +68,7 @@ fn proper_fractions() -> List<Fraction> {
 
   var fractions = List<Fraction>()
   for bottom in 2..max_bottom + 1 {
-    invariant every it: Fraction {
-      if it.top < it.bottom < bottom { fractions.has(it) }
-    }
-
-    for top in 1..bottom {
-      invariant every it: Fraction {
-        if it.top < it.bottom < bottom or (it.bottom == bottom and it.top < top) {
-          fractions.has(it)
-        }
-      }
-
-      fractions.push(Fraction(top, bottom))
-    }
+    for top in 1..bottom { fractions.push(Fraction(top, bottom)) }
   }
 
   fractions

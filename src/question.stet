@@ -1,6 +1,6 @@
 // A question is a problem with its choices, and an answer is what the learner did with one.
 import json { Json }
-import ./fraction { Fraction, equals_is_transitive }
+import ./fraction { Fraction }
 import ./mistake { Mistake }
 import ./problem { Problem }
 
@@ -89,16 +89,6 @@ pub fn Question.choice_for(self, mistake: Mistake) -> Position? {
   claim if result is some(position) { not @problem.has_value(@choices[position]) }
   claim every position, choice in @choices {
     (result == position) == mistake.gives(@problem, choice)
-  }
-
-  prove every i in 0..choice_count {
-    every j in 0..i {
-      not (mistake.gives(@problem, @choices[i]) and mistake.gives(@problem, @choices[j]))
-    }
-  } by {
-    if mistake.wrong_answer(@problem) is some(answer) {
-      equals_is_transitive(answer, @choices[i], @choices[j])
-    }
   }
 
   try @choices.find_where(choice => mistake.gives(@problem, choice))

@@ -56,7 +56,6 @@ fn renaming_steps(problem: Problem) -> List<Step> {
   }
 
   spec solution = problem.solution()
-  prove left.bottom == right.bottom
   prove if problem.operation is :add {
     solution.top == left.top + right.top and solution.bottom == left.bottom
   }
