@@ -1,12 +1,12 @@
 // Builds the next question from the answers so far.
+part builder_proofs
+
 import random
 import ./diagnosis { suspects }
 import ./fraction { Fraction }
 import ./mistake { Mistake, mistakes_in }
 import ./problem { Operation, Problem, every_problem }
-import ./question {
-  Answer, Position, Question, choice_count, has_three_different, have_own_answers, wrong_count,
-}
+import ./question { Answer, Position, Question, choice_count, has_three_different, wrong_count }
 
 // This keeps the arithmetic easy, so that a wrong answer comes from the method and not the numbers.
 const max_common_bottom = 24
@@ -26,31 +26,6 @@ spec fn tells_all_apart(problem: Problem) -> Bool {
   is_friendly(problem) and every mistake: Mistake {
     if mistake.operation == problem.operation { mistake.has_own_answer(problem) }
   }
-}
-
-// With these two fractions, each mistake of any operation gives a different wrong answer.
-spec fn telling_problem(operation: Operation) -> Problem {
-  claim result.operation == operation and tells_all_apart(result)
-
-  problem = Problem { left: Fraction(3, 4), operation, right: Fraction(1, 6) }
-  prove every mistake: Mistake {
-    if mistake.operation == operation { mistake.has_own_answer(problem) }
-  } by {
-    answers_differ(problem, mistake)
-  }
-
-  problem
-}
-
-proof fn answers_differ(problem: Problem, mistake: Mistake) {
-  require problem.left == Fraction(3, 4),
-    problem.right == Fraction(1, 6),
-    mistake.operation == problem.operation
-  claim mistake.has_own_answer(problem)
-  prove problem.left.bottom.gcd(problem.right.bottom) % 2 == 0
-  prove problem.renamed() == (Fraction(9, 12), Fraction(2, 12))
-
-  cases mistake
 }
 
 // Returns whether this mistake has a wrong choice to itself, which no other mistake gives.
@@ -98,12 +73,6 @@ fn question_separating(
   }
 
   if leading.all(mistake => singles_out(question, mistake)) { question } else { none }
-}
-
-proof fn own_answer_singles_out(question: Question, mistake: Mistake) {
-  require mistake.has_own_answer(question.problem),
-    mistake.wrong_answer(question.problem) is some(answer) and question.choices.has(answer)
-  claim singles_out(question, mistake)
 }
 
 // Returns every question with easy numbers that singles out all of `leading`.
@@ -165,53 +134,6 @@ pub spec fn separates(question: Question, suspected: [Mistake]) -> Bool {
       question.choice_for(mistake) is none
     }
   }
-}
-
-proof fn singling_out_separates(question: Question, suspected: [Mistake]) {
-  require every mistake in suspected.first_items(3) { singles_out(question, mistake) },
-    every mistake: Mistake { suspected.count_of(mistake) <= 1 }
-  claim separates(question, suspected)
-
-  prove every i in 0..suspected.size {
-    every j in 0..i { suspected[i] != suspected[j] }
-  }
-
-  prove every rank in 0..min(3, suspected.size) {
-    question.choice_for(suspected[rank]) is some(own) and every other: Mistake {
-      other == suspected[rank] or question.choice_for(other) != own
-    }
-  } by {
-    has_choice_alone(question, suspected[rank])
-  }
-
-  prove every rank in 3..suspected.size { question.choice_for(suspected[rank]) is none } by {
-    three_fill_the_choices(question, suspected[0], suspected[1], suspected[2], suspected[rank])
-  }
-}
-
-proof fn has_choice_alone(question: Question, mistake: Mistake) {
-  require singles_out(question, mistake)
-  claim question.choice_for(mistake) is some(own)
-    and every other: Mistake { other == mistake or question.choice_for(other) != own }
-}
-
-proof fn three_fill_the_choices(
-  question: Question,
-  a: Mistake,
-  b: Mistake,
-  c: Mistake,
-  other: Mistake,
-) {
-  require question.choice_for(a) is some(at_a)
-    and question.choice_for(b) is some(at_b)
-    and question.choice_for(c) is some(at_c)
-    and at_a != at_b
-    and at_b != at_c
-    and at_a != at_c
-    and question.choice_for(other) != at_a
-    and question.choice_for(other) != at_b
-    and question.choice_for(other) != at_c
-  claim question.choice_for(other) is none
 }
 
 pub fn next_question(operation: Operation, answers: [Answer], edit rng: random.Rng) -> Question {

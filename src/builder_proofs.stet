@@ -1,0 +1,80 @@
+// Why there's always a next question, and why it separates the suspects.
+part of builder
+
+// With these two fractions, each mistake of any operation gives a different wrong answer.
+spec fn telling_problem(operation: Operation) -> Problem {
+  claim result.operation == operation and tells_all_apart(result)
+
+  problem = Problem { left: Fraction(3, 4), operation, right: Fraction(1, 6) }
+  prove every mistake: Mistake {
+    if mistake.operation == operation { mistake.has_own_answer(problem) }
+  } by {
+    answers_differ(problem, mistake)
+  }
+
+  problem
+}
+
+proof fn answers_differ(problem: Problem, mistake: Mistake) {
+  require problem.left == Fraction(3, 4),
+    problem.right == Fraction(1, 6),
+    mistake.operation == problem.operation
+  claim mistake.has_own_answer(problem)
+  prove problem.left.bottom.gcd(problem.right.bottom) % 2 == 0
+  prove problem.renamed() == (Fraction(9, 12), Fraction(2, 12))
+
+  cases mistake
+}
+
+proof fn own_answer_singles_out(question: Question, mistake: Mistake) {
+  require mistake.has_own_answer(question.problem),
+    mistake.wrong_answer(question.problem) is some(answer) and question.choices.has(answer)
+  claim singles_out(question, mistake)
+}
+
+proof fn singling_out_separates(question: Question, suspected: [Mistake]) {
+  require every mistake in suspected.first_items(3) { singles_out(question, mistake) },
+    every mistake: Mistake { suspected.count_of(mistake) <= 1 }
+  claim separates(question, suspected)
+
+  prove every i in 0..suspected.size {
+    every j in 0..i { suspected[i] != suspected[j] }
+  }
+
+  prove every rank in 0..min(3, suspected.size) {
+    question.choice_for(suspected[rank]) is some(own) and every other: Mistake {
+      other == suspected[rank] or question.choice_for(other) != own
+    }
+  } by {
+    has_choice_alone(question, suspected[rank])
+  }
+
+  prove every rank in 3..suspected.size { question.choice_for(suspected[rank]) is none } by {
+    three_fill_the_choices(question, suspected[0], suspected[1], suspected[2], suspected[rank])
+  }
+}
+
+proof fn has_choice_alone(question: Question, mistake: Mistake) {
+  require singles_out(question, mistake)
+  claim question.choice_for(mistake) is some(own)
+    and every other: Mistake { other == mistake or question.choice_for(other) != own }
+}
+
+proof fn three_fill_the_choices(
+  question: Question,
+  a: Mistake,
+  b: Mistake,
+  c: Mistake,
+  other: Mistake,
+) {
+  require question.choice_for(a) is some(at_a)
+    and question.choice_for(b) is some(at_b)
+    and question.choice_for(c) is some(at_c)
+    and at_a != at_b
+    and at_b != at_c
+    and at_a != at_c
+    and question.choice_for(other) != at_a
+    and question.choice_for(other) != at_b
+    and question.choice_for(other) != at_c
+  claim question.choice_for(other) is none
+}
