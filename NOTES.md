@@ -17,7 +17,9 @@
   method. Practice gives feedback after each answer.
 - A mistake is suspected from the time its answer is picked until that answer has been offered and
   passed over twice. "None of these" passes over every choice. Suspects aren't shown to anyone.
-- A mistake is confirmed when it's been picked four more times than it's been passed over, and two
+- A problem has three wrong choices, which go to the three suspects that fit the most answers. Any
+  other suspect waits its turn, and stays under suspicion meanwhile.
+- A suspect is confirmed when it's been picked four more times than it's been passed over, and two
   of those answers fit no other mistake.
 - A check ends when a mistake is confirmed, after three correct answers in a row with no suspect
   left, after "none of these" three times in a row, or after eight answers.
