@@ -66,3 +66,12 @@ test "practice goes on after every problem has been used" {
   for _ in 0..100 { practice_by(:subtract_unchanged_tops, edit lesson, edit rng) }
   expect lesson.confirmed_mistakes() == [:subtract_unchanged_tops]
 }
+
+test "a habit that took a lot of practice to break is noticed when it comes back" {
+  var rng = random.new(0), lesson = checked_lesson(:add, :add_across, edit rng)
+  for _ in 0..30 { practice_by(:add_across, edit lesson, edit rng) }
+  for _ in 0..2 { practice_by(none, edit lesson, edit rng) }
+
+  for _ in 0..8 { practice_by(:add_across, edit lesson, edit rng) }
+  expect current_habit(lesson.practice) == :add_across
+}
