@@ -1,4 +1,5 @@
 import ./helpers { answer_by, checked_lesson, practice_by }
+import ./mistake { mistakes_in }
 
 test "a check leads to its result, the steps for a missed problem, and an offer of practice" {
   var rng = random.new(0), lesson = checked_lesson(:add, :add_across, edit rng)
@@ -74,4 +75,30 @@ test "a habit that took a lot of practice to break is noticed when it comes back
 
   for _ in 0..8 { practice_by(:add_across, edit lesson, edit rng) }
   expect current_habit(lesson.practice) == :add_across
+}
+
+test "whatever practice came before, a habit's answer is offered within three problems" {
+  set_time_limit(120s)
+  operation = each(Operation.all)
+  mistakes = mistakes_in(operation)
+  var rng = random.new(each(0..3)), lesson = checked_lesson(operation, none, edit rng)
+  for _ in 0..20 {
+    // A run of one habit, of right answers, or of a different method each time.
+    methods = mistakes.map(mistake => some(mistake)) + [none, none]
+    (usual, is_mixed) = (methods[rng.below(methods.size)], rng.below(4) == 0)
+    for _ in 0..1 + rng.below(16) {
+      practice_by(
+        if is_mixed { methods[rng.below(methods.size)] } else { usual },
+        edit lesson,
+        edit rng,
+      )
+    }
+
+    // A learner whose answer isn't there picks none of the choices.
+    for habit in mistakes {
+      var relapsed = copy lesson
+      for _ in 0..3 { practice_by(habit, edit relapsed, edit rng) }
+      expect relapsed.practice.last_items(3).any(answer => answer.picked is not none)
+    }
+  }
 }
