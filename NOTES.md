@@ -18,7 +18,8 @@
 - A mistake is suspected from the time its answer is picked until that answer has been offered and
   passed over twice. "None of these" passes over every choice. Suspects aren't shown to anyone.
 - A problem has three wrong choices, which go to the three suspects that fit the most answers. Any
-  other suspect waits its turn, and stays under suspicion meanwhile.
+  other suspect waits its turn, and stays under suspicion meanwhile. Choices that the suspects leave
+  free go to the mistakes that have gone longest without one.
 - A suspect is confirmed when it's been picked four more times than it's been passed over, and two
   of those answers fit no other mistake.
 - A check ends when a mistake is confirmed, after three correct answers in a row with no suspect

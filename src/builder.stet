@@ -35,8 +35,9 @@ fn singles_out(question: Question, mistake: Mistake) -> Bool {
   Mistake.all.all(other => other.gives(question.problem, choice) == (other == mistake))
 }
 
-fn times_offered(answers: [Answer], mistake: Mistake) -> Int {
-  answers.count(answer => answer.question.choice_for(mistake) is not none)
+// Returns the position of the latest answer whose choices had this mistake's, or -1 if none did.
+fn last_offered(answers: [Answer], mistake: Mistake) -> Int {
+  answers.find_last_where(answer => answer.question.choice_for(mistake) is not none) else -1
 }
 
 // There's a wrong choice for each of `leading`, and `others` can fill any that are left.
@@ -109,8 +110,9 @@ fn questions_separating(
   questions
 }
 
-// Returns the operation's mistakes, starting with those whose answers have been offered least.
-fn least_offered_first(
+// Returns the operation's mistakes, starting with those that have gone longest without a choice.
+// Going by how often they've had one would shut out a habit that was suspected for a long time.
+fn longest_waiting_first(
   operation: Operation,
   answers: [Answer],
   edit rng: random.Rng,
@@ -119,7 +121,7 @@ fn least_offered_first(
 
   var mistakes = mistakes_in(operation)
   rng.shuffle(edit mistakes)
-  mistakes.sort_by(mistake => times_offered(answers, mistake))
+  mistakes.sort_by(mistake => last_offered(answers, mistake))
   mistakes
 }
 
@@ -151,7 +153,7 @@ pub fn next_question(operation: Operation, answers: [Answer], edit rng: random.R
 
   suspected = suspects(answers)
   leading = suspected.first_items(wrong_count)
-  others = least_offered_first(operation, answers, edit rng)
+  others = longest_waiting_first(operation, answers, edit rng)
   prove has_three_different(others)
   prove fills_choices(operation, leading, others)
   question =
@@ -173,7 +175,7 @@ fn best_of(
     times_asked(answers, result.problem) <= times_asked(answers, other.problem)
   }
 
-  untried = mistakes.filter(mistake => times_offered(answers, mistake) == 0)
+  untried = mistakes.filter(mistake => last_offered(answers, mistake) < 0)
   rng.shuffle(edit candidates)
   candidates.sort_by_int(question => times_asked(answers, question.problem))
   best = candidates.first_items(sample_size).min_by(

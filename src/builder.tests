@@ -103,7 +103,9 @@ test "a learner who knows the method is done in three, and has seen every mistak
   operation = each(Operation.all)
   answers = take_check(operation, each(0..20), (question, _) => pick_by(none, question))
   expect finding_from(answers) == :no_mistake and answers.size == 3
-  expect mistakes_in(operation).all(mistake => times_offered(answers, mistake) > 0)
+  for mistake in mistakes_in(operation) {
+    expect answers.any(answer => answer.question.choice_for(mistake) is not none)
+  }
 }
 
 test "one slip by a learner who knows the method is never reported" {
