@@ -102,3 +102,13 @@ test "whatever practice came before, a habit's answer is offered within three pr
     }
   }
 }
+
+test "a new check doesn't ask a problem whose answer the learner has just been shown" {
+  var rng = random.new(each(0..5)), lesson = checked_lesson(:subtract, :subtract_across, edit rng)
+  for _ in 0..5 { practice_by(none, edit lesson, edit rng) }
+  seen = (lesson.check + lesson.practice).map(answer => answer.question.problem)
+
+  lesson.apply(:check_again, edit rng)
+  while lesson.stage is :checking(_) { answer_by(none, edit lesson, edit rng) }
+  expect lesson.check.filter(answer => seen.has(answer.question.problem)).is_empty()
+}
