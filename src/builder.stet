@@ -22,7 +22,8 @@ pub fn is_friendly(problem: Problem) -> Bool {
     )
 }
 
-spec fn tells_all_apart(problem: Problem) -> Bool {
+// It has easy numbers, and would separate any suspects.
+pub spec fn tells_all_apart(problem: Problem) -> Bool {
   is_friendly(problem) and every mistake: Mistake {
     if mistake.operation == problem.operation { mistake.has_own_answer(problem) }
   }

@@ -1,7 +1,7 @@
 // One learner's work on one operation: a check, its result, the correct steps and then practice.
 import json { Json }
 import random
-import ./builder { next_question, separates }
+import ./builder { next_question, separates, tells_all_apart }
 import ./diagnosis { Finding, current_habit, finding_from, fit_count, is_check_over, suspects }
 import ./mistake { Mistake }
 import ./problem { Operation, Problem }
@@ -94,6 +94,14 @@ spec fn Lesson.question(self) -> Question? {
   if @stage is :checking(question) | :practicing(question) { question } else { none }
 }
 
+spec fn Lesson.has_asked(self, problem: Problem) -> Bool {
+  (any answer in @check { answer.question.problem == problem })
+    or (any answer in @practice { answer.question.problem == problem })
+    or any answers in @earlier_rounds {
+      any answer in answers { answer.question.problem == problem }
+    }
+}
+
 // An action that the stage has no use for changes nothing.
 pub fn Lesson.apply(edit self, action: Action, edit rng: random.Rng) {
   spec before = old self
@@ -138,6 +146,15 @@ pub fn Lesson.apply(edit self, action: Action, edit rng: random.Rng) {
 
   claim if @stage != before.stage and @stage is :practicing(question) {
     separates(question, suspects(@check + @practice))
+  }
+
+  // No problem comes back, even after a new check, while a new one would tell all mistakes apart.
+  claim if @stage != before.stage
+      and @question() is some(question)
+      and @has_asked(question.problem) {
+    every problem: Problem {
+      if problem.operation == @operation and tells_all_apart(problem) { @has_asked(problem) }
+    }
   }
 
   match action {
