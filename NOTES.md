@@ -36,7 +36,8 @@
 - A new check starts that operation's scores again. The note keeps each mistake that an earlier
   check confirmed, or that the last eight answers of the practice after it did.
 - Problems use different fractions in lowest terms, with bottoms up to 12 other than 7 and 11, and a
-  common bottom of at most 24. One is repeated only when no new one would separate the suspects.
+  common bottom of at most 24. One is repeated, even after a new check, only when no new one would
+  separate the suspects. Then it's the one that was asked longest ago.
 - A choice is shown as its method leaves it, and also in lowest terms if that differs.
 - No learner's screen lists anyone else's name or note.
 - A name has up to 40 letters, digits, spaces, hyphens, apostrophes and periods. Case and extra

@@ -93,6 +93,13 @@ fn questions_separating(
   }
 
   claim if fills_choices(operation, leading, others) { result.size > 0 }
+  claim every problem: Problem {
+    if fills_choices(operation, leading, others)
+        and problem.operation == operation
+        and tells_all_apart(problem) {
+      any question in result { question.problem == problem }
+    }
+  }
 
   var questions = List<Question>()
   problems = every_problem(operation)
@@ -100,6 +107,12 @@ fn questions_separating(
   for at, problem in problems {
     invariant if fills_choices(operation, leading, others) and problems[..at].has(telling) {
       questions.size > 0
+    }
+
+    invariant every done in problems[..at] {
+      if fills_choices(operation, leading, others) and tells_all_apart(done) {
+        any question in questions { question.problem == done }
+      }
     }
 
     if not is_friendly(problem) { continue }
@@ -139,7 +152,14 @@ pub spec fn separates(question: Question, suspected: [Mistake]) -> Bool {
   }
 }
 
-pub fn next_question(operation: Operation, answers: [Answer], edit rng: random.Rng) -> Question {
+// `answers` are those since the latest check began. `asked` has all of the lesson's problems in
+// order, including those from before that.
+pub fn next_question(
+  operation: Operation,
+  answers: [Answer],
+  asked: [Problem],
+  edit rng: random.Rng,
+) -> Question {
   proved require every answer in answers { answer.question.problem.operation == operation }
 
   // There's always such a question, whatever has been answered.
@@ -152,36 +172,43 @@ pub fn next_question(operation: Operation, answers: [Answer], edit rng: random.R
   // However many suspects there are, no two would pick alike unless both have to wait their turn.
   claim separates(result, suspects(answers))
 
+  claim if asked.has(result.problem) {
+    every problem: Problem {
+      if problem.operation == operation and tells_all_apart(problem) { asked.has(problem) }
+    }
+  }
+
   suspected = suspects(answers)
   leading = suspected.first_items(wrong_count)
   others = longest_waiting_first(operation, answers, edit rng)
   prove has_three_different(others)
   prove fills_choices(operation, leading, others)
-  question =
-    best_of(questions_separating(operation, leading, others, edit rng), answers, others, edit rng)
+  candidates = questions_separating(operation, leading, others, edit rng)
+  untried = others.filter(mistake => last_offered(answers, mistake) < 0)
+  question = best_of(candidates, asked, untried, edit rng)
   proof singling_out_separates(question, suspected)
   question
 }
 
-// Best is a new problem, then one that tries the most untried mistakes, then an easy one.
+// Best is a new problem, or else the one that was asked longest ago. Among new ones, it's one that
+// tries the most untried mistakes, and then an easy one.
 fn best_of(
   take candidates: List<Question>,
-  answers: [Answer],
-  mistakes: [Mistake],
+  asked: [Problem],
+  untried: [Mistake],
   edit rng: random.Rng,
 ) -> Question {
   require candidates.size > 0
   claim (old candidates).has(result)
   claim every other in old candidates {
-    times_asked(answers, result.problem) <= times_asked(answers, other.problem)
+    last_asked(asked, result.problem) <= last_asked(asked, other.problem)
   }
 
-  untried = mistakes.filter(mistake => last_offered(answers, mistake) < 0)
   rng.shuffle(edit candidates)
-  candidates.sort_by_int(question => times_asked(answers, question.problem))
+  candidates.sort_by_int(question => last_asked(asked, question.problem))
   best = candidates.first_items(sample_size).min_by(
     question => (
-      times_asked(answers, question.problem),
+      last_asked(asked, question.problem),
       untried.count(mistake => question.choice_for(mistake) is none),
       question.problem.left.bottom * question.problem.right.bottom,
     )
@@ -189,6 +216,9 @@ fn best_of(
   best else never
 }
 
-fn times_asked(answers: [Answer], problem: Problem) -> Int {
-  answers.count(answer => answer.question.problem == problem)
+// Returns -1 for a new problem.
+fn last_asked(asked: [Problem], problem: Problem) -> Int {
+  claim (result >= 0) == asked.has(problem)
+
+  asked.find_last_where(it => it == problem) else -1
 }

@@ -2,6 +2,14 @@
 import ./diagnosis { Finding, finding_from, is_check_over, longest_check }
 import ./helpers { answer_of, pick_by, problem_of }
 
+fn question_after(operation: Operation, answers: [Answer], edit rng: random.Rng) -> Question {
+  next_question(operation, answers, answers.map(answer => answer.question.problem), edit rng)
+}
+
+fn times_asked(answers: [Answer], problem: Problem) -> Int {
+  answers.count(answer => answer.question.problem == problem)
+}
+
 // `pick` gets each question and the number of answers before it.
 fn take_check(
   operation: Operation,
@@ -10,7 +18,7 @@ fn take_check(
 ) -> List<Answer> {
   var rng = random.new(seed), answers = List<Answer>()
   while not is_check_over(answers) {
-    question = next_question(operation, answers, edit rng)
+    question = question_after(operation, answers, edit rng)
     expect question.problem.operation == operation
     expect times_asked(answers, question.problem) == 0
     answers.push(Answer { question, picked: pick(question, answers.size) })
@@ -35,7 +43,7 @@ test "any three mistakes can be separated, by enough problems for a whole check"
 
 test "two mistakes that shared an answer get different choices next" {
   var rng = random.new(each(0..20))
-  question = next_question(:add, [answer_of("1/2 + 1/4 = 2/4")], edit rng)
+  question = question_after(:add, [answer_of("1/2 + 1/4 = 2/4")], edit rng)
   larger = question.choice_for(:add_larger_bottom)
   unchanged = question.choice_for(:add_unchanged_tops)
   expect larger is not none and unchanged is not none and larger != unchanged
@@ -60,7 +68,7 @@ fn scattered_answers() -> List<Answer> {
 test "four suspects would each give a different answer to the next problem" {
   var rng = random.new(each(0..20))
   answers = scattered_answers()[..3]
-  question = next_question(:add, answers, edit rng)
+  question = question_after(:add, answers, edit rng)
   picks = suspects(answers).map(mistake => pick_by(mistake, question))
   expect picks.size == 4 and picks.all(pick => picks.count(other => other == pick) == 1)
 }
@@ -70,7 +78,7 @@ test "each of five suspects gets its turn, and stays under suspicion until then"
   var rng = random.new(each(0..10)), answers = scattered_answers()
   expect suspects(answers).size == 5
   for _ in 0..3 {
-    question = next_question(:add, answers, edit rng)
+    question = question_after(:add, answers, edit rng)
     answers.push(Answer { question, picked: pick_by(habit, question) })
     expect suspects(answers).has(habit)
   }
@@ -136,12 +144,17 @@ test "a problem is repeated only when no new one would separate the suspects" {
   var rng = random.new(0), answers = List<Answer>(), repeats = 0
   habit = Mistake.subtract_unchanged_tops
   for _ in 0..100 {
-    question = next_question(:subtract, answers, edit rng)
+    question = question_after(:subtract, answers, edit rng)
     if times_asked(answers, question.problem) > 0 {
       repeats += 1
       possible =
         questions_separating(:subtract, suspects(answers), mistakes_in(:subtract), edit rng)
       expect possible.all(other => times_asked(answers, other.problem) > 0)
+
+      // Each of the others has been asked since this one last was.
+      latest = answers.find_last_where(it => it.question.problem == question.problem)
+        else panic("it's a repeat")
+      expect possible.all(other => times_asked(answers[latest..], other.problem) > 0)
     }
 
     answers.push(Answer { question, picked: pick_by(habit, question) })
@@ -163,7 +176,7 @@ test "pure guessing seldom confirms a mistake" {
 test "the correct choice is spread over the four places" {
   var rng = random.new(1), counts = [0; choice_count]
   for _ in 0..200 {
-    counts[pick_by(none, next_question(:add, [], edit rng)) else panic("no correct choice")] += 1
+    counts[pick_by(none, question_after(:add, [], edit rng)) else panic("no correct choice")] += 1
   }
 
   expect counts.all(count => count >= 30)

@@ -40,7 +40,7 @@ pub fn Lesson.new(operation: Operation, edit rng: random.Rng) -> Lesson {
   claim result.operation == operation and result.stage is :checking(_)
   claim result.check.size == 0 and result.practice.size == 0
 
-  Lesson { operation, stage: :checking(next_question(operation, [], edit rng)) }
+  Lesson { operation, stage: :checking(next_question(operation, [], [], edit rng)) }
 }
 
 // Returns none until the check is over.
@@ -172,7 +172,7 @@ fn Lesson.answer(edit self, picked: Position?, edit rng: random.Rng) {
     @stage = if is_check_over(@check) {
       :showing_result
     } else {
-      :checking(next_question(@operation, @check, edit rng))
+      :checking(next_question(@operation, @check, @problems_asked(), edit rng))
     }
   } else if @stage is :practicing(question) {
     answer = Answer { question, picked }
@@ -194,7 +194,8 @@ fn Lesson.go_on(edit self, edit rng: random.Rng) {
     }
     :giving_feedback(answer) if not answer.is_correct() => @start_steps()
     :giving_feedback(_) | :offering_practice => {
-      @stage = :practicing(next_question(@operation, @check + @practice, edit rng))
+      @stage =
+        :practicing(next_question(@operation, @check + @practice, @problems_asked(), edit rng))
     }
   }
 }
@@ -210,7 +211,17 @@ fn Lesson.start_steps(edit self) {
 
 fn Lesson.check_again(edit self, edit rng: random.Rng) {
   self = Lesson {
-    ..Lesson(@operation, edit rng),
+    operation: @operation,
+    stage: :checking(next_question(@operation, [], @problems_asked(), edit rng)),
     earlier_rounds: @earlier_rounds + [@check, @practice],
   }
+}
+
+// Returns the problems that have been answered, starting with the earliest.
+fn Lesson.problems_asked(self) -> List<Problem> {
+  claim every problem: Problem { result.has(problem) == @has_asked(problem) }
+
+  (@earlier_rounds.flat_map(answers => copy answers) + @check + @practice).map(
+    answer => answer.question.problem
+  )
 }
