@@ -292,3 +292,15 @@ test "three wrong answers after a good start in practice name no mistake" {
   (_, shown) = ann_answers(good_start() + "WWW")
   expect not names_a_mistake(shown)
 }
+
+test "a learner whose file can't be opened doesn't leave their name for the next one" {
+  io.save("ann.json", "shopping list")
+  var computer = Computer()
+  welcome = computer.press("")
+  expect computer.press("Ann\r").contains("I can't open the work for Ann")
+  if each(true, false) {
+    expect computer.wait(10m) == welcome
+  } else {
+    expect not computer.press("Bo").contains("Ann")
+  }
+}
