@@ -304,3 +304,15 @@ test "a learner whose file can't be opened doesn't leave their name for the next
     expect not computer.press("Bo").contains("Ann")
   }
 }
+
+// Ann's file is damaged, and Bo is new.
+const stray_keys = ["Ann", "Bo", "/", "\r", "y", "n", "1", "a", "m", "q"]
+
+test "whatever is left on the screen, ten minutes later it's the plain welcome" (picks: List<u8>) {
+  run_as_written()
+  io.save("ann.json", "shopping list")
+  var computer = Computer()
+  welcome = computer.press("")
+  for pick in picks { _ = computer.press(stray_keys[pick % stray_keys.size]) }
+  expect computer.wait(10m) == welcome
+}
