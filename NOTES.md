@@ -46,7 +46,8 @@
   is tried every five seconds. Q then doesn't sign them out, and X does, without the unsaved work.
 - `--notes` prints each note as it was last saved, so an older note follows these rules only from
   that learner's next save.
-- A learner whose work is saved is signed out after ten minutes with no key.
+- A learner whose work is saved is signed out after ten minutes with no key. A name or a message
+  that's left on the welcome screen is cleared then too.
 - A learner whose file is damaged can't sign in until the teacher moves it. `--notes` reports such a
   file, prints the other notes and exits with 1.
 - Only one copy of the tutor can be open for a class. `--notes` works beside it.

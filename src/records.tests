@@ -136,7 +136,7 @@ test "a file that's damaged, or is someone else's, is refused and left alone" {
       good.replace(`"operation":"add","stage"`, `"operation":"divide","stage"`),
     )
     write_file("class/ann.json", bad)
-    expect press(tutor, "Ann\ry1").contains("I can't open the work for Ann")
+    expect press(tutor, "Ann\ry1").contains("I can't open the work for that name")
     expect read_file("class/ann.json") == bad
   })
 }

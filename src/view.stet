@@ -1,4 +1,5 @@
 // The frame around every screen, signing in, and the menu.
+import io
 import extra/term_ui as ui
 import extra/tui { Style }
 import ./app { App }
@@ -44,9 +45,10 @@ pub fn show(edit state: State) {
   })
 }
 
-// Someone who is called away mustn't come back to find a classmate's answers under their name.
+// Someone who is called away mustn't come back to find a classmate's answers under their name, nor
+// leave that name on the welcome screen.
 fn sign_out_when_idle(edit state: State) {
-  if state.app.sitting is :signing_in or state.app.save_failure is not none { return }
+  if state.app.save_failure is not none { return }
   ui.intercept_keys(_ => {
     state.keys_pressed += 1
     false
@@ -85,7 +87,9 @@ fn enter_name(edit state: State) {
 
   (state.typed_name, state.name_problem) = ("", "")
   state.app.sign_in(name) catch e {
-    state.name_problem = "I can't open the work for {name}. Please show your teacher: {e}"
+    // The next learner may see this, so it leaves out the name, and the file's too.
+    reason = if e is io.Error(failure) { "{failure.reason}" } else { "{e}" }
+    state.name_problem = "I can't open the work for that name. Please show your teacher: {reason}"
   }
 }
 

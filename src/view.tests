@@ -295,13 +295,14 @@ test "three wrong answers after a good start in practice name no mistake" {
 
 test "a learner whose file can't be opened doesn't leave their name for the next one" {
   io.save("ann.json", "shopping list")
+  Fs.denied = each([], ["ann.json"])
   var computer = Computer()
   welcome = computer.press("")
-  expect computer.press("Ann\r").contains("I can't open the work for Ann")
+  expect computer.press("Ann\r").contains("I can't open the work for that name")
   if each(true, false) {
     expect computer.wait(10m) == welcome
   } else {
-    expect not computer.press("Bo").contains("Ann")
+    expect not computer.press("Bo").lower_ascii().contains("ann")
   }
 }
 
