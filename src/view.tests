@@ -317,3 +317,13 @@ test "whatever is left on the screen, ten minutes later it's the plain welcome" 
   for pick in picks { _ = computer.press(stray_keys[pick % stray_keys.size]) }
   expect computer.wait(10m) == welcome
 }
+
+fn Computer.of_size(columns: Size, rows: Size) -> Computer {
+  Computer { ..Computer(), session: ui.Session.new((columns, rows)) }
+}
+
+test "in a small terminal, a learner sees the name that they type, and why it's refused" {
+  var computer = Computer.of_size(40, 12)
+  expect computer.press("Ann/").contains("Ann/")
+  expect computer.press("\r").contains("Use letters or numbers")
+}
