@@ -327,3 +327,42 @@ test "in a small terminal, a learner sees the name that they type, and why it's 
   expect computer.press("Ann/").contains("Ann/")
   expect computer.press("\r").contains("Use letters or numbers")
 }
+
+// Leaves out borders and scroll bars.
+fn words_on(screen: Str) -> List<Text> {
+  screen
+    .replace("┃", " ")
+    .replace("│", " ")
+    .words()
+    .map(word => "{word}")
+    .filter(word => word.bytes.any(it => it.is_letter() or it.is_digit()))
+}
+
+// Signs in at the second try, and goes through a check, its steps and a practice problem.
+fn tour(columns: Size, rows: Size) -> List<Text> {
+  io.remove("ann.json")
+  var computer = Computer.of_size(columns, rows), screens = List<Text>()
+  for keys in [
+    "", "Ann/\r", "\x7f\r", "y", "1", "b", "n\rn\rn\r", "\r", "\r", "\r", "\r", "\r", "n\r", "m",
+  ] {
+    var seen = computer.press(keys)
+    for arrow in ["\x1b[B", "\x1b[A"] {
+      for _ in 0..24 { seen.add("\n" + computer.press(arrow)) }
+    }
+
+    screens.push(seen)
+  }
+
+  screens
+}
+
+test "in a small terminal, the arrow keys reach every word of every screen" {
+  set_time_limit(120s)
+  run_as_written()
+  (columns, rows) = each((80, 12), (80, 16), (64, 12))
+  small = tour(columns, rows)
+  for at, screen in tour(80, 24) {
+    reached = Set.of(words_on(small[at]))
+    expect words_on(screen).first_where(word => not reached.has(word)) is none
+  }
+}
