@@ -59,13 +59,17 @@ fn sign_out_when_idle(edit state: State) {
 }
 
 fn ask_name(edit state: State) {
-  ui.column(height: :fill, gap: 1, () => {
-    ui.text("Welcome", style: strong)
-    ui.text(
-      "Wrong answers with fractions often come from one small habit. Try a few problems, and I'll look for yours and show you the steps that work. There's no timer and no grade."
-    )
-    ui.text("Your place is saved as you go, with a short note for your teacher.")
-    ui.text("Type your first and last name, the same way each time.")
+  ui.column(height: :fill, () => {
+    // In a small terminal the welcome scrolls, so that the name and any message stay in sight.
+    ui.scroll("welcome", takes_focus: false, height: :fit, () => ui.column(gap: 1, () => {
+      ui.text("Welcome", style: strong)
+      ui.text(
+        "Wrong answers with fractions often come from one small habit. Try a few problems, and I'll look for yours and show you the steps that work. There's no timer and no grade."
+      )
+      ui.text("Your place is saved as you go, with a short note for your teacher.")
+      ui.text("Type your first and last name, the same way each time.")
+    }))
+
     ui.panel("Name", () => if ui.text_input("name", edit state.typed_name) {
       enter_name(edit state)
     })
@@ -75,6 +79,8 @@ fn ask_name(edit state: State) {
   })
 
   key_line([("Enter", "sign in"), ("Esc", "clear"), ("Ctrl-Q", "close the program")])
+  if ui.is_pressed(:up) { ui.scroll_by("welcome", -1) }
+  if ui.is_pressed(:down) { ui.scroll_by("welcome", 1) }
   if ui.is_pressed(:escape) { (state.typed_name, state.name_problem) = ("", "") }
   if ui.is_pressed(:char('q'), mods: :ctrl) { ui.quit() }
 }

@@ -328,14 +328,12 @@ test "in a small terminal, a learner sees the name that they type, and why it's 
   expect computer.press("\r").contains("Use letters or numbers")
 }
 
-// Leaves out borders and scroll bars.
+// Returns each run of letters and digits, so a fraction is the same whether or not it's stacked.
 fn words_on(screen: Str) -> List<Text> {
-  screen
-    .replace("┃", " ")
-    .replace("│", " ")
-    .words()
-    .map(word => "{word}")
-    .filter(word => word.bytes.any(it => it.is_letter() or it.is_digit()))
+  screen.bytes
+    .split_where(it => not it.is_letter() and not it.is_digit())
+    .filter(run => run.size > 0)
+    .map(run => run.utf8_lossy())
 }
 
 // Signs in at the second try, and goes through a check, its steps and a practice problem.
