@@ -52,12 +52,21 @@ pub fn Learner.open(edit self, operation: Operation, edit rng: random.Rng) {
   @current = operation
 }
 
-pub fn Learner.go_to_menu(edit self) { @current = none }
+pub fn Learner.go_to_menu(edit self) {
+  claim @lessons == old @lessons
+
+  @current = none
+}
 
 pub fn Learner.apply(edit self, action: Action, edit rng: random.Rng) {
   // Work on one operation leaves the other lessons where they were.
   claim @lessons.size == old @lessons.size
     and every i, lesson in old @lessons { lesson.operation == @current or @lessons[i] == lesson }
+
+  // No key loses an answer.
+  claim every i, lesson in old @lessons {
+    @lessons[i].operation == lesson.operation and @lessons[i].keeps_answers_of(lesson)
+  }
 
   for edit lesson in @lessons {
     if lesson.operation == @current { lesson.apply(action, edit rng) }

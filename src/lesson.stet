@@ -102,9 +102,19 @@ spec fn Lesson.has_asked(self, problem: Problem) -> Bool {
     }
 }
 
+// Each answer in `before` is still in its check or its practice, or has joined the earlier rounds.
+pub spec fn Lesson.keeps_answers_of(self, before: Lesson) -> Bool {
+  @earlier_rounds == before.earlier_rounds + [before.check, before.practice]
+    or (@earlier_rounds == before.earlier_rounds
+      and before.check.is_prefix_of(@check)
+      and before.practice.is_prefix_of(@practice))
+}
+
 // An action that the stage has no use for changes nothing.
 pub fn Lesson.apply(edit self, action: Action, edit rng: random.Rng) {
   spec before = old self
+
+  claim @operation == before.operation and @keeps_answers_of(before)
 
   // An answer is recorded once, as it was given, with the question that was on the screen.
   claim if action is :answer(picked) and before.stage is :checking(question) {

@@ -26,6 +26,8 @@ fn Records.file_of(self, name: Name) -> Path { "{@folder}/{unicode.name_key(name
 // Returns none for a learner who has no file. A file that can't be read is a failure, since
 // starting that learner afresh would overwrite it.
 pub fn Records.load(self, name: Name) -> Learner? {
+  claim if succeeds and result is none { io.read failed io.Error { reason: :missing, .. } }
+
   contents = io.read(@file_of(name)) catch io.Error { reason: :missing, .. } { return none }
   learner = json.decode_saved<Record>(contents).learner
   if unicode.name_key(learner.name) != unicode.name_key(name) { fail WrongLearner {} }
