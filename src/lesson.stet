@@ -110,6 +110,11 @@ pub spec fn Lesson.keeps_answers_of(self, before: Lesson) -> Bool {
       and before.practice.is_prefix_of(@practice))
 }
 
+// A question that follows an answer has to be chosen afresh, even if it's the same one again.
+spec fn Lesson.has_moved_on(self, before: Lesson, action: Action) -> Bool {
+  @stage != before.stage or action is :answer(_)
+}
+
 // An action that the stage has no use for changes nothing.
 pub fn Lesson.apply(edit self, action: Action, edit rng: random.Rng) {
   spec before = old self
@@ -150,16 +155,16 @@ pub fn Lesson.apply(edit self, action: Action, edit rng: random.Rng) {
   }
 
   // Each new question separates the mistakes that this lesson's answers put under suspicion.
-  claim if @stage != before.stage and @stage is :checking(question) {
+  claim if @has_moved_on(before, action) and @stage is :checking(question) {
     separates(question, suspects(@check))
   }
 
-  claim if @stage != before.stage and @stage is :practicing(question) {
+  claim if @has_moved_on(before, action) and @stage is :practicing(question) {
     separates(question, suspects(@check + @practice))
   }
 
   // No problem comes back, even after a new check, while a new one would tell all mistakes apart.
-  claim if @stage != before.stage
+  claim if @has_moved_on(before, action)
       and @question() is some(question)
       and @has_asked(question.problem) {
     every problem: Problem {
