@@ -13,6 +13,8 @@ import terminal
 import zone
 import extra/term_ui as ui
 import ./app { App }
+import ./builder
+import ./diagnosis
 import ./lesson_view
 import ./mistake
 import ./note
@@ -22,6 +24,14 @@ import ./view { State }
 // Only these two put a mistake into words, and each has claims that say when it may.
 claim never uses mistake.habit_of except [lesson_view.show, note.describe]
 claim never uses mistake.why_it_fails except [lesson_view.show]
+
+// One answer is enough to make a suspect, so the suspects only go to choose a question or a
+// finding.
+claim never uses diagnosis.suspects except [
+  builder.next_question,
+  diagnosis.finding_from,
+  diagnosis.is_check_over,
+]
 
 // Finds the faulty method behind a learner's wrong answers with fractions.
 data Options {
