@@ -171,6 +171,21 @@ test "the steps' screen draws the work so far, and cuts the bars when the fracti
     """)
 }
 
+test "the steps after each practice problem are for that problem, right or wrong" {
+  var rng = random.new(0), lesson = checked_lesson(each(Operation.all), none, edit rng)
+  for method in mistakes_in(lesson.operation).map(mistake => some(mistake)) + [none] {
+    practice_by(method, edit lesson, edit rng)
+    answer = copy lesson.practice[lesson.practice.size - 1]
+    screen = press(edit lesson, if answer.is_correct() { "s" } else { "\r" })
+
+    problem = answer.question.problem
+    first = steps_for(problem)[0]
+    var line = Line.of_problem(problem)
+    if first.work is some(work) { line.add_equal(work) }
+    expect screen.contains("the steps") and draws(screen, line)
+  }
+}
+
 test "the result names a confirmed mistake, and says why it fails" {
   var rng = random.new(0), lesson = checked_lesson(:add, :add_across, edit rng)
   screen = press(edit lesson, "")
