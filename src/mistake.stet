@@ -179,7 +179,7 @@ pub table why_it_fails(mistake: Mistake) -> Str {
   :subtract_across                                        => "The bottom number is the size of the pieces, so it isn't subtracted. Three quarters less half a dollar is one quarter, but this way gives 2/2."
   :multiply_crosswise                                     => "Cross-multiplying is for comparing fractions. To multiply, go straight across. Half of a half dollar is a quarter, but this way gives 2/2."
   :multiply_added_bottoms                                 => "The bottoms are multiplied too. Cut something in 2, then cut each piece in 3, and you have 6 pieces, not 5. So 1/2 × 1/3 is 1/6."
-  :multiply_larger_bottom or :multiply_common_bottom      => "Keeping the bottom is for adding and subtracting. A part of a part is a smaller piece: half of a half dollar is a quarter, not a half."
+  :multiply_larger_bottom or :multiply_common_bottom      => "Keeping a common bottom is for adding and subtracting. A part of a part is a smaller piece: half of a half dollar is a quarter, not a half."
   :divide_without_flip                                    => "Dividing asks how many fit. Two quarters fit in a half dollar, so 1/2 ÷ 1/4 is 2. Multiplying without the flip gives 1/8."
   :divide_flip_first                                      => "Only the fraction after the ÷ is flipped. Two quarters fit in a half dollar, so 1/2 ÷ 1/4 is 2. Flipping the first one gives 2/4."
   :divide_flip_both                                       => "Only the fraction after the ÷ is flipped. Two quarters fit in a half dollar, so 1/2 ÷ 1/4 is 2. Flipping both gives 8."

@@ -46,6 +46,18 @@ test "the reason why a habit fails works an example by that habit" {
   expect why_it_fails(mistake).contains(words)
 }
 
+test "a reason with no worked example is still about its own habit" {
+  (mistakes, words): ([Mistake; 2], Str) = each(
+    (
+      [:add_larger_bottom, :subtract_larger_bottom],
+      "Different bottoms mean different sizes of piece",
+    ),
+    ([:add_unchanged_tops, :subtract_unchanged_tops], "the top has to change too"),
+    ([:add_multiplied_bottoms, :subtract_multiplied_bottoms], "Multiplying the bottoms does give"),
+  )
+  expect Mistake.all.filter(mistake => why_it_fails(mistake).contains(words)) == mistakes
+}
+
 test "a habit that lands on the correct value gives no wrong answer" {
   expect wrong_answers("1/5 + 2/5") == "3/10 - - 3/25 3/10"
 }
