@@ -86,6 +86,24 @@ test "each of five suspects gets its turn, and stays under suspicion until then"
   expect answers.last_items(3).any(answer => answer.fits(habit))
 }
 
+// Tries every answer to every question, until each of `waiting` has been offered.
+fn expect_turns(answers: [Answer], waiting: [Mistake], problems_left: Int, edit rng: random.Rng) {
+  if waiting.is_empty() { return }
+  expect problems_left > 0 and waiting.all(mistake => suspects(answers).has(mistake))
+
+  question = question_after(:add, answers, edit rng)
+  still_waiting = waiting.filter(mistake => question.choice_for(mistake) is none)
+  for picked in 0..=choice_count {
+    answer = Answer { question, picked: Position.of(picked) }
+    expect_turns(answers + [answer], still_waiting, problems_left - 1, edit rng)
+  }
+}
+
+test "however the learner answers, each of five suspects is offered within five problems" {
+  var rng = random.new(0)
+  expect_turns(scattered_answers(), mistakes_in(:add), 5, edit rng)
+}
+
 test "each mistake is found within six answers" {
   mistake = each(Mistake.all)
   for seed in 0..20 {
