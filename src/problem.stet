@@ -110,11 +110,33 @@ proof fn same_ratio(top: Int, bottom: Int, first: Fraction, second: Fraction) {
 pub fn Problem.renamed(self) -> (Fraction, Fraction) {
   claim result.0.equals(@left) and result.1.equals(@right)
   claim result.0.bottom == result.1.bottom
+  claim result.0.bottom % @left.bottom == 0 and result.0.bottom % @right.bottom == 0
+  claim every smaller in 1..result.0.bottom {
+    smaller % @left.bottom != 0 or smaller % @right.bottom != 0
+  }
 
   factor = @left.bottom.gcd(@right.bottom)
   (left_scale, right_scale) = (@right.bottom / factor, @left.bottom / factor)
   bottom = @left.bottom * left_scale
+  prove every smaller in 1..bottom {
+    smaller % @left.bottom != 0 or smaller % @right.bottom != 0
+  } by {
+    is_least_multiple(@left.bottom, @right.bottom, smaller)
+  }
+
   (Fraction(@left.top * left_scale, bottom), Fraction(@right.top * right_scale, bottom))
+}
+
+proof fn is_least_multiple(b: Int, d: Int, multiple: Int) {
+  require 1 <= b <= max_bottom, 1 <= d <= max_bottom, 1 <= multiple < b * (d / b.gcd(d))
+  claim multiple % b != 0 or multiple % d != 0
+
+  prove b % 2 != 0 or d % 2 != 0 or b.gcd(d) % 2 == 0
+  prove every factor in 1..=max_bottom {
+    if b % factor == 0 and d % factor == 0 { b.gcd(d) % factor == 0 }
+  }
+
+  cases b, d
 }
 
 pub fn Problem.common_bottom(self) -> Int { @renamed().0.bottom }
