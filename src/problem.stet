@@ -135,8 +135,6 @@ proof fn is_least_multiple(b: Int, d: Int, multiple: Int) {
   prove every factor in 1..=max_bottom {
     if b % factor == 0 and d % factor == 0 { b.gcd(d) % factor == 0 }
   }
-
-  cases b, d
 }
 
 pub fn Problem.common_bottom(self) -> Int { @renamed().0.bottom }
