@@ -1,5 +1,18 @@
 # Notes
 
+## Open questions
+- **Should "my result" take in the practice?** R shows the check's result alone. So after a good
+  check it says "Your method looks right", even if practice has since confirmed a habit. It could
+  add that habit, as the note does.
+- **Should a new check keep the mistakes that were only possible?** The note keeps just those that
+  were confirmed, so a learner who presses T can clear a "Possible" line before the teacher reads
+  it. They could be kept under "Before this check".
+- **Should a learner be able to reach the shell?** Ctrl-C closes the tutor and Ctrl-Z suspends it,
+  from any screen, and a suspended copy keeps the class locked. Both keys could be ignored.
+- **Should a name allow more characters?** Commas, curly apostrophes and combining marks are
+  refused, which rules out most names in Hindi or Thai script. Older versions couldn't read such a
+  file.
+
 ## Rules that must always hold
 1. Every problem has exactly one choice with the correct value, and no two choices are equal.
 2. Nobody is told, and no teacher reads, that they make a mistake because of one answer.
@@ -16,7 +29,8 @@
 - A check says nothing about right or wrong until it's over, so that it sees the learner's own
   method. Practice gives feedback after each answer.
 - A mistake is suspected from the time its answer is picked until that answer has been offered and
-  passed over twice. "None of these" passes over every choice. Suspects aren't shown to anyone.
+  passed over twice. "None of these" passes over every choice. A new check starts with no suspects.
+  Suspects aren't shown to anyone.
 - A problem has three wrong choices, which go to the three suspects that fit the most answers. Any
   other suspect waits its turn, and stays under suspicion meanwhile. Choices that the suspects leave
   free go to the mistakes that have gone longest without one.
@@ -29,8 +43,8 @@
 - Otherwise, if it confirms nothing, the note lists as possible each mistake that fits two answers
   and was picked at least as often as it was passed over, even one that's no longer suspected. Those
   that fit most come first. The learner is told only that no one habit showed.
-- All of a lesson's answers steer its next problem, and the practice score counts every practice
-  answer.
+- All the answers since the latest check began steer the next problem, and the practice score counts
+  every practice answer among them.
 - Practice can confirm a mistake that's still suspected, from its latest eight answers alone. That
   one leaves the feedback and the note again once the latest eight no longer confirm it.
 - A new check starts that operation's scores again. The note keeps each mistake that an earlier
