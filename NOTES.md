@@ -4,14 +4,8 @@
 - **Should "my result" take in the practice?** R shows the check's result alone. So after a good
   check it says "Your method looks right", even if practice has since confirmed a habit. It could
   add that habit, as the note does.
-- **Should a new check keep the mistakes that were only possible?** The note keeps just those that
-  were confirmed, so a learner who presses T can clear a "Possible" line before the teacher reads
-  it. They could be kept under "Before this check".
 - **Should a learner be able to reach the shell?** Ctrl-C closes the tutor and Ctrl-Z suspends it,
   from any screen, and a suspended copy keeps the class locked. Both keys could be ignored.
-- **Should a name allow more characters?** Commas, curly apostrophes and combining marks are
-  refused, which rules out most names in Hindi or Thai script. Older versions couldn't read such a
-  file.
 
 ## Rules that must always hold
 1. Every problem has exactly one choice with the correct value, and no two choices are equal.
@@ -24,6 +18,7 @@
    its answers.
 8. However many practice problems I got right before, they don't hide a habit that my latest answers
    show.
+9. Two ways of typing the same name open the same work, and different names never do.
 
 ## Other rules
 - A check says nothing about right or wrong until it's over, so that it sees the learner's own
@@ -49,13 +44,21 @@
   one leaves the feedback and the note again once the latest eight no longer confirm it.
 - A new check starts that operation's scores again. The note keeps each mistake that an earlier
   check confirmed, or that the last eight answers of the practice after it did.
+- After those, the note lists the possible mistakes of the check just before the current one, in
+  their order, as "Possible before this check". It leaves out any that it already names for that
+  operation. Those of older checks go, and learners aren't shown any of them.
 - Problems use different fractions in lowest terms, with bottoms up to 12 other than 7 and 11, and a
   common bottom of at most 24. One is repeated, even after a new check, only when no new one would
   separate the suspects. Then it's the one that was asked longest ago.
 - A choice is shown as its method leaves it, and also in lowest terms if that differs.
 - No learner's screen lists anyone else's name or note.
-- A name has up to 40 letters, digits, spaces, hyphens, apostrophes and periods. Case and extra
-  spaces don't make it a different name.
+- A name has up to 40 letters, combining marks, digits, spaces, hyphens, apostrophes, periods and
+  commas, with at least one letter or digit. A letter and its accent count as one if Unicode has one
+  character for them, however they're typed. Any other mark counts by itself.
+- Case, extra spaces, a curly apostrophe (‘ or ’) for a straight one, and typing an accent after its
+  letter don't make a different name. A comma, a period or an accent does.
+- A refused name is told the first character that isn't allowed, or else that it's too long, or else
+  that it needs a letter or a digit. A character that can't be seen is given by its code, as U+00A0.
 - Work is saved after every step. If that fails, the learner is told and can carry on, and the save
   is tried every five seconds. Q then doesn't sign them out, and X does, without the unsaved work.
 - `--notes` prints each note as it was last saved, so an older note follows these rules only from
