@@ -288,6 +288,43 @@ test "a habit that came back in practice stays in the note after a new check is 
   expect note().contains("Before this check: adding the bottom numbers together")
 }
 
+// Follows this habit in practice until the feedback names it.
+fn Computer.practice_until_named(edit self, habit: Mistake) {
+  for _ in 0..12 {
+    while @lesson().stage is not :practicing(_) { _ = @press("\r") }
+    :practicing(question) = @lesson().stage else panic("no question")
+    position = pick_by(habit, question)
+    if @press("{Char(letter_keys[position else choice_count])}\r").contains(habit_of(habit)) {
+      return
+    }
+  }
+
+  panic("the feedback didn't name {habit}")
+}
+
+// Goes through any steps, and presses R.
+fn Computer.see_result(edit self) -> Text {
+  while @lesson().stage is not :offering_practice { _ = @press("\r") }
+  @press("r")
+}
+
+test "after a good check, the result names a habit for as long as the practice shows it" {
+  var (computer, _) = ann_answers("RRR")
+  all_clear = computer.press("")
+  expect all_clear.contains("Your method looks right. I found no pattern of mistakes.")
+  computer.practice_until_named(:add_across)
+  expect note().contains("Mistake in practice: adding the bottom numbers together")
+
+  screen = computer.see_result()
+  expect not screen.contains("looks right") and not screen.contains("no pattern")
+  expect screen.contains("in practice") and screen.contains("adding the bottom numbers together")
+  for answer in computer.lesson().check { expect screen.contains("{answer.question.problem}") }
+  expect screen.count("That's right") == 3
+
+  _ = computer.answer("R".repeat(8))
+  expect computer.press("r") == all_clear and not names_a_mistake(all_clear)
+}
+
 test "three wrong answers after a good start in practice name no mistake" {
   (_, shown) = ann_answers(good_start() + "WWW")
   expect not names_a_mistake(shown)
