@@ -1,7 +1,7 @@
 // A lesson's screens. Each returns the action that a key asked for, if any.
 import extra/term_ui as ui
 import extra/tui { Style }
-import ./diagnosis { fit_count, longest_check }
+import ./diagnosis { current_habit, fit_count, longest_check }
 import ./drawing { Line, bar }
 import ./fraction { Fraction }
 import ./lesson { Action, Lesson }
@@ -30,6 +30,10 @@ pub fn show(lesson: Lesson, edit marked: Marked) -> Action? {
     lesson.stage is not :checking(_)
       and every mistake: Mistake { fit_count(lesson.check, mistake) < 2 }
   }
+
+  // Nobody is told that all is well, or that no habit showed, while their practice shows one.
+  claim before show_all_clear() { current_habit(lesson.practice) is none }
+  claim before show_no_one_habit() { lesson.confirmed_mistakes().is_empty() }
 
   title = "{lesson.operation.title} fractions"
   match lesson.stage {
@@ -137,10 +141,7 @@ fn show_result(title: Str, lesson: Lesson) -> Action? {
         )
         ui.text(why_it_fails(mistake))
       }
-      :unclear(_) => ui.text(
-        "Your answers don't point to one habit. Let's go through the steps together.",
-        style: caution,
-      )
+      :unclear(_) => show_no_one_habit()
     }
 
     ui.column(() => {
@@ -159,6 +160,13 @@ fn show_result(title: Str, lesson: Lesson) -> Action? {
 
 fn show_all_clear() {
   ui.text("Your method looks right. I found no pattern of mistakes.", style: good)
+}
+
+fn show_no_one_habit() {
+  ui.text(
+    "Your answers don't point to one habit. Let's go through the steps together.",
+    style: caution,
+  )
 }
 
 fn result_row(problem: Str, picked: Str, correct: Str) -> Text {

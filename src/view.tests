@@ -325,6 +325,59 @@ test "after a good check, the result names a habit for as long as the practice s
   expect computer.press("r") == all_clear and not names_a_mistake(all_clear)
 }
 
+// Gives the next answer by this method, without drawing the screens on the way.
+fn Learner.answer_by(edit self, method: Mistake?, edit rng: random.Rng) {
+  while @lessons[0].stage is not :checking(_) | :practicing(_) { @apply(:go_on, edit rng) }
+  (:checking(question) | :practicing(question)) = @lessons[0].stage else panic("no question")
+  @apply(:answer(pick_by(method, question)), edit rng)
+}
+
+// Returns a learner for each way that a check can end: all right, unsure, or with any one habit.
+// Two right answers before the habit make the longest table.
+fn checked_learners(operation: Operation, edit rng: random.Rng) -> List<Learner> {
+  var unsure = Learner("Ann")
+  unsure.open(operation, edit rng)
+  start = copy unsure
+  for _ in 0..3 { unsure.apply(:answer(none), edit rng) }
+
+  var learners: List<Learner> = [unsure]
+  for method in mistakes_in(operation).map(mistake => some(mistake)) + [none] {
+    var learner = copy start
+    while learner.lessons[0].stage is :checking(_) {
+      learner.answer_by(if learner.lessons[0].check.size < 2 { none } else { method }, edit rng)
+    }
+
+    learners.push(learner)
+  }
+
+  learners
+}
+
+test "after any check and any habit in practice, the result names what the note does, once" {
+  set_time_limit(120s)
+  run_as_written()
+  habit = each(Mistake.all)
+  var rng = random.new(0)
+  for checked in checked_learners(habit.operation, edit rng) {
+    var learner = copy checked
+    for _ in 0..8 { learner.answer_by(habit, edit rng) }
+    records().save(learner)
+    expect note().contains("Mistake in practice: {habit_of(habit)}.")
+
+    var computer = Computer()
+    _ = computer.press("Ann\ry")
+    screen = computer.see_result()
+    expect ["looks right", "no pattern", "point to"].all(words => not screen.contains(words))
+    expect screen.contains("in practice") and not is_cut_off(screen)
+    for mistake in mistakes_in(habit.operation) {
+      is_noted = mistake == habit or note().contains("Mistake: {habit_of(mistake)}.")
+      expect screen.count(habit_of(mistake)) == if is_noted { 1 } else { 0 }
+    }
+
+    for answer in learner.lessons[0].check { expect screen.contains("{answer.question.problem}") }
+  }
+}
+
 test "three wrong answers after a good start in practice name no mistake" {
   (_, shown) = ann_answers(good_start() + "WWW")
   expect not names_a_mistake(shown)
