@@ -1,9 +1,6 @@
 # Notes
 
 ## Open questions
-- **Should "my result" take in the practice?** R shows the check's result alone. So after a good
-  check it says "Your method looks right", even if practice has since confirmed a habit. It could
-  add that habit, as the note does.
 - **Should a learner be able to reach the shell?** Ctrl-C closes the tutor and Ctrl-Z suspends it,
   from any screen, and a suspended copy keeps the class locked. Both keys could be ignored.
 
@@ -19,6 +16,8 @@
 8. However many practice problems I got right before, they don't hide a habit that my latest answers
    show.
 9. Two ways of typing the same name open the same work, and different names never do.
+10. I'm never told that my method looks right while my teacher's note has a mistake in my practice
+    of that operation.
 
 ## Other rules
 - A check says nothing about right or wrong until it's over, so that it sees the learner's own
@@ -41,7 +40,11 @@
 - All the answers since the latest check began steer the next problem, and the practice score counts
   every practice answer among them.
 - Practice can confirm a mistake that's still suspected, from its latest eight answers alone. That
-  one leaves the feedback and the note again once the latest eight no longer confirm it.
+  one leaves the feedback, the result screen and the note again once the latest eight no longer
+  confirm it.
+- While practice confirms a habit, the result screen names it as seen in practice, in place of the
+  all-clear or of saying that no one habit showed. If the check confirmed one too, it comes first,
+  and is the one that's explained. A habit that both confirmed is named once.
 - A new check starts that operation's scores again. The note keeps each mistake that an earlier
   check confirmed, or that the last eight answers of the practice after it did.
 - After those, the note lists the possible mistakes of the check just before the current one, in

@@ -132,18 +132,7 @@ fn choice_list(question: Question, marked: Marked) {
 
 fn show_result(title: Str, lesson: Lesson) -> Action? {
   page(title, () => {
-    match lesson.finding() else panic("a result is shown only after a check") {
-      :no_mistake => show_all_clear()
-      :confirmed(mistake) => {
-        ui.text(
-          "{fit_count(lesson.check, mistake)} of your {lesson.check.size} answers match one habit, which you can change:\n{habit_of(mistake)}.",
-          style: caution,
-        )
-        ui.text(why_it_fails(mistake))
-      }
-      :unclear(_) => show_no_one_habit()
-    }
-
+    show_habits(lesson)
     ui.column(() => {
       ui.label(result_row("Problem", "You picked", "Correct answer"), style: strong)
       for answer in lesson.check {
@@ -156,6 +145,39 @@ fn show_result(title: Str, lesson: Lesson) -> Action? {
   })
 
   enter_to("see the steps")
+}
+
+// Says what the check and the practice have confirmed. At 80 by 24, the longest table leaves room
+// to explain only one habit.
+fn show_habits(lesson: Lesson) {
+  finding = lesson.finding() else panic("a result is shown only after a check")
+  in_practice = current_habit(lesson.practice)
+  if finding is :confirmed(mistake) {
+    ui.text(
+      "{fit_count(lesson.check, mistake)} of your {lesson.check.size} answers match one habit, which you can change:\n{habit_of(mistake)}.",
+      style: caution,
+    )
+    ui.text(why_it_fails(mistake))
+    if in_practice == mistake {
+      ui.text("This habit showed in practice too.", style: caution)
+    } else if in_practice is some(other) {
+      show_practice_habit(other)
+    }
+  } else if in_practice is some(mistake) {
+    show_practice_habit(mistake)
+    ui.text(why_it_fails(mistake))
+  } else if finding is :no_mistake {
+    show_all_clear()
+  } else {
+    show_no_one_habit()
+  }
+}
+
+fn show_practice_habit(mistake: Mistake) {
+  ui.text(
+    "After the check below, this habit showed in practice. You can change it:\n{habit_of(mistake)}.",
+    style: caution,
+  )
 }
 
 fn show_all_clear() {

@@ -325,6 +325,15 @@ test "after a good check, the result names a habit for as long as the practice s
   expect computer.press("r") == all_clear and not names_a_mistake(all_clear)
 }
 
+test "the result names both the check's habit and the practice's, or names it once if they agree" {
+  var (computer, _) = ann_answers("WWWW")
+  in_practice: Mistake = each(:add_larger_bottom, :add_across)
+  while not note().contains("Mistake in practice") { computer.practice_until_named(in_practice) }
+  screen = computer.see_result()
+  expect screen.count("adding the bottom numbers together") == 1 and screen.contains("in practice")
+  expect screen.count(habit_of(in_practice)) == 1
+}
+
 // Gives the next answer by this method, without drawing the screens on the way.
 fn Learner.answer_by(edit self, method: Mistake?, edit rng: random.Rng) {
   while @lessons[0].stage is not :checking(_) | :practicing(_) { @apply(:go_on, edit rng) }
