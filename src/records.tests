@@ -84,6 +84,26 @@ test "a second copy for the same class is refused while the first is open" {
   })
 }
 
+test "Ctrl-Z and Ctrl-C do nothing in a problem or at the welcome, and Ctrl-Q closes the program" {
+  on_machine(() => {
+    tutor = start_tutor()
+    welcome = screen(tutor)
+    place = press(tutor, "Di\ry1a\rb")
+    expect place.contains("problem 2 of") and place.contains("You picked B")
+    for key in ["\x1a", "\x03"] {
+      expect press(tutor, key) == place and tutor.exit_code() is none
+    }
+
+    expect press(tutor, "q") == welcome
+    for key in ["\x1a", "\x03"] {
+      expect press(tutor, key) == welcome and tutor.exit_code() is none
+    }
+
+    tutor.type_text("\x11")
+    expect tutor.wait_for_exit(1s) == 0
+  })
+}
+
 test "on a full disk the learner is told, can carry on, and is saved once there's room" {
   on_machine(() => {
     tutor = start_tutor()
