@@ -1,8 +1,7 @@
 # Notes
 
 ## Open questions
-- **Should a learner be able to reach the shell?** Ctrl-C closes the tutor and Ctrl-Z suspends it,
-  from any screen, and a suspended copy keeps the class locked. Both keys could be ignored.
+None.
 
 ## Rules that must always hold
 1. Every problem has exactly one choice with the correct value, and no two choices are equal.
@@ -70,4 +69,6 @@
   that's left on the welcome screen is cleared then too.
 - A learner whose file is damaged can't sign in until the teacher moves it. `--notes` reports such a
   file, prints the other notes and exits with 1.
+- Ctrl-C and Ctrl-Z do nothing, on every screen. Like any other key, they start the ten minutes
+  again. Only Ctrl-Q at the welcome, a signal from outside or the end of the input closes the tutor.
 - Only one copy of the tutor can be open for a class. `--notes` works beside it.

@@ -91,7 +91,7 @@ fn tutor(folder: Path) -> u8 {
 
   match ending {
     :quit => 0
-    :interrupted => 130  // as a shell reports Ctrl-C
+    :interrupted => 130  // by a signal, or because the input ended
   }
 }
 

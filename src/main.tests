@@ -21,9 +21,9 @@ test "Ctrl-Q quits, and the terminal is put back" {
   expect Stdout.out.contains("Ann")
 }
 
-test "Ctrl-C isn't a success" {
+test "the end of the input isn't a success" {
   run_as_written()
-  Stdin.after(1s, "\x03")
+  Stdin.stays_open = false
   expect main() == 130
 }
 

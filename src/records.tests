@@ -175,7 +175,8 @@ test "work that can't be saved can be left behind, and closing the program says 
     _ = press(tutor, "Ann\ry1")
     set_disk_fault(:full)
     expect press(tutor, "a\rxAnn\ry").contains("problem 1 of")
-    tutor.type_text("a\r\x03")
+    _ = press(tutor, "a\r")
+    tutor.close_input()
     expect tutor.wait_for_exit(1s) == 1 and screen(tutor).contains("the latest work isn't saved")
   })
 }
@@ -187,7 +188,7 @@ test "closing the program saves work that there was no room for a moment before"
     set_disk_fault(:full)
     expect press(tutor, "a\r").contains("isn't saved")
     set_disk_fault(:ok)
-    tutor.type_text("\x03")
+    tutor.close_input()
     expect tutor.wait_for_exit(1s) == 130 and saved_note("class/ann.json").contains("problem 2 of")
   })
 }

@@ -28,6 +28,10 @@ pub fn State.new(take app: App) -> State { State { app } }
 // This runs again after every key or timer, so change the state only inside a handler.
 pub fn show(edit state: State) {
   sign_out_when_idle(edit state)
+
+  // Left to the library, Ctrl-C would close the tutor, and Ctrl-Z suspend it with the class locked.
+  ui.intercept_keys(event => event is :key(:char('c' | 'z'), :ctrl))
+
   ui.column(padding: (2, 0), () => {
     ui.row(() => {
       ui.label("Find the Fraction Mistake", style: Style { color: :cyan, bold: true })

@@ -48,6 +48,7 @@ fn main() {
     sit_down(folder, [
       ("Ann\r", "Hello, Ann"),
       ("y4", "Dividing fractions: problem 1"),
+      ("\x1a\x03b", "You picked B"),  // Ctrl-Z and Ctrl-C do nothing.
       ("n\rn\rn\r", "what your answers show"),
       ("\r", "Flip the second fraction"),
     ])
