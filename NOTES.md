@@ -1,7 +1,10 @@
 # Notes
 
 ## Open questions
-None.
+- **Should two answers by one habit, and then three right, always be "Possible"?** It is only if the
+  last problem doesn't offer the habit's answer. If it does, that's been passed over more often than
+  picked, and the note says just that no mistake was confirmed. In adding, that happens more often
+  than not.
 
 ## Rules that must always hold
 1. Every problem has exactly one choice with the correct value, and no two choices are equal.

@@ -48,6 +48,11 @@ pub fn Lesson.finding(self) -> Finding? {
   if @stage is :checking(_) { none } else { finding_from(@check) }
 }
 
+// Returns the check just before the current one, if any. Its practice follows it in the rounds.
+pub fn Lesson.previous_check(self) -> read List<Answer>? {
+  @earlier_rounds.get(@earlier_rounds.size - 2)
+}
+
 // Returns the mistakes that the check or the practice has confirmed.
 pub fn Lesson.confirmed_mistakes(self) -> List<Mistake> {
   claim every mistake: Mistake {
@@ -142,6 +147,14 @@ pub fn Lesson.apply(edit self, action: Action, edit rng: random.Rng) {
       and ((action is :answer(_) and before.question() is not none)
         or (@check == before.check and @practice == before.practice))
   }
+
+  // A new check makes the one that it replaces the previous check, and nothing else changes that.
+  claim @previous_check()
+    == if action is :check_again and before.is_between_problems() {
+      before.check
+    } else {
+      before.previous_check()
+    }
 
   // A check goes on until it's over, and then shows its result.
   claim if before.stage is :checking(_) {

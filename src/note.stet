@@ -1,6 +1,6 @@
 // The short note for the teacher.
 import time
-import ./diagnosis { Finding, current_habit, fit_count }
+import ./diagnosis { Finding, current_habit, finding_from, fit_count }
 import ./learner { Learner }
 import ./lesson { Lesson }
 import ./mistake { Mistake, habit_of }
@@ -53,8 +53,39 @@ fn describe(lesson: Lesson) -> (Text, List<Text>) {
     }
   }
 
-  details =
-    check_lines(lesson) + practice_lines(lesson.practice) + earlier_lines(lesson.earlier_rounds)
+  // A new check doesn't wipe a possible mistake, which is still named in one line or another.
+  claim every mistake: Mistake {
+    if was_possible(lesson, mistake) {
+      result.1.has("Possible before this check: {habit_of(mistake)}.")
+        or result.1.has("Before this check: {habit_of(mistake)}.")
+        or result.1.has("Mistake in practice: {habit_of(mistake)}.")
+        or result.1.has("Mistake: {habit_of(mistake)}.")
+        or result.1.has("Possible: {habit_of(mistake)}.")
+    }
+  }
+
+  details = check_lines(lesson)
+    + practice_lines(lesson.practice)
+    + earlier_lines(lesson.earlier_rounds)
+    + possible_before_lines(lesson)
+  prove every mistake: Mistake {
+    if lesson.finding() is some(:unclear(possible)) and possible.has(mistake) {
+      details.has("Possible: {habit_of(mistake)}.")
+    }
+  }
+
+  prove every mistake: Mistake {
+    if lesson.earlier_rounds.any(answers => current_habit(answers) == mistake) {
+      details.has("Before this check: {habit_of(mistake)}.")
+    }
+  }
+
+  prove every mistake: Mistake {
+    if was_possible(lesson, mistake) and not is_named(lesson, mistake) {
+      details.has("Possible before this check: {habit_of(mistake)}.")
+    }
+  }
+
   summary = if lesson.finding() is none {
     "the check isn't finished."
   } else {
@@ -68,6 +99,10 @@ fn check_lines(lesson: Lesson) -> List<Text> {
   claim result.has(all_clear) == (lesson.finding() is some(:no_mistake))
   claim if lesson.finding() is some(:confirmed(mistake)) {
     result.has("Mistake: {habit_of(mistake)}.")
+  }
+
+  claim if lesson.finding() is some(:unclear(possible)) {
+    every mistake in possible { result.has("Possible: {habit_of(mistake)}.") }
   }
 
   finding_lines(lesson.finding() else return [], lesson.check)
@@ -113,6 +148,34 @@ fn earlier_lines(rounds: [List<Answer>]) -> List<Text> {
   lines
 }
 
+spec fn was_possible(lesson: Lesson, mistake: Mistake) -> Bool {
+  lesson.previous_check() is some(check)
+    and finding_from(check) is :unclear(possible)
+    and possible.has(mistake)
+}
+
+fn possible_before_lines(lesson: Lesson) -> List<Text> {
+  claim not result.has(all_clear)
+  claim every mistake: Mistake {
+    if was_possible(lesson, mistake) and not is_named(lesson, mistake) {
+      result.has("Possible before this check: {habit_of(mistake)}.")
+    }
+  }
+
+  check = lesson.previous_check() else return []
+  :unclear(possible) = finding_from(check) else return []
+  possible
+    .filter(mistake => not is_named(lesson, mistake))
+    .map(mistake => "Possible before this check: {habit_of(mistake)}.")
+}
+
+// Returns whether the lines on the check, the practice or the earlier rounds name this mistake.
+fn is_named(lesson: Lesson, mistake: Mistake) -> Bool {
+  (lesson.finding() is some(finding) and finding.names(mistake))
+    or current_habit(lesson.practice) == mistake
+    or lesson.earlier_rounds.any(answers => current_habit(answers) == mistake)
+}
+
 fn score(answers: [Answer]) -> Text {
   "{answers.count(answer => answer.is_correct())} of {answers.size} right"
 }
@@ -123,12 +186,25 @@ fn finding_lines(finding: Finding, check: [Answer]) -> List<Text> {
   }
 
   claim result.has(all_clear) == (finding is :no_mistake)
+  claim if finding is :unclear(possible) {
+    every mistake in possible { result.has("Possible: {habit_of(mistake)}.") }
+  }
 
   match finding {
     :no_mistake => [all_clear]
     :confirmed(mistake) => ["Mistake: {habit_of(mistake)}.", evidence(mistake, check)]
-    :unclear(possible) => ["No mistake was confirmed. Ask to see a problem worked on paper."]
-      + possible.flat_map(mistake => ["Possible: {habit_of(mistake)}.", evidence(mistake, check)])
+    :unclear(possible) => {
+      var lines: List<Text> = ["No mistake was confirmed. Ask to see a problem worked on paper."]
+      for at, mistake in possible {
+        invariant not lines.has(all_clear)
+        invariant every done in possible[..at] { lines.has("Possible: {habit_of(done)}.") }
+
+        lines.push("Possible: {habit_of(mistake)}.")
+        lines.push(evidence(mistake, check))
+      }
+
+      lines
+    }
   }
 }
 

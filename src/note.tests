@@ -1,6 +1,6 @@
 import random
 import ./diagnosis { finding_from }
-import ./helpers { answer_of, checked_lesson, pick_by, practice_by }
+import ./helpers { answer_by, answer_of, checked_lesson, pick_by, practice_by }
 import ./mistake { mistakes_in }
 import ./problem { Operation }
 
@@ -74,6 +74,24 @@ test "two mistakes that give the same answers are both only possible" {
     "Possible: finding a common bottom but not changing the tops.",
     "It fits 2 of the answers, such as 1/3 + 1/6 = 2/6.",
   ]
+}
+
+test "a new check keeps two possible mistakes in their order, until the note names one otherwise" {
+  var rng = random.new(0), lesson = Lesson(:multiply, edit rng)
+  habits: [Mistake; 2] = [:multiply_common_bottom, :multiply_crosswise]
+  while lesson.finding() != :unclear([habits[0], habits[1]]) {
+    lesson = Lesson(:multiply, edit rng)
+    while lesson.stage is :checking(_) { answer_by(habits[rng.below(2)], edit lesson, edit rng) }
+  }
+
+  practice_by(none, edit lesson, edit rng)
+  lesson.apply(:check_again, edit rng)
+  first = "Possible before this check: finding a common bottom, then multiplying only the tops."
+  expect describe(lesson).1 == [first, "Possible before this check: cross-multiplying."]
+
+  while lesson.stage is :checking(_) { answer_by(none, edit lesson, edit rng) }
+  for _ in 0..8 { practice_by(:multiply_crosswise, edit lesson, edit rng) }
+  expect describe(lesson).1[2..] == ["Mistake in practice: cross-multiplying.", first]
 }
 
 type RightAnswers = Int where 0 <= it <= 40
@@ -150,7 +168,8 @@ fn model_finding(check: [Answer]) -> List<Text> {
     + possible.flat_map(tally => model_naming("Possible", tally, check))
 }
 
-fn model_note(lesson: Lesson) -> List<Text> {
+// `previous_check` is empty if there hasn't been one.
+fn model_note(lesson: Lesson, previous_check: [Answer]) -> List<Text> {
   (check, practice) = (lesson.check, lesson.practice)
   var summary: Text = "the check isn't finished.", details = List<Text>()
   if lesson.stage is not :checking(_) {
@@ -170,18 +189,30 @@ fn model_note(lesson: Lesson) -> List<Text> {
     details.push_unique("Before this check: {habit_of(tally.mistake)}.")
   }
 
+  for line in model_finding(previous_check) {
+    if line.strip_prefix("Possible: ") is some(habit)
+        and not details.any(it => it.ends_with(": {habit}")) {
+      details.push("Possible before this check: {habit}")
+    }
+  }
+
   ["  {lesson.operation.title}: {summary}"] + details.map(detail => "    {detail}")
 }
 
-test "a learner who mixes habits, right answers and guesses has the note that the rules give" {
-  set_time_limit(120s)
-  var rng = random.new(0), learner = Learner("Ann"), notes = ""
-  operation = each(Operation.all)
+// Plays a learner who changes method about once in `run` moves, and holds each note to the model.
+// Returns all the notes.
+fn notes_of_mixed_lesson(
+  operation: Operation,
+  moves: Size,
+  run: Size,
+  edit rng: random.Rng,
+) -> Text {
+  var learner = Learner("Ann"), notes = ""
   learner.open(operation, edit rng)
   methods = mistakes_in(operation).map(mistake => some(mistake)) + [none, none]
-  var method: Mistake? = none
-  for _ in 0..2000 {
-    if rng.below(12) == 0 { method = methods[rng.below(methods.size)] }
+  var method: Mistake? = none, previous_check = List<Answer>()
+  for _ in 0..moves {
+    if rng.below(run) == 0 { method = methods[rng.below(methods.size)] }
     if learner.lessons[0].stage is :checking(question) | :practicing(question) {
       is_guess = rng.below(6) == 0
       learner.apply(
@@ -189,17 +220,38 @@ test "a learner who mixes habits, right answers and guesses has the note that th
         edit rng,
       )
     } else {
+      check = copy learner.lessons[0].check
       learner.apply(if rng.below(6) == 0 { :check_again } else { :go_on }, edit rng)
+      if learner.lessons[0].check.is_empty() { previous_check = check }
     }
 
     note = note_on(learner, today)
-    expect note[1..note.size - 1] == model_note(learner.lessons[0])
+    expect note[1..note.size - 1] == model_note(learner.lessons[0], previous_check)
     notes.add(note.join("\n"))
   }
 
+  notes
+}
+
+test "a learner who mixes habits, right answers and guesses has the note that the rules give" {
+  set_time_limit(120s)
+  var rng = random.new(0)
+  notes = notes_of_mixed_lesson(each(Operation.all), 2000, 12, edit rng)
   for kind in ["Mistake:", "Possible:", "No pattern", "in practice:", "Before this check:"] {
     expect notes.contains(kind)
   }
+}
+
+// A long lesson soon confirms every mistake, and then has none left to be only possible.
+test "in short lessons, the possible mistakes from before a check are those that the rules give" {
+  set_time_limit(120s)
+  operation = each(Operation.all)
+  var rng = random.new(0), notes = ""
+  for _ in 0..10 {
+    notes.add(notes_of_mixed_lesson(operation, 150, 4, edit rng))
+  }
+
+  expect notes.contains("Possible before this check:")
 }
 
 test "a note gives the place at each stage" {

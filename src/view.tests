@@ -210,8 +210,8 @@ fn Computer.answer(edit self, script: Str) -> Text? {
 }
 
 // Ann starts Adding and answers as the script says, with the first seed whose problems allow that.
-fn ann_answers(script: Str) -> (Computer, Text) {
-  for seed in 0..20 {
+fn ann_answers(script: Str, first_seed: Size = 0) -> (Computer, Text) {
+  for seed in first_seed..20 {
     io.remove("ann.json")
     var computer = Computer(seed)
     _ = computer.press("Ann\ry1")
@@ -302,10 +302,10 @@ fn Computer.practice_until_named(edit self, habit: Mistake) {
   panic("the feedback didn't name {habit}")
 }
 
-// Goes through any steps, and presses R.
-fn Computer.see_result(edit self) -> Text {
+// Goes through any steps, and then presses this key.
+fn Computer.choose(edit self, key: Str) -> Text {
   while @lesson().stage is not :offering_practice { _ = @press("\r") }
-  @press("r")
+  @press(key)
 }
 
 test "after a good check, the result names a habit for as long as the practice shows it" {
@@ -315,7 +315,7 @@ test "after a good check, the result names a habit for as long as the practice s
   computer.practice_until_named(:add_across)
   expect note().contains("Mistake in practice: adding the bottom numbers together")
 
-  screen = computer.see_result()
+  screen = computer.choose("r")
   expect not screen.contains("looks right") and not screen.contains("no pattern")
   expect screen.contains("in practice") and screen.contains("adding the bottom numbers together")
   for answer in computer.lesson().check { expect screen.contains("{answer.question.problem}") }
@@ -329,7 +329,7 @@ test "the result names both the check's habit and the practice's, or names it on
   var (computer, _) = ann_answers("WWWW")
   in_practice: Mistake = each(:add_larger_bottom, :add_across)
   while not note().contains("Mistake in practice") { computer.practice_until_named(in_practice) }
-  screen = computer.see_result()
+  screen = computer.choose("r")
   expect screen.count("adding the bottom numbers together") == 1 and screen.contains("in practice")
   expect screen.count(habit_of(in_practice)) == 1
 }
@@ -375,7 +375,7 @@ test "after any check and any habit in practice, the result names what the note 
 
     var computer = Computer()
     _ = computer.press("Ann\ry")
-    screen = computer.see_result()
+    screen = computer.choose("r")
     expect ["looks right", "no pattern", "point to"].all(words => not screen.contains(words))
     expect screen.contains("in practice") and not is_cut_off(screen)
     for mistake in mistakes_in(habit.operation) {
@@ -385,6 +385,44 @@ test "after any check and any habit in practice, the result names what the note 
 
     for answer in learner.lessons[0].check { expect screen.contains("{answer.question.problem}") }
   }
+}
+
+// The habit is possible only if the last problem doesn't offer its answer, to be passed over again.
+fn ann_with_a_possible_mistake() -> Computer {
+  for seed in 0..20 {
+    (computer, _) = ann_answers("WWRRR", seed)
+    if not computer.lesson().check[4].passes_over(:add_across) { return computer }
+  }
+
+  panic("every seed offers the habit's answer")
+}
+
+const possible_before = "Possible before this check: adding the bottom numbers together."
+
+test "a possible mistake stays in the note through the next check, and the learner isn't shown it" {
+  var computer = ann_with_a_possible_mistake()
+  expect note().contains("Possible: adding the bottom numbers together.")
+  expect not names_a_mistake(computer.choose("t"))
+  expect note().contains("the check isn't finished.\n    {possible_before}\n")
+
+  _ = computer.answer("RRR")
+  expect note().contains("3 of 3 right in the check") and note().contains(possible_before)
+  expect computer.press("").contains("looks right") and not names_a_mistake(computer.press(""))
+
+  _ = computer.choose("t")
+  expect not names_a_mistake(note())
+}
+
+test "a possible mistake that the next check confirms is named only as confirmed" {
+  var computer = ann_with_a_possible_mistake()
+  _ = computer.choose("t")
+  while computer.lesson().stage is :checking(question) {
+    expect note().contains(possible_before)
+    _ = computer.press("{Char(letter_keys[pick_by(:add_across, question) else choice_count])}\r")
+  }
+
+  expect note().contains("Mistake: adding the bottom numbers together.")
+  expect not note().contains("Possible before this check")
 }
 
 test "three wrong answers after a good start in practice name no mistake" {
