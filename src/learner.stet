@@ -14,13 +14,47 @@ fn is_name(text: Str) -> Bool {
   chars = text.char_list()
   chars.size <= longest_name
     and chars.any(char => unicode.is_letter(char) or char.is_digit())
-    and chars.all(
-      char => unicode.is_letter(char) or char.is_digit() or char is ' ' | '-' | '\'' | '.'
-    )
+    and chars.all(char => is_allowed(char))
+}
+
+fn is_allowed(char: Char) -> Bool {
+  unicode.is_letter(char)
+    or char.is_digit()
+    or char is ' ' | '-' | '\'' | '‘' | '’' | '.' | ','
+    or unicode.category(char) is :nonspacing_mark | :spacing_mark | :enclosing_mark
 }
 
 // Drops extra spaces, so that they don't make a second learner. Returns none if it isn't a name.
-pub fn name_from(typed: Str) -> Name? { Name.of(typed.words().list().join(" ")) }
+pub fn name_from(typed: Str) -> Name? { Name.of(composed(typed.words().list().join(" "))) }
+
+// NFC splits a few Indic, Tibetan and Hebrew letters, such as ज़, into a plainer one and its marks.
+const split_letters: List<Text> =
+  letters_that_split(0x0900, 0x1000) + letters_that_split(0xfb00, 0xfb50)
+
+fn letters_that_split(from: u32, to: u32) -> List<Text> {
+  var letters = List<Text>()
+  for code in from..to {
+    if Char.of(code) is some(char)
+        and unicode.is_letter(char)
+        and unicode.nfc("{char}").char_count() > 1 {
+      letters.push("{char}")
+    }
+  }
+
+  letters
+}
+
+// Joins each letter with its accents where Unicode has one character for them, so that a name's
+// length doesn't depend on how they were typed.
+fn composed(text: Str) -> Text {
+  var joined = unicode.nfc(text)
+  for letter in split_letters { joined = joined.replace(unicode.nfc(letter), letter) }
+  joined
+}
+
+// Two names are the same learner's just when they have the same key. It also names their file, so a
+// name's key must never change.
+pub fn key_of(name: Name) -> Text { unicode.name_key(name.replace("‘", "'").replace("’", "'")) }
 
 pub type Learner {
   pub readonly name: Name,

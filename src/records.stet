@@ -3,9 +3,8 @@
 import io
 import json { Json }
 import time
-import unicode
 import zone { Zone }
-import ./learner { Learner, Name }
+import ./learner { Learner, Name, key_of }
 import ./note { note_on }
 
 data Record { note: List<Text>, learner: Learner }
@@ -21,7 +20,7 @@ pub proof fn reads_back(note: List<Text>, learner: Learner) {
 // `local_zone` is for the date on a note.
 pub data Records { folder: Path, local_zone: Zone }
 
-fn Records.file_of(self, name: Name) -> Path { "{@folder}/{unicode.name_key(name)}.json" }
+fn Records.file_of(self, name: Name) -> Path { "{@folder}/{key_of(name)}.json" }
 
 // Returns none for a learner who has no file. A file that can't be read is a failure, since
 // starting that learner afresh would overwrite it.
@@ -30,7 +29,7 @@ pub fn Records.load(self, name: Name) -> Learner? {
 
   contents = io.read(@file_of(name)) catch io.Error { reason: :missing, .. } { return none }
   learner = json.decode_saved<Record>(contents).learner
-  if unicode.name_key(learner.name) != unicode.name_key(name) { fail WrongLearner {} }
+  if key_of(learner.name) != key_of(name) { fail WrongLearner {} }
   learner
 }
 

@@ -60,6 +60,31 @@ test "learners who take turns keep their own places" {
   })
 }
 
+test "a learner comes back to their place, however they type the same name" {
+  (first, again) = each(
+    ("Smith, John", "Smith, John"),
+    ("राम सिंह", "राम सिंह"),
+    ("D'Andre Lee", "d’andre lee"),
+    ("D‘Andre Lee", "D'Andre Lee"),
+    ("Jos\u{e9}", "Jose\u{301}"),
+  )
+  on_machine(() => {
+    tutor = start_tutor()
+    expect press(tutor, "{first}\r").contains("Hello, {first}")
+    place = press(tutor, "y1a\r")
+    expect press(tutor, "q{again}\r").contains("Welcome back, {first}")
+    expect press(tutor, "y") == place and place.contains("problem 2 of")
+    expect run_command("--notes class").stdout.starts_with("{first}, last worked on")
+  })
+}
+
+test "an accent or a comma makes a different learner" {
+  (first, other) = each(("Jos\u{e9}", "Jose"), ("Smith, John", "Smith John"), ("राम", "रम"))
+  on_machine(() => {
+    expect press(start_tutor(), "{first}\ry1a\rq{other}\r").contains("Hello, {other}")
+  })
+}
+
 test "a name that isn't confirmed leaves no file" {
   on_machine(() => {
     _ = press(start_tutor(), "Anm\rn")
