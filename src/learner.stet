@@ -24,8 +24,19 @@ fn is_allowed(char: Char) -> Bool {
     or unicode.category(char) is :nonspacing_mark | :spacing_mark | :enclosing_mark
 }
 
-// Drops extra spaces, so that they don't make a second learner. Returns none if it isn't a name.
-pub fn name_from(typed: Str) -> Name? { Name.of(composed(typed.words().list().join(" "))) }
+pub type Refusal = not_allowed(Char) | too_long | no_letter_or_digit
+
+// Drops extra spaces, so that they don't make a second learner.
+pub fn name_from(typed: Str) -> Name {
+  text = composed(typed.words().list().join(" "))
+  chars = text.char_list()
+  if chars.first_where(char => not is_allowed(char)) is some(char) {
+    fail Refusal.not_allowed(char)
+  }
+
+  if chars.size > longest_name { fail Refusal.too_long }
+  Name.of(text) else fail Refusal.no_letter_or_digit
+}
 
 // NFC splits a few Indic, Tibetan and Hebrew letters, such as ज़, into a plainer one and its marks.
 const split_letters: List<Text> =
@@ -110,7 +121,10 @@ pub fn Learner.apply(edit self, action: Action, edit rng: random.Rng) {
 expect name_from("  José   O'Neil-Day Jr. ") == "José O'Neil-Day Jr."
 expect name_from("48213") == "48213"
 expect name_from("é".repeat(40)) == "é".repeat(40)
-expect name_from(each("", "  ", "..", "a/b", "a\x1b[2J", "a".repeat(41))) is none
+expect name_from(each("", "  ", "..", ",,,", "\u{301}")) fails :no_letter_or_digit
+expect name_from(each("a", ",").repeat(41)) fails :too_long
+expect name_from(each("a/b", "/#", "a".repeat(41) + "/")) fails :not_allowed('/')
+expect name_from("a\x1b[2J") fails :not_allowed('\x1b')
 
 test "each lesson keeps its own place" {
   var rng = random.new(0), learner = Learner("Ann")

@@ -1,9 +1,10 @@
 // The frame around every screen, signing in, and the menu.
 import io
+import unicode
 import extra/term_ui as ui
 import extra/tui { Style }
 import ./app { App }
-import ./learner { Learner, longest_name, name_from }
+import ./learner { Learner, Refusal, longest_name, name_from }
 import ./lesson { Lesson }
 import ./lesson_view { Marked }
 import ./problem { Operation }
@@ -90,8 +91,8 @@ fn ask_name(edit state: State) {
 }
 
 fn enter_name(edit state: State) {
-  name = name_from(state.typed_name) else {
-    state.name_problem = "Use letters or numbers for your name, up to {longest_name} of them."
+  name = name_from(state.typed_name) catch refusal {
+    state.name_problem = why_refused(refusal)
     return
   }
 
@@ -100,6 +101,16 @@ fn enter_name(edit state: State) {
     // The next learner may see this, so it leaves out the name, and the file's too.
     reason = if e is io.Error(failure) { "{failure.reason}" } else { "{e}" }
     state.name_problem = "I can't open the work for that name. Please show your teacher: {reason}"
+  }
+}
+
+fn why_refused(refusal: Refusal) -> Text {
+  match refusal {
+    :not_allowed(char) if unicode.is_printable(char) => "A name can't have \"{char}\" in it."
+    :not_allowed(char) =>
+      "A name can't have the hidden character U+{Int(char).hex(4).upper_ascii()} in it."
+    :too_long => "That name is too long. Use up to {longest_name} characters."
+    :no_letter_or_digit => "A name needs a letter or a digit."
   }
 }
 

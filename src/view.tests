@@ -34,10 +34,20 @@ test "a learner signs in, picks a lesson and goes back to the menu" {
   expect computer.press("a\rm").contains("Multiplying fractions     on problem 2")
 }
 
-test "something that isn't a name is refused" {
+test "something that isn't a name is refused with what's wrong, and makes no file" {
+  (typed, message) = each(
+    ("Ann #4821", `A name can't have "#" in it.`),
+    ("../x", `A name can't have "/" in it.`),
+    ("Ann\u{a0}Lee", "A name can't have the hidden character U+00A0 in it."),
+    ("a".repeat(41), "That name is too long. Use up to 40 characters."),
+    (",,,", "A name needs a letter or a digit."),
+    ("", "A name needs a letter or a digit."),
+  )
   var computer = Computer()
-  expect computer.press(each("\r", "../x\r")).contains("Use letters or numbers")
-  expect not computer.press("\x1b").contains("Use letters or numbers")
+  welcome = computer.press("")
+  expect computer.press("{typed}\r").contains(message)
+  expect computer.press("y1").contains(message) and Fs.files.is_empty()
+  expect computer.press("\x1b") == welcome
 }
 
 test "the next learner sees nothing of the last one" {
@@ -462,7 +472,7 @@ fn Computer.of_size(columns: Size, rows: Size) -> Computer {
 test "in a small terminal, a learner sees the name that they type, and why it's refused" {
   var computer = Computer.of_size(40, 12)
   expect computer.press("Ann/").contains("Ann/")
-  expect computer.press("\r").contains("Use letters or numbers")
+  expect computer.press("\r").contains(`A name can't have "/" in it.`)
 }
 
 // Returns each run of letters and digits, so a fraction is the same whether or not it's stacked.
