@@ -1,13 +1,11 @@
 # Notes
 
 ## Open questions
-- **Should two answers by one habit, and then three right, always be "Possible"?** It is only if the
-  last problem doesn't offer the habit's answer. If it does, that's been passed over more often than
-  picked, and the note says just that no mistake was confirmed. In adding, that happens more often
-  than not.
+None.
 
 ## Rules that must always hold
-1. Every problem has exactly one choice with the correct value, and no two choices are equal.
+1. Every problem has exactly one choice with the correct value, and no two choices are equal,
+   whatever their forms.
 2. Nobody is told, and no teacher reads, that they make a mistake because of one answer.
 3. When two mistakes give the answer that I picked, both stay under suspicion.
 4. My next problem gives different choices for the mistakes that I'm most suspected of.
@@ -19,7 +17,11 @@
    show.
 9. Two ways of typing the same name open the same work, and different names never do.
 10. I'm never told that my method looks right while my teacher's note has a mistake in my practice
-    of that operation.
+    of that lesson.
+11. Carrying, borrowing and converting in my steps never change a number's value, and the steps end
+    in simplest form.
+12. My answers in one lesson never count for or against a habit in another, even one with the same
+    name.
 
 ## Other rules
 - A check says nothing about right or wrong until it's over, so that it sees the learner's own
@@ -47,15 +49,33 @@
 - While practice confirms a habit, the result screen names it as seen in practice, in place of the
   all-clear or of saying that no one habit showed. If the check confirmed one too, it comes first,
   and is the one that's explained. A habit that both confirmed is named once.
-- A new check starts that operation's scores again. The note keeps each mistake that an earlier
+- A new check starts that lesson's scores again. The note keeps each mistake that an earlier
   check confirmed, or that the last eight answers of the practice after it did.
 - After those, the note lists the possible mistakes of the check just before the current one, in
   their order, as "Possible before this check". It leaves out any that it already names for that
-  operation. Those of older checks go, and learners aren't shown any of them.
-- Problems use different fractions in lowest terms, with bottoms up to 12 other than 7 and 11, and a
+  lesson. Those of older checks go, and learners aren't shown any of them.
+- The note has the lessons on fractions and then those on mixed numbers, each in the order that they
+  were started.
+- A problem has two different numbers, with fractions that are proper and in lowest terms, and a
   common bottom of at most 24. One is repeated, even after a new check, only when no new one would
   separate the suspects. Then it's the one that was asked longest ago.
-- A choice is shown as its method leaves it, and also in lowest terms if that differs.
+- In the lessons on fractions, bottoms go up to 12, other than 7 and 11.
+- In the lessons on mixed numbers, whole parts are 1 to 5, and bottoms are 2, 3, 4, 5, 6 or 8. In
+  multiplying and dividing, they stop at 3 and 5. Subtracting always needs borrowing and ends above
+  zero, and one problem in five, at random, starts with a whole number.
+- Each lesson on mixed numbers has four habits. A habit has no answer where it would be right, give
+  zero or need a negative number. Dividing separately has none unless the first whole part is a
+  multiple of the second. So these lessons prefer a problem that offers the answer of the habit
+  that has gone longest without a choice.
+- A choice is shown as its method leaves it. If that differs, it's also shown in lowest terms, or
+  with mixed numbers in simplest form: a whole number, a proper fraction in lowest terms, or both.
+  A method that leaves no pieces gives just the whole number, as 4 and not 4 0/2.
+- A whole part stands beside a stacked fraction. In a line of text it's "3 1/2", which is never
+  split across lines.
+- With mixed numbers, adding finds a common bottom, adds and carries if it must. Subtracting finds a
+  common bottom, borrows and subtracts. Their bars show the fraction parts, and from the step that
+  carries or borrows, that whole beside its pieces. Multiplying and dividing convert both numbers,
+  work as with fractions, and convert back.
 - No learner's screen lists anyone else's name or note.
 - A name has up to 40 letters, combining marks, digits, spaces, hyphens, apostrophes, periods and
   commas, with at least one letter or digit. A letter and its accent count as one if Unicode has one
