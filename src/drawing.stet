@@ -28,10 +28,6 @@ pub fn Line.add_equal(edit self, work: Work) {
   match work {
     :pair(left, operation, right) => @add_pair(left, operation, right)
     :single(value) => @add_fraction(value)
-    :mixed(whole, rest) => {
-      @add_text("{whole} ")
-      @add_stacked(rest)
-    }
   }
 }
 
@@ -42,10 +38,17 @@ fn Line.add_pair(edit self, left: Fraction, operation: Operation, right: Fractio
 }
 
 fn Line.add_fraction(edit self, value: Fraction) {
-  if value.bottom == 1 { @add_text("{value.top}") } else { @add_stacked(value) }
+  if value.whole == 0 and value.bottom == 1 {
+    @add_text("{value.top}")
+  } else {
+    @add_stacked(value)
+  }
 }
 
+// A whole part stands beside the fraction, or alone if there are no pieces.
 fn Line.add_stacked(edit self, value: Fraction) {
+  if value.top == 0 { return @add_text("{value.whole}") }
+  if value.whole > 0 { @add_text("{value.whole} ") }
   (top, bottom) = ("{value.top}", "{value.bottom}")
   @add_column([top, "─".repeat(max(top.size, bottom.size) + 2), bottom])
 }

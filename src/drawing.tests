@@ -1,10 +1,11 @@
-import ./helpers { problem_of }
+import ./fraction { Part }
+import ./helpers { fraction_of, problem_of }
 import ./problem { every_problem }
 
 test "fractions are stacked, and a mixed number has its whole beside it" {
   var line = Line.of_problem(problem_of("3/4 + 5/6"))
   line.add_equal(:single(Fraction(19, 12)))
-  line.add_equal(:mixed(1, Fraction(7, 12)))
+  line.add_equal(:single(fraction_of("1 7/12")))
   expect line.rows
     == [" 3     5     19        7 ", "─── + ─── = ──── = 1 ────", " 4     6     12       12 "]
 }
@@ -13,6 +14,10 @@ test "a choice is also shown in lowest terms" {
   expect Line.of_choice(Fraction(2, 5)).rows == [" 2 ", "───", " 5 "]
   expect Line.of_choice(Fraction(2, 6)).rows == [" 2     1 ", "─── = ───", " 6     3 "]
   expect Line.of_choice(Fraction(6, 2)).rows == [" 6     ", "─── = 3", " 2     "]
+}
+
+test "a number with no pieces is drawn as its whole part" {
+  expect Line.of_choice(Fraction { whole: 4, top: 0, bottom: each(1, 2) }).rows == [" ", "4", " "]
 }
 
 fn words_in(row: Str) -> Text { row.words().list().join(" ") }
@@ -34,7 +39,11 @@ test "a step's work is drawn with its own sign, and not the problem's" {
   expect line.rows == [" 3     1     3     8 ", "─── ÷ ─── = ─── × ───", " 4     8     4     1 "]
 }
 
-test "any choice is drawn with its own numbers, and then in lowest terms" (choice: Fraction) {
+test "any choice is drawn with its own numbers, and then in lowest terms" (
+  top: Part,
+  bottom: Part,
+) {
+  choice = Fraction(top, bottom)
   var factor = min(choice.top, choice.bottom)
   while choice.top % factor != 0 or choice.bottom % factor != 0 { factor -= 1 }
   lowest = Fraction(choice.top / factor, choice.bottom / factor)

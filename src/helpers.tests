@@ -6,10 +6,14 @@ import ./mistake { Mistake, mistakes_in }
 import ./problem { Operation, Problem }
 import ./question { Answer, Position, Question }
 
-// Reads a fraction such as "2/6".
+// Reads a number such as "2/6", "4 7/6" or "5".
 pub fn fraction_of(text: Str) -> Fraction {
-  (top, some(bottom)) = text.cut('/') else panic("no slash in {text}")
-  Fraction(top.to_int() else panic("bad top"), bottom.to_int() else panic("bad bottom"))
+  match text.replace("/", " ").words().map(word => word.to_int() else panic("bad number: {text}")) {
+    [whole] => Fraction { whole, top: 0, bottom: 1 }
+    [top, bottom] => Fraction(top, bottom)
+    [whole, top, bottom] => Fraction { whole, top, bottom }
+    else => panic("bad number: {text}")
+  }
 }
 
 // Reads a problem such as "1/2 + 1/3".

@@ -159,7 +159,7 @@ pub fn Mistake.wrong_answer(self, problem: Problem) -> Fraction? {
 pub fn Mistake.gives(self, problem: Problem, value: Fraction) -> Bool {
   claim result
     == (@wrong_answer(problem) is some(answer)
-      and answer.top * value.bottom == value.top * answer.bottom)
+      and answer.pieces() * value.bottom == value.pieces() * answer.bottom)
 
   @wrong_answer(problem) is some(answer) and answer.equals(value)
 }

@@ -21,9 +21,11 @@ pub Problem is Shown {
 }
 
 fn is_problem(left: Fraction, operation: Operation, right: Fraction) -> Bool {
-  left.top < left.bottom <= max_bottom
-    and right.top < right.bottom <= max_bottom
-    and (operation != :subtract or left.exceeds(right))
+  is_operand(left) and is_operand(right) and (operation != :subtract or left.exceeds(right))
+}
+
+fn is_operand(number: Fraction) -> Bool {
+  number.whole == 0 and number.top < number.bottom <= max_bottom
 }
 
 pub fn every_problem(operation: Operation) -> List<Problem> {
@@ -63,7 +65,7 @@ pub fn every_problem(operation: Operation) -> List<Problem> {
 
 fn proper_fractions() -> List<Fraction> {
   claim every it: Fraction {
-    if it.top < it.bottom <= max_bottom { result.has(it) }
+    if is_operand(it) { result.has(it) }
   }
 
   var fractions = List<Fraction>()
@@ -77,12 +79,12 @@ fn proper_fractions() -> List<Fraction> {
 // What "the correct value" means. Subtracting and dividing are defined by undoing them. Claims and
 // tests judge the code by this, so the code that works out answers must not call it.
 pub fn Problem.has_value(self, value: Fraction) -> Bool {
-  (a, b, c, d) = (@left.top, @left.bottom, @right.top, @right.bottom)
+  (a, b, c, d) = (@left.pieces(), @left.bottom, @right.pieces(), @right.bottom)
   match @operation {
-    :add => value.top * b * d == (a * d + c * b) * value.bottom
-    :subtract => (value.top * d + c * value.bottom) * b == a * value.bottom * d
-    :multiply => value.top * b * d == a * c * value.bottom
-    :divide => value.top * c * b == a * value.bottom * d
+    :add => value.pieces() * b * d == (a * d + c * b) * value.bottom
+    :subtract => (value.pieces() * d + c * value.bottom) * b == a * value.bottom * d
+    :multiply => value.pieces() * b * d == a * c * value.bottom
+    :divide => value.pieces() * c * b == a * value.bottom * d
   }
 }
 
@@ -91,8 +93,8 @@ pub proof fn value_is_unique(problem: Problem, correct: Fraction, other: Fractio
   require problem.has_value(correct)
   claim problem.has_value(other) == other.equals(correct)
 
-  spec (a, b) = (problem.left.top, problem.left.bottom)
-  spec (c, d) = (problem.right.top, problem.right.bottom)
+  spec (a, b) = (problem.left.pieces(), problem.left.bottom)
+  spec (c, d) = (problem.right.pieces(), problem.right.bottom)
   match problem.operation {
     :add => same_ratio(a * d + c * b, b * d, correct, other)
     :subtract => same_ratio(a * d - c * b, b * d, correct, other)
@@ -102,8 +104,8 @@ pub proof fn value_is_unique(problem: Problem, correct: Fraction, other: Fractio
 }
 
 proof fn same_ratio(top: Int, bottom: Int, first: Fraction, second: Fraction) {
-  require bottom > 0 and first.top * bottom == top * first.bottom
-  claim (second.top * bottom == top * second.bottom) == second.equals(first)
+  require bottom > 0 and first.pieces() * bottom == top * first.bottom
+  claim (second.pieces() * bottom == top * second.bottom) == second.equals(first)
 }
 
 // Returns both fractions written over their least common bottom number.

@@ -3,10 +3,7 @@ import ./fraction { Fraction }
 import ./problem { Operation, Problem }
 
 // One way of writing a problem's value.
-pub type Work =
-  | pair(Fraction, Operation, Fraction)
-  | single(Fraction)
-  | mixed(whole: Int, rest: Fraction)
+pub type Work = pair(Fraction, Operation, Fraction) | single(Fraction)
 
 // `work` is none for a step that writes nothing down yet.
 pub data Step { instruction: Text, work: Work? = none }
@@ -14,19 +11,20 @@ pub data Step { instruction: Text, work: Work? = none }
 // Returns the value of what's written, as a top and a bottom.
 spec fn value_of(work: Work) -> (Int, Int) {
   match work {
-    :single(value) => (value.top, value.bottom)
-    :mixed(whole, rest) => (whole * rest.bottom + rest.top, rest.bottom)
-    :pair(x, :add, y) => (x.top * y.bottom + y.top * x.bottom, x.bottom * y.bottom)
-    :pair(x, :subtract, y) => (x.top * y.bottom - y.top * x.bottom, x.bottom * y.bottom)
-    :pair(x, :multiply, y) => (x.top * y.top, x.bottom * y.bottom)
-    :pair(x, :divide, y) => (x.top * y.bottom, x.bottom * y.top)
+    :single(value) => (top_of(value), value.bottom)
+    :pair(x, :add, y) => (top_of(x) * y.bottom + top_of(y) * x.bottom, x.bottom * y.bottom)
+    :pair(x, :subtract, y) => (top_of(x) * y.bottom - top_of(y) * x.bottom, x.bottom * y.bottom)
+    :pair(x, :multiply, y) => (top_of(x) * top_of(y), x.bottom * y.bottom)
+    :pair(x, :divide, y) => (top_of(x) * y.bottom, x.bottom * top_of(y))
   }
 }
+
+spec fn top_of(number: Fraction) -> Int { number.whole * number.bottom + number.top }
 
 spec fn all_equal(steps: [Step], value: Fraction) -> Bool {
   every step in steps {
     if step.work is some(work) {
-      value_of(work).0 * value.bottom == value.top * value_of(work).1
+      value_of(work).0 * value.bottom == top_of(value) * value_of(work).1
     }
   }
 }
@@ -34,7 +32,7 @@ spec fn all_equal(steps: [Step], value: Fraction) -> Bool {
 pub fn steps_for(problem: Problem) -> List<Step> {
   // All that's written down equals the correct answer, and the last step writes one number.
   claim all_equal(result, problem.solution())
-  claim result.last()?.work is some(:single(_) | :mixed(_, _))
+  claim result.last()?.work is some(:single(_))
 
   method = match problem.operation {
     :add => renaming_steps(problem) + [tops_step(problem, "Add")]
@@ -125,12 +123,11 @@ fn tidying_steps(solution: Fraction) -> List<Step> {
     })
   }
 
-  (whole, left_over) = (lowest.top / lowest.bottom, lowest.top % lowest.bottom)
-  if whole > 0 and left_over > 0 {
-    rest = Fraction(left_over, lowest.bottom)
+  mixed = lowest.carried()
+  if mixed != lowest and mixed.top > 0 {
     steps.push(Step {
-      instruction: "{lowest.top} ÷ {lowest.bottom} is {whole} with {left_over} left over, so you can also write {whole} {rest}.",
-      work: :mixed(whole, rest),
+      instruction: "{lowest.top} ÷ {lowest.bottom} is {mixed.whole} with {mixed.top} left over, so you can also write {mixed}.",
+      work: :single(mixed),
     })
   }
 

@@ -8,7 +8,6 @@ fn instructions(text: Str) -> List<Text> {
 fn is_value_of(work: Work, problem: Problem) -> Bool {
   problem.has_value(match work {
     :single(value) => value
-    :mixed(whole, rest) => Fraction(whole * rest.bottom + rest.top, rest.bottom)
     :pair(x, :add, y) => Fraction(x.top * y.bottom + y.top * x.bottom, x.bottom * y.bottom)
     :pair(x, :subtract, y) => Fraction(x.top * y.bottom - y.top * x.bottom, x.bottom * y.bottom)
     :pair(x, :multiply, y) => Fraction(x.top * y.top, x.bottom * y.bottom)
@@ -20,8 +19,7 @@ test "all that's written for any problem has its value, and it ends in lowest te
   for problem in every_problem(each(Operation.all)) {
     written = steps_for(problem).filter_map(step => step.work)
     expect written.all(work => is_value_of(work, problem))
-    expect written.last() is some(:single(last) | :mixed(_, last))
-      and last.top.gcd(last.bottom) == 1
+    expect written.last() is some(:single(last)) and last.top.gcd(last.bottom) == 1
   }
 }
 
@@ -107,7 +105,7 @@ fn Paper.follow(edit self, sentence: Str) {
       (top, bottom, whole, left_over) = (@answer().top, @answer().bottom, numbers[2], numbers[3])
       expect numbers == [top, bottom, whole, left_over, whole, left_over, bottom]
       expect whole > 0 and 0 < left_over < bottom and whole * bottom + left_over == top
-      @work = :mixed(whole, Fraction(left_over, bottom))
+      @work = :single(Fraction { whole, top: left_over, bottom })
     }
     else => panic("nothing checks this sentence: {sentence}")
   }
@@ -137,8 +135,7 @@ test "every sentence for any problem is true, and following it gives what's writ
     }
 
     // An answer above one ends as a whole or a mixed number.
-    expect paper.work is some(:single(last) | :mixed(_, last))
-      and (last.top < last.bottom or last.bottom == 1)
+    expect paper.work is some(:single(last)) and (last.top < last.bottom or last.bottom == 1)
   }
 }
 
