@@ -9,7 +9,7 @@ import ./mistake { Mistake, habit_of, why_it_fails }
 import ./problem { Problem }
 import ./question { Answer, Position, Question, choice_count }
 import ./steps { Step, steps_for }
-import ./widgets { arithmetic, caution, good, is_letter_pressed, key_line, page, strong }
+import ./widgets { arithmetic, caution, good, is_letter_pressed, key_line, page, paragraph, strong }
 
 // A letter only marks a choice, and Enter gives it as the answer. So a key that's held down or hit
 // by accident isn't taken as evidence.
@@ -157,7 +157,7 @@ fn show_habits(lesson: Lesson) {
       "{fit_count(lesson.check, mistake)} of your {lesson.check.size} answers match one habit, which you can change:\n{habit_of(mistake)}.",
       style: caution,
     )
-    ui.text(why_it_fails(mistake))
+    paragraph(why_it_fails(mistake))
     if in_practice == mistake {
       ui.text("This habit showed in practice too.", style: caution)
     } else if in_practice is some(other) {
@@ -165,7 +165,7 @@ fn show_habits(lesson: Lesson) {
     }
   } else if in_practice is some(mistake) {
     show_practice_habit(mistake)
-    ui.text(why_it_fails(mistake))
+    paragraph(why_it_fails(mistake))
   } else if finding is :no_mistake {
     show_all_clear()
   } else {
@@ -212,7 +212,7 @@ fn show_steps(title: Str, problem: Problem, shown: Size) -> Action? {
       () => for index, step in steps {
         ui.row(gap: 1, () => {
           ui.label("{index + 1}.", width: :fixed(2))
-          ui.text(step.instruction, style: Style { bold: index + 1 == steps.size }, width: :fill)
+          paragraph(step.instruction, style: Style { bold: index + 1 == steps.size })
         })
       }
     )
@@ -238,7 +238,7 @@ fn show_feedback(title: Str, lesson: Lesson, answer: Answer) -> Action? {
     if answer.is_correct() {
       ui.text("That's right.", style: good)
     } else if answer.value() is some(value) {
-      ui.text("Not this time. You picked {value}. Here is the correct answer.", style: caution)
+      paragraph("Not this time. You picked {value}. Here is the correct answer.", style: caution)
     } else {
       ui.text("Here is the correct answer.", style: caution)
     }
@@ -254,7 +254,7 @@ fn show_feedback(title: Str, lesson: Lesson, answer: Answer) -> Action? {
 
     if lesson.habit_behind(answer) is some(mistake) {
       ui.text("Your answer matches this habit:\n{habit_of(mistake)}.", style: strong)
-      ui.text(why_it_fails(mistake))
+      paragraph(why_it_fails(mistake))
     }
 
     ui.text(

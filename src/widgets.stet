@@ -1,6 +1,6 @@
 // What the screens have in common.
 import extra/term_ui as ui
-import extra/tui { Run, Style }
+import extra/tui { Run, Style, wrap }
 import ./drawing { Line }
 
 pub const strong = Style { bold: true }
@@ -18,6 +18,27 @@ pub fn page(title: Str, children: fn()) {
     ui.text(title, style: strong)
     children()
   }))
+}
+
+// Like `ui.text`, but a mixed number such as "3 1/2" is never split across rows.
+pub fn paragraph(content: Str, style: Style = Style {}) {
+  ui.with_size(height: :fit, (columns, _) => ui.text(wrapped(content, columns), style: style))
+}
+
+const no_break_space = "\u{a0}"
+
+// Only a mixed number has a space between two digits. It's a plain space again in the result, since
+// not every terminal draws the other kind as blank.
+fn wrapped(content: Str, columns: Size) -> Text {
+  var joined = "", chars = content.char_list()
+  for at, char in chars {
+    is_in_number = char == ' ' and [at - 1, at + 1].all(near => chars.get(near) is some('0'..='9'))
+    if is_in_number { joined.add(no_break_space) } else { joined.push_char(char) }
+  }
+
+  wrap([Run { text: joined }], columns)
+    .map(row => row.map(run => run.text).join("").trim_end().replace(no_break_space, " "))
+    .join("\n")
 }
 
 // Lists keys, each with what it does.
