@@ -1,6 +1,6 @@
 // Draws fractions as text: stacked as they are on paper, and as bars that are cut into pieces.
 import ./fraction { Fraction }
-import ./problem { Operation, Problem }
+import ./problem { Arithmetic, Problem }
 import ./steps { Work }
 
 // A line of arithmetic, three rows tall.
@@ -8,7 +8,7 @@ pub type Line { pub readonly rows: [Text; 3] = ["", "", ""] }
 
 pub fn Line.of_problem(problem: Problem) -> Line {
   var line = Line {}
-  line.add_pair(problem.left, problem.operation, problem.right)
+  line.add_pair(problem.left, problem.operation.arithmetic, problem.right)
   line
 }
 
@@ -26,14 +26,14 @@ pub fn Line.add_text(edit self, text: Str) { @add_column(["", text, ""]) }
 pub fn Line.add_equal(edit self, work: Work) {
   @add_text(" = ")
   match work {
-    :pair(left, operation, right) => @add_pair(left, operation, right)
+    :pair(left, arithmetic, right) => @add_pair(left, arithmetic, right)
     :single(value) => @add_fraction(value)
   }
 }
 
-fn Line.add_pair(edit self, left: Fraction, operation: Operation, right: Fraction) {
+fn Line.add_pair(edit self, left: Fraction, arithmetic: Arithmetic, right: Fraction) {
   @add_stacked(left)
-  @add_text(" {operation.sign} ")
+  @add_text(" {arithmetic.sign} ")
   @add_stacked(right)
 }
 

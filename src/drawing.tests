@@ -1,6 +1,6 @@
 import ./fraction { Part }
 import ./helpers { fraction_of, problem_of }
-import ./problem { every_problem }
+import ./problem { Operation, every_problem }
 
 test "fractions are stacked, and a mixed number has its whole beside it" {
   var line = Line.of_problem(problem_of("3/4 + 5/6"))

@@ -19,7 +19,8 @@ pub fn fraction_of(text: Str) -> Fraction {
 // Reads a problem such as "1/2 + 1/3".
 pub fn problem_of(text: Str) -> Problem {
   [left, sign, right] = text.words().list() else panic("not a problem: {text}")
-  operation = Operation.all.first_where(it => it.sign == sign) else panic("bad sign in {text}")
+  operation =
+    Operation.all.first_where(it => it.arithmetic.sign == sign) else panic("bad sign in {text}")
   Problem { left: fraction_of(left), operation, right: fraction_of(right) }
 }
 

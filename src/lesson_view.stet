@@ -35,7 +35,7 @@ pub fn show(lesson: Lesson, edit marked: Marked) -> Action? {
   claim before show_all_clear() { current_habit(lesson.practice) is none }
   claim before show_no_one_habit() { lesson.confirmed_mistakes().is_empty() }
 
-  title = "{lesson.operation.title} fractions"
+  title = lesson.operation.heading()
   match lesson.stage {
     :checking(question) => ask(
       "{title}: problem {lesson.check.size + 1} of at most {longest_check}",
@@ -207,7 +207,7 @@ fn show_steps(title: Str, problem: Problem, shown: Size) -> Action? {
     var line = Line.of_problem(problem)
     for work in steps.filter_map(step => step.work) { line.add_equal(work) }
     arithmetic(line, align: :left)
-    if problem.operation is :add | :subtract { show_bars(problem, steps) }
+    if problem.operation.arithmetic is :add | :subtract { show_bars(problem, steps) }
     ui.column(
       () => for index, step in steps {
         ui.row(gap: 1, () => {

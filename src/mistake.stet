@@ -57,7 +57,7 @@ spec fn written_by(habit: Str, problem: Problem) -> (Int, Int)? {
   (left, right, common) = (problem.left, problem.right, problem.common_bottom())
   larger = if left.bottom > right.bottom { left.bottom } else { right.bottom }
   (new_left, new_right) = (problem.renamed().0.top, problem.renamed().1.top)
-  match problem.operation {
+  match problem.operation.arithmetic {
     :add => match habit {
       "adding the bottom numbers together" => (left.top + right.top, left.bottom + right.bottom)
       "adding the tops and keeping the larger bottom" => (left.top + right.top, larger)

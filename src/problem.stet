@@ -4,12 +4,23 @@ import ./fraction { Fraction }
 
 pub const max_bottom = 12
 
-pub table Operation | sign: Str | title: Str {
-  add               | "+"       | "Adding"
-  subtract          | "-"       | "Subtracting"
-  multiply          | "×"       | "Multiplying"
-  divide            | "÷"       | "Dividing"
+pub table Arithmetic | sign: Str {
+  add                | "+"
+  subtract           | "-"
+  multiply           | "×"
+  divide             | "÷"
 }
+
+// Each operation has a lesson, and mistakes of its own.
+pub table Operation | arithmetic: Arithmetic | title: Str {
+  add               | :add                   | "Adding"
+  subtract          | :subtract              | "Subtracting"
+  multiply          | :multiply              | "Multiplying"
+  divide            | :divide                | "Dividing"
+}
+
+// The lesson's name on the learner's screens.
+pub fn Operation.heading(self) -> Text { "{@title} fractions" }
 
 pub data Problem { left: Fraction, operation: Operation, right: Fraction }
   where is_problem(left, operation, right)
@@ -17,7 +28,7 @@ pub data Problem { left: Fraction, operation: Operation, right: Fraction }
 pub Problem is Json
 
 pub Problem is Shown {
-  fn text(self) -> Text { "{@left} {@operation.sign} {@right}" }
+  fn text(self) -> Text { "{@left} {@operation.arithmetic.sign} {@right}" }
 }
 
 fn is_problem(left: Fraction, operation: Operation, right: Fraction) -> Bool {
@@ -80,7 +91,7 @@ fn proper_fractions() -> List<Fraction> {
 // tests judge the code by this, so the code that works out answers must not call it.
 pub fn Problem.has_value(self, value: Fraction) -> Bool {
   (a, b, c, d) = (@left.pieces(), @left.bottom, @right.pieces(), @right.bottom)
-  match @operation {
+  match @operation.arithmetic {
     :add => value.pieces() * b * d == (a * d + c * b) * value.bottom
     :subtract => (value.pieces() * d + c * value.bottom) * b == a * value.bottom * d
     :multiply => value.pieces() * b * d == a * c * value.bottom
@@ -95,7 +106,7 @@ pub proof fn value_is_unique(problem: Problem, correct: Fraction, other: Fractio
 
   spec (a, b) = (problem.left.pieces(), problem.left.bottom)
   spec (c, d) = (problem.right.pieces(), problem.right.bottom)
-  match problem.operation {
+  match problem.operation.arithmetic {
     :add => same_ratio(a * d + c * b, b * d, correct, other)
     :subtract => same_ratio(a * d - c * b, b * d, correct, other)
     :multiply => same_ratio(a * c, b * d, correct, other)
@@ -146,7 +157,7 @@ pub fn Problem.solution(self) -> Fraction {
   claim @has_value(result)
 
   (left, right) = @renamed()
-  match @operation {
+  match @operation.arithmetic {
     :add => Fraction(left.top + right.top, left.bottom)
     :subtract => Fraction(left.top - right.top, left.bottom)
     :multiply => Fraction(@left.top * @right.top, @left.bottom * @right.bottom)

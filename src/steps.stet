@@ -1,9 +1,9 @@
 // The correct method, one step at a time.
 import ./fraction { Fraction }
-import ./problem { Operation, Problem }
+import ./problem { Arithmetic, Problem }
 
 // One way of writing a problem's value.
-pub type Work = pair(Fraction, Operation, Fraction) | single(Fraction)
+pub type Work = pair(Fraction, Arithmetic, Fraction) | single(Fraction)
 
 // `work` is none for a step that writes nothing down yet.
 pub data Step { instruction: Text, work: Work? = none }
@@ -45,7 +45,9 @@ pub fn steps_for(problem: Problem) -> List<Step> {
 }
 
 fn renaming_steps(problem: Problem) -> List<Step> {
-  claim if problem.operation is :add | :subtract { all_equal(result, problem.solution()) }
+  claim if problem.operation.arithmetic is :add | :subtract {
+    all_equal(result, problem.solution())
+  }
 
   (left, right) = problem.renamed()
   (first, second) = (problem.left.bottom, problem.right.bottom)
@@ -54,11 +56,11 @@ fn renaming_steps(problem: Problem) -> List<Step> {
   }
 
   spec solution = problem.solution()
-  prove if problem.operation is :add {
+  prove if problem.operation.arithmetic is :add {
     solution.top == left.top + right.top and solution.bottom == left.bottom
   }
 
-  prove if problem.operation is :subtract {
+  prove if problem.operation.arithmetic is :subtract {
     solution.top == left.top - right.top and solution.bottom == left.bottom
   }
 
@@ -68,7 +70,7 @@ fn renaming_steps(problem: Problem) -> List<Step> {
     },
     Step {
       instruction: "{renaming(problem.left, left)}\n{renaming(problem.right, right)}",
-      work: :pair(left, problem.operation, right),
+      work: :pair(left, problem.operation.arithmetic, right),
     },
   ]
 }
@@ -81,7 +83,7 @@ fn renaming(before: Fraction, after: Fraction) -> Text {
 fn tops_step(problem: Problem, verb: Str) -> Step {
   (left, right) = problem.renamed()
   solution = problem.solution()
-  sum = "{left.top} {problem.operation.sign} {right.top} = {solution.top}"
+  sum = "{left.top} {problem.operation.arithmetic.sign} {right.top} = {solution.top}"
   Step {
     instruction: "{verb} the tops: {sum}. The bottom stays {solution.bottom}.",
     work: :single(solution),
@@ -99,7 +101,7 @@ fn multiplying_steps(left: Fraction, right: Fraction, product: Fraction) -> List
 }
 
 fn dividing_steps(problem: Problem) -> List<Step> {
-  claim if problem.operation is :divide { all_equal(result, problem.solution()) }
+  claim if problem.operation.arithmetic is :divide { all_equal(result, problem.solution()) }
 
   flipped = problem.right.flipped()
   flip = Step {

@@ -1,5 +1,5 @@
 import ./helpers { problem_of }
-import ./problem { every_problem }
+import ./problem { Operation, every_problem }
 
 fn instructions(text: Str) -> List<Text> {
   steps_for(problem_of(text)).map(step => step.instruction)
@@ -43,7 +43,7 @@ expect split_numbers("Add: 12 + 3.") == ("Add: # + #.", [12, 3])
 // What a learner has written, who does just what each sentence says.
 type Paper {
   left: Fraction,
-  operation: Operation,
+  arithmetic: Arithmetic,
   right: Fraction,
   common_bottom: Int? = none,
   renamed_count: Int = 0,
@@ -75,20 +75,20 @@ fn Paper.follow(edit self, sentence: Str) {
       @write_renamed(after)
     }
     "Add the tops: # + # = #. The bottom stays #." => {
-      expect @operation == :add and b == d and numbers == [a, c, a + c, b]
+      expect @arithmetic == :add and b == d and numbers == [a, c, a + c, b]
       @work = :single(Fraction(a + c, b))
     }
     "Subtract the tops: # - # = #. The bottom stays #." => {
-      expect @operation == :subtract and b == d and numbers == [a, c, a - c, b]
+      expect @arithmetic == :subtract and b == d and numbers == [a, c, a - c, b]
       @work = :single(Fraction(a - c, b))
     }
     "Keep the first fraction. Change ÷ to ×. Flip the second fraction, so #/# becomes #/#." => {
-      expect @operation == :divide and numbers == [c, d, d, c]
-      (@operation, @right) = (:multiply, Fraction(d, c))
+      expect @arithmetic == :divide and numbers == [c, d, d, c]
+      (@arithmetic, @right) = (:multiply, Fraction(d, c))
       @work = :pair(@left, :multiply, @right)
     }
     "Multiply the tops: # × # = #." => {
-      expect @operation == :multiply and numbers == [a, c, a * c]
+      expect @arithmetic == :multiply and numbers == [a, c, a * c]
       @top = a * c
     }
     "Multiply the bottoms: # × # = #." => {
@@ -117,7 +117,7 @@ fn Paper.write_renamed(edit self, value: Fraction) {
   expect value.bottom == @common_bottom
   if @renamed_count == 0 { @left = value } else { @right = value }
   @renamed_count += 1
-  @work = :pair(@left, @operation, @right)
+  @work = :pair(@left, @arithmetic, @right)
 }
 
 fn Paper.answer(self) -> Fraction {
@@ -127,7 +127,12 @@ fn Paper.answer(self) -> Fraction {
 
 test "every sentence for any problem is true, and following it gives what's written beside it" {
   for problem in every_problem(each(Operation.all)) {
-    var paper = Paper { left: problem.left, operation: problem.operation, right: problem.right }
+    var paper = Paper {
+      left: problem.left,
+      arithmetic: problem.operation.arithmetic,
+      right: problem.right,
+    }
+
     for step in steps_for(problem) {
       before = paper.work
       for sentence in step.instruction.lines() { paper.follow(sentence) }

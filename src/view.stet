@@ -179,7 +179,7 @@ fn menu(edit state: State, learner: Learner) {
         "not started"
       }
 
-      ui.label("  {index + 1}   " + "{operation.title} fractions".pad_end(26) + status)
+      ui.label("  {index + 1}   " + operation.heading().pad_end(26) + status)
       if ui.is_pressed(:char(Char(u8('1' + index)))) {
         state.app.change((edit changed, edit rng) => changed.open(operation, edit rng))
       }
