@@ -1,6 +1,6 @@
 // Draws fractions as text: stacked as they are on paper, and as bars that are cut into pieces.
 import ./fraction { Fraction }
-import ./problem { Arithmetic, Problem }
+import ./problem { Arithmetic, Operation, Problem }
 import ./steps { Work }
 
 // A line of arithmetic, three rows tall.
@@ -13,13 +13,15 @@ pub fn Line.of_problem(problem: Problem) -> Line {
 }
 
 // A learner may or may not simplify, so a choice is shown both ways.
-pub fn Line.of_choice(choice: Fraction) -> Line {
+pub fn Line.of_choice(operation: Operation, choice: Fraction) -> Line {
   var line = Line {}
   line.add_fraction(choice)
-  lowest = choice.in_lowest_terms()
-  if lowest != choice { line.add_equal(:single(lowest)) }
+  simplified = operation.simplified(choice)
+  if simplified != choice { line.add_equal(:single(simplified)) }
   line
 }
+
+pub fn Line.width(self) -> Int { @rows[1].char_count() }
 
 pub fn Line.add_text(edit self, text: Str) { @add_column(["", text, ""]) }
 

@@ -1,6 +1,6 @@
 import ./fraction { Part }
 import ./helpers { fraction_of, problem_of }
-import ./problem { Operation, every_problem }
+import ./problem { every_problem }
 
 test "fractions are stacked, and a mixed number has its whole beside it" {
   var line = Line.of_problem(problem_of("3/4 + 5/6"))
@@ -11,13 +11,14 @@ test "fractions are stacked, and a mixed number has its whole beside it" {
 }
 
 test "a choice is also shown in lowest terms" {
-  expect Line.of_choice(Fraction(2, 5)).rows == [" 2 ", "───", " 5 "]
-  expect Line.of_choice(Fraction(2, 6)).rows == [" 2     1 ", "─── = ───", " 6     3 "]
-  expect Line.of_choice(Fraction(6, 2)).rows == [" 6     ", "─── = 3", " 2     "]
+  expect Line.of_choice(:add, Fraction(2, 5)).rows == [" 2 ", "───", " 5 "]
+  expect Line.of_choice(:add, Fraction(2, 6)).rows == [" 2     1 ", "─── = ───", " 6     3 "]
+  expect Line.of_choice(:add, Fraction(6, 2)).rows == [" 6     ", "─── = 3", " 2     "]
 }
 
 test "a number with no pieces is drawn as its whole part" {
-  expect Line.of_choice(Fraction { whole: 4, top: 0, bottom: each(1, 2) }).rows == [" ", "4", " "]
+  expect Line.of_choice(:add, Fraction { whole: 4, top: 0, bottom: each(1, 2) }).rows
+    == [" ", "4", " "]
 }
 
 fn words_in(row: Str) -> Text { row.words().list().join(" ") }
@@ -50,7 +51,7 @@ test "any choice is drawn with its own numbers, and then in lowest terms" (
   stacked =
     (if factor > 1 { [choice, lowest][..] } else { [choice][..] }).filter(it => it.bottom > 1)
 
-  [tops, middle, bottoms] = Line.of_choice(choice).rows
+  [tops, middle, bottoms] = Line.of_choice(:add, choice).rows
   expect words_in(tops) == stacked.map(it => "{it.top}").join(" ")
   expect words_in(bottoms) == stacked.map(it => "{it.bottom}").join(" ")
   expect words_in(middle.replace("─", "").replace("=", ""))

@@ -53,6 +53,12 @@ pub fn Fraction.carried(self) -> Fraction {
   Fraction { whole: @whole + @top / @bottom, top: @top % @bottom, bottom: @bottom }
 }
 
+pub fn Fraction.without_whole(self) -> Fraction {
+  require @top > 0
+
+  Fraction(@top, @bottom)
+}
+
 expect Fraction(2, 6).equals(Fraction(1, 3))
 expect not Fraction(33_333, 100_000).equals(Fraction(1, 3))
 expect Fraction(1, 2).exceeds(Fraction(1, 3)) and not Fraction(1, 2).exceeds(Fraction(2, 4))

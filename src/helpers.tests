@@ -16,12 +16,29 @@ pub fn fraction_of(text: Str) -> Fraction {
   }
 }
 
-// Reads a problem such as "1/2 + 1/3".
+// Reads a problem such as "1/2 + 1/3" or "3 1/2 + 1 2/3".
 pub fn problem_of(text: Str) -> Problem {
-  [left, sign, right] = text.words().list() else panic("not a problem: {text}")
-  operation =
-    Operation.all.first_where(it => it.arithmetic.sign == sign) else panic("bad sign in {text}")
-  Problem { left: fraction_of(left), operation, right: fraction_of(right) }
+  for operation in Operation.all {
+    if text.cut_text(" {operation.arithmetic.sign} ") is (left, some(right))
+        and operation.is_mixed() == right.contains(" ") {
+      return Problem { left: fraction_of(left), operation, right: fraction_of(right) }
+    }
+  }
+
+  panic("not a problem: {text}")
+}
+
+// Works out simplest form the slow way, with none of the program's arithmetic.
+pub fn simplest_form(number: Fraction) -> Fraction {
+  var whole = number.whole, top = number.top, bottom = number.bottom
+  while top >= bottom { (whole, top) = (whole + 1, top - bottom) }
+  for factor in reverse 2..top + 1 {
+    if top % factor == 0 and bottom % factor == 0 {
+      (top, bottom) = (top / factor, bottom / factor)
+    }
+  }
+
+  Fraction { whole, top, bottom }
 }
 
 // Offers the answers of the first mistakes in the table, with the correct choice first.

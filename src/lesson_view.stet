@@ -6,7 +6,7 @@ import ./drawing { Line, bar }
 import ./fraction { Fraction }
 import ./lesson { Action, Lesson }
 import ./mistake { Mistake, habit_of, why_it_fails }
-import ./problem { Problem }
+import ./problem { Operation, Problem }
 import ./question { Answer, Position, Question, choice_count }
 import ./steps { Step, steps_for }
 import ./widgets { arithmetic, caution, good, is_letter_pressed, key_line, page, paragraph, strong }
@@ -19,6 +19,7 @@ const letters: [Char; choice_count] = ['A', 'B', 'C', 'D']
 
 // In fewer columns, a box could cut a digit off its choice.
 const columns_for_boxes = 64
+const gaps_between_boxes = choice_count - 1
 
 pub fn show(lesson: Lesson, edit marked: Marked) -> Action? {
   // A mistake is named or explained only if it's confirmed, and never during a check.
@@ -81,8 +82,8 @@ fn ask(title: Str, question: Question, edit marked: Marked) -> Action? {
     line.add_text(" = ?")
     arithmetic(line)
     ui.with_size(height: :fit, (columns, _) => {
-      if columns >= columns_for_boxes {
-        choice_boxes(question, marked)
+      if columns >= max(columns_for_boxes, box_widths(question).sum() + gaps_between_boxes) {
+        choice_boxes(question, marked, columns)
       } else {
         choice_list(question, marked)
       }
@@ -112,12 +113,21 @@ fn ask(title: Str, question: Question, edit marked: Marked) -> Action? {
   }
 }
 
-fn choice_boxes(question: Question, marked: Marked) {
+// Returns how wide each choice's box has to be, with its border.
+fn box_widths(question: Question) -> List<Int> {
+  question.choices.map(choice => Line.of_choice(question.problem.operation, choice).width() + 2)
+}
+
+fn choice_boxes(question: Question, marked: Marked, columns: Size) {
+  // The boxes are all one size, unless a long mixed number needs more than its share.
+  share = (columns - gaps_between_boxes) / choice_count
+  width: ui.Length = if box_widths(question).all(it => it <= share) { :fill } else { :fit }
   ui.row(gap: 1, () => {
     for position in 0..choice_count {
       style = Style { reverse: marked == :choice(position) }
-      ui.panel("{letters[position]}", width: :fill, () => {
-        ui.column(style: style, () => arithmetic(Line.of_choice(question.choices[position])))
+      line = Line.of_choice(question.problem.operation, question.choices[position])
+      ui.panel("{letters[position]}", width: width, () => {
+        ui.column(style: style, () => arithmetic(line))
       })
     }
   })
@@ -126,7 +136,10 @@ fn choice_boxes(question: Question, marked: Marked) {
 fn choice_list(question: Question, marked: Marked) {
   for position in 0..choice_count {
     style = Style { reverse: marked == :choice(position) }
-    ui.label("[{letters[position]}] {both_ways(question.choices[position])}", style: style)
+    ui.label(
+      "[{letters[position]}] {both_ways(question.problem.operation, question.choices[position])}",
+      style: style,
+    )
   }
 }
 
@@ -138,7 +151,12 @@ fn show_result(title: Str, lesson: Lesson) -> Action? {
       for answer in lesson.check {
         problem = answer.question.problem
         picked = if answer.value() is some(value) { "{value}" } else { "none" }
-        correct = if answer.is_correct() { "That's right" } else { both_ways(problem.solution()) }
+        correct = if answer.is_correct() {
+          "That's right"
+        } else {
+          both_ways(problem.operation, problem.solution())
+        }
+
         ui.label(result_row("{problem}", picked, correct))
       }
     })
@@ -195,9 +213,9 @@ fn result_row(problem: Str, picked: Str, correct: Str) -> Text {
   problem.pad_end(18) + picked.pad_end(14) + correct
 }
 
-fn both_ways(value: Fraction) -> Text {
-  lowest = value.in_lowest_terms()
-  if lowest == value { "{value}" } else { "{value} = {lowest}" }
+fn both_ways(operation: Operation, value: Fraction) -> Text {
+  simplified = operation.simplified(value)
+  if simplified == value { "{value}" } else { "{value} = {simplified}" }
 }
 
 fn show_steps(title: Str, problem: Problem, shown: Size) -> Action? {
@@ -225,7 +243,7 @@ fn show_steps(title: Str, problem: Problem, shown: Size) -> Action? {
 fn show_bars(problem: Problem, steps: [Step]) {
   is_renamed = steps.any(step => step.work is some(:pair(_, _, _)))
   (left, right) = if is_renamed { problem.renamed() } else { (problem.left, problem.right) }
-  for value in [left, right] {
+  for value in [left.without_whole(), right.without_whole()] {
     ui.label("{value}".pad_end(7) + bar(value, problem.common_bottom()), style: Style {
       color: :cyan,
     })
@@ -246,10 +264,8 @@ fn show_feedback(title: Str, lesson: Lesson, answer: Answer) -> Action? {
     var line = Line.of_problem(problem)
     solution = problem.solution()
     line.add_equal(:single(solution))
-    if solution.in_lowest_terms() != solution {
-      line.add_equal(:single(solution.in_lowest_terms()))
-    }
-
+    simplified = problem.operation.simplified(solution)
+    if simplified != solution { line.add_equal(:single(simplified)) }
     arithmetic(line)
 
     if lesson.habit_behind(answer) is some(mistake) {

@@ -1,8 +1,8 @@
 import random
 import ./builder { is_friendly }
-import ./helpers { answer_by, checked_lesson, is_cut_off, practice_by, problem_of }
+import ./helpers { answer_by, checked_lesson, is_cut_off, practice_by, problem_of, simplest_form }
 import ./mistake { mistakes_in }
-import ./problem { Operation, every_problem }
+import ./problem { every_problem }
 
 // Types the keys, and returns what's then on the screen.
 fn press(edit lesson: Lesson, keys: Str) -> Text {
@@ -42,7 +42,7 @@ test "each letter's box holds the choice that it picks" {
   })
 
   expect ui.highlighted_text(frame).words().list()
-    == Line.of_choice(question.choices[position]).rows.join(" ").words().list()
+    == Line.of_choice(:add, question.choices[position]).rows.join(" ").words().list()
 
   // Each box's letter is on its top border, with the choices' top numbers in the row below.
   rows = frame.text().lines()
@@ -50,7 +50,7 @@ test "each letter's box holds the choice that it picks" {
     else panic("there are no boxes")
   expect rows[border].bytes.filter(it => it.is_letter()) == "ABCD"
   expect rows[border + 1].replace("│", " ").words().list()
-    == question.choices.map(it => Line.of_choice(it).rows[0]).join(" ").words().list()
+    == question.choices.map(it => Line.of_choice(:add, it).rows[0]).join(" ").words().list()
 }
 
 // Returns a screen's rows with single spaces, so that a test needn't know the layout.
@@ -120,7 +120,13 @@ test "the feedback says whether the choice was right, and draws the correct answ
   correct = correct_choice(question)
   var line = Line.of_problem(question.problem)
   line.add_equal(:single(correct))
-  if correct.top.gcd(correct.bottom) > 1 { line.add_equal(:single(correct.in_lowest_terms())) }
+  simpler = if lesson.operation.is_mixed() {
+    simplest_form(correct)
+  } else {
+    correct.in_lowest_terms()
+  }
+
+  if simpler != correct { line.add_equal(:single(simpler)) }
   expect draws(screen, line)
 }
 
@@ -259,13 +265,34 @@ test "a narrow terminal lists the choices, so that none is cut off" {
   expect question.choices.any(choice => choice.top.gcd(choice.bottom) > 1)
 }
 
+test "the widest choice is boxed in a standard terminal, and is never cut off in a narrower one" {
+  question = Question.of(
+    problem_of("5 7/8 + 5 5/6"),
+    mistakes_in(:add_mixed),
+    each(0..choice_count),
+  ) else panic("too few choices")
+  columns = each(40..=80)
+  var session = ui.Session.new((columns, 24)), marked: Marked = :nothing
+  frame = session.render((edit provider) => with ui.View = edit provider {
+    _ = ask("A problem", question, edit marked)
+  })
+
+  expect not is_cut_off(frame.text())
+  expect frame.text().contains("10 ──── = 11 ────")
+    or (columns < 76 and frame.text().contains("10 41/24 = 11 17/24"))
+}
+
 test "the choices and the steps of every problem that's set fit a standard terminal" {
   set_time_limit(120s)
   operation = each(Operation.all)
   for problem in every_problem(operation).filter(problem => is_friendly(problem)) {
-    for mistake in mistakes_in(operation) {
-      choice = mistake.wrong_answer(problem) else problem.solution()
-      expect choice_count * (Line.of_choice(choice).rows[1].char_count() + 3) <= columns_for_boxes
+    choices = mistakes_in(operation).map(it => it.wrong_answer(problem) else problem.solution())
+    widths = choices.map(choice => Line.of_choice(operation, choice).width() + 3).sorted()
+    if operation.is_mixed() {
+      // Any three of the wrong choices go with the correct one, beside the scroll bar's column.
+      expect widths[1..].sum() + Line.of_choice(operation, problem.solution()).width() + 3 <= 76
+    } else {
+      expect widths.all(width => choice_count * width <= columns_for_boxes)
     }
 
     // This is the room that's left inside the frame around every screen.

@@ -20,6 +20,10 @@ pub table Mistake             | operation: Operation {
   divide_flip_first           | :divide
   divide_flip_both            | :divide
   divide_common_bottom        | :divide
+  add_mixed_dropped_carry     | :add_mixed
+  add_mixed_across            | :add_mixed
+  add_mixed_unchanged_tops    | :add_mixed
+  add_mixed_converting        | :add_mixed
 }
 
 // These words are read by both the learner and the teacher. They aren't a column of Mistake,
@@ -42,6 +46,10 @@ pub table habit_of(mistake: Mistake) -> Str {
   :divide_flip_first           => "flipping the first fraction instead of the second"
   :divide_flip_both            => "flipping both fractions"
   :divide_common_bottom        => "dividing the tops and keeping a common bottom"
+  :add_mixed_dropped_carry     => "dropping the carried whole"
+  :add_mixed_across            => "adding the bottom numbers together"
+  :add_mixed_unchanged_tops    => "finding a common bottom but not changing the tops"
+  :add_mixed_converting        => "converting by adding the whole number to the top"
 }
 
 pub fn mistakes_in(operation: Operation) -> List<Mistake> {
@@ -99,44 +107,75 @@ spec fn gap(x: Int, y: Int) -> Int { max(x, y) - min(x, y) }
 
 spec fn times(x: Fraction, y: Fraction) -> (Int, Int) { (x.top * y.top, x.bottom * y.bottom) }
 
+// The same for the habits with mixed numbers, as a whole part, a top and a bottom. It's none where
+// the habit has no answer.
+spec fn written_with_wholes(habit: Str, problem: Problem) -> (Int, Int, Int)? {
+  (left, right, common) = (problem.left, problem.right, problem.common_bottom())
+  (new_left, new_right) = (problem.renamed().0.top, problem.renamed().1.top)
+  (left_sum, right_sum) = (left.whole + left.top, right.whole + right.top)
+  match problem.operation {
+    :add_mixed => match habit {
+      "dropping the carried whole" => (
+        left.whole + right.whole,
+        new_left + new_right - if new_left + new_right >= common { common } else { 0 },
+        common,
+      )
+      "adding the bottom numbers together" =>
+        (left.whole + right.whole, left.top + right.top, left.bottom + right.bottom)
+      "finding a common bottom but not changing the tops" =>
+        (left.whole + right.whole, left.top + right.top, common)
+      "converting by adding the whole number to the top" =>
+        (0, left_sum * (common / left.bottom) + right_sum * (common / right.bottom), common)
+      else => none
+    }
+    else => none
+  }
+}
+
 // Returns what someone with this habit would write. It's none for another operation's problem, and
 // where the habit leads to a zero. A learner who subtracts takes the smaller number from the
 // larger.
 fn Mistake.answer(self, problem: Problem) -> Fraction? {
   claim if problem.operation != @operation {
     result is none
+  } else if @operation.is_mixed() {
+    written_with_wholes(habit_of(self), problem)
+      == if result is some(answer) { (answer.whole, answer.top, answer.bottom) } else { none }
   } else {
     written_by(habit_of(self), problem) is some((top, bottom)) and match result {
-      some(answer) => answer.top == top and answer.bottom == bottom
+      some(answer) => answer.whole == 0 and answer.top == top and answer.bottom == bottom
       none => top == 0 or bottom == 0
     }
   }
 
   if problem.operation != @operation { return none }
   (a, b, c, d) = (problem.left.top, problem.left.bottom, problem.right.top, problem.right.bottom)
+  (m, n) = (problem.left.whole, problem.right.whole)
   (left, right) = problem.renamed()
   common = left.bottom
-  (top, bottom): (Int, Int) = match self {
-    :add_across => (a + c, b + d)
-    :add_larger_bottom => (a + c, max(b, d))
-    :add_unchanged_tops => (a + c, common)
-    :add_multiplied_bottoms => (a + c, b * d)
-    :add_common_bottoms => (left.top + right.top, common + common)
-    :subtract_across => ((a - c).abs(), (b - d).abs())
-    :subtract_larger_bottom => ((a - c).abs(), max(b, d))
-    :subtract_unchanged_tops => ((a - c).abs(), common)
-    :subtract_multiplied_bottoms => ((a - c).abs(), b * d)
-    :multiply_crosswise => (a * d, b * c)
-    :multiply_added_bottoms => (a * c, b + d)
-    :multiply_larger_bottom => (a * c, max(b, d))
-    :multiply_common_bottom => (left.top * right.top, common)
-    :divide_without_flip => (a * c, b * d)
-    :divide_flip_first => (b * c, a * d)
-    :divide_flip_both => (b * d, a * c)
-    :divide_common_bottom => (left.top, right.top * common)
+  (whole, top, bottom): (Int, Int, Int) = match self {
+    :add_across | :add_mixed_across => (m + n, a + c, b + d)
+    :add_larger_bottom => (0, a + c, max(b, d))
+    :add_unchanged_tops | :add_mixed_unchanged_tops => (m + n, a + c, common)
+    :add_multiplied_bottoms => (0, a + c, b * d)
+    :add_common_bottoms => (0, left.top + right.top, common + common)
+    :subtract_across => (0, (a - c).abs(), (b - d).abs())
+    :subtract_larger_bottom => (0, (a - c).abs(), max(b, d))
+    :subtract_unchanged_tops => (0, (a - c).abs(), common)
+    :subtract_multiplied_bottoms => (0, (a - c).abs(), b * d)
+    :multiply_crosswise => (0, a * d, b * c)
+    :multiply_added_bottoms => (0, a * c, b + d)
+    :multiply_larger_bottom => (0, a * c, max(b, d))
+    :multiply_common_bottom => (0, left.top * right.top, common)
+    :divide_without_flip => (0, a * c, b * d)
+    :divide_flip_first => (0, b * c, a * d)
+    :divide_flip_both => (0, b * d, a * c)
+    :divide_common_bottom => (0, left.top, right.top * common)
+    :add_mixed_dropped_carry => (m + n, (left.top + right.top) % common, common)
+    :add_mixed_converting => (0, (m + a) * (common / b) + (n + c) * (common / d), common)
   }
 
-  if top == 0 or bottom == 0 { none } else { Fraction(top, bottom) }
+  if whole + top == 0 or bottom == 0 { none } else { Fraction { whole, top, bottom } }
 }
 
 // A faulty method sometimes lands on the correct value, and such a problem says nothing about it.
@@ -184,4 +223,8 @@ pub table why_it_fails(mistake: Mistake) -> Str {
   :divide_flip_first                                      => "Only the fraction after the ÷ is flipped. Two quarters fit in a half dollar, so 1/2 ÷ 1/4 is 2. Flipping the first one gives 2/4."
   :divide_flip_both                                       => "Only the fraction after the ÷ is flipped. Two quarters fit in a half dollar, so 1/2 ÷ 1/4 is 2. Flipping both gives 8."
   :divide_common_bottom                                   => "Dividing asks how many fit, so the bottom isn't kept. One quarter fits in two quarters 2 times, so 2/4 ÷ 1/4 is 2, not 2/4."
+  :add_mixed_dropped_carry                                => "When the pieces make a whole, it joins the other wholes. $1.50 and $1.50 make $3, so 1 1/2 + 1 1/2 is 3. Dropping that whole leaves 2."
+  :add_mixed_across                                       => "The bottom number is the size of the pieces, so it isn't added. $1.50 and $1.50 make $3, but adding the bottoms gives 1 1/2 + 1 1/2 = 2 2/4."
+  :add_mixed_unchanged_tops                               => "Smaller pieces means more of them, so the top changes with the bottom. Half a dollar is 2 quarters, so 1 1/2 + 1 1/4 is 2 3/4, not 2 2/4."
+  :add_mixed_converting                                   => "Each whole is cut into pieces, so multiply it by the bottom before you add the top. $3.50 is 7 half dollars, so 3 1/2 is 7/2, not 4/2."
 }

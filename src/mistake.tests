@@ -1,10 +1,11 @@
 import ./helpers { fraction_of, problem_of }
 
+// A mixed number has a space in it, so those answers have commas between them.
 fn wrong_answers(text: Str) -> Text {
   problem = problem_of(text)
   mistakes_in(problem.operation)
     .map(mistake => if mistake.wrong_answer(problem) is some(answer) { "{answer}" } else { "-" })
-    .join(" ")
+    .join(if problem.operation.is_mixed() { ", " } else { " " })
 }
 
 // These were worked by hand, in the order of the table of mistakes.
@@ -18,6 +19,13 @@ expect wrong_answers("1/6 + 1/4") == "2/10 2/6 2/12 2/24 5/24"
 expect wrong_answers("5/6 - 1/4") == "4/2 4/6 4/12 4/24"
 expect wrong_answers("5/6 × 3/4") == "20/18 15/10 15/6 90/12"
 expect wrong_answers("5/6 ÷ 3/4") == "15/24 18/20 24/15 10/108"
+
+expect wrong_answers("3 1/2 + 1 2/3") == "4 1/6, 4 3/5, 4 3/6, 18/6"
+
+test "dropping the carried whole has no answer with nothing to carry, and may leave no pieces" {
+  expect wrong_answers("2 1/4 + 1 1/3") == "-, 3 2/7, 3 2/12, 17/12"
+  expect wrong_answers("2 1/2 + 1 1/2") == "3, 3 2/4, -, 5/2"
+}
 
 test "a learner who subtracts takes the smaller top from the larger" {
   expect wrong_answers("3/4 - 5/8") == "2/4 2/8 2/8 2/32"
@@ -41,6 +49,14 @@ test "the reason why a habit fails works an example by that habit" {
     (:divide_flip_first, "1/2 ÷ 1/4", "2/4", "Flipping the first one gives 2/4"),
     (:divide_flip_both, "1/2 ÷ 1/4", "8/1", "Flipping both gives 8"),
     (:divide_common_bottom, "2/4 ÷ 1/4", "2/4", "is 2, not 2/4"),
+    (
+      :add_mixed_dropped_carry,
+      "1 1/2 + 1 1/2",
+      "2 0/2",
+      "1 1/2 + 1 1/2 is 3. Dropping that whole leaves 2.",
+    ),
+    (:add_mixed_across, "1 1/2 + 1 1/2", "2 2/4", "1 1/2 + 1 1/2 = 2 2/4"),
+    (:add_mixed_unchanged_tops, "1 1/2 + 1 1/4", "2 2/4", "1 1/2 + 1 1/4 is 2 3/4, not 2 2/4"),
   )
   expect mistake.wrong_answer(problem_of(problem)) == fraction_of(written)
   expect why_it_fails(mistake).contains(words)

@@ -1,4 +1,4 @@
-// A problem is two proper fractions and an operation.
+// A problem is two proper fractions, or two mixed numbers, and an operation.
 import json { Json }
 import ./fraction { Fraction }
 
@@ -12,15 +12,27 @@ pub table Arithmetic | sign: Str {
 }
 
 // Each operation has a lesson, and mistakes of its own.
-pub table Operation | arithmetic: Arithmetic | title: Str {
-  add               | :add                   | "Adding"
-  subtract          | :subtract              | "Subtracting"
-  multiply          | :multiply              | "Multiplying"
-  divide            | :divide                | "Dividing"
+pub table Operation | arithmetic: Arithmetic | max_whole: Int | max_bottom: Int | title: Str {
+  add               | :add                   | 0              | 12              | "Adding"
+  subtract          | :subtract              | 0              | 12              | "Subtracting"
+  multiply          | :multiply              | 0              | 12              | "Multiplying"
+  divide            | :divide                | 0              | 12              | "Dividing"
+  add_mixed         | :add                   | 5              | 8               | "Adding mixed numbers"
 }
 
+pub fn Operation.is_mixed(self) -> Bool { @max_whole > 0 }
+
 // The lesson's name on the learner's screens.
-pub fn Operation.heading(self) -> Text { "{@title} fractions" }
+pub fn Operation.heading(self) -> Text {
+  if @is_mixed() { @title } else { "{@title} fractions" }
+}
+
+// Returns lowest terms in a lesson on fractions, and simplest form in one on mixed numbers.
+pub fn Operation.simplified(self, value: Fraction) -> Fraction {
+  claim result.equals(value)
+
+  if @is_mixed() { value.in_lowest_terms().carried() } else { value.in_lowest_terms() }
+}
 
 pub data Problem { left: Fraction, operation: Operation, right: Fraction }
   where is_problem(left, operation, right)
@@ -32,11 +44,16 @@ pub Problem is Shown {
 }
 
 fn is_problem(left: Fraction, operation: Operation, right: Fraction) -> Bool {
-  is_operand(left) and is_operand(right) and (operation != :subtract or left.exceeds(right))
+  is_operand(left, operation)
+    and is_operand(right, operation)
+    and (operation != :subtract or left.exceeds(right))
 }
 
-fn is_operand(number: Fraction) -> Bool {
-  number.whole == 0 and number.top < number.bottom <= max_bottom
+fn is_operand(number: Fraction, operation: Operation) -> Bool {
+  0 < number.top < number.bottom <= operation.max_bottom
+    and number.whole <= operation.max_whole
+    and (not operation.is_mixed()
+      or (number.whole > 0 and number.bottom != 7 and number.top.gcd(number.bottom) == 1))
 }
 
 pub fn every_problem(operation: Operation) -> List<Problem> {
@@ -48,7 +65,7 @@ pub fn every_problem(operation: Operation) -> List<Problem> {
   claim every problem in result { problem.operation == operation }
 
   var problems = List<Problem>()
-  fractions = proper_fractions()
+  fractions = operands(operation)
   for i, left in fractions {
     invariant every problem: Problem {
       if problem.operation == operation and fractions[..i].has(problem.left) {
@@ -74,17 +91,19 @@ pub fn every_problem(operation: Operation) -> List<Problem> {
   problems
 }
 
-fn proper_fractions() -> List<Fraction> {
+fn operands(operation: Operation) -> List<Fraction> {
   claim every it: Fraction {
-    if is_operand(it) { result.has(it) }
+    if is_operand(it, operation) { result.has(it) }
   }
 
-  var fractions = List<Fraction>()
-  for bottom in 2..max_bottom + 1 {
-    for top in 1..bottom { fractions.push(Fraction(top, bottom)) }
+  var numbers = List<Fraction>()
+  for whole in 0..operation.max_whole + 1 {
+    for bottom in 2..operation.max_bottom + 1 {
+      for top in 1..bottom { numbers.push(Fraction { whole, top, bottom }) }
+    }
   }
 
-  fractions
+  numbers.filter(number => is_operand(number, operation))
 }
 
 // What "the correct value" means. Subtracting and dividing are defined by undoing them. Claims and
@@ -137,7 +156,10 @@ pub fn Problem.renamed(self) -> (Fraction, Fraction) {
     is_least_multiple(@left.bottom, @right.bottom, smaller)
   }
 
-  (Fraction(@left.top * left_scale, bottom), Fraction(@right.top * right_scale, bottom))
+  (
+    Fraction { ..@left, top: @left.top * left_scale, bottom },
+    Fraction { ..@right, top: @right.top * right_scale, bottom },
+  )
 }
 
 proof fn is_least_multiple(b: Int, d: Int, multiple: Int) {
@@ -158,7 +180,7 @@ pub fn Problem.solution(self) -> Fraction {
 
   (left, right) = @renamed()
   match @operation.arithmetic {
-    :add => Fraction(left.top + right.top, left.bottom)
+    :add => Fraction { ..left, whole: left.whole + right.whole, top: left.top + right.top }
     :subtract => Fraction(left.top - right.top, left.bottom)
     :multiply => Fraction(@left.top * @right.top, @left.bottom * @right.bottom)
     :divide => Fraction(@left.top * @right.bottom, @left.bottom * @right.top)

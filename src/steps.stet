@@ -39,9 +39,12 @@ pub fn steps_for(problem: Problem) -> List<Step> {
     :subtract => renaming_steps(problem) + [tops_step(problem, "Subtract")]
     :multiply => multiplying_steps(problem.left, problem.right, problem.solution())
     :divide => dividing_steps(problem)
+    :add_mixed => renaming_steps(problem) + mixed_adding_steps(problem)
   }
 
-  method + tidying_steps(problem.solution())
+  // Adding mixed numbers has already carried.
+  answer = problem.solution()
+  method + tidying_steps(if problem.operation is :add_mixed { answer.carried() } else { answer })
 }
 
 fn renaming_steps(problem: Problem) -> List<Step> {
@@ -75,19 +78,38 @@ fn renaming_steps(problem: Problem) -> List<Step> {
   ]
 }
 
-fn renaming(before: Fraction, after: Fraction) -> Text {
+fn renaming(number: Fraction, renamed: Fraction) -> Text {
+  (before, after) = (number.without_whole(), renamed.without_whole())
   if before == after { return "{before} already has {after.bottom} on the bottom." }
   "Multiply the top and bottom of {before} by {after.bottom / before.bottom} to get {after}."
 }
 
+// Adds or subtracts two numbers that have the same bottom.
 fn tops_step(problem: Problem, verb: Str) -> Step {
   (left, right) = problem.renamed()
-  solution = problem.solution()
-  sum = "{left.top} {problem.operation.arithmetic.sign} {right.top} = {solution.top}"
+  (solution, sign) = (problem.solution(), problem.operation.arithmetic.sign)
+  wholes = if problem.operation.is_mixed() {
+    "{verb} the wholes: {left.whole} {sign} {right.whole} = {solution.whole}.\n"
+  } else {
+    ""
+  }
+
+  sum = "{left.top} {sign} {right.top} = {solution.top}"
   Step {
-    instruction: "{verb} the tops: {sum}. The bottom stays {solution.bottom}.",
+    instruction: "{wholes}{verb} the tops: {sum}. The bottom stays {solution.bottom}.",
     work: :single(solution),
   }
+}
+
+fn mixed_adding_steps(problem: Problem) -> List<Step> {
+  sum = problem.solution()
+  if sum.top < sum.bottom { return [tops_step(problem, "Add")] }
+  carry = Step {
+    instruction: "Carry a whole. {sum.bottom}/{sum.bottom} is 1, so {sum} becomes {sum.carried()}.",
+    work: :single(sum.carried()),
+  }
+
+  [tops_step(problem, "Add"), carry]
 }
 
 fn multiplying_steps(left: Fraction, right: Fraction, product: Fraction) -> List<Step> {

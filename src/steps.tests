@@ -1,4 +1,4 @@
-import ./helpers { problem_of }
+import ./helpers { problem_of, simplest_form }
 import ./problem { Operation, every_problem }
 
 fn instructions(text: Str) -> List<Text> {
@@ -8,18 +8,21 @@ fn instructions(text: Str) -> List<Text> {
 fn is_value_of(work: Work, problem: Problem) -> Bool {
   problem.has_value(match work {
     :single(value) => value
-    :pair(x, :add, y) => Fraction(x.top * y.bottom + y.top * x.bottom, x.bottom * y.bottom)
-    :pair(x, :subtract, y) => Fraction(x.top * y.bottom - y.top * x.bottom, x.bottom * y.bottom)
-    :pair(x, :multiply, y) => Fraction(x.top * y.top, x.bottom * y.bottom)
-    :pair(x, :divide, y) => Fraction(x.top * y.bottom, x.bottom * y.top)
+    :pair(x, :add, y) =>
+      Fraction(x.pieces() * y.bottom + y.pieces() * x.bottom, x.bottom * y.bottom)
+    :pair(x, :subtract, y) =>
+      Fraction(x.pieces() * y.bottom - y.pieces() * x.bottom, x.bottom * y.bottom)
+    :pair(x, :multiply, y) => Fraction(x.pieces() * y.pieces(), x.bottom * y.bottom)
+    :pair(x, :divide, y) => Fraction(x.pieces() * y.bottom, x.bottom * y.pieces())
   })
 }
 
-test "all that's written for any problem has its value, and it ends in lowest terms" {
+test "all that's written for any problem has its value, and it ends in simplest form" {
   for problem in every_problem(each(Operation.all)) {
     written = steps_for(problem).filter_map(step => step.work)
     expect written.all(work => is_value_of(work, problem))
-    expect written.last() is some(:single(last)) and last.top.gcd(last.bottom) == 1
+    some(:single(last)) = written.last() else panic("the steps don't end in one number")
+    expect "{last}" == "{simplest_form(problem.solution())}"
   }
 }
 
@@ -47,6 +50,7 @@ type Paper {
   right: Fraction,
   common_bottom: Int? = none,
   renamed_count: Int = 0,
+  whole: Int = 0,
   top: Int? = none,
   work: Work? = none,
 }
@@ -70,13 +74,24 @@ fn Paper.follow(edit self, sentence: Str) {
     }
     "Multiply the top and bottom of #/# by # to get #/#." => {
       (before, factor) = (@next_to_rename(), numbers[2])
-      after = Fraction(before.top * factor, before.bottom * factor)
+      after = Fraction { ..before, top: before.top * factor, bottom: before.bottom * factor }
       expect factor > 1 and numbers == [before.top, before.bottom, factor, after.top, after.bottom]
       @write_renamed(after)
     }
+    "Add the wholes: # + # = #." => {
+      @whole = @left.whole + @right.whole
+      expect @arithmetic == :add and numbers == [@left.whole, @right.whole, @whole]
+    }
     "Add the tops: # + # = #. The bottom stays #." => {
       expect @arithmetic == :add and b == d and numbers == [a, c, a + c, b]
-      @work = :single(Fraction(a + c, b))
+      @work = :single(Fraction { whole: @whole, top: a + c, bottom: b })
+    }
+    "Carry a whole. #/# is #, so # #/# becomes # #/#."
+        | "Carry a whole. #/# is #, so # #/# becomes #." => {
+      before = @answer()
+      after = Fraction { whole: before.whole + 1, top: before.top - b, bottom: b }
+      expect sentence == "Carry a whole. {b}/{b} is 1, so {before} becomes {after}."
+      @work = :single(after)
     }
     "Subtract the tops: # - # = #. The bottom stays #." => {
       expect @arithmetic == :subtract and b == d and numbers == [a, c, a - c, b]
@@ -100,6 +115,12 @@ fn Paper.follow(edit self, sentence: Str) {
       (factor, after) = (numbers[0], Fraction(numbers[1], numbers.get(2) else 1))
       expect factor > 1 and @answer() == Fraction(after.top * factor, after.bottom * factor)
       @work = :single(after)
+    }
+    "Simplify. Divide the top and bottom by # to get # #/#." => {
+      [factor, whole, top, bottom] = numbers else panic("the wording has four numbers")
+      expect factor > 1
+        and @answer() == Fraction { whole, top: top * factor, bottom: bottom * factor }
+      @work = :single(Fraction { whole, top, bottom })
     }
     "# ÷ # is # with # left over, so you can also write # #/#." => {
       (top, bottom, whole, left_over) = (@answer().top, @answer().bottom, numbers[2], numbers[3])
@@ -152,6 +173,17 @@ test "adding" {
     "Simplify. Divide the top and bottom by 2 to get 4/3.",
     "4 ÷ 3 is 1 with 1 left over, so you can also write 1 1/3.",
   ]
+}
+
+test "adding mixed numbers carries if it must" {
+  expect instructions("3 1/2 + 1 5/6")[1..] == [
+    "Multiply the top and bottom of 1/2 by 3 to get 3/6.\n5/6 already has 6 on the bottom.",
+    "Add the wholes: 3 + 1 = 4.\nAdd the tops: 3 + 5 = 8. The bottom stays 6.",
+    "Carry a whole. 6/6 is 1, so 4 8/6 becomes 5 2/6.",
+    "Simplify. Divide the top and bottom by 2 to get 5 1/3.",
+  ]
+  expect instructions("2 1/4 + 1 1/3").last()
+    == "Add the wholes: 2 + 1 = 3.\nAdd the tops: 3 + 4 = 7. The bottom stays 12."
 }
 
 test "subtracting" {

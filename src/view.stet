@@ -179,14 +179,14 @@ fn menu(edit state: State, learner: Learner) {
         "not started"
       }
 
-      ui.label("  {index + 1}   " + operation.heading().pad_end(26) + status)
+      ui.label("  {index + 1}   " + operation.heading().pad_end(28) + status)
       if ui.is_pressed(:char(Char(u8('1' + index)))) {
         state.app.change((edit changed, edit rng) => changed.open(operation, edit rng))
       }
     },
   )
 
-  key_line([("1 2 3 4", "choose"), ("Q", "stop for now")])
+  key_line([("1 to {Operation.all.size}", "choose"), ("Q", "stop for now")])
 }
 
 fn progress(lesson: Lesson) -> Text {

@@ -31,7 +31,7 @@ test "a learner signs in, picks a lesson and goes back to the menu" {
   expect computer.press("Quinn May\r").contains("Hello, Quinn May")
   expect computer.press("y").contains("What would you like to work on?")
   expect computer.press("3").contains("Multiplying fractions: problem 1 of")
-  expect computer.press("a\rm").contains("Multiplying fractions     on problem 2")
+  expect computer.press("a\rm").contains("Multiplying fractions       on problem 2")
 }
 
 test "something that isn't a name is refused with what's wrong, and makes no file" {
@@ -258,12 +258,12 @@ test "one slip in the check is no pattern" {
 
 test "the menu says how far each lesson has got" {
   var (computer, _) = ann_answers("RRR")
-  expect computer.press("m").contains("Adding fractions          ready to practice")
+  expect computer.press("m").contains("Adding fractions            ready to practice")
   _ = computer.press("1")
   _ = computer.answer("RRR")
   screen = computer.press("\rn\rm")
-  expect screen.contains("Adding fractions          practice: 3 of 4 right")
-  expect screen.contains("Dividing fractions        not started")
+  expect screen.contains("Adding fractions            practice: 3 of 4 right")
+  expect screen.contains("Dividing fractions          not started")
 }
 
 // An earlier release saved this after the check W W W R R R.
