@@ -70,10 +70,25 @@ pub fn bar(value: Fraction, common_bottom: Int) -> Text {
   require common_bottom > 0 and common_bottom % value.bottom == 0
 
   piece_width = max(bar_width / common_bottom, 2) * (common_bottom / value.bottom)
+  cut_bar(value.top, value.bottom, piece_width)
+}
+
+// Draws a number from one up to two as short bars side by side: a whole, and then what's left over.
+// The whole is in one piece only if the number is written with a whole part.
+pub fn two_bars(value: Fraction) -> Text {
+  require value.bottom <= value.pieces() < 2 * value.bottom
+
+  piece_width = max(bar_width / 2 / value.bottom, 1)
+  pieces = cut_bar(value.bottom, value.bottom, piece_width)
+  first = if value.whole > 0 { "█".repeat(pieces.char_count()) } else { pieces }
+  left_over = value.pieces() - value.bottom
+  if left_over == 0 { first } else { "{first}   {cut_bar(left_over, value.bottom, piece_width)}" }
+}
+
+// A piece's width includes the gap after it, so the narrowest is half a block.
+fn cut_bar(filled: Int, count: Int, piece_width: Int) -> Text {
+  if piece_width == 1 { return "▌".repeat(filled) + "░".repeat(count - filled) }
   List
-    .filled_by(
-      value.bottom,
-      piece => (if piece < value.top { "█" } else { "░" }).repeat(piece_width - 1),
-    )
+    .filled_by(count, piece => (if piece < filled { "█" } else { "░" }).repeat(piece_width - 1))
     .join(" ")
 }

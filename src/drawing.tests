@@ -75,3 +75,19 @@ test "a renamed fraction fills as much of its bar, in smaller pieces" {
   expect bar(Fraction(1, 4), 12) == "███████████ ░░░░░░░░░░░ ░░░░░░░░░░░ ░░░░░░░░░░░"
   expect bar(Fraction(3, 12), 12) == "███ ███ ███ ░░░ ░░░ ░░░ ░░░ ░░░ ░░░ ░░░ ░░░ ░░░"
 }
+
+test "a whole is as long as its pieces, and has the same left over beside it" {
+  bottom = each(2..=40)
+  for left_over in 0..bottom {
+    cut = two_bars(Fraction(bottom + left_over, bottom))
+    joined = two_bars(Fraction { whole: 1, top: left_over, bottom })
+    ((pieces, cut_rest), (whole, rest)) = (cut.cut_text("   "), joined.cut_text("   "))
+    expect whole == "█".repeat(pieces.char_count()) and filled_pieces(pieces) == bottom
+    expect rest == cut_rest and filled_pieces(rest else "") == left_over
+    expect rest.map(it => it.char_count()) == if left_over > 0 { whole.char_count() } else { none }
+  }
+}
+
+fn filled_pieces(drawn: Str) -> Int {
+  drawn.count("▌") + drawn.words().list().count(piece => piece.contains("█"))
+}

@@ -2,7 +2,7 @@
 import extra/term_ui as ui
 import extra/tui { Style }
 import ./diagnosis { current_habit, fit_count, longest_check }
-import ./drawing { Line, bar }
+import ./drawing { Line, bar, two_bars }
 import ./fraction { Fraction }
 import ./lesson { Action, Lesson }
 import ./mistake { Mistake, habit_of, why_it_fails }
@@ -239,14 +239,22 @@ fn show_steps(title: Str, problem: Problem, shown: Size) -> Action? {
   enter_to(if shown < all_steps.size { "next step" } else { "go on" })
 }
 
-// The bars are cut into smaller pieces at the step that renames the fractions.
+// The bars are cut into smaller pieces at the step that renames the fractions. From a step that
+// carries or borrows, they show that whole beside its pieces.
 fn show_bars(problem: Problem, steps: [Step]) {
+  style = Style { color: :cyan }
+  if steps.filter_map(step => step.trade).first() is some((before, after)) {
+    for value in [before, after] {
+      ui.label("{value}".pad_end(8) + two_bars(value), style: style)
+    }
+
+    return
+  }
+
   is_renamed = steps.any(step => step.work is some(:pair(_, _, _)))
   (left, right) = if is_renamed { problem.renamed() } else { (problem.left, problem.right) }
   for value in [left.without_whole(), right.without_whole()] {
-    ui.label("{value}".pad_end(7) + bar(value, problem.common_bottom()), style: Style {
-      color: :cyan,
-    })
+    ui.label("{value}".pad_end(7) + bar(value, problem.common_bottom()), style: style)
   }
 }
 

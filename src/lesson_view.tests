@@ -177,6 +177,25 @@ test "the steps' screen draws the work so far, and cuts the bars when the fracti
     """)
 }
 
+test "the bars show the fraction parts, and then the whole that's carried beside its pieces" {
+  expect steps_screen("3 1/2 + 1 2/3", 3).contains("""
+    3/6 ███████ ███████ ███████ ░░░░░░░ ░░░░░░░ ░░░░░░░
+
+    4/6 ███████ ███████ ███████ ███████ ░░░░░░░ ░░░░░░░
+    """)
+  expect steps_screen("3 1/2 + 1 2/3", 4).starts_with("""
+    The steps
+
+    1 2 3 4 7 1
+    3 ─── + 1 ─── = 3 ─── + 1 ─── = 4 ─── = 5 ───
+    2 3 6 6 6 6
+
+    7/6 ███ ███ ███ ███ ███ ███ ███ ░░░ ░░░ ░░░ ░░░ ░░░
+
+    1 1/6 ███████████████████████ ███ ░░░ ░░░ ░░░ ░░░ ░░░
+    """)
+}
+
 test "the steps after each practice problem are for that problem, right or wrong" {
   var rng = random.new(0), lesson = checked_lesson(each(Operation.all), none, edit rng)
   for method in mistakes_in(lesson.operation).map(mistake => some(mistake)) + [none] {

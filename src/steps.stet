@@ -5,8 +5,10 @@ import ./problem { Arithmetic, Problem }
 // One way of writing a problem's value.
 pub type Work = pair(Fraction, Arithmetic, Fraction) | single(Fraction)
 
-// `work` is none for a step that writes nothing down yet.
-pub data Step { instruction: Text, work: Work? = none }
+// `work` is none for a step that writes nothing down yet. A step that carries or borrows trades
+// pieces for a whole or a whole for pieces, and `trade` has the part that changes, before and
+// after.
+pub data Step { instruction: Text, work: Work? = none, trade: (Fraction, Fraction)? = none }
 
 // Returns the value of what's written, as a top and a bottom.
 spec fn value_of(work: Work) -> (Int, Int) {
@@ -107,6 +109,7 @@ fn mixed_adding_steps(problem: Problem) -> List<Step> {
   carry = Step {
     instruction: "Carry a whole. {sum.bottom}/{sum.bottom} is 1, so {sum} becomes {sum.carried()}.",
     work: :single(sum.carried()),
+    trade: (sum.without_whole(), sum.without_whole().carried()),
   }
 
   [tops_step(problem, "Add"), carry]

@@ -53,6 +53,7 @@ type Paper {
   whole: Int = 0,
   top: Int? = none,
   work: Work? = none,
+  trade: (Fraction, Fraction)? = none,
 }
 
 // Expects the sentence to be true, and to be about the numbers that are on the paper.
@@ -92,6 +93,7 @@ fn Paper.follow(edit self, sentence: Str) {
       after = Fraction { whole: before.whole + 1, top: before.top - b, bottom: b }
       expect sentence == "Carry a whole. {b}/{b} is 1, so {before} becomes {after}."
       @work = :single(after)
+      @trade = (Fraction(before.top, b), Fraction { ..after, whole: 1 })
     }
     "Subtract the tops: # - # = #. The bottom stays #." => {
       expect @arithmetic == :subtract and b == d and numbers == [a, c, a - c, b]
@@ -158,6 +160,7 @@ test "every sentence for any problem is true, and following it gives what's writ
       before = paper.work
       for sentence in step.instruction.lines() { paper.follow(sentence) }
       expect step.work == if paper.work == before { none } else { paper.work }
+      expect step.trade == paper.trade.take()
     }
 
     // An answer above one ends as a whole or a mixed number.
