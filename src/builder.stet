@@ -185,9 +185,30 @@ pub fn next_question(
   prove fills_choices(operation, leading, others)
   candidates = questions_separating(operation, leading, others, edit rng)
   untried = others.filter(mistake => last_offered(answers, mistake) < 0)
-  question = best_of(candidates, asked, untried, edit rng)
+  question = best_of(preferred(operation, candidates, asked, others[0]), asked, untried, edit rng)
   proof singling_out_separates(question, suspected)
   question
+}
+
+// With mixed numbers, a habit may have no answer to half of the problems, and could go unseen by
+// chance. So those lessons keep to new problems in which `overdue` has one, while there are any.
+fn preferred(
+  operation: Operation,
+  take candidates: List<Question>,
+  asked: [Problem],
+  overdue: Mistake,
+) -> List<Question> {
+  claim result == old candidates
+    or (result.size > 0 and every question in result {
+      (old candidates).has(question) and not asked.has(question.problem)
+    })
+
+  if not operation.is_mixed() { return candidates }
+  suitable = candidates.filter(
+    question => overdue.wrong_answer(question.problem) is not none
+      and not asked.has(question.problem)
+  )
+  if suitable.is_empty() { candidates } else { suitable }
 }
 
 // Best is a new problem, or else the one that was asked longest ago. Among new ones, it's one that

@@ -112,6 +112,14 @@ test "each mistake is found within six answers" {
   }
 }
 
+test "with mixed numbers, a habit that the first problem leaves out is offered by the second" {
+  operation = each(Operation.all.filter(it => it.is_mixed()))
+  answers = take_check(operation, each(0..20), (_, _) => none)
+  for mistake in mistakes_in(operation) {
+    expect answers[..2].any(answer => answer.question.choice_for(mistake) is not none)
+  }
+}
+
 test "a learner who picks at random when their answer isn't offered is still understood" {
   mistake = each(Mistake.all)
   var rng = random.new(1)

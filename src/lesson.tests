@@ -94,11 +94,11 @@ test "whatever practice came before, a habit's answer is offered within three pr
       )
     }
 
-    // A learner whose answer isn't there picks none of the choices.
+    // It doesn't count if the habit happens to be right, or to have no answer.
     for habit in mistakes {
       var relapsed = copy lesson
       for _ in 0..3 { practice_by(habit, edit relapsed, edit rng) }
-      expect relapsed.practice.last_items(3).any(answer => answer.picked is not none)
+      expect relapsed.practice.last_items(3).any(answer => answer.fits(habit))
     }
   }
 }
