@@ -157,7 +157,9 @@ fn has_easy_numbers(problem: Problem) -> Bool {
   while common % right.bottom != 0 { common += left.bottom }
   common <= 24
     and not left.equals(right)
-    and [left, right].all(it => it.bottom is 2..=6 | 8..=10 | 12 and it.top.gcd(it.bottom) == 1)
+    and [left, right].all(
+      it => it.top == 0 or (it.bottom is 2..=6 | 8..=10 | 12 and it.top.gcd(it.bottom) == 1)
+    )
 }
 
 test "the problems that may be set are just those with easy numbers" {

@@ -34,6 +34,18 @@ test "any problem is drawn with its own numbers and sign" {
   }
 }
 
+test "any problem with mixed numbers is drawn with each whole part beside its fraction" {
+  for problem in every_problem(each(Operation.all.filter(it => it.is_mixed()))) {
+    (left, right) = (problem.left, problem.right)
+    stacked = [left, right].filter(it => it.top > 0)
+    [tops, middle, bottoms] = Line.of_problem(problem).rows
+    expect words_in(tops) == stacked.map(it => "{it.top}").join(" ")
+    expect words_in(bottoms) == stacked.map(it => "{it.bottom}").join(" ")
+    expect middle
+      == "{left.whole}{if left.top > 0 { " ───" } else { "" }} {problem.operation.arithmetic.sign} {right.whole} ───"
+  }
+}
+
 test "a step's work is drawn with its own sign, and not the problem's" {
   var line = Line.of_problem(problem_of("3/4 ÷ 1/8"))
   line.add_equal(:pair(Fraction(3, 4), :multiply, Fraction(8, 1)))

@@ -53,6 +53,14 @@ pub fn Fraction.carried(self) -> Fraction {
   Fraction { whole: @whole + @top / @bottom, top: @top % @bottom, bottom: @bottom }
 }
 
+// Cuts one whole into pieces.
+pub fn Fraction.borrowed(self) -> Fraction {
+  require @whole > 0
+  claim result.equals(self)
+
+  Fraction { whole: @whole - 1, top: @top + @bottom, bottom: @bottom }
+}
+
 pub fn Fraction.without_whole(self) -> Fraction {
   require @top > 0
 

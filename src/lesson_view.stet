@@ -253,7 +253,9 @@ fn show_bars(problem: Problem, steps: [Step]) {
 
   is_renamed = steps.any(step => step.work is some(:pair(_, _, _)))
   (left, right) = if is_renamed { problem.renamed() } else { (problem.left, problem.right) }
-  for value in [left.without_whole(), right.without_whole()] {
+  for number in [left, right] {
+    if number.top == 0 { continue }
+    value = number.without_whole()
     ui.label("{value}".pad_end(7) + bar(value, problem.common_bottom()), style: style)
   }
 }

@@ -196,6 +196,26 @@ test "the bars show the fraction parts, and then the whole that's carried beside
     """)
 }
 
+test "the bars show the whole that's borrowed beside its pieces" {
+  expect steps_screen("3 1/2 - 1 2/3", 3).contains("""
+    1 3/6 ███████████████████████ ███ ███ ███ ░░░ ░░░ ░░░
+
+    9/6 ███ ███ ███ ███ ███ ███ ███ ███ ███ ░░░ ░░░ ░░░
+    """)
+  expect steps_screen("5 - 2 1/3", 2).starts_with("""
+    The steps
+
+    1 3 1
+    5 - 2 ─── = 4 ─── - 2 ───
+    3 3 3
+
+    1 ███████████████████████
+
+    3/3 ███████ ███████ ███████
+
+    """)
+}
+
 test "the steps after each practice problem are for that problem, right or wrong" {
   var rng = random.new(0), lesson = checked_lesson(each(Operation.all), none, edit rng)
   for method in mistakes_in(lesson.operation).map(mistake => some(mistake)) + [none] {

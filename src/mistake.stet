@@ -24,6 +24,10 @@ pub table Mistake             | operation: Operation {
   add_mixed_across            | :add_mixed
   add_mixed_unchanged_tops    | :add_mixed
   add_mixed_converting        | :add_mixed
+  subtract_mixed_reversed     | :subtract_mixed
+  subtract_mixed_same_whole   | :subtract_mixed
+  subtract_mixed_borrowed_ten | :subtract_mixed
+  subtract_mixed_converting   | :subtract_mixed
 }
 
 // These words are read by both the learner and the teacher. They aren't a column of Mistake,
@@ -50,6 +54,10 @@ pub table habit_of(mistake: Mistake) -> Str {
   :add_mixed_across            => "adding the bottom numbers together"
   :add_mixed_unchanged_tops    => "finding a common bottom but not changing the tops"
   :add_mixed_converting        => "converting by adding the whole number to the top"
+  :subtract_mixed_reversed     => "taking the smaller fraction from the larger"
+  :subtract_mixed_same_whole   => "borrowing without lowering the whole number"
+  :subtract_mixed_borrowed_ten => "borrowing ten instead of a whole"
+  :subtract_mixed_converting   => "converting by adding the whole number to the top"
 }
 
 pub fn mistakes_in(operation: Operation) -> List<Mistake> {
@@ -128,13 +136,32 @@ spec fn written_with_wholes(habit: Str, problem: Problem) -> (Int, Int, Int)? {
         (0, left_sum * (common / left.bottom) + right_sum * (common / right.bottom), common)
       else => none
     }
+    :subtract_mixed => match habit {
+      "taking the smaller fraction from the larger" =>
+        (left.whole - right.whole, gap(new_left, new_right), common)
+      "borrowing without lowering the whole number" =>
+        difference((left.whole, new_left + common), (right.whole, new_right), common)
+      "borrowing ten instead of a whole" =>
+        difference((left.whole - 1, new_left + 10), (right.whole, new_right), common)
+      "converting by adding the whole number to the top" => difference(
+        (0, left_sum * (common / left.bottom)),
+        (0, right_sum * (common / right.bottom)),
+        common,
+      )
+      else => none
+    }
     else => none
   }
 }
 
+// Subtracts the wholes and the tops, unless that gives zero or needs a negative number.
+spec fn difference(x: (Int, Int), y: (Int, Int), bottom: Int) -> (Int, Int, Int)? {
+  if x.0 < y.0 or x.1 < y.1 or x == y { none } else { (x.0 - y.0, x.1 - y.1, bottom) }
+}
+
 // Returns what someone with this habit would write. It's none for another operation's problem, and
-// where the habit leads to a zero. A learner who subtracts takes the smaller number from the
-// larger.
+// where the habit leads to a zero or a negative number. A learner who subtracts proper fractions
+// takes the smaller number from the larger.
 fn Mistake.answer(self, problem: Problem) -> Fraction? {
   claim if problem.operation != @operation {
     result is none
@@ -173,9 +200,13 @@ fn Mistake.answer(self, problem: Problem) -> Fraction? {
     :divide_common_bottom => (0, left.top, right.top * common)
     :add_mixed_dropped_carry => (m + n, (left.top + right.top) % common, common)
     :add_mixed_converting => (0, (m + a) * (common / b) + (n + c) * (common / d), common)
+    :subtract_mixed_reversed => (m - n, right.top - left.top, common)
+    :subtract_mixed_same_whole => (m - n, left.top + common - right.top, common)
+    :subtract_mixed_borrowed_ten => (m - 1 - n, left.top + 10 - right.top, common)
+    :subtract_mixed_converting => (0, (m + a) * (common / b) - (n + c) * (common / d), common)
   }
 
-  if whole + top == 0 or bottom == 0 { none } else { Fraction { whole, top, bottom } }
+  if top < 0 or whole + top == 0 or bottom == 0 { none } else { Fraction { whole, top, bottom } }
 }
 
 // A faulty method sometimes lands on the correct value, and such a problem says nothing about it.
@@ -226,5 +257,8 @@ pub table why_it_fails(mistake: Mistake) -> Str {
   :add_mixed_dropped_carry                                => "When the pieces make a whole, it joins the other wholes. $1.50 and $1.50 make $3, so 1 1/2 + 1 1/2 is 3. Dropping that whole leaves 2."
   :add_mixed_across                                       => "The bottom number is the size of the pieces, so it isn't added. $1.50 and $1.50 make $3, but adding the bottoms gives 1 1/2 + 1 1/2 = 2 2/4."
   :add_mixed_unchanged_tops                               => "Smaller pieces means more of them, so the top changes with the bottom. Half a dollar is 2 quarters, so 1 1/2 + 1 1/4 is 2 3/4, not 2 2/4."
-  :add_mixed_converting                                   => "Each whole is cut into pieces, so multiply it by the bottom before you add the top. $3.50 is 7 half dollars, so 3 1/2 is 7/2, not 4/2."
+  :add_mixed_converting or :subtract_mixed_converting     => "Each whole is cut into pieces, so multiply it by the bottom before you add the top. $3.50 is 7 half dollars, so 3 1/2 is 7/2, not 4/2."
+  :subtract_mixed_reversed                                => "Order matters. If the first fraction is too small, borrow a whole. $3.25 less $1.75 is $1.50, but this way gives 3 1/4 - 1 3/4 = 2 2/4."
+  :subtract_mixed_same_whole                              => "A whole that's cut into pieces is no longer one of the wholes. Change one of 3 dollars into quarters, and 3 1/4 becomes 2 5/4, not 3 5/4."
+  :subtract_mixed_borrowed_ten                            => "A whole has as many pieces as the bottom says, and that isn't always ten. A dollar is 4 quarters, so 3 1/4 becomes 2 5/4, not 2 11/4."
 }

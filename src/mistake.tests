@@ -21,6 +21,19 @@ expect wrong_answers("5/6 × 3/4") == "20/18 15/10 15/6 90/12"
 expect wrong_answers("5/6 ÷ 3/4") == "15/24 18/20 24/15 10/108"
 
 expect wrong_answers("3 1/2 + 1 2/3") == "4 1/6, 4 3/5, 4 3/6, 18/6"
+expect wrong_answers("3 1/2 - 1 2/3") == "2 1/6, 2 5/6, 1 9/6, 6/6"
+expect wrong_answers("5 - 2 1/3") == "3 1/3, 3 2/3, 2 9/3, 12/3"
+
+test "borrowing ten has no answer where it's right, or leaves too few pieces" {
+  expect wrong_answers("3 1/2 - 1 3/5") == "2 1/10, 2 9/10, -, 12/10"
+  expect wrong_answers("3 1/8 - 1 2/3") == "2 13/24, 2 11/24, -, -"
+}
+
+test "a habit with mixed numbers has no answer where it would give zero or less" {
+  expect wrong_answers("2 1/3 - 1 2/3") == "1 1/3, 1 2/3, 9/3, -"
+  expect wrong_answers("2 1/4 - 1 5/6") == "1 7/12, 1 5/12, 3/12, -"
+  expect wrong_answers("2 1/5 - 1 3/4") == "1 11/20, 1 9/20, -, -"
+}
 
 test "dropping the carried whole has no answer with nothing to carry, and may leave no pieces" {
   expect wrong_answers("2 1/4 + 1 1/3") == "-, 3 2/7, 3 2/12, 17/12"
@@ -57,6 +70,11 @@ test "the reason why a habit fails works an example by that habit" {
     ),
     (:add_mixed_across, "1 1/2 + 1 1/2", "2 2/4", "1 1/2 + 1 1/2 = 2 2/4"),
     (:add_mixed_unchanged_tops, "1 1/2 + 1 1/4", "2 2/4", "1 1/2 + 1 1/4 is 2 3/4, not 2 2/4"),
+    (:add_mixed_converting, "3 1/2 + 1 1/2", "6/2", "3 1/2 is 7/2, not 4/2"),
+    (:subtract_mixed_reversed, "3 1/4 - 1 3/4", "2 2/4", "3 1/4 - 1 3/4 = 2 2/4"),
+    (:subtract_mixed_same_whole, "3 1/4 - 1 3/4", "2 2/4", "3 1/4 becomes 2 5/4, not 3 5/4"),
+    (:subtract_mixed_borrowed_ten, "3 1/4 - 1 3/4", "1 8/4", "3 1/4 becomes 2 5/4, not 2 11/4"),
+    (:subtract_mixed_converting, "3 1/2 - 1 2/3", "6/6", "3 1/2 is 7/2, not 4/2"),
   )
   expect mistake.wrong_answer(problem_of(problem)) == fraction_of(written)
   expect why_it_fails(mistake).contains(words)

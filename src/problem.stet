@@ -18,6 +18,7 @@ pub table Operation | arithmetic: Arithmetic | max_whole: Int | max_bottom: Int 
   multiply          | :multiply              | 0              | 12              | "Multiplying"
   divide            | :divide                | 0              | 12              | "Dividing"
   add_mixed         | :add                   | 5              | 8               | "Adding mixed numbers"
+  subtract_mixed    | :subtract              | 5              | 8               | "Subtracting mixed numbers"
 }
 
 pub fn Operation.is_mixed(self) -> Bool { @max_whole > 0 }
@@ -44,13 +45,18 @@ pub Problem is Shown {
 }
 
 fn is_problem(left: Fraction, operation: Operation, right: Fraction) -> Bool {
-  is_operand(left, operation)
-    and is_operand(right, operation)
-    and (operation != :subtract or left.exceeds(right))
+  is_operand(left, operation) and is_operand(right, operation) and match operation {
+    :subtract => left.exceeds(right)
+    // It needs borrowing, and may start with a whole number.
+    :subtract_mixed =>
+      left.whole > right.whole and left.top * right.bottom < right.top * left.bottom
+    else => left.top > 0 and right.top > 0
+  }
 }
 
+// A whole number is written over 1, as the lowest terms of no pieces.
 fn is_operand(number: Fraction, operation: Operation) -> Bool {
-  0 < number.top < number.bottom <= operation.max_bottom
+  number.top < number.bottom <= operation.max_bottom
     and number.whole <= operation.max_whole
     and (not operation.is_mixed()
       or (number.whole > 0 and number.bottom != 7 and number.top.gcd(number.bottom) == 1))
@@ -98,6 +104,7 @@ fn operands(operation: Operation) -> List<Fraction> {
 
   var numbers = List<Fraction>()
   for whole in 0..operation.max_whole + 1 {
+    if whole > 0 { numbers.push(Fraction { whole, top: 0, bottom: 1 }) }
     for bottom in 2..operation.max_bottom + 1 {
       for top in 1..bottom { numbers.push(Fraction { whole, top, bottom }) }
     }
@@ -181,7 +188,10 @@ pub fn Problem.solution(self) -> Fraction {
   (left, right) = @renamed()
   match @operation.arithmetic {
     :add => Fraction { ..left, whole: left.whole + right.whole, top: left.top + right.top }
-    :subtract => Fraction(left.top - right.top, left.bottom)
+    :subtract => {
+      first = if left.top < right.top { left.borrowed() } else { left }
+      Fraction { ..first, whole: first.whole - right.whole, top: first.top - right.top }
+    }
     :multiply => Fraction(@left.top * @right.top, @left.bottom * @right.bottom)
     :divide => Fraction(@left.top * @right.bottom, @left.bottom * @right.top)
   }

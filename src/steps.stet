@@ -37,11 +37,12 @@ pub fn steps_for(problem: Problem) -> List<Step> {
   claim result.last()?.work is some(:single(_))
 
   method = match problem.operation {
-    :add => renaming_steps(problem) + [tops_step(problem, "Add")]
-    :subtract => renaming_steps(problem) + [tops_step(problem, "Subtract")]
+    :add => renaming_steps(problem) + [tops_step(problem, problem.renamed(), "Add")]
+    :subtract => renaming_steps(problem) + [tops_step(problem, problem.renamed(), "Subtract")]
     :multiply => multiplying_steps(problem.left, problem.right, problem.solution())
     :divide => dividing_steps(problem)
     :add_mixed => renaming_steps(problem) + mixed_adding_steps(problem)
+    :subtract_mixed => renaming_steps(problem) + mixed_subtracting_steps(problem)
   }
 
   // Adding mixed numbers has already carried.
@@ -58,6 +59,14 @@ fn renaming_steps(problem: Problem) -> List<Step> {
   (first, second) = (problem.left.bottom, problem.right.bottom)
   if first == second {
     return [Step { instruction: "The bottoms are the same, so the pieces are the same size." }]
+  }
+
+  if problem.left.top == 0 {
+    return [
+      Step {
+        instruction: "{problem.left} has no fraction part, so the common bottom is {second}.",
+      },
+    ]
   }
 
   spec solution = problem.solution()
@@ -87,8 +96,8 @@ fn renaming(number: Fraction, renamed: Fraction) -> Text {
 }
 
 // Adds or subtracts two numbers that have the same bottom.
-fn tops_step(problem: Problem, verb: Str) -> Step {
-  (left, right) = problem.renamed()
+fn tops_step(problem: Problem, numbers: (Fraction, Fraction), verb: Str) -> Step {
+  (left, right) = numbers
   (solution, sign) = (problem.solution(), problem.operation.arithmetic.sign)
   wholes = if problem.operation.is_mixed() {
     "{verb} the wholes: {left.whole} {sign} {right.whole} = {solution.whole}.\n"
@@ -104,15 +113,29 @@ fn tops_step(problem: Problem, verb: Str) -> Step {
 }
 
 fn mixed_adding_steps(problem: Problem) -> List<Step> {
-  sum = problem.solution()
-  if sum.top < sum.bottom { return [tops_step(problem, "Add")] }
+  (adding, sum) = (tops_step(problem, problem.renamed(), "Add"), problem.solution())
+  if sum.top < sum.bottom { return [adding] }
   carry = Step {
     instruction: "Carry a whole. {sum.bottom}/{sum.bottom} is 1, so {sum} becomes {sum.carried()}.",
     work: :single(sum.carried()),
     trade: (sum.without_whole(), sum.without_whole().carried()),
   }
 
-  [tops_step(problem, "Add"), carry]
+  [adding, carry]
+}
+
+fn mixed_subtracting_steps(problem: Problem) -> List<Step> {
+  require problem.operation is :subtract_mixed
+
+  (left, right) = problem.renamed()
+  borrowed = left.borrowed()
+  borrow = Step {
+    instruction: "There aren't enough pieces to take away {right.without_whole()}, so borrow a whole.\n1 is {left.bottom}/{left.bottom}, so {left} becomes {borrowed}.",
+    work: :pair(borrowed, :subtract, right),
+    trade: (Fraction { ..left, whole: 1 }, borrowed.without_whole()),
+  }
+
+  [borrow, tops_step(problem, (borrowed, right), "Subtract")]
 }
 
 fn multiplying_steps(left: Fraction, right: Fraction, product: Fraction) -> List<Step> {

@@ -5,6 +5,11 @@ fn instructions(text: Str) -> List<Text> {
   steps_for(problem_of(text)).map(step => step.instruction)
 }
 
+fn end_of(text: Str) -> Text {
+  some(:single(last)) = steps_for(problem_of(text)).last()?.work else panic("there's no answer")
+  "{last}"
+}
+
 fn is_value_of(work: Work, problem: Problem) -> Bool {
   problem.has_value(match work {
     :single(value) => value
@@ -95,9 +100,26 @@ fn Paper.follow(edit self, sentence: Str) {
       @work = :single(after)
       @trade = (Fraction(before.top, b), Fraction { ..after, whole: 1 })
     }
+    "# has no fraction part, so the common bottom is #." => {
+      expect a == 0 and numbers == [@left.whole, d]
+      @left = Fraction { ..@left, bottom: d }
+    }
+    "There aren't enough pieces to take away #/#, so borrow a whole." =>
+      expect @arithmetic == :subtract and b == d and a < c and numbers == [c, d]
+    "# is #/#, so # #/# becomes # #/#." | "# is #/#, so # becomes # #/#." => {
+      after = Fraction { whole: @left.whole - 1, top: a + b, bottom: b }
+      expect sentence == "1 is {b}/{b}, so {@left} becomes {after}."
+      @left = after
+      @work = :pair(@left, @arithmetic, @right)
+      @trade = (Fraction { whole: 1, top: a, bottom: b }, Fraction(a + b, b))
+    }
+    "Subtract the wholes: # - # = #." => {
+      @whole = @left.whole - @right.whole
+      expect @arithmetic == :subtract and numbers == [@left.whole, @right.whole, @whole]
+    }
     "Subtract the tops: # - # = #. The bottom stays #." => {
       expect @arithmetic == :subtract and b == d and numbers == [a, c, a - c, b]
-      @work = :single(Fraction(a - c, b))
+      @work = :single(Fraction { whole: @whole, top: a - c, bottom: b })
     }
     "Keep the first fraction. Change ÷ to ×. Flip the second fraction, so #/# becomes #/#." => {
       expect @arithmetic == :divide and numbers == [c, d, d, c]
@@ -194,6 +216,20 @@ test "subtracting" {
     "The bottoms are the same, so the pieces are the same size.",
     "Subtract the tops: 4 - 1 = 3. The bottom stays 5.",
   ]
+}
+
+test "subtracting mixed numbers borrows, and may end with no whole part" {
+  expect instructions("3 1/2 - 1 2/3")[2..] == [
+    "There aren't enough pieces to take away 4/6, so borrow a whole.\n1 is 6/6, so 3 3/6 becomes 2 9/6.",
+    "Subtract the wholes: 2 - 1 = 1.\nSubtract the tops: 9 - 4 = 5. The bottom stays 6.",
+  ]
+  expect instructions("5 - 2 1/3") == [
+    "5 has no fraction part, so the common bottom is 3.",
+    "There aren't enough pieces to take away 1/3, so borrow a whole.\n1 is 3/3, so 5 becomes 4 3/3.",
+    "Subtract the wholes: 4 - 2 = 2.\nSubtract the tops: 3 - 1 = 2. The bottom stays 3.",
+  ]
+  expect end_of("3 1/2 - 1 2/3") == "1 5/6" and end_of("5 - 2 1/3") == "2 2/3"
+  expect end_of("2 1/4 - 1 2/3") == "7/12"
 }
 
 test "multiplying" {
