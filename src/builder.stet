@@ -14,6 +14,9 @@ const max_common_bottom = 24
 // Taking the best of a few questions, and not the best of all, gives classmates different ones.
 const sample_size = 12
 
+// In subtracting mixed numbers, about one problem in this many starts with a whole number.
+const whole_start_odds = 5
+
 pub fn is_friendly(problem: Problem) -> Bool {
   problem.common_bottom() <= max_common_bottom
     and problem.left != problem.right
@@ -185,18 +188,21 @@ pub fn next_question(
   prove fills_choices(operation, leading, others)
   candidates = questions_separating(operation, leading, others, edit rng)
   untried = others.filter(mistake => last_offered(answers, mistake) < 0)
-  question = best_of(preferred(operation, candidates, asked, others[0]), asked, untried, edit rng)
+  suitable = preferred(operation, candidates, asked, others[0], edit rng)
+  question = best_of(suitable, asked, untried, edit rng)
   proof singling_out_separates(question, suspected)
   question
 }
 
 // With mixed numbers, a habit may have no answer to half of the problems, and could go unseen by
 // chance. So those lessons keep to new problems in which `overdue` has one, while there are any.
+// Whether it starts with a whole number is drawn here too, since those would always be easiest.
 fn preferred(
   operation: Operation,
   take candidates: List<Question>,
   asked: [Problem],
   overdue: Mistake,
+  edit rng: random.Rng,
 ) -> List<Question> {
   claim result == old candidates
     or (result.size > 0 and every question in result {
@@ -204,8 +210,10 @@ fn preferred(
     })
 
   if not operation.is_mixed() { return candidates }
+  starts_whole = operation is :subtract_mixed and rng.below(whole_start_odds) == 0
   suitable = candidates.filter(
-    question => overdue.wrong_answer(question.problem) is not none
+    question => (question.problem.left.top == 0) == starts_whole
+      and overdue.wrong_answer(question.problem) is not none
       and not asked.has(question.problem)
   )
   if suitable.is_empty() { candidates } else { suitable }

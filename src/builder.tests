@@ -191,6 +191,17 @@ test "a problem is repeated only when no new one would separate the suspects" {
   expect repeats > 0
 }
 
+test "about one mixed subtraction in five starts with a whole number, whatever the habit" {
+  method = each(mistakes_in(:subtract_mixed).map(mistake => some(mistake)) + [none])
+  var answers = List<Answer>()
+  for seed in 0..60 {
+    answers += take_check(:subtract_mixed, seed, (question, _) => pick_by(method, question))
+  }
+
+  percent = 100 * answers.count(answer => answer.question.problem.left.top == 0) / answers.size
+  expect 14 <= percent <= 26
+}
+
 test "pure guessing seldom confirms a mistake" {
   var rng = random.new(1), confirmed = 0
   for seed in 0..200 {
