@@ -49,6 +49,21 @@ test "two mistakes that shared an answer get different choices next" {
   expect larger is not none and unchanged is not none and larger != unchanged
 }
 
+test "two habits with mixed numbers that give one value share a choice, and get different ones next" {
+  (crosswise, converting) = (Mistake.multiply_mixed_crosswise, Mistake.multiply_mixed_converting)
+  answer = answer_of("2 1/2 × 1 2/3 = 3/2")
+  problem = answer.question.problem
+  expect crosswise.wrong_answer(problem) == Fraction(15, 10)
+  expect converting.wrong_answer(problem) == Fraction(9, 6)
+  expect answer.question.choices.count(choice => choice.equals(Fraction(3, 2))) == 1
+  expect suspects([answer]) == [crosswise, converting]
+
+  var rng = random.new(each(0..20))
+  question = question_after(:multiply_mixed, [answer], edit rng)
+  (one, other) = (question.choice_for(crosswise), question.choice_for(converting))
+  expect one is not none and other is not none and one != other
+}
+
 // Picks the answer of the first of these mistakes, on a problem where all their answers differ.
 fn answer_among(offered: [Mistake]) -> Answer {
   question = Question.of(problem_of("3/4 + 1/6"), offered, 0) else panic("too few choices")

@@ -61,6 +61,13 @@ pub fn Fraction.borrowed(self) -> Fraction {
   Fraction { whole: @whole - 1, top: @top + @bottom, bottom: @bottom }
 }
 
+// Cuts all the wholes into pieces.
+pub fn Fraction.converted(self) -> Fraction {
+  claim result.equals(self) and result.whole == 0
+
+  Fraction(@pieces(), @bottom)
+}
+
 pub fn Fraction.without_whole(self) -> Fraction {
   require @top > 0
 

@@ -15,3 +15,4 @@ expect "{fraction_of("3 2/6").in_lowest_terms()}" == "3 1/3"
 expect "{fraction_of(each("4 7/6", "31/6")).carried()}" == "5 1/6"
 expect "{fraction_of(each("2 9/3", "4 2/2", "30/6")).carried()}" == "5"
 expect "{fraction_of("3 3/6").borrowed()}" == "2 9/6"
+expect "{fraction_of("3 1/2").converted()}" == "7/2"

@@ -28,6 +28,10 @@ pub table Mistake             | operation: Operation {
   subtract_mixed_same_whole   | :subtract_mixed
   subtract_mixed_borrowed_ten | :subtract_mixed
   subtract_mixed_converting   | :subtract_mixed
+  multiply_mixed_separately   | :multiply_mixed
+  multiply_mixed_lost_top     | :multiply_mixed
+  multiply_mixed_crosswise    | :multiply_mixed
+  multiply_mixed_converting   | :multiply_mixed
 }
 
 // These words are read by both the learner and the teacher. They aren't a column of Mistake,
@@ -58,6 +62,10 @@ pub table habit_of(mistake: Mistake) -> Str {
   :subtract_mixed_same_whole   => "borrowing without lowering the whole number"
   :subtract_mixed_borrowed_ten => "borrowing ten instead of a whole"
   :subtract_mixed_converting   => "converting by adding the whole number to the top"
+  :multiply_mixed_separately   => "multiplying the wholes and the fractions separately"
+  :multiply_mixed_lost_top     => "converting without adding the top"
+  :multiply_mixed_crosswise    => "cross-multiplying"
+  :multiply_mixed_converting   => "converting by adding the whole number to the top"
 }
 
 pub fn mistakes_in(operation: Operation) -> List<Mistake> {
@@ -150,6 +158,16 @@ spec fn written_with_wholes(habit: Str, problem: Problem) -> (Int, Int, Int)? {
       )
       else => none
     }
+    :multiply_mixed => match habit {
+      "multiplying the wholes and the fractions separately" =>
+        (left.whole * right.whole, left.top * right.top, left.bottom * right.bottom)
+      "converting without adding the top" =>
+        (0, (left.whole * left.bottom) * (right.whole * right.bottom), left.bottom * right.bottom)
+      "cross-multiplying" => (0, left.pieces() * right.bottom, left.bottom * right.pieces())
+      "converting by adding the whole number to the top" =>
+        (0, left_sum * right_sum, left.bottom * right.bottom)
+      else => none
+    }
     else => none
   }
 }
@@ -204,6 +222,10 @@ fn Mistake.answer(self, problem: Problem) -> Fraction? {
     :subtract_mixed_same_whole => (m - n, left.top + common - right.top, common)
     :subtract_mixed_borrowed_ten => (m - 1 - n, left.top + 10 - right.top, common)
     :subtract_mixed_converting => (0, (m + a) * (common / b) - (n + c) * (common / d), common)
+    :multiply_mixed_separately => (m * n, a * c, b * d)
+    :multiply_mixed_lost_top => (0, (m * b) * (n * d), b * d)
+    :multiply_mixed_crosswise => (0, (m * b + a) * d, b * (n * d + c))
+    :multiply_mixed_converting => (0, (m + a) * (n + c), b * d)
   }
 
   if top < 0 or whole + top == 0 or bottom == 0 { none } else { Fraction { whole, top, bottom } }
@@ -257,8 +279,11 @@ pub table why_it_fails(mistake: Mistake) -> Str {
   :add_mixed_dropped_carry                                => "When the pieces make a whole, it joins the other wholes. $1.50 and $1.50 make $3, so 1 1/2 + 1 1/2 is 3. Dropping that whole leaves 2."
   :add_mixed_across                                       => "The bottom number is the size of the pieces, so it isn't added. $1.50 and $1.50 make $3, but adding the bottoms gives 1 1/2 + 1 1/2 = 2 2/4."
   :add_mixed_unchanged_tops                               => "Smaller pieces means more of them, so the top changes with the bottom. Half a dollar is 2 quarters, so 1 1/2 + 1 1/4 is 2 3/4, not 2 2/4."
-  :add_mixed_converting or :subtract_mixed_converting     => "Each whole is cut into pieces, so multiply it by the bottom before you add the top. $3.50 is 7 half dollars, so 3 1/2 is 7/2, not 4/2."
+  :add_mixed_converting or :subtract_mixed_converting or :multiply_mixed_converting => "Each whole is cut into pieces, so multiply it by the bottom before you add the top. $3.50 is 7 half dollars, so 3 1/2 is 7/2, not 4/2."
   :subtract_mixed_reversed                                => "Order matters. If the first fraction is too small, borrow a whole. $3.25 less $1.75 is $1.50, but this way gives 3 1/4 - 1 3/4 = 2 2/4."
   :subtract_mixed_same_whole                              => "A whole that's cut into pieces is no longer one of the wholes. Change one of 3 dollars into quarters, and 3 1/4 becomes 2 5/4, not 3 5/4."
   :subtract_mixed_borrowed_ten                            => "A whole has as many pieces as the bottom says, and that isn't always ten. A dollar is 4 quarters, so 3 1/4 becomes 2 5/4, not 2 11/4."
+  :multiply_mixed_separately                              => "Each part has to multiply both parts of the other number, so convert first. 1 1/2 × 1 1/2 is 3/2 × 3/2 = 2 1/4, but this way gives 1 1/4."
+  :multiply_mixed_lost_top                                => "The top counts pieces too, so add it after you multiply. $3.50 is 7 half dollars, so 3 1/2 is 7/2. Without the top it's 6/2, which is only 3."
+  :multiply_mixed_crosswise                               => "Cross-multiplying is for comparing fractions. To multiply, go straight across. 1 1/2 × 1 1/2 is 3/2 × 3/2 = 9/4, but this way gives 6/6."
 }

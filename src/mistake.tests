@@ -23,6 +23,7 @@ expect wrong_answers("5/6 ÷ 3/4") == "15/24 18/20 24/15 10/108"
 expect wrong_answers("3 1/2 + 1 2/3") == "4 1/6, 4 3/5, 4 3/6, 18/6"
 expect wrong_answers("3 1/2 - 1 2/3") == "2 1/6, 2 5/6, 1 9/6, 6/6"
 expect wrong_answers("5 - 2 1/3") == "3 1/3, 3 2/3, 2 9/3, 12/3"
+expect wrong_answers("3 1/2 × 1 2/3") == "3 2/6, 18/6, 21/10, 12/6"
 
 test "borrowing ten has no answer where it's right, or leaves too few pieces" {
   expect wrong_answers("3 1/2 - 1 3/5") == "2 1/10, 2 9/10, -, 12/10"
@@ -75,6 +76,10 @@ test "the reason why a habit fails works an example by that habit" {
     (:subtract_mixed_same_whole, "3 1/4 - 1 3/4", "2 2/4", "3 1/4 becomes 2 5/4, not 3 5/4"),
     (:subtract_mixed_borrowed_ten, "3 1/4 - 1 3/4", "1 8/4", "3 1/4 becomes 2 5/4, not 2 11/4"),
     (:subtract_mixed_converting, "3 1/2 - 1 2/3", "6/6", "3 1/2 is 7/2, not 4/2"),
+    (:multiply_mixed_separately, "1 1/2 × 1 1/2", "1 1/4", "= 2 1/4, but this way gives 1 1/4"),
+    (:multiply_mixed_lost_top, "3 1/2 × 1 1/2", "12/4", "Without the top it's 6/2"),
+    (:multiply_mixed_crosswise, "1 1/2 × 1 1/2", "6/6", "= 9/4, but this way gives 6/6"),
+    (:multiply_mixed_converting, "3 1/2 × 1 1/2", "8/4", "3 1/2 is 7/2, not 4/2"),
   )
   expect mistake.wrong_answer(problem_of(problem)) == fraction_of(written)
   expect why_it_fails(mistake).contains(words)

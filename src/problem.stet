@@ -19,6 +19,7 @@ pub table Operation | arithmetic: Arithmetic | max_whole: Int | max_bottom: Int 
   divide            | :divide                | 0              | 12              | "Dividing"
   add_mixed         | :add                   | 5              | 8               | "Adding mixed numbers"
   subtract_mixed    | :subtract              | 5              | 8               | "Subtracting mixed numbers"
+  multiply_mixed    | :multiply              | 3              | 5               | "Multiplying mixed numbers"
 }
 
 pub fn Operation.is_mixed(self) -> Bool { @max_whole > 0 }
@@ -192,7 +193,7 @@ pub fn Problem.solution(self) -> Fraction {
       first = if left.top < right.top { left.borrowed() } else { left }
       Fraction { ..first, whole: first.whole - right.whole, top: first.top - right.top }
     }
-    :multiply => Fraction(@left.top * @right.top, @left.bottom * @right.bottom)
+    :multiply => Fraction(@left.pieces() * @right.pieces(), @left.bottom * @right.bottom)
     :divide => Fraction(@left.top * @right.bottom, @left.bottom * @right.top)
   }
 }

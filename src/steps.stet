@@ -36,13 +36,16 @@ pub fn steps_for(problem: Problem) -> List<Step> {
   claim all_equal(result, problem.solution())
   claim result.last()?.work is some(:single(_))
 
+  (left, right) = (problem.left.converted(), problem.right.converted())
   method = match problem.operation {
     :add => renaming_steps(problem) + [tops_step(problem, problem.renamed(), "Add")]
     :subtract => renaming_steps(problem) + [tops_step(problem, problem.renamed(), "Subtract")]
-    :multiply => multiplying_steps(problem.left, problem.right, problem.solution())
+    :multiply => multiplying_steps(left, right, problem.solution())
     :divide => dividing_steps(problem)
     :add_mixed => renaming_steps(problem) + mixed_adding_steps(problem)
     :subtract_mixed => renaming_steps(problem) + mixed_subtracting_steps(problem)
+    :multiply_mixed =>
+      [converting_step(problem)] + multiplying_steps(left, right, problem.solution())
   }
 
   // Adding mixed numbers has already carried.
@@ -136,6 +139,18 @@ fn mixed_subtracting_steps(problem: Problem) -> List<Step> {
   }
 
   [borrow, tops_step(problem, (borrowed, right), "Subtract")]
+}
+
+fn converting_step(problem: Problem) -> Step {
+  Step {
+    instruction: "{converting(problem.left)}\n{converting(problem.right)}",
+    work: :pair(problem.left.converted(), problem.operation.arithmetic, problem.right.converted()),
+  }
+}
+
+fn converting(number: Fraction) -> Text {
+  converted = number.converted()
+  "Convert {number}: {number.whole} × {number.bottom} + {number.top} = {converted.top}, so it becomes {converted}."
 }
 
 fn multiplying_steps(left: Fraction, right: Fraction, product: Fraction) -> List<Step> {

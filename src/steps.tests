@@ -121,13 +121,21 @@ fn Paper.follow(edit self, sentence: Str) {
       expect @arithmetic == :subtract and b == d and numbers == [a, c, a - c, b]
       @work = :single(Fraction { whole: @whole, top: a - c, bottom: b })
     }
+    "Convert # #/#: # × # + # = #, so it becomes #/#." => {
+      Fraction { whole, top, bottom } = @next_to_rename()
+      sum = whole * bottom + top
+      expect numbers == [whole, top, bottom, whole, bottom, top, sum, sum, bottom]
+      @rewrite_next(Fraction(sum, bottom))
+    }
     "Keep the first fraction. Change ÷ to ×. Flip the second fraction, so #/# becomes #/#." => {
+      expect @left.whole == 0 and @right.whole == 0
       expect @arithmetic == :divide and numbers == [c, d, d, c]
       (@arithmetic, @right) = (:multiply, Fraction(d, c))
       @work = :pair(@left, :multiply, @right)
     }
     "Multiply the tops: # × # = #." => {
       expect @arithmetic == :multiply and numbers == [a, c, a * c]
+      expect @left.whole == 0 and @right.whole == 0
       @top = a * c
     }
     "Multiply the bottoms: # × # = #." => {
@@ -160,6 +168,10 @@ fn Paper.next_to_rename(self) -> Fraction { [@left, @right][@renamed_count] }
 
 fn Paper.write_renamed(edit self, value: Fraction) {
   expect value.bottom == @common_bottom
+  @rewrite_next(value)
+}
+
+fn Paper.rewrite_next(edit self, value: Fraction) {
   if @renamed_count == 0 { @left = value } else { @right = value }
   @renamed_count += 1
   @work = :pair(@left, @arithmetic, @right)
@@ -235,6 +247,16 @@ test "subtracting mixed numbers borrows, and may end with no whole part" {
 test "multiplying" {
   expect instructions("2/3 × 4/5")
     == ["Multiply the tops: 2 × 4 = 8.", "Multiply the bottoms: 3 × 5 = 15."]
+}
+
+test "multiplying mixed numbers converts them, and converts back" {
+  expect instructions("3 1/2 × 1 2/3") == [
+    "Convert 3 1/2: 3 × 2 + 1 = 7, so it becomes 7/2.\nConvert 1 2/3: 1 × 3 + 2 = 5, so it becomes 5/3.",
+    "Multiply the tops: 7 × 5 = 35.",
+    "Multiply the bottoms: 2 × 3 = 6.",
+    "35 ÷ 6 is 5 with 5 left over, so you can also write 5 5/6.",
+  ]
+  expect end_of("3 1/3 × 1 1/2") == "5"
 }
 
 test "dividing" {
