@@ -1,6 +1,8 @@
 import random
 import ./builder { is_friendly }
-import ./helpers { answer_by, checked_lesson, is_cut_off, practice_by, problem_of, simplest_form }
+import ./helpers {
+  answer_by, checked_lesson, fraction_of, is_cut_off, practice_by, problem_of, simplest_form,
+}
 import ./mistake { mistakes_in }
 import ./problem { every_problem }
 
@@ -281,6 +283,52 @@ test "after a correct practice answer, the learner chooses what's next" {
     ("t", "problem 1 of"),
   )
   expect press(edit lesson, key).contains(title)
+}
+
+test "a choice with mixed numbers reads as its method leaves it, and then in simplest form" {
+  (text, correct, converting) = each(
+    ("3 1/2 + 1 2/3", "4 7/6 = 5 1/6", "18/6 = 3"),
+    ("3 1/2 - 1 2/3", "1 5/6", "6/6 = 1"),
+    ("3 1/2 × 1 2/3", "35/6 = 5 5/6", "12/6 = 2"),
+    ("3 1/2 ÷ 1 2/3", "21/10 = 2 1/10", "12/6 = 2"),
+    ("5 - 2 1/3", "2 2/3", "12/3 = 4"),
+  )
+  problem = problem_of(text)
+  expect both_ways(problem.operation, problem.solution()) == correct
+  expect mistakes_in(problem.operation)[3].wrong_answer(problem) is some(answer)
+    and both_ways(problem.operation, answer) == converting
+}
+
+expect both_ways(:subtract_mixed, fraction_of("2 9/3")) == "2 9/3 = 5"
+
+test "any choice with mixed numbers is also in simplest form just when that reads differently" {
+  operation = each(Operation.all.filter(it => it.is_mixed()))
+  for problem in every_problem(operation) {
+    wrong = mistakes_in(operation).filter_map(mistake => mistake.wrong_answer(problem))
+    for choice in wrong + [problem.solution()] {
+      simplest = simplest_form(choice)
+      forms: List<Text> = if "{simplest}" == "{choice}" {
+        ["{choice}"]
+      } else {
+        ["{choice}", "{simplest}"]
+      }
+
+      expect both_ways(operation, choice) == forms.join(" = ")
+      expect unstacked(Line.of_choice(operation, choice)) == forms.join(" = ")
+    }
+  }
+}
+
+// Reads a drawing from left to right, as a line of text.
+fn unstacked(line: Line) -> Text {
+  var tops = line.rows[0].words(), bottoms = line.rows[2].words(), words = List<Text>()
+  for word in line.rows[1].words() {
+    words.push(
+      if word.contains("─") { "{tops.next() else "?"}/{bottoms.next() else "?"}" } else { word }
+    )
+  }
+
+  words.join(" ")
 }
 
 test "a narrow terminal lists the choices, so that none is cut off" {

@@ -32,6 +32,10 @@ pub table Mistake             | operation: Operation {
   multiply_mixed_lost_top     | :multiply_mixed
   multiply_mixed_crosswise    | :multiply_mixed
   multiply_mixed_converting   | :multiply_mixed
+  divide_mixed_separately     | :divide_mixed
+  divide_mixed_without_flip   | :divide_mixed
+  divide_mixed_flipped_part   | :divide_mixed
+  divide_mixed_converting     | :divide_mixed
 }
 
 // These words are read by both the learner and the teacher. They aren't a column of Mistake,
@@ -66,6 +70,10 @@ pub table habit_of(mistake: Mistake) -> Str {
   :multiply_mixed_lost_top     => "converting without adding the top"
   :multiply_mixed_crosswise    => "cross-multiplying"
   :multiply_mixed_converting   => "converting by adding the whole number to the top"
+  :divide_mixed_separately     => "dividing the wholes and the fractions separately"
+  :divide_mixed_without_flip   => "multiplying without flipping the second fraction"
+  :divide_mixed_flipped_part   => "flipping only the fraction part"
+  :divide_mixed_converting     => "converting by adding the whole number to the top"
 }
 
 pub fn mistakes_in(operation: Operation) -> List<Mistake> {
@@ -168,6 +176,17 @@ spec fn written_with_wholes(habit: Str, problem: Problem) -> (Int, Int, Int)? {
         (0, left_sum * right_sum, left.bottom * right.bottom)
       else => none
     }
+    :divide_mixed => match habit {
+      "dividing the wholes and the fractions separately" if left.whole % right.whole == 0 =>
+        (left.whole / right.whole, left.top * right.bottom, left.bottom * right.top)
+      "multiplying without flipping the second fraction" =>
+        (0, left.pieces() * right.pieces(), left.bottom * right.bottom)
+      "flipping only the fraction part" =>
+        (0, left.pieces() * (right.whole * right.top + right.bottom), left.bottom * right.top)
+      "converting by adding the whole number to the top" =>
+        (0, left_sum * right.bottom, left.bottom * right_sum)
+      else => none
+    }
     else => none
   }
 }
@@ -226,6 +245,10 @@ fn Mistake.answer(self, problem: Problem) -> Fraction? {
     :multiply_mixed_lost_top => (0, (m * b) * (n * d), b * d)
     :multiply_mixed_crosswise => (0, (m * b + a) * d, b * (n * d + c))
     :multiply_mixed_converting => (0, (m + a) * (n + c), b * d)
+    :divide_mixed_separately => if m % n == 0 { (m / n, a * d, b * c) } else { return none }
+    :divide_mixed_without_flip => (0, (m * b + a) * (n * d + c), b * d)
+    :divide_mixed_flipped_part => (0, (m * b + a) * (n * c + d), b * c)
+    :divide_mixed_converting => (0, (m + a) * d, b * (n + c))
   }
 
   if top < 0 or whole + top == 0 or bottom == 0 { none } else { Fraction { whole, top, bottom } }
@@ -262,6 +285,8 @@ pub spec fn Mistake.has_own_answer(self, problem: Problem) -> Bool {
     and every other: Mistake { other.gives(problem, answer) == (other == self) }
 }
 
+const why_converting_fails = "Each whole is cut into pieces, so multiply it by the bottom before you add the top. $3.50 is 7 half dollars, so 3 1/2 is 7/2, not 4/2."
+
 // Tells the learner why this can't be the method.
 pub table why_it_fails(mistake: Mistake) -> Str {
   :add_across or :add_common_bottoms                      => "The bottom number is the size of the pieces, so it isn't added. Two half dollars make a whole dollar, but adding the bottoms gives 1/2 + 1/2 = 2/4."
@@ -279,11 +304,15 @@ pub table why_it_fails(mistake: Mistake) -> Str {
   :add_mixed_dropped_carry                                => "When the pieces make a whole, it joins the other wholes. $1.50 and $1.50 make $3, so 1 1/2 + 1 1/2 is 3. Dropping that whole leaves 2."
   :add_mixed_across                                       => "The bottom number is the size of the pieces, so it isn't added. $1.50 and $1.50 make $3, but adding the bottoms gives 1 1/2 + 1 1/2 = 2 2/4."
   :add_mixed_unchanged_tops                               => "Smaller pieces means more of them, so the top changes with the bottom. Half a dollar is 2 quarters, so 1 1/2 + 1 1/4 is 2 3/4, not 2 2/4."
-  :add_mixed_converting or :subtract_mixed_converting or :multiply_mixed_converting => "Each whole is cut into pieces, so multiply it by the bottom before you add the top. $3.50 is 7 half dollars, so 3 1/2 is 7/2, not 4/2."
   :subtract_mixed_reversed                                => "Order matters. If the first fraction is too small, borrow a whole. $3.25 less $1.75 is $1.50, but this way gives 3 1/4 - 1 3/4 = 2 2/4."
   :subtract_mixed_same_whole                              => "A whole that's cut into pieces is no longer one of the wholes. Change one of 3 dollars into quarters, and 3 1/4 becomes 2 5/4, not 3 5/4."
   :subtract_mixed_borrowed_ten                            => "A whole has as many pieces as the bottom says, and that isn't always ten. A dollar is 4 quarters, so 3 1/4 becomes 2 5/4, not 2 11/4."
   :multiply_mixed_separately                              => "Each part has to multiply both parts of the other number, so convert first. 1 1/2 × 1 1/2 is 3/2 × 3/2 = 2 1/4, but this way gives 1 1/4."
   :multiply_mixed_lost_top                                => "The top counts pieces too, so add it after you multiply. $3.50 is 7 half dollars, so 3 1/2 is 7/2. Without the top it's 6/2, which is only 3."
   :multiply_mixed_crosswise                               => "Cross-multiplying is for comparing fractions. To multiply, go straight across. 1 1/2 × 1 1/2 is 3/2 × 3/2 = 9/4, but this way gives 6/6."
+  :divide_mixed_separately                                => "Dividing asks how often the entire second number fits, so convert first. 1 1/4 fits in 2 1/2 just twice, but this way gives 2 4/2, which is 4."
+  :divide_mixed_without_flip                              => "Dividing asks how many fit. $1.25 fits in $2.50 twice, so 2 1/2 ÷ 1 1/4 is 2. Multiplying without the flip gives 25/8."
+  :divide_mixed_flipped_part                              => "The entire number is flipped, so convert it first. 1 1/4 is 5/4, which flips to 4/5. Flipping only the fraction gives 1 4/1, which is 5."
+  :add_mixed_converting or :subtract_mixed_converting     => why_converting_fails
+  :multiply_mixed_converting or :divide_mixed_converting  => why_converting_fails
 }

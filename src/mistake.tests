@@ -24,6 +24,12 @@ expect wrong_answers("3 1/2 + 1 2/3") == "4 1/6, 4 3/5, 4 3/6, 18/6"
 expect wrong_answers("3 1/2 - 1 2/3") == "2 1/6, 2 5/6, 1 9/6, 6/6"
 expect wrong_answers("5 - 2 1/3") == "3 1/3, 3 2/3, 2 9/3, 12/3"
 expect wrong_answers("3 1/2 × 1 2/3") == "3 2/6, 18/6, 21/10, 12/6"
+expect wrong_answers("3 1/2 ÷ 1 2/3") == "3 3/4, 35/6, 35/4, 12/6"
+
+test "dividing separately has no answer unless one whole part goes into the other" {
+  expect wrong_answers("2 1/2 ÷ 3 1/3") == "-, 50/6, 30/2, 9/8"
+  expect wrong_answers("3 1/2 ÷ 2 1/3") == "-, 49/6, 35/2, 12/6"
+}
 
 test "borrowing ten has no answer where it's right, or leaves too few pieces" {
   expect wrong_answers("3 1/2 - 1 3/5") == "2 1/10, 2 9/10, -, 12/10"
@@ -80,6 +86,15 @@ test "the reason why a habit fails works an example by that habit" {
     (:multiply_mixed_lost_top, "3 1/2 × 1 1/2", "12/4", "Without the top it's 6/2"),
     (:multiply_mixed_crosswise, "1 1/2 × 1 1/2", "6/6", "= 9/4, but this way gives 6/6"),
     (:multiply_mixed_converting, "3 1/2 × 1 1/2", "8/4", "3 1/2 is 7/2, not 4/2"),
+    (
+      :divide_mixed_separately,
+      "2 1/2 ÷ 1 1/4",
+      "2 4/2",
+      "in 2 1/2 just twice, but this way gives 2 4/2",
+    ),
+    (:divide_mixed_without_flip, "2 1/2 ÷ 1 1/4", "25/8", "without the flip gives 25/8"),
+    (:divide_mixed_flipped_part, "2 1/2 ÷ 1 1/4", "25/2", "gives 1 4/1, which is 5"),
+    (:divide_mixed_converting, "3 1/2 ÷ 1 2/3", "12/6", "3 1/2 is 7/2, not 4/2"),
   )
   expect mistake.wrong_answer(problem_of(problem)) == fraction_of(written)
   expect why_it_fails(mistake).contains(words)

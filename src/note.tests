@@ -236,7 +236,11 @@ fn notes_of_mixed_lesson(
 test "a learner who mixes habits, right answers and guesses has the note that the rules give" {
   set_time_limit(120s)
   var rng = random.new(0)
-  notes = notes_of_mixed_lesson(each(Operation.all), 2000, 12, edit rng)
+  operation = each(Operation.all)
+  var notes = notes_of_mixed_lesson(operation, 2000, 12, edit rng)
+
+  // The steps after a miss take up to six moves, so practice seldom confirms a habit in runs of 12.
+  notes.add(notes_of_mixed_lesson(operation, 400, 60, edit rng))
   for kind in ["Mistake:", "Possible:", "No pattern", "in practice:", "Before this check:"] {
     expect notes.contains(kind)
   }

@@ -2,8 +2,6 @@
 import json { Json }
 import ./fraction { Fraction }
 
-pub const max_bottom = 12
-
 pub table Arithmetic | sign: Str {
   add                | "+"
   subtract           | "-"
@@ -20,6 +18,7 @@ pub table Operation | arithmetic: Arithmetic | max_whole: Int | max_bottom: Int 
   add_mixed         | :add                   | 5              | 8               | "Adding mixed numbers"
   subtract_mixed    | :subtract              | 5              | 8               | "Subtracting mixed numbers"
   multiply_mixed    | :multiply              | 3              | 5               | "Multiplying mixed numbers"
+  divide_mixed      | :divide                | 3              | 5               | "Dividing mixed numbers"
 }
 
 pub fn Operation.is_mixed(self) -> Bool { @max_whole > 0 }
@@ -170,12 +169,13 @@ pub fn Problem.renamed(self) -> (Fraction, Fraction) {
   )
 }
 
+// No operation has a bottom above 12.
 proof fn is_least_multiple(b: Int, d: Int, multiple: Int) {
-  require 1 <= b <= max_bottom, 1 <= d <= max_bottom, 1 <= multiple < b * (d / b.gcd(d))
+  require 1 <= b <= 12, 1 <= d <= 12, 1 <= multiple < b * (d / b.gcd(d))
   claim multiple % b != 0 or multiple % d != 0
 
   prove b % 2 != 0 or d % 2 != 0 or b.gcd(d) % 2 == 0
-  prove every factor in 1..=max_bottom {
+  prove every factor in 1..=12 {
     if b % factor == 0 and d % factor == 0 { b.gcd(d) % factor == 0 }
   }
 }
@@ -194,6 +194,6 @@ pub fn Problem.solution(self) -> Fraction {
       Fraction { ..first, whole: first.whole - right.whole, top: first.top - right.top }
     }
     :multiply => Fraction(@left.pieces() * @right.pieces(), @left.bottom * @right.bottom)
-    :divide => Fraction(@left.top * @right.bottom, @left.bottom * @right.top)
+    :divide => Fraction(@left.pieces() * @right.bottom, @left.bottom * @right.pieces())
   }
 }

@@ -21,3 +21,33 @@ test "every problem is solved, over the least common bottom number" {
 }
 
 test "there are 66 proper fractions to pair up" { expect every_problem(:add).size == 66 * 66 }
+
+// The ticket's fraction parts, in order of size.
+const parts = [
+  "1/8", "1/6", "1/5", "1/4", "1/3", "3/8", "2/5", "1/2", "3/5", "5/8", "2/3", "3/4", "4/5", "5/6",
+  "7/8",
+]
+
+test "the problems with mixed numbers are just those in the ticket's ranges" {
+  (operation, sign, max_whole, max_bottom): (Operation, Str, Int, Int) = each(
+    (:add_mixed, "+", 5, 8),
+    (:subtract_mixed, "-", 5, 8),
+    (:multiply_mixed, "×", 3, 5),
+    (:divide_mixed, "÷", 3, 5),
+  )
+  allowed = parts.filter(part => fraction_of(part).bottom <= max_bottom)
+  var expected = Set<Text>()
+  for m in 1..=max_whole {
+    for n in 1..=max_whole {
+      for j, second in allowed {
+        if sign == "-" and m > n { expected.add("{m} - {n} {second}") }
+        for i, first in allowed {
+          if sign != "-" or (m > n and i < j) { expected.add("{m} {first} {sign} {n} {second}") }
+        }
+      }
+    }
+  }
+
+  problems = every_problem(operation).map(problem => "{problem}")
+  expect Set.of(problems) == expected and problems.size == expected.size
+}

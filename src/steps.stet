@@ -41,11 +41,12 @@ pub fn steps_for(problem: Problem) -> List<Step> {
     :add => renaming_steps(problem) + [tops_step(problem, problem.renamed(), "Add")]
     :subtract => renaming_steps(problem) + [tops_step(problem, problem.renamed(), "Subtract")]
     :multiply => multiplying_steps(left, right, problem.solution())
-    :divide => dividing_steps(problem)
+    :divide => dividing_steps(left, right, problem.solution())
     :add_mixed => renaming_steps(problem) + mixed_adding_steps(problem)
     :subtract_mixed => renaming_steps(problem) + mixed_subtracting_steps(problem)
     :multiply_mixed =>
       [converting_step(problem)] + multiplying_steps(left, right, problem.solution())
+    :divide_mixed => [converting_step(problem)] + dividing_steps(left, right, problem.solution())
   }
 
   // Adding mixed numbers has already carried.
@@ -163,16 +164,19 @@ fn multiplying_steps(left: Fraction, right: Fraction, product: Fraction) -> List
   ]
 }
 
-fn dividing_steps(problem: Problem) -> List<Step> {
-  claim if problem.operation.arithmetic is :divide { all_equal(result, problem.solution()) }
-
-  flipped = problem.right.flipped()
-  flip = Step {
-    instruction: "Keep the first fraction. Change ÷ to ×. Flip the second fraction, so {problem.right} becomes {flipped.top}/{flipped.bottom}.",
-    work: :pair(problem.left, :multiply, flipped),
+fn dividing_steps(left: Fraction, right: Fraction, quotient: Fraction) -> List<Step> {
+  claim if left.pieces() * right.bottom * quotient.bottom
+      == quotient.pieces() * left.bottom * right.pieces() {
+    all_equal(result, quotient)
   }
 
-  [flip] + multiplying_steps(problem.left, flipped, problem.solution())
+  flipped = right.flipped()
+  flip = Step {
+    instruction: "Keep the first fraction. Change ÷ to ×. Flip the second fraction, so {right} becomes {flipped.top}/{flipped.bottom}.",
+    work: :pair(left, :multiply, flipped),
+  }
+
+  [flip] + multiplying_steps(left, flipped, quotient)
 }
 
 fn tidying_steps(solution: Fraction) -> List<Step> {

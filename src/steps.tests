@@ -267,3 +267,12 @@ test "dividing" {
     "Simplify. Divide the top and bottom by 4 to get 6.",
   ]
 }
+
+test "dividing mixed numbers" {
+  expect instructions("3 1/2 ÷ 1 2/3")[1..] == [
+    "Keep the first fraction. Change ÷ to ×. Flip the second fraction, so 5/3 becomes 3/5.",
+    "Multiply the tops: 7 × 3 = 21.",
+    "Multiply the bottoms: 2 × 5 = 10.",
+    "21 ÷ 10 is 2 with 1 left over, so you can also write 2 1/10.",
+  ]
+}
