@@ -14,10 +14,13 @@ pub fn note_on(learner: Learner, today: time.Date) -> List<Text> {
   claim never panics
 
   var lines: List<Text> = ["{learner.name}, last worked on {today}"]
-  for lesson in learner.lessons {
-    (summary, details) = describe(lesson)
-    lines.push("  {lesson.operation.title}: {summary}")
-    for detail in details { lines.push("    {detail}") }
+  for is_mixed in [false, true] {
+    for lesson in learner.lessons {
+      if lesson.operation.is_mixed() != is_mixed { continue }
+      (summary, details) = describe(lesson)
+      lines.push("  {lesson.operation.title}: {summary}")
+      for detail in details { lines.push("    {detail}") }
+    }
   }
 
   lines.push("  Place: {place(learner)}.")

@@ -41,6 +41,21 @@ test "a note gives the mistake, its evidence, the practice and the place" {
   ]
 }
 
+test "a note has the lessons on mixed numbers after the others, whichever were started first" {
+  var rng = random.new(0), learner = Learner("Ann")
+  for operation in [Operation.divide_mixed, :multiply, :add_mixed, :add] {
+    learner.open(operation, edit rng)
+  }
+
+  expect note_on(learner, today)[1..] == [
+    "  Multiplying: the check isn't finished.",
+    "  Adding: the check isn't finished.",
+    "  Dividing mixed numbers: the check isn't finished.",
+    "  Adding mixed numbers: the check isn't finished.",
+    "  Place: Adding, problem 1 of the check.",
+  ]
+}
+
 test "a note keeps an earlier check's mistake, and adds one that practice confirms" {
   var rng = random.new(0), learner = Learner("Ann")
   learner.open(:add, edit rng)
