@@ -21,6 +21,19 @@ pub fn Line.of_choice(operation: Operation, choice: Fraction) -> Line {
   line
 }
 
+// Draws a problem and the work on it, going on to another line where one has no room for more.
+pub fn lines_of_work(problem: Problem, works: [Work], columns: Int) -> List<Line> {
+  var lines = List<Line>(), line = Line.of_problem(problem)
+  for work in works {
+    var part = Line {}
+    part.add_equal(work)
+    if line.width() + part.width() > columns { lines.push(replace(edit line, Line {})) }
+    line.add_equal(work)
+  }
+
+  lines + [line]
+}
+
 pub fn Line.width(self) -> Int { @rows[1].char_count() }
 
 pub fn Line.add_text(edit self, text: Str) { @add_column(["", text, ""]) }

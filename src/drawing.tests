@@ -103,3 +103,10 @@ test "a whole is as long as its pieces, and has the same left over beside it" {
 fn filled_pieces(drawn: Str) -> Int {
   drawn.count("▌") + drawn.words().list().count(piece => piece.contains("█"))
 }
+
+test "work that's too wide for one line goes on to the next" {
+  works: List<Work> = [:single(fraction_of("4 7/6")), :single(fraction_of("5 1/6"))]
+  middles = lines_of_work(problem_of("3 1/2 + 1 2/3"), works, 28).map(line => line.rows[1])
+  expect middles == ["3 ─── + 1 ─── = 4 ───", " = 5 ───"]
+  expect lines_of_work(problem_of("3 1/2 + 1 2/3"), works, 29).size == 1
+}

@@ -2,7 +2,7 @@
 import extra/term_ui as ui
 import extra/tui { Style }
 import ./diagnosis { current_habit, fit_count, longest_check }
-import ./drawing { Line, bar, two_bars }
+import ./drawing { Line, bar, lines_of_work, two_bars }
 import ./fraction { Fraction }
 import ./lesson { Action, Lesson }
 import ./mistake { Mistake, habit_of, why_it_fails }
@@ -20,6 +20,9 @@ const letters: [Char; choice_count] = ['A', 'B', 'C', 'D']
 // In fewer columns, a box could cut a digit off its choice.
 const columns_for_boxes = 64
 const gaps_between_boxes = choice_count - 1
+
+// A terminal of 64 leaves this many. In fewer, a drawing of the steps may be cut off.
+const columns_for_steps = 59
 
 pub fn show(lesson: Lesson, edit marked: Marked) -> Action? {
   // A mistake is named or explained only if it's confirmed, and never during a check.
@@ -222,9 +225,13 @@ fn show_steps(title: Str, problem: Problem, shown: Size) -> Action? {
   all_steps = steps_for(problem)
   steps = all_steps.first_items(shown)
   page(title, () => {
-    var line = Line.of_problem(problem)
-    for work in steps.filter_map(step => step.work) { line.add_equal(work) }
-    arithmetic(line, align: :left)
+    ui.with_size(height: :fit, (columns, _) => {
+      works = steps.filter_map(step => step.work)
+      for line in lines_of_work(problem, works, max(columns, columns_for_steps)) {
+        arithmetic(line, align: :left)
+      }
+    })
+
     if problem.operation.arithmetic is :add | :subtract { show_bars(problem, steps) }
     ui.column(
       () => for index, step in steps {

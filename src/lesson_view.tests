@@ -383,11 +383,32 @@ test "the choices and the steps of every problem that's set fit a standard termi
     }
 
     // This is the room that's left inside the frame around every screen.
-    var session = ui.Session.new((76, 21))
-    frame = session.render((edit provider) => with ui.View = edit provider {
-      _ = show_steps("The steps", problem, steps_for(problem).size)
-    })
+    expect not is_cut_off(last_step_screen(problem, 76, 21))
+  }
+}
 
-    expect not is_cut_off(frame.text())
+fn last_step_screen(problem: Problem, columns: Size, rows: Size) -> Text {
+  var session = ui.Session.new((columns, rows))
+  frame = session.render((edit provider) => with ui.View = edit provider {
+    _ = show_steps("The steps", problem, steps_for(problem).size)
+  })
+
+  frame.text()
+}
+
+test "in a terminal of 64 columns, no step is cut off and no mixed number is split" {
+  set_time_limit(120s)
+  operation = each(Operation.all.filter(it => it.is_mixed()))
+  for problem in every_problem(operation).filter(problem => is_friendly(problem)) {
+    screen = last_step_screen(problem, 60, 32)
+    expect not is_cut_off(screen)
+    for step in steps_for(problem) {
+      words = step.instruction.replace("\n", " ").words().list()
+      for at in 1..words.size {
+        if words[at - 1].to_int() is not none and words[at].contains("/") {
+          expect screen.contains("{words[at - 1]} {words[at]}")
+        }
+      }
+    }
   }
 }
