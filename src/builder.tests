@@ -218,9 +218,10 @@ test "about one mixed subtraction in five starts with a whole number, whatever t
 }
 
 test "pure guessing seldom confirms a mistake" {
+  first = each(0, 4)  // The lessons on fractions, and those on mixed numbers.
   var rng = random.new(1), confirmed = 0
   for seed in 0..200 {
-    answers = take_check(Operation.all[seed % 4], seed, (_, _) => rng.below(choice_count))
+    answers = take_check(Operation.all[first + seed % 4], seed, (_, _) => rng.below(choice_count))
     if finding_from(answers) is :confirmed(_) { confirmed += 1 }
   }
 

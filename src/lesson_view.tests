@@ -241,6 +241,13 @@ test "the result names a confirmed mistake, and says why it fails" {
   expect screen.contains("The bottom number is the size of the pieces")
 }
 
+test "each reason takes two rows at most, which is all that the longest result leaves it" {
+  var session = ui.Session.new((75, 24))
+  reason = why_it_fails(each(Mistake.all))
+  frame = session.render((edit provider) => with ui.View = edit provider { paragraph(reason) })
+  expect frame.text().trim_end().lines().size <= 2
+}
+
 test "the result counts only the answers that match the habit" {
   var lesson = new_lesson(), rng = random.new(0)
   answer_by(none, edit lesson, edit rng)

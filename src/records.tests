@@ -51,6 +51,18 @@ test "after a power cut at any screen, the learner is back at that screen" {
   })
 }
 
+test "after a power cut in the steps with mixed numbers, the learner is back at that step" {
+  on_machine(() => {
+    before = press(start_tutor(), "Cy\ry8n\rn\rn\r\r\r")
+    expect before.contains("Dividing mixed numbers: the steps")
+    expect before.contains("2. Keep the first") and not before.contains("3. ")
+    power_loss()
+    expect press(start_tutor(), "Cy\ry") == before
+    expect saved_note("class/cy.json").lines().last() is some(place)
+      and place.starts_with("  Place: Dividing mixed numbers, step 2 of")
+  })
+}
+
 test "learners who take turns keep their own places" {
   on_machine(() => {
     tutor = start_tutor()

@@ -121,7 +121,7 @@ test "Q saves the work and signs the learner out as soon as there's room" {
 // confirm anything.
 type Move = key(u8) | by_habit(Bool) | go_on
 
-const letter_keys = "abcdnsrtm1234"
+const letter_keys = "abcdnsrtm12345678"
 
 fn keys_for(move: Move, learner: Learner) -> Text {
   match move {
@@ -159,7 +159,7 @@ test "whatever is typed, it fits the screen, it's saved, and one answer names no
   set_time_limit(120s)
   run_as_written()
   var computer = Computer()
-  _ = computer.press("Ann\ry{start % 4 + 1}")
+  _ = computer.press("Ann\ry{start % 8 + 1}")
   for move in moves {
     screen = computer.press(keys_for(move, computer.learner()))
     learner = computer.learner()
@@ -276,6 +276,80 @@ test "an older file opens at its place, and its note follows today's rules from 
   expect screen.contains("what your answers show") and screen.contains("don't point to one habit")
   _ = computer.press("\r")
   expect note().contains("Possible: adding the bottom numbers together")
+}
+
+// The release before the lessons on mixed numbers saved this.
+const file_before_mixed: [u8] = embed "../test/learner_before_mixed_numbers.json"
+
+test "a file from before mixed numbers opens at its problem, with the new lessons not started" {
+  io.save("di.json", file_before_mixed)
+  old_note = read_note("di.json")
+  var computer = Computer()
+  screen = computer.press("Di\ry")
+  expect screen.contains("Multiplying fractions: problem 2 of")
+  expect computer.lesson().stage is :checking(question)
+    and "{question.problem} {question.choices}" == "1/5 × 2/3 [2/5, 3/10, 2/15, 2/8]"
+
+  menu = computer.press("m")
+  expect not is_cut_off(menu) and menu.contains("[1 to 8] choose")
+  expect menu.lines().map(row => row.trim()).filter(row => row.size > 0)[3..11] == [
+    "1   Adding fractions            not started",
+    "2   Subtracting fractions       not started",
+    "3   Multiplying fractions       on problem 2",
+    "4   Dividing fractions          not started",
+    "5   Adding mixed numbers        not started",
+    "6   Subtracting mixed numbers   not started",
+    "7   Multiplying mixed numbers   not started",
+    "8   Dividing mixed numbers      not started",
+  ]
+  expect computer.press("3") == screen and read_note("di.json")[1..] == old_note[1..]
+}
+
+// Takes a check by this method. With a habit, it's N whenever that habit's answer isn't there.
+fn Computer.take_check(edit self, method: Mistake?) -> Text {
+  while @lesson().stage is :checking(question) {
+    position = if method is some(habit) {
+      question.choice_for(habit)
+    } else {
+      pick_by(none, question)
+    }
+
+    _ = @press("{Char(letter_keys[position else choice_count])}\r")
+  }
+
+  @press("")
+}
+
+test "each habit with mixed numbers is named within six answers, on the screen and in the note" {
+  habit = each(Mistake.all.filter(mistake => mistake.operation.is_mixed()))
+  var computer = Computer(each(0..5))
+  _ = computer.press("Ann\ry{Int(habit.operation) + 1}")
+  screen = computer.take_check(habit)
+  check = computer.lesson().check
+  expect check.size <= 6
+    and screen.contains("one habit, which you can change:\n  {habit_of(habit)}.")
+
+  last = check[check.size - 1]
+  expect read_note("ann.json")[1..4] == [
+    "  {habit.operation.title}: 0 of {check.size} right in the check.",
+    "    Mistake: {habit_of(habit)}.",
+    "    It fits 4 of the answers, such as {last.question.problem} = {last.value() else panic("it's N")}.",
+  ]
+}
+
+test "a habit in adding fractions isn't held against adding mixed numbers" {
+  var computer = Computer(each(0..5))
+  _ = computer.press("Bo\ry1")
+  expect computer.take_check(:add_across).contains("adding the bottom numbers together")
+  expect computer.press("m5").contains("Adding mixed numbers: problem 1 of")
+  screen = computer.take_check(none)
+  expect screen.contains("Your method looks right") and not names_a_mistake(screen)
+
+  lines = read_note("bo.json")
+  expect lines[1].starts_with("  Adding: 0 of")
+  expect lines[2] == "    Mistake: adding the bottom numbers together."
+  expect lines[4..6]
+    == ["  Adding mixed numbers: 3 of 3 right in the check.", "    No pattern of mistakes."]
 }
 
 // A check that's all right, and then 20 practice problems right.

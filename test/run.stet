@@ -53,5 +53,10 @@ fn main() {
       ("\r", "Flip the second fraction"),
     ])
     sit_down(folder, [("ann\r", "Welcome back, Ann"), ("y", "Flip the second fraction")])
+    sit_down(folder, [
+      ("Ann\rym6", "Subtracting mixed numbers: problem 1"),
+      ("n\rn\rn\r", "what your answers show"),
+      ("\r\r\r", "borrow a whole"),
+    ])
   })
 }
