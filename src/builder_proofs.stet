@@ -1,15 +1,28 @@
 // Why there's always a next question, and why it separates the suspects.
 part of builder
 
-// With these two fractions, each mistake of any operation gives a different wrong answer.
+// With these two numbers, each mistake of the operation gives a different wrong answer.
+spec fn telling_numbers(operation: Operation) -> (Fraction, Fraction) {
+  if operation.is_mixed() {
+    (Fraction { whole: 3, top: 1, bottom: 2 }, Fraction { whole: 1, top: 2, bottom: 3 })
+  } else {
+    (Fraction(3, 4), Fraction(1, 6))
+  }
+}
+
 spec fn telling_problem(operation: Operation) -> Problem {
   claim result.operation == operation and tells_all_apart(result)
 
-  problem = Problem { left: Fraction(3, 4), operation, right: Fraction(1, 6) }
+  (left, right) = telling_numbers(operation)
+  problem = Problem { left, operation, right }
   prove every mistake: Mistake {
     if mistake.operation == operation { mistake.has_own_answer(problem) }
   } by {
-    answers_differ(problem, mistake)
+    if operation.is_mixed() {
+      mixed_answers_differ(problem, mistake)
+    } else {
+      answers_differ(problem, mistake)
+    }
   }
 
   problem
@@ -22,6 +35,17 @@ proof fn answers_differ(problem: Problem, mistake: Mistake) {
   claim mistake.has_own_answer(problem)
   prove problem.left.bottom.gcd(problem.right.bottom) % 2 == 0
   prove problem.renamed() == (Fraction(9, 12), Fraction(2, 12))
+
+  cases mistake
+}
+
+proof fn mixed_answers_differ(problem: Problem, mistake: Mistake) {
+  require problem.left == Fraction { whole: 3, top: 1, bottom: 2 },
+    problem.right == Fraction { whole: 1, top: 2, bottom: 3 },
+    mistake.operation == problem.operation
+  claim mistake.has_own_answer(problem)
+  prove problem.renamed()
+    == (Fraction { whole: 3, top: 3, bottom: 6 }, Fraction { whole: 1, top: 4, bottom: 6 })
 
   cases mistake
 }

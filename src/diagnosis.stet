@@ -62,6 +62,13 @@ fn is_suspected(answers: [Answer], mistake: Mistake) -> Bool {
   }
 
   latest = answers.find_last_where(answer => answer.fits(mistake)) else return false
+  prove every i in 0..=latest {
+    answers[i + 1..].count(later => later.passes_over(mistake))
+      >= answers[latest + 1..].count(later => later.passes_over(mistake))
+  } by {
+    passes_add_up(answers, i + 1, latest + 1, mistake)
+  }
+
   answers[latest + 1..].count(answer => answer.passes_over(mistake)) < passes_to_clear
 }
 
@@ -89,7 +96,14 @@ pub fn suspects(answers: [Answer]) -> List<Mistake> {
     if answers.last() is some(latest) and latest.fits(mistake) { is_suspected(answers, mistake) }
   }
 
-  most_fitting_first(answers, Mistake.all.filter(mistake => is_suspected(answers, mistake)))
+  most_fitting_first(answers, suspected_mistakes(answers))
+}
+
+fn suspected_mistakes(answers: [Answer]) -> List<Mistake> {
+  claim every mistake: Mistake { result.has(mistake) == is_suspected(answers, mistake) }
+  claim every mistake: Mistake { result.count_of(mistake) <= 1 }
+
+  Mistake.all.filter(mistake => is_suspected(answers, mistake))
 }
 
 fn most_fitting_first(answers: [Answer], mistakes: [Mistake]) -> List<Mistake> {

@@ -32,23 +32,67 @@ pub fn Fraction.equals(self, other: Fraction) -> Bool {
   @pieces() * other.bottom == other.pieces() * @bottom
 }
 
+pub proof fn both_equal(value: Fraction, one: Fraction, other: Fraction) {
+  require value.equals(one)
+  claim value.equals(other) == one.equals(other)
+
+  same_ratio(value.pieces(), value.bottom, one, other)
+}
+
+pub proof fn same_ratio(top: Int, bottom: Int, first: Fraction, second: Fraction) {
+  require bottom > 0 and first.pieces() * bottom == top * first.bottom
+  claim (second.pieces() * bottom == top * second.bottom) == second.equals(first)
+}
+
 pub fn Fraction.exceeds(self, other: Fraction) -> Bool {
   @pieces() * other.bottom > other.pieces() * @bottom
 }
 
 pub fn Fraction.flipped(self) -> Fraction { Fraction(@bottom, @pieces()) }
 
+pub spec fn have_no_factor(top: Int, bottom: Int) -> Bool {
+  every factor in 2..=bottom { top % factor != 0 or bottom % factor != 0 }
+}
+
+// It's a whole number, a proper fraction in lowest terms, or a whole number with such a fraction.
+pub spec fn Fraction.is_simplest(self) -> Bool {
+  @top == 0 or (@whole == 0 and @bottom == 1) or (@top < @bottom and have_no_factor(@top, @bottom))
+}
+
 pub fn Fraction.in_lowest_terms(self) -> Fraction {
   claim result.equals(self)
+  claim result.top == 0 or have_no_factor(result.top, result.bottom)
 
   if @top == 0 { return self }
   factor = @top.gcd(@bottom)
+  prove every other in 2..=@bottom / factor {
+    (@top / factor) % other != 0 or (@bottom / factor) % other != 0
+  } by {
+    no_factor_is_left(@top, @bottom, other)
+  }
+
   Fraction { whole: @whole, top: @top / factor, bottom: @bottom / factor }
+}
+
+proof fn no_factor_is_left(top: Part, bottom: Part, other: Int) {
+  spec factor = top.gcd(bottom)
+
+  require other >= 2
+
+  claim (top / factor) % other != 0 or (bottom / factor) % other != 0
+
+  if (top / factor) % other == 0 and (bottom / factor) % other == 0 {
+    prove top == (top / factor / other) * (factor * other)
+    prove bottom == (bottom / factor / other) * (factor * other)
+    prove top % (factor * other) == 0 and bottom % (factor * other) == 0
+    prove factor % (factor * other) == 0
+  }
 }
 
 // Makes as many wholes as it can from the pieces.
 pub fn Fraction.carried(self) -> Fraction {
   claim result.equals(self) and result.top < result.bottom
+  claim if @top == 0 or have_no_factor(@top, @bottom) { result.is_simplest() }
 
   Fraction { whole: @whole + @top / @bottom, top: @top % @bottom, bottom: @bottom }
 }

@@ -61,6 +61,7 @@ pub fn Lesson.confirmed_mistakes(self) -> List<Mistake> {
   }
 
   claim every mistake in result { @stage is :checking(_) or @may_name(mistake) }
+  claim every mistake in result { mistake.operation == @operation }
 
   var mistakes = List<Mistake>()
   prove if finding_from(@check) is :confirmed(mistake) {

@@ -173,6 +173,7 @@ fn show_result(title: Str, lesson: Lesson) -> Action? {
 fn show_habits(lesson: Lesson) {
   finding = lesson.finding() else panic("a result is shown only after a check")
   in_practice = current_habit(lesson.practice)
+  prove if in_practice is some(mistake) { fit_count(lesson.practice, mistake) >= 2 }
   if finding is :confirmed(mistake) {
     ui.text(
       "{fit_count(lesson.check, mistake)} of your {lesson.check.size} answers match one habit, which you can change:\n{habit_of(mistake)}.",

@@ -1,6 +1,6 @@
 // The faulty methods that the tutor knows, and the answer that each one gives.
-import ./fraction { Fraction }
-import ./problem { Operation, Problem, value_is_unique }
+import ./fraction { Fraction, both_equal }
+import ./problem { Operation, Problem, is_small, value_is_unique }
 
 pub table Mistake             | operation: Operation {
   add_across                  | :add
@@ -200,6 +200,7 @@ spec fn difference(x: (Int, Int), y: (Int, Int), bottom: Int) -> (Int, Int, Int)
 // where the habit leads to a zero or a negative number. A learner who subtracts proper fractions
 // takes the smaller number from the larger.
 fn Mistake.answer(self, problem: Problem) -> Fraction? {
+  claim never panics
   claim if problem.operation != @operation {
     result is none
   } else if @operation.is_mixed() {
@@ -217,6 +218,7 @@ fn Mistake.answer(self, problem: Problem) -> Fraction? {
   (m, n) = (problem.left.whole, problem.right.whole)
   (left, right) = problem.renamed()
   common = left.bottom
+  proof is_small(problem)
   (whole, top, bottom): (Int, Int, Int) = match self {
     :add_across | :add_mixed_across => (m + n, a + c, b + d)
     :add_larger_bottom => (0, a + c, max(b, d))
@@ -235,7 +237,10 @@ fn Mistake.answer(self, problem: Problem) -> Fraction? {
     :divide_flip_first => (0, b * c, a * d)
     :divide_flip_both => (0, b * d, a * c)
     :divide_common_bottom => (0, left.top, right.top * common)
-    :add_mixed_dropped_carry => (m + n, (left.top + right.top) % common, common)
+    :add_mixed_dropped_carry => {
+      tops = left.top + right.top
+      (m + n, if tops < common { tops } else { tops - common }, common)
+    }
     :add_mixed_converting => (0, (m + a) * (common / b) + (n + c) * (common / d), common)
     :subtract_mixed_reversed => (m - n, right.top - left.top, common)
     :subtract_mixed_same_whole => (m - n, left.top + common - right.top, common)
@@ -275,8 +280,22 @@ pub fn Mistake.gives(self, problem: Problem, value: Fraction) -> Bool {
   claim result
     == (@wrong_answer(problem) is some(answer)
       and answer.pieces() * value.bottom == value.pieces() * answer.bottom)
+  claim if result { not problem.has_value(value) }
 
-  @wrong_answer(problem) is some(answer) and answer.equals(value)
+  answer = @wrong_answer(problem) else return false
+  prove if answer.equals(value) { not problem.has_value(value) } by {
+    if problem.has_value(value) { value_is_unique(problem, value, answer) }
+  }
+
+  answer.equals(value)
+}
+
+// A mistake gives just one value.
+pub proof fn gives_one_value(mistake: Mistake, problem: Problem, one: Fraction, other: Fraction) {
+  require mistake.gives(problem, one)
+  claim mistake.gives(problem, other) == one.equals(other)
+
+  if mistake.wrong_answer(problem) is some(answer) { both_equal(answer, one, other) }
 }
 
 // This mistake leads to a wrong answer that no other mistake gives.

@@ -1,6 +1,6 @@
 // A problem is two proper fractions, or two mixed numbers, and an operation.
 import json { Json }
-import ./fraction { Fraction }
+import ./fraction { Fraction, same_ratio }
 
 pub table Arithmetic | sign: Str {
   add                | "+"
@@ -31,6 +31,7 @@ pub fn Operation.heading(self) -> Text {
 // Returns lowest terms in a lesson on fractions, and simplest form in one on mixed numbers.
 pub fn Operation.simplified(self, value: Fraction) -> Fraction {
   claim result.equals(value)
+  claim if @is_mixed() { result.is_simplest() }
 
   if @is_mixed() { value.in_lowest_terms().carried() } else { value.in_lowest_terms() }
 }
@@ -104,13 +105,42 @@ fn operands(operation: Operation) -> List<Fraction> {
 
   var numbers = List<Fraction>()
   for whole in 0..operation.max_whole + 1 {
-    if whole > 0 { numbers.push(Fraction { whole, top: 0, bottom: 1 }) }
-    for bottom in 2..operation.max_bottom + 1 {
-      for top in 1..bottom { numbers.push(Fraction { whole, top, bottom }) }
+    invariant every it: Fraction {
+      if it.whole < whole and it.top < it.bottom <= operation.max_bottom { numbers.has(it) }
     }
+
+    numbers += with_proper_parts(whole, operation.max_bottom)
   }
 
   numbers.filter(number => is_operand(number, operation))
+}
+
+fn with_proper_parts(whole: Int, max_bottom: Int) -> List<Fraction> {
+  require 0 <= whole <= 5, 0 <= max_bottom <= 12
+  claim every it: Fraction {
+    if it.whole == whole and it.top < it.bottom <= max_bottom { result.has(it) }
+  }
+
+  var numbers = List<Fraction>()
+  for bottom in 1..max_bottom + 1 {
+    invariant every it: Fraction {
+      if it.whole == whole and it.top < it.bottom < bottom { numbers.has(it) }
+    }
+
+    for top in 0..bottom {
+      invariant every it: Fraction {
+        if it.whole == whole
+            and it.top < it.bottom
+            and (it.bottom < bottom or (it.bottom == bottom and it.top < top)) {
+          numbers.has(it)
+        }
+      }
+
+      if whole + top > 0 { numbers.push(Fraction { whole, top, bottom }) }
+    }
+  }
+
+  numbers
 }
 
 // What "the correct value" means. Subtracting and dividing are defined by undoing them. Claims and
@@ -140,11 +170,6 @@ pub proof fn value_is_unique(problem: Problem, correct: Fraction, other: Fractio
   }
 }
 
-proof fn same_ratio(top: Int, bottom: Int, first: Fraction, second: Fraction) {
-  require bottom > 0 and first.pieces() * bottom == top * first.bottom
-  claim (second.pieces() * bottom == top * second.bottom) == second.equals(first)
-}
-
 // Returns both fractions written over their least common bottom number.
 pub fn Problem.renamed(self) -> (Fraction, Fraction) {
   claim result.0.equals(@left) and result.1.equals(@right)
@@ -154,9 +179,18 @@ pub fn Problem.renamed(self) -> (Fraction, Fraction) {
     smaller % @left.bottom != 0 or smaller % @right.bottom != 0
   }
 
+  claim never panics
+  claim result.0.whole == @left.whole and result.1.whole == @right.whole
+  claim result.0.top * @left.bottom == @left.top * result.0.bottom
+  claim result.1.top * @right.bottom == @right.top * result.0.bottom
+  claim result.0.top < result.0.bottom <= 144 and result.1.top < result.0.bottom
+  claim if @operation is :subtract { result.0.top > result.1.top }
+  claim if @operation is :subtract_mixed { result.0.top < result.1.top }
+
   factor = @left.bottom.gcd(@right.bottom)
   (left_scale, right_scale) = (@right.bottom / factor, @left.bottom / factor)
   bottom = @left.bottom * left_scale
+  prove 1 <= left_scale <= 12 and 1 <= right_scale <= 12 and bottom == @right.bottom * right_scale
   prove every smaller in 1..bottom {
     smaller % @left.bottom != 0 or smaller % @right.bottom != 0
   } by {
@@ -180,13 +214,29 @@ proof fn is_least_multiple(b: Int, d: Int, multiple: Int) {
   }
 }
 
+// This is why no method's answer is too large for a Fraction.
+pub proof fn is_small(problem: Problem) {
+  claim problem.left.whole <= 5 and problem.left.bottom <= 12 and problem.left.pieces() <= 72
+  claim problem.right.whole <= 5 and problem.right.bottom <= 12 and problem.right.pieces() <= 72
+}
+
 pub fn Problem.common_bottom(self) -> Int { @renamed().0.bottom }
 
 // Returns the correct answer as the usual method leaves it, before it's put in lowest terms.
 pub fn Problem.solution(self) -> Fraction {
   claim @has_value(result)
+  claim never panics
+  claim if @operation.arithmetic is :add | :subtract { result.bottom == @renamed().0.bottom }
+  claim if @operation.arithmetic is :add {
+    result.pieces() == @renamed().0.pieces() + @renamed().1.pieces()
+  }
+
+  claim if @operation.arithmetic is :subtract {
+    result.pieces() == @renamed().0.pieces() - @renamed().1.pieces()
+  }
 
   (left, right) = @renamed()
+  proof is_small(self)
   match @operation.arithmetic {
     :add => Fraction { ..left, whole: left.whole + right.whole, top: left.top + right.top }
     :subtract => {

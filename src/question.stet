@@ -1,8 +1,8 @@
 // A question is a problem with its choices, and an answer is what the learner did with one.
 import json { Json }
 import ./fraction { Fraction }
-import ./mistake { Mistake }
-import ./problem { Problem }
+import ./mistake { Mistake, gives_one_value }
+import ./problem { Problem, value_is_unique }
 
 pub const choice_count = 4
 pub const wrong_count = choice_count - 1
@@ -79,6 +79,10 @@ pub fn Question.of(problem: Problem, mistakes: [Mistake], correct_at: Position) 
   third = try answers.first_where(it => not it.equals(first) and not it.equals(second))
 
   solution = problem.solution()
+  proof value_is_unique(problem, solution, first)
+  proof value_is_unique(problem, solution, second)
+  proof value_is_unique(problem, solution, third)
+  prove not first.equals(solution) and not second.equals(solution) and not third.equals(solution)
   var choices = [solution, first, second, third]
   choices.swap(0, correct_at)
   Question { problem, choices }
@@ -91,7 +95,14 @@ pub fn Question.choice_for(self, mistake: Mistake) -> Position? {
     (result == position) == mistake.gives(@problem, choice)
   }
 
-  try @choices.find_where(choice => mistake.gives(@problem, choice))
+  found = try @choices.find_where(choice => mistake.gives(@problem, choice))
+  prove every position, choice in @choices {
+    mistake.gives(@problem, choice) == (position == found)
+  } by {
+    gives_one_value(mistake, @problem, @choices[found], choice)
+  }
+
+  found
 }
 
 // `picked` is none if the learner's answer wasn't among the choices, or they weren't sure.
@@ -113,12 +124,16 @@ pub fn Answer.fits(self, mistake: Mistake) -> Bool {
   // A correct answer is never held against anyone.
   claim if result { not @is_correct() }
 
+  // Nor does it count for a habit of another lesson, even one with the same name.
+  claim if result { mistake.operation == @question.problem.operation }
+
   @value() is some(value) and mistake.gives(@question.problem, value)
 }
 
 // Returns whether this mistake's wrong answer was among the choices, and wasn't picked.
 pub fn Answer.passes_over(self, mistake: Mistake) -> Bool {
   claim result == (@question.choice_for(mistake) is some(offered) and @picked != offered)
+  claim if result { mistake.operation == @question.problem.operation }
 
   @question.choice_for(mistake) is not none and not @fits(mistake)
 }

@@ -1,5 +1,5 @@
 // The correct method, one step at a time.
-import ./fraction { Fraction }
+import ./fraction { Fraction, both_equal }
 import ./problem { Arithmetic, Problem }
 
 // One way of writing a problem's value.
@@ -31,13 +31,45 @@ spec fn all_equal(steps: [Step], value: Fraction) -> Bool {
   }
 }
 
+// What's carried or borrowed is worth the same before and after.
+spec fn trades_are_fair(steps: [Step]) -> Bool {
+  every step in steps {
+    if step.trade is some((before, after)) { before.equals(after) }
+  }
+}
+
 pub fn steps_for(problem: Problem) -> List<Step> {
-  // All that's written down equals the correct answer, and the last step writes one number.
-  claim all_equal(result, problem.solution())
-  claim result.last()?.work is some(:single(_))
+  // All that's written down equals the correct answer, and the last step writes one number, in
+  // simplest form.
+  claim all_equal(result, problem.solution()) and trades_are_fair(result)
+  claim result.last()?.work is some(:single(last)) and last.is_simplest()
+
+  tidying = tidying_steps(method_end(problem))
+  prove every step in tidying {
+    if step.work is some(:single(value)) { value.equals(problem.solution()) }
+  } by {
+    if step.work is some(:single(value)) {
+      both_equal(method_end(problem), value, problem.solution())
+    }
+  }
+
+  method_steps(problem) + tidying
+}
+
+// Returns what's written before it's simplified. Adding mixed numbers has carried by then.
+fn method_end(problem: Problem) -> Fraction {
+  claim result.equals(problem.solution())
+  claim result.whole == 0 or result.top < result.bottom
+
+  if problem.operation is :add_mixed { problem.solution().carried() } else { problem.solution() }
+}
+
+fn method_steps(problem: Problem) -> List<Step> {
+  claim all_equal(result, problem.solution()) and trades_are_fair(result)
+  claim result.last()?.work == :single(method_end(problem))
 
   (left, right) = (problem.left.converted(), problem.right.converted())
-  method = match problem.operation {
+  match problem.operation {
     :add => renaming_steps(problem) + [tops_step(problem, problem.renamed(), "Add")]
     :subtract => renaming_steps(problem) + [tops_step(problem, problem.renamed(), "Subtract")]
     :multiply => multiplying_steps(left, right, problem.solution())
@@ -48,16 +80,14 @@ pub fn steps_for(problem: Problem) -> List<Step> {
       [converting_step(problem)] + multiplying_steps(left, right, problem.solution())
     :divide_mixed => [converting_step(problem)] + dividing_steps(left, right, problem.solution())
   }
-
-  // Adding mixed numbers has already carried.
-  answer = problem.solution()
-  method + tidying_steps(if problem.operation is :add_mixed { answer.carried() } else { answer })
 }
 
 fn renaming_steps(problem: Problem) -> List<Step> {
   claim if problem.operation.arithmetic is :add | :subtract {
     all_equal(result, problem.solution())
   }
+
+  claim trades_are_fair(result)
 
   (left, right) = problem.renamed()
   (first, second) = (problem.left.bottom, problem.right.bottom)
@@ -75,11 +105,11 @@ fn renaming_steps(problem: Problem) -> List<Step> {
 
   spec solution = problem.solution()
   prove if problem.operation.arithmetic is :add {
-    solution.top == left.top + right.top and solution.bottom == left.bottom
+    solution.pieces() == left.pieces() + right.pieces() and solution.bottom == left.bottom
   }
 
   prove if problem.operation.arithmetic is :subtract {
-    solution.top == left.top - right.top and solution.bottom == left.bottom
+    solution.pieces() == left.pieces() - right.pieces() and solution.bottom == left.bottom
   }
 
   [
@@ -117,6 +147,9 @@ fn tops_step(problem: Problem, numbers: (Fraction, Fraction), verb: Str) -> Step
 }
 
 fn mixed_adding_steps(problem: Problem) -> List<Step> {
+  claim all_equal(result, problem.solution()) and trades_are_fair(result)
+  claim result.last()?.work == :single(problem.solution().carried())
+
   (adding, sum) = (tops_step(problem, problem.renamed(), "Add"), problem.solution())
   if sum.top < sum.bottom { return [adding] }
   carry = Step {
@@ -130,6 +163,8 @@ fn mixed_adding_steps(problem: Problem) -> List<Step> {
 
 fn mixed_subtracting_steps(problem: Problem) -> List<Step> {
   require problem.operation is :subtract_mixed
+  claim all_equal(result, problem.solution()) and trades_are_fair(result)
+  claim result.last()?.work == :single(problem.solution())
 
   (left, right) = problem.renamed()
   borrowed = left.borrowed()
@@ -143,6 +178,9 @@ fn mixed_subtracting_steps(problem: Problem) -> List<Step> {
 }
 
 fn converting_step(problem: Problem) -> Step {
+  require problem.operation.arithmetic is :multiply | :divide
+  claim all_equal([result], problem.solution()) and result.trade is none
+
   Step {
     instruction: "{converting(problem.left)}\n{converting(problem.right)}",
     work: :pair(problem.left.converted(), problem.operation.arithmetic, problem.right.converted()),
@@ -181,6 +219,14 @@ fn dividing_steps(left: Fraction, right: Fraction, quotient: Fraction) -> List<S
 
 fn tidying_steps(solution: Fraction) -> List<Step> {
   claim all_equal(result, solution)
+  claim every step in result { step.work is some(:single(_)) and step.trade is none }
+  claim if solution.whole == 0 or solution.top < solution.bottom {
+    if result.last()?.work is some(:single(last)) {
+      last.is_simplest()
+    } else {
+      solution.is_simplest()
+    }
+  }
 
   var steps = List<Step>()
   lowest = solution.in_lowest_terms()
