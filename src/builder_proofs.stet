@@ -35,8 +35,6 @@ proof fn answers_differ(problem: Problem, mistake: Mistake) {
   claim mistake.has_own_answer(problem)
   prove problem.left.bottom.gcd(problem.right.bottom) % 2 == 0
   prove problem.renamed() == (Fraction(9, 12), Fraction(2, 12))
-
-  cases mistake
 }
 
 proof fn mixed_answers_differ(problem: Problem, mistake: Mistake) {
@@ -46,8 +44,6 @@ proof fn mixed_answers_differ(problem: Problem, mistake: Mistake) {
   claim mistake.has_own_answer(problem)
   prove problem.renamed()
     == (Fraction { whole: 3, top: 3, bottom: 6 }, Fraction { whole: 1, top: 4, bottom: 6 })
-
-  cases mistake
 }
 
 proof fn own_answer_singles_out(question: Question, mistake: Mistake) {

@@ -65,8 +65,6 @@ fn is_suspected(answers: [Answer], mistake: Mistake) -> Bool {
   prove every i in 0..=latest {
     answers[i + 1..].count(later => later.passes_over(mistake))
       >= answers[latest + 1..].count(later => later.passes_over(mistake))
-  } by {
-    passes_add_up(answers, i + 1, latest + 1, mistake)
   }
 
   answers[latest + 1..].count(answer => answer.passes_over(mistake)) < passes_to_clear

@@ -53,13 +53,3 @@ proof fn six_in_a_row_confirm(answers: [Answer], mistake: Mistake) {
   prove answers[answers.size - 1].fits(mistake)
   prove is_suspected(answers, mistake)
 }
-
-proof fn passes_add_up(answers: [Answer], early: Size, late: Size, mistake: Mistake) {
-  require early <= late <= answers.size
-  claim answers[early..].count(later => later.passes_over(mistake))
-    >= answers[late..].count(later => later.passes_over(mistake))
-
-  prove answers[early..] == answers[early..late] + answers[late..]
-
-  count_join(answers[early..late], answers[late..], later => later.passes_over(mistake))
-}

@@ -82,9 +82,9 @@ proof fn no_factor_is_left(top: Part, bottom: Part, other: Int) {
   claim (top / factor) % other != 0 or (bottom / factor) % other != 0
 
   if (top / factor) % other == 0 and (bottom / factor) % other == 0 {
-    prove top == (top / factor / other) * (factor * other)
-    prove bottom == (bottom / factor / other) * (factor * other)
     prove top % (factor * other) == 0 and bottom % (factor * other) == 0
+
+    // Then a larger number would divide the greatest common divisor, which can't be.
     prove factor % (factor * other) == 0
   }
 }

@@ -173,6 +173,8 @@ fn show_result(title: Str, lesson: Lesson) -> Action? {
 fn show_habits(lesson: Lesson) {
   finding = lesson.finding() else panic("a result is shown only after a check")
   in_practice = current_habit(lesson.practice)
+
+  // This is for the claims of `show`.
   prove if in_practice is some(mistake) { fit_count(lesson.practice, mistake) >= 2 }
   if finding is :confirmed(mistake) {
     ui.text(

@@ -123,10 +123,6 @@ fn with_proper_parts(whole: Int, max_bottom: Int) -> List<Fraction> {
 
   var numbers = List<Fraction>()
   for bottom in 1..max_bottom + 1 {
-    invariant every it: Fraction {
-      if it.whole == whole and it.top < it.bottom < bottom { numbers.has(it) }
-    }
-
     for top in 0..bottom {
       invariant every it: Fraction {
         if it.whole == whole

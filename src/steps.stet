@@ -1,5 +1,5 @@
 // The correct method, one step at a time.
-import ./fraction { Fraction, both_equal }
+import ./fraction { Fraction }
 import ./problem { Arithmetic, Problem }
 
 // One way of writing a problem's value.
@@ -47,10 +47,6 @@ pub fn steps_for(problem: Problem) -> List<Step> {
   tidying = tidying_steps(method_end(problem))
   prove every step in tidying {
     if step.work is some(:single(value)) { value.equals(problem.solution()) }
-  } by {
-    if step.work is some(:single(value)) {
-      both_equal(method_end(problem), value, problem.solution())
-    }
   }
 
   method_steps(problem) + tidying
