@@ -558,11 +558,24 @@ fn words_on(screen: Str) -> List<Text> {
 }
 
 // Signs in at the second try, and goes through a check, its steps and a practice problem.
-fn tour(columns: Size, rows: Size) -> List<Text> {
+fn tour(lesson_key: Str, columns: Size, rows: Size) -> List<Text> {
   io.remove("ann.json")
   var computer = Computer.of_size(columns, rows), screens = List<Text>()
   for keys in [
-    "", "Ann/\r", "\x7f\r", "y", "1", "b", "n\rn\rn\r", "\r", "\r", "\r", "\r", "\r", "n\r", "m",
+    "",
+    "Ann/\r",
+    "\x7f\r",
+    "y",
+    lesson_key,
+    "b",
+    "n\rn\rn\r",
+    "\r",
+    "\r",
+    "\r",
+    "\r",
+    "\r",
+    "n\r",
+    "m",
   ] {
     var seen = computer.press(keys)
     for arrow in ["\x1b[B", "\x1b[A"] {
@@ -579,8 +592,9 @@ test "in a small terminal, the arrow keys reach every word of every screen" {
   set_time_limit(120s)
   run_as_written()
   (columns, rows) = each((80, 12), (80, 16), (64, 12))
-  small = tour(columns, rows)
-  for at, screen in tour(80, 24) {
+  lesson_key = each("1", "5", "6", "8")
+  small = tour(lesson_key, columns, rows)
+  for at, screen in tour(lesson_key, 80, 24) {
     reached = Set.of(words_on(small[at]))
     expect words_on(screen).first_where(word => not reached.has(word)) is none
   }
