@@ -46,6 +46,10 @@ pub fn fit_count(answers: [Answer], mistake: Mistake) -> Int {
 }
 
 fn lead(answers: [Answer], mistake: Mistake) -> Int {
+  claim result
+    == answers.count(answer => answer.fits(mistake))
+      - answers.count(answer => answer.passes_over(mistake))
+
   fit_count(answers, mistake) - answers.count(answer => answer.passes_over(mistake))
 }
 
