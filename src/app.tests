@@ -12,7 +12,7 @@ test "whatever the disk does, what's said to be saved is kept, and the note matc
   var app = App(records, random.new(0)), said_saved = 0
   app.sign_in("Ann")
   app.confirm()
-  app.change((edit learner, edit rng) => learner.open(:add, edit rng))
+  app.change((edit learner, edit rng) => learner.open(:subtract, edit rng))
 
   simulate(
     () => for count in 1..=2 {
@@ -24,7 +24,7 @@ test "whatever the disk does, what's said to be saved is kept, and the note matc
 
   kept = answer_count(records.load("Ann") else panic("the file is gone"))
   expect kept >= said_saved
-  expect read_note("ann.json").last() == "  Place: Adding, problem {kept + 1} of the check."
+  expect read_note("ann.json").last() == "  Place: Subtracting, problem {kept + 1} of the check."
 }
 
 test "a note has the classroom's date" {
