@@ -1,7 +1,11 @@
 # Notes
 
 ## Open questions
-None.
+- Should "Habit behind it" wait for more than one answer? The ticket asks for it under any miss that
+  a habit gives. But the spec never reports a mistake on one answer (rule 2), so a first slip gets
+  "Last missed" alone. Rules 3 and 10 also hold the line back, as the rule on it below says. Anywhere
+  else it's given, even if the habit isn't confirmed, so it can follow "No mistake was confirmed".
+  The owner may prefer it only for confirmed habits, as in the learner's feedback.
 
 ## Rules that must always hold
 1. Every problem has exactly one choice with the correct value, and no two choices are equal,
@@ -22,13 +26,16 @@ None.
     in simplest form.
 12. My answers in one lesson never count for or against a habit in another, even one with the same
     name.
+13. The missed problem in my note is the latest that I missed in that lesson since its check began,
+    with the answer that I really gave.
+14. The answer that my note calls correct is correct.
 
 ## Other rules
 - A check says nothing about right or wrong until it's over, so that it sees the learner's own
   method. Practice gives feedback after each answer.
 - A mistake is suspected from the time its answer is picked until that answer has been offered and
   passed over twice. "None of these" passes over every choice. A new check starts with no suspects.
-  Suspects aren't shown to anyone.
+  Being suspected isn't enough for a mistake to be shown to anyone.
 - A problem has three wrong choices, which go to the three suspects that fit the most answers. Any
   other suspect waits its turn, and stays under suspicion meanwhile. Choices that the suspects leave
   free go to the mistakes that have gone longest without one.
@@ -44,8 +51,8 @@ None.
 - All the answers since the latest check began steer the next problem, and the practice score counts
   every practice answer among them.
 - Practice can confirm a mistake that's still suspected, from its latest eight answers alone. That
-  one leaves the feedback, the result screen and the note again once the latest eight no longer
-  confirm it.
+  one leaves the feedback, the result screen and the note's "Mistake in practice" again once the
+  latest eight no longer confirm it.
 - While practice confirms a habit, the result screen names it as seen in practice, in place of the
   all-clear or of saying that no one habit showed. If the check confirmed one too, it comes first,
   and is the one that's explained. A habit that both confirmed is named once.
@@ -54,6 +61,14 @@ None.
 - After those, the note lists the possible mistakes of the check just before the current one, in
   their order, as "Possible before this check". It leaves out any that it already names for that
   lesson. Those of older checks go, and learners aren't shown any of them.
+- A lesson's lines end with "Last missed", if any answer in its current check, finished or not, or in
+  its practice wasn't the correct one. Later right answers leave it there, and a new check clears
+  it. The picked answer is as its method leaves it, or "none" after N. The correct one is in lowest
+  terms, or with mixed numbers in simplest form.
+- "Habit behind it" follows, with the confirmed habit that gives the picked answer. Failing that, it
+  has the only habit that gives it (rule 3), if that fits two answers of the current check or two of
+  its practice (rule 2), and the learner's result doesn't say that their method looks right
+  (rule 10). Otherwise there's no such line. Answers from before a new check don't count.
 - The note has the lessons on fractions and then those on mixed numbers, each in the order that they
   were started.
 - A problem has two different numbers, with fractions that are proper and in lowest terms, and a
