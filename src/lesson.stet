@@ -53,6 +53,12 @@ pub fn Lesson.previous_check(self) -> read List<Answer>? {
   @earlier_rounds.get(@earlier_rounds.size - 2)
 }
 
+// Returns the latest answer since the check began that wasn't the correct one.
+pub fn Lesson.last_miss(self) -> read Answer? {
+  @practice.last_where(answer => not answer.is_correct())
+    else @check.last_where(answer => not answer.is_correct())
+}
+
 // Returns the mistakes that the check or the practice has confirmed.
 pub fn Lesson.confirmed_mistakes(self) -> List<Mistake> {
   claim every mistake: Mistake {

@@ -71,6 +71,7 @@ fn describe(lesson: Lesson) -> (Text, List<Text>) {
     + practice_lines(lesson.practice)
     + earlier_lines(lesson.earlier_rounds)
     + possible_before_lines(lesson)
+    + miss_lines(lesson)
   prove every mistake: Mistake {
     if lesson.finding() is some(:unclear(possible)) and possible.has(mistake) {
       details.has("Possible: {habit_of(mistake)}.")
@@ -177,6 +178,18 @@ fn is_named(lesson: Lesson, mistake: Mistake) -> Bool {
   (lesson.finding() is some(finding) and finding.names(mistake))
     or current_habit(lesson.practice) == mistake
     or lesson.earlier_rounds.any(answers => current_habit(answers) == mistake)
+}
+
+fn miss_lines(lesson: Lesson) -> List<Text> {
+  miss = lesson.last_miss() else return []
+  [miss_line(miss)]
+}
+
+fn miss_line(miss: Answer) -> Text {
+  problem = miss.question.problem
+  picked = if miss.value() is some(value) { "{value}" } else { "none" }
+  correct = problem.operation.simplified(problem.solution())
+  "Last missed: {problem}, picked {picked}, correct {correct}."
 }
 
 fn score(answers: [Answer]) -> Text {

@@ -1,8 +1,10 @@
 import random
 import ./diagnosis { finding_from }
-import ./helpers { answer_by, answer_of, checked_lesson, pick_by, practice_by }
+import ./fraction { Fraction }
+import ./helpers { answer_by, answer_of, checked_lesson, pick_by, practice_by, simplest_form }
 import ./mistake { mistakes_in }
-import ./problem { Operation }
+import ./problem { Operation, Problem, every_problem }
+import ./question { Question }
 
 const today = time.Date { year: 2027, month: 1, day: 7 }
 
@@ -34,9 +36,11 @@ test "a note gives the mistake, its evidence, the practice and the place" {
     "    Mistake: adding the bottom numbers together.",
     "    It fits 4 of the answers, such as 2/3 + 1/4 = 3/7.",
     "    Practice: 2 of 3 right.",
+    "    Last missed: 1/2 + 8/9, picked 9/11, correct 25/18.",
     "  Multiplying: 3 of 3 right in the check.",
     "    No pattern of mistakes.",
     "  Dividing: the check isn't finished.",
+    "    Last missed: 8/9 ÷ 1/3, picked 27/8, correct 8/3.",
     "  Place: Dividing, problem 2 of the check.",
   ]
 }
@@ -106,7 +110,11 @@ test "a new check keeps two possible mistakes in their order, until the note nam
 
   while lesson.stage is :checking(_) { answer_by(none, edit lesson, edit rng) }
   for _ in 0..8 { practice_by(:multiply_crosswise, edit lesson, edit rng) }
-  expect describe(lesson).1[2..] == ["Mistake in practice: cross-multiplying.", first]
+  expect describe(lesson).1[2..] == [
+    "Mistake in practice: cross-multiplying.",
+    first,
+    "Last missed: 7/8 × 1/2, picked 14/8, correct 7/16.",
+  ]
 }
 
 type RightAnswers = Int where 0 <= it <= 40
@@ -183,6 +191,40 @@ fn model_finding(check: [Answer]) -> List<Text> {
     + possible.flat_map(tally => model_naming("Possible", tally, check))
 }
 
+// Works out the correct answer with none of the program's arithmetic.
+fn model_correct(problem: Problem) -> Text {
+  (b, d) = (problem.left.bottom, problem.right.bottom)
+  (a, c) = (problem.left.whole * b + problem.left.top, problem.right.whole * d + problem.right.top)
+  Fraction { whole, top, bottom } = simplest_form(match problem.operation.arithmetic {
+    :add => Fraction(a * d + c * b, b * d)
+    :subtract => Fraction(a * d - c * b, b * d)
+    :multiply => Fraction(a * c, b * d)
+    :divide => Fraction(a * d, b * c)
+  })
+
+  if top == 0 { return "{whole}" }
+  if whole > 0 and problem.operation.is_mixed() { return "{whole} {top}/{bottom}" }
+  "{whole * bottom + top}/{bottom}"
+}
+
+fn model_miss(lesson: Lesson) -> List<Text> {
+  miss = (lesson.check + lesson.practice).filter(it => not it.is_correct()).last() else return []
+  problem = miss.question.problem
+  picked = if miss.picked is some(at) { "{miss.question.choices[at]}" } else { "none" }
+  ["Last missed: {problem}, picked {picked}, correct {model_correct(problem)}."]
+}
+
+test "whichever problem is missed, the note has its correct answer, simplified" {
+  operation = each(Operation.all)
+  for problem in every_problem(operation) {
+    question = Question.of(problem, mistakes_in(operation), 0) else continue
+    expect miss_line(Answer { question, picked: none })
+      == "Last missed: {problem}, picked none, correct {model_correct(problem)}."
+  }
+}
+
+expect miss_line(answer_of("1/2 + 1/6 = 2/8")) == "Last missed: 1/2 + 1/6, picked 2/8, correct 2/3."
+
 // `previous_check` is empty if there hasn't been one.
 fn model_note(lesson: Lesson, previous_check: [Answer]) -> List<Text> {
   (check, practice) = (lesson.check, lesson.practice)
@@ -211,6 +253,7 @@ fn model_note(lesson: Lesson, previous_check: [Answer]) -> List<Text> {
     }
   }
 
+  details += model_miss(lesson)
   ["  {lesson.operation.title}: {summary}"] + details.map(detail => "    {detail}")
 }
 

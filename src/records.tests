@@ -248,20 +248,29 @@ test "a file that's damaged, or is someone else's, is refused and left alone" {
   })
 }
 
+// The problems are drawn at random, so this gets the latest from the learner's saved answers.
+fn line_after_n(file: Str) -> Text {
+  saved = json.decode_saved<Record>(read_file(file) else panic("there's no {file}"))
+  problem = saved.learner.lessons[0].check.last()?.question.problem else panic("it has no answer")
+  "Last missed: {problem}, picked none, correct {problem.solution().in_lowest_terms()}."
+}
+
 test "the teacher can print every note while the tutor is open, even past a damaged file" {
   on_machine(() => {
     tutor = start_tutor()
     expect run_command("--notes class").stdout == "Nobody in this class has started yet.\n"
 
-    _ = press(tutor, "Cy\ry2a\rqAnn\ry1n\rn\rn\r")
+    _ = press(tutor, "Cy\ry2n\rqAnn\ry1n\rn\rn\r")
     notes = """
       Ann, last worked on 2027-03-01
         Adding: 0 of 3 right in the check.
           No mistake was confirmed. Ask to see a problem worked on paper.
+          {line_after_n("class/ann.json")}
         Place: Adding, the check's result.
 
       Cy, last worked on 2027-03-01
         Subtracting: the check isn't finished.
+          {line_after_n("class/cy.json")}
         Place: Subtracting, problem 2 of the check.
 
 

@@ -1,10 +1,11 @@
 // A Session runs the view with no terminal.
 import io
+import json
 import random
 import system { FakeDisk }
 import time
 import zone { Zone }
-import ./helpers { is_cut_off, pick_by }
+import ./helpers { answer_of, is_cut_off, pick_by }
 import ./mistake { Mistake, habit_of, mistakes_in }
 import ./note { note_on }
 import ./question { Answer, choice_count }
@@ -302,7 +303,9 @@ test "a file from before mixed numbers opens at its problem, with the new lesson
     "7   Multiplying mixed numbers   not started",
     "8   Dividing mixed numbers      not started",
   ]
-  expect computer.press("3") == screen and read_note("di.json")[1..] == old_note[1..]
+  expect computer.press("3") == screen
+  expect read_note("di.json")[1..]
+    == [old_note[1], "    Last missed: 1/5 × 4/5, picked 5/20, correct 4/25.", old_note[2]]
 }
 
 // Takes a check by this method. With a habit, it's N whenever that habit's answer isn't there.
@@ -348,8 +351,119 @@ test "a habit in adding fractions isn't held against adding mixed numbers" {
   lines = read_note("bo.json")
   expect lines[1].starts_with("  Adding: 0 of")
   expect lines[2] == "    Mistake: adding the bottom numbers together."
-  expect lines[4..6]
+  expect lines[4].starts_with("    Last missed: ")
+  expect lines[5..7]
     == ["  Adding mixed numbers: 3 of 3 right in the check.", "    No pattern of mistakes."]
+}
+
+// Goes on to the next problem, puts another in its place and answers that, as in "1/2 + 1/3 = 2/5".
+fn Computer.answer_given(edit self, text: Str) {
+  while @lesson().stage is not :checking(_) | :practicing(_) { _ = @press("\r") }
+  (:checking(question) | :practicing(question)) = @lesson().stage else panic("no question")
+  answer = answer_of(text)
+
+  // Only a file can set a lesson's question.
+  key = if @lesson().stage is :checking(_) { `"checking":` } else { `"practicing":` }
+  file =
+    json.encode(@learner()).replace(key + json.encode(question), key + json.encode(answer.question))
+  given = json.decode<Learner>(file)
+  @state.app.change((edit learner, edit _) => learner = given)
+  _ = @press("{Char(letter_keys[answer.picked else choice_count])}\r")
+}
+
+test "the note ends a lesson with its last miss, through right answers and until a new check" {
+  var computer = Computer()
+  _ = computer.press("Ann\ry1")
+  for answer in ["1/2 + 1/3 = 2/5", "1/2 + 1/5 = 2/7", "1/3 + 1/4 = 2/7", "2/3 + 1/4 = 3/7"] {
+    computer.answer_given(answer)
+  }
+
+  check: List<Text> = [
+    "  Adding: 0 of 4 right in the check.",
+    "    Mistake: adding the bottom numbers together.",
+    "    It fits 4 of the answers, such as 2/3 + 1/4 = 3/7.",
+  ]
+  miss: List<Text> = ["    Last missed: 2/3 + 1/4, picked 3/7, correct 11/12."]
+  expect read_note("ann.json")[1..] == check + miss + ["  Place: Adding, the check's result."]
+
+  _ = computer.answer("RRR")
+  expect read_note("ann.json")[1..]
+    == check + ["    Practice: 3 of 3 right."] + miss + ["  Place: Adding, practice."]
+
+  _ = computer.press("t")
+  new_check: List<Text> = [
+    "  Adding: the check isn't finished.",
+    "    Before this check: adding the bottom numbers together.",
+  ]
+  expect read_note("ann.json")[1..] == new_check + ["  Place: Adding, problem 1 of the check."]
+
+  computer.answer_given("1/2 + 1/6 = ?")
+  _ = computer.press("q")
+  expect read_note("ann.json")[1..]
+    == new_check + [
+      "    Last missed: 1/2 + 1/6, picked none, correct 2/3.",
+      "  Place: Adding, problem 2 of the check.",
+    ]
+}
+
+test "a learner who has missed nothing has no missed problem in the note" {
+  var computer = Computer()
+  _ = computer.press("Bo\ry3")
+  _ = computer.take_check(none)
+  for answer in ["2/3 × 1/4 = 2/12", "1/2 × 3/5 = 3/10"] { computer.answer_given(answer) }
+  expect read_note("bo.json")[1..] == [
+    "  Multiplying: 3 of 3 right in the check.",
+    "    No pattern of mistakes.",
+    "    Practice: 2 of 2 right.",
+    "  Place: Multiplying, practice.",
+  ]
+}
+
+test "a miss in practice takes the place of the check's in the note" {
+  var computer = Computer()
+  _ = computer.press("Cy\ry6")
+  _ = computer.take_check(:subtract_mixed_borrowed_ten)
+  computer.answer_given("3 1/2 - 1 2/3 = 1 9/6")
+  lines = read_note("cy.json")
+  expect lines[2] == "    Mistake: borrowing ten instead of a whole."
+  expect lines[4..] == [
+    "    Practice: 0 of 1 right.",
+    "    Last missed: 3 1/2 - 1 2/3, picked 1 9/6, correct 1 5/6.",
+    "  Place: Subtracting mixed numbers, practice.",
+  ]
+}
+
+test "each lesson has its own last miss in the note" {
+  var computer = Computer()
+  _ = computer.press("Di\ry5")
+  computer.answer_given("3 1/2 + 1 2/3 = ?")
+  _ = computer.press("m4")
+  for (problem, correct) in [("3/4 ÷ 1/2", "3/2"), ("2/3 ÷ 1/6", "4")] {
+    computer.answer_given("{problem} = ?")
+    expect read_note("di.json")[1..5] == [
+      "  Dividing: the check isn't finished.",
+      "    Last missed: {problem}, picked none, correct {correct}.",
+      "  Adding mixed numbers: the check isn't finished.",
+      "    Last missed: 3 1/2 + 1 2/3, picked none, correct 5 1/6.",
+    ]
+  }
+}
+
+// The release before notes had a missed problem saved this, after N for 2/3 + 1/4.
+const file_before_last_missed: [u8] = embed "../test/learner_before_last_missed.json"
+
+test "an older file's note gains its last miss at the next save" {
+  io.save("ed.json", file_before_last_missed)
+  var computer = Computer()
+  expect computer.press("Ed\ry").contains("Adding fractions: problem 2 of")
+  expect not read_note("ed.json").any(line => line.contains("Last missed"))
+
+  _ = computer.press("m")
+  expect read_note("ed.json")[1..] == [
+    "  Adding: the check isn't finished.",
+    "    Last missed: 2/3 + 1/4, picked none, correct 11/12.",
+    "  Place: the menu.",
+  ]
 }
 
 // A check that's all right, and then 20 practice problems right.
