@@ -1,6 +1,6 @@
 // The short note for the teacher.
 import time
-import ./diagnosis { Finding, current_habit, finding_from, fit_count }
+import ./diagnosis { Finding, current_habit, finding_from, fit_count, fits_only }
 import ./learner { Learner }
 import ./lesson { Lesson }
 import ./mistake { Mistake, habit_of }
@@ -182,7 +182,25 @@ fn is_named(lesson: Lesson, mistake: Mistake) -> Bool {
 
 fn miss_lines(lesson: Lesson) -> List<Text> {
   miss = lesson.last_miss() else return []
-  [miss_line(miss)]
+  habit = habit_to_name(lesson, miss) else return [miss_line(miss)]
+  [miss_line(miss), "Habit behind it: {habit_of(habit)}."]
+}
+
+fn habit_to_name(lesson: Lesson, miss: Answer) -> Mistake? {
+  if lesson.habit_behind(miss) is some(confirmed) { return confirmed }
+
+  // The learner's result says that their method looks right.
+  if lesson.finding() is some(:no_mistake) and current_habit(lesson.practice) is none {
+    return none
+  }
+
+  // Two mistakes that give this answer both stay under suspicion, and one answer may be a slip.
+  habit = try Mistake.all.first_where(mistake => fits_only(miss, mistake))
+  if fit_count(lesson.check, habit) >= 2 or fit_count(lesson.practice, habit) >= 2 {
+    habit
+  } else {
+    none
+  }
 }
 
 fn miss_line(miss: Answer) -> Text {

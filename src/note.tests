@@ -37,6 +37,7 @@ test "a note gives the mistake, its evidence, the practice and the place" {
     "    It fits 4 of the answers, such as 2/3 + 1/4 = 3/7.",
     "    Practice: 2 of 3 right.",
     "    Last missed: 1/2 + 8/9, picked 9/11, correct 25/18.",
+    "    Habit behind it: adding the bottom numbers together.",
     "  Multiplying: 3 of 3 right in the check.",
     "    No pattern of mistakes.",
     "  Dividing: the check isn't finished.",
@@ -114,6 +115,7 @@ test "a new check keeps two possible mistakes in their order, until the note nam
     "Mistake in practice: cross-multiplying.",
     first,
     "Last missed: 7/8 × 1/2, picked 14/8, correct 7/16.",
+    "Habit behind it: cross-multiplying.",
   ]
 }
 
@@ -207,11 +209,28 @@ fn model_correct(problem: Problem) -> Text {
   "{whole * bottom + top}/{bottom}"
 }
 
-fn model_miss(lesson: Lesson) -> List<Text> {
+// `details` are the lesson's other lines.
+fn model_miss(lesson: Lesson, details: [Text]) -> List<Text> {
   miss = (lesson.check + lesson.practice).filter(it => not it.is_correct()).last() else return []
   problem = miss.question.problem
   picked = if miss.picked is some(at) { "{miss.question.choices[at]}" } else { "none" }
   ["Last missed: {problem}, picked {picked}, correct {model_correct(problem)}."]
+    + model_habits_behind(miss, lesson, details)
+      .first_items(1)
+      .map(habit => "Habit behind it: {habit_of(habit)}.")
+}
+
+fn model_habits_behind(miss: Answer, lesson: Lesson, details: [Text]) -> List<Mistake> {
+  giving = mistakes_in(lesson.operation).filter(mistake => miss.fits(mistake))
+  confirmed = ["Mistake", "Mistake in practice"].flat_map(
+    label => giving.filter(it => details.has("{label}: {habit_of(it)}."))
+  )
+  looks_right = details.has("No pattern of mistakes.")
+    and not details.any(line => line.starts_with("Mistake in practice"))
+  if confirmed.size > 0 or giving.size > 1 or looks_right { return confirmed }
+  giving.filter(
+    it => [lesson.check, lesson.practice].any(run => run.count(answer => answer.fits(it)) > 1)
+  )
 }
 
 test "whichever problem is missed, the note has its correct answer, simplified" {
@@ -253,7 +272,7 @@ fn model_note(lesson: Lesson, previous_check: [Answer]) -> List<Text> {
     }
   }
 
-  details += model_miss(lesson)
+  details += model_miss(lesson, details)
   ["  {lesson.operation.title}: {summary}"] + details.map(detail => "    {detail}")
 }
 
@@ -302,6 +321,8 @@ test "a learner who mixes habits, right answers and guesses has the note that th
   for kind in ["Mistake:", "Possible:", "No pattern", "in practice:", "Before this check:"] {
     expect notes.contains(kind)
   }
+
+  expect notes.contains("Habit behind it:")
 }
 
 // A long lesson soon confirms every mistake, and then has none left to be only possible.

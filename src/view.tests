@@ -352,7 +352,8 @@ test "a habit in adding fractions isn't held against adding mixed numbers" {
   expect lines[1].starts_with("  Adding: 0 of")
   expect lines[2] == "    Mistake: adding the bottom numbers together."
   expect lines[4].starts_with("    Last missed: ")
-  expect lines[5..7]
+  expect lines[5] == "    Habit behind it: adding the bottom numbers together."
+  expect lines[6..8]
     == ["  Adding mixed numbers: 3 of 3 right in the check.", "    No pattern of mistakes."]
 }
 
@@ -383,7 +384,10 @@ test "the note ends a lesson with its last miss, through right answers and until
     "    Mistake: adding the bottom numbers together.",
     "    It fits 4 of the answers, such as 2/3 + 1/4 = 3/7.",
   ]
-  miss: List<Text> = ["    Last missed: 2/3 + 1/4, picked 3/7, correct 11/12."]
+  miss: List<Text> = [
+    "    Last missed: 2/3 + 1/4, picked 3/7, correct 11/12.",
+    "    Habit behind it: adding the bottom numbers together.",
+  ]
   expect read_note("ann.json")[1..] == check + miss + ["  Place: Adding, the check's result."]
 
   _ = computer.answer("RRR")
@@ -429,6 +433,7 @@ test "a miss in practice takes the place of the check's in the note" {
   expect lines[4..] == [
     "    Practice: 0 of 1 right.",
     "    Last missed: 3 1/2 - 1 2/3, picked 1 9/6, correct 1 5/6.",
+    "    Habit behind it: borrowing ten instead of a whole.",
     "  Place: Subtracting mixed numbers, practice.",
   ]
 }
@@ -447,6 +452,65 @@ test "each lesson has its own last miss in the note" {
       "    Last missed: 3 1/2 + 1 2/3, picked none, correct 5 1/6.",
     ]
   }
+}
+
+// Ann starts Adding, and gives these answers.
+fn ann_gives(answers: [Str]) -> Computer {
+  var computer = Computer()
+  _ = computer.press("Ann\ry1")
+  for answer in answers { computer.answer_given(answer) }
+  computer
+}
+
+const behind_it = "Habit behind it: adding the bottom numbers together."
+
+test "the habit behind a miss is named from its second answer, and never from its first" {
+  var computer = ann_gives(["2/3 + 1/4 = 3/7"])
+  expect note().contains("picked 3/7, correct 11/12.\n  Place") and not names_a_mistake(note())
+
+  computer.answer_given("1/2 + 1/3 = 2/5")
+  expect note().contains("picked 2/5, correct 5/6.\n    {behind_it}\n  Place")
+  expect not names_a_mistake(computer.press(""))
+
+  // A new check doesn't count the answers before it.
+  _ = computer.take_check(:add_across)
+  _ = computer.choose("t")
+  computer.answer_given("2/3 + 1/4 = 3/7")
+  expect note().contains("picked 3/7, correct 11/12.\n  Place")
+}
+
+test "a miss isn't put down to a confirmed habit that doesn't give it, nor to a new one" {
+  var (computer, _) = ann_answers("WWWW")
+  computer.answer_given(each("2/3 + 1/4 = 3/4", "2/3 + 1/4 = ?"))
+  expect note().contains("correct 11/12.\n  Place") and not note().contains("the larger bottom")
+}
+
+test "of two habits that give the missed answer, the note names neither unless it's confirmed" {
+  _ = ann_gives(["1/2 + 1/3 = 2/3", "1/3 + 1/6 = 2/6"])
+  expect note().contains("picked 2/6, correct 1/2.\n  Place") and not names_a_mistake(note())
+
+  io.remove("ann.json")
+  var computer = ann_gives([])
+  _ = computer.take_check(:add_unchanged_tops)
+  computer.answer_given("1/3 + 1/6 = 2/6")
+  habit = "finding a common bottom but not changing the tops"
+  expect computer.press("").contains(habit) and note().contains("Habit behind it: {habit}.")
+}
+
+test "no habit is behind a miss in practice while the result says that the method looks right" {
+  var (computer, _) = ann_answers("RRR")
+  for answer in ["2/3 + 1/4 = 3/7", "1/2 + 1/3 = 2/5", "1/2 + 1/5 = 2/7"] {
+    computer.answer_given(answer)
+    expect computer.choose("r").contains("Your method looks right")
+    expect note().contains("Last missed") and not names_a_mistake(note())
+  }
+
+  computer.answer_given("1/3 + 1/4 = 2/7")
+  expect not computer.choose("r").contains("looks right") and note().contains(behind_it)
+
+  _ = computer.answer("RR")
+  expect computer.press("r").contains("Your method looks right")
+  expect note().contains("Last missed: 1/3 + 1/4") and not names_a_mistake(note())
 }
 
 // The release before notes had a missed problem saved this, after N for 2/3 + 1/4.
