@@ -55,6 +55,15 @@ pub fn Lesson.previous_check(self) -> read List<Answer>? {
 
 // Returns the latest answer since the check began that wasn't the correct one.
 pub fn Lesson.last_miss(self) -> read Answer? {
+  // Practice follows its check, so this is the order that they were given in.
+  spec answers = @check + @practice
+  claim (result is none) == every answer in answers { answer.is_correct() }
+  claim if result is some(miss) {
+    not miss.is_correct() and any at in 0..answers.size {
+      answers[at] == miss and every later in at + 1..answers.size { answers[later].is_correct() }
+    }
+  }
+
   @practice.last_where(answer => not answer.is_correct())
     else @check.last_where(answer => not answer.is_correct())
 }

@@ -1,6 +1,7 @@
 // The short note for the teacher.
 import time
 import ./diagnosis { Finding, current_habit, finding_from, fit_count, fits_only }
+import ./fraction { Fraction }
 import ./learner { Learner }
 import ./lesson { Lesson }
 import ./mistake { Mistake, habit_of }
@@ -67,11 +68,17 @@ fn describe(lesson: Lesson) -> (Text, List<Text>) {
     }
   }
 
+  // The lesson's lines end with its last miss.
+  claim result.1.last_items(miss_lines(lesson).size) == miss_lines(lesson)
+
   details = check_lines(lesson)
     + practice_lines(lesson.practice)
     + earlier_lines(lesson.earlier_rounds)
     + possible_before_lines(lesson)
-    + miss_lines(lesson)
+  prove if current_habit(lesson.practice) is some(mistake) {
+    details.has("Mistake in practice: {habit_of(mistake)}.")
+  }
+
   prove every mistake: Mistake {
     if lesson.finding() is some(:unclear(possible)) and possible.has(mistake) {
       details.has("Possible: {habit_of(mistake)}.")
@@ -96,7 +103,7 @@ fn describe(lesson: Lesson) -> (Text, List<Text>) {
     "{score(lesson.check)} in the check."
   }
 
-  (summary, details)
+  (summary, details + miss_lines(lesson))
 }
 
 fn check_lines(lesson: Lesson) -> List<Text> {
@@ -181,12 +188,43 @@ fn is_named(lesson: Lesson, mistake: Mistake) -> Bool {
 }
 
 fn miss_lines(lesson: Lesson) -> List<Text> {
+  claim not result.has(all_clear)
+  claim if lesson.last_miss() is some(miss) {
+    result.first() == miss_line(miss)
+      and if habit_to_name(lesson, miss) is some(habit) {
+        result.size == 2 and result[1] == "Habit behind it: {habit_of(habit)}."
+      } else {
+        result.size == 1
+      }
+  } else {
+    result.is_empty()
+  }
+
   miss = lesson.last_miss() else return []
   habit = habit_to_name(lesson, miss) else return [miss_line(miss)]
   [miss_line(miss), "Habit behind it: {habit_of(habit)}."]
 }
 
 fn habit_to_name(lesson: Lesson, miss: Answer) -> Mistake? {
+  // The habit gives the answer that was picked, and isn't named because of that answer alone.
+  claim if result is some(habit) {
+    miss.fits(habit)
+      and (fit_count(lesson.check, habit) >= 2 or fit_count(lesson.practice, habit) >= 2)
+  }
+
+  // Until one of them is confirmed, the teacher isn't told which of two habits is behind an answer.
+  claim if result is some(habit) and not lesson.confirmed_mistakes().has(habit) {
+    every other: Mistake { other == habit or not miss.fits(other) }
+  }
+
+  // The teacher reads of no habit here while the learner is told that their method looks right.
+  claim if lesson.finding() is some(:no_mistake) and current_habit(lesson.practice) is none {
+    result is none
+  }
+
+  // The teacher isn't left to work out a habit that's been confirmed.
+  claim if lesson.confirmed_mistakes().any(mistake => miss.fits(mistake)) { result is not none }
+
   if lesson.habit_behind(miss) is some(confirmed) { return confirmed }
 
   // The learner's result says that their method looks right.
@@ -204,6 +242,17 @@ fn habit_to_name(lesson: Lesson, miss: Answer) -> Mistake? {
 }
 
 fn miss_line(miss: Answer) -> Text {
+  // It has the choice that was picked, as that was offered, and an answer that's really correct.
+  spec asked = miss.question.problem
+  claim any correct: Fraction {
+    asked.has_value(correct)
+      and if miss.picked is some(at) {
+        result == "Last missed: {asked}, picked {miss.question.choices[at]}, correct {correct}."
+      } else {
+        result == "Last missed: {asked}, picked none, correct {correct}."
+      }
+  }
+
   problem = miss.question.problem
   picked = if miss.value() is some(value) { "{value}" } else { "none" }
   correct = problem.operation.simplified(problem.solution())
