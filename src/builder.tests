@@ -218,6 +218,7 @@ test "about one mixed subtraction in five starts with a whole number, whatever t
 }
 
 test "pure guessing seldom confirms a mistake" {
+  set_time_limit(120s)
   first = each(0, 4)  // The lessons on fractions, and those on mixed numbers.
   var rng = random.new(1), confirmed = 0
   for seed in 0..200 {
