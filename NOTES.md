@@ -3,9 +3,9 @@
 ## Open questions
 - Should "Habit behind it" wait for more than one answer? The ticket asks for it under any miss that
   a habit gives. But the spec never reports a mistake on one answer (rule 2), so a first slip gets
-  "Last missed" alone. Rules 3 and 10 also hold the line back, as the rule on it below says. Anywhere
-  else it's given, even if the habit isn't confirmed, so it can follow "No mistake was confirmed".
-  The owner may prefer it only for confirmed habits, as in the learner's feedback.
+  "Last missed" alone. Rules 3 and 10 also hold the line back, as the rule on it below says.
+  Anywhere else it's given, even if the habit isn't confirmed, so it can follow "No mistake was
+  confirmed". The owner may prefer it only for confirmed habits, as in the learner's feedback.
 
 ## Rules that must always hold
 1. Every problem has exactly one choice with the correct value, and no two choices are equal,
@@ -61,8 +61,8 @@
 - After those, the note lists the possible mistakes of the check just before the current one, in
   their order, as "Possible before this check". It leaves out any that it already names for that
   lesson. Those of older checks go, and learners aren't shown any of them.
-- A lesson's lines end with "Last missed", if any answer in its current check, finished or not, or in
-  its practice wasn't the correct one. Later right answers leave it there, and a new check clears
+- A lesson's lines end with "Last missed", if any answer in its current check, finished or not, or
+  in its practice wasn't the correct one. Later right answers leave it there, and a new check clears
   it. The picked answer is as its method leaves it, or "none" after N. The correct one is in lowest
   terms, or with mixed numbers in simplest form.
 - "Habit behind it" follows, with the confirmed habit that gives the picked answer. Failing that, it
