@@ -82,6 +82,7 @@ proof fn no_factor_is_left(top: Part, bottom: Part, other: Int) {
   claim (top / factor) % other != 0 or (bottom / factor) % other != 0
 
   if (top / factor) % other == 0 and (bottom / factor) % other == 0 {
+    // A factor that's left would make a larger common divisor.
     prove top % (factor * other) == 0 and bottom % (factor * other) == 0
 
     // Then a larger number would divide the greatest common divisor, which can't be.
