@@ -63,3 +63,47 @@ These follow NOTES.md or README.md, or lie at their edge, but could hurt someone
   the second had saved, with no warning.
 - **`--notes` doesn't report a file that's under the wrong name.** With ann.json copied to bo.json,
   Bo can't sign in and is sent to the teacher, who sees only Ann's note again, with no file name.
+
+## 2027-01-07, second review, at 0635916
+
+### What I tried
+I drove the built program through a terminal, where the first review hadn't, and changed no code.
+Its three bugs are still open, so the numbers go on from there.
+- **Saves that fail:** a class folder that goes away and comes back, a file that's put back during a
+  sign-in, a limit on file size, Q and X with unsaved work, and closing the window. This found bug 4.
+- **Upgrades:** 1,200 learners' files, written by builds of four earlier versions. Each opened with
+  its answers and place intact. Only the first version's notes lost lines, by rules changed since.
+- **Each of the 33 habits,** by separate arithmetic. All 33,000 first checks found theirs within five
+  answers. With one answer in five guessed, 847 of 990 did, and none confirmed another habit.
+- **Long lessons:** 1,200 right answers in practice in each of the eight, with no key that I timed
+  over 15 ms. I took up each habit after every count from 40 to 365, and every hundredth to 1,200.
+  Practice always named it within eight answers, and so did a new check. Bug 2 came after mixed
+  answers, so this doesn't clear it.
+- **The terminal:** broken escape sequences, bytes that aren't UTF-8, pasted names, names such as
+  ".Ann" and "Ann.json", three small sizes, eight time zones, and stray files under `--notes`.
+
+### Bugs
+4. **If the class folder is away for a moment, a returning learner's work is overwritten.**
+   - Input: Ann finishes the checks in lessons 1 and 4, and presses Q. With the tutor still open,
+     the folder goes away (`mv class class.away`), as when it's moved or its drive comes loose. Ann
+     types her name, and is asked "Is this your first time here?" Her spelling is right, so she
+     presses Y, and then 2. The screen says "Your latest work isn't saved. Please show your
+     teacher". The teacher puts the folder back, with her file whole, and nobody presses a key.
+   - Right answer: her saved work survives, by rule 6 in NOTES.md. The tutor can't tell that a
+     learner is new when the whole class is missing, and shouldn't replace work that it never read.
+   - What it did: within six seconds the warning went away, and **both lessons were gone for good**,
+     with "Mistake: adding the bottom numbers together". Her note had only "Subtracting: the check
+     isn't finished." and her place. There's no other copy, and nothing says that work was lost.
+   - If the folder is back before she picks a lesson, it's lost with no warning at all. The same
+     happens when just her file is away as she types her name, and is back before her first save.
+     A teacher could do that by moving a damaged file, as NOTES.md says to, and restoring a backup.
+
+### For the owner to decide
+These follow NOTES.md, but could hurt someone. I saw each one.
+- **A habit that shows half the time gets the all-clear in one check of four.** Of 990 learners who
+  used their habit or the correct method by the toss of a coin, 259 got "No pattern of mistakes".
+  Three right answers can end a check.
+- **T clears a lesson's scores at one press,** with no question and no way back. So does a classmate
+  who types their name without looking, before the ten idle minutes are up. "Tina Dunn" and Enter,
+  on Ann's feedback screen, took "Practice: 3 of 3 right" and her last miss out of her note, and
+  put in a miss that she never made.
