@@ -777,3 +777,72 @@ test "in a small terminal, the arrow keys reach every word of every screen" {
     expect words_on(screen).first_where(word => not reached.has(word)) is none
   }
 }
+
+// This class has a folder of its own, so that a test can take that away.
+fn Computer.in_class() -> Computer {
+  io.make_folders("class")
+  app = App(Records { folder: "class", local_zone: Zone.new_utc() }, random.new(0))
+  Computer { ..Computer(), state: State(app) }
+}
+
+// Ann takes the checks in lessons 1 and 4, and signs out. Returns the screen that she left.
+fn Computer.ann_takes_two_checks(edit self) -> Text {
+  _ = @press("Ann\ry1")
+  _ = @take_check(:add_across)
+  _ = @press("m4")
+  place = @take_check(none)
+  _ = @press("q")
+  place
+}
+
+fn is_sent_to_teacher(screen: Str) -> Bool {
+  screen.contains("Type your first and last name") and screen.contains("show your teacher")
+}
+
+test "nobody is signed in while the class folder is away" {
+  var computer = Computer.in_class()
+  place = computer.ann_takes_two_checks()
+  io.rename("class", "away")
+  expect is_sent_to_teacher(computer.press("Ann\r")) and is_sent_to_teacher(computer.press("Bo\r"))
+  expect not io.exists("class")
+
+  io.rename("away", "class")
+  expect computer.press("Ann\ry") == place
+  expect computer.press("qBo\r").contains("Is this your first time here?")
+}
+
+test "nor is anyone signed in if the folder goes away before they press Y" {
+  var computer = Computer.in_class()
+  _ = computer.ann_takes_two_checks()
+  _ = computer.press(each("Ann\r", "Bo\r"))
+  io.rename("class", "away")
+  expect is_sent_to_teacher(computer.press("y"))
+}
+
+test "a file that turns up after its learner signed in as new is left alone, and opens next time" {
+  (before_it_is_back, after) = each(("y", "2"), ("", "y2"), ("y2a\r", "a\r"), ("y2a\r", "q"))
+  var computer = Computer.in_class()
+  place = computer.ann_takes_two_checks()
+  file = io.read("class/ann.json")
+  io.rename("class/ann.json", "ann.away")
+  expect computer.press("Ann\r").contains("Is this your first time here?")
+  _ = computer.press(before_it_is_back)
+
+  io.rename("ann.away", "class/ann.json")
+  expect computer.press(after).contains("Your latest work isn't saved")
+  expect computer.wait(10s).contains("Your latest work isn't saved")
+  expect computer.press("q").contains("Your latest work isn't saved")
+  expect computer.press("xAnn\ry") == place and io.read("class/ann.json") == file
+  expect computer.learner().lessons.map(lesson => lesson.operation) == [:add, :divide]
+}
+
+test "work that was done while the folder was away is saved once it's back" {
+  var computer = Computer.in_class()
+  _ = computer.press("Bo\ry1a\r")
+  io.rename("class", "away")
+  expect computer.press("a\r").contains("isn't saved")
+
+  io.rename("away", "class")
+  expect not computer.wait(5s).contains("isn't saved")
+  expect read_note("class/bo.json").last() == "  Place: Adding, problem 3 of the check."
+}
