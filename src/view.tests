@@ -13,7 +13,7 @@ import ./records { Records, read_note }
 
 with Fs, Disk, FileInfo, FileControl = FakeDisk.new()
 
-fn records() -> Records { Records { folder: ".", local_zone: Zone.new_utc() } }
+fn records(folder: Path = ".") -> Records { Records { folder, local_zone: Zone.new_utc() } }
 
 type Computer { state: State, session: ui.Session }
 
@@ -781,8 +781,7 @@ test "in a small terminal, the arrow keys reach every word of every screen" {
 // This class has a folder of its own, so that a test can take that away.
 fn Computer.in_class() -> Computer {
   io.make_folders("class")
-  app = App(Records { folder: "class", local_zone: Zone.new_utc() }, random.new(0))
-  Computer { ..Computer(), state: State(app) }
+  Computer { ..Computer(), state: State(App(records("class"), random.new(0))) }
 }
 
 // Ann takes the checks in lessons 1 and 4, and signs out. Returns the screen that she left.
@@ -845,4 +844,62 @@ test "work that was done while the folder was away is saved once it's back" {
   io.rename("away", "class")
   expect not computer.wait(5s).contains("isn't saved")
   expect read_note("class/bo.json").last() == "  Place: Adding, problem 3 of the check."
+}
+
+// What Ann may do at the computer, and what may happen to her work on the disk meanwhile.
+type Event = sign_in | work | leave | wait | move_folder | move_file | back_up | restore
+
+// Moves it away, or back if it's away.
+fn move(home: Path, away: Path) {
+  if io.exists(away) { io.rename(away, home) } else if io.exists(home) { io.rename(home, away) }
+}
+
+fn anns_file() -> List<u8>? {
+  io.read("class/ann.json") catch io.Error { reason: :missing, .. } { none }
+}
+
+fn Computer.undergo(edit self, event: Event) {
+  is_working = @state.app.sitting is :working(_)
+  match event {
+    :sign_in => if not is_working { _ = @press("Ann\r") + @press("y") + @press("\x1b") }
+    :work => if is_working { _ = @press("m2a\r\r") }
+    :leave => if is_working { _ = @press("q") }
+    :wait => _ = @wait(5s)
+    :move_folder => move("class", "away")
+    :move_file => if io.exists("class") { move("class/ann.json", "ann.away") }
+    :back_up => if anns_file() is some(file) { io.save("backup", file) }
+    :restore => if io.exists("class") { io.copy_file("backup", "class/ann.json") }
+  }
+
+  if event is :leave and @state.app.sitting is :working(_) { _ = @press("x") }
+}
+
+test "however files come and go, the tutor replaces just the work that it has read or written" (
+  seed: u8,
+) {
+  set_time_limit(120s)
+  run_as_written()
+  var rng = random.new(seed), computer = Computer.in_class(), seen = List<List<u8>?>()
+  _ = computer.press("Ann\ry4a\rq")
+  computer.undergo(:back_up)
+  for _ in 0..60 {
+    event = Event.all[rng.below(Event.all.size)]
+    (before, was_working) = (anns_file(), computer.state.app.sitting is :working(_))
+    computer.undergo(event)
+    if event is :move_folder | :move_file | :back_up | :restore { continue }
+
+    if event is :sign_in and not was_working {
+      expect (computer.state.app.sitting is :working(_)) == io.exists("class")
+      seen = [none, before]
+    }
+
+    if seen.has(before) { seen.push(anns_file()) } else { expect anns_file() == before }
+
+    // Nor does it refuse a save that would lose nothing, or keep quiet about one that it refuses.
+    if event is :work and was_working {
+      is_saved = io.exists("class") and seen.has(before)
+      expect computer.press("").contains("isn't saved") != is_saved
+      if is_saved { expect records("class").load("Ann") == computer.learner() }
+    }
+  }
 }
