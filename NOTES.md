@@ -29,6 +29,7 @@
 13. The missed problem in my note is the latest that I missed in that lesson since its check began,
     with the answer that I really gave.
 14. The answer that my note calls correct is correct.
+15. The tutor never replaces saved work that it hasn't read.
 
 ## Other rules
 - A check says nothing about right or wrong until it's over, so that it sees the learner's own
@@ -101,6 +102,13 @@
   that it needs a letter or a digit. A character that can't be seen is given by its code, as U+00A0.
 - Work is saved after every step. If that fails, the learner is told and can carry on, and the save
   is tried every five seconds. Q then doesn't sign them out, and X does, without the unsaved work.
+- While the class folder is missing, nobody can sign in, at their name or at Y, and they're told to
+  show their teacher. Starting the tutor makes a missing folder.
+- A save replaces only a version of the learner's file that was read or written since they signed
+  in. Any other, such as a file that turns up after they signed in as new or an older backup, is
+  left untouched, and their next sign-in opens it. Their new work is then unsaved, even if it had
+  been saved before that file took its place. They're told at their next step, or in place of being
+  signed out.
 - `--notes` prints each note as it was last saved, so an older note follows these rules only from
   that learner's next save.
 - A learner whose work is saved is signed out after ten minutes with no key. A name or a message

@@ -25,6 +25,7 @@ pub fn App.sign_in(edit self, name: Name) {
 }
 
 pub fn App.confirm(edit self) {
+  @records.check_folder()
   if @sitting is :confirming(learner, _) { @sitting = :working(learner) }
 }
 
@@ -41,8 +42,13 @@ fn App.save(edit self) {
   @records.save(learner) catch e { @save_failure = "{e}" }
 }
 
+// Saves again if the latest save failed, or if another file has since taken its place.
 pub fn App.retry_save(edit self) {
-  if @save_failure is not none { @save() }
+  :working(learner) = @sitting else return
+
+  // A file that can't be read just now still holds what was saved, as far as anyone knows.
+  is_displaced = @records.is_displaced(learner.name) catch _ { false }
+  if @save_failure is not none or is_displaced { @save() }
 }
 
 // This drops any work that isn't saved.

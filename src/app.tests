@@ -8,7 +8,7 @@ with Fs, Disk, FileInfo, FileControl = FakeDisk.new()
 fn answer_count(learner: Learner) -> Int { learner.lessons.sum(lesson => lesson.check.size) }
 
 test "whatever the disk does, what's said to be saved is kept, and the note matches the place" {
-  records = Records { folder: ".", local_zone: Zone.new_utc() }
+  var records = Records(".", Zone.new_utc())
   var app = App(records, random.new(0)), said_saved = 0
   app.sign_in("Ann")
   app.confirm()
@@ -30,6 +30,6 @@ test "whatever the disk does, what's said to be saved is kept, and the note matc
 test "a note has the classroom's date" {
   // The simulated clock starts on 1 March, just after 09:00 UTC.
   hawaii = zone.parse_posix("HST10") else panic("not a zone")
-  Records { folder: ".", local_zone: hawaii }.save(Learner("Ann"))
+  Records(".", hawaii).save(Learner("Ann"))
   expect read_note("ann.json")[0] == "Ann, last worked on 2027-02-28"
 }

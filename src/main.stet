@@ -33,6 +33,9 @@ claim never uses diagnosis.suspects except [
   diagnosis.is_check_over,
 ]
 
+// Only `Records.save` writes a learner's file, and it has claims that say what it may replace.
+claim never uses files except [files.read, io.make_private_folders, io.lock, Records.save]
+
 // Finds the faulty method behind a learner's wrong answers with fractions.
 data Options {
   notes: Bool,        // print the notes for the teacher, and exit
@@ -75,7 +78,7 @@ fn tutor(folder: Path) -> u8 {
     return io.report(1, "fraction_tutor: it's already open for this class, in another window")
   }
 
-  records = Records { folder, local_zone: zone.local(system.time_zone()) }
+  records = Records(folder, zone.local(system.time_zone()))
   var state = State(App(records, random.new(Random.bytes(8).load_le64(0))))
   ending = run_on_screen(edit state) catch e {
     return io.report(1, "fraction_tutor: can't use the terminal: {e}")

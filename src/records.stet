@@ -1,7 +1,9 @@
 // The class's folder has one file for each learner. The note and the place share that file, so a
 // power cut can't leave one newer than the other.
+import file_changes { Snapshot }
 import io
 import json { Json }
+import sha256 { sha256 }
 import time
 import zone { Zone }
 import ./learner { Learner, Name, key_of }
@@ -17,40 +19,104 @@ pub proof fn reads_back(note: List<Text>, learner: Learner) {
   claim json.decode_saved<Record>(json.encode(record)) == record
 }
 
-// `local_zone` is for the date on a note.
-pub data Records { folder: Path, local_zone: Zone }
+pub type Records {
+  folder: Path,
+  local_zone: Zone,  // for the date on a note
+  // A digest of each version of the learner's file that's been read or written since it was loaded.
+  // Any of them may come back, if the file is moved away and put back.
+  seen: Set<[u8; 32]> = Set(),
+  has_saved: Bool = false,
+}
+
+pub fn Records.new(take folder: Path, take local_zone: Zone) -> Records {
+  Records { folder, local_zone }
+}
 
 fn Records.file_of(self, name: Name) -> Path { "{@folder}/{key_of(name)}.json" }
 
-// Returns none for a learner who has no file. A file that can't be read is a failure, since
-// starting that learner afresh would overwrite it.
-pub fn Records.load(self, name: Name) -> Learner? {
-  claim if succeeds and result is none { io.read failed io.Error { reason: :missing, .. } }
+// Without the folder, there's no telling who is new.
+pub fn Records.check_folder(self) {
+  claim if succeeds { io.exists returned true }
 
-  contents = io.read(@file_of(name)) catch io.Error { reason: :missing, .. } { return none }
+  if not io.exists(@folder) { fail Trouble.no_folder }
+}
+
+// Returns none for a learner who has no file. A file that can't be read is a failure, since that
+// learner isn't new.
+pub fn Records.load(edit self, name: Name) -> Learner? {
+  claim if succeeds and result is none {
+    io.read failed io.Error { reason: :missing, .. } and Records.check_folder returned _
+  }
+
+  // What an earlier sitting saw doesn't count, since this learner's work doesn't build on it.
+  claim every digest in @seen {
+    any io.read(_, _) returned contents { digest == sha256(contents) }
+  }
+
+  (@seen, @has_saved) = (Set(), false)
+  contents = io.read(@file_of(name)) catch io.Error { reason: :missing, .. } {
+    @check_folder()
+    return none
+  }
+
   learner = json.decode_saved<Record>(contents).learner
-  if key_of(learner.name) != key_of(name) { fail WrongLearner {} }
+  if key_of(learner.name) != key_of(name) { fail Trouble.wrong_learner }
+  @seen.add(sha256(contents))
   learner
 }
 
-// Someone has renamed or copied a file. Saving its learner would overwrite the original.
-pub data WrongLearner {}
+pub type Trouble =
+  | no_folder
+  // Someone has renamed or copied a file. Saving its learner would overwrite the original.
+  | wrong_learner
+  | unread_work
 
-pub WrongLearner is Shown {
-  fn text(self) -> LogLine { "the file has another learner's name in it" }
+pub Trouble is Shown {
+  fn text(self) -> LogLine {
+    match self {
+      :no_folder => "the class folder is missing"
+      :wrong_learner => "the file has another learner's name in it"
+      :unread_work => "other work has turned up under this name"
+    }
+  }
 }
 
-pub fn Records.save(self, learner: Learner) {
+fn Records.is_unread(self, found: Snapshot) -> Bool {
+  found.bytes is some(contents) and not @seen.has(sha256(contents))
+}
+
+pub fn Records.save(edit self, learner: Learner) {
   // A save that succeeds has written this learner, with a note on that same work.
-  claim if succeeds { io.save returned _ }
-  claim before io.save(_, contents, _) {
+  claim if succeeds { Snapshot.replace_if_unchanged returned _ }
+  claim before Snapshot.replace_if_unchanged(_, _, contents, _) {
     any today: time.Date {
       json.spells(contents, Record { note: note_on(learner, today), learner })
     }
   }
 
+  // It replaces nothing that hasn't been read or written here since the learner signed in.
+  claim before Snapshot.replace_if_unchanged(found, _, _, _) {
+    if found.bytes is some(replaced) { (old @seen).has(sha256(replaced)) }
+  }
+
+  claim never uses files except [files.read, Snapshot.replace_if_unchanged]
+
+  file = @file_of(learner.name)
+  found = file_changes.snapshot(file)
+  if @is_unread(found) { fail Trouble.unread_work }
+
   today = @local_zone.to_local(Clock.now()).date
-  io.save(@file_of(learner.name), json.encode(Record { note: note_on(learner, today), learner }))
+  contents = json.encode(Record { note: note_on(learner, today), learner })
+
+  // This comes first, because a save that fails may still have replaced the file.
+  @seen.add(sha256(contents))
+  found.replace_if_unchanged(file, contents)
+  @has_saved = true
+}
+
+// Returns whether another file has taken the place of the work that was saved since loading.
+pub fn Records.is_displaced(self, name: Name) -> Bool {
+  @has_saved and @is_unread(file_changes.snapshot(@file_of(name)))
 }
 
 // Returns the names of the learners' files, in order.

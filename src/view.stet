@@ -1,5 +1,6 @@
 // The frame around every screen, signing in, and the menu.
 import io
+import json
 import unicode
 import extra/term_ui as ui
 import extra/tui { Style }
@@ -8,6 +9,7 @@ import ./learner { Learner, Refusal, longest_name, name_from }
 import ./lesson { Lesson }
 import ./lesson_view { Marked }
 import ./problem { Operation }
+import ./records { Trouble }
 import ./widgets { caution, is_letter_pressed, key_line, page, strong }
 
 const retry_interval = 5s
@@ -60,7 +62,7 @@ fn sign_out_when_idle(edit state: State) {
   })
 
   // Each key renames the timer, which starts it again.
-  if ui.after("idle {state.keys_pressed}", idle_limit) { sign_out(edit state) }
+  if ui.after("idle {state.keys_pressed}", idle_limit) { sign_out_if_saved(edit state) }
 }
 
 fn ask_name(edit state: State) {
@@ -97,7 +99,14 @@ fn enter_name(edit state: State) {
   }
 
   (state.typed_name, state.name_problem) = ("", "")
-  state.app.sign_in(name) catch e {
+  sign_in_by(edit state, (edit app) => app.sign_in(name))
+}
+
+// Takes a step of signing in, and goes back to the welcome if it fails.
+fn sign_in_by(edit state: State, step: fn(edit App) fails io.Error | json.Error | Trouble) {
+  step(edit state.app) catch e {
+    sign_out(edit state)
+
     // The next learner may see this, so it leaves out the name, and the file's too.
     reason = if e is io.Error(failure) { "{failure.reason}" } else { "{e}" }
     state.name_problem = "I can't open the work for that name. Please show your teacher: {reason}"
@@ -132,7 +141,7 @@ fn confirm_name(edit state: State, learner: Learner, is_new: Bool) {
   }
 
   key_line([("Y", "yes"), ("N", "no, go back")])
-  if is_letter_pressed('Y') { state.app.confirm() }
+  if is_letter_pressed('Y') { sign_in_by(edit state, (edit app) => app.confirm()) }
   if is_letter_pressed('N') { state.app.sign_out() }
 }
 
@@ -158,10 +167,12 @@ fn work(edit state: State, learner: Learner) {
     menu(edit state, learner)
   }
 
-  if is_letter_pressed('Q') {
-    state.app.retry_save()
-    if state.app.save_failure is none { sign_out(edit state) }
-  }
+  if is_letter_pressed('Q') { sign_out_if_saved(edit state) }
+}
+
+fn sign_out_if_saved(edit state: State) {
+  state.app.retry_save()
+  if state.app.save_failure is none { sign_out(edit state) }
 }
 
 fn sign_out(edit state: State) {

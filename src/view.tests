@@ -13,7 +13,7 @@ import ./records { Records, read_note }
 
 with Fs, Disk, FileInfo, FileControl = FakeDisk.new()
 
-fn records(folder: Path = ".") -> Records { Records { folder, local_zone: Zone.new_utc() } }
+fn records(folder: Path = ".") -> Records { Records(folder, Zone.new_utc()) }
 
 type Computer { state: State, session: ui.Session }
 
@@ -632,6 +632,7 @@ test "after any check and any habit in practice, the result names what the note 
   for checked in checked_learners(habit.operation, edit rng) {
     var learner = copy checked
     for _ in 0..8 { learner.answer_by(habit, edit rng) }
+    io.remove("ann.json")
     records().save(learner)
     expect note().contains("Mistake in practice: {habit_of(habit)}.")
 
