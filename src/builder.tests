@@ -237,3 +237,15 @@ test "the correct choice is spread over the four places" {
 
   expect counts.all(count => count >= 30)
 }
+
+test "keeping to one letter confirms a mistake in at most 50 checks of 1,000" {
+  set_time_limit(120s)
+  letter = each(0..choice_count)
+  var confirmed = 0
+  for seed in 0..1000 {
+    answers = take_check(Operation.all[seed % 8], seed, (_, _) => letter)
+    if finding_from(answers) is :confirmed(_) { confirmed += 1 }
+  }
+
+  expect confirmed <= 50
+}
