@@ -1,5 +1,6 @@
 import ./helpers { answer_by, checked_lesson, practice_by }
 import ./mistake { mistakes_in }
+import ./question { choice_count }
 
 test "a check leads to its result, the steps for a missed problem, and an offer of practice" {
   var rng = random.new(0), lesson = checked_lesson(:add, :add_across, edit rng)
@@ -111,4 +112,47 @@ test "a new check doesn't ask a problem whose answer the learner has just been s
   lesson.apply(:check_again, edit rng)
   while lesson.stage is :checking(_) { answer_by(none, edit lesson, edit rng) }
   expect lesson.check.filter(answer => seen.has(answer.question.problem)).is_empty()
+}
+
+// Says what a choice is to the tutor, in ways that its letter mustn't give away.
+fn roles_of(position: Position, question: Question, answers: [Answer]) -> List<Text> {
+  if question.problem.has_value(question.choices[position]) { return ["correct"] }
+  giving = Mistake.all.filter(mistake => question.choice_for(mistake) == position)
+  rank = suspects(answers).find_where(mistake => giving.has(mistake))
+  giving.map(mistake => "{mistake}") + [rank.map(it => "suspect {it}") else "not suspected"]
+}
+
+// A fair deal goes over this chi-square about once in 700,000 times.
+fn is_lopsided(counts: [Int; choice_count]) -> Bool {
+  total = counts.sum()
+  counts.sum(count => (choice_count * count - total).pow(2)) > 30 * choice_count * total
+}
+
+test "in checks and practice, a letter says nothing of whether a choice is correct or suspected" {
+  set_time_limit(120s)
+  (operation, in_practice) = (each(Operation.all), each(false, true))
+  methods = mistakes_in(operation).map(mistake => some(mistake)) + [none]
+  var rng = random.new(0), counts = Map<Text, [Int; choice_count]>()
+  for _ in 0..150 {
+    var lesson = if in_practice {
+      checked_lesson(operation, none, edit rng)
+    } else {
+      Lesson(operation, edit rng)
+    }
+
+    for _ in 0..5 {
+      while lesson.stage is not :checking(_) | :practicing(_) { lesson.apply(:go_on, edit rng) }
+      (:checking(question) | :practicing(question)) = lesson.stage else panic("no question")
+      for position in 0..choice_count {
+        for role in roles_of(position, question, lesson.check + lesson.practice) {
+          counts.get_or_insert(role, [0; choice_count])[position] += 1
+        }
+      }
+
+      answer_by(methods[rng.below(methods.size)], edit lesson, edit rng)
+    }
+  }
+
+  expect counts.size == methods.size + 4
+  expect counts.entry_list().first_where(entry => is_lopsided(entry.value)) is none
 }
