@@ -30,6 +30,8 @@
     with the answer that I really gave.
 14. The answer that my note calls correct is correct.
 15. The tutor never replaces saved work that it hasn't read.
+16. Whichever letter I keep pressing, I'm no likelier to be given a habit than if I guessed at
+    random.
 
 ## Other rules
 - A check says nothing about right or wrong until it's over, so that it sees the learner's own
@@ -40,6 +42,8 @@
 - A problem has three wrong choices, which go to the three suspects that fit the most answers. Any
   other suspect waits its turn, and stays under suspicion meanwhile. Choices that the suspects leave
   free go to the mistakes that have gone longest without one.
+- The four choices are put under their letters at random, in checks and in practice. That order is
+  saved with the learner's place.
 - A suspect is confirmed when it's been picked four more times than it's been passed over, and two
   of those answers fit no other mistake.
 - A check ends when a mistake is confirmed, after three correct answers in a row with no suspect

@@ -6,7 +6,7 @@ import ./diagnosis { suspects }
 import ./fraction { Fraction }
 import ./mistake { Mistake, mistakes_in }
 import ./problem { Operation, Problem, every_problem }
-import ./question { Answer, Position, Question, choice_count, has_three_different, wrong_count }
+import ./question { Answer, Question, has_three_different, wrong_count }
 
 // This keeps the arithmetic easy, so that a wrong answer comes from the method and not the numbers.
 const max_common_bottom = 24
@@ -54,12 +54,7 @@ spec fn fills_choices(operation: Operation, leading: [Mistake], others: [Mistake
 
 // Returns none unless the question singles out all of `leading`. Any choices that are left go to
 // the first of `others`.
-fn question_separating(
-  problem: Problem,
-  leading: [Mistake],
-  others: [Mistake],
-  correct_at: Position,
-) -> Question? {
+fn question_separating(problem: Problem, leading: [Mistake], others: [Mistake]) -> Question? {
   claim if result is some(question) {
     question.problem == problem and every mistake in leading { singles_out(question, mistake) }
   }
@@ -70,7 +65,7 @@ fn question_separating(
 
   mistakes = leading + others
   spec is_sure = tells_all_apart(problem) and fills_choices(problem.operation, leading, others)
-  question = try Question.of(problem, mistakes, correct_at)
+  question = try Question.of(problem, mistakes)
   prove every mistake in leading {
     if is_sure { singles_out(question, mistake) }
   } by {
@@ -85,7 +80,6 @@ fn questions_separating(
   operation: Operation,
   leading: [Mistake],
   others: [Mistake],
-  edit rng: random.Rng,
 ) -> List<Question> {
   claim every question in result {
     question.problem.operation == operation and is_friendly(question.problem)
@@ -119,9 +113,7 @@ fn questions_separating(
     }
 
     if not is_friendly(problem) { continue }
-    if question_separating(problem, leading, others, rng.below(choice_count)) is some(question) {
-      questions.push(question)
-    }
+    if question_separating(problem, leading, others) is some(question) { questions.push(question) }
   }
 
   questions
@@ -186,10 +178,15 @@ pub fn next_question(
   others = longest_waiting_first(operation, answers, edit rng)
   prove has_three_different(others)
   prove fills_choices(operation, leading, others)
-  candidates = questions_separating(operation, leading, others, edit rng)
+  candidates = questions_separating(operation, leading, others)
   untried = others.filter(mistake => last_offered(answers, mistake) < 0)
   suitable = preferred(operation, candidates, asked, others[0], edit rng)
-  question = best_of(suitable, asked, untried, edit rng)
+  best = best_of(suitable, asked, untried, edit rng)
+  question = best.shuffled(edit rng)
+  prove every mistake in leading { singles_out(question, mistake) } by {
+    singles_out_in_any_order(best, question, mistake)
+  }
+
   proof singling_out_separates(question, suspected)
   question
 }

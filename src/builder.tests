@@ -1,6 +1,7 @@
 // Simulated learners take whole checks.
 import ./diagnosis { Finding, finding_from, is_check_over, longest_check }
 import ./helpers { answer_of, pick_by, problem_of }
+import ./question { Position, choice_count }
 
 fn question_after(operation: Operation, answers: [Answer], edit rng: random.Rng) -> Question {
   next_question(operation, answers, answers.map(answer => answer.question.problem), edit rng)
@@ -30,12 +31,11 @@ fn take_check(
 test "any three mistakes can be separated, by enough problems for a whole check" {
   operation = each(Operation.all)
   mistakes = mistakes_in(operation)
-  var rng = random.new(0)
   for i in 0..mistakes.size {
     for j in 0..i {
       for k in 0..j {
         leading = [mistakes[i], mistakes[j], mistakes[k]]
-        expect questions_separating(operation, leading, mistakes, edit rng).size >= longest_check
+        expect questions_separating(operation, leading, mistakes).size >= longest_check
       }
     }
   }
@@ -66,7 +66,7 @@ test "two habits with mixed numbers that give one value share a choice, and get 
 
 // Picks the answer of the first of these mistakes, on a problem where all their answers differ.
 fn answer_among(offered: [Mistake]) -> Answer {
-  question = Question.of(problem_of("3/4 + 1/6"), offered, 0) else panic("too few choices")
+  question = Question.of(problem_of("3/4 + 1/6"), offered) else panic("too few choices")
   Answer { question, picked: question.choice_for(offered[0]) }
 }
 
@@ -190,8 +190,7 @@ test "a problem is repeated only when no new one would separate the suspects" {
     question = question_after(:subtract, answers, edit rng)
     if times_asked(answers, question.problem) > 0 {
       repeats += 1
-      possible =
-        questions_separating(:subtract, suspects(answers), mistakes_in(:subtract), edit rng)
+      possible = questions_separating(:subtract, suspects(answers), mistakes_in(:subtract))
       expect possible.all(other => times_asked(answers, other.problem) > 0)
 
       // Each of the others has been asked since this one last was.
@@ -248,4 +247,19 @@ test "keeping to one letter confirms a mistake in at most 50 checks of 1,000" {
   }
 
   expect confirmed <= 50
+}
+
+test "a learner who adds the bottoms finds that answer, and the correct one, under every letter" {
+  var questions = List<Question>()
+  for seed in 0..250 {
+    answers = take_check(:add, seed, (question, _) => pick_by(:add_across, question))
+    questions += answers.filter(answer => answer.fits(:add_across)).map(answer => answer.question)
+  }
+
+  expect questions.size == 1000
+  for method in [some(Mistake.add_across), none] {
+    for letter in 0..choice_count {
+      expect 200 <= questions.count(question => pick_by(method, question) == letter) <= 300
+    }
+  }
 }

@@ -52,6 +52,13 @@ proof fn own_answer_singles_out(question: Question, mistake: Mistake) {
   claim singles_out(question, mistake)
 }
 
+proof fn singles_out_in_any_order(question: Question, shuffled: Question, mistake: Mistake) {
+  require singles_out(question, mistake),
+    shuffled.problem == question.problem,
+    is_permutation(shuffled.choices, question.choices)
+  claim singles_out(shuffled, mistake)
+}
+
 proof fn singling_out_separates(question: Question, suspected: [Mistake]) {
   require every mistake in suspected.first_items(3) { singles_out(question, mistake) },
     every mistake: Mistake { suspected.count_of(mistake) <= 1 }

@@ -44,7 +44,7 @@ pub fn simplest_form(number: Fraction) -> Fraction {
 // Offers the answers of the first mistakes in the table, with the correct choice first.
 pub fn question_of(text: Str) -> Question {
   problem = problem_of(text)
-  Question.of(problem, mistakes_in(problem.operation), 0) else panic("too few choices for {text}")
+  Question.of(problem, mistakes_in(problem.operation)) else panic("too few choices for {text}")
 }
 
 // Reads an answer such as "1/2 + 1/3 = 2/5", or "1/2 + 1/3 = ?" for none of the choices.

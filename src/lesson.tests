@@ -153,6 +153,7 @@ test "in checks and practice, a letter says nothing of whether a choice is corre
     }
   }
 
-  expect counts.size == methods.size + 4
+  expect ["correct", "suspect 0", "suspect 1", "not suspected"].all(role => counts.has(role))
+  expect mistakes_in(operation).all(mistake => counts.has("{mistake}"))
   expect counts.entry_list().first_where(entry => is_lopsided(entry.value)) is none
 }

@@ -83,8 +83,9 @@ test "a check draws each problem, and says the same whatever was picked before" 
   expect draws(second, line)
 }
 
-test "the result lists each problem with what was picked and what was correct" {
-  var lesson = new_lesson(), screen = ""
+// Returns the rows that it found on the screen.
+fn expect_result_rows(seed: Int) -> Text {
+  var rng = random.new(seed), lesson = Lesson(:add, edit rng), screen = ""
   while lesson.stage is :checking(_) {
     screen = press(edit lesson, answer_keys[lesson.check.size % answer_keys.size])
   }
@@ -103,6 +104,11 @@ test "the result lists each problem with what was picked and what was correct" {
   }
 
   expect squeezed(screen).contains(rows)
+  rows
+}
+
+test "the result lists each problem with what was picked and what was correct" {
+  rows = [0, 1, 2, 3, 4].map(seed => expect_result_rows(seed)).join("")
   expect rows.contains("right") and rows.contains("none") and rows.contains(" = ")
 }
 
@@ -360,11 +366,14 @@ test "a narrow terminal lists the choices, so that none is cut off" {
 }
 
 test "the widest choice is boxed in a standard terminal, and is never cut off in a narrower one" {
-  question = Question.of(
-    problem_of("5 7/8 + 5 5/6"),
-    mistakes_in(:add_mixed),
-    each(0..choice_count),
-  ) else panic("too few choices")
+  in_order =
+    Question.of(problem_of("5 7/8 + 5 5/6"), mistakes_in(:add_mixed)) else panic("too few choices")
+  correct_at = each(0..choice_count)
+  var rng = random.new(0), question = in_order
+  while question.choices[correct_at] != in_order.choices[0] {
+    question = in_order.shuffled(edit rng)
+  }
+
   columns = each(40..=80)
   var session = ui.Session.new((columns, 24)), marked: Marked = :nothing
   frame = session.render((edit provider) => with ui.View = edit provider {

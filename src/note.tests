@@ -29,19 +29,19 @@ test "a note gives the mistake, its evidence, the practice and the place" {
   learner.open(:multiply, edit rng)
   learner.work(none, 3, edit rng)
   learner.open(:divide, edit rng)
-  learner.work(:divide_flip_both, 1, edit rng)
+  learner.work(:divide_without_flip, 1, edit rng)
   expect note_on(learner, today) == [
     "Ann, last worked on 2027-01-07",
     "  Adding: 0 of 4 right in the check.",
     "    Mistake: adding the bottom numbers together.",
-    "    It fits 4 of the answers, such as 2/3 + 1/4 = 3/7.",
+    "    It fits 4 of the answers, such as 1/2 + 2/3 = 3/5.",
     "    Practice: 2 of 3 right.",
-    "    Last missed: 1/2 + 8/9, picked 9/11, correct 25/18.",
+    "    Last missed: 7/8 + 1/2, picked 8/10, correct 11/8.",
     "    Habit behind it: adding the bottom numbers together.",
     "  Multiplying: 3 of 3 right in the check.",
     "    No pattern of mistakes.",
     "  Dividing: the check isn't finished.",
-    "    Last missed: 8/9 ÷ 1/3, picked 27/8, correct 8/3.",
+    "    Last missed: 1/2 ÷ 5/6, picked 5/12, correct 3/5.",
     "  Place: Dividing, problem 2 of the check.",
   ]
 }
@@ -114,7 +114,7 @@ test "a new check keeps two possible mistakes in their order, until the note nam
   expect describe(lesson).1[2..] == [
     "Mistake in practice: cross-multiplying.",
     first,
-    "Last missed: 7/8 × 1/2, picked 14/8, correct 7/16.",
+    "Last missed: 7/10 × 1/2, picked 14/10, correct 7/20.",
     "Habit behind it: cross-multiplying.",
   ]
 }
@@ -236,7 +236,7 @@ fn model_habits_behind(miss: Answer, lesson: Lesson, details: [Text]) -> List<Mi
 test "whichever problem is missed, the note has its correct answer, simplified" {
   operation = each(Operation.all)
   for problem in every_problem(operation) {
-    question = Question.of(problem, mistakes_in(operation), 0) else continue
+    question = Question.of(problem, mistakes_in(operation)) else continue
     expect miss_line(Answer { question, picked: none })
       == "Last missed: {problem}, picked none, correct {model_correct(problem)}."
   }
@@ -356,8 +356,8 @@ test "a note gives the place at each stage" {
     "Multiplying, problem 2 of the check",
     "Multiplying, problem 3 of the check",
     "Multiplying, the check's result",
-    "Multiplying, step 1 of 2/5 × 1/5",
-    "Multiplying, step 2 of 2/5 × 1/5",
+    "Multiplying, step 1 of 4/5 × 3/5",
+    "Multiplying, step 2 of 4/5 × 3/5",
     "Multiplying, ready to practice",
     "Multiplying, practice",
     "Multiplying, practice",

@@ -1,5 +1,6 @@
 // A question is a problem with its choices, and an answer is what the learner did with one.
 import json { Json }
+import random
 import ./fraction { Fraction }
 import ./mistake { Mistake, gives_one_value }
 import ./problem { Problem, value_is_unique }
@@ -33,14 +34,14 @@ pub spec fn has_three_different(mistakes: [Mistake]) -> Bool {
 }
 
 // Makes the wrong choices from the first of `mistakes` that give different answers. Returns none if
-// they give too few.
-pub fn Question.of(problem: Problem, mistakes: [Mistake], correct_at: Position) -> Question? {
+// they give too few. The correct choice comes first, so shuffle a question before it's asked.
+pub fn Question.of(problem: Problem, mistakes: [Mistake]) -> Question? {
   claim if result is some(question) { question.problem == problem }
 
   // Every choice but the correct one is written just as some mistake leaves it.
   claim if result is some(question) {
     every position, choice in question.choices {
-      if position == correct_at {
+      if position == 0 {
         problem.has_value(choice)
       } else {
         any mistake in mistakes { mistake.wrong_answer(problem) == choice }
@@ -83,9 +84,16 @@ pub fn Question.of(problem: Problem, mistakes: [Mistake], correct_at: Position) 
   proof value_is_unique(problem, solution, second)
   proof value_is_unique(problem, solution, third)
   prove not first.equals(solution) and not second.equals(solution) and not third.equals(solution)
-  var choices = [solution, first, second, third]
-  choices.swap(0, correct_at)
-  Question { problem, choices }
+  Question { problem, choices: [solution, first, second, third] }
+}
+
+// Every order is equally likely, so a choice's letter says nothing about it.
+pub fn Question.shuffled(self, edit rng: random.Rng) -> Question {
+  claim result.problem == @problem and is_permutation(result.choices, @choices)
+
+  var choices = @choices
+  rng.shuffle(edit choices)
+  Question { problem: @problem, choices }
 }
 
 // Returns the choice that someone who makes this mistake would pick, if it's there and it's wrong.

@@ -11,18 +11,19 @@ test "mistakes that give one answer share a choice" {
 }
 
 test "a problem with too few wrong answers makes no question" {
-  expect Question.of(problem_of("1/5 + 2/5"), mistakes_in(:add), 0) is none
+  expect Question.of(problem_of("1/5 + 2/5"), mistakes_in(:add)) is none
 }
 
-test "the correct choice goes where it's put, and each other one comes from a mistake" {
+test "the correct choice starts first, each other comes from a mistake, and shuffling keeps them" {
   operation = each(Operation.all)
-  correct_at = each(0..choice_count)
   mistakes = mistakes_in(operation)
+  var rng = random.new(0)
   for problem in every_problem(operation) {
-    question = Question.of(problem, mistakes, correct_at) else continue
+    question = Question.of(problem, mistakes) else continue
+    shuffled = question.shuffled(edit rng)
     for position, choice in question.choices {
-      expect problem.has_value(choice) == (position == correct_at)
-      expect mistakes.any(mistake => mistake.gives(problem, choice)) == (position != correct_at)
+      expect problem.has_value(choice) == (position == 0) and shuffled.choices.has(choice)
+      expect mistakes.any(mistake => mistake.gives(problem, choice)) == (position != 0)
     }
   }
 }
