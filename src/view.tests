@@ -5,10 +5,10 @@ import random
 import system { FakeDisk }
 import time
 import zone { Zone }
-import ./helpers { answer_of, is_cut_off, pick_by }
+import ./helpers { answer_of, is_cut_off, pick_by, problem_of }
 import ./mistake { Mistake, habit_of, mistakes_in }
 import ./note { note_on }
-import ./question { Answer, choice_count }
+import ./question { Answer, Question, choice_count }
 import ./records { Records, read_note }
 
 with Fs, Disk, FileInfo, FileControl = FakeDisk.new()
@@ -358,10 +358,11 @@ test "a habit in adding fractions isn't held against adding mixed numbers" {
 }
 
 // Goes on to the next problem, puts another in its place and answers that, as in "1/2 + 1/3 = 2/5".
-fn Computer.answer_given(edit self, text: Str) {
+fn Computer.answer_given(edit self, text: Str) { @give(answer_of(text)) }
+
+fn Computer.give(edit self, answer: Answer) {
   while @lesson().stage is not :checking(_) | :practicing(_) { _ = @press("\r") }
   (:checking(question) | :practicing(question)) = @lesson().stage else panic("no question")
-  answer = answer_of(text)
 
   // Only a file can set a lesson's question.
   key = if @lesson().stage is :checking(_) { `"checking":` } else { `"practicing":` }
@@ -511,6 +512,39 @@ test "no habit is behind a miss in practice while the result says that the metho
   _ = computer.answer("RR")
   expect computer.press("r").contains("Your method looks right")
   expect note().contains("Last missed: 1/3 + 1/4") and not names_a_mistake(note())
+}
+
+const larger_bottom = "multiplying the tops and keeping the larger bottom"
+const missed_two_fourths = "Last missed: 2/3 × 1/4, picked 2/4, correct 1/6."
+
+test "no habit is behind the last miss of a check that confirms nothing, even a possible one" {
+  is_possible = each(false, true)
+  other: Mistake = if is_possible { :multiply_common_bottom } else { :multiply_larger_bottom }
+  offered = [:multiply_crosswise, :multiply_added_bottoms, other]
+  question = Question.of(problem_of("1/4 × 1/6"), offered) else panic("too few choices")
+
+  var computer = Computer()
+  _ = computer.press("Cy\ry3")
+  computer.answer_given("1/2 × 3/5 = 3/5")
+  for picked in [some(0), none, 0, none, 0, none] { computer.give(Answer { question, picked }) }
+  computer.answer_given("2/3 × 1/4 = 2/4")
+
+  lines = read_note("cy.json").map(line => line.trim())
+  expect lines[2].starts_with("No mistake was confirmed")
+  expect lines.has("Possible: {larger_bottom}.") == is_possible
+  expect lines.last_items(2) == [missed_two_fourths, "Place: Multiplying, the check's result."]
+}
+
+test "the habit that a check confirms is behind its last miss" {
+  var computer = Computer()
+  _ = computer.press("Di\ry3")
+  for answer in ["1/2 × 3/5 = 3/5", "1/2 × 1/3 = 1/3", "3/4 × 1/5 = 3/5", "2/3 × 1/4 = 2/4"] {
+    computer.answer_given(answer)
+  }
+
+  lines = read_note("di.json").map(line => line.trim())
+  expect lines[2] == "Mistake: {larger_bottom}."
+  expect lines[4..6] == [missed_two_fourths, "Habit behind it: {larger_bottom}."]
 }
 
 // The release before notes had a missed problem saved this, after N for 2/3 + 1/4.
