@@ -188,6 +188,11 @@ fn is_named(lesson: Lesson, mistake: Mistake) -> Bool {
 }
 
 fn miss_lines(lesson: Lesson) -> List<Text> {
+  // A habit here reads as a finding, so it has to be one that the check or the practice confirmed.
+  claim before habit_of(habit) {
+    lesson.finding() == :confirmed(habit) or current_habit(lesson.practice) == habit
+  }
+
   claim not result.has(all_clear)
   claim if lesson.last_miss() is some(miss) {
     result.first() == miss_line(miss)

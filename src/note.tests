@@ -222,14 +222,8 @@ fn model_miss(lesson: Lesson, details: [Text]) -> List<Text> {
 
 fn model_habits_behind(miss: Answer, lesson: Lesson, details: [Text]) -> List<Mistake> {
   giving = mistakes_in(lesson.operation).filter(mistake => miss.fits(mistake))
-  confirmed = ["Mistake", "Mistake in practice"].flat_map(
+  ["Mistake", "Mistake in practice"].flat_map(
     label => giving.filter(it => details.has("{label}: {habit_of(it)}."))
-  )
-  looks_right = details.has("No pattern of mistakes.")
-    and not details.any(line => line.starts_with("Mistake in practice"))
-  if confirmed.size > 0 or giving.size > 1 or looks_right { return confirmed }
-  giving.filter(
-    it => [lesson.check, lesson.practice].any(run => run.count(answer => answer.fits(it)) > 1)
   )
 }
 
