@@ -1,11 +1,7 @@
 # Notes
 
 ## Open questions
-- Should "Habit behind it" wait for more than one answer? The ticket asks for it under any miss that
-  a habit gives. But the spec never reports a mistake on one answer (rule 2), so a first slip gets
-  "Last missed" alone. Rules 3 and 10 also hold the line back, as the rule on it below says.
-  Anywhere else it's given, even if the habit isn't confirmed, so it can follow "No mistake was
-  confirmed". The owner may prefer it only for confirmed habits, as in the learner's feedback.
+None.
 
 ## Rules that must always hold
 1. Every problem has exactly one choice with the correct value, and no two choices are equal,
@@ -70,10 +66,8 @@
   in its practice wasn't the correct one. Later right answers leave it there, and a new check clears
   it. The picked answer is as its method leaves it, or "none" after N. The correct one is in lowest
   terms, or with mixed numbers in simplest form.
-- "Habit behind it" follows, with the confirmed habit that gives the picked answer. Failing that, it
-  has the only habit that gives it (rule 3), if that fits two answers of the current check or two of
-  its practice (rule 2), and the learner's result doesn't say that their method looks right
-  (rule 10). Otherwise there's no such line. Answers from before a new check don't count.
+- "Habit behind it" follows only if a habit that the lesson's lines have as "Mistake" or "Mistake in
+  practice" gives the picked answer. If both do, it's the check's.
 - The note has the lessons on fractions and then those on mixed numbers, each in the order that they
   were started.
 - A problem has two different numbers, with fractions that are proper and in lowest terms, and a

@@ -53,7 +53,7 @@ fn lead(answers: [Answer], mistake: Mistake) -> Int {
   fit_count(answers, mistake) - answers.count(answer => answer.passes_over(mistake))
 }
 
-pub fn fits_only(answer: Answer, mistake: Mistake) -> Bool {
+fn fits_only(answer: Answer, mistake: Mistake) -> Bool {
   claim result == every other: Mistake { answer.fits(other) == (other == mistake) }
 
   Mistake.all.all(other => answer.fits(other) == (other == mistake))

@@ -1,6 +1,6 @@
 // The short note for the teacher.
 import time
-import ./diagnosis { Finding, current_habit, finding_from, fit_count, fits_only }
+import ./diagnosis { Finding, current_habit, finding_from, fit_count }
 import ./fraction { Fraction }
 import ./learner { Learner }
 import ./lesson { Lesson }
@@ -196,7 +196,7 @@ fn miss_lines(lesson: Lesson) -> List<Text> {
   claim not result.has(all_clear)
   claim if lesson.last_miss() is some(miss) {
     result.first() == miss_line(miss)
-      and if habit_to_name(lesson, miss) is some(habit) {
+      and if lesson.habit_behind(miss) is some(habit) {
         result.size == 2 and result[1] == "Habit behind it: {habit_of(habit)}."
       } else {
         result.size == 1
@@ -206,44 +206,8 @@ fn miss_lines(lesson: Lesson) -> List<Text> {
   }
 
   miss = lesson.last_miss() else return []
-  habit = habit_to_name(lesson, miss) else return [miss_line(miss)]
+  habit = lesson.habit_behind(miss) else return [miss_line(miss)]
   [miss_line(miss), "Habit behind it: {habit_of(habit)}."]
-}
-
-fn habit_to_name(lesson: Lesson, miss: Answer) -> Mistake? {
-  // The habit gives the answer that was picked, and isn't named because of that answer alone.
-  claim if result is some(habit) {
-    miss.fits(habit)
-      and (fit_count(lesson.check, habit) >= 2 or fit_count(lesson.practice, habit) >= 2)
-  }
-
-  // Until one of them is confirmed, the teacher isn't told which of two habits is behind an answer.
-  claim if result is some(habit) and not lesson.confirmed_mistakes().has(habit) {
-    every other: Mistake { other == habit or not miss.fits(other) }
-  }
-
-  // The teacher reads of no habit here while the learner is told that their method looks right.
-  claim if lesson.finding() is some(:no_mistake) and current_habit(lesson.practice) is none {
-    result is none
-  }
-
-  // The teacher isn't left to work out a habit that's been confirmed.
-  claim if lesson.confirmed_mistakes().any(mistake => miss.fits(mistake)) { result is not none }
-
-  if lesson.habit_behind(miss) is some(confirmed) { return confirmed }
-
-  // The learner's result says that their method looks right.
-  if lesson.finding() is some(:no_mistake) and current_habit(lesson.practice) is none {
-    return none
-  }
-
-  // Two mistakes that give this answer both stay under suspicion, and one answer may be a slip.
-  habit = try Mistake.all.first_where(mistake => fits_only(miss, mistake))
-  if fit_count(lesson.check, habit) >= 2 or fit_count(lesson.practice, habit) >= 2 {
-    habit
-  } else {
-    none
-  }
 }
 
 fn miss_line(miss: Answer) -> Text {

@@ -465,16 +465,17 @@ fn ann_gives(answers: [Str]) -> Computer {
 
 const behind_it = "Habit behind it: adding the bottom numbers together."
 
-test "the habit behind a miss is named from its second answer, and never from its first" {
-  var computer = ann_gives(["2/3 + 1/4 = 3/7"])
-  expect note().contains("picked 3/7, correct 11/12.\n  Place") and not names_a_mistake(note())
+test "the habit behind a miss is named once it's confirmed, and not before" {
+  var computer = ann_gives([])
+  for answer in ["2/3 + 1/4 = 3/7", "1/2 + 1/3 = 2/5", "1/2 + 1/5 = 2/7"] {
+    computer.answer_given(answer)
+    expect note().contains("Last missed") and not names_a_mistake(note() + computer.press(""))
+  }
 
-  computer.answer_given("1/2 + 1/3 = 2/5")
-  expect note().contains("picked 2/5, correct 5/6.\n    {behind_it}\n  Place")
-  expect not names_a_mistake(computer.press(""))
+  computer.answer_given("1/3 + 1/4 = 2/7")
+  expect note().contains("picked 2/7, correct 7/12.\n    {behind_it}\n  Place")
 
   // A new check doesn't count the answers before it.
-  _ = computer.take_check(:add_across)
   _ = computer.choose("t")
   computer.answer_given("2/3 + 1/4 = 3/7")
   expect note().contains("picked 3/7, correct 11/12.\n  Place")
