@@ -199,22 +199,23 @@ fn names_a_mistake(shown: Str) -> Bool {
   Mistake.all.any(mistake => shown.contains(habit_of(mistake)))
 }
 
-// Goes on to each problem in turn. R picks the correct choice, and W the one that only adding the
-// bottoms gives. Returns every screen and note on the way, or none if a W had no such choice.
+// Goes on to each problem in turn. R picks the correct choice, W the one that only adding the
+// bottoms gives, and N none. Returns every screen and note on the way, or none if a W had no such
+// choice.
 fn Computer.answer(edit self, script: Str) -> Text? {
   var shown = ""
   for letter in script.chars {
     while @lesson().stage is not :checking(_) | :practicing(_) { shown.add(@press("\r")) }
     (:checking(question) | :practicing(question)) = @lesson().stage else panic("no question")
-    position = try if letter == 'W' {
-      question.choice_for(:add_across)
-    } else {
-      pick_by(none, question)
+    position = match letter {
+      'W' => some(try question.choice_for(:add_across))
+      'N' => none
+      else => pick_by(none, question)
     }
 
     answer = Answer { question, picked: position }
     if Mistake.all.count(mistake => answer.fits(mistake)) > 1 { return none }
-    shown.add(@press("{Char(letter_keys[position])}\r") + note())
+    shown.add(@press("{Char(letter_keys[position else choice_count])}\r") + note())
   }
 
   shown
@@ -583,6 +584,38 @@ test "a habit that came back in practice stays in the note after a new check is 
   while computer.lesson().stage is not :offering_practice { _ = computer.press("\r") }
   expect computer.press("t").contains("problem 1 of")
   expect note().contains("Before this check: adding the bottom numbers together")
+}
+
+const practice_line = "Mistake in practice: adding the bottom numbers together."
+
+fn names_the_habit(result: Str) -> Bool {
+  result.contains("adding the bottom numbers together") and not result.contains("looks right")
+}
+
+test "not being sure doesn't erase a habit that practice has confirmed" {
+  var (computer, _) = ann_answers("RRR" + "WWWWWWNN")
+  expect note().contains("Practice: 0 of 8 right.\n    {practice_line}\n    Last missed: ")
+  expect note().contains("picked none") and not note().contains("Habit behind it")
+  expect names_the_habit(computer.choose("r"))
+
+  _ = computer.answer("N".repeat(10))
+  computer = Computer()
+  _ = computer.press("Ann\ry")
+  expect names_the_habit(computer.choose("r"))
+  expect note().contains("Practice: 0 of 18 right.\n    {practice_line}")
+
+  _ = computer.choose("t")
+  expect note().contains("Before this check: adding the bottom numbers together.")
+}
+
+test "right answers still clear a habit that was kept through not being sure" {
+  _ = ann_answers("RRR" + "WWWWWWNN" + "RRRRR")
+  expect not note().contains("Mistake in practice")
+}
+
+test "not being sure still counts against a habit that isn't confirmed yet" {
+  (_, shown) = ann_answers("RRR" + "WWWNNW")
+  expect not shown.contains("Mistake in practice")
 }
 
 // Follows this habit in practice until the feedback names it.
