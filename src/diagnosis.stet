@@ -293,6 +293,13 @@ pub fn current_habit(answers: [Answer]) -> Mistake? {
   if finding_from(answers.last_items(answers_in_view)) is :confirmed(habit) { habit } else { none }
 }
 
+// Not being sure shows nothing better. While practice confirms a habit, such an answer makes no
+// difference to what's found, then or after any later answers.
+pub proof fn unsure_is_left_out(practice: [Answer], at: Size) {
+  require at < practice.size, practice[at].picked is none, current_habit(practice[..at]) is not none
+  claim current_habit(practice) == current_habit(practice[..at] + practice[at + 1..])
+}
+
 pub fn is_check_over(answers: [Answer]) -> Bool {
   claim result
     == (finding_from(answers) is :confirmed(_)

@@ -172,6 +172,16 @@ fn model_confirmed(answers: [Answer]) -> Tally? {
     .first_where(it => it.lives > 0 and it.fits - it.passes >= 4 and it.sole_fits >= 2)
 }
 
+// An N that's given while the practice confirms a habit is left out.
+fn model_practice_habit(practice: [Answer]) -> Tally? {
+  var judged = List<Answer>()
+  for answer in practice {
+    if answer.picked is not none or model_confirmed(judged) is none { judged.push(answer) }
+  }
+
+  model_confirmed(judged)
+}
+
 fn model_naming(label: Str, tally: Tally, check: [Answer]) -> List<Text> {
   example = check.filter(answer => answer.fits(tally.mistake))[tally.fits - 1]
   picked = example.question.choices[example.picked else panic("it fits nothing")]
@@ -251,12 +261,16 @@ fn model_note(lesson: Lesson, previous_check: [Answer]) -> List<Text> {
     details.push("Practice: {practice.count(it => it.is_correct())} of {practice.size} right.")
   }
 
-  if model_confirmed(practice) is some(tally) {
+  if model_practice_habit(practice) is some(tally) {
     details.push("Mistake in practice: {habit_of(tally.mistake)}.")
   }
 
-  for tally in lesson.earlier_rounds.filter_map(answers => model_confirmed(answers)) {
-    details.push_unique("Before this check: {habit_of(tally.mistake)}.")
+  for at, answers in lesson.earlier_rounds {
+    is_check = at % 2 == 0
+    found = if is_check { model_confirmed(answers) } else { model_practice_habit(answers) }
+    if found is some(tally) {
+      details.push_unique("Before this check: {habit_of(tally.mistake)}.")
+    }
   }
 
   for line in model_finding(previous_check) {
@@ -329,6 +343,29 @@ test "in short lessons, the possible mistakes from before a check are those that
   }
 
   expect notes.contains("Possible before this check:")
+}
+
+test "a learner who is often unsure in practice has the note that the rules give" {
+  set_time_limit(120s)
+  operation = each(Operation.all)
+  methods = mistakes_in(operation).map(mistake => some(mistake)) + [none]
+  var rng = random.new(0), lesson = checked_lesson(operation, none, edit rng), outlasted = 0
+  for _ in 0..20 {
+    method = methods[rng.below(methods.size)]
+    for move in 0..1 + rng.below(12) {
+      while lesson.stage is not :practicing(_) { lesson.apply(:go_on, edit rng) }
+      if rng.below(12) < move {
+        lesson.apply(:answer(none), edit rng)
+        if model_practice_habit(lesson.practice) is not none { outlasted += 1 }
+      } else {
+        answer_by(method, edit lesson, edit rng)
+      }
+
+      expect describe(lesson).1 == model_note(lesson, [])[1..].map(line => copy line.trim())
+    }
+  }
+
+  expect outlasted > 0
 }
 
 test "a note gives the place at each stage" {
