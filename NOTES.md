@@ -54,11 +54,15 @@ None.
 - Practice can confirm a mistake that's still suspected, from its latest eight answers alone. That
   one leaves the feedback, the result screen and the note's "Mistake in practice" again once the
   latest eight no longer confirm it.
+- An N that's given while practice confirms a habit is left out of judging that practice, then and
+  later: it neither counts against a habit nor takes a place among the latest eight. Any other N
+  counts. Every N counts in the score and as a miss, and steers the next problem, so that a learner
+  whose answer isn't among the choices is offered others.
 - While practice confirms a habit, the result screen names it as seen in practice, in place of the
   all-clear or of saying that no one habit showed. If the check confirmed one too, it comes first,
   and is the one that's explained. A habit that both confirmed is named once.
 - A new check starts that lesson's scores again. The note keeps each mistake that an earlier
-  check confirmed, or that the last eight answers of the practice after it did.
+  check confirmed, or that the practice after it still confirmed at its end.
 - After those, the note lists the possible mistakes of the check just before the current one, in
   their order, as "Possible before this check". It leaves out any that it already names for that
   lesson. Those of older checks go, and learners aren't shown any of them.

@@ -259,13 +259,25 @@ pub fn finding_from(answers: [Answer]) -> Finding {
   :unclear(most_fitting_first(answers, possible_among(answers, repeated)))
 }
 
+// The answers that practice is judged on: its latest eight, leaving out each "not sure" that was
+// given while it confirmed a habit.
+spec fn in_view(answers: [Answer]) -> [Answer] {
+  claim result.size <= 8
+
+  last = answers.last() else return []
+  before = in_view(answers[..answers.size - 1])
+  if last.picked is none and confirmed_mistake(before) is not none { return before }
+  before.last_items(7) + [last]
+}
+
 // Returns the habit that a run of practice shows now. A check is short enough to be seen whole.
 pub fn current_habit(answers: [Answer]) -> Mistake? {
-  // A habit is named just when the latest eight answers confirm one that's still suspected.
-  spec latest = answers.last_items(8)
-  claim if result is some(habit) { is_suspected(latest, habit) and is_confirmed(latest, habit) }
+  // A habit is named just when the answers in view confirm one that's still suspected.
+  spec judged = in_view(answers)
+  claim result == confirmed_mistake(judged)
+  claim if result is some(habit) { is_suspected(judged, habit) and is_confirmed(judged, habit) }
   claim every mistake: Mistake {
-    if is_suspected(latest, mistake) and is_confirmed(latest, mistake) { result is not none }
+    if is_suspected(judged, mistake) and is_confirmed(judged, mistake) { result is not none }
   }
 
   // Nothing that came before can hide a mistake that alone fits six answers running.
@@ -276,21 +288,40 @@ pub fn current_habit(answers: [Answer]) -> Mistake? {
   }
 
   // A mistake that a check confirmed is found again when the check is looked back on.
-  claim if answers.size <= 8 and finding_from(answers) is :confirmed(found) { result == found }
+  claim if is_check(answers) and finding_from(answers) is :confirmed(found) { result == found }
 
   // No mistake is named on the evidence of one answer.
   claim if result is some(habit) { answers.count(answer => answer.fits(habit)) >= 2 }
-  claim if result is some(habit) { latest.count(answer => answer.fits(habit)) >= 2 }
+  claim if result is some(habit) { judged.count(answer => answer.fits(habit)) >= 2 }
+
+  var latest = List<Answer>()
+  for at, answer in answers {
+    invariant latest == in_view(answers[..at])
+
+    if answer.picked is none and finding_from(latest) is :confirmed(_) { continue }
+    if latest.size == answers_in_view { latest.remove(0) }
+    latest.push(answer)
+  }
 
   prove every mistake: Mistake {
     if answers.size >= 6 and answers.last_items(6).all(answer => fits_only(answer, mistake)) {
-      confirmed_mistake(latest) == mistake
+      confirmed_mistake(judged) == mistake
     }
   } by {
-    six_in_a_row_confirm(latest, mistake)
+    picks_stay_in_view(answers, 6)
+    six_in_a_row_confirm(judged, mistake)
   }
 
-  if finding_from(answers.last_items(answers_in_view)) is :confirmed(habit) { habit } else { none }
+  prove if is_check(answers) { judged == answers } by { check_is_seen_whole(answers) }
+  :confirmed(habit) = finding_from(latest) else return none
+  proof view_adds_no_fits(answers, habit)
+  habit
+}
+
+// A check has at most eight answers, and none after those that confirm a mistake.
+spec fn is_check(answers: [Answer]) -> Bool {
+  answers.size <= 8
+    and every count in 0..answers.size { confirmed_mistake(answers[..count]) is none }
 }
 
 // Not being sure shows nothing better. While practice confirms a habit, such an answer makes no
@@ -298,6 +329,8 @@ pub fn current_habit(answers: [Answer]) -> Mistake? {
 pub proof fn unsure_is_left_out(practice: [Answer], at: Size) {
   require at < practice.size, practice[at].picked is none, current_habit(practice[..at]) is not none
   claim current_habit(practice) == current_habit(practice[..at] + practice[at + 1..])
+
+  left_out_for_good(practice, at)
 }
 
 pub fn is_check_over(answers: [Answer]) -> Bool {

@@ -53,3 +53,38 @@ proof fn six_in_a_row_confirm(answers: [Answer], mistake: Mistake) {
   prove answers[answers.size - 1].fits(mistake)
   prove is_suspected(answers, mistake)
 }
+
+proof fn picks_stay_in_view(answers: [Answer], run: Size) {
+  require run <= 8,
+    run <= answers.size,
+    every i in answers.size - run..answers.size { answers[i].picked is not none }
+
+  spec judged = in_view(answers)
+  claim judged.size >= run
+    and every back in 1..=run { judged[judged.size - back] == answers[answers.size - back] }
+
+  if run > 0 { picks_stay_in_view(answers[..answers.size - 1], run - 1) }
+}
+
+proof fn check_is_seen_whole(answers: [Answer]) {
+  require is_check(answers)
+  claim in_view(answers) == answers
+
+  if answers.size > 0 { check_is_seen_whole(answers[..answers.size - 1]) }
+}
+
+proof fn view_adds_no_fits(answers: [Answer], mistake: Mistake) {
+  claim in_view(answers).count(answer => answer.fits(mistake))
+    <= answers.count(answer => answer.fits(mistake))
+
+  if answers.size > 0 { view_adds_no_fits(answers[..answers.size - 1], mistake) }
+}
+
+proof fn left_out_for_good(answers: [Answer], at: Size) {
+  require at < answers.size,
+    answers[at].picked is none,
+    confirmed_mistake(in_view(answers[..at])) is not none
+  claim in_view(answers) == in_view(answers[..at] + answers[at + 1..])
+
+  if at < answers.size - 1 { left_out_for_good(answers[..answers.size - 1], at) }
+}
