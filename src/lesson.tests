@@ -157,3 +157,39 @@ test "in checks and practice, a letter says nothing of whether a choice is corre
   expect mistakes_in(operation).all(mistake => counts.has("{mistake}"))
   expect counts.entry_list().first_where(entry => is_lopsided(entry.value)) is none
 }
+
+// Starts a new check, and answers all of it by this habit.
+fn expect_found_by_new_check(habit: Mistake, edit lesson: Lesson, edit rng: random.Rng) {
+  while not lesson.is_between_problems() { lesson.apply(:go_on, edit rng) }
+  lesson.apply(:check_again, edit rng)
+  while lesson.stage is :checking(_) { answer_by(habit, edit lesson, edit rng) }
+  expect lesson.finding() == :confirmed(habit) and lesson.check.size <= 6
+}
+
+test "each of 60 checks in a row confirms a habit that's right on many problems" {
+  habit = Mistake.subtract_multiplied_bottoms
+  var rng = random.new(each(0..3)), lesson = checked_lesson(:subtract, habit, edit rng)
+  for _ in 1..60 { expect_found_by_new_check(habit, edit lesson, edit rng) }
+}
+
+test "so does a check after 105 practice problems, about half of them right" {
+  habit = Mistake.subtract_multiplied_bottoms
+  var rng = random.new(each(0..10)), lesson = checked_lesson(:subtract, habit, edit rng)
+  for _ in 0..105 {
+    practice_by(if rng.below(2) == 0 { habit } else { none }, edit lesson, edit rng)
+  }
+
+  expect_found_by_new_check(habit, edit lesson, edit rng)
+}
+
+test "after 800 answers in subtracting mixed numbers, a check confirms any of its habits" {
+  set_time_limit(120s)
+  habits = mistakes_in(:subtract_mixed)
+  usual = each(habits.map(habit => some(habit)) + [none])
+  var rng = random.new(0), lesson = checked_lesson(:subtract_mixed, usual, edit rng)
+  while lesson.check.size + lesson.practice.size < 800 { practice_by(usual, edit lesson, edit rng) }
+  for habit in habits {
+    var later = copy lesson
+    expect_found_by_new_check(habit, edit later, edit rng)
+  }
+}
