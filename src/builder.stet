@@ -147,6 +147,12 @@ pub spec fn separates(question: Question, suspected: [Mistake]) -> Bool {
   }
 }
 
+// It's one of the lesson's mistakes, and none of these questions has offered its answer.
+spec fn is_untried(mistake: Mistake, operation: Operation, answers: [Answer]) -> Bool {
+  mistake.operation == operation
+    and every answer in answers { answer.question.choice_for(mistake) is none }
+}
+
 // `answers` are those since the latest check began. `asked` has all of the lesson's problems in
 // order, including those from before that.
 pub fn next_question(
@@ -166,6 +172,15 @@ pub fn next_question(
 
   // However many suspects there are, no two would pick alike unless both have to wait their turn.
   claim separates(result, suspects(answers))
+
+  // However many problems have been used up, a choice that the suspects leave free tests a habit
+  // that hasn't been tested since the check began, while there is one.
+  claim if suspects(answers).size < 3
+      and any mistake: Mistake { is_untried(mistake, operation, answers) } {
+    any mistake: Mistake {
+      is_untried(mistake, operation, answers) and result.choice_for(mistake) is not none
+    }
+  }
 
   claim if asked.has(result.problem) {
     every problem: Problem {

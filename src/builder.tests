@@ -127,6 +127,28 @@ test "each mistake is found within six answers" {
   }
 }
 
+test "whichever problems have been used, and in whatever order, each mistake is found within six" {
+  set_time_limit(120s)
+  mistake = each(Mistake.all)
+  var rng = random.new(0), problems = every_problem(mistake.operation).filter(it => is_friendly(it))
+  for round in 0..20 {
+    // In half of the rounds, the problems that say nothing of this mistake are the first in line.
+    rng.shuffle(edit problems)
+    if round % 2 == 0 {
+      problems.sort_by(problem => mistake.wrong_answer(problem) is not none)
+    }
+
+    var asked = copy problems[if round < 4 { 0 } else { rng.below(12) }..], answers = List<Answer>()
+    while not is_check_over(answers) {
+      question = next_question(mistake.operation, answers, asked, edit rng)
+      answers.push(Answer { question, picked: pick_by(mistake, question) })
+      asked.push(question.problem)
+    }
+
+    expect finding_from(answers) == :confirmed(mistake) and answers.size <= 6
+  }
+}
+
 test "with mixed numbers, a habit that the first problem leaves out is offered by the second" {
   operation = each(Operation.all.filter(it => it.is_mixed()))
   answers = take_check(operation, each(0..20), (_, _) => none)
