@@ -28,6 +28,7 @@ None.
 15. The tutor never replaces saved work that it hasn't read.
 16. Whichever letter I keep pressing, I'm no likelier to be given a habit than if I guessed at
     random.
+17. If I keep to one habit, my check finds it, however long I've worked.
 
 ## Other rules
 - A check says nothing about right or wrong until it's over, so that it sees the learner's own
@@ -37,7 +38,9 @@ None.
   Being suspected isn't enough for a mistake to be shown to anyone.
 - A problem has three wrong choices, which go to the three suspects that fit the most answers. Any
   other suspect waits its turn, and stays under suspicion meanwhile. Choices that the suspects leave
-  free go to the mistakes that have gone longest without one.
+  free go to the mistakes that have gone longest without one. While a mistake has had none since the
+  check began, a free choice always goes to such a mistake. So a check confirms a steady habit
+  within six answers.
 - The four choices are put under their letters at random, in checks and in practice. That order is
   saved with the learner's place.
 - A suspect is confirmed when it's been picked four more times than it's been passed over, and two
@@ -76,7 +79,8 @@ None.
   were started.
 - A problem has two different numbers, with fractions that are proper and in lowest terms, and a
   common bottom of at most 24. One is repeated, even after a new check, only when no new one would
-  separate the suspects. Then it's the one that was asked longest ago.
+  separate the suspects and offer the answer of the untried mistake that's next in line. Then it's
+  the one that was asked longest ago.
 - In the lessons on fractions, bottoms go up to 12, other than 7 and 11.
 - In the lessons on mixed numbers, whole parts are 1 to 5, and bottoms are 2, 3, 4, 5, 6 or 8. In
   multiplying and dividing, they stop at 3 and 5. Subtracting always needs borrowing and ends above

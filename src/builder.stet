@@ -41,30 +41,49 @@ fn singles_out(question: Question, mistake: Mistake) -> Bool {
 
 // Returns the position of the latest answer whose choices had this mistake's, or -1 if none did.
 fn last_offered(answers: [Answer], mistake: Mistake) -> Int {
+  claim (result < 0) == every answer in answers { answer.question.choice_for(mistake) is none }
+
   answers.find_last_where(answer => answer.question.choice_for(mistake) is not none) else -1
 }
 
-// There's a wrong choice for each of `leading`, and `others` can fill any that are left.
-spec fn fills_choices(operation: Operation, leading: [Mistake], others: [Mistake]) -> Bool {
+// There's a wrong choice for each of `leading`, and `others` can fill any that are left. A mistake
+// that's owed a choice is next in line for one.
+spec fn fills_choices(
+  operation: Operation,
+  leading: [Mistake],
+  others: [Mistake],
+  owed: Mistake?,
+) -> Bool {
   leading.size <= wrong_count
     and has_three_different(others)
+    and (owed is none or (leading.size < wrong_count and owed == others.first()))
     and (every mistake in leading { mistake.operation == operation })
     and (every mistake in others { mistake.operation == operation })
 }
 
-// Returns none unless the question singles out all of `leading`. Any choices that are left go to
-// the first of `others`.
-fn question_separating(problem: Problem, leading: [Mistake], others: [Mistake]) -> Question? {
+// Returns none unless the question singles out all of `leading`, and offers the answer of `owed`.
+// Any choices that are left go to the first of `others`.
+fn question_separating(
+  problem: Problem,
+  leading: [Mistake],
+  others: [Mistake],
+  owed: Mistake?,
+) -> Question? {
+  claim if result is some(question) and owed is some(mistake) {
+    question.choice_for(mistake) is not none
+  }
+
   claim if result is some(question) {
     question.problem == problem and every mistake in leading { singles_out(question, mistake) }
   }
 
-  claim if tells_all_apart(problem) and fills_choices(problem.operation, leading, others) {
+  claim if tells_all_apart(problem) and fills_choices(problem.operation, leading, others, owed) {
     result is not none
   }
 
   mistakes = leading + others
-  spec is_sure = tells_all_apart(problem) and fills_choices(problem.operation, leading, others)
+  spec is_sure =
+    tells_all_apart(problem) and fills_choices(problem.operation, leading, others, owed)
   question = try Question.of(problem, mistakes)
   prove every mistake in leading {
     if is_sure { singles_out(question, mistake) }
@@ -72,15 +91,21 @@ fn question_separating(problem: Problem, leading: [Mistake], others: [Mistake]) 
     own_answer_singles_out(question, mistake)
   }
 
+  if owed is some(mistake) and question.choice_for(mistake) is none { return none }
   if leading.all(mistake => singles_out(question, mistake)) { question } else { none }
 }
 
-// Returns every question with easy numbers that singles out all of `leading`.
+// Returns every question with easy numbers that singles out all of `leading` and offers `owed`.
 fn questions_separating(
   operation: Operation,
   leading: [Mistake],
   others: [Mistake],
+  owed: Mistake? = none,
 ) -> List<Question> {
+  claim every question in result {
+    if owed is some(mistake) { question.choice_for(mistake) is not none }
+  }
+
   claim every question in result {
     question.problem.operation == operation and is_friendly(question.problem)
   }
@@ -89,9 +114,9 @@ fn questions_separating(
     every mistake in leading { singles_out(question, mistake) }
   }
 
-  claim if fills_choices(operation, leading, others) { result.size > 0 }
+  claim if fills_choices(operation, leading, others, owed) { result.size > 0 }
   claim every problem: Problem {
-    if fills_choices(operation, leading, others)
+    if fills_choices(operation, leading, others, owed)
         and problem.operation == operation
         and tells_all_apart(problem) {
       any question in result { question.problem == problem }
@@ -102,18 +127,20 @@ fn questions_separating(
   problems = every_problem(operation)
   spec telling = telling_problem(operation)
   for at, problem in problems {
-    invariant if fills_choices(operation, leading, others) and problems[..at].has(telling) {
+    invariant if fills_choices(operation, leading, others, owed) and problems[..at].has(telling) {
       questions.size > 0
     }
 
     invariant every done in problems[..at] {
-      if fills_choices(operation, leading, others) and tells_all_apart(done) {
+      if fills_choices(operation, leading, others, owed) and tells_all_apart(done) {
         any question in questions { question.problem == done }
       }
     }
 
     if not is_friendly(problem) { continue }
-    if question_separating(problem, leading, others) is some(question) { questions.push(question) }
+    if question_separating(problem, leading, others, owed) is some(question) {
+      questions.push(question)
+    }
   }
 
   questions
@@ -127,6 +154,9 @@ fn longest_waiting_first(
   edit rng: random.Rng,
 ) -> List<Mistake> {
   claim every mistake: Mistake { result.has(mistake) == (mistake.operation == operation) }
+  claim every mistake in result {
+    last_offered(answers, result[0]) <= last_offered(answers, mistake)
+  }
 
   var mistakes = mistakes_in(operation)
   rng.shuffle(edit mistakes)
@@ -191,15 +221,40 @@ pub fn next_question(
   suspected = suspects(answers)
   leading = suspected.first_items(wrong_count)
   others = longest_waiting_first(operation, answers, edit rng)
-  prove has_three_different(others)
-  prove fills_choices(operation, leading, others)
-  candidates = questions_separating(operation, leading, others)
   untried = others.filter(mistake => last_offered(answers, mistake) < 0)
-  suitable = preferred(operation, candidates, asked, others[0], edit rng)
+  overdue = others[0]
+
+  // The new problems that are left may all be ones where a habit happens to be right. So one that
+  // hasn't been tried is owed a free choice, even if that takes an old problem.
+  owed = if leading.size < wrong_count and last_offered(answers, overdue) < 0 {
+    some(overdue)
+  } else {
+    none
+  }
+
+  prove every mistake: Mistake {
+    if is_untried(mistake, operation, answers) { is_untried(overdue, operation, answers) }
+  } by {
+    if is_untried(mistake, operation, answers) {
+      prove others.has(mistake) and last_offered(answers, mistake) < 0
+      prove last_offered(answers, overdue) < 0
+    }
+  }
+
+  prove has_three_different(others)
+  prove fills_choices(operation, leading, others, owed)
+  candidates = questions_separating(operation, leading, others, owed)
+  spec all_candidates = candidates
+  suitable = preferred(operation, candidates, asked, overdue, edit rng)
   best = best_of(suitable, asked, untried, edit rng)
+  prove all_candidates.has(best)
   question = best.shuffled(edit rng)
   prove every mistake in leading { singles_out(question, mistake) } by {
     singles_out_in_any_order(best, question, mistake)
+  }
+
+  prove if owed is not none { question.choice_for(overdue) is not none } by {
+    offered_in_any_order(best, question, overdue)
   }
 
   proof singling_out_separates(question, suspected)

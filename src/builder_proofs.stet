@@ -59,6 +59,13 @@ proof fn singles_out_in_any_order(question: Question, shuffled: Question, mistak
   claim singles_out(shuffled, mistake)
 }
 
+proof fn offered_in_any_order(question: Question, shuffled: Question, mistake: Mistake) {
+  require question.choice_for(mistake) is not none,
+    shuffled.problem == question.problem,
+    is_permutation(shuffled.choices, question.choices)
+  claim shuffled.choice_for(mistake) is not none
+}
+
 proof fn singling_out_separates(question: Question, suspected: [Mistake]) {
   require every mistake in suspected.first_items(3) { singles_out(question, mistake) },
     every mistake: Mistake { suspected.count_of(mistake) <= 1 }
