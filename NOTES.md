@@ -103,7 +103,8 @@ None.
   commas, with at least one letter or digit. A letter and its accent count as one if Unicode has one
   character for them, however they're typed. Any other mark counts by itself.
 - Case, extra spaces, a curly apostrophe (‘ or ’) for a straight one, and typing an accent after its
-  letter don't make a different name. A comma, a period or an accent does.
+  letter don't make a different name. A comma, a period or an accent does, and so does the case of a
+  Turkish ı or İ.
 - A refused name is told the first character that isn't allowed, or else that it's too long, or else
   that it needs a letter or a digit. A character that can't be seen is given by its code, as U+00A0.
 - Work is saved after every step. If that fails, the learner is told and can carry on, and the save
