@@ -237,7 +237,6 @@ pub fn next_question(
   } by {
     if is_untried(mistake, operation, answers) {
       prove others.has(mistake) and last_offered(answers, mistake) < 0
-      prove last_offered(answers, overdue) < 0
     }
   }
 

@@ -77,6 +77,9 @@ pub fn Lesson.confirmed_mistakes(self) -> List<Mistake> {
 
   claim every mistake in result { @stage is :checking(_) or @may_name(mistake) }
   claim every mistake in result { mistake.operation == @operation }
+  claim every mistake in result {
+    fit_count(@check, mistake) >= 2 or fit_count(@practice, mistake) >= 2
+  }
 
   var mistakes = List<Mistake>()
   prove if finding_from(@check) is :confirmed(mistake) {

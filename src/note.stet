@@ -152,6 +152,8 @@ fn earlier_lines(rounds: [List<Answer>]) -> List<Text> {
     }
 
     if current_habit(answers) is some(mistake) {
+      // This step only shortens the search for the first claim of `describe`.
+      prove fit_count(rounds[at], mistake) >= 2
       lines.push_unique("Before this check: {habit_of(mistake)}.")
     }
   }

@@ -36,7 +36,7 @@ fn Records.file_of(self, name: Name) -> Path { "{@folder}/{key_of(name)}.json" }
 
 // Without the folder, there's no telling who is new.
 pub fn Records.check_folder(self) {
-  claim if succeeds { io.exists returned true }
+  claim if succeeds { io.exists(path: @folder) returned true }
 
   if not io.exists(@folder) { fail Trouble.no_folder }
 }
