@@ -2,7 +2,7 @@
 import random
 import ./fraction { Fraction }
 import ./lesson { Lesson }
-import ./mistake { Mistake, mistakes_in }
+import ./mistake { Mistake, habit_of, mistakes_in }
 import ./problem { Operation, Problem }
 import ./question { Answer, Position, Question }
 
@@ -86,3 +86,7 @@ pub fn practice_by(method: Mistake?, edit lesson: Lesson, edit rng: random.Rng) 
 
 // What doesn't fit on a screen gets an ellipsis or a scroll bar.
 pub fn is_cut_off(screen: Str) -> Bool { screen.contains("…") or screen.contains("┃") }
+
+pub fn names_a_mistake(shown: Str) -> Bool {
+  Mistake.all.any(mistake => shown.contains(habit_of(mistake)))
+}

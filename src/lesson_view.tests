@@ -1,7 +1,8 @@
 import random
 import ./builder { is_friendly }
 import ./helpers {
-  answer_by, checked_lesson, fraction_of, is_cut_off, practice_by, problem_of, simplest_form,
+  answer_by, checked_lesson, fraction_of, is_cut_off, names_a_mistake, practice_by, problem_of,
+  simplest_form,
 }
 import ./mistake { mistakes_in }
 import ./problem { every_problem }
@@ -20,10 +21,6 @@ fn press(edit lesson: Lesson, keys: Str) -> Text {
 fn new_lesson() -> Lesson {
   var rng = random.new(0)
   Lesson(:add, edit rng)
-}
-
-fn names_a_mistake(screen: Str) -> Bool {
-  Mistake.all.any(mistake => screen.contains(habit_of(mistake)))
 }
 
 test "a letter in either case marks a choice, and Enter gives it as the answer" {
