@@ -130,7 +130,7 @@ fn singles_out(question: Question, habit: Mistake) -> Bool {
 
 pub fn records() -> Records { Records("class", Zone.new_utc()) }
 
-pub fn file_of(name: Str) -> Path { "class/{name.lower_ascii()}.json" }
+fn file_of(name: Str) -> Path { "class/{name.lower_ascii()}.json" }
 
 // Returns the note that's in this learner's file.
 pub fn saved_lines(name: Str) -> List<Text> {
