@@ -1,4 +1,4 @@
-// Whose work a name opens, and that nothing of one learner is left for the next.
+// A refused sign-in, and that nothing of one learner is left on the screen for the next.
 import io
 import system { FakeDisk }
 import ./computer { Computer }
