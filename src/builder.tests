@@ -1,6 +1,7 @@
 // Simulated learners take whole checks.
 import ./diagnosis { Finding, finding_from, is_check_over, longest_check }
-import ./helpers { answer_of, pick_by, problem_of }
+import ./helpers { answer_of, problem_of }
+import ./player { Method, Player, Pupil, methods_in }
 import ./question { Position, choice_count }
 
 fn question_after(operation: Operation, answers: [Answer], edit rng: random.Rng) -> Question {
@@ -11,21 +12,16 @@ fn times_asked(answers: [Answer], problem: Problem) -> Int {
   answers.count(answer => answer.question.problem == problem)
 }
 
-// `pick` gets each question and the number of answers before it.
-fn take_check(
-  operation: Operation,
-  seed: Int,
-  pick: fn(Question, Int) -> Position?,
-) -> List<Answer> {
-  var rng = random.new(seed), answers = List<Answer>()
-  while not is_check_over(answers) {
-    question = question_after(operation, answers, edit rng)
+// Returns the answers of a whole check. `method` gets each question and the number before it.
+fn check_by(operation: Operation, seed: Int, method: fn(Question, Int) -> Method) -> List<Answer> {
+  var pupil = Pupil(operation, seed)
+  while pupil.lesson().stage is :checking(question) {
     expect question.problem.operation == operation
-    expect times_asked(answers, question.problem) == 0
-    answers.push(Answer { question, picked: pick(question, answers.size) })
+    expect times_asked(pupil.lesson().check, question.problem) == 0
+    pupil.answer(method(question, pupil.lesson().check.size))
   }
 
-  answers
+  pupil.lesson().check
 }
 
 test "any three mistakes can be separated, by enough problems for a whole check" {
@@ -84,7 +80,7 @@ test "four suspects would each give a different answer to the next problem" {
   var rng = random.new(each(0..20))
   answers = scattered_answers()[..3]
   question = question_after(:add, answers, edit rng)
-  picks = suspects(answers).map(mistake => pick_by(mistake, question))
+  picks = suspects(answers).map(mistake => Method.habit(mistake).pick(question))
   expect picks.size == 4 and picks.all(pick => picks.count(other => other == pick) == 1)
 }
 
@@ -94,7 +90,7 @@ test "each of five suspects gets its turn, and stays under suspicion until then"
   expect suspects(answers).size == 5
   for _ in 0..3 {
     question = question_after(:add, answers, edit rng)
-    answers.push(Answer { question, picked: pick_by(habit, question) })
+    answers.push(Answer { question, picked: Method.habit(habit).pick(question) })
     expect suspects(answers).has(habit)
   }
 
@@ -122,7 +118,7 @@ test "however the learner answers, each of five suspects is offered within five 
 test "each mistake is found within six answers" {
   mistake = each(Mistake.all)
   for seed in 0..20 {
-    answers = take_check(mistake.operation, seed, (question, _) => pick_by(mistake, question))
+    answers = check_by(mistake.operation, seed, (_, _) => :habit(mistake))
     expect finding_from(answers) == :confirmed(mistake) and answers.size <= 6
   }
 }
@@ -141,7 +137,7 @@ test "whichever problems have been used, and in whatever order, each mistake is 
     var asked = copy problems[if round < 4 { 0 } else { rng.below(12) }..], answers = List<Answer>()
     while not is_check_over(answers) {
       question = next_question(mistake.operation, answers, asked, edit rng)
-      answers.push(Answer { question, picked: pick_by(mistake, question) })
+      answers.push(Answer { question, picked: Method.habit(mistake).pick(question) })
       asked.push(question.problem)
     }
 
@@ -151,7 +147,7 @@ test "whichever problems have been used, and in whatever order, each mistake is 
 
 test "with mixed numbers, a habit that the first problem leaves out is offered by the second" {
   operation = each(Operation.all.filter(it => it.is_mixed()))
-  answers = take_check(operation, each(0..20), (_, _) => none)
+  answers = check_by(operation, each(0..20), (_, _) => :unsure)
   for mistake in mistakes_in(operation) {
     expect answers[..2].any(answer => answer.question.choice_for(mistake) is not none)
   }
@@ -161,10 +157,10 @@ test "a learner who picks at random when their answer isn't offered is still und
   mistake = each(Mistake.all)
   var rng = random.new(1)
   for seed in 0..20 {
-    answers = take_check(
+    answers = check_by(
       mistake.operation,
       seed,
-      (question, _) => pick_by(mistake, question) else rng.below(choice_count),
+      (question, _) => :letter(Method.habit(mistake).pick(question) else rng.below(choice_count)),
     )
     expect finding_from(answers) == :confirmed(mistake)
   }
@@ -172,7 +168,7 @@ test "a learner who picks at random when their answer isn't offered is still und
 
 test "a learner who knows the method is done in three, and has seen every mistake's answer" {
   operation = each(Operation.all)
-  answers = take_check(operation, each(0..20), (question, _) => pick_by(none, question))
+  answers = check_by(operation, each(0..20), (_, _) => :right)
   expect finding_from(answers) == :no_mistake and answers.size == 3
   for mistake in mistakes_in(operation) {
     expect answers.any(answer => answer.question.choice_for(mistake) is not none)
@@ -181,8 +177,8 @@ test "a learner who knows the method is done in three, and has seen every mistak
 
 test "one slip by a learner who knows the method is never reported" {
   (slip_at, slip) = (each(0..3), each(0..choice_count))
-  answers = take_check(each(Operation.all), 0, (question, number) => {
-    if number == slip_at { slip } else { pick_by(none, question) }
+  answers = check_by(each(Operation.all), 0, (_, number) => {
+    if number == slip_at { :letter(slip) } else { :right }
   })
 
   expect finding_from(answers) == :no_mistake
@@ -221,18 +217,16 @@ test "a problem is repeated only when no new one would separate the suspects" {
       expect possible.all(other => times_asked(answers[latest..], other.problem) > 0)
     }
 
-    answers.push(Answer { question, picked: pick_by(habit, question) })
+    answers.push(Answer { question, picked: Method.habit(habit).pick(question) })
   }
 
   expect repeats > 0
 }
 
 test "about one mixed subtraction in five starts with a whole number, whatever the habit" {
-  method = each(mistakes_in(:subtract_mixed).map(mistake => some(mistake)) + [none])
+  method = each(methods_in(:subtract_mixed))
   var answers = List<Answer>()
-  for seed in 0..60 {
-    answers += take_check(:subtract_mixed, seed, (question, _) => pick_by(method, question))
-  }
+  for seed in 0..60 { answers += check_by(:subtract_mixed, seed, (_, _) => method) }
 
   percent = 100 * answers.count(answer => answer.question.problem.left.top == 0) / answers.size
   expect 14 <= percent <= 26
@@ -243,7 +237,8 @@ test "pure guessing seldom confirms a mistake" {
   first = each(0, 4)  // The lessons on fractions, and those on mixed numbers.
   var rng = random.new(1), confirmed = 0
   for seed in 0..200 {
-    answers = take_check(Operation.all[first + seed % 4], seed, (_, _) => rng.below(choice_count))
+    answers =
+      check_by(Operation.all[first + seed % 4], seed, (_, _) => :letter(rng.below(choice_count)))
     if finding_from(answers) is :confirmed(_) { confirmed += 1 }
   }
 
@@ -253,7 +248,9 @@ test "pure guessing seldom confirms a mistake" {
 test "the correct choice is spread over the four places" {
   var rng = random.new(1), counts = [0; choice_count]
   for _ in 0..200 {
-    counts[pick_by(none, question_after(:add, [], edit rng)) else panic("no correct choice")] += 1
+    counts[
+      Method.right.pick(question_after(:add, [], edit rng)) else panic("no correct choice")
+    ] += 1
   }
 
   expect counts.all(count => count >= 30)
@@ -264,7 +261,7 @@ test "keeping to one letter confirms a mistake in at most 50 checks of 1,000" {
   letter = each(0..choice_count)
   var confirmed = 0
   for seed in 0..1000 {
-    answers = take_check(Operation.all[seed % 8], seed, (_, _) => letter)
+    answers = check_by(Operation.all[seed % 8], seed, (_, _) => :letter(letter))
     if finding_from(answers) is :confirmed(_) { confirmed += 1 }
   }
 
@@ -274,14 +271,14 @@ test "keeping to one letter confirms a mistake in at most 50 checks of 1,000" {
 test "a learner who adds the bottoms finds that answer, and the correct one, under every letter" {
   var questions = List<Question>()
   for seed in 0..250 {
-    answers = take_check(:add, seed, (question, _) => pick_by(:add_across, question))
+    answers = check_by(:add, seed, (_, _) => :habit(:add_across))
     questions += answers.filter(answer => answer.fits(:add_across)).map(answer => answer.question)
   }
 
   expect questions.size == 1000
-  for method in [some(Mistake.add_across), none] {
+  for method in [Method.habit(:add_across), :right] {
     for letter in 0..choice_count {
-      expect 200 <= questions.count(question => pick_by(method, question) == letter) <= 300
+      expect 200 <= questions.count(question => method.pick(question) == letter) <= 300
     }
   }
 }

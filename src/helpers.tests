@@ -1,10 +1,8 @@
 // Shorthand for the tests.
-import random
 import ./fraction { Fraction }
-import ./lesson { Lesson }
 import ./mistake { Mistake, habit_of, mistakes_in }
 import ./problem { Operation, Problem }
-import ./question { Answer, Position, Question }
+import ./question { Answer, Question }
 
 // Reads a number such as "2/6", "4 7/6" or "5".
 pub fn fraction_of(text: Str) -> Fraction {
@@ -54,34 +52,6 @@ pub fn answer_of(text: Str) -> Answer {
   if value == "?" { return Answer { question, picked: none } }
   picked = question.choices.find_where(choice => choice.equals(fraction_of(value)))
   Answer { question, picked: picked else panic("not a choice: {text}") }
-}
-
-// Returns the choice of a learner who always uses this method, which is the correct one if none.
-pub fn pick_by(method: Mistake?, question: Question) -> Position? {
-  if method is some(mistake) and mistake.wrong_answer(question.problem) is not none {
-    return question.choice_for(mistake)
-  }
-
-  try question.choices.find_where(choice => question.problem.has_value(choice))
-}
-
-// Answers the lesson's question by this method.
-pub fn answer_by(method: Mistake?, edit lesson: Lesson, edit rng: random.Rng) {
-  (:checking(question) | :practicing(question)) = lesson.stage else panic("there's no question")
-  lesson.apply(:answer(pick_by(method, question)), edit rng)
-}
-
-// Returns a lesson whose check was answered throughout by this method.
-pub fn checked_lesson(operation: Operation, method: Mistake?, edit rng: random.Rng) -> Lesson {
-  var lesson = Lesson(operation, edit rng)
-  while lesson.stage is :checking(_) { answer_by(method, edit lesson, edit rng) }
-  lesson
-}
-
-// Goes on to the next practice problem, and answers it by this method.
-pub fn practice_by(method: Mistake?, edit lesson: Lesson, edit rng: random.Rng) {
-  while lesson.stage is not :practicing(_) { lesson.apply(:go_on, edit rng) }
-  answer_by(method, edit lesson, edit rng)
 }
 
 // What doesn't fit on a screen gets an ellipsis or a scroll bar.

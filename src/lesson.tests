@@ -1,117 +1,116 @@
-import ./helpers { answer_by, checked_lesson, practice_by }
 import ./mistake { mistakes_in }
+import ./player { Player, Pupil, methods_in }
 import ./question { choice_count }
 
 test "a check leads to its result, the steps for a missed problem, and an offer of practice" {
-  var rng = random.new(0), lesson = checked_lesson(:add, :add_across, edit rng)
-  expect lesson.stage == :showing_result and lesson.finding() == :confirmed(:add_across)
+  var pupil = Pupil.after_check(:add, :habit(:add_across))
+  checked = pupil.lesson()
+  expect checked.stage == :showing_result and checked.finding() == :confirmed(:add_across)
 
-  missed = lesson.check[lesson.check.size - 1].question.problem
+  missed = checked.check[checked.check.size - 1].question.problem
   for shown in 1..=steps_for(missed).size {
-    lesson.apply(:go_on, edit rng)
-    expect lesson.stage == :showing_steps(missed, shown)
+    pupil.act(:go_on)
+    expect pupil.lesson().stage == :showing_steps(missed, shown)
   }
 
-  lesson.apply(:go_on, edit rng)
-  expect lesson.stage == :offering_practice
+  pupil.act(:go_on)
+  expect pupil.lesson().stage == :offering_practice
 }
 
 test "the steps after a check are for its last miss, though later answers were right" {
-  var rng = random.new(0), lesson = Lesson(:add, edit rng)
-  for _ in 0..2 { lesson.apply(:answer(none), edit rng) }
-  while lesson.stage is :checking(_) { answer_by(none, edit lesson, edit rng) }
-  lesson.apply(:go_on, edit rng)
-  expect lesson.stage == :showing_steps(lesson.check[1].question.problem, 1)
+  var pupil = Pupil(:add)
+  pupil.answer(:unsure, times: 2)
+  pupil.finish_check(:right)
+  pupil.act(:go_on)
+  expect pupil.lesson().stage == :showing_steps(pupil.lesson().check[1].question.problem, 1)
 }
 
 test "a check can't be skipped, and has no finding until it's over" {
-  var rng = random.new(0), lesson = Lesson(:divide, edit rng)
-  for _ in 0..2 { answer_by(:divide_flip_first, edit lesson, edit rng) }
-  before = lesson
-  lesson.apply(each(:go_on, :see_steps, :see_result, :check_again), edit rng)
-  expect lesson == before and lesson.finding() is none
+  var pupil = Pupil(:divide)
+  pupil.answer(:habit(:divide_flip_first), times: 2)
+  before = copy pupil.lesson()
+  pupil.act(each(:go_on, :see_steps, :see_result, :check_again))
+  expect pupil.lesson() == before and pupil.lesson().finding() is none
 }
 
 test "practice offers the learner's mistake, and a miss leads to that problem's steps" {
-  var rng = random.new(0), lesson = checked_lesson(:add, :add_across, edit rng)
-  practice_by(:add_across, edit lesson, edit rng)
-  expect lesson.practice[0].fits(:add_across)
-  lesson.apply(:go_on, edit rng)
-  expect lesson.stage == :showing_steps(lesson.practice[0].question.problem, 1)
+  var pupil = Pupil.after_check(:add, :habit(:add_across))
+  pupil.answer(:habit(:add_across))
+  expect pupil.lesson().practice[0].fits(:add_across)
+  pupil.act(:go_on)
+  expect pupil.lesson().stage == :showing_steps(pupil.lesson().practice[0].question.problem, 1)
 
-  practice_by(none, edit lesson, edit rng)
-  lesson.apply(:go_on, edit rng)
-  expect lesson.stage is :practicing(_)
+  pupil.answer(:right)
+  pupil.act(:go_on)
+  expect pupil.lesson().stage is :practicing(_)
 }
 
 test "practice can confirm another mistake, but not from one answer" {
-  var rng = random.new(0), lesson = checked_lesson(:divide, :divide_without_flip, edit rng)
-  while not lesson.practice.any(answer => answer.fits(:divide_flip_first)) {
-    practice_by(:divide_flip_first, edit lesson, edit rng)
+  var pupil = Pupil.after_check(:divide, :habit(:divide_without_flip))
+  while not pupil.lesson().practice.any(answer => answer.fits(:divide_flip_first)) {
+    pupil.answer(:habit(:divide_flip_first))
   }
 
-  expect lesson.confirmed_mistakes() == [:divide_without_flip]
-  for _ in 0..3 { practice_by(:divide_flip_first, edit lesson, edit rng) }
-  expect lesson.confirmed_mistakes() == [:divide_without_flip, :divide_flip_first]
+  expect pupil.lesson().confirmed_mistakes() == [:divide_without_flip]
+  pupil.answer(:habit(:divide_flip_first), times: 3)
+  expect pupil.lesson().confirmed_mistakes() == [:divide_without_flip, :divide_flip_first]
 }
 
 test "checking again starts afresh, and keeps the earlier answers" {
-  var rng = random.new(0), lesson = checked_lesson(:add, :add_across, edit rng)
-  practice_by(none, edit lesson, edit rng)
-  earlier = [copy lesson.check, copy lesson.practice]
-  lesson.apply(:check_again, edit rng)
-  expect lesson.check.is_empty() and lesson.practice.is_empty() and lesson.earlier_rounds == earlier
+  var pupil = Pupil.after_check(:add, :habit(:add_across))
+  pupil.answer(:right)
+  before = copy pupil.lesson()
+  pupil.act(:check_again)
+  expect pupil.lesson().check.is_empty() and pupil.lesson().practice.is_empty()
+  expect pupil.lesson().earlier_rounds == [before.check, before.practice]
 }
 
 test "practice goes on after every problem has been used" {
-  var rng = random.new(0), lesson = checked_lesson(:subtract, none, edit rng)
-  for _ in 0..100 { practice_by(:subtract_unchanged_tops, edit lesson, edit rng) }
-  expect lesson.confirmed_mistakes() == [:subtract_unchanged_tops]
+  var pupil = Pupil.after_check(:subtract, :right)
+  pupil.answer(:habit(:subtract_unchanged_tops), times: 100)
+  expect pupil.lesson().confirmed_mistakes() == [:subtract_unchanged_tops]
 }
 
 test "a habit that took a lot of practice to break is noticed when it comes back" {
-  var rng = random.new(0), lesson = checked_lesson(:add, :add_across, edit rng)
-  for _ in 0..30 { practice_by(:add_across, edit lesson, edit rng) }
-  for _ in 0..2 { practice_by(none, edit lesson, edit rng) }
+  var pupil = Pupil.after_check(:add, :habit(:add_across))
+  pupil.answer(:habit(:add_across), times: 30)
+  pupil.answer(:right, times: 2)
 
-  for _ in 0..8 { practice_by(:add_across, edit lesson, edit rng) }
-  expect current_habit(lesson.practice) == :add_across
+  pupil.answer(:habit(:add_across), times: 8)
+  expect current_habit(pupil.lesson().practice) == :add_across
 }
 
 test "whatever practice came before, a habit's answer is offered within three problems" {
   set_time_limit(120s)
   operation = each(Operation.all)
-  mistakes = mistakes_in(operation)
-  var rng = random.new(each(0..3)), lesson = checked_lesson(operation, none, edit rng)
+  methods = methods_in(operation) + [:right]
+  var pupil = Pupil.after_check(operation, :right, each(0..3))
   for _ in 0..20 {
     // A run of one habit, of right answers, or of a different method each time.
-    methods = mistakes.map(mistake => some(mistake)) + [none, none]
-    (usual, is_mixed) = (methods[rng.below(methods.size)], rng.below(4) == 0)
-    for _ in 0..1 + rng.below(16) {
-      practice_by(
-        if is_mixed { methods[rng.below(methods.size)] } else { usual },
-        edit lesson,
-        edit rng,
-      )
+    (usual, is_mixed) = (pupil.any_of(methods), pupil.rng.below(4) == 0)
+    for _ in 0..1 + pupil.rng.below(16) {
+      method = if is_mixed { pupil.any_of(methods) } else { usual }
+      pupil.answer(method)
     }
 
     // It doesn't count if the habit happens to be right, or to have no answer.
-    for habit in mistakes {
-      var relapsed = copy lesson
-      for _ in 0..3 { practice_by(habit, edit relapsed, edit rng) }
-      expect relapsed.practice.last_items(3).any(answer => answer.fits(habit))
+    before = copy pupil.learner
+    for habit in mistakes_in(operation) {
+      pupil.answer(:habit(habit), times: 3)
+      expect pupil.lesson().practice.last_items(3).any(answer => answer.fits(habit))
+      pupil.learner = before
     }
   }
 }
 
 test "a new check doesn't ask a problem whose answer the learner has just been shown" {
-  var rng = random.new(each(0..5)), lesson = checked_lesson(:subtract, :subtract_across, edit rng)
-  for _ in 0..5 { practice_by(none, edit lesson, edit rng) }
-  seen = (lesson.check + lesson.practice).map(answer => answer.question.problem)
+  var pupil = Pupil.after_check(:subtract, :habit(:subtract_across), each(0..5))
+  pupil.answer(:right, times: 5)
+  seen = (pupil.lesson().check + pupil.lesson().practice).map(answer => answer.question.problem)
 
-  lesson.apply(:check_again, edit rng)
-  while lesson.stage is :checking(_) { answer_by(none, edit lesson, edit rng) }
-  expect lesson.check.filter(answer => seen.has(answer.question.problem)).is_empty()
+  pupil.act(:check_again)
+  pupil.finish_check(:right)
+  expect pupil.lesson().check.filter(answer => seen.has(answer.question.problem)).is_empty()
 }
 
 // Says what a choice is to the tutor, in ways that its letter mustn't give away.
@@ -131,26 +130,22 @@ fn is_lopsided(counts: [Int; choice_count]) -> Bool {
 test "in checks and practice, a letter says nothing of whether a choice is correct or suspected" {
   set_time_limit(120s)
   (operation, in_practice) = (each(Operation.all), each(false, true))
-  methods = mistakes_in(operation).map(mistake => some(mistake)) + [none]
-  var rng = random.new(0), counts = Map<Text, [Int; choice_count]>()
+  var pupil = Pupil(operation), counts = Map<Text, [Int; choice_count]>()
   for _ in 0..150 {
-    var lesson = if in_practice {
-      checked_lesson(operation, none, edit rng)
-    } else {
-      Lesson(operation, edit rng)
-    }
-
+    if in_practice { pupil.finish_check(:right) }
     for _ in 0..5 {
-      while lesson.stage is not :checking(_) | :practicing(_) { lesson.apply(:go_on, edit rng) }
-      (:checking(question) | :practicing(question)) = lesson.stage else panic("no question")
+      question = pupil.go_to_question()
       for position in 0..choice_count {
-        for role in roles_of(position, question, lesson.check + lesson.practice) {
+        for role in roles_of(position, question, pupil.lesson().check + pupil.lesson().practice) {
           counts.get_or_insert(role, [0; choice_count])[position] += 1
         }
       }
 
-      answer_by(methods[rng.below(methods.size)], edit lesson, edit rng)
+      method = pupil.any_of(methods_in(operation))
+      pupil.answer(method)
     }
+
+    pupil.start_over(operation)
   }
 
   expect ["correct", "suspect 0", "suspect 1", "not suspected"].all(role => counts.has(role))
@@ -159,37 +154,37 @@ test "in checks and practice, a letter says nothing of whether a choice is corre
 }
 
 // Starts a new check, and answers all of it by this habit.
-fn expect_found_by_new_check(habit: Mistake, edit lesson: Lesson, edit rng: random.Rng) {
-  while not lesson.is_between_problems() { lesson.apply(:go_on, edit rng) }
-  lesson.apply(:check_again, edit rng)
-  while lesson.stage is :checking(_) { answer_by(habit, edit lesson, edit rng) }
-  expect lesson.finding() == :confirmed(habit) and lesson.check.size <= 6
+fn expect_found_by_new_check(habit: Mistake, edit pupil: Pupil) {
+  pupil.choose(:check_again)
+  pupil.finish_check(:habit(habit))
+  expect pupil.lesson().finding() == :confirmed(habit) and pupil.lesson().check.size <= 6
 }
 
 test "each of 60 checks in a row confirms a habit that's right on many problems" {
   habit = Mistake.subtract_multiplied_bottoms
-  var rng = random.new(each(0..3)), lesson = checked_lesson(:subtract, habit, edit rng)
-  for _ in 1..60 { expect_found_by_new_check(habit, edit lesson, edit rng) }
+  var pupil = Pupil.after_check(:subtract, :habit(habit), each(0..3))
+  for _ in 1..60 { expect_found_by_new_check(habit, edit pupil) }
 }
 
 test "so does a check after 105 practice problems, about half of them right" {
   habit = Mistake.subtract_multiplied_bottoms
-  var rng = random.new(each(0..10)), lesson = checked_lesson(:subtract, habit, edit rng)
+  var pupil = Pupil.after_check(:subtract, :habit(habit), each(0..10))
   for _ in 0..105 {
-    practice_by(if rng.below(2) == 0 { habit } else { none }, edit lesson, edit rng)
+    method = pupil.any_of([:habit(habit), :right])
+    pupil.answer(method)
   }
 
-  expect_found_by_new_check(habit, edit lesson, edit rng)
+  expect_found_by_new_check(habit, edit pupil)
 }
 
 test "after 800 answers in subtracting mixed numbers, a check confirms any of its habits" {
   set_time_limit(120s)
-  habits = mistakes_in(:subtract_mixed)
-  usual = each(habits.map(habit => some(habit)) + [none])
-  var rng = random.new(0), lesson = checked_lesson(:subtract_mixed, usual, edit rng)
-  while lesson.check.size + lesson.practice.size < 800 { practice_by(usual, edit lesson, edit rng) }
-  for habit in habits {
-    var later = copy lesson
-    expect_found_by_new_check(habit, edit later, edit rng)
+  usual = each(methods_in(:subtract_mixed))
+  var pupil = Pupil(:subtract_mixed)
+  pupil.answer(usual, times: 800)
+  before = copy pupil.learner
+  for habit in mistakes_in(:subtract_mixed) {
+    expect_found_by_new_check(habit, edit pupil)
+    pupil.learner = before
   }
 }

@@ -1,43 +1,36 @@
 import random
 import ./builder { is_friendly }
-import ./helpers {
-  answer_by, checked_lesson, fraction_of, is_cut_off, names_a_mistake, practice_by, problem_of,
-  simplest_form,
-}
+import ./helpers { fraction_of, is_cut_off, names_a_mistake, problem_of, simplest_form }
 import ./mistake { mistakes_in }
+import ./player { Player, Pupil, methods_in }
 import ./problem { every_problem }
 
 // Types the keys, and returns what's then on the screen.
-fn press(edit lesson: Lesson, keys: Str) -> Text {
-  var session = ui.Session.new((80, 24)), marked: Marked = :nothing, rng = random.new(0)
+fn Pupil.press(edit self, keys: Str) -> Text {
+  var session = ui.Session.new((80, 24)), marked: Marked = :nothing
   session.send_keys(keys)
   frame = session.render((edit provider) => with ui.View = edit provider {
-    if show(lesson, edit marked) is some(action) { lesson.apply(action, edit rng) }
+    if show(@lesson(), edit marked) is some(action) { @act(action) }
   })
 
   frame.text()
 }
 
-fn new_lesson() -> Lesson {
-  var rng = random.new(0)
-  Lesson(:add, edit rng)
-}
-
 test "a letter in either case marks a choice, and Enter gives it as the answer" {
-  var lesson = new_lesson()
-  expect press(edit lesson, "\rabbbb").contains("You picked B") and lesson.check.is_empty()
-  expect press(edit lesson, "aD\r\r\r").contains("problem 2 of")
-  _ = press(edit lesson, "n\r")
-  expect lesson.check.map(answer => answer.picked) == [3, none]
+  var pupil = Pupil(:add)
+  expect pupil.press("\rabbbb").contains("You picked B") and pupil.lesson().check.is_empty()
+  expect pupil.press("aD\r\r\r").contains("problem 2 of")
+  _ = pupil.press("n\r")
+  expect pupil.lesson().check.map(answer => answer.picked) == [3, none]
 }
 
 test "each letter's box holds the choice that it picks" {
   position = each(0..choice_count)
-  var lesson = new_lesson(), session = ui.Session.new((80, 24)), marked: Marked = :nothing
-  :checking(question) = lesson.stage else panic("a lesson starts with a question")
+  var pupil = Pupil(:add), session = ui.Session.new((80, 24)), marked: Marked = :nothing
+  question = pupil.go_to_question()
   session.send_keys("{letters[position]}")
   frame = session.render((edit provider) => with ui.View = edit provider {
-    _ = show(lesson, edit marked)
+    _ = show(pupil.lesson(), edit marked)
   })
 
   expect ui.highlighted_text(frame).words().list()
@@ -69,12 +62,12 @@ fn correct_choice(question: Question) -> Fraction {
 const answer_keys = ["a\r", "b\r", "c\r", "d\r", "n\r"]
 
 test "a check draws each problem, and says the same whatever was picked before" {
-  var rng = random.new(0), lesson = Lesson(each(Operation.all), edit rng)
-  first = press(edit lesson, "")
-  second = press(edit lesson, each(answer_keys))
+  var pupil = Pupil(each(Operation.all))
+  first = pupil.press("")
+  second = pupil.press(each(answer_keys))
   expect second.bytes.filter(it => it.is_letter()) == first.bytes.filter(it => it.is_letter())
 
-  :checking(question) = lesson.stage else panic("one answer doesn't end a check")
+  :checking(question) = pupil.lesson().stage else panic("one answer doesn't end a check")
   var line = Line.of_problem(question.problem)
   line.add_text(" = ?")
   expect draws(second, line)
@@ -82,13 +75,13 @@ test "a check draws each problem, and says the same whatever was picked before" 
 
 // Returns the rows that it found on the screen.
 fn expect_result_rows(seed: Int) -> Text {
-  var rng = random.new(seed), lesson = Lesson(:add, edit rng), screen = ""
-  while lesson.stage is :checking(_) {
-    screen = press(edit lesson, answer_keys[lesson.check.size % answer_keys.size])
+  var pupil = Pupil(:add, seed), screen = ""
+  while pupil.lesson().stage is :checking(_) {
+    screen = pupil.press(answer_keys[pupil.lesson().check.size % answer_keys.size])
   }
 
   var rows = "Problem You picked Correct answer\n"
-  for index, answer in lesson.check {
+  for index, answer in pupil.lesson().check {
     (question, picked) = (answer.question, answer.question.choices.get(index % answer_keys.size))
     correct = correct_choice(question)
     rows.add("{question.problem} {picked.map(it => "{it}") else "none"} ")
@@ -110,11 +103,10 @@ test "the result lists each problem with what was picked and what was correct" {
 }
 
 test "the feedback says whether the choice was right, and draws the correct answer" {
-  var rng = random.new(each(0..3)), lesson = checked_lesson(each(Operation.all), none, edit rng)
-  while lesson.stage is not :practicing(_) { lesson.apply(:go_on, edit rng) }
-  :practicing(question) = lesson.stage else panic("there's no question")
+  var pupil = Pupil.after_check(each(Operation.all), :right, each(0..3))
+  question = pupil.go_to_question()
   position = each(0..answer_keys.size)
-  screen = press(edit lesson, answer_keys[position])
+  screen = pupil.press(answer_keys[position])
 
   picked = question.choices.get(position)
   is_right = picked is some(value) and question.problem.has_value(value)
@@ -125,7 +117,7 @@ test "the feedback says whether the choice was right, and draws the correct answ
   correct = correct_choice(question)
   var line = Line.of_problem(question.problem)
   line.add_equal(:single(correct))
-  simpler = if lesson.operation.is_mixed() {
+  simpler = if pupil.lesson().operation.is_mixed() {
     simplest_form(correct)
   } else {
     correct.in_lowest_terms()
@@ -222,11 +214,11 @@ test "the bars show the whole that's borrowed beside its pieces" {
 }
 
 test "the steps after each practice problem are for that problem, right or wrong" {
-  var rng = random.new(0), lesson = checked_lesson(each(Operation.all), none, edit rng)
-  for method in mistakes_in(lesson.operation).map(mistake => some(mistake)) + [none] {
-    practice_by(method, edit lesson, edit rng)
-    answer = copy lesson.practice[lesson.practice.size - 1]
-    screen = press(edit lesson, if answer.is_correct() { "s" } else { "\r" })
+  var pupil = Pupil.after_check(each(Operation.all), :right)
+  for method in methods_in(pupil.lesson().operation) {
+    pupil.answer(method)
+    answer = copy pupil.lesson().practice[pupil.lesson().practice.size - 1]
+    screen = pupil.press(if answer.is_correct() { "s" } else { "\r" })
 
     problem = answer.question.problem
     first = steps_for(problem)[0]
@@ -237,8 +229,8 @@ test "the steps after each practice problem are for that problem, right or wrong
 }
 
 test "the result names a confirmed mistake, and says why it fails" {
-  var rng = random.new(0), lesson = checked_lesson(:add, :add_across, edit rng)
-  screen = press(edit lesson, "")
+  var pupil = Pupil.after_check(:add, :habit(:add_across))
+  screen = pupil.press("")
   expect screen.contains("4 of your 4 answers")
     and screen.contains("adding the bottom numbers together")
   expect screen.contains("The bottom number is the size of the pieces")
@@ -252,47 +244,48 @@ test "each reason takes two rows at most, which is all that the longest result l
 }
 
 test "the result counts only the answers that match the habit" {
-  var lesson = new_lesson(), rng = random.new(0)
-  answer_by(none, edit lesson, edit rng)
-  while lesson.stage is :checking(_) { answer_by(:add_across, edit lesson, edit rng) }
-  matching = lesson.check.count(answer => answer.fits(:add_across))
-  expect matching < lesson.check.size
-  expect press(edit lesson, "").contains("{matching} of your {lesson.check.size} answers match")
+  var pupil = Pupil(:add)
+  pupil.answer(:right)
+  pupil.finish_check(:habit(:add_across))
+  matching = pupil.lesson().check.count(answer => answer.fits(:add_across))
+  expect matching < pupil.lesson().check.size
+  expect pupil.press("").contains("{matching} of your {pupil.lesson().check.size} answers match")
 }
 
 test "a learner who isn't sure is taken to the steps, one at a time" {
-  var lesson = new_lesson()
-  expect press(edit lesson, "n\rn\rn\r").contains("don't point to one habit")
-  expect not press(edit lesson, "\r").contains("2. ")
-  expect press(edit lesson, "\r").contains("2. ")
+  var pupil = Pupil(:add)
+  expect pupil.press("n\rn\rn\r").contains("don't point to one habit")
+  expect not pupil.press("\r").contains("2. ")
+  expect pupil.press("\r").contains("2. ")
 }
 
 test "one wrong practice answer is put down to a mistake only if that's confirmed" {
-  var rng = random.new(0), lesson = checked_lesson(:add, :add_across, edit rng)
-  practice_by(:add_across, edit lesson, edit rng)
-  expect press(edit lesson, "").contains("adding the bottom numbers together")
-  expect press(edit lesson, "").contains("The bottom number is the size of the pieces")
+  var pupil = Pupil.after_check(:add, :habit(:add_across))
+  pupil.answer(:habit(:add_across))
+  expect pupil.press("").contains("adding the bottom numbers together")
+  expect pupil.press("").contains("The bottom number is the size of the pieces")
 
-  lesson = checked_lesson(:add, none, edit rng)
-  while not lesson.practice.any(answer => answer.fits(:add_across)) {
-    practice_by(:add_across, edit lesson, edit rng)
+  pupil.start_over(:add)
+  pupil.finish_check(:right)
+  while not pupil.lesson().practice.any(answer => answer.fits(:add_across)) {
+    pupil.answer(:habit(:add_across))
   }
 
-  screen = press(edit lesson, "")
+  screen = pupil.press("")
   expect screen.contains("Not this time") and not names_a_mistake(screen)
 }
 
 test "after a correct practice answer, the learner chooses what's next" {
-  var rng = random.new(0), lesson = checked_lesson(:add, none, edit rng)
-  practice_by(none, edit lesson, edit rng)
-  expect press(edit lesson, "").contains("1 of 1 right")
+  var pupil = Pupil.after_check(:add, :right)
+  pupil.answer(:right)
+  expect pupil.press("").contains("1 of 1 right")
   (key, title) = each(
     ("\r", "practice 2"),
     ("s", "the steps"),
     ("r", "your answers show"),
     ("t", "problem 1 of"),
   )
-  expect press(edit lesson, key).contains(title)
+  expect pupil.press(key).contains(title)
 }
 
 test "a choice with mixed numbers reads as its method leaves it, and then in simplest form" {
@@ -342,11 +335,11 @@ fn unstacked(line: Line) -> Text {
 }
 
 test "a narrow terminal lists the choices, so that none is cut off" {
-  lesson = new_lesson()
-  :checking(question) = lesson.stage else panic("a lesson starts with a question")
+  var pupil = Pupil(:add)
+  question = pupil.go_to_question()
   var session = ui.Session.new((40, 20)), marked: Marked = :nothing
   frame = session.render((edit provider) => with ui.View = edit provider {
-    _ = show(lesson, edit marked)
+    _ = show(pupil.lesson(), edit marked)
   })
 
   for position, choice in question.choices {

@@ -1,36 +1,22 @@
-import random
 import ./diagnosis { finding_from }
 import ./fraction { Fraction }
-import ./helpers { answer_by, answer_of, checked_lesson, pick_by, practice_by, simplest_form }
+import ./helpers { answer_of, simplest_form }
 import ./mistake { mistakes_in }
+import ./player { Method, Player, Pupil, methods_in }
 import ./problem { Operation, Problem, every_problem }
 import ./question { Question }
 
 const today = time.Date { year: 2027, month: 1, day: 7 }
 
-// Answers this many problems by this method, and presses Enter at every other screen.
-fn Learner.work(edit self, method: Mistake?, count: Int, edit rng: random.Rng) {
-  var answered = 0
-  while answered < count {
-    if @current_lesson()?.stage is some(:checking(question) | :practicing(question)) {
-      @apply(:answer(pick_by(method, question)), edit rng)
-      answered += 1
-    } else {
-      @apply(:go_on, edit rng)
-    }
-  }
-}
-
 test "a note gives the mistake, its evidence, the practice and the place" {
-  var rng = random.new(0), learner = Learner("Ann")
-  learner.open(:add, edit rng)
-  learner.work(:add_across, 5, edit rng)
-  learner.work(none, 2, edit rng)
-  learner.open(:multiply, edit rng)
-  learner.work(none, 3, edit rng)
-  learner.open(:divide, edit rng)
-  learner.work(:divide_without_flip, 1, edit rng)
-  expect note_on(learner, today) == [
+  var pupil = Pupil(:add)
+  pupil.answer(:habit(:add_across), times: 5)
+  pupil.answer(:right, times: 2)
+  pupil.open(:multiply)
+  pupil.answer(:right, times: 3)
+  pupil.open(:divide)
+  pupil.answer(:habit(:divide_without_flip))
+  expect note_on(pupil.learner, today) == [
     "Ann, last worked on 2027-01-07",
     "  Adding: 0 of 4 right in the check.",
     "    Mistake: adding the bottom numbers together.",
@@ -47,12 +33,9 @@ test "a note gives the mistake, its evidence, the practice and the place" {
 }
 
 test "a note has the lessons on mixed numbers after the others, whichever were started first" {
-  var rng = random.new(0), learner = Learner("Ann")
-  for operation in [Operation.divide_mixed, :multiply, :add_mixed, :add] {
-    learner.open(operation, edit rng)
-  }
-
-  expect note_on(learner, today)[1..] == [
+  var pupil = Pupil(:divide_mixed)
+  for operation in [Operation.multiply, :add_mixed, :add] { pupil.open(operation) }
+  expect note_on(pupil.learner, today)[1..] == [
     "  Multiplying: the check isn't finished.",
     "  Adding: the check isn't finished.",
     "  Dividing mixed numbers: the check isn't finished.",
@@ -62,14 +45,13 @@ test "a note has the lessons on mixed numbers after the others, whichever were s
 }
 
 test "a note keeps an earlier check's mistake, and adds one that practice confirms" {
-  var rng = random.new(0), learner = Learner("Ann")
-  learner.open(:add, edit rng)
-  learner.work(:add_across, 4, edit rng)
-  learner.work(none, 1, edit rng)
-  learner.apply(:check_again, edit rng)
-  learner.work(none, 3, edit rng)
-  learner.work(:add_common_bottoms, 6, edit rng)
-  expect note_on(learner, today)[1..6] == [
+  var pupil = Pupil(:add)
+  pupil.answer(:habit(:add_across), times: 4)
+  pupil.answer(:right)
+  pupil.act(:check_again)
+  pupil.answer(:right, times: 3)
+  pupil.answer(:habit(:add_common_bottoms), times: 6)
+  expect note_on(pupil.learner, today)[1..6] == [
     "  Adding: 3 of 3 right in the check.",
     "    No pattern of mistakes.",
     "    Practice: 0 of 6 right.",
@@ -77,8 +59,8 @@ test "a note keeps an earlier check's mistake, and adds one that practice confir
     "    Before this check: adding the bottom numbers together.",
   ]
 
-  learner.apply(:check_again, edit rng)
-  expect note_on(learner, today)[1..4] == [
+  pupil.act(:check_again)
+  expect note_on(pupil.learner, today)[1..4] == [
     "  Adding: the check isn't finished.",
     "    Before this check: adding the bottom numbers together.",
     "    Before this check: finding a common bottom, then adding the bottoms too.",
@@ -97,21 +79,24 @@ test "two mistakes that give the same answers are both only possible" {
 }
 
 test "a new check keeps two possible mistakes in their order, until the note names one otherwise" {
-  var rng = random.new(0), lesson = Lesson(:multiply, edit rng)
-  habits: [Mistake; 2] = [:multiply_common_bottom, :multiply_crosswise]
-  while lesson.finding() != :unclear([habits[0], habits[1]]) {
-    lesson = Lesson(:multiply, edit rng)
-    while lesson.stage is :checking(_) { answer_by(habits[rng.below(2)], edit lesson, edit rng) }
+  var pupil = Pupil(:multiply)
+  habits: List<Mistake> = [:multiply_common_bottom, :multiply_crosswise]
+  while pupil.lesson().finding() != :unclear(habits) {
+    pupil.start_over(:multiply)
+    while pupil.lesson().stage is :checking(_) {
+      method = pupil.any_of(habits.map(habit => Method.habit(habit)))
+      pupil.answer(method)
+    }
   }
 
-  practice_by(none, edit lesson, edit rng)
-  lesson.apply(:check_again, edit rng)
+  pupil.answer(:right)
+  pupil.act(:check_again)
   first = "Possible before this check: finding a common bottom, then multiplying only the tops."
-  expect describe(lesson).1 == [first, "Possible before this check: cross-multiplying."]
+  expect describe(pupil.lesson()).1 == [first, "Possible before this check: cross-multiplying."]
 
-  while lesson.stage is :checking(_) { answer_by(none, edit lesson, edit rng) }
-  for _ in 0..8 { practice_by(:multiply_crosswise, edit lesson, edit rng) }
-  expect describe(lesson).1[2..] == [
+  pupil.finish_check(:right)
+  pupil.answer(:habit(:multiply_crosswise), times: 8)
+  expect describe(pupil.lesson()).1[2..] == [
     "Mistake in practice: cross-multiplying.",
     first,
     "Last missed: 7/10 × 1/2, picked 14/10, correct 7/20.",
@@ -128,21 +113,21 @@ test "no number of right answers hides a habit from the learner or the teacher" 
 ) {
   set_time_limit(120s)
   run_as_written()
-  var rng = random.new(seed), lesson = checked_lesson(habit.operation, none, edit rng)
-  for _ in 0..right_before { practice_by(none, edit lesson, edit rng) }
+  var pupil = Pupil.after_check(habit.operation, :right, seed)
+  pupil.answer(:right, times: right_before)
 
   // Until the habit is suspected, a problem may not offer its answer.
-  while not lesson.practice.any(answer => answer.fits(habit)) {
-    expect lesson.practice.size < right_before + 8
-    practice_by(habit, edit lesson, edit rng)
+  while not pupil.lesson().practice.any(answer => answer.fits(habit)) {
+    expect pupil.lesson().practice.size < right_before + 8
+    pupil.answer(:habit(habit))
   }
 
-  for _ in 0..5 { practice_by(habit, edit lesson, edit rng) }
-  expect lesson.confirmed_mistakes() == [habit]
-  expect describe(lesson).1.has("Mistake in practice: {habit_of(habit)}.")
+  pupil.answer(:habit(habit), times: 5)
+  expect pupil.lesson().confirmed_mistakes() == [habit]
+  expect describe(pupil.lesson()).1.has("Mistake in practice: {habit_of(habit)}.")
 
-  lesson.apply(:check_again, edit rng)
-  expect describe(lesson).1 == ["Before this check: {habit_of(habit)}."]
+  pupil.act(:check_again)
+  expect describe(pupil.lesson()).1 == ["Before this check: {habit_of(habit)}."]
 }
 
 // What NOTES.md says that a note holds, worked out the slow way, with none of the diagnosis.
@@ -286,32 +271,23 @@ fn model_note(lesson: Lesson, previous_check: [Answer]) -> List<Text> {
 
 // Plays a learner who changes method about once in `run` moves, and holds each note to the model.
 // Returns all the notes.
-fn notes_of_mixed_lesson(
-  operation: Operation,
-  moves: Size,
-  run: Size,
-  edit rng: random.Rng,
-) -> Text {
-  var learner = Learner("Ann"), notes = ""
-  learner.open(operation, edit rng)
-  methods = mistakes_in(operation).map(mistake => some(mistake)) + [none, none]
-  var method: Mistake? = none, previous_check = List<Answer>()
+fn notes_of_mixed_lesson(edit pupil: Pupil, moves: Size, run: Size) -> Text {
+  methods = methods_in(pupil.lesson().operation) + [:right]
+  var usual: Method = :right, previous_check = List<Answer>(), notes = ""
   for _ in 0..moves {
-    if rng.below(run) == 0 { method = methods[rng.below(methods.size)] }
-    if learner.lessons[0].stage is :checking(question) | :practicing(question) {
-      is_guess = rng.below(6) == 0
-      learner.apply(
-        :answer(if is_guess { rng.below(4) } else { pick_by(method, question) }),
-        edit rng,
-      )
+    if pupil.rng.below(run) == 0 { usual = pupil.any_of(methods) }
+    is_unusual = pupil.rng.below(6) == 0
+    if pupil.lesson().stage is :checking(_) | :practicing(_) {
+      method: Method = if is_unusual { :letter(pupil.rng.below(4)) } else { usual }
+      pupil.answer(method)
     } else {
-      check = copy learner.lessons[0].check
-      learner.apply(if rng.below(6) == 0 { :check_again } else { :go_on }, edit rng)
-      if learner.lessons[0].check.is_empty() { previous_check = check }
+      check = copy pupil.lesson().check
+      pupil.act(if is_unusual { :check_again } else { :go_on })
+      if pupil.lesson().check.is_empty() { previous_check = check }
     }
 
-    note = note_on(learner, today)
-    expect note[1..note.size - 1] == model_note(learner.lessons[0], previous_check)
+    note = note_on(pupil.learner, today)
+    expect note[1..note.size - 1] == model_note(pupil.lesson(), previous_check)
     notes.add(note.join("\n"))
   }
 
@@ -320,12 +296,12 @@ fn notes_of_mixed_lesson(
 
 test "a learner who mixes habits, right answers and guesses has the note that the rules give" {
   set_time_limit(120s)
-  var rng = random.new(0)
   operation = each(Operation.all)
-  var notes = notes_of_mixed_lesson(operation, 2000, 12, edit rng)
+  var pupil = Pupil(operation), notes = notes_of_mixed_lesson(edit pupil, 2000, 12)
 
   // The steps after a miss take up to six moves, so practice seldom confirms a habit in runs of 12.
-  notes.add(notes_of_mixed_lesson(operation, 400, 60, edit rng))
+  pupil.start_over(operation)
+  notes.add(notes_of_mixed_lesson(edit pupil, 400, 60))
   for kind in ["Mistake:", "Possible:", "No pattern", "in practice:", "Before this check:"] {
     expect notes.contains(kind)
   }
@@ -337,9 +313,10 @@ test "a learner who mixes habits, right answers and guesses has the note that th
 test "in short lessons, the possible mistakes from before a check are those that the rules give" {
   set_time_limit(120s)
   operation = each(Operation.all)
-  var rng = random.new(0), notes = ""
+  var pupil = Pupil(operation), notes = ""
   for _ in 0..10 {
-    notes.add(notes_of_mixed_lesson(operation, 150, 4, edit rng))
+    notes.add(notes_of_mixed_lesson(edit pupil, 150, 4))
+    pupil.start_over(operation)
   }
 
   expect notes.contains("Possible before this check:")
@@ -348,19 +325,16 @@ test "in short lessons, the possible mistakes from before a check are those that
 test "a learner who is often unsure in practice has the note that the rules give" {
   set_time_limit(120s)
   operation = each(Operation.all)
-  methods = mistakes_in(operation).map(mistake => some(mistake)) + [none]
-  var rng = random.new(0), lesson = checked_lesson(operation, none, edit rng), outlasted = 0
+  var pupil = Pupil.after_check(operation, :right), outlasted = 0
   for _ in 0..20 {
-    method = methods[rng.below(methods.size)]
-    for move in 0..1 + rng.below(12) {
-      while lesson.stage is not :practicing(_) { lesson.apply(:go_on, edit rng) }
-      if rng.below(12) < move {
-        lesson.apply(:answer(none), edit rng)
-        if model_practice_habit(lesson.practice) is not none { outlasted += 1 }
-      } else {
-        answer_by(method, edit lesson, edit rng)
-      }
+    usual = pupil.any_of(methods_in(operation))
+    for move in 0..1 + pupil.rng.below(12) {
+      _ = pupil.go_to_question()
+      is_unsure = pupil.rng.below(12) < move
+      pupil.answer(if is_unsure { :unsure } else { usual })
 
+      lesson = pupil.lesson()
+      if is_unsure and model_practice_habit(lesson.practice) is not none { outlasted += 1 }
       expect describe(lesson).1 == model_note(lesson, [])[1..].map(line => copy line.trim())
     }
   }
@@ -369,19 +343,18 @@ test "a learner who is often unsure in practice has the note that the rules give
 }
 
 test "a note gives the place at each stage" {
-  var rng = random.new(0), learner = Learner("Ann"), places = List<Text>()
-  places.push(place(learner))
-  learner.open(:multiply, edit rng)
-  while learner.lessons[0].practice.is_empty() {
-    places.push(place(learner))
-    if learner.lessons[0].stage is :checking(_) | :practicing(_) {
-      learner.work(none, 1, edit rng)
+  var pupil = Pupil(:multiply), places = List<Text>()
+  places.push(place(Learner("Ann")))
+  while pupil.lesson().practice.is_empty() {
+    places.push(place(pupil.learner))
+    if pupil.lesson().stage is :checking(_) | :practicing(_) {
+      pupil.answer(:right)
     } else {
-      learner.apply(:go_on, edit rng)
+      pupil.act(:go_on)
     }
   }
 
-  expect places + [place(learner)] == [
+  expect places + [place(pupil.learner)] == [
     "the menu",
     "Multiplying, problem 1 of the check",
     "Multiplying, problem 2 of the check",

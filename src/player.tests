@@ -87,3 +87,18 @@ pub Pupil is Player {
 
   fn act(edit self, action: Action) { @learner.apply(action, edit @rng) }
 }
+
+// Ann, at the result of a check that she answered throughout by this method.
+pub fn Pupil.after_check(operation: Operation, method: Method, seed: Int = 0) -> Pupil {
+  var pupil = Pupil(operation, seed)
+  pupil.finish_check(method)
+  pupil
+}
+
+// Drops all her work and starts this lesson again, with other problems.
+pub fn Pupil.start_over(edit self, operation: Operation) {
+  @learner = Learner("Ann")
+  @open(operation)
+}
+
+pub fn Pupil.any_of(edit self, methods: [Method]) -> Method { methods[@rng.below(methods.size)] }
