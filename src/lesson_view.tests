@@ -1,16 +1,33 @@
 import random
+import extra/tui { Frame }
 import ./builder { is_friendly }
 import ./helpers { fraction_of, is_cut_off, names_a_mistake, problem_of, simplest_form }
 import ./mistake { mistakes_in }
 import ./player { Player, Pupil, methods_in }
 import ./problem { every_problem }
 
-// Types the keys, and returns what's then on the screen.
-fn Pupil.press(edit self, keys: Str) -> Text {
-  var session = ui.Session.new((80, 24)), marked: Marked = :nothing
+// Types the keys at the lesson's screen, and returns what's then drawn.
+fn Pupil.frame_after(edit self, keys: Str, size: (Int, Int) = (80, 24)) -> Frame {
+  var session = ui.Session.new(size), marked: Marked = :nothing
   session.send_keys(keys)
-  frame = session.render((edit provider) => with ui.View = edit provider {
+  session.render((edit provider) => with ui.View = edit provider {
     if show(@lesson(), edit marked) is some(action) { @act(action) }
+  })
+}
+
+fn Pupil.press(edit self, keys: Str) -> Text { @frame_after(keys).text() }
+
+// A part of a screen that's drawn with no lesson, so that a test can choose what's on it.
+type Part = question(Question) | steps(Problem, shown: Size) | reason(Mistake)
+
+fn drawn(part: Part, size: (Int, Int)) -> Text {
+  var session = ui.Session.new(size), marked: Marked = :nothing
+  frame = session.render((edit provider) => with ui.View = edit provider {
+    match part {
+      :question(question) => _ = ask("A problem", question, edit marked)
+      :steps(problem, shown) => _ = show_steps("The steps", problem, shown)
+      :reason(mistake) => paragraph(why_it_fails(mistake))
+    }
   })
 
   frame.text()
@@ -26,13 +43,9 @@ test "a letter in either case marks a choice, and Enter gives it as the answer" 
 
 test "each letter's box holds the choice that it picks" {
   position = each(0..choice_count)
-  var pupil = Pupil(:add), session = ui.Session.new((80, 24)), marked: Marked = :nothing
+  var pupil = Pupil(:add)
   question = pupil.go_to_question()
-  session.send_keys("{letters[position]}")
-  frame = session.render((edit provider) => with ui.View = edit provider {
-    _ = show(pupil.lesson(), edit marked)
-  })
-
+  frame = pupil.frame_after("{letters[position]}")
   expect ui.highlighted_text(frame).words().list()
     == Line.of_choice(:add, question.choices[position]).rows.join(" ").words().list()
 
@@ -128,12 +141,7 @@ test "the feedback says whether the choice was right, and draws the correct answ
 }
 
 fn steps_screen(problem: Str, shown: Size) -> Text {
-  var session = ui.Session.new((80, 24))
-  frame = session.render((edit provider) => with ui.View = edit provider {
-    _ = show_steps("The steps", problem_of(problem), shown)
-  })
-
-  squeezed(frame.text())
+  squeezed(drawn(:steps(problem_of(problem), shown), (80, 24)))
 }
 
 test "the steps' screen draws the work so far, and cuts the bars when the fractions are renamed" {
@@ -237,10 +245,7 @@ test "the result names a confirmed mistake, and says why it fails" {
 }
 
 test "each reason takes two rows at most, which is all that the longest result leaves it" {
-  var session = ui.Session.new((75, 24))
-  reason = why_it_fails(each(Mistake.all))
-  frame = session.render((edit provider) => with ui.View = edit provider { paragraph(reason) })
-  expect frame.text().trim_end().lines().size <= 2
+  expect drawn(:reason(each(Mistake.all)), (75, 24)).trim_end().lines().size <= 2
 }
 
 test "the result counts only the answers that match the habit" {
@@ -337,11 +342,7 @@ fn unstacked(line: Line) -> Text {
 test "a narrow terminal lists the choices, so that none is cut off" {
   var pupil = Pupil(:add)
   question = pupil.go_to_question()
-  var session = ui.Session.new((40, 20)), marked: Marked = :nothing
-  frame = session.render((edit provider) => with ui.View = edit provider {
-    _ = show(pupil.lesson(), edit marked)
-  })
-
+  frame = pupil.frame_after("", (40, 20))
   for position, choice in question.choices {
     in_lowest_terms = if choice.top.gcd(choice.bottom) > 1 {
       " = {choice.in_lowest_terms()}"
@@ -365,14 +366,10 @@ test "the widest choice is boxed in a standard terminal, and is never cut off in
   }
 
   columns = each(40..=80)
-  var session = ui.Session.new((columns, 24)), marked: Marked = :nothing
-  frame = session.render((edit provider) => with ui.View = edit provider {
-    _ = ask("A problem", question, edit marked)
-  })
-
-  expect not is_cut_off(frame.text())
-  expect frame.text().contains("10 ──── = 11 ────")
-    or (columns < 76 and frame.text().contains("10 41/24 = 11 17/24"))
+  screen = drawn(:question(question), (columns, 24))
+  expect not is_cut_off(screen)
+  expect screen.contains("10 ──── = 11 ────")
+    or (columns < 76 and screen.contains("10 41/24 = 11 17/24"))
 }
 
 test "the choices and the steps of every problem that's set fit a standard terminal" {
@@ -394,12 +391,7 @@ test "the choices and the steps of every problem that's set fit a standard termi
 }
 
 fn last_step_screen(problem: Problem, columns: Size, rows: Size) -> Text {
-  var session = ui.Session.new((columns, rows))
-  frame = session.render((edit provider) => with ui.View = edit provider {
-    _ = show_steps("The steps", problem, steps_for(problem).size)
-  })
-
-  frame.text()
+  drawn(:steps(problem, steps_for(problem).size), (columns, rows))
 }
 
 test "in a terminal of 64 columns, no step is cut off and no mixed number is split" {
