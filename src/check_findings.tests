@@ -3,7 +3,7 @@ import system { FakeDisk }
 import ./computer { Computer, ann_answers, saved_lines, saved_note }
 import ./helpers { names_a_mistake }
 import ./mistake { Mistake, habit_of }
-import ./player { Player }
+import ./player { Method, Player }
 
 with Fs, Disk, FileInfo, FileControl = FakeDisk.new()
 
@@ -14,6 +14,22 @@ test "one slip in the check is no pattern" {
   expect shown.contains("Your method looks right")
     and saved_note("Ann").contains("No pattern of mistakes")
   expect not names_a_mistake(shown)
+}
+
+test "three right answers end a check with the all-clear, even after four Ns" {
+  var computer = Computer.in_lesson("Bo", 1)
+  for method in [Method.unsure, :unsure, :right, :unsure, :unsure, :right, :right, :right] {
+    computer.answer(method)
+  }
+
+  expect computer.screen().contains("Your method looks right")
+  fifth = computer.lesson().check[4].question.problem
+  expect saved_lines("Bo")[1..] == [
+    "  Adding: 4 of 8 right in the check.",
+    "    No pattern of mistakes.",
+    "    Last missed: {fifth}, picked none, correct {fifth.solution().in_lowest_terms()}.",
+    "  Place: Adding, the check's result.",
+  ]
 }
 
 test "two answers that fit one habit are enough to withhold the all-clear" {

@@ -1,5 +1,5 @@
 // Where the class is kept, a second copy of the tutor, and `--notes`.
-import server/scenarios { CommandResult, run_command, start_command, write_file }
+import server/scenarios { CommandResult, read_file, run_command, start_command, write_file }
 import ./machine { learner_in, note_in, on_machine, press, screen, start_tutor }
 
 with scenarios
@@ -9,6 +9,28 @@ test "with no folder named, the class is kept under HOME" {
     _ = press(start_tutor(""), "Ann\ry1")
     expect note_in("/home/class/.local/share/fraction_tutor/ann.json")
       .starts_with("Ann, last worked on 2027-03-01")
+  })
+}
+
+test "XDG_DATA_HOME comes before LOCALAPPDATA, and that before HOME" {
+  (settings, folder): (List<Str>, Str) = each(
+    (["XDG_DATA_HOME=/xdg", "LOCALAPPDATA=/local", "HOME=/home/class"], "/xdg"),
+    (["LOCALAPPDATA=/local", "HOME=/home/class"], "/local"),
+  )
+  on_machine(settings, () => {
+    _ = press(start_tutor(""), "Ann\ry1")
+    note = note_in("{folder}/fraction_tutor/ann.json")
+    expect note.starts_with("Ann, last worked on")
+    expect run_command("--notes") == CommandResult { stdout: "{note}\n\n" }
+  })
+}
+
+test "with none of those set, a folder has to be named" {
+  on_machine([], () => {
+    expect run_command("--notes") == CommandResult {
+      exit_code: 1,
+      stderr: "fraction_tutor: HOME isn't set, so name a folder for the class\n",
+    }
   })
 }
 
@@ -53,6 +75,18 @@ test "the teacher can print every note while the tutor is open, even past a dama
     write_file("class/bo.json", "shopping list")
     printed = run_command("--notes class")
     expect printed.exit_code == 1 and printed.stdout == notes and printed.stderr.contains("bo.json")
+  })
+}
+
+test "the notes are in the order of the names, whatever their case, and other files are ignored" {
+  on_machine(() => {
+    _ = press(start_tutor(), "Cy\ry1qann\ry1qBo\ry1q")
+    write_file("class/roster.txt", "Cy, ann and Bo")
+    write_file("class/bo.json.old", read_file("class/bo.json") else panic("Bo wasn't saved"))
+    notes = ["ann", "Bo", "Cy"].map(
+      name => "{name}, last worked on 2027-03-01\n  Adding: the check isn't finished.\n  Place: Adding, problem 1 of the check.\n\n"
+    )
+    expect run_command("--notes class") == CommandResult { stdout: notes.join("") }
   })
 }
 

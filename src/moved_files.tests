@@ -59,6 +59,38 @@ test "a file that turns up after its learner signed in as new is left alone, and
   expect computer.learner().lessons.map(lesson => lesson.operation) == [:add, :divide]
 }
 
+test "an empty folder looks like a new class, and the real work is left alone once it's back" {
+  var computer = Computer.in_lesson("Ann", 1)
+  _ = computer.press("a\rq")
+  file = io.read("class/ann.json")
+  io.rename("class", "away")
+  io.make_folders("class")
+  expect computer.press("Ann\r").contains("Is this your first time here?")
+  screen = computer.press("y2")
+  expect screen.contains("Subtracting fractions: problem 1 of")
+    and not screen.contains("isn't saved")
+
+  io.remove_tree("class")
+  io.rename("away", "class")
+  expect computer.press("a\r").contains("Your latest work isn't saved")
+  expect io.read("class/ann.json") == file
+  expect computer.press("xAnn\ry").contains("Adding fractions: problem 2 of")
+}
+
+test "a backup that's restored during a sitting is left alone, and the idle learner is told" {
+  var computer = Computer.in_lesson("Ann", 1)
+  _ = computer.press("a\r")
+  backup = io.read("class/ann.json")
+  _ = computer.press("a\rqAnn\rya\r")
+  io.save("class/ann.json", backup)
+
+  screen = computer.wait(10m).words().list().join(" ")
+  expect computer.is_signed_in() and screen.contains("Your latest work isn't saved")
+  expect screen.contains("other work has turned up under this name")
+  expect io.read("class/ann.json") == backup
+  expect computer.press("xAnn\ry").contains("Adding fractions: problem 2 of")
+}
+
 test "work that was done while the folder was away is saved once it's back" {
   var computer = Computer()
   _ = computer.press("Bo\ry1a\r")

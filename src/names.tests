@@ -38,6 +38,13 @@ test "an accent or a comma makes a different learner" {
   })
 }
 
+test "the case of a Turkish ı or İ makes a different learner" {
+  (first, other) = each(("Işık", "IŞIK"), ("ipek", "İpek"))
+  on_machine(() => {
+    expect press(start_tutor(), "{first}\ry1q{other}\r").contains("Is this your first time here?")
+  })
+}
+
 test "a name that isn't confirmed leaves no file" {
   on_machine(() => {
     _ = press(start_tutor(), "Anm\rn")

@@ -1,4 +1,5 @@
 // The menu, and what holds of every screen.
+import io
 import system { FakeDisk }
 import time
 import ./computer { Computer, ann_answers, keys_for, records, saved_lines, saved_note }
@@ -25,6 +26,46 @@ test "the menu says how far each lesson has got" {
   screen = computer.press("\rn\rm")
   expect screen.contains("Adding fractions            practice: 3 of 4 right")
   expect screen.contains("Dividing fractions          not started")
+}
+
+test "with Caps Lock on, each key does what its small letter does" {
+  var runs = List<List<Text>>()
+  for is_on in [false, true] {
+    var computer = Computer(), screens = List<Text>()
+    io.remove("class/ann.json")
+    for (name, keys, shown) in [
+      ("Bo\r", "n", "Type your first and last name"),
+      ("Ann\r", "y", "What would you like to work on?"),
+      ("", "1n\rn\rn\r", "what your answers show"),
+      ("", "s", "the steps"),
+      ("", "r", "what your answers show"),
+      ("", "t", "problem 1 of"),
+      ("", "m", "What would you like to work on?"),
+      ("", "q", "Type your first and last name"),
+    ] {
+      // Only the offer of practice takes these three.
+      if keys is "s" | "r" | "t" {
+        while computer.lesson().stage is not :offering_practice { computer.act(:go_on) }
+      }
+
+      screen = computer.press(name + if is_on { keys.upper_ascii() } else { keys })
+      expect screen.contains(shown)
+      screens.push(screen)
+    }
+
+    runs.push(screens)
+  }
+
+  expect runs[0] == runs[1]
+}
+
+test "0 and 9 change nothing at the menu, and nor does X anywhere while the work is saved" {
+  var computer = Computer()
+  menu = computer.press("Ann\ry")
+  for key in ["0", "9", "x", "X"] { expect computer.press(key) == menu }
+
+  problem = computer.press("1")
+  for key in ["x", "X"] { expect computer.press(key) == problem }
 }
 
 test "a mark doesn't follow the learner to another lesson" {
