@@ -8,6 +8,11 @@ fn question_after(operation: Operation, answers: [Answer], edit rng: random.Rng)
   next_question(operation, answers, answers.map(answer => answer.question.problem), edit rng)
 }
 
+// Returns every question with easy numbers that singles out these mistakes.
+fn questions_separating(operation: Operation, leading: [Mistake]) -> List<Question> {
+  allowed_questions(Turns { operation, leading, waiting: mistakes_in(operation), untried: [] })
+}
+
 fn times_asked(answers: [Answer], problem: Problem) -> Int {
   answers.count(answer => answer.question.problem == problem)
 }
@@ -31,7 +36,7 @@ test "any three mistakes can be separated, by enough problems for a whole check"
     for j in 0..i {
       for k in 0..j {
         leading = [mistakes[i], mistakes[j], mistakes[k]]
-        expect questions_separating(operation, leading, mistakes).size >= longest_check
+        expect questions_separating(operation, leading).size >= longest_check
       }
     }
   }
@@ -208,7 +213,7 @@ test "a problem is repeated only when no new one would separate the suspects" {
     question = question_after(:subtract, answers, edit rng)
     if times_asked(answers, question.problem) > 0 {
       repeats += 1
-      possible = questions_separating(:subtract, suspects(answers), mistakes_in(:subtract))
+      possible = questions_separating(:subtract, suspects(answers))
       expect possible.all(other => times_asked(answers, other.problem) > 0)
 
       // Each of the others has been asked since this one last was.

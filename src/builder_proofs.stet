@@ -1,6 +1,57 @@
 // Why there's always a next question, and why it separates the suspects.
 part of builder
 
+// There's a wrong choice for each of the leading suspects, and enough others to fill the rest.
+spec fn Turns.can_fill_choices(self) -> Bool {
+  @leading.size <= wrong_count
+    and has_three_different(@waiting)
+    and (every mistake in @leading { mistake.operation == @operation })
+    and (every mistake in @waiting { mistake.operation == @operation })
+}
+
+proof fn untried_come_first(operation: Operation, answers: [Answer], waiting: [Mistake]) {
+  require every mistake: Mistake { waiting.has(mistake) == (mistake.operation == operation) },
+    every mistake in waiting {
+      last_offered(answers, waiting[0]) <= last_offered(answers, mistake)
+    }
+
+  claim has_three_different(waiting)
+  claim every mistake: Mistake {
+    if is_untried(mistake, operation, answers) { is_untried(waiting[0], operation, answers) }
+  } by {
+    if is_untried(mistake, operation, answers) {
+      prove waiting.has(mistake) and last_offered(answers, mistake) < 0
+    }
+  }
+}
+
+// An allowed question keeps the builder's promises, however its choices are shuffled.
+proof fn allowed_in_any_order(
+  turns: Turns,
+  question: Question,
+  shuffled: Question,
+  suspected: [Mistake],
+) {
+  require turns.waiting.size > 0,
+    turns.allow(question),
+    turns.leading == suspected.first_items(3),
+    every mistake: Mistake { suspected.count_of(mistake) <= 1 },
+    shuffled.problem == question.problem,
+    is_permutation(shuffled.choices, question.choices)
+  claim separates(shuffled, suspected)
+  claim if suspected.size < 3 and turns.untried.size > 0 {
+    shuffled.choice_for(turns.waiting[0]) is not none
+  } by {
+    offered_in_any_order(question, shuffled, turns.waiting[0])
+  }
+
+  prove every mistake in turns.leading { singles_out(shuffled, mistake) } by {
+    singles_out_in_any_order(question, shuffled, mistake)
+  }
+
+  singling_out_separates(shuffled, suspected)
+}
+
 // With these two numbers, each mistake of the operation gives a different wrong answer.
 spec fn telling_numbers(operation: Operation) -> (Fraction, Fraction) {
   if operation.is_mixed() {
