@@ -25,8 +25,6 @@ pub const longest_check = 8
 // Practice has no end, so it's judged on this many of its latest answers.
 const answers_in_view = 8
 
-claim longest_check <= answers_in_view
-
 pub type Finding =
   | no_mistake
   | confirmed(Mistake)
@@ -270,7 +268,7 @@ spec fn in_view(answers: [Answer]) -> [Answer] {
   before.last_items(7) + [last]
 }
 
-// Returns the habit that a run of practice shows now. A check is short enough to be seen whole.
+// Returns the habit that a run of practice shows now.
 pub fn current_habit(answers: [Answer]) -> Mistake? {
   // A habit is named just when the answers in view confirm one that's still suspected.
   spec judged = in_view(answers)
@@ -286,9 +284,6 @@ pub fn current_habit(answers: [Answer]) -> Mistake? {
       result == mistake
     }
   }
-
-  // A mistake that a check confirmed is found again when the check is looked back on.
-  claim if is_check(answers) and finding_from(answers) is :confirmed(found) { result == found }
 
   // No mistake is named on the evidence of one answer.
   claim if result is some(habit) { answers.count(answer => answer.fits(habit)) >= 2 }
@@ -312,16 +307,9 @@ pub fn current_habit(answers: [Answer]) -> Mistake? {
     six_in_a_row_confirm(judged, mistake)
   }
 
-  prove if is_check(answers) { judged == answers } by { check_is_seen_whole(answers) }
   :confirmed(habit) = finding_from(latest) else return none
   proof view_adds_no_fits(answers, habit)
   habit
-}
-
-// A check has at most eight answers, and none after those that confirm a mistake.
-spec fn is_check(answers: [Answer]) -> Bool {
-  answers.size <= 8
-    and every count in 0..answers.size { confirmed_mistake(answers[..count]) is none }
 }
 
 // Not being sure shows nothing better. While practice confirms a habit, such an answer makes no

@@ -66,13 +66,6 @@ proof fn picks_stay_in_view(answers: [Answer], run: Size) {
   if run > 0 { picks_stay_in_view(answers[..answers.size - 1], run - 1) }
 }
 
-proof fn check_is_seen_whole(answers: [Answer]) {
-  require is_check(answers)
-  claim in_view(answers) == answers
-
-  if answers.size > 0 { check_is_seen_whole(answers[..answers.size - 1]) }
-}
-
 proof fn view_adds_no_fits(answers: [Answer], mistake: Mistake) {
   claim in_view(answers).count(answer => answer.fits(mistake))
     <= answers.count(answer => answer.fits(mistake))

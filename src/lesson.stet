@@ -23,8 +23,9 @@ pub type Lesson {
   pub readonly stage: Stage,
   pub readonly check: List<Answer> = [],
   pub readonly practice: List<Answer> = [],
-  // Earlier checks and their practice, so that a new check doesn't erase what the teacher was told.
-  pub readonly earlier_rounds: List<List<Answer>> = [],
+  // A new check keeps these, so that it doesn't erase what the teacher was told. They're in the
+  // file's form, with each check followed by its practice. `earlier_rounds` says which is which.
+  earlier_answers: List<List<Answer>> = [],
 }
   claim @stage is :checking(_) or @check.size > 0
   // The next question is built from these, so a file that mixes up operations has to be refused.
@@ -34,11 +35,14 @@ pub type Lesson {
     question.problem.operation == @operation
   }
 
-pub Lesson is Json
+pub Lesson is Json { earlier_answers as "earlier_rounds" }
+
+// A check that's over, and the practice that followed it, which may have no answers.
+pub data Round { check: [Answer], practice: [Answer] }
 
 pub fn Lesson.new(operation: Operation, edit rng: random.Rng) -> Lesson {
   claim result.operation == operation and result.stage is :checking(_)
-  claim result.check.size == 0 and result.practice.size == 0
+  claim result.check.size == 0 and result.practice.size == 0 and result.earlier_rounds().size == 0
 
   Lesson { operation, stage: :checking(next_question(operation, [], [], edit rng)) }
 }
@@ -48,9 +52,35 @@ pub fn Lesson.finding(self) -> Finding? {
   if @stage is :checking(_) { none } else { finding_from(@check) }
 }
 
-// Returns the check just before the current one, if any. Its practice follows it in the rounds.
-pub fn Lesson.previous_check(self) -> read List<Answer>? {
-  @earlier_rounds.get(@earlier_rounds.size - 2)
+// Returns the rounds before the current check, starting with the earliest.
+pub fn Lesson.earlier_rounds(self) -> List<Round> {
+  // Only a file that was edited by hand can have a practice with no check before it.
+  missing = @earlier_answers.size % 2
+  List.filled_by((@earlier_answers.size + missing) / 2, at => Round {
+    check: if at < missing { [] } else { @earlier_answers[2 * at - missing] },
+    practice: @earlier_answers[2 * at - missing + 1],
+  })
+}
+
+// Returns the habit that the check confirmed, and then the one that the practice did at its end.
+pub fn Round.habits(self) -> List<Mistake> {
+  claim every mistake: Mistake {
+    result.has(mistake)
+      == (finding_from(@check) == :confirmed(mistake) or current_habit(@practice) == mistake)
+  }
+
+  claim every mistake in result {
+    fit_count(@check, mistake) >= 2 or fit_count(@practice, mistake) >= 2
+  }
+
+  var habits = List<Mistake>()
+  prove if finding_from(@check) is :confirmed(mistake) {
+    finding_from(@check).names(mistake) and fit_count(@check, mistake) >= 2
+  }
+
+  if finding_from(@check) is :confirmed(mistake) { habits.push(mistake) }
+  if current_habit(@practice) is some(mistake) { habits.push(mistake) }
+  habits
 }
 
 // Returns the latest answer since the check began that wasn't the correct one.
@@ -121,15 +151,15 @@ spec fn Lesson.question(self) -> Question? {
 spec fn Lesson.has_asked(self, problem: Problem) -> Bool {
   (any answer in @check { answer.question.problem == problem })
     or (any answer in @practice { answer.question.problem == problem })
-    or any answers in @earlier_rounds {
+    or any answers in @earlier_answers {
       any answer in answers { answer.question.problem == problem }
     }
 }
 
 // Each answer in `before` is still in its check or its practice, or has joined the earlier rounds.
 pub spec fn Lesson.keeps_answers_of(self, before: Lesson) -> Bool {
-  @earlier_rounds == before.earlier_rounds + [before.check, before.practice]
-    or (@earlier_rounds == before.earlier_rounds
+  @earlier_answers == before.earlier_answers + [before.check, before.practice]
+    or (@earlier_answers == before.earlier_answers
       and before.check.is_prefix_of(@check)
       and before.practice.is_prefix_of(@practice))
 }
@@ -158,22 +188,22 @@ pub fn Lesson.apply(edit self, action: Action, edit rng: random.Rng) {
 
   // Nothing else changes the answers, but for a new check, which puts them with the earlier ones.
   claim if action is :check_again and before.is_between_problems() {
-    @earlier_rounds == before.earlier_rounds + [before.check, before.practice]
+    @earlier_answers == before.earlier_answers + [before.check, before.practice]
       and @check.size == 0
       and @practice.size == 0
   } else {
-    @earlier_rounds == before.earlier_rounds
+    @earlier_answers == before.earlier_answers
       and ((action is :answer(_) and before.question() is not none)
         or (@check == before.check and @practice == before.practice))
   }
 
-  // A new check makes the one that it replaces the previous check, and nothing else changes that.
-  claim @previous_check()
-    == if action is :check_again and before.is_between_problems() {
-      before.check
-    } else {
-      before.previous_check()
-    }
+  // A new check makes a round of the check and the practice that it replaces, each as what it was.
+  claim if action is :check_again and before.is_between_problems() {
+    @earlier_rounds()
+      == before.earlier_rounds() + [Round { check: before.check, practice: before.practice }]
+  } else {
+    @earlier_rounds() == before.earlier_rounds()
+  }
 
   // A check goes on until it's over, and then shows its result.
   claim if before.stage is :checking(_) {
@@ -260,7 +290,7 @@ fn Lesson.check_again(edit self, edit rng: random.Rng) {
   self = Lesson {
     operation: @operation,
     stage: :checking(next_question(@operation, [], @problems_asked(), edit rng)),
-    earlier_rounds: @earlier_rounds + [@check, @practice],
+    earlier_answers: @earlier_answers + [@check, @practice],
   }
 }
 
@@ -268,7 +298,7 @@ fn Lesson.check_again(edit self, edit rng: random.Rng) {
 fn Lesson.problems_asked(self) -> List<Problem> {
   claim every problem: Problem { result.has(problem) == @has_asked(problem) }
 
-  (@earlier_rounds.flat_map(answers => copy answers) + @check + @practice).map(
+  (@earlier_answers.flat_map(answers => copy answers) + @check + @practice).map(
     answer => answer.question.problem
   )
 }

@@ -62,7 +62,22 @@ test "checking again starts afresh, and keeps the earlier answers" {
   before = copy pupil.lesson()
   pupil.act(:check_again)
   expect pupil.lesson().check.is_empty() and pupil.lesson().practice.is_empty()
-  expect pupil.lesson().earlier_rounds == [before.check, before.practice]
+  expect pupil.lesson().earlier_rounds()
+    == [Round { check: before.check, practice: before.practice }]
+}
+
+test "a file has the earlier rounds in one list, with each check followed by its practice" {
+  var pupil = Pupil(:add), lists = List<Text>()
+  for practice_size in [0, 2] {
+    pupil.finish_check(:right)
+    pupil.answer(:right, times: practice_size)
+    saved = json.parse(json.encode(pupil.lesson()))
+    lists += [saved.at("check").json(), saved.at("practice").json()]
+    pupil.choose(:check_again)
+  }
+
+  expect json.parse(json.encode(pupil.lesson())).at("earlier_rounds").json()
+    == "[{lists.join(",")}]"
 }
 
 test "practice goes on after every problem has been used" {

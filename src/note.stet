@@ -3,7 +3,7 @@ import time
 import ./diagnosis { Finding, current_habit, finding_from, fit_count }
 import ./fraction { Fraction }
 import ./learner { Learner }
-import ./lesson { Lesson }
+import ./lesson { Lesson, Round }
 import ./mistake { Mistake, habit_of }
 import ./question { Answer }
 
@@ -33,7 +33,9 @@ fn describe(lesson: Lesson) -> (Text, List<Text>) {
   claim before habit_of(mistake) {
     fit_count(lesson.check, mistake) >= 2
       or fit_count(lesson.practice, mistake) >= 2
-      or any answers in lesson.earlier_rounds { fit_count(answers, mistake) >= 2 }
+      or any round in lesson.earlier_rounds() {
+        fit_count(round.check, mistake) >= 2 or fit_count(round.practice, mistake) >= 2
+      }
   }
 
   // The all-clear is given only after a check in which no mistake fits two answers.
@@ -51,10 +53,8 @@ fn describe(lesson: Lesson) -> (Text, List<Text>) {
     result.1.has("Mistake in practice: {habit_of(mistake)}.")
   }
 
-  claim every answers in lesson.earlier_rounds {
-    if current_habit(answers) is some(mistake) {
-      result.1.has("Before this check: {habit_of(mistake)}.")
-    }
+  claim every round in lesson.earlier_rounds() {
+    every mistake in round.habits() { result.1.has("Before this check: {habit_of(mistake)}.") }
   }
 
   // A new check doesn't wipe a possible mistake, which is still named in one line or another.
@@ -73,7 +73,7 @@ fn describe(lesson: Lesson) -> (Text, List<Text>) {
 
   details = check_lines(lesson)
     + practice_lines(lesson.practice)
-    + earlier_lines(lesson.earlier_rounds)
+    + earlier_lines(lesson.earlier_rounds())
     + possible_before_lines(lesson)
   prove if current_habit(lesson.practice) is some(mistake) {
     details.has("Mistake in practice: {habit_of(mistake)}.")
@@ -86,7 +86,7 @@ fn describe(lesson: Lesson) -> (Text, List<Text>) {
   }
 
   prove every mistake: Mistake {
-    if lesson.earlier_rounds.any(answers => current_habit(answers) == mistake) {
+    if lesson.earlier_rounds().any(round => round.habits().has(mistake)) {
       details.has("Before this check: {habit_of(mistake)}.")
     }
   }
@@ -134,36 +134,28 @@ fn practice_lines(practice: [Answer]) -> List<Text> {
   lines
 }
 
-fn earlier_lines(rounds: [List<Answer>]) -> List<Text> {
+fn earlier_lines(rounds: [Round]) -> List<Text> {
   claim not result.has(all_clear)
-  claim every answers in rounds {
-    if current_habit(answers) is some(mistake) {
-      result.has("Before this check: {habit_of(mistake)}.")
-    }
+  claim every round in rounds {
+    every mistake in round.habits() { result.has("Before this check: {habit_of(mistake)}.") }
   }
 
   var lines = List<Text>()
-  for at, answers in rounds {
+  for at, round in rounds {
     invariant not lines.has(all_clear)
     invariant every done in rounds[..at] {
-      if current_habit(done) is some(mistake) {
-        lines.has("Before this check: {habit_of(mistake)}.")
-      }
+      every mistake in done.habits() { lines.has("Before this check: {habit_of(mistake)}.") }
     }
 
-    if current_habit(answers) is some(mistake) {
-      // This step only shortens the search for the first claim of `describe`.
-      prove fit_count(rounds[at], mistake) >= 2
-      lines.push_unique("Before this check: {habit_of(mistake)}.")
-    }
+    for mistake in round.habits() { lines.push_unique("Before this check: {habit_of(mistake)}.") }
   }
 
   lines
 }
 
 spec fn was_possible(lesson: Lesson, mistake: Mistake) -> Bool {
-  lesson.previous_check() is some(check)
-    and finding_from(check) is :unclear(possible)
+  lesson.earlier_rounds().last() is some(previous)
+    and finding_from(previous.check) is :unclear(possible)
     and possible.has(mistake)
 }
 
@@ -175,8 +167,8 @@ fn possible_before_lines(lesson: Lesson) -> List<Text> {
     }
   }
 
-  check = lesson.previous_check() else return []
-  :unclear(possible) = finding_from(check) else return []
+  previous = lesson.earlier_rounds().last() else return []
+  :unclear(possible) = finding_from(previous.check) else return []
   possible
     .filter(mistake => not is_named(lesson, mistake))
     .map(mistake => "Possible before this check: {habit_of(mistake)}.")
@@ -186,7 +178,7 @@ fn possible_before_lines(lesson: Lesson) -> List<Text> {
 fn is_named(lesson: Lesson, mistake: Mistake) -> Bool {
   (lesson.finding() is some(finding) and finding.names(mistake))
     or current_habit(lesson.practice) == mistake
-    or lesson.earlier_rounds.any(answers => current_habit(answers) == mistake)
+    or lesson.earlier_rounds().any(round => round.habits().has(mistake))
 }
 
 fn miss_lines(lesson: Lesson) -> List<Text> {

@@ -233,8 +233,8 @@ test "whichever problem is missed, the note has its correct answer, simplified" 
 
 expect miss_line(answer_of("1/2 + 1/6 = 2/8")) == "Last missed: 1/2 + 1/6, picked 2/8, correct 2/3."
 
-// `previous_check` is empty if there hasn't been one.
-fn model_note(lesson: Lesson, previous_check: [Answer]) -> List<Text> {
+// `replaced` has the lesson as it was just before each new check.
+fn model_note(lesson: Lesson, replaced: [Lesson]) -> List<Text> {
   (check, practice) = (lesson.check, lesson.practice)
   var summary: Text = "the check isn't finished.", details = List<Text>()
   if lesson.stage is not :checking(_) {
@@ -250,15 +250,15 @@ fn model_note(lesson: Lesson, previous_check: [Answer]) -> List<Text> {
     details.push("Mistake in practice: {habit_of(tally.mistake)}.")
   }
 
-  for at, answers in lesson.earlier_rounds {
-    is_check = at % 2 == 0
-    found = if is_check { model_confirmed(answers) } else { model_practice_habit(answers) }
-    if found is some(tally) {
-      details.push_unique("Before this check: {habit_of(tally.mistake)}.")
+  for earlier in replaced {
+    for found in [model_confirmed(earlier.check), model_practice_habit(earlier.practice)] {
+      if found is some(tally) {
+        details.push_unique("Before this check: {habit_of(tally.mistake)}.")
+      }
     }
   }
 
-  for line in model_finding(previous_check) {
+  for line in model_finding(replaced.last()?.check else []) {
     if line.strip_prefix("Possible: ") is some(habit)
         and not details.any(it => it.ends_with(": {habit}")) {
       details.push("Possible before this check: {habit}")
@@ -273,7 +273,7 @@ fn model_note(lesson: Lesson, previous_check: [Answer]) -> List<Text> {
 // Returns all the notes.
 fn notes_of_mixed_lesson(edit pupil: Pupil, moves: Size, run: Size) -> Text {
   methods = methods_in(pupil.lesson().operation) + [:right]
-  var usual: Method = :right, previous_check = List<Answer>(), notes = ""
+  var usual: Method = :right, replaced = List<Lesson>(), notes = ""
   for _ in 0..moves {
     if pupil.rng.below(run) == 0 { usual = pupil.any_of(methods) }
     is_unusual = pupil.rng.below(6) == 0
@@ -281,13 +281,13 @@ fn notes_of_mixed_lesson(edit pupil: Pupil, moves: Size, run: Size) -> Text {
       method: Method = if is_unusual { :letter(pupil.rng.below(4)) } else { usual }
       pupil.answer(method)
     } else {
-      check = copy pupil.lesson().check
+      before = copy pupil.lesson()
       pupil.act(if is_unusual { :check_again } else { :go_on })
-      if pupil.lesson().check.is_empty() { previous_check = check }
+      if pupil.lesson().check.is_empty() { replaced.push(before) }
     }
 
     note = note_on(pupil.learner, today)
-    expect note[1..note.size - 1] == model_note(pupil.lesson(), previous_check)
+    expect note[1..note.size - 1] == model_note(pupil.lesson(), replaced)
     notes.add(note.join("\n"))
   }
 

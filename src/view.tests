@@ -96,7 +96,9 @@ fn keys_of(move: Move, learner: Learner) -> Text {
 // Two mistakes can share their wording, so this looks at every mistake that has these words.
 fn has_two_answers_for(learner: Learner, habit: Str) -> Bool {
   answers = learner.lessons.flat_map(
-    lesson => lesson.check + lesson.practice + lesson.earlier_rounds.flat_map(round => copy round)
+    lesson => lesson.check
+      + lesson.practice
+      + lesson.earlier_rounds().flat_map(round => round.check + round.practice)
   )
   Mistake.all.any(
     mistake => habit_of(mistake) == habit and answers.count(answer => answer.fits(mistake)) >= 2
