@@ -1,55 +1,67 @@
 // Who is at the computer, and keeping their work saved. This module knows nothing about the screen.
 import random
 import ./learner { Learner, Name }
-import ./records { Records }
+import ./records { LearnerFile, Records }
 
-pub type Sitting =
+// All that lasts from one learner's sign-in to their sign-out.
+pub type Sitting {
+  pub readonly learner: Learner,
+  file: LearnerFile,
+  // Why the latest save failed, or none if the learner's work is all saved.
+  save_failure: Text? = none,
+}
+
+// A learner can keep working while the disk is full, so a failure is only noted.
+fn Sitting.save(edit self) {
+  @save_failure = none
+  @file.save(@learner) catch e { @save_failure = "{e}" }
+}
+
+pub type Phase =
   | signing_in
   // The learner is asked whether the name is theirs, since a typing error would start a new record.
-  | confirming(learner: Learner, is_new: Bool)
-  | working(Learner)
+  | confirming(sitting: Sitting, is_new: Bool)
+  | working(Sitting)
 
-pub type App {
-  records: Records,
-  rng: random.Rng,
-  pub readonly sitting: Sitting = :signing_in,
-  // Why the latest save failed, or none if the learner's work is all saved.
-  pub readonly save_failure: Text? = none,
-}
+pub type App { records: Records, rng: random.Rng, pub readonly phase: Phase = :signing_in }
 
 pub fn App.new(take records: Records, take rng: random.Rng) -> App { App { records, rng } }
 
 pub fn App.sign_in(edit self, name: Name) {
-  saved = @records.load(name)
-  @sitting = :confirming(saved else Learner(name), saved is none)
+  (file, saved) = @records.open(name)
+  @phase = :confirming(Sitting { learner: saved else Learner(name), file }, saved is none)
 }
 
 pub fn App.confirm(edit self) {
   @records.check_folder()
-  if @sitting is :confirming(learner, _) { @sitting = :working(learner) }
+  if @phase is :confirming(sitting, _) { @phase = :working(sitting) }
 }
 
 // Makes a change to the learner who is at work, and saves it.
 pub fn App.change(edit self, change: fn(edit Learner, edit random.Rng)) {
-  if edit @sitting is :working(learner) { change(edit learner, edit @rng) }
-  @save()
+  if edit @phase is :working(sitting) {
+    change(edit sitting.learner, edit @rng)
+    sitting.save()
+  }
 }
 
-// A learner can keep working while the disk is full, so a failure is only noted.
-fn App.save(edit self) {
-  :working(learner) = @sitting else return
-  @save_failure = none
-  @records.save(learner) catch e { @save_failure = "{e}" }
+// Returns why the work of the learner who is signed in isn't saved, or none if it is.
+pub fn App.save_failure(self) -> Text? {
+  if @phase is :working(sitting) { sitting.save_failure } else { none }
 }
 
-// Saves again if the latest save failed, or if another file has since taken its place.
+// Saves again if the latest save failed.
 pub fn App.retry_save(edit self) {
-  :working(learner) = @sitting else return
+  if edit @phase is :working(sitting) and sitting.save_failure is not none { sitting.save() }
+}
 
-  // A file that can't be read just now still holds what was saved, as far as anyone knows.
-  is_displaced = @records.is_displaced(learner.name) catch _ { false }
-  if @save_failure is not none or is_displaced { @save() }
+// A learner who leaves has no next step at which to find that their work isn't on the disk. So this
+// saves again if the latest save failed, or if another file has since taken its place.
+pub fn App.save_before_leaving(edit self) {
+  if edit @phase is :working(sitting) {
+    if sitting.save_failure is not none or sitting.file.is_displaced() { sitting.save() }
+  }
 }
 
 // This drops any work that isn't saved.
-pub fn App.sign_out(edit self) { (@sitting, @save_failure) = (:signing_in, none) }
+pub fn App.sign_out(edit self) { @phase = :signing_in }

@@ -21,13 +21,13 @@ fn Trial.new() -> Trial {
 
 fn Trial.give_answer(edit self, number: Int) {
   @app.change((edit learner, edit rng) => learner.apply(:answer(0), edit rng))
-  if @app.save_failure is none { @said_saved = number }
+  if @app.save_failure() is none { @said_saved = number }
 }
 
 fn Trial.expect_kept_through_power_cut(self) {
   Disk.restart(Sim.below(9))
 
-  learner = records().load("Ann") else panic("the file is gone")
+  learner = records().open("Ann").1 else panic("the file is gone")
   kept = learner.lessons.sum(lesson => lesson.check.size)
   expect kept >= @said_saved
   expect read_note("ann.json").last() == "  Place: Subtracting, problem {kept + 1} of the check."

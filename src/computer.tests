@@ -7,7 +7,7 @@ import zone { Zone }
 import extra/term_ui as ui
 import ./app { App }
 import ./helpers { answer_of }
-import ./learner { Learner }
+import ./learner { Learner, Name }
 import ./lesson { Action, Lesson }
 import ./mistake { Mistake }
 import ./player { Player }
@@ -49,11 +49,11 @@ pub fn Computer.wait(edit self, time: Duration) -> Text {
   @screen()
 }
 
-pub fn Computer.is_signed_in(self) -> Bool { @state.app.sitting is :working(_) }
+pub fn Computer.is_signed_in(self) -> Bool { @state.app.phase is :working(_) }
 
 pub fn Computer.learner(self) -> read Learner {
-  :working(learner) = @state.app.sitting else panic("nobody is signed in")
-  learner
+  :working(sitting) = @state.app.phase else panic("nobody is signed in")
+  sitting.learner
 }
 
 pub Computer is Player {
@@ -129,6 +129,8 @@ fn singles_out(question: Question, habit: Mistake) -> Bool {
 }
 
 pub fn records() -> Records { Records("class", Zone.new_utc()) }
+
+pub fn saved_learner(name: Name) -> Learner? { records().open(name).1 }
 
 fn file_of(name: Str) -> Path { "class/{name.lower_ascii()}.json" }
 

@@ -18,7 +18,7 @@ import ./diagnosis
 import ./lesson_view
 import ./mistake
 import ./note
-import ./records { Records, files_in, read_note }
+import ./records { LearnerFile, Records, files_in, read_note }
 import ./view { State }
 
 // Only these two put a mistake into words, and each has claims that say when it may.
@@ -33,8 +33,8 @@ claim never uses diagnosis.suspects except [
   diagnosis.is_check_over,
 ]
 
-// Only `Records.save` writes a learner's file, and it has claims that say what it may replace.
-claim never uses files except [files.read, io.make_private_folders, io.lock, Records.save]
+// Only `LearnerFile.save` writes a learner's file, and it has claims that say what it may replace.
+claim never uses files except [files.read, io.make_private_folders, io.lock, LearnerFile.save]
 
 // Finds the faulty method behind a learner's wrong answers with fractions.
 data Options {
@@ -84,8 +84,8 @@ fn tutor(folder: Path) -> u8 {
     return io.report(1, "fraction_tutor: can't use the terminal: {e}")
   }
 
-  state.app.retry_save()
-  if state.app.save_failure is some(reason) {
+  state.app.save_before_leaving()
+  if state.app.save_failure() is some(reason) {
     return io.report(
       1,
       "fraction_tutor: the latest work isn't saved: {system.unquoted_line(reason)}",

@@ -2,7 +2,7 @@
 import io
 import random
 import system { FakeDisk }
-import ./computer { Computer, records, saved_lines }
+import ./computer { Computer, saved_learner, saved_lines }
 import ./player { Player }
 
 with Fs, Disk, FileInfo, FileControl = FakeDisk.new()
@@ -155,7 +155,7 @@ test "however files come and go, the tutor replaces just the work that it has re
     if event is :work and was_working {
       is_saved = io.exists("class") and seen.has(before)
       expect computer.screen().contains("isn't saved") != is_saved
-      if is_saved { expect records().load("Ann") == computer.learner() }
+      if is_saved { expect saved_learner("Ann") == computer.learner() }
     }
   }
 }

@@ -1,5 +1,4 @@
 // What the learner and the teacher are told of a habit that shows in practice.
-import io
 import system { FakeDisk }
 import ./computer { Computer, ann_answers, records, saved_note }
 import ./helpers { is_cut_off, names_a_mistake }
@@ -133,8 +132,8 @@ test "after any check and any habit in practice, the result names what the note 
     pupil.learner = checked
     pupil.answer(:habit(habit), times: 8)
     var computer = Computer()
-    io.remove("class/ann.json")
-    records().save(pupil.learner)
+    var (file, _) = records().open("Ann")
+    file.save(pupil.learner)
     expect saved_note("Ann").contains("Mistake in practice: {habit_of(habit)}.")
 
     _ = computer.press("Ann\ry")

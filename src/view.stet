@@ -39,15 +39,15 @@ pub fn show(edit state: State) {
     ui.row(() => {
       ui.label("Find the Fraction Mistake", style: Style { color: :cyan, bold: true })
       ui.spacer()
-      if state.app.sitting is :working(learner) { ui.label(learner.name, style: strong) }
+      if state.app.phase is :working(sitting) { ui.label(sitting.learner.name, style: strong) }
     })
 
     ui.separator()
 
-    match state.app.sitting {
+    match state.app.phase {
       :signing_in => ask_name(edit state)
-      :confirming(learner, is_new) => confirm_name(edit state, learner, is_new)
-      :working(learner) => work(edit state, learner)
+      :confirming(sitting, is_new) => confirm_name(edit state, sitting.learner, is_new)
+      :working(sitting) => work(edit state, sitting.learner)
     }
   })
 }
@@ -55,7 +55,7 @@ pub fn show(edit state: State) {
 // Someone who is called away mustn't come back to find a classmate's answers under their name, nor
 // leave that name on the welcome screen.
 fn sign_out_when_idle(edit state: State) {
-  if state.app.save_failure is not none { return }
+  if state.app.save_failure() is not none { return }
   ui.intercept_keys(_ => {
     state.keys_pressed += 1
     false
@@ -105,7 +105,7 @@ fn enter_name(edit state: State) {
 // Takes a step of signing in, and goes back to the welcome if it fails.
 fn sign_in_by(edit state: State, step: fn(edit App) fails io.Error | json.Error | Trouble) {
   step(edit state.app) catch e {
-    sign_out(edit state)
+    back_to_welcome(edit state)
 
     // The next learner may see this, so it leaves out the name, and the file's too.
     reason = if e is io.Error(failure) { "{failure.reason}" } else { "{e}" }
@@ -142,15 +142,15 @@ fn confirm_name(edit state: State, learner: Learner, is_new: Bool) {
 
   key_line([("Y", "yes"), ("N", "no, go back")])
   if is_letter_pressed('Y') { sign_in_by(edit state, (edit app) => app.confirm()) }
-  if is_letter_pressed('N') { state.app.sign_out() }
+  if is_letter_pressed('N') { back_to_welcome(edit state) }
 }
 
 fn work(edit state: State, learner: Learner) {
-  if state.app.save_failure is some(reason) {
+  if state.app.save_failure() is some(reason) {
     ui.text("Your latest work isn't saved. Please show your teacher: {reason}", style: caution)
     ui.text("I'll keep trying. To leave without it, press X.", style: caution)
     if ui.every("retry", retry_interval) { state.app.retry_save() }
-    if is_letter_pressed('X') { sign_out(edit state) }
+    if is_letter_pressed('X') { back_to_welcome(edit state) }
   }
 
   if learner.current_lesson() is some(lesson) {
@@ -171,11 +171,12 @@ fn work(edit state: State, learner: Learner) {
 }
 
 fn sign_out_if_saved(edit state: State) {
-  state.app.retry_save()
-  if state.app.save_failure is none { sign_out(edit state) }
+  state.app.save_before_leaving()
+  if state.app.save_failure() is none { back_to_welcome(edit state) }
 }
 
-fn sign_out(edit state: State) {
+// Every way out of a sitting ends here, so that nothing of it is left for the next learner.
+fn back_to_welcome(edit state: State) {
   state.app.sign_out()
   state = State(state.app)
 }

@@ -2,7 +2,7 @@
 import io
 import system { FakeDisk }
 import time
-import ./computer { Computer, ann_answers, keys_for, records, saved_lines, saved_note }
+import ./computer { Computer, ann_answers, keys_for, saved_learner, saved_lines, saved_note }
 import ./helpers { is_cut_off }
 import ./mistake { Mistake, habit_of }
 import ./note { note_on }
@@ -116,7 +116,7 @@ test "whatever is typed, it fits the screen, it's saved, and one answer names no
     screen = computer.press(keys_of(move, computer.learner()))
     learner = computer.learner()
     expect not is_cut_off(screen)
-    expect records().load("Ann") == learner
+    expect saved_learner("Ann") == learner
     expect saved_lines("Ann") == note_on(learner, time.date(Clock.now()))
 
     shown = screen + saved_note("Ann")
