@@ -155,7 +155,8 @@ fn is_confirmed(answers: [Answer], mistake: Mistake) -> Bool {
     and answers.count(answer => fits_only(answer, mistake)) >= sole_fits_to_confirm
 }
 
-fn confirmed_mistake(answers: [Answer]) -> Mistake? {
+// Returns the suspect that these answers confirm, counting every one of them, as a check does.
+fn confirmed_by_all(answers: [Answer]) -> Mistake? {
   claim if result is some(found) {
     is_suspected(answers, found) and is_confirmed(answers, found)
   }
@@ -195,7 +196,7 @@ fn ends_well(answers: [Answer]) -> Bool {
   suspects(answers).is_empty() and ends_in_streak(answers, answer => answer.is_correct())
 }
 
-// Every screen and note that names a learner's mistake gets it from here.
+// Returns what a check shows.
 pub fn finding_from(answers: [Answer]) -> Finding {
   // No mistake is named, even as possible, on the evidence of one answer.
   claim every mistake: Mistake {
@@ -217,8 +218,8 @@ pub fn finding_from(answers: [Answer]) -> Finding {
   }
 
   // A mistake is confirmed, or the all-clear is given, just when the answers have earned it.
-  claim (result is :confirmed(_)) == (confirmed_mistake(answers) is not none)
-  claim if result is :confirmed(found) { confirmed_mistake(answers) == found }
+  claim (result is :confirmed(_)) == (confirmed_by_all(answers) is not none)
+  claim if result is :confirmed(found) { confirmed_by_all(answers) == found }
   claim (result is :no_mistake) == (ends_well(answers) and repeated_mistakes(answers).size == 0)
 
   // If nothing is confirmed, the teacher hears of just those mistakes that fit two answers and were
@@ -238,7 +239,7 @@ pub fn finding_from(answers: [Answer]) -> Finding {
     }
   }
 
-  if confirmed_mistake(answers) is some(found) {
+  if confirmed_by_all(answers) is some(found) {
     prove fit_count(answers, found) >= 2
     prove answers.count(answer => fits_only(answer, found)) >= 2
     prove every other: Mistake {
@@ -264,59 +265,48 @@ spec fn in_view(answers: [Answer]) -> [Answer] {
 
   last = answers.last() else return []
   before = in_view(answers[..answers.size - 1])
-  if last.picked is none and confirmed_mistake(before) is not none { return before }
+  if last.picked is none and confirmed_by_all(before) is not none { return before }
   before.last_items(7) + [last]
 }
 
-// Returns the habit that a run of practice shows now.
-pub fn current_habit(answers: [Answer]) -> Mistake? {
-  // A habit is named just when the answers in view confirm one that's still suspected.
-  spec judged = in_view(answers)
-  claim result == confirmed_mistake(judged)
-  claim if result is some(habit) { is_suspected(judged, habit) and is_confirmed(judged, habit) }
-  claim every mistake: Mistake {
-    if is_suspected(judged, mistake) and is_confirmed(judged, mistake) { result is not none }
-  }
-
-  // Nothing that came before can hide a mistake that alone fits six answers running.
-  claim every mistake: Mistake {
-    if answers.size >= 6 and answers.last_items(6).all(answer => fits_only(answer, mistake)) {
-      result == mistake
-    }
-  }
+// Returns the habit that a run of practice shows now, going by just the answers that are in view.
+pub fn confirmed_in_practice(answers: [Answer]) -> Mistake? {
+  claim result == confirmed_by_all(in_view(answers))
 
   // No mistake is named on the evidence of one answer.
-  claim if result is some(habit) { answers.count(answer => answer.fits(habit)) >= 2 }
-  claim if result is some(habit) { judged.count(answer => answer.fits(habit)) >= 2 }
+  claim if result is some(habit) { answers.count(answer => answer.fits(habit)) >= 2 } by {
+    if result is some(found) { view_adds_no_fits(answers, found) }
+  }
 
   var latest = List<Answer>()
   for at, answer in answers {
     invariant latest == in_view(answers[..at])
 
-    if answer.picked is none and finding_from(latest) is :confirmed(_) { continue }
+    if answer.picked is none and confirmed_by_all(latest) is not none { continue }
     if latest.size == answers_in_view { latest.remove(0) }
     latest.push(answer)
   }
 
-  prove every mistake: Mistake {
-    if answers.size >= 6 and answers.last_items(6).all(answer => fits_only(answer, mistake)) {
-      confirmed_mistake(judged) == mistake
-    }
-  } by {
-    picks_stay_in_view(answers, 6)
-    six_in_a_row_confirm(judged, mistake)
-  }
+  confirmed_by_all(latest)
+}
 
-  :confirmed(habit) = finding_from(latest) else return none
-  proof view_adds_no_fits(answers, habit)
-  habit
+// Nothing that came before can hide a mistake that alone fits six answers running.
+pub proof fn six_in_a_row_are_found(practice: [Answer], mistake: Mistake) {
+  require practice.size >= 6, practice.last_items(6).all(answer => fits_only(answer, mistake))
+  claim confirmed_in_practice(practice) == mistake
+
+  picks_stay_in_view(practice, 6)
+  six_in_a_row_confirm(in_view(practice), mistake)
 }
 
 // Not being sure shows nothing better. While practice confirms a habit, such an answer makes no
 // difference to what's found, then or after any later answers.
 pub proof fn unsure_is_left_out(practice: [Answer], at: Size) {
-  require at < practice.size, practice[at].picked is none, current_habit(practice[..at]) is not none
-  claim current_habit(practice) == current_habit(practice[..at] + practice[at + 1..])
+  require at < practice.size,
+    practice[at].picked is none,
+    confirmed_in_practice(practice[..at]) is not none
+  claim confirmed_in_practice(practice)
+    == confirmed_in_practice(practice[..at] + practice[at + 1..])
 
   left_out_for_good(practice, at)
 }
@@ -331,7 +321,7 @@ pub fn is_check_over(answers: [Answer]) -> Bool {
   // Nobody is judged on fewer than three answers.
   claim if result { answers.size >= 3 }
 
-  confirmed_mistake(answers) is not none
+  confirmed_by_all(answers) is not none
     or ends_well(answers)
     or answers.size >= longest_check
     or ends_in_streak(answers, answer => answer.picked is none)

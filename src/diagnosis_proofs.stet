@@ -46,9 +46,9 @@ proof fn counts_after_run(answers: [Answer], run: Size, mistake: Mistake, other:
 
 proof fn six_in_a_row_confirm(answers: [Answer], mistake: Mistake) {
   require 6 <= answers.size <= 8, answers.last_items(6).all(answer => fits_only(answer, mistake))
-  claim confirmed_mistake(answers) == mistake
+  claim confirmed_by_all(answers) == mistake
 
-  counts_after_run(answers, 6, mistake, confirmed_mistake(answers) else mistake)
+  counts_after_run(answers, 6, mistake, confirmed_by_all(answers) else mistake)
   prove is_confirmed(answers, mistake)
   prove answers[answers.size - 1].fits(mistake)
   prove is_suspected(answers, mistake)
@@ -76,7 +76,7 @@ proof fn view_adds_no_fits(answers: [Answer], mistake: Mistake) {
 proof fn left_out_for_good(answers: [Answer], at: Size) {
   require at < answers.size,
     answers[at].picked is none,
-    confirmed_mistake(in_view(answers[..at])) is not none
+    confirmed_by_all(in_view(answers[..at])) is not none
   claim in_view(answers) == in_view(answers[..at] + answers[at + 1..])
 
   if at < answers.size - 1 { left_out_for_good(answers[..answers.size - 1], at) }

@@ -2,7 +2,9 @@
 import json { Json }
 import random
 import ./builder { next_question, separates, tells_all_apart }
-import ./diagnosis { Finding, current_habit, finding_from, fit_count, is_check_over, suspects }
+import ./diagnosis {
+  Finding, confirmed_in_practice, finding_from, fit_count, is_check_over, suspects,
+}
 import ./mistake { Mistake }
 import ./problem { Operation, Problem }
 import ./question { Answer, Position, Question }
@@ -63,14 +65,16 @@ pub fn Lesson.earlier_rounds(self) -> List<Round> {
 }
 
 // Returns the habit that the check confirmed, and then the one that the practice did at its end.
-pub fn Round.habits(self) -> List<Mistake> {
+pub fn Round.confirmed_habits(self) -> List<Mistake> {
   claim every mistake: Mistake {
     result.has(mistake)
-      == (finding_from(@check) == :confirmed(mistake) or current_habit(@practice) == mistake)
+      == (finding_from(@check) == :confirmed(mistake)
+        or confirmed_in_practice(@practice) == mistake)
   }
 
   claim every mistake in result {
-    fit_count(@check, mistake) >= 2 or fit_count(@practice, mistake) >= 2
+    (finding_from(@check) == :confirmed(mistake) and fit_count(@check, mistake) >= 2)
+      or (confirmed_in_practice(@practice) == mistake and fit_count(@practice, mistake) >= 2)
   }
 
   var habits = List<Mistake>()
@@ -79,7 +83,7 @@ pub fn Round.habits(self) -> List<Mistake> {
   }
 
   if finding_from(@check) is :confirmed(mistake) { habits.push(mistake) }
-  if current_habit(@practice) is some(mistake) { habits.push(mistake) }
+  if confirmed_in_practice(@practice) is some(mistake) { habits.push_unique(mistake) }
   habits
 }
 
@@ -98,11 +102,11 @@ pub fn Lesson.last_miss(self) -> read Answer? {
     else @check.last_where(answer => not answer.is_correct())
 }
 
-// Returns the mistakes that the check or the practice has confirmed.
-pub fn Lesson.confirmed_mistakes(self) -> List<Mistake> {
+// Returns the confirmed habits of the current round. A check confirms none until it's over.
+pub fn Lesson.confirmed_in_check_or_practice(self) -> List<Mistake> {
   claim every mistake: Mistake {
     result.has(mistake)
-      == (@finding() == :confirmed(mistake) or current_habit(@practice) == mistake)
+      == (@finding() == :confirmed(mistake) or confirmed_in_practice(@practice) == mistake)
   }
 
   claim every mistake in result { @stage is :checking(_) or @may_name(mistake) }
@@ -111,31 +115,32 @@ pub fn Lesson.confirmed_mistakes(self) -> List<Mistake> {
     fit_count(@check, mistake) >= 2 or fit_count(@practice, mistake) >= 2
   }
 
-  var mistakes = List<Mistake>()
-  prove if finding_from(@check) is :confirmed(mistake) {
-    finding_from(@check).names(mistake) and fit_count(@check, mistake) >= 2
+  if @stage is :checking(_) {
+    return Round { check: [], practice: @practice }.confirmed_habits()
   }
 
-  prove if current_habit(@practice) is some(mistake) { fit_count(@practice, mistake) >= 2 }
-  if @finding() is some(:confirmed(mistake)) { mistakes.push(mistake) }
-  if current_habit(@practice) is some(mistake) { mistakes.push_unique(mistake) }
-  mistakes
+  Round { check: @check, practice: @practice }.confirmed_habits()
 }
 
 // The check is over, and it or the practice has confirmed this mistake on more than one answer.
 pub spec fn Lesson.may_name(self, mistake: Mistake) -> Bool {
   @stage is not :checking(_)
     and ((finding_from(@check) == :confirmed(mistake) and fit_count(@check, mistake) >= 2)
-      or (current_habit(@practice) == mistake and fit_count(@practice, mistake) >= 2))
+      or (confirmed_in_practice(@practice) == mistake and fit_count(@practice, mistake) >= 2))
 }
 
 // One wrong answer is put down to a mistake only if other answers have confirmed it.
 pub fn Lesson.habit_behind(self, answer: Answer) -> Mistake? {
-  claim if result is some(habit) { answer.fits(habit) and @confirmed_mistakes().has(habit) }
-  claim if result is some(habit) and @stage is not :checking(_) { @may_name(habit) }
-  claim if @confirmed_mistakes().any(mistake => answer.fits(mistake)) { result is not none }
+  claim if result is some(habit) {
+    answer.fits(habit) and @confirmed_in_check_or_practice().has(habit)
+  }
 
-  @confirmed_mistakes().first_where(mistake => answer.fits(mistake))
+  claim if result is some(habit) and @stage is not :checking(_) { @may_name(habit) }
+  claim if @confirmed_in_check_or_practice().any(mistake => answer.fits(mistake)) {
+    result is not none
+  }
+
+  @confirmed_in_check_or_practice().first_where(mistake => answer.fits(mistake))
 }
 
 // Returns whether the learner is free to choose what comes next.

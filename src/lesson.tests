@@ -51,9 +51,10 @@ test "practice can confirm another mistake, but not from one answer" {
     pupil.answer(:habit(:divide_flip_first))
   }
 
-  expect pupil.lesson().confirmed_mistakes() == [:divide_without_flip]
+  expect pupil.lesson().confirmed_in_check_or_practice() == [:divide_without_flip]
   pupil.answer(:habit(:divide_flip_first), times: 3)
-  expect pupil.lesson().confirmed_mistakes() == [:divide_without_flip, :divide_flip_first]
+  expect pupil.lesson().confirmed_in_check_or_practice()
+    == [:divide_without_flip, :divide_flip_first]
 }
 
 test "checking again starts afresh, and keeps the earlier answers" {
@@ -83,7 +84,7 @@ test "a file has the earlier rounds in one list, with each check followed by its
 test "practice goes on after every problem has been used" {
   var pupil = Pupil.after_check(:subtract, :right)
   pupil.answer(:habit(:subtract_unchanged_tops), times: 100)
-  expect pupil.lesson().confirmed_mistakes() == [:subtract_unchanged_tops]
+  expect pupil.lesson().confirmed_in_check_or_practice() == [:subtract_unchanged_tops]
 }
 
 test "a habit that took a lot of practice to break is noticed when it comes back" {
@@ -92,7 +93,7 @@ test "a habit that took a lot of practice to break is noticed when it comes back
   pupil.answer(:right, times: 2)
 
   pupil.answer(:habit(:add_across), times: 8)
-  expect current_habit(pupil.lesson().practice) == :add_across
+  expect confirmed_in_practice(pupil.lesson().practice) == :add_across
 }
 
 test "whatever practice came before, a habit's answer is offered within three problems" {

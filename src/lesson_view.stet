@@ -1,7 +1,7 @@
 // A lesson's screens. Each returns the action that a key asked for, if any.
 import extra/term_ui as ui
 import extra/tui { Style }
-import ./diagnosis { current_habit, fit_count, longest_check }
+import ./diagnosis { confirmed_in_practice, fit_count, longest_check }
 import ./drawing { Line, bar, lines_of_work, two_bars }
 import ./fraction { Fraction }
 import ./lesson { Action, Lesson }
@@ -36,8 +36,8 @@ pub fn show(lesson: Lesson, edit marked: Marked) -> Action? {
   }
 
   // Nobody is told that all is well, or that no habit showed, while their practice shows one.
-  claim before show_all_clear() { current_habit(lesson.practice) is none }
-  claim before show_no_one_habit() { lesson.confirmed_mistakes().is_empty() }
+  claim before show_all_clear() { confirmed_in_practice(lesson.practice) is none }
+  claim before show_no_one_habit() { lesson.confirmed_in_check_or_practice().is_empty() }
 
   title = lesson.operation.heading()
   match lesson.stage {
@@ -172,7 +172,7 @@ fn show_result(title: Str, lesson: Lesson) -> Action? {
 // to explain only one habit.
 fn show_habits(lesson: Lesson) {
   finding = lesson.finding() else panic("a result is shown only after a check")
-  in_practice = current_habit(lesson.practice)
+  in_practice = confirmed_in_practice(lesson.practice)
 
   // This is for the claims of `show`.
   prove if in_practice is some(mistake) { fit_count(lesson.practice, mistake) >= 2 }

@@ -25,12 +25,12 @@ import ./view { State }
 claim never uses mistake.habit_of except [lesson_view.show, note.describe]
 claim never uses mistake.why_it_fails except [lesson_view.show]
 
-// One answer is enough to make a suspect, so the suspects only go to choose a question or a
-// finding.
+// One answer is enough to make a suspect, so the suspects only go to choose a question, to confirm
+// a habit, or to see that none is left.
 claim never uses diagnosis.suspects except [
   builder.next_question,
-  diagnosis.finding_from,
-  diagnosis.is_check_over,
+  diagnosis.confirmed_by_all,
+  diagnosis.ends_well,
 ]
 
 // Only `LearnerFile.save` writes a learner's file, and it has claims that say what it may replace.

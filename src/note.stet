@@ -1,6 +1,6 @@
 // The short note for the teacher.
 import time
-import ./diagnosis { Finding, current_habit, finding_from, fit_count }
+import ./diagnosis { Finding, confirmed_in_practice, finding_from, fit_count }
 import ./fraction { Fraction }
 import ./learner { Learner }
 import ./lesson { Lesson, Round }
@@ -49,12 +49,14 @@ fn describe(lesson: Lesson) -> (Text, List<Text>) {
     result.1.has("Mistake: {habit_of(mistake)}.")
   }
 
-  claim if current_habit(lesson.practice) is some(mistake) {
+  claim if confirmed_in_practice(lesson.practice) is some(mistake) {
     result.1.has("Mistake in practice: {habit_of(mistake)}.")
   }
 
   claim every round in lesson.earlier_rounds() {
-    every mistake in round.habits() { result.1.has("Before this check: {habit_of(mistake)}.") }
+    every mistake in round.confirmed_habits() {
+      result.1.has("Before this check: {habit_of(mistake)}.")
+    }
   }
 
   // A new check doesn't wipe a possible mistake, which is still named in one line or another.
@@ -75,7 +77,7 @@ fn describe(lesson: Lesson) -> (Text, List<Text>) {
     + practice_lines(lesson.practice)
     + earlier_lines(lesson.earlier_rounds())
     + possible_before_lines(lesson)
-  prove if current_habit(lesson.practice) is some(mistake) {
+  prove if confirmed_in_practice(lesson.practice) is some(mistake) {
     details.has("Mistake in practice: {habit_of(mistake)}.")
   }
 
@@ -86,7 +88,7 @@ fn describe(lesson: Lesson) -> (Text, List<Text>) {
   }
 
   prove every mistake: Mistake {
-    if lesson.earlier_rounds().any(round => round.habits().has(mistake)) {
+    if lesson.earlier_rounds().any(round => round.confirmed_habits().has(mistake)) {
       details.has("Before this check: {habit_of(mistake)}.")
     }
   }
@@ -121,13 +123,13 @@ fn check_lines(lesson: Lesson) -> List<Text> {
 
 fn practice_lines(practice: [Answer]) -> List<Text> {
   claim not result.has(all_clear)
-  claim if current_habit(practice) is some(mistake) {
+  claim if confirmed_in_practice(practice) is some(mistake) {
     result.has("Mistake in practice: {habit_of(mistake)}.")
   }
 
   var lines = List<Text>()
   if not practice.is_empty() { lines.push("Practice: {score(practice)}.") }
-  if current_habit(practice) is some(mistake) {
+  if confirmed_in_practice(practice) is some(mistake) {
     lines.push("Mistake in practice: {habit_of(mistake)}.")
   }
 
@@ -137,17 +139,23 @@ fn practice_lines(practice: [Answer]) -> List<Text> {
 fn earlier_lines(rounds: [Round]) -> List<Text> {
   claim not result.has(all_clear)
   claim every round in rounds {
-    every mistake in round.habits() { result.has("Before this check: {habit_of(mistake)}.") }
+    every mistake in round.confirmed_habits() {
+      result.has("Before this check: {habit_of(mistake)}.")
+    }
   }
 
   var lines = List<Text>()
   for at, round in rounds {
     invariant not lines.has(all_clear)
     invariant every done in rounds[..at] {
-      every mistake in done.habits() { lines.has("Before this check: {habit_of(mistake)}.") }
+      every mistake in done.confirmed_habits() {
+        lines.has("Before this check: {habit_of(mistake)}.")
+      }
     }
 
-    for mistake in round.habits() { lines.push_unique("Before this check: {habit_of(mistake)}.") }
+    for mistake in round.confirmed_habits() {
+      lines.push_unique("Before this check: {habit_of(mistake)}.")
+    }
   }
 
   lines
@@ -177,14 +185,14 @@ fn possible_before_lines(lesson: Lesson) -> List<Text> {
 // Returns whether the lines on the check, the practice or the earlier rounds name this mistake.
 fn is_named(lesson: Lesson, mistake: Mistake) -> Bool {
   (lesson.finding() is some(finding) and finding.names(mistake))
-    or current_habit(lesson.practice) == mistake
-    or lesson.earlier_rounds().any(round => round.habits().has(mistake))
+    or confirmed_in_practice(lesson.practice) == mistake
+    or lesson.earlier_rounds().any(round => round.confirmed_habits().has(mistake))
 }
 
 fn miss_lines(lesson: Lesson) -> List<Text> {
   // A habit here reads as a finding, so it has to be one that the check or the practice confirmed.
   claim before habit_of(habit) {
-    lesson.finding() == :confirmed(habit) or current_habit(lesson.practice) == habit
+    lesson.finding() == :confirmed(habit) or confirmed_in_practice(lesson.practice) == habit
   }
 
   claim not result.has(all_clear)

@@ -123,7 +123,7 @@ test "no number of right answers hides a habit from the learner or the teacher" 
   }
 
   pupil.answer(:habit(habit), times: 5)
-  expect pupil.lesson().confirmed_mistakes() == [habit]
+  expect pupil.lesson().confirmed_in_check_or_practice() == [habit]
   expect describe(pupil.lesson()).1.has("Mistake in practice: {habit_of(habit)}.")
 
   pupil.act(:check_again)
