@@ -7,7 +7,7 @@ import ./fraction { Fraction }
 import ./lesson { Action, Lesson }
 import ./mistake { Mistake, habit_of, why_it_fails }
 import ./problem { Operation, Problem }
-import ./question { Answer, Position, Question, choice_count }
+import ./question { Answer, Position, Question, choice_count, score }
 import ./steps { Step, steps_for }
 import ./widgets { arithmetic, caution, good, is_letter_pressed, key_line, page, paragraph, strong }
 
@@ -153,14 +153,13 @@ fn show_result(title: Str, lesson: Lesson) -> Action? {
       ui.label(result_row("Problem", "You picked", "Correct answer"), style: strong)
       for answer in lesson.check {
         problem = answer.question.problem
-        picked = if answer.value() is some(value) { "{value}" } else { "none" }
         correct = if answer.is_correct() {
           "That's right"
         } else {
           both_ways(problem.operation, problem.solution())
         }
 
-        ui.label(result_row("{problem}", picked, correct))
+        ui.label(result_row("{problem}", answer.picked_text(), correct))
       }
     })
   })
@@ -293,9 +292,7 @@ fn show_feedback(title: Str, lesson: Lesson, answer: Answer) -> Action? {
       paragraph(why_it_fails(mistake))
     }
 
-    ui.text(
-      "Practice so far: {lesson.practice.count(it => it.is_correct())} of {lesson.practice.size} right."
-    )
+    ui.text("Practice so far: {score(lesson.practice)}.")
   })
 
   if answer.is_correct() { offer_more("another problem") } else { enter_to("see the steps") }

@@ -1,11 +1,11 @@
 // The short note for the teacher.
 import time
-import ./diagnosis { Finding, confirmed_in_practice, finding_from, fit_count }
+import ./diagnosis { confirmed_in_practice, finding_from, fit_count }
 import ./fraction { Fraction }
 import ./learner { Learner }
 import ./lesson { Lesson, Round }
 import ./mistake { Mistake, habit_of }
-import ./question { Answer }
+import ./question { Answer, score }
 
 const all_clear = "No pattern of mistakes."
 
@@ -71,9 +71,15 @@ fn describe(lesson: Lesson) -> (Text, List<Text>) {
   }
 
   // The lesson's lines end with its last miss.
-  claim result.1.last_items(miss_lines(lesson).size) == miss_lines(lesson)
+  claim result.1.last_items(closing_lines(lesson).size) == closing_lines(lesson)
 
-  details = check_lines(lesson)
+  (summary, findings): (Text, List<Text>) = if lesson.stage is :checking(_) {
+    ("the check isn't finished.", [])
+  } else {
+    ("{score(lesson.check)} in the check.", check_lines(lesson.check))
+  }
+
+  details = findings
     + practice_lines(lesson.practice)
     + earlier_lines(lesson.earlier_rounds())
     + possible_before_lines(lesson)
@@ -99,26 +105,51 @@ fn describe(lesson: Lesson) -> (Text, List<Text>) {
     }
   }
 
-  summary = if lesson.finding() is none {
-    "the check isn't finished."
-  } else {
-    "{score(lesson.check)} in the check."
-  }
-
-  (summary, details + miss_lines(lesson))
+  (summary, details + closing_lines(lesson))
 }
 
-fn check_lines(lesson: Lesson) -> List<Text> {
-  claim result.has(all_clear) == (lesson.finding() is some(:no_mistake))
-  claim if lesson.finding() is some(:confirmed(mistake)) {
+// These are for a check that's over.
+fn check_lines(check: [Answer]) -> List<Text> {
+  claim result.has(all_clear) == (finding_from(check) is :no_mistake)
+  claim if finding_from(check) is :confirmed(mistake) {
     result.has("Mistake: {habit_of(mistake)}.")
   }
 
-  claim if lesson.finding() is some(:unclear(possible)) {
+  claim if finding_from(check) is :unclear(possible) {
     every mistake in possible { result.has("Possible: {habit_of(mistake)}.") }
   }
 
-  finding_lines(lesson.finding() else return [], lesson.check)
+  finding = finding_from(check)
+  prove every mistake: Mistake {
+    if finding.names(mistake) { fit_count(check, mistake) >= 2 }
+  }
+
+  match finding {
+    :no_mistake => [all_clear]
+    :confirmed(mistake) => ["Mistake: {habit_of(mistake)}.", evidence(mistake, check)]
+    :unclear(possible) => {
+      var lines: List<Text> = ["No mistake was confirmed. Ask to see a problem worked on paper."]
+      for at, mistake in possible {
+        invariant not lines.has(all_clear)
+        invariant every done in possible[..at] { lines.has("Possible: {habit_of(done)}.") }
+
+        lines.push("Possible: {habit_of(mistake)}.")
+        lines.push(evidence(mistake, check))
+      }
+
+      lines
+    }
+  }
+}
+
+fn evidence(mistake: Mistake, check: [Answer]) -> Text {
+  proved require fit_count(check, mistake) >= 2
+  claim result != all_clear
+
+  example =
+    check.last_where(answer => answer.fits(mistake)) else panic("a named mistake fits some answer")
+  picked = example.value() else panic("an answer that fits has a value")
+  "It fits {fit_count(check, mistake)} of the answers, such as {example.question.problem} = {picked}."
 }
 
 fn practice_lines(practice: [Answer]) -> List<Text> {
@@ -189,7 +220,8 @@ fn is_named(lesson: Lesson, mistake: Mistake) -> Bool {
     or lesson.earlier_rounds().any(round => round.confirmed_habits().has(mistake))
 }
 
-fn miss_lines(lesson: Lesson) -> List<Text> {
+// A lesson's lines close with its last miss, if it has one, and any habit that's behind that.
+fn closing_lines(lesson: Lesson) -> List<Text> {
   // A habit here reads as a finding, so it has to be one that the check or the practice confirmed.
   claim before habit_of(habit) {
     lesson.finding() == :confirmed(habit) or confirmed_in_practice(lesson.practice) == habit
@@ -197,7 +229,7 @@ fn miss_lines(lesson: Lesson) -> List<Text> {
 
   claim not result.has(all_clear)
   claim if lesson.last_miss() is some(miss) {
-    result.first() == miss_line(miss)
+    result.first() == last_missed_line(miss)
       and if lesson.habit_behind(miss) is some(habit) {
         result.size == 2 and result[1] == "Habit behind it: {habit_of(habit)}."
       } else {
@@ -208,11 +240,11 @@ fn miss_lines(lesson: Lesson) -> List<Text> {
   }
 
   miss = lesson.last_miss() else return []
-  habit = lesson.habit_behind(miss) else return [miss_line(miss)]
-  [miss_line(miss), "Habit behind it: {habit_of(habit)}."]
+  habit = lesson.habit_behind(miss) else return [last_missed_line(miss)]
+  [last_missed_line(miss), "Habit behind it: {habit_of(habit)}."]
 }
 
-fn miss_line(miss: Answer) -> Text {
+fn last_missed_line(miss: Answer) -> Text {
   // It has the choice that was picked, as that was offered, and an answer that's really correct.
   spec asked = miss.question.problem
   claim any correct: Fraction {
@@ -225,51 +257,8 @@ fn miss_line(miss: Answer) -> Text {
   }
 
   problem = miss.question.problem
-  picked = if miss.value() is some(value) { "{value}" } else { "none" }
   correct = problem.operation.simplified(problem.solution())
-  "Last missed: {problem}, picked {picked}, correct {correct}."
-}
-
-fn score(answers: [Answer]) -> Text {
-  "{answers.count(answer => answer.is_correct())} of {answers.size} right"
-}
-
-fn finding_lines(finding: Finding, check: [Answer]) -> List<Text> {
-  proved require every mistake: Mistake {
-    if finding.names(mistake) { fit_count(check, mistake) >= 2 }
-  }
-
-  claim result.has(all_clear) == (finding is :no_mistake)
-  claim if finding is :unclear(possible) {
-    every mistake in possible { result.has("Possible: {habit_of(mistake)}.") }
-  }
-
-  match finding {
-    :no_mistake => [all_clear]
-    :confirmed(mistake) => ["Mistake: {habit_of(mistake)}.", evidence(mistake, check)]
-    :unclear(possible) => {
-      var lines: List<Text> = ["No mistake was confirmed. Ask to see a problem worked on paper."]
-      for at, mistake in possible {
-        invariant not lines.has(all_clear)
-        invariant every done in possible[..at] { lines.has("Possible: {habit_of(done)}.") }
-
-        lines.push("Possible: {habit_of(mistake)}.")
-        lines.push(evidence(mistake, check))
-      }
-
-      lines
-    }
-  }
-}
-
-fn evidence(mistake: Mistake, check: [Answer]) -> Text {
-  proved require fit_count(check, mistake) >= 2
-  claim result != all_clear
-
-  example =
-    check.last_where(answer => answer.fits(mistake)) else panic("a named mistake fits some answer")
-  picked = example.value() else panic("an answer that fits has a value")
-  "It fits {fit_count(check, mistake)} of the answers, such as {example.question.problem} = {picked}."
+  "Last missed: {problem}, picked {miss.picked_text()}, correct {correct}."
 }
 
 fn place(learner: Learner) -> Text {

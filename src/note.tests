@@ -1,4 +1,3 @@
-import ./diagnosis { finding_from }
 import ./fraction { Fraction }
 import ./helpers { answer_of, simplest_form }
 import ./mistake { mistakes_in }
@@ -69,7 +68,7 @@ test "a note keeps an earlier check's mistake, and adds one that practice confir
 
 test "two mistakes that give the same answers are both only possible" {
   check = [answer_of("1/2 + 1/4 = 2/4"), answer_of("1/3 + 1/6 = 2/6")]
-  expect finding_lines(finding_from(check), check) == [
+  expect check_lines(check) == [
     "No mistake was confirmed. Ask to see a problem worked on paper.",
     "Possible: adding the tops and keeping the larger bottom.",
     "It fits 2 of the answers, such as 1/3 + 1/6 = 2/6.",
@@ -226,12 +225,13 @@ test "whichever problem is missed, the note has its correct answer, simplified" 
   operation = each(Operation.all)
   for problem in every_problem(operation) {
     question = Question.of(problem, mistakes_in(operation)) else continue
-    expect miss_line(Answer { question, picked: none })
+    expect last_missed_line(Answer { question, picked: none })
       == "Last missed: {problem}, picked none, correct {model_correct(problem)}."
   }
 }
 
-expect miss_line(answer_of("1/2 + 1/6 = 2/8")) == "Last missed: 1/2 + 1/6, picked 2/8, correct 2/3."
+expect last_missed_line(answer_of("1/2 + 1/6 = 2/8"))
+  == "Last missed: 1/2 + 1/6, picked 2/8, correct 2/3."
 
 // `replaced` has the lesson as it was just before each new check.
 fn model_note(lesson: Lesson, replaced: [Lesson]) -> List<Text> {

@@ -118,6 +118,11 @@ pub data Answer { question: Question, picked: Position? }
 
 pub fn Answer.value(self) -> Fraction? { @question.choices[try @picked] }
 
+// Returns the choice that was picked, as its method leaves it, or "none".
+pub fn Answer.picked_text(self) -> Text {
+  if @value() is some(value) { "{value}" } else { "none" }
+}
+
 pub fn Answer.is_correct(self) -> Bool {
   claim result
     == (@picked is some(position) and @question.problem.has_value(@question.choices[position]))
@@ -144,4 +149,9 @@ pub fn Answer.passes_over(self, mistake: Mistake) -> Bool {
   claim if result { mistake.operation == @question.problem.operation }
 
   @question.choice_for(mistake) is not none and not @fits(mistake)
+}
+
+// Returns a text such as "2 of 3 right".
+pub fn score(answers: [Answer]) -> Text {
+  "{answers.count(answer => answer.is_correct())} of {answers.size} right"
 }

@@ -9,6 +9,7 @@ import ./learner { Learner, Refusal, longest_name, name_from }
 import ./lesson { Lesson }
 import ./lesson_view { Marked }
 import ./problem { Operation }
+import ./question { score }
 import ./records { Trouble }
 import ./widgets { caution, is_letter_pressed, key_line, page, strong }
 
@@ -204,5 +205,5 @@ fn menu(edit state: State, learner: Learner) {
 fn progress(lesson: Lesson) -> Text {
   if lesson.stage is :checking(_) { return "on problem {lesson.check.size + 1}" }
   if lesson.practice.is_empty() { return "ready to practice" }
-  "practice: {lesson.practice.count(answer => answer.is_correct())} of {lesson.practice.size} right"
+  "practice: {score(lesson.practice)}"
 }
