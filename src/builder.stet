@@ -6,7 +6,7 @@ import random
 import ./diagnosis { suspects }
 import ./fraction { Fraction }
 import ./mistake { Mistake, mistakes_in }
-import ./problem { Operation, Problem, every_problem }
+import ./problem { Topic, Problem, every_problem }
 import ./question { Answer, Question, has_three_different, wrong_count }
 
 // This keeps the arithmetic easy, so that a wrong answer comes from the method and not the numbers.
@@ -29,7 +29,7 @@ pub fn is_friendly(problem: Problem) -> Bool {
 // It has easy numbers, and would separate any suspects.
 pub spec fn tells_all_apart(problem: Problem) -> Bool {
   is_friendly(problem) and every mistake: Mistake {
-    if mistake.operation == problem.operation { mistake.has_own_answer(problem) }
+    if mistake.topic == problem.topic { mistake.has_own_answer(problem) }
   }
 }
 
@@ -47,24 +47,23 @@ pub spec fn separates(question: Question, suspected: [Mistake]) -> Bool {
 }
 
 // It's one of the lesson's mistakes, and none of these questions has offered its answer.
-spec fn is_untried(mistake: Mistake, operation: Operation, answers: [Answer]) -> Bool {
-  mistake.operation == operation
-    and every answer in answers { answer.question.choice_for(mistake) is none }
+spec fn is_untried(mistake: Mistake, topic: Topic, answers: [Answer]) -> Bool {
+  mistake.topic == topic and every answer in answers { answer.question.choice_for(mistake) is none }
 }
 
 // `answers` are those since the latest check began. `asked` has all of the lesson's problems in
 // order, including those from before that.
 pub fn next_question(
-  operation: Operation,
+  topic: Topic,
   answers: [Answer],
   asked: [Problem],
   edit rng: random.Rng,
 ) -> Question {
-  proved require every answer in answers { answer.question.problem.operation == operation }
+  proved require every answer in answers { answer.question.problem.topic == topic }
 
   // There's always such a question, whatever has been answered.
   claim never panics
-  claim result.problem.operation == operation and is_friendly(result.problem)
+  claim result.problem.topic == topic and is_friendly(result.problem)
 
   // However many suspects there are, no two would pick alike unless both have to wait their turn.
   claim separates(result, suspects(answers))
@@ -72,22 +71,22 @@ pub fn next_question(
   // However many problems have been used up, a choice that the suspects leave free tests a habit
   // that hasn't been tested since the check began, while there is one.
   claim if suspects(answers).size < 3
-      and any mistake: Mistake { is_untried(mistake, operation, answers) } {
+      and any mistake: Mistake { is_untried(mistake, topic, answers) } {
     any mistake: Mistake {
-      is_untried(mistake, operation, answers) and result.choice_for(mistake) is not none
+      is_untried(mistake, topic, answers) and result.choice_for(mistake) is not none
     }
   }
 
   claim if asked.has(result.problem) {
     every problem: Problem {
-      if problem.operation == operation and tells_all_apart(problem) { asked.has(problem) }
+      if problem.topic == topic and tells_all_apart(problem) { asked.has(problem) }
     }
   }
 
-  turns = Turns(operation, answers, edit rng)
+  turns = Turns(topic, answers, edit rng)
 
   // This is drawn, since a problem that starts with a whole number would always be the easiest.
-  starts_whole = operation is :subtract_mixed and rng.below(whole_start_odds) == 0
+  starts_whole = topic is :subtract_mixed and rng.below(whole_start_odds) == 0
   best = most_preferred(allowed_questions(turns), turns, starts_whole, asked, edit rng)
   question = best.shuffled(edit rng)
   proof allowed_in_any_order(turns, best, question, suspects(answers))
@@ -96,7 +95,7 @@ pub fn next_question(
 
 // The order in which a lesson's mistakes get the wrong choices.
 type Turns {
-  operation: Operation,
+  topic: Topic,
   // The suspects that fit the most answers go first.
   leading: List<Mistake>,
   // Any choices that are left go to these: all of the lesson's mistakes, starting with the one that
@@ -106,18 +105,18 @@ type Turns {
   untried: List<Mistake>,
 }
 
-fn Turns.new(operation: Operation, answers: [Answer], edit rng: random.Rng) -> Turns {
-  proved require every answer in answers { answer.question.problem.operation == operation }
-  claim result.operation == operation and result.can_fill_choices()
+fn Turns.new(topic: Topic, answers: [Answer], edit rng: random.Rng) -> Turns {
+  proved require every answer in answers { answer.question.problem.topic == topic }
+  claim result.topic == topic and result.can_fill_choices()
   claim result.leading == suspects(answers).first_items(wrong_count)
-  claim if any mistake: Mistake { is_untried(mistake, operation, answers) } {
-    result.untried.size > 0 and is_untried(result.waiting[0], operation, answers)
+  claim if any mistake: Mistake { is_untried(mistake, topic, answers) } {
+    result.untried.size > 0 and is_untried(result.waiting[0], topic, answers)
   }
 
-  waiting = longest_waiting_first(operation, answers, edit rng)
-  proof untried_come_first(operation, answers, waiting)
+  waiting = longest_waiting_first(topic, answers, edit rng)
+  proof untried_come_first(topic, answers, waiting)
   Turns {
-    operation,
+    topic,
     leading: suspects(answers).first_items(wrong_count),
     waiting,
     untried: waiting.filter(mistake => last_offered(answers, mistake) < 0),
@@ -125,17 +124,13 @@ fn Turns.new(operation: Operation, answers: [Answer], edit rng: random.Rng) -> T
 }
 
 // Going by how often each has had a choice would shut out a habit that was suspected for long.
-fn longest_waiting_first(
-  operation: Operation,
-  answers: [Answer],
-  edit rng: random.Rng,
-) -> List<Mistake> {
-  claim every mistake: Mistake { result.has(mistake) == (mistake.operation == operation) }
+fn longest_waiting_first(topic: Topic, answers: [Answer], edit rng: random.Rng) -> List<Mistake> {
+  claim every mistake: Mistake { result.has(mistake) == (mistake.topic == topic) }
   claim every mistake in result {
     last_offered(answers, result[0]) <= last_offered(answers, mistake)
   }
 
-  var mistakes = mistakes_in(operation)
+  var mistakes = mistakes_in(topic)
   rng.shuffle(edit mistakes)
   mistakes.sort_by(mistake => last_offered(answers, mistake))
   mistakes
@@ -173,20 +168,20 @@ fn allowed_questions(turns: Turns) -> List<Question> {
   proved require turns.can_fill_choices()
   claim result.size > 0
   claim every question in result {
-    question.problem.operation == turns.operation
+    question.problem.topic == turns.topic
       and is_friendly(question.problem)
       and turns.allow(question)
   }
 
   claim every problem: Problem {
-    if problem.operation == turns.operation and tells_all_apart(problem) {
+    if problem.topic == turns.topic and tells_all_apart(problem) {
       any question in result { question.problem == problem }
     }
   }
 
   var questions = List<Question>()
-  problems = every_problem(turns.operation)
-  spec telling = telling_problem(turns.operation)
+  problems = every_problem(turns.topic)
+  spec telling = telling_problem(turns.topic)
   for at, problem in problems {
     invariant if problems[..at].has(telling) { questions.size > 0 }
     invariant every done in problems[..at] {
@@ -203,7 +198,7 @@ fn allowed_questions(turns: Turns) -> List<Question> {
 }
 
 fn allowed_question(problem: Problem, turns: Turns) -> Question? {
-  proved require turns.can_fill_choices() and problem.operation == turns.operation
+  proved require turns.can_fill_choices() and problem.topic == turns.topic
   claim if result is some(question) { question.problem == problem and turns.allow(question) }
   claim if tells_all_apart(problem) { result is not none }
 
@@ -233,7 +228,7 @@ fn most_preferred(
 
   // 1. With mixed numbers, it's a new problem that starts as was drawn, and the habit that's next
   // in line has an answer to it. Otherwise one that has none to half of them could go unseen.
-  if turns.operation.is_mixed() {
+  if turns.topic.is_mixed() {
     suitable = candidates.filter(
       question => (question.problem.left.top == 0) == starts_whole
         and turns.waiting[0].wrong_answer(question.problem) is not none

@@ -4,13 +4,13 @@ import ./helpers { answer_of, problem_of }
 import ./player { Method, Player, Pupil, methods_in }
 import ./question { Position, choice_count }
 
-fn question_after(operation: Operation, answers: [Answer], edit rng: random.Rng) -> Question {
-  next_question(operation, answers, answers.map(answer => answer.question.problem), edit rng)
+fn question_after(topic: Topic, answers: [Answer], edit rng: random.Rng) -> Question {
+  next_question(topic, answers, answers.map(answer => answer.question.problem), edit rng)
 }
 
 // Returns every question with easy numbers that singles out these mistakes.
-fn questions_separating(operation: Operation, leading: [Mistake]) -> List<Question> {
-  allowed_questions(Turns { operation, leading, waiting: mistakes_in(operation), untried: [] })
+fn questions_separating(topic: Topic, leading: [Mistake]) -> List<Question> {
+  allowed_questions(Turns { topic, leading, waiting: mistakes_in(topic), untried: [] })
 }
 
 fn times_asked(answers: [Answer], problem: Problem) -> Int {
@@ -18,10 +18,10 @@ fn times_asked(answers: [Answer], problem: Problem) -> Int {
 }
 
 // Returns the answers of a whole check. `method` gets each question and the number before it.
-fn check_by(operation: Operation, seed: Int, method: fn(Question, Int) -> Method) -> List<Answer> {
-  var pupil = Pupil(operation, seed)
+fn check_by(topic: Topic, seed: Int, method: fn(Question, Int) -> Method) -> List<Answer> {
+  var pupil = Pupil(topic, seed)
   while pupil.lesson().stage is :checking(question) {
-    expect question.problem.operation == operation
+    expect question.problem.topic == topic
     expect times_asked(pupil.lesson().check, question.problem) == 0
     pupil.answer(method(question, pupil.lesson().check.size))
   }
@@ -30,13 +30,13 @@ fn check_by(operation: Operation, seed: Int, method: fn(Question, Int) -> Method
 }
 
 test "any three mistakes can be separated, by enough problems for a whole check" {
-  operation = each(Operation.all)
-  mistakes = mistakes_in(operation)
+  topic = each(Topic.all)
+  mistakes = mistakes_in(topic)
   for i in 0..mistakes.size {
     for j in 0..i {
       for k in 0..j {
         leading = [mistakes[i], mistakes[j], mistakes[k]]
-        expect questions_separating(operation, leading).size >= longest_check
+        expect questions_separating(topic, leading).size >= longest_check
       }
     }
   }
@@ -123,7 +123,7 @@ test "however the learner answers, each of five suspects is offered within five 
 test "each mistake is found within six answers" {
   mistake = each(Mistake.all)
   for seed in 0..20 {
-    answers = check_by(mistake.operation, seed, (_, _) => :habit(mistake))
+    answers = check_by(mistake.topic, seed, (_, _) => :habit(mistake))
     expect finding_from(answers) == :confirmed(mistake) and answers.size <= 6
   }
 }
@@ -131,7 +131,7 @@ test "each mistake is found within six answers" {
 test "whichever problems have been used, and in whatever order, each mistake is found within six" {
   set_time_limit(120s)
   mistake = each(Mistake.all)
-  var rng = random.new(0), problems = every_problem(mistake.operation).filter(it => is_friendly(it))
+  var rng = random.new(0), problems = every_problem(mistake.topic).filter(it => is_friendly(it))
   for round in 0..20 {
     // In half of the rounds, the problems that say nothing of this mistake are the first in line.
     rng.shuffle(edit problems)
@@ -141,7 +141,7 @@ test "whichever problems have been used, and in whatever order, each mistake is 
 
     var asked = copy problems[if round < 4 { 0 } else { rng.below(12) }..], answers = List<Answer>()
     while not is_check_over(answers) {
-      question = next_question(mistake.operation, answers, asked, edit rng)
+      question = next_question(mistake.topic, answers, asked, edit rng)
       answers.push(Answer { question, picked: Method.habit(mistake).pick(question) })
       asked.push(question.problem)
     }
@@ -151,9 +151,9 @@ test "whichever problems have been used, and in whatever order, each mistake is 
 }
 
 test "with mixed numbers, a habit that the first problem leaves out is offered by the second" {
-  operation = each(Operation.all.filter(it => it.is_mixed()))
-  answers = check_by(operation, each(0..20), (_, _) => :unsure)
-  for mistake in mistakes_in(operation) {
+  topic = each(Topic.all.filter(it => it.is_mixed()))
+  answers = check_by(topic, each(0..20), (_, _) => :unsure)
+  for mistake in mistakes_in(topic) {
     expect answers[..2].any(answer => answer.question.choice_for(mistake) is not none)
   }
 }
@@ -163,7 +163,7 @@ test "a learner who picks at random when their answer isn't offered is still und
   var rng = random.new(1)
   for seed in 0..20 {
     answers = check_by(
-      mistake.operation,
+      mistake.topic,
       seed,
       (question, _) => :letter(Method.habit(mistake).pick(question) else rng.below(choice_count)),
     )
@@ -172,17 +172,17 @@ test "a learner who picks at random when their answer isn't offered is still und
 }
 
 test "a learner who knows the method is done in three, and has seen every mistake's answer" {
-  operation = each(Operation.all)
-  answers = check_by(operation, each(0..20), (_, _) => :right)
+  topic = each(Topic.all)
+  answers = check_by(topic, each(0..20), (_, _) => :right)
   expect finding_from(answers) == :no_mistake and answers.size == 3
-  for mistake in mistakes_in(operation) {
+  for mistake in mistakes_in(topic) {
     expect answers.any(answer => answer.question.choice_for(mistake) is not none)
   }
 }
 
 test "one slip by a learner who knows the method is never reported" {
   (slip_at, slip) = (each(0..3), each(0..choice_count))
-  answers = check_by(each(Operation.all), 0, (_, number) => {
+  answers = check_by(each(Topic.all), 0, (_, number) => {
     if number == slip_at { :letter(slip) } else { :right }
   })
 
@@ -201,7 +201,7 @@ fn has_easy_numbers(problem: Problem) -> Bool {
 }
 
 test "the problems that may be set are just those with easy numbers" {
-  for problem in every_problem(each(Operation.all)) {
+  for problem in every_problem(each(Topic.all)) {
     expect is_friendly(problem) == has_easy_numbers(problem)
   }
 }
@@ -243,7 +243,7 @@ test "pure guessing seldom confirms a mistake" {
   var rng = random.new(1), confirmed = 0
   for seed in 0..200 {
     answers =
-      check_by(Operation.all[first + seed % 4], seed, (_, _) => :letter(rng.below(choice_count)))
+      check_by(Topic.all[first + seed % 4], seed, (_, _) => :letter(rng.below(choice_count)))
     if finding_from(answers) is :confirmed(_) { confirmed += 1 }
   }
 
@@ -266,7 +266,7 @@ test "keeping to one letter confirms a mistake in at most 50 checks of 1,000" {
   letter = each(0..choice_count)
   var confirmed = 0
   for seed in 0..1000 {
-    answers = check_by(Operation.all[seed % 8], seed, (_, _) => :letter(letter))
+    answers = check_by(Topic.all[seed % 8], seed, (_, _) => :letter(letter))
     if finding_from(answers) is :confirmed(_) { confirmed += 1 }
   }
 

@@ -5,21 +5,21 @@ part of builder
 spec fn Turns.can_fill_choices(self) -> Bool {
   @leading.size <= wrong_count
     and has_three_different(@waiting)
-    and (every mistake in @leading { mistake.operation == @operation })
-    and (every mistake in @waiting { mistake.operation == @operation })
+    and (every mistake in @leading { mistake.topic == @topic })
+    and (every mistake in @waiting { mistake.topic == @topic })
 }
 
-proof fn untried_come_first(operation: Operation, answers: [Answer], waiting: [Mistake]) {
-  require every mistake: Mistake { waiting.has(mistake) == (mistake.operation == operation) },
+proof fn untried_come_first(topic: Topic, answers: [Answer], waiting: [Mistake]) {
+  require every mistake: Mistake { waiting.has(mistake) == (mistake.topic == topic) },
     every mistake in waiting {
       last_offered(answers, waiting[0]) <= last_offered(answers, mistake)
     }
 
   claim has_three_different(waiting)
   claim every mistake: Mistake {
-    if is_untried(mistake, operation, answers) { is_untried(waiting[0], operation, answers) }
+    if is_untried(mistake, topic, answers) { is_untried(waiting[0], topic, answers) }
   } by {
-    if is_untried(mistake, operation, answers) {
+    if is_untried(mistake, topic, answers) {
       prove waiting.has(mistake) and last_offered(answers, mistake) < 0
     }
   }
@@ -52,24 +52,24 @@ proof fn allowed_in_any_order(
   singling_out_separates(shuffled, suspected)
 }
 
-// With these two numbers, each mistake of the operation gives a different wrong answer.
-spec fn telling_numbers(operation: Operation) -> (Fraction, Fraction) {
-  if operation.is_mixed() {
+// With these two numbers, each mistake of the topic gives a different wrong answer.
+spec fn telling_numbers(topic: Topic) -> (Fraction, Fraction) {
+  if topic.is_mixed() {
     (Fraction { whole: 3, top: 1, bottom: 2 }, Fraction { whole: 1, top: 2, bottom: 3 })
   } else {
     (Fraction(3, 4), Fraction(1, 6))
   }
 }
 
-spec fn telling_problem(operation: Operation) -> Problem {
-  claim result.operation == operation and tells_all_apart(result)
+spec fn telling_problem(topic: Topic) -> Problem {
+  claim result.topic == topic and tells_all_apart(result)
 
-  (left, right) = telling_numbers(operation)
-  problem = Problem { left, operation, right }
+  (left, right) = telling_numbers(topic)
+  problem = Problem { left, topic, right }
   prove every mistake: Mistake {
-    if mistake.operation == operation { mistake.has_own_answer(problem) }
+    if mistake.topic == topic { mistake.has_own_answer(problem) }
   } by {
-    if operation.is_mixed() {
+    if topic.is_mixed() {
       mixed_answers_differ(problem, mistake)
     } else {
       answers_differ(problem, mistake)
@@ -82,7 +82,7 @@ spec fn telling_problem(operation: Operation) -> Problem {
 proof fn answers_differ(problem: Problem, mistake: Mistake) {
   require problem.left == Fraction(3, 4),
     problem.right == Fraction(1, 6),
-    mistake.operation == problem.operation
+    mistake.topic == problem.topic
   claim mistake.has_own_answer(problem)
   prove problem.left.bottom.gcd(problem.right.bottom) % 2 == 0
   prove problem.renamed() == (Fraction(9, 12), Fraction(2, 12))
@@ -91,7 +91,7 @@ proof fn answers_differ(problem: Problem, mistake: Mistake) {
 proof fn mixed_answers_differ(problem: Problem, mistake: Mistake) {
   require problem.left == Fraction { whole: 3, top: 1, bottom: 2 },
     problem.right == Fraction { whole: 1, top: 2, bottom: 3 },
-    mistake.operation == problem.operation
+    mistake.topic == problem.topic
   claim mistake.has_own_answer(problem)
   prove problem.renamed()
     == (Fraction { whole: 3, top: 3, bottom: 6 }, Fraction { whole: 1, top: 4, bottom: 6 })

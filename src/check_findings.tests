@@ -53,8 +53,8 @@ test "a habit that comes and goes in the check is possible, though later answers
 }
 
 test "each habit with mixed numbers is named within six answers, on the screen and in the note" {
-  habit = each(Mistake.all.filter(mistake => mistake.operation.is_mixed()))
-  var computer = Computer.in_lesson("Ann", Int(habit.operation) + 1, each(0..5))
+  habit = each(Mistake.all.filter(mistake => mistake.topic.is_mixed()))
+  var computer = Computer.in_lesson("Ann", Int(habit.topic) + 1, each(0..5))
   computer.finish_check(:habit_only(habit))
   screen = computer.screen()
   check = computer.lesson().check
@@ -63,7 +63,7 @@ test "each habit with mixed numbers is named within six answers, on the screen a
 
   last = check[check.size - 1]
   expect saved_lines("Ann")[1..4] == [
-    "  {habit.operation.title}: 0 of {check.size} right in the check.",
+    "  {habit.topic.title}: 0 of {check.size} right in the check.",
     "    Mistake: {habit_of(habit)}.",
     "    It fits 4 of the answers, such as {last.question.problem} = {last.value() else panic("it's N")}.",
   ]

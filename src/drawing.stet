@@ -1,6 +1,6 @@
 // Draws fractions as text: stacked as they are on paper, and as bars that are cut into pieces.
 import ./fraction { Fraction }
-import ./problem { Arithmetic, Operation, Problem }
+import ./problem { Operation, Topic, Problem }
 import ./steps { Work }
 
 // A line of arithmetic, three rows tall.
@@ -8,15 +8,15 @@ pub type Line { pub readonly rows: [Text; 3] = ["", "", ""] }
 
 pub fn Line.of_problem(problem: Problem) -> Line {
   var line = Line {}
-  line.add_pair(problem.left, problem.operation.arithmetic, problem.right)
+  line.add_pair(problem.left, problem.topic.operation, problem.right)
   line
 }
 
 // A learner may or may not simplify, so a choice is shown both ways.
-pub fn Line.of_choice(operation: Operation, choice: Fraction) -> Line {
+pub fn Line.of_choice(topic: Topic, choice: Fraction) -> Line {
   var line = Line {}
   line.add_fraction(choice)
-  simplified = operation.simplified(choice)
+  simplified = topic.simplified(choice)
   if simplified != choice { line.add_equal(:single(simplified)) }
   line
 }
@@ -41,14 +41,14 @@ pub fn Line.add_text(edit self, text: Str) { @add_column(["", text, ""]) }
 pub fn Line.add_equal(edit self, work: Work) {
   @add_text(" = ")
   match work {
-    :pair(left, arithmetic, right) => @add_pair(left, arithmetic, right)
+    :pair(left, operation, right) => @add_pair(left, operation, right)
     :single(value) => @add_fraction(value)
   }
 }
 
-fn Line.add_pair(edit self, left: Fraction, arithmetic: Arithmetic, right: Fraction) {
+fn Line.add_pair(edit self, left: Fraction, operation: Operation, right: Fraction) {
   @add_stacked(left)
-  @add_text(" {arithmetic.sign} ")
+  @add_text(" {operation.sign} ")
   @add_stacked(right)
 }
 

@@ -24,9 +24,9 @@ test "a number with no pieces is drawn as its whole part" {
 fn words_in(row: Str) -> Text { row.words().list().join(" ") }
 
 test "any problem is drawn with its own numbers and sign" {
-  (operation, sign): (Operation, Str) =
+  (topic, sign): (Topic, Str) =
     each((:add, "+"), (:subtract, "-"), (:multiply, "×"), (:divide, "÷"))
-  for problem in every_problem(operation) {
+  for problem in every_problem(topic) {
     [tops, middle, bottoms] = Line.of_problem(problem).rows
     expect words_in(tops) == "{problem.left.top} {problem.right.top}"
     expect words_in(middle.replace("─", "")) == sign
@@ -35,14 +35,14 @@ test "any problem is drawn with its own numbers and sign" {
 }
 
 test "any problem with mixed numbers is drawn with each whole part beside its fraction" {
-  for problem in every_problem(each(Operation.all.filter(it => it.is_mixed()))) {
+  for problem in every_problem(each(Topic.all.filter(it => it.is_mixed()))) {
     (left, right) = (problem.left, problem.right)
     stacked = [left, right].filter(it => it.top > 0)
     [tops, middle, bottoms] = Line.of_problem(problem).rows
     expect words_in(tops) == stacked.map(it => "{it.top}").join(" ")
     expect words_in(bottoms) == stacked.map(it => "{it.bottom}").join(" ")
     expect middle
-      == "{left.whole}{if left.top > 0 { " ───" } else { "" }} {problem.operation.arithmetic.sign} {right.whole} ───"
+      == "{left.whole}{if left.top > 0 { " ───" } else { "" }} {problem.topic.operation.sign} {right.whole} ───"
   }
 }
 

@@ -1,7 +1,7 @@
 // Shorthand for the tests.
 import ./fraction { Fraction }
 import ./mistake { Mistake, habit_of, mistakes_in }
-import ./problem { Operation, Problem }
+import ./problem { Topic, Problem }
 import ./question { Answer, Question }
 
 // Reads a number such as "2/6", "4 7/6" or "5".
@@ -16,10 +16,10 @@ pub fn fraction_of(text: Str) -> Fraction {
 
 // Reads a problem such as "1/2 + 1/3" or "3 1/2 + 1 2/3".
 pub fn problem_of(text: Str) -> Problem {
-  for operation in Operation.all {
-    if text.cut_text(" {operation.arithmetic.sign} ") is (left, some(right))
-        and operation.is_mixed() == right.contains(" ") {
-      return Problem { left: fraction_of(left), operation, right: fraction_of(right) }
+  for topic in Topic.all {
+    if text.cut_text(" {topic.operation.sign} ") is (left, some(right))
+        and topic.is_mixed() == right.contains(" ") {
+      return Problem { left: fraction_of(left), topic, right: fraction_of(right) }
     }
   }
 
@@ -42,7 +42,7 @@ pub fn simplest_form(number: Fraction) -> Fraction {
 // Offers the answers of the first mistakes in the table, with the correct choice first.
 pub fn question_of(text: Str) -> Question {
   problem = problem_of(text)
-  Question.of(problem, mistakes_in(problem.operation)) else panic("too few choices for {text}")
+  Question.of(problem, mistakes_in(problem.topic)) else panic("too few choices for {text}")
 }
 
 // Reads an answer such as "1/2 + 1/3 = 2/5", or "1/2 + 1/3 = ?" for none of the choices.

@@ -3,7 +3,7 @@ import json { Json }
 import random
 import unicode
 import ./lesson { Action, Lesson }
-import ./problem { Operation }
+import ./problem { Topic }
 
 // A name has to fit on the screen's top line, and in the name of a file.
 pub const longest_name = 40
@@ -71,30 +71,30 @@ pub type Learner {
   pub readonly name: Name,
   pub readonly lessons: List<Lesson> = [],
   // This is none while the learner is at the menu.
-  pub readonly current: Operation? = none,
+  pub readonly current: Topic? = none,
 }
 
 pub Learner is Json
 
 pub fn Learner.new(take name: Name) -> Learner { Learner { name } }
 
-pub fn Learner.lesson_on(self, operation: Operation) -> read Lesson? {
-  @lessons.first_where(lesson => lesson.operation == operation)
+pub fn Learner.lesson_on(self, topic: Topic) -> read Lesson? {
+  @lessons.first_where(lesson => lesson.topic() == topic)
 }
 
 pub fn Learner.current_lesson(self) -> read Lesson? { @lesson_on(try @current) }
 
 // Starts this lesson, or goes back to where it was left.
-pub fn Learner.open(edit self, operation: Operation, edit rng: random.Rng) {
-  claim @current_lesson() is some(lesson) and lesson.operation == operation
-  claim if (old self).lesson_on(operation) is none {
+pub fn Learner.open(edit self, topic: Topic, edit rng: random.Rng) {
+  claim @current_lesson() is some(lesson) and lesson.topic() == topic
+  claim if (old self).lesson_on(topic) is none {
     (old @lessons).is_prefix_of(@lessons)
   } else {
     @lessons == old @lessons
   }
 
-  if @lesson_on(operation) is none { @lessons.push(Lesson(operation, edit rng)) }
-  @current = operation
+  if @lesson_on(topic) is none { @lessons.push(Lesson(topic, edit rng)) }
+  @current = topic
 }
 
 pub fn Learner.go_to_menu(edit self) {
@@ -104,17 +104,17 @@ pub fn Learner.go_to_menu(edit self) {
 }
 
 pub fn Learner.apply(edit self, action: Action, edit rng: random.Rng) {
-  // Work on one operation leaves the other lessons where they were.
+  // Work on one topic leaves the other lessons where they were.
   claim @lessons.size == old @lessons.size
-    and every i, lesson in old @lessons { lesson.operation == @current or @lessons[i] == lesson }
+    and every i, lesson in old @lessons { lesson.topic() == @current or @lessons[i] == lesson }
 
   // No key loses an answer.
   claim every i, lesson in old @lessons {
-    @lessons[i].operation == lesson.operation and @lessons[i].keeps_answers_of(lesson)
+    @lessons[i].topic() == lesson.topic() and @lessons[i].keeps_answers_of(lesson)
   }
 
   for edit lesson in @lessons {
-    if lesson.operation == @current { lesson.apply(action, edit rng) }
+    if lesson.topic() == @current { lesson.apply(action, edit rng) }
   }
 }
 

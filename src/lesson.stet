@@ -1,4 +1,4 @@
-// One learner's work on one operation: a check, its result, the correct steps and then practice.
+// One learner's work on one topic: a check, its result, the correct steps and then practice.
 import json { Json }
 import random
 import ./builder { next_question, separates, tells_all_apart }
@@ -6,7 +6,7 @@ import ./diagnosis {
   Finding, confirmed_in_practice, finding_from, fit_count, is_check_over, suspects,
 }
 import ./mistake { Mistake }
-import ./problem { Operation, Problem }
+import ./problem { Topic, Problem }
 import ./question { Answer, Position, Question }
 import ./steps { steps_for }
 
@@ -20,34 +20,38 @@ pub type Stage =
 
 pub type Action = answer(Position?) | go_on | see_steps | see_result | check_again
 
+// The fields have the names that they have in a file, since renaming one with `as` would make the
+// message for a damaged file vaguer. Other modules read the private two through methods.
 pub type Lesson {
-  pub readonly operation: Operation,
+  operation: Topic,
   pub readonly stage: Stage,
   pub readonly check: List<Answer> = [],
   pub readonly practice: List<Answer> = [],
   // A new check keeps these, so that it doesn't erase what the teacher was told. They're in the
-  // file's form, with each check followed by its practice. `earlier_rounds` says which is which.
-  earlier_answers: List<List<Answer>> = [],
+  // file's form, with each check followed by its practice. `past_rounds` says which is which.
+  earlier_rounds: List<List<Answer>> = [],
 }
   claim @stage is :checking(_) or @check.size > 0
-  // The next question is built from these, so a file that mixes up operations has to be refused.
-  claim every answer in @check { answer.question.problem.operation == @operation }
-  claim every answer in @practice { answer.question.problem.operation == @operation }
+  // The next question is built from these, so a file that mixes up topics has to be refused.
+  claim every answer in @check { answer.question.problem.topic == @operation }
+  claim every answer in @practice { answer.question.problem.topic == @operation }
   claim if @stage is :checking(question) | :practicing(question) {
-    question.problem.operation == @operation
+    question.problem.topic == @operation
   }
 
-pub Lesson is Json { earlier_answers as "earlier_rounds" }
+pub Lesson is Json
 
 // A check that's over, and the practice that followed it, which may have no answers.
 pub data Round { check: [Answer], practice: [Answer] }
 
-pub fn Lesson.new(operation: Operation, edit rng: random.Rng) -> Lesson {
-  claim result.operation == operation and result.stage is :checking(_)
-  claim result.check.size == 0 and result.practice.size == 0 and result.earlier_rounds().size == 0
+pub fn Lesson.new(topic: Topic, edit rng: random.Rng) -> Lesson {
+  claim result.topic() == topic and result.stage is :checking(_)
+  claim result.check.size == 0 and result.practice.size == 0 and result.past_rounds().size == 0
 
-  Lesson { operation, stage: :checking(next_question(operation, [], [], edit rng)) }
+  Lesson { operation: topic, stage: :checking(next_question(topic, [], [], edit rng)) }
 }
+
+pub fn Lesson.topic(self) -> Topic { @operation }
 
 // Returns none until the check is over.
 pub fn Lesson.finding(self) -> Finding? {
@@ -55,12 +59,12 @@ pub fn Lesson.finding(self) -> Finding? {
 }
 
 // Returns the rounds before the current check, starting with the earliest.
-pub fn Lesson.earlier_rounds(self) -> List<Round> {
+pub fn Lesson.past_rounds(self) -> List<Round> {
   // Only a file that was edited by hand can have a practice with no check before it.
-  missing = @earlier_answers.size % 2
-  List.filled_by((@earlier_answers.size + missing) / 2, at => Round {
-    check: if at < missing { [] } else { @earlier_answers[2 * at - missing] },
-    practice: @earlier_answers[2 * at - missing + 1],
+  missing = @earlier_rounds.size % 2
+  List.filled_by((@earlier_rounds.size + missing) / 2, at => Round {
+    check: if at < missing { [] } else { @earlier_rounds[2 * at - missing] },
+    practice: @earlier_rounds[2 * at - missing + 1],
   })
 }
 
@@ -110,7 +114,7 @@ pub fn Lesson.confirmed_in_check_or_practice(self) -> List<Mistake> {
   }
 
   claim every mistake in result { @stage is :checking(_) or @may_name(mistake) }
-  claim every mistake in result { mistake.operation == @operation }
+  claim every mistake in result { mistake.topic == @topic() }
   claim every mistake in result {
     fit_count(@check, mistake) >= 2 or fit_count(@practice, mistake) >= 2
   }
@@ -156,15 +160,15 @@ spec fn Lesson.question(self) -> Question? {
 spec fn Lesson.has_asked(self, problem: Problem) -> Bool {
   (any answer in @check { answer.question.problem == problem })
     or (any answer in @practice { answer.question.problem == problem })
-    or any answers in @earlier_answers {
+    or any answers in @earlier_rounds {
       any answer in answers { answer.question.problem == problem }
     }
 }
 
 // Each answer in `before` is still in its check or its practice, or has joined the earlier rounds.
 pub spec fn Lesson.keeps_answers_of(self, before: Lesson) -> Bool {
-  @earlier_answers == before.earlier_answers + [before.check, before.practice]
-    or (@earlier_answers == before.earlier_answers
+  @earlier_rounds == before.earlier_rounds + [before.check, before.practice]
+    or (@earlier_rounds == before.earlier_rounds
       and before.check.is_prefix_of(@check)
       and before.practice.is_prefix_of(@practice))
 }
@@ -178,7 +182,7 @@ spec fn Lesson.has_moved_on(self, before: Lesson, action: Action) -> Bool {
 pub fn Lesson.apply(edit self, action: Action, edit rng: random.Rng) {
   spec before = old self
 
-  claim @operation == before.operation and @keeps_answers_of(before)
+  claim @topic() == before.topic() and @keeps_answers_of(before)
 
   // An answer is recorded once, as it was given, with the question that was on the screen.
   claim if action is :answer(picked) and before.stage is :checking(question) {
@@ -193,21 +197,21 @@ pub fn Lesson.apply(edit self, action: Action, edit rng: random.Rng) {
 
   // Nothing else changes the answers, but for a new check, which puts them with the earlier ones.
   claim if action is :check_again and before.is_between_problems() {
-    @earlier_answers == before.earlier_answers + [before.check, before.practice]
+    @earlier_rounds == before.earlier_rounds + [before.check, before.practice]
       and @check.size == 0
       and @practice.size == 0
   } else {
-    @earlier_answers == before.earlier_answers
+    @earlier_rounds == before.earlier_rounds
       and ((action is :answer(_) and before.question() is not none)
         or (@check == before.check and @practice == before.practice))
   }
 
   // A new check makes a round of the check and the practice that it replaces, each as what it was.
   claim if action is :check_again and before.is_between_problems() {
-    @earlier_rounds()
-      == before.earlier_rounds() + [Round { check: before.check, practice: before.practice }]
+    @past_rounds()
+      == before.past_rounds() + [Round { check: before.check, practice: before.practice }]
   } else {
-    @earlier_rounds() == before.earlier_rounds()
+    @past_rounds() == before.past_rounds()
   }
 
   // A check goes on until it's over, and then shows its result.
@@ -235,7 +239,7 @@ pub fn Lesson.apply(edit self, action: Action, edit rng: random.Rng) {
       and @question() is some(question)
       and @has_asked(question.problem) {
     every problem: Problem {
-      if problem.operation == @operation and tells_all_apart(problem) { @has_asked(problem) }
+      if problem.topic == @topic() and tells_all_apart(problem) { @has_asked(problem) }
     }
   }
 
@@ -254,7 +258,7 @@ fn Lesson.answer(edit self, picked: Position?, edit rng: random.Rng) {
     @stage = if is_check_over(@check) {
       :showing_result
     } else {
-      :checking(next_question(@operation, @check, @problems_asked(), edit rng))
+      :checking(next_question(@topic(), @check, @problems_asked(), edit rng))
     }
   } else if @stage is :practicing(question) {
     answer = Answer { question, picked }
@@ -276,8 +280,7 @@ fn Lesson.go_on(edit self, edit rng: random.Rng) {
     }
     :giving_feedback(answer) if not answer.is_correct() => @start_steps()
     :giving_feedback(_) | :offering_practice => {
-      @stage =
-        :practicing(next_question(@operation, @check + @practice, @problems_asked(), edit rng))
+      @stage = :practicing(next_question(@topic(), @check + @practice, @problems_asked(), edit rng))
     }
   }
 }
@@ -293,9 +296,9 @@ fn Lesson.start_steps(edit self) {
 
 fn Lesson.check_again(edit self, edit rng: random.Rng) {
   self = Lesson {
-    operation: @operation,
-    stage: :checking(next_question(@operation, [], @problems_asked(), edit rng)),
-    earlier_answers: @earlier_answers + [@check, @practice],
+    operation: @topic(),
+    stage: :checking(next_question(@topic(), [], @problems_asked(), edit rng)),
+    earlier_rounds: @earlier_rounds + [@check, @practice],
   }
 }
 
@@ -303,7 +306,7 @@ fn Lesson.check_again(edit self, edit rng: random.Rng) {
 fn Lesson.problems_asked(self) -> List<Problem> {
   claim every problem: Problem { result.has(problem) == @has_asked(problem) }
 
-  (@earlier_answers.flat_map(answers => copy answers) + @check + @practice).map(
+  (@earlier_rounds.flat_map(answers => copy answers) + @check + @practice).map(
     answer => answer.question.problem
   )
 }

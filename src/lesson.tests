@@ -63,8 +63,7 @@ test "checking again starts afresh, and keeps the earlier answers" {
   before = copy pupil.lesson()
   pupil.act(:check_again)
   expect pupil.lesson().check.is_empty() and pupil.lesson().practice.is_empty()
-  expect pupil.lesson().earlier_rounds()
-    == [Round { check: before.check, practice: before.practice }]
+  expect pupil.lesson().past_rounds() == [Round { check: before.check, practice: before.practice }]
 }
 
 test "a file has the earlier rounds in one list, with each check followed by its practice" {
@@ -98,9 +97,9 @@ test "a habit that took a lot of practice to break is noticed when it comes back
 
 test "whatever practice came before, a habit's answer is offered within three problems" {
   set_time_limit(120s)
-  operation = each(Operation.all)
-  methods = methods_in(operation) + [:right]
-  var pupil = Pupil.after_check(operation, :right, each(0..3))
+  topic = each(Topic.all)
+  methods = methods_in(topic) + [:right]
+  var pupil = Pupil.after_check(topic, :right, each(0..3))
   for _ in 0..20 {
     // A run of one habit, of right answers, or of a different method each time.
     (usual, is_mixed) = (pupil.any_of(methods), pupil.rng.below(4) == 0)
@@ -111,7 +110,7 @@ test "whatever practice came before, a habit's answer is offered within three pr
 
     // It doesn't count if the habit happens to be right, or to have no answer.
     before = copy pupil.learner
-    for habit in mistakes_in(operation) {
+    for habit in mistakes_in(topic) {
       pupil.answer(:habit(habit), times: 3)
       expect pupil.lesson().practice.last_items(3).any(answer => answer.fits(habit))
       pupil.learner = before
@@ -145,8 +144,8 @@ fn is_lopsided(counts: [Int; choice_count]) -> Bool {
 
 test "in checks and practice, a letter says nothing of whether a choice is correct or suspected" {
   set_time_limit(120s)
-  (operation, in_practice) = (each(Operation.all), each(false, true))
-  var pupil = Pupil(operation), counts = Map<Text, [Int; choice_count]>()
+  (topic, in_practice) = (each(Topic.all), each(false, true))
+  var pupil = Pupil(topic), counts = Map<Text, [Int; choice_count]>()
   for _ in 0..150 {
     if in_practice { pupil.finish_check(:right) }
     for _ in 0..5 {
@@ -157,15 +156,15 @@ test "in checks and practice, a letter says nothing of whether a choice is corre
         }
       }
 
-      method = pupil.any_of(methods_in(operation))
+      method = pupil.any_of(methods_in(topic))
       pupil.answer(method)
     }
 
-    pupil.start_over(operation)
+    pupil.start_over(topic)
   }
 
   expect ["correct", "suspect 0", "suspect 1", "not suspected"].all(role => counts.has(role))
-  expect mistakes_in(operation).all(mistake => counts.has("{mistake}"))
+  expect mistakes_in(topic).all(mistake => counts.has("{mistake}"))
   expect counts.entry_list().first_where(entry => is_lopsided(entry.value)) is none
 }
 

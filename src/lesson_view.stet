@@ -6,7 +6,7 @@ import ./drawing { Line, bar, lines_of_work, two_bars }
 import ./fraction { Fraction }
 import ./lesson { Action, Lesson }
 import ./mistake { Mistake, habit_of, why_it_fails }
-import ./problem { Operation, Problem }
+import ./problem { Topic, Problem }
 import ./question { Answer, Position, Question, choice_count, score }
 import ./steps { Step, steps_for }
 import ./widgets { arithmetic, caution, good, is_letter_pressed, key_line, page, paragraph, strong }
@@ -39,7 +39,7 @@ pub fn show(lesson: Lesson, edit marked: Marked) -> Action? {
   claim before show_all_clear() { confirmed_in_practice(lesson.practice) is none }
   claim before show_no_one_habit() { lesson.confirmed_in_check_or_practice().is_empty() }
 
-  title = lesson.operation.heading()
+  title = lesson.topic().heading()
   match lesson.stage {
     :checking(question) => ask(
       "{title}: problem {lesson.check.size + 1} of at most {longest_check}",
@@ -118,7 +118,7 @@ fn ask(title: Str, question: Question, edit marked: Marked) -> Action? {
 
 // Returns how wide each choice's box has to be, with its border.
 fn box_widths(question: Question) -> List<Int> {
-  question.choices.map(choice => Line.of_choice(question.problem.operation, choice).width() + 2)
+  question.choices.map(choice => Line.of_choice(question.problem.topic, choice).width() + 2)
 }
 
 fn choice_boxes(question: Question, marked: Marked, columns: Size) {
@@ -128,7 +128,7 @@ fn choice_boxes(question: Question, marked: Marked, columns: Size) {
   ui.row(gap: 1, () => {
     for position in 0..choice_count {
       style = Style { reverse: marked == :choice(position) }
-      line = Line.of_choice(question.problem.operation, question.choices[position])
+      line = Line.of_choice(question.problem.topic, question.choices[position])
       ui.panel("{letters[position]}", width: width, () => {
         ui.column(style: style, () => arithmetic(line))
       })
@@ -140,7 +140,7 @@ fn choice_list(question: Question, marked: Marked) {
   for position in 0..choice_count {
     style = Style { reverse: marked == :choice(position) }
     ui.label(
-      "[{letters[position]}] {both_ways(question.problem.operation, question.choices[position])}",
+      "[{letters[position]}] {both_ways(question.problem.topic, question.choices[position])}",
       style: style,
     )
   }
@@ -156,7 +156,7 @@ fn show_result(title: Str, lesson: Lesson) -> Action? {
         correct = if answer.is_correct() {
           "That's right"
         } else {
-          both_ways(problem.operation, problem.solution())
+          both_ways(problem.topic, problem.solution())
         }
 
         ui.label(result_row("{problem}", answer.picked_text(), correct))
@@ -218,8 +218,8 @@ fn result_row(problem: Str, picked: Str, correct: Str) -> Text {
   problem.pad_end(18) + picked.pad_end(14) + correct
 }
 
-fn both_ways(operation: Operation, value: Fraction) -> Text {
-  simplified = operation.simplified(value)
+fn both_ways(topic: Topic, value: Fraction) -> Text {
+  simplified = topic.simplified(value)
   if simplified == value { "{value}" } else { "{value} = {simplified}" }
 }
 
@@ -234,7 +234,7 @@ fn show_steps(title: Str, problem: Problem, shown: Size) -> Action? {
       }
     })
 
-    if problem.operation.arithmetic is :add | :subtract { show_bars(problem, steps) }
+    if problem.topic.operation is :add | :subtract { show_bars(problem, steps) }
     ui.column(
       () => for index, step in steps {
         ui.row(gap: 1, () => {
@@ -283,7 +283,7 @@ fn show_feedback(title: Str, lesson: Lesson, answer: Answer) -> Action? {
     var line = Line.of_problem(problem)
     solution = problem.solution()
     line.add_equal(:single(solution))
-    simplified = problem.operation.simplified(solution)
+    simplified = problem.topic.simplified(solution)
     if simplified != solution { line.add_equal(:single(simplified)) }
     arithmetic(line)
 

@@ -75,7 +75,7 @@ fn correct_choice(question: Question) -> Fraction {
 const answer_keys = ["a\r", "b\r", "c\r", "d\r", "n\r"]
 
 test "a check draws each problem, and says the same whatever was picked before" {
-  var pupil = Pupil(each(Operation.all))
+  var pupil = Pupil(each(Topic.all))
   first = pupil.press("")
   second = pupil.press(each(answer_keys))
   expect second.bytes.filter(it => it.is_letter()) == first.bytes.filter(it => it.is_letter())
@@ -116,7 +116,7 @@ test "the result lists each problem with what was picked and what was correct" {
 }
 
 test "the feedback says whether the choice was right, and draws the correct answer" {
-  var pupil = Pupil.after_check(each(Operation.all), :right, each(0..3))
+  var pupil = Pupil.after_check(each(Topic.all), :right, each(0..3))
   question = pupil.go_to_question()
   position = each(0..answer_keys.size)
   screen = pupil.press(answer_keys[position])
@@ -130,7 +130,7 @@ test "the feedback says whether the choice was right, and draws the correct answ
   correct = correct_choice(question)
   var line = Line.of_problem(question.problem)
   line.add_equal(:single(correct))
-  simpler = if pupil.lesson().operation.is_mixed() {
+  simpler = if pupil.lesson().topic().is_mixed() {
     simplest_form(correct)
   } else {
     correct.in_lowest_terms()
@@ -222,8 +222,8 @@ test "the bars show the whole that's borrowed beside its pieces" {
 }
 
 test "the steps after each practice problem are for that problem, right or wrong" {
-  var pupil = Pupil.after_check(each(Operation.all), :right)
-  for method in methods_in(pupil.lesson().operation) {
+  var pupil = Pupil.after_check(each(Topic.all), :right)
+  for method in methods_in(pupil.lesson().topic()) {
     pupil.answer(method)
     answer = copy pupil.lesson().practice[pupil.lesson().practice.size - 1]
     screen = pupil.press(if answer.is_correct() { "s" } else { "\r" })
@@ -302,17 +302,17 @@ test "a choice with mixed numbers reads as its method leaves it, and then in sim
     ("5 - 2 1/3", "2 2/3", "12/3 = 4"),
   )
   problem = problem_of(text)
-  expect both_ways(problem.operation, problem.solution()) == correct
-  expect mistakes_in(problem.operation)[3].wrong_answer(problem) is some(answer)
-    and both_ways(problem.operation, answer) == converting
+  expect both_ways(problem.topic, problem.solution()) == correct
+  expect mistakes_in(problem.topic)[3].wrong_answer(problem) is some(answer)
+    and both_ways(problem.topic, answer) == converting
 }
 
 expect both_ways(:subtract_mixed, fraction_of("2 9/3")) == "2 9/3 = 5"
 
 test "any choice with mixed numbers is also in simplest form just when that reads differently" {
-  operation = each(Operation.all.filter(it => it.is_mixed()))
-  for problem in every_problem(operation) {
-    wrong = mistakes_in(operation).filter_map(mistake => mistake.wrong_answer(problem))
+  topic = each(Topic.all.filter(it => it.is_mixed()))
+  for problem in every_problem(topic) {
+    wrong = mistakes_in(topic).filter_map(mistake => mistake.wrong_answer(problem))
     for choice in wrong + [problem.solution()] {
       simplest = simplest_form(choice)
       forms: List<Text> = if "{simplest}" == "{choice}" {
@@ -321,8 +321,8 @@ test "any choice with mixed numbers is also in simplest form just when that read
         ["{choice}", "{simplest}"]
       }
 
-      expect both_ways(operation, choice) == forms.join(" = ")
-      expect unstacked(Line.of_choice(operation, choice)) == forms.join(" = ")
+      expect both_ways(topic, choice) == forms.join(" = ")
+      expect unstacked(Line.of_choice(topic, choice)) == forms.join(" = ")
     }
   }
 }
@@ -374,13 +374,13 @@ test "the widest choice is boxed in a standard terminal, and is never cut off in
 
 test "the choices and the steps of every problem that's set fit a standard terminal" {
   set_time_limit(120s)
-  operation = each(Operation.all)
-  for problem in every_problem(operation).filter(problem => is_friendly(problem)) {
-    choices = mistakes_in(operation).map(it => it.wrong_answer(problem) else problem.solution())
-    widths = choices.map(choice => Line.of_choice(operation, choice).width() + 3).sorted()
-    if operation.is_mixed() {
+  topic = each(Topic.all)
+  for problem in every_problem(topic).filter(problem => is_friendly(problem)) {
+    choices = mistakes_in(topic).map(it => it.wrong_answer(problem) else problem.solution())
+    widths = choices.map(choice => Line.of_choice(topic, choice).width() + 3).sorted()
+    if topic.is_mixed() {
       // Any three of the wrong choices go with the correct one, beside the scroll bar's column.
-      expect widths[1..].sum() + Line.of_choice(operation, problem.solution()).width() + 3 <= 76
+      expect widths[1..].sum() + Line.of_choice(topic, problem.solution()).width() + 3 <= 76
     } else {
       expect widths.all(width => choice_count * width <= columns_for_boxes)
     }
@@ -396,8 +396,8 @@ fn last_step_screen(problem: Problem, columns: Size, rows: Size) -> Text {
 
 test "in a terminal of 64 columns, no step is cut off and no mixed number is split" {
   set_time_limit(120s)
-  operation = each(Operation.all.filter(it => it.is_mixed()))
-  for problem in every_problem(operation).filter(problem => is_friendly(problem)) {
+  topic = each(Topic.all.filter(it => it.is_mixed()))
+  for problem in every_problem(topic).filter(problem => is_friendly(problem)) {
     screen = last_step_screen(problem, 60, 32)
     expect not is_cut_off(screen)
     for step in steps_for(problem) {

@@ -1,8 +1,8 @@
 // The faulty methods that the tutor knows, and the answer that each one gives.
 import ./fraction { Fraction, both_equal }
-import ./problem { Operation, Problem, is_small, value_is_unique }
+import ./problem { Topic, Problem, is_small, value_is_unique }
 
-pub table Mistake             | operation: Operation {
+pub table Mistake             | topic: Topic {
   add_across                  | :add
   add_larger_bottom           | :add
   add_unchanged_tops          | :add
@@ -76,10 +76,10 @@ pub table habit_of(mistake: Mistake) -> Str {
   :divide_mixed_converting     => "converting by adding the whole number to the top"
 }
 
-pub fn mistakes_in(operation: Operation) -> List<Mistake> {
-  claim every mistake: Mistake { result.has(mistake) == (mistake.operation == operation) }
+pub fn mistakes_in(topic: Topic) -> List<Mistake> {
+  claim every mistake: Mistake { result.has(mistake) == (mistake.topic == topic) }
 
-  Mistake.all.filter(mistake => mistake.operation == operation)
+  Mistake.all.filter(mistake => mistake.topic == topic)
 }
 
 // What each habit's words mean, as the top and the bottom that someone would write. This goes by
@@ -89,7 +89,7 @@ spec fn written_by(habit: Str, problem: Problem) -> (Int, Int)? {
   (left, right, common) = (problem.left, problem.right, problem.common_bottom())
   larger = if left.bottom > right.bottom { left.bottom } else { right.bottom }
   (new_left, new_right) = (problem.renamed().0.top, problem.renamed().1.top)
-  match problem.operation.arithmetic {
+  match problem.topic.operation {
     :add => match habit {
       "adding the bottom numbers together" => (left.top + right.top, left.bottom + right.bottom)
       "adding the tops and keeping the larger bottom" => (left.top + right.top, larger)
@@ -137,7 +137,7 @@ spec fn written_with_wholes(habit: Str, problem: Problem) -> (Int, Int, Int)? {
   (left, right, common) = (problem.left, problem.right, problem.common_bottom())
   (new_left, new_right) = (problem.renamed().0.top, problem.renamed().1.top)
   (left_sum, right_sum) = (left.whole + left.top, right.whole + right.top)
-  match problem.operation {
+  match problem.topic {
     :add_mixed => match habit {
       "dropping the carried whole" => (
         left.whole + right.whole,
@@ -196,14 +196,14 @@ spec fn difference(x: (Int, Int), y: (Int, Int), bottom: Int) -> (Int, Int, Int)
   if x.0 < y.0 or x.1 < y.1 or x == y { none } else { (x.0 - y.0, x.1 - y.1, bottom) }
 }
 
-// Returns what someone with this habit would write. It's none for another operation's problem, and
+// Returns what someone with this habit would write. It's none for another topic's problem, and
 // where the habit leads to a zero or a negative number. A learner who subtracts proper fractions
 // takes the smaller number from the larger.
 fn Mistake.answer(self, problem: Problem) -> Fraction? {
   claim never panics
-  claim if problem.operation != @operation {
+  claim if problem.topic != @topic {
     result is none
-  } else if @operation.is_mixed() {
+  } else if @topic.is_mixed() {
     written_with_wholes(habit_of(self), problem)
       == if result is some(answer) { (answer.whole, answer.top, answer.bottom) } else { none }
   } else {
@@ -213,7 +213,7 @@ fn Mistake.answer(self, problem: Problem) -> Fraction? {
     }
   }
 
-  if problem.operation != @operation { return none }
+  if problem.topic != @topic { return none }
   (a, b, c, d) = (problem.left.top, problem.left.bottom, problem.right.top, problem.right.bottom)
   (m, n) = (problem.left.whole, problem.right.whole)
   (left, right) = problem.renamed()

@@ -3,9 +3,9 @@ import ./helpers { fraction_of, problem_of }
 // A mixed number has a space in it, so those answers have commas between them.
 fn wrong_answers(text: Str) -> Text {
   problem = problem_of(text)
-  mistakes_in(problem.operation)
+  mistakes_in(problem.topic)
     .map(mistake => if mistake.wrong_answer(problem) is some(answer) { "{answer}" } else { "-" })
-    .join(if problem.operation.is_mixed() { ", " } else { " " })
+    .join(if problem.topic.is_mixed() { ", " } else { " " })
 }
 
 // These were worked by hand, in the order of the table of mistakes.
@@ -121,7 +121,7 @@ test "a habit that leads to a zero gives no answer" {
   expect wrong_answers("4/5 - 1/5") == "- - - 3/25"
 }
 
-test "a mistake gives a value however that's written, and only in its own operation" {
+test "a mistake gives a value however that's written, and only in its own topic" {
   expect Mistake.add_across.gives(problem_of("1/2 + 1/4"), fraction_of(each("2/6", "1/3")))
   expect not Mistake.add_across.gives(problem_of("1/2 × 1/4"), fraction_of("2/6"))
 }

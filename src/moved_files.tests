@@ -56,7 +56,7 @@ test "a file that turns up after its learner signed in as new is left alone, and
   expect computer.wait(10s).contains("Your latest work isn't saved")
   expect computer.press("q").contains("Your latest work isn't saved")
   expect computer.press("xAnn\ry") == place and io.read("class/ann.json") == file
-  expect computer.learner().lessons.map(lesson => lesson.operation) == [:add, :divide]
+  expect computer.learner().lessons.map(lesson => lesson.topic()) == [:add, :divide]
 }
 
 test "an empty folder looks like a new class, and the real work is left alone once it's back" {

@@ -17,9 +17,9 @@ pub fn note_on(learner: Learner, today: time.Date) -> List<Text> {
   var lines: List<Text> = ["{learner.name}, last worked on {today}"]
   for is_mixed in [false, true] {
     for lesson in learner.lessons {
-      if lesson.operation.is_mixed() != is_mixed { continue }
+      if lesson.topic().is_mixed() != is_mixed { continue }
       (summary, details) = describe(lesson)
-      lines.push("  {lesson.operation.title}: {summary}")
+      lines.push("  {lesson.topic().title}: {summary}")
       for detail in details { lines.push("    {detail}") }
     }
   }
@@ -33,7 +33,7 @@ fn describe(lesson: Lesson) -> (Text, List<Text>) {
   claim before habit_of(mistake) {
     fit_count(lesson.check, mistake) >= 2
       or fit_count(lesson.practice, mistake) >= 2
-      or any round in lesson.earlier_rounds() {
+      or any round in lesson.past_rounds() {
         fit_count(round.check, mistake) >= 2 or fit_count(round.practice, mistake) >= 2
       }
   }
@@ -53,7 +53,7 @@ fn describe(lesson: Lesson) -> (Text, List<Text>) {
     result.1.has("Mistake in practice: {habit_of(mistake)}.")
   }
 
-  claim every round in lesson.earlier_rounds() {
+  claim every round in lesson.past_rounds() {
     every mistake in round.confirmed_habits() {
       result.1.has("Before this check: {habit_of(mistake)}.")
     }
@@ -81,7 +81,7 @@ fn describe(lesson: Lesson) -> (Text, List<Text>) {
 
   details = findings
     + practice_lines(lesson.practice)
-    + earlier_lines(lesson.earlier_rounds())
+    + earlier_lines(lesson.past_rounds())
     + possible_before_lines(lesson)
   prove if confirmed_in_practice(lesson.practice) is some(mistake) {
     details.has("Mistake in practice: {habit_of(mistake)}.")
@@ -94,7 +94,7 @@ fn describe(lesson: Lesson) -> (Text, List<Text>) {
   }
 
   prove every mistake: Mistake {
-    if lesson.earlier_rounds().any(round => round.confirmed_habits().has(mistake)) {
+    if lesson.past_rounds().any(round => round.confirmed_habits().has(mistake)) {
       details.has("Before this check: {habit_of(mistake)}.")
     }
   }
@@ -193,7 +193,7 @@ fn earlier_lines(rounds: [Round]) -> List<Text> {
 }
 
 spec fn was_possible(lesson: Lesson, mistake: Mistake) -> Bool {
-  lesson.earlier_rounds().last() is some(previous)
+  lesson.past_rounds().last() is some(previous)
     and finding_from(previous.check) is :unclear(possible)
     and possible.has(mistake)
 }
@@ -206,7 +206,7 @@ fn possible_before_lines(lesson: Lesson) -> List<Text> {
     }
   }
 
-  previous = lesson.earlier_rounds().last() else return []
+  previous = lesson.past_rounds().last() else return []
   :unclear(possible) = finding_from(previous.check) else return []
   possible
     .filter(mistake => not is_named(lesson, mistake))
@@ -217,7 +217,7 @@ fn possible_before_lines(lesson: Lesson) -> List<Text> {
 fn is_named(lesson: Lesson, mistake: Mistake) -> Bool {
   (lesson.finding() is some(finding) and finding.names(mistake))
     or confirmed_in_practice(lesson.practice) == mistake
-    or lesson.earlier_rounds().any(round => round.confirmed_habits().has(mistake))
+    or lesson.past_rounds().any(round => round.confirmed_habits().has(mistake))
 }
 
 // A lesson's lines close with its last miss, if it has one, and any habit that's behind that.
@@ -257,7 +257,7 @@ fn last_missed_line(miss: Answer) -> Text {
   }
 
   problem = miss.question.problem
-  correct = problem.operation.simplified(problem.solution())
+  correct = problem.topic.simplified(problem.solution())
   "Last missed: {problem}, picked {miss.picked_text()}, correct {correct}."
 }
 
@@ -271,5 +271,5 @@ fn place(learner: Learner) -> Text {
     :practicing(_) | :giving_feedback(_) => "practice"
   }
 
-  "{lesson.operation.title}, {stage}"
+  "{lesson.topic().title}, {stage}"
 }

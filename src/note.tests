@@ -2,7 +2,7 @@ import ./fraction { Fraction }
 import ./helpers { answer_of, simplest_form }
 import ./mistake { mistakes_in }
 import ./player { Method, Player, Pupil, methods_in }
-import ./problem { Operation, Problem, every_problem }
+import ./problem { Topic, Problem, every_problem }
 import ./question { Question }
 
 const today = time.Date { year: 2027, month: 1, day: 7 }
@@ -33,7 +33,7 @@ test "a note gives the mistake, its evidence, the practice and the place" {
 
 test "a note has the lessons on mixed numbers after the others, whichever were started first" {
   var pupil = Pupil(:divide_mixed)
-  for operation in [Operation.multiply, :add_mixed, :add] { pupil.open(operation) }
+  for topic in [Topic.multiply, :add_mixed, :add] { pupil.open(topic) }
   expect note_on(pupil.learner, today)[1..] == [
     "  Multiplying: the check isn't finished.",
     "  Adding: the check isn't finished.",
@@ -112,7 +112,7 @@ test "no number of right answers hides a habit from the learner or the teacher" 
 ) {
   set_time_limit(120s)
   run_as_written()
-  var pupil = Pupil.after_check(habit.operation, :right, seed)
+  var pupil = Pupil.after_check(habit.topic, :right, seed)
   pupil.answer(:right, times: right_before)
 
   // Until the habit is suspected, a problem may not offer its answer.
@@ -191,7 +191,7 @@ fn model_finding(check: [Answer]) -> List<Text> {
 fn model_correct(problem: Problem) -> Text {
   (b, d) = (problem.left.bottom, problem.right.bottom)
   (a, c) = (problem.left.whole * b + problem.left.top, problem.right.whole * d + problem.right.top)
-  Fraction { whole, top, bottom } = simplest_form(match problem.operation.arithmetic {
+  Fraction { whole, top, bottom } = simplest_form(match problem.topic.operation {
     :add => Fraction(a * d + c * b, b * d)
     :subtract => Fraction(a * d - c * b, b * d)
     :multiply => Fraction(a * c, b * d)
@@ -199,7 +199,7 @@ fn model_correct(problem: Problem) -> Text {
   })
 
   if top == 0 { return "{whole}" }
-  if whole > 0 and problem.operation.is_mixed() { return "{whole} {top}/{bottom}" }
+  if whole > 0 and problem.topic.is_mixed() { return "{whole} {top}/{bottom}" }
   "{whole * bottom + top}/{bottom}"
 }
 
@@ -215,16 +215,16 @@ fn model_miss(lesson: Lesson, details: [Text]) -> List<Text> {
 }
 
 fn model_habits_behind(miss: Answer, lesson: Lesson, details: [Text]) -> List<Mistake> {
-  giving = mistakes_in(lesson.operation).filter(mistake => miss.fits(mistake))
+  giving = mistakes_in(lesson.topic()).filter(mistake => miss.fits(mistake))
   ["Mistake", "Mistake in practice"].flat_map(
     label => giving.filter(it => details.has("{label}: {habit_of(it)}."))
   )
 }
 
 test "whichever problem is missed, the note has its correct answer, simplified" {
-  operation = each(Operation.all)
-  for problem in every_problem(operation) {
-    question = Question.of(problem, mistakes_in(operation)) else continue
+  topic = each(Topic.all)
+  for problem in every_problem(topic) {
+    question = Question.of(problem, mistakes_in(topic)) else continue
     expect last_missed_line(Answer { question, picked: none })
       == "Last missed: {problem}, picked none, correct {model_correct(problem)}."
   }
@@ -266,13 +266,13 @@ fn model_note(lesson: Lesson, replaced: [Lesson]) -> List<Text> {
   }
 
   details += model_miss(lesson, details)
-  ["  {lesson.operation.title}: {summary}"] + details.map(detail => "    {detail}")
+  ["  {lesson.topic().title}: {summary}"] + details.map(detail => "    {detail}")
 }
 
 // Plays a learner who changes method about once in `run` moves, and holds each note to the model.
 // Returns all the notes.
 fn notes_of_mixed_lesson(edit pupil: Pupil, moves: Size, run: Size) -> Text {
-  methods = methods_in(pupil.lesson().operation) + [:right]
+  methods = methods_in(pupil.lesson().topic()) + [:right]
   var usual: Method = :right, replaced = List<Lesson>(), notes = ""
   for _ in 0..moves {
     if pupil.rng.below(run) == 0 { usual = pupil.any_of(methods) }
@@ -296,11 +296,11 @@ fn notes_of_mixed_lesson(edit pupil: Pupil, moves: Size, run: Size) -> Text {
 
 test "a learner who mixes habits, right answers and guesses has the note that the rules give" {
   set_time_limit(120s)
-  operation = each(Operation.all)
-  var pupil = Pupil(operation), notes = notes_of_mixed_lesson(edit pupil, 2000, 12)
+  topic = each(Topic.all)
+  var pupil = Pupil(topic), notes = notes_of_mixed_lesson(edit pupil, 2000, 12)
 
   // The steps after a miss take up to six moves, so practice seldom confirms a habit in runs of 12.
-  pupil.start_over(operation)
+  pupil.start_over(topic)
   notes.add(notes_of_mixed_lesson(edit pupil, 400, 60))
   for kind in ["Mistake:", "Possible:", "No pattern", "in practice:", "Before this check:"] {
     expect notes.contains(kind)
@@ -312,11 +312,11 @@ test "a learner who mixes habits, right answers and guesses has the note that th
 // A long lesson soon confirms every mistake, and then has none left to be only possible.
 test "in short lessons, the possible mistakes from before a check are those that the rules give" {
   set_time_limit(120s)
-  operation = each(Operation.all)
-  var pupil = Pupil(operation), notes = ""
+  topic = each(Topic.all)
+  var pupil = Pupil(topic), notes = ""
   for _ in 0..10 {
     notes.add(notes_of_mixed_lesson(edit pupil, 150, 4))
-    pupil.start_over(operation)
+    pupil.start_over(topic)
   }
 
   expect notes.contains("Possible before this check:")
@@ -324,10 +324,10 @@ test "in short lessons, the possible mistakes from before a check are those that
 
 test "a learner who is often unsure in practice has the note that the rules give" {
   set_time_limit(120s)
-  operation = each(Operation.all)
-  var pupil = Pupil.after_check(operation, :right), outlasted = 0
+  topic = each(Topic.all)
+  var pupil = Pupil.after_check(topic, :right), outlasted = 0
   for _ in 0..20 {
-    usual = pupil.any_of(methods_in(operation))
+    usual = pupil.any_of(methods_in(topic))
     for move in 0..1 + pupil.rng.below(12) {
       _ = pupil.go_to_question()
       is_unsure = pupil.rng.below(12) < move

@@ -3,7 +3,7 @@ import random
 import ./learner { Learner }
 import ./lesson { Action, Lesson }
 import ./mistake { Mistake, mistakes_in }
-import ./problem { Operation }
+import ./problem { Topic }
 import ./question { Position, Question }
 
 pub type Method =
@@ -29,8 +29,8 @@ pub fn Method.pick(self, question: Question) -> Position? {
 }
 
 // Returns each of the lesson's habits, and then the right method.
-pub fn methods_in(operation: Operation) -> List<Method> {
-  mistakes_in(operation).map(mistake => Method.habit(mistake)) + [:right]
+pub fn methods_in(topic: Topic) -> List<Method> {
+  mistakes_in(topic).map(mistake => Method.habit(mistake)) + [:right]
 }
 
 // A learner who is in a lesson. A Computer plays one by pressing keys, and a Pupil with no screen.
@@ -72,13 +72,13 @@ pub fn Player.choose(edit self, action: Action) {
 pub data Pupil { learner: Learner, rng: random.Rng }
 
 // Ann, at the first problem of this lesson.
-pub fn Pupil.new(operation: Operation, seed: Int = 0) -> Pupil {
+pub fn Pupil.new(topic: Topic, seed: Int = 0) -> Pupil {
   var pupil = Pupil { learner: Learner("Ann"), rng: random.new(seed) }
-  pupil.open(operation)
+  pupil.open(topic)
   pupil
 }
 
-pub fn Pupil.open(edit self, operation: Operation) { @learner.open(operation, edit @rng) }
+pub fn Pupil.open(edit self, topic: Topic) { @learner.open(topic, edit @rng) }
 
 pub Pupil is Player {
   fn lesson(self) -> read Lesson {
@@ -89,16 +89,16 @@ pub Pupil is Player {
 }
 
 // Ann, at the result of a check that she answered throughout by this method.
-pub fn Pupil.after_check(operation: Operation, method: Method, seed: Int = 0) -> Pupil {
-  var pupil = Pupil(operation, seed)
+pub fn Pupil.after_check(topic: Topic, method: Method, seed: Int = 0) -> Pupil {
+  var pupil = Pupil(topic, seed)
   pupil.finish_check(method)
   pupil
 }
 
 // Drops all her work and starts this lesson again, with other problems.
-pub fn Pupil.start_over(edit self, operation: Operation) {
+pub fn Pupil.start_over(edit self, topic: Topic) {
   @learner = Learner("Ann")
-  @open(operation)
+  @open(topic)
 }
 
 pub fn Pupil.any_of(edit self, methods: [Method]) -> Method { methods[@rng.below(methods.size)] }

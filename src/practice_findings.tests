@@ -113,7 +113,7 @@ fn Pupil.checked_learners(edit self) -> List<Learner> {
   start = copy @learner
   @finish_check(:unsure)
   var learners: List<Learner> = [@learner]
-  for method in methods_in(@lesson().operation) {
+  for method in methods_in(@lesson().topic()) {
     @learner = start
     @answer(:right, times: 2)
     @finish_check(method)
@@ -127,7 +127,7 @@ test "after any check and any habit in practice, the result names what the note 
   set_time_limit(120s)
   run_as_written()
   habit = each(Mistake.all)
-  var pupil = Pupil(habit.operation)
+  var pupil = Pupil(habit.topic)
   for checked in pupil.checked_learners() {
     pupil.learner = checked
     pupil.answer(:habit(habit), times: 8)
@@ -141,7 +141,7 @@ test "after any check and any habit in practice, the result names what the note 
     screen = computer.screen()
     expect ["looks right", "no pattern", "point to"].all(words => not screen.contains(words))
     expect screen.contains("in practice") and not is_cut_off(screen)
-    for mistake in mistakes_in(habit.operation) {
+    for mistake in mistakes_in(habit.topic) {
       is_noted = mistake == habit or saved_note("Ann").contains("Mistake: {habit_of(mistake)}.")
       expect screen.count(habit_of(mistake)) == if is_noted { 1 } else { 0 }
     }

@@ -1,52 +1,53 @@
-// A problem is two proper fractions, or two mixed numbers, and an operation.
+// A problem is two proper fractions, or two mixed numbers, and its lesson's topic.
 import json { Json }
 import ./fraction { Fraction, same_ratio }
 
-pub table Arithmetic | sign: Str {
-  add                | "+"
-  subtract           | "-"
-  multiply           | "×"
-  divide             | "÷"
+pub table Operation | sign: Str {
+  add               | "+"
+  subtract          | "-"
+  multiply          | "×"
+  divide            | "÷"
 }
 
-// Each operation has a lesson, and mistakes of its own.
-pub table Operation | arithmetic: Arithmetic | max_whole: Int | max_bottom: Int | title: Str {
-  add               | :add                   | 0              | 12              | "Adding"
-  subtract          | :subtract              | 0              | 12              | "Subtracting"
-  multiply          | :multiply              | 0              | 12              | "Multiplying"
-  divide            | :divide                | 0              | 12              | "Dividing"
-  add_mixed         | :add                   | 5              | 8               | "Adding mixed numbers"
-  subtract_mixed    | :subtract              | 5              | 8               | "Subtracting mixed numbers"
-  multiply_mixed    | :multiply              | 3              | 5               | "Multiplying mixed numbers"
-  divide_mixed      | :divide                | 3              | 5               | "Dividing mixed numbers"
+// What a lesson is about: an operation, on fractions or on mixed numbers. Each has its own habits.
+pub table Topic  | operation: Operation | max_whole: Int | max_bottom: Int | title: Str {
+  add            | :add                 | 0              | 12              | "Adding"
+  subtract       | :subtract            | 0              | 12              | "Subtracting"
+  multiply       | :multiply            | 0              | 12              | "Multiplying"
+  divide         | :divide              | 0              | 12              | "Dividing"
+  add_mixed      | :add                 | 5              | 8               | "Adding mixed numbers"
+  subtract_mixed | :subtract            | 5              | 8               | "Subtracting mixed numbers"
+  multiply_mixed | :multiply            | 3              | 5               | "Multiplying mixed numbers"
+  divide_mixed   | :divide              | 3              | 5               | "Dividing mixed numbers"
 }
 
-pub fn Operation.is_mixed(self) -> Bool { @max_whole > 0 }
+pub fn Topic.is_mixed(self) -> Bool { @max_whole > 0 }
 
 // The lesson's name on the learner's screens.
-pub fn Operation.heading(self) -> Text {
+pub fn Topic.heading(self) -> Text {
   if @is_mixed() { @title } else { "{@title} fractions" }
 }
 
 // Returns lowest terms in a lesson on fractions, and simplest form in one on mixed numbers.
-pub fn Operation.simplified(self, value: Fraction) -> Fraction {
+pub fn Topic.simplified(self, value: Fraction) -> Fraction {
   claim result.equals(value)
   claim if @is_mixed() { result.is_simplest() }
 
   if @is_mixed() { value.in_lowest_terms().carried() } else { value.in_lowest_terms() }
 }
 
-pub data Problem { left: Fraction, operation: Operation, right: Fraction }
-  where is_problem(left, operation, right)
+pub data Problem { left: Fraction, topic: Topic, right: Fraction }
+  where is_problem(left, topic, right), "breaks a rule on \"left\", \"operation\" and \"right\""
 
-pub Problem is Json
+// Files were first saved when a topic was just an operation. The message above uses their word.
+pub Problem is Json { topic as "operation" }
 
 pub Problem is Shown {
-  fn text(self) -> Text { "{@left} {@operation.arithmetic.sign} {@right}" }
+  fn text(self) -> Text { "{@left} {@topic.operation.sign} {@right}" }
 }
 
-fn is_problem(left: Fraction, operation: Operation, right: Fraction) -> Bool {
-  is_operand(left, operation) and is_operand(right, operation) and match operation {
+fn is_problem(left: Fraction, topic: Topic, right: Fraction) -> Bool {
+  is_operand(left, topic) and is_operand(right, topic) and match topic {
     :subtract => left.exceeds(right)
     // It needs borrowing, and may start with a whole number.
     :subtract_mixed =>
@@ -56,63 +57,61 @@ fn is_problem(left: Fraction, operation: Operation, right: Fraction) -> Bool {
 }
 
 // A whole number is written over 1, as the lowest terms of no pieces.
-fn is_operand(number: Fraction, operation: Operation) -> Bool {
-  number.top < number.bottom <= operation.max_bottom
-    and number.whole <= operation.max_whole
-    and (not operation.is_mixed()
+fn is_operand(number: Fraction, topic: Topic) -> Bool {
+  number.top < number.bottom <= topic.max_bottom
+    and number.whole <= topic.max_whole
+    and (not topic.is_mixed()
       or (number.whole > 0 and number.bottom != 7 and number.top.gcd(number.bottom) == 1))
 }
 
-pub fn every_problem(operation: Operation) -> List<Problem> {
+pub fn every_problem(topic: Topic) -> List<Problem> {
   // None is left out, so a test that tries all of these has tried every problem.
   claim every problem: Problem {
-    if problem.operation == operation { result.has(problem) }
+    if problem.topic == topic { result.has(problem) }
   }
 
-  claim every problem in result { problem.operation == operation }
+  claim every problem in result { problem.topic == topic }
 
   var problems = List<Problem>()
-  fractions = operands(operation)
+  fractions = operands(topic)
   for i, left in fractions {
     invariant every problem: Problem {
-      if problem.operation == operation and fractions[..i].has(problem.left) {
-        problems.has(problem)
-      }
+      if problem.topic == topic and fractions[..i].has(problem.left) { problems.has(problem) }
     }
 
     spec before = problems
     for j, right in fractions {
       invariant every problem: Problem {
         if before.has(problem)
-            or (problem.operation == operation
+            or (problem.topic == topic
               and problem.left == left
               and fractions[..j].has(problem.right)) {
           problems.has(problem)
         }
       }
 
-      if is_problem(left, operation, right) { problems.push(Problem { left, operation, right }) }
+      if is_problem(left, topic, right) { problems.push(Problem { left, topic, right }) }
     }
   }
 
   problems
 }
 
-fn operands(operation: Operation) -> List<Fraction> {
+fn operands(topic: Topic) -> List<Fraction> {
   claim every it: Fraction {
-    if is_operand(it, operation) { result.has(it) }
+    if is_operand(it, topic) { result.has(it) }
   }
 
   var numbers = List<Fraction>()
-  for whole in 0..operation.max_whole + 1 {
+  for whole in 0..topic.max_whole + 1 {
     invariant every it: Fraction {
-      if it.whole < whole and it.top < it.bottom <= operation.max_bottom { numbers.has(it) }
+      if it.whole < whole and it.top < it.bottom <= topic.max_bottom { numbers.has(it) }
     }
 
-    numbers += with_proper_parts(whole, operation.max_bottom)
+    numbers += with_proper_parts(whole, topic.max_bottom)
   }
 
-  numbers.filter(number => is_operand(number, operation))
+  numbers.filter(number => is_operand(number, topic))
 }
 
 fn with_proper_parts(whole: Int, max_bottom: Int) -> List<Fraction> {
@@ -143,7 +142,7 @@ fn with_proper_parts(whole: Int, max_bottom: Int) -> List<Fraction> {
 // tests judge the code by this, so the code that works out answers must not call it.
 pub fn Problem.has_value(self, value: Fraction) -> Bool {
   (a, b, c, d) = (@left.pieces(), @left.bottom, @right.pieces(), @right.bottom)
-  match @operation.arithmetic {
+  match @topic.operation {
     :add => value.pieces() * b * d == (a * d + c * b) * value.bottom
     :subtract => (value.pieces() * d + c * value.bottom) * b == a * value.bottom * d
     :multiply => value.pieces() * b * d == a * c * value.bottom
@@ -158,7 +157,7 @@ pub proof fn value_is_unique(problem: Problem, correct: Fraction, other: Fractio
 
   spec (a, b) = (problem.left.pieces(), problem.left.bottom)
   spec (c, d) = (problem.right.pieces(), problem.right.bottom)
-  match problem.operation.arithmetic {
+  match problem.topic.operation {
     :add => same_ratio(a * d + c * b, b * d, correct, other)
     :subtract => same_ratio(a * d - c * b, b * d, correct, other)
     :multiply => same_ratio(a * c, b * d, correct, other)
@@ -180,8 +179,8 @@ pub fn Problem.renamed(self) -> (Fraction, Fraction) {
   claim result.0.top * @left.bottom == @left.top * result.0.bottom
   claim result.1.top * @right.bottom == @right.top * result.0.bottom
   claim result.0.top < result.0.bottom <= 144 and result.1.top < result.0.bottom
-  claim if @operation is :subtract { result.0.top > result.1.top }
-  claim if @operation is :subtract_mixed { result.0.top < result.1.top }
+  claim if @topic is :subtract { result.0.top > result.1.top }
+  claim if @topic is :subtract_mixed { result.0.top < result.1.top }
 
   factor = @left.bottom.gcd(@right.bottom)
   (left_scale, right_scale) = (@right.bottom / factor, @left.bottom / factor)
@@ -199,7 +198,7 @@ pub fn Problem.renamed(self) -> (Fraction, Fraction) {
   )
 }
 
-// No operation has a bottom above 12.
+// No topic has a bottom above 12.
 proof fn is_least_multiple(b: Int, d: Int, multiple: Int) {
   require 1 <= b <= 12, 1 <= d <= 12, 1 <= multiple < b * (d / b.gcd(d))
   claim multiple % b != 0 or multiple % d != 0
@@ -222,18 +221,18 @@ pub fn Problem.common_bottom(self) -> Int { @renamed().0.bottom }
 pub fn Problem.solution(self) -> Fraction {
   claim @has_value(result)
   claim never panics
-  claim if @operation.arithmetic is :add | :subtract { result.bottom == @renamed().0.bottom }
-  claim if @operation.arithmetic is :add {
+  claim if @topic.operation is :add | :subtract { result.bottom == @renamed().0.bottom }
+  claim if @topic.operation is :add {
     result.pieces() == @renamed().0.pieces() + @renamed().1.pieces()
   }
 
-  claim if @operation.arithmetic is :subtract {
+  claim if @topic.operation is :subtract {
     result.pieces() == @renamed().0.pieces() - @renamed().1.pieces()
   }
 
   (left, right) = @renamed()
   proof is_small(self)
-  match @operation.arithmetic {
+  match @topic.operation {
     :add => Fraction { ..left, whole: left.whole + right.whole, top: left.top + right.top }
     :subtract => {
       first = if left.top < right.top { left.borrowed() } else { left }

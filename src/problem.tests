@@ -12,7 +12,7 @@ test "a correct value may be written any way" {
 }
 
 test "every problem is solved, over the least common bottom number" {
-  for problem in every_problem(each(Operation.all)) {
+  for problem in every_problem(each(Topic.all)) {
     expect problem.has_value(problem.solution())
     for smaller in 1..problem.common_bottom() {
       expect smaller % problem.left.bottom != 0 or smaller % problem.right.bottom != 0
@@ -29,7 +29,7 @@ const parts = [
 ]
 
 test "the problems with mixed numbers are just those in the ticket's ranges" {
-  (operation, sign, max_whole, max_bottom): (Operation, Str, Int, Int) = each(
+  (topic, sign, max_whole, max_bottom): (Topic, Str, Int, Int) = each(
     (:add_mixed, "+", 5, 8),
     (:subtract_mixed, "-", 5, 8),
     (:multiply_mixed, "×", 3, 5),
@@ -48,6 +48,6 @@ test "the problems with mixed numbers are just those in the ticket's ranges" {
     }
   }
 
-  problems = every_problem(operation).map(problem => "{problem}")
+  problems = every_problem(topic).map(problem => "{problem}")
   expect Set.of(problems) == expected and problems.size == expected.size
 }

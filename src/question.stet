@@ -138,7 +138,7 @@ pub fn Answer.fits(self, mistake: Mistake) -> Bool {
   claim if result { not @is_correct() }
 
   // Nor does it count for a habit of another lesson, even one with the same name.
-  claim if result { mistake.operation == @question.problem.operation }
+  claim if result { mistake.topic == @question.problem.topic }
 
   @value() is some(value) and mistake.gives(@question.problem, value)
 }
@@ -146,7 +146,7 @@ pub fn Answer.fits(self, mistake: Mistake) -> Bool {
 // Returns whether this mistake's wrong answer was among the choices, and wasn't picked.
 pub fn Answer.passes_over(self, mistake: Mistake) -> Bool {
   claim result == (@question.choice_for(mistake) is some(offered) and @picked != offered)
-  claim if result { mistake.operation == @question.problem.operation }
+  claim if result { mistake.topic == @question.problem.topic }
 
   @question.choice_for(mistake) is not none and not @fits(mistake)
 }

@@ -1,6 +1,6 @@
 import ./helpers { answer_of, problem_of, question_of }
 import ./mistake { mistakes_in }
-import ./problem { Operation, every_problem }
+import ./problem { Topic, every_problem }
 
 test "mistakes that give one answer share a choice" {
   question = question_of("1/2 + 1/4")
@@ -15,10 +15,10 @@ test "a problem with too few wrong answers makes no question" {
 }
 
 test "the correct choice starts first, each other comes from a mistake, and shuffling keeps them" {
-  operation = each(Operation.all)
-  mistakes = mistakes_in(operation)
+  topic = each(Topic.all)
+  mistakes = mistakes_in(topic)
   var rng = random.new(0)
-  for problem in every_problem(operation) {
+  for problem in every_problem(topic) {
     question = Question.of(problem, mistakes) else continue
     shuffled = question.shuffled(edit rng)
     for position, choice in question.choices {

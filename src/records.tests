@@ -39,3 +39,21 @@ test "a note has the classroom's date" {
   file.save(Learner("Ann"))
   expect read_note("ann.json")[0] == "Ann, last worked on 2027-02-28"
 }
+
+const good_file: [u8] = embed "../test/learner_before_last_missed.json"
+
+test "a file that breaks a rule is refused with the names that it has for those fields" {
+  (good, bad, fields) = each(
+    (`"top":1,"bottom":2}`, `"top":3,"bottom":2}`, `"left", "operation" and "right"`),
+    (`[{"operation":"add"`, `[{"operation":"divide"`, `"operation" and "check"`),
+  )
+  io.save("ed.json", good_file.replace(good, bad))
+  reason: Text = {
+    _ = records().open("Ed")
+    ""
+  } catch e {
+    "{e}"
+  }
+
+  expect reason.ends_with("breaks a rule on {fields}")
+}

@@ -1,9 +1,9 @@
 // The correct method, one step at a time.
 import ./fraction { Fraction }
-import ./problem { Arithmetic, Problem }
+import ./problem { Operation, Problem }
 
 // One way of writing a problem's value.
-pub type Work = pair(Fraction, Arithmetic, Fraction) | single(Fraction)
+pub type Work = pair(Fraction, Operation, Fraction) | single(Fraction)
 
 // `work` is none for a step that writes nothing down yet. A step that carries or borrows trades
 // pieces for a whole or a whole for pieces, and `trade` has the part that changes, before and
@@ -57,7 +57,7 @@ fn method_end(problem: Problem) -> Fraction {
   claim result.equals(problem.solution())
   claim result.whole == 0 or result.top < result.bottom
 
-  if problem.operation is :add_mixed { problem.solution().carried() } else { problem.solution() }
+  if problem.topic is :add_mixed { problem.solution().carried() } else { problem.solution() }
 }
 
 fn method_steps(problem: Problem) -> List<Step> {
@@ -65,7 +65,7 @@ fn method_steps(problem: Problem) -> List<Step> {
   claim result.last()?.work == :single(method_end(problem))
 
   (left, right) = (problem.left.converted(), problem.right.converted())
-  match problem.operation {
+  match problem.topic {
     :add => renaming_steps(problem) + [tops_step(problem, problem.renamed(), "Add")]
     :subtract => renaming_steps(problem) + [tops_step(problem, problem.renamed(), "Subtract")]
     :multiply => multiplying_steps(left, right, problem.solution())
@@ -79,9 +79,7 @@ fn method_steps(problem: Problem) -> List<Step> {
 }
 
 fn renaming_steps(problem: Problem) -> List<Step> {
-  claim if problem.operation.arithmetic is :add | :subtract {
-    all_equal(result, problem.solution())
-  }
+  claim if problem.topic.operation is :add | :subtract { all_equal(result, problem.solution()) }
 
   claim trades_are_fair(result)
 
@@ -100,11 +98,11 @@ fn renaming_steps(problem: Problem) -> List<Step> {
   }
 
   spec solution = problem.solution()
-  prove if problem.operation.arithmetic is :add {
+  prove if problem.topic.operation is :add {
     solution.pieces() == left.pieces() + right.pieces() and solution.bottom == left.bottom
   }
 
-  prove if problem.operation.arithmetic is :subtract {
+  prove if problem.topic.operation is :subtract {
     solution.pieces() == left.pieces() - right.pieces() and solution.bottom == left.bottom
   }
 
@@ -114,7 +112,7 @@ fn renaming_steps(problem: Problem) -> List<Step> {
     },
     Step {
       instruction: "{renaming(problem.left, left)}\n{renaming(problem.right, right)}",
-      work: :pair(left, problem.operation.arithmetic, right),
+      work: :pair(left, problem.topic.operation, right),
     },
   ]
 }
@@ -128,8 +126,8 @@ fn renaming(number: Fraction, renamed: Fraction) -> Text {
 // Adds or subtracts two numbers that have the same bottom.
 fn tops_step(problem: Problem, numbers: (Fraction, Fraction), verb: Str) -> Step {
   (left, right) = numbers
-  (solution, sign) = (problem.solution(), problem.operation.arithmetic.sign)
-  wholes = if problem.operation.is_mixed() {
+  (solution, sign) = (problem.solution(), problem.topic.operation.sign)
+  wholes = if problem.topic.is_mixed() {
     "{verb} the wholes: {left.whole} {sign} {right.whole} = {solution.whole}.\n"
   } else {
     ""
@@ -158,7 +156,7 @@ fn mixed_adding_steps(problem: Problem) -> List<Step> {
 }
 
 fn mixed_subtracting_steps(problem: Problem) -> List<Step> {
-  require problem.operation is :subtract_mixed
+  require problem.topic is :subtract_mixed
   claim all_equal(result, problem.solution()) and trades_are_fair(result)
   claim result.last()?.work == :single(problem.solution())
 
@@ -174,12 +172,12 @@ fn mixed_subtracting_steps(problem: Problem) -> List<Step> {
 }
 
 fn converting_step(problem: Problem) -> Step {
-  require problem.operation.arithmetic is :multiply | :divide
+  require problem.topic.operation is :multiply | :divide
   claim all_equal([result], problem.solution()) and result.trade is none
 
   Step {
     instruction: "{converting(problem.left)}\n{converting(problem.right)}",
-    work: :pair(problem.left.converted(), problem.operation.arithmetic, problem.right.converted()),
+    work: :pair(problem.left.converted(), problem.topic.operation, problem.right.converted()),
   }
 }
 

@@ -1,5 +1,5 @@
 import ./helpers { problem_of, simplest_form }
-import ./problem { Operation, every_problem }
+import ./problem { Topic, every_problem }
 
 fn instructions(text: Str) -> List<Text> {
   steps_for(problem_of(text)).map(step => step.instruction)
@@ -23,7 +23,7 @@ fn is_value_of(work: Work, problem: Problem) -> Bool {
 }
 
 test "all that's written for any problem has its value, and it ends in simplest form" {
-  for problem in every_problem(each(Operation.all)) {
+  for problem in every_problem(each(Topic.all)) {
     written = steps_for(problem).filter_map(step => step.work)
     expect written.all(work => is_value_of(work, problem))
     some(:single(last)) = written.last() else panic("the steps don't end in one number")
@@ -51,7 +51,7 @@ expect split_numbers("Add: 12 + 3.") == ("Add: # + #.", [12, 3])
 // What a learner has written, who does just what each sentence says.
 type Paper {
   left: Fraction,
-  arithmetic: Arithmetic,
+  operation: Operation,
   right: Fraction,
   common_bottom: Int? = none,
   renamed_count: Int = 0,
@@ -86,10 +86,10 @@ fn Paper.follow(edit self, sentence: Str) {
     }
     "Add the wholes: # + # = #." => {
       @whole = @left.whole + @right.whole
-      expect @arithmetic == :add and numbers == [@left.whole, @right.whole, @whole]
+      expect @operation == :add and numbers == [@left.whole, @right.whole, @whole]
     }
     "Add the tops: # + # = #. The bottom stays #." => {
-      expect @arithmetic == :add and b == d and numbers == [a, c, a + c, b]
+      expect @operation == :add and b == d and numbers == [a, c, a + c, b]
       @work = :single(Fraction { whole: @whole, top: a + c, bottom: b })
     }
     "Carry a whole. #/# is #, so # #/# becomes # #/#."
@@ -105,20 +105,20 @@ fn Paper.follow(edit self, sentence: Str) {
       @left = Fraction { ..@left, bottom: d }
     }
     "There aren't enough pieces to take away #/#, so borrow a whole." =>
-      expect @arithmetic == :subtract and b == d and a < c and numbers == [c, d]
+      expect @operation == :subtract and b == d and a < c and numbers == [c, d]
     "# is #/#, so # #/# becomes # #/#." | "# is #/#, so # becomes # #/#." => {
       after = Fraction { whole: @left.whole - 1, top: a + b, bottom: b }
       expect sentence == "1 is {b}/{b}, so {@left} becomes {after}."
       @left = after
-      @work = :pair(@left, @arithmetic, @right)
+      @work = :pair(@left, @operation, @right)
       @trade = (Fraction { whole: 1, top: a, bottom: b }, Fraction(a + b, b))
     }
     "Subtract the wholes: # - # = #." => {
       @whole = @left.whole - @right.whole
-      expect @arithmetic == :subtract and numbers == [@left.whole, @right.whole, @whole]
+      expect @operation == :subtract and numbers == [@left.whole, @right.whole, @whole]
     }
     "Subtract the tops: # - # = #. The bottom stays #." => {
-      expect @arithmetic == :subtract and b == d and numbers == [a, c, a - c, b]
+      expect @operation == :subtract and b == d and numbers == [a, c, a - c, b]
       @work = :single(Fraction { whole: @whole, top: a - c, bottom: b })
     }
     "Convert # #/#: # × # + # = #, so it becomes #/#." => {
@@ -129,12 +129,12 @@ fn Paper.follow(edit self, sentence: Str) {
     }
     "Keep the first fraction. Change ÷ to ×. Flip the second fraction, so #/# becomes #/#." => {
       expect @left.whole == 0 and @right.whole == 0
-      expect @arithmetic == :divide and numbers == [c, d, d, c]
-      (@arithmetic, @right) = (:multiply, Fraction(d, c))
+      expect @operation == :divide and numbers == [c, d, d, c]
+      (@operation, @right) = (:multiply, Fraction(d, c))
       @work = :pair(@left, :multiply, @right)
     }
     "Multiply the tops: # × # = #." => {
-      expect @arithmetic == :multiply and numbers == [a, c, a * c]
+      expect @operation == :multiply and numbers == [a, c, a * c]
       expect @left.whole == 0 and @right.whole == 0
       @top = a * c
     }
@@ -174,7 +174,7 @@ fn Paper.write_renamed(edit self, value: Fraction) {
 fn Paper.rewrite_next(edit self, value: Fraction) {
   if @renamed_count == 0 { @left = value } else { @right = value }
   @renamed_count += 1
-  @work = :pair(@left, @arithmetic, @right)
+  @work = :pair(@left, @operation, @right)
 }
 
 fn Paper.answer(self) -> Fraction {
@@ -183,10 +183,10 @@ fn Paper.answer(self) -> Fraction {
 }
 
 test "every sentence for any problem is true, and following it gives what's written beside it" {
-  for problem in every_problem(each(Operation.all)) {
+  for problem in every_problem(each(Topic.all)) {
     var paper = Paper {
       left: problem.left,
-      arithmetic: problem.operation.arithmetic,
+      operation: problem.topic.operation,
       right: problem.right,
     }
 

@@ -8,7 +8,7 @@ import ./app { App }
 import ./learner { Learner, Refusal, longest_name, name_from }
 import ./lesson { Lesson }
 import ./lesson_view { Marked }
-import ./problem { Operation }
+import ./problem { Topic }
 import ./question { score }
 import ./records { Trouble }
 import ./widgets { caution, is_letter_pressed, key_line, page, strong }
@@ -185,21 +185,21 @@ fn back_to_welcome(edit state: State) {
 fn menu(edit state: State, learner: Learner) {
   page(
     "What would you like to work on?",
-    () => for index, operation in Operation.all {
-      status = if learner.lesson_on(operation) is some(lesson) {
+    () => for index, topic in Topic.all {
+      status = if learner.lesson_on(topic) is some(lesson) {
         progress(lesson)
       } else {
         "not started"
       }
 
-      ui.label("  {index + 1}   " + operation.heading().pad_end(28) + status)
+      ui.label("  {index + 1}   " + topic.heading().pad_end(28) + status)
       if ui.is_pressed(:char(Char(u8('1' + index)))) {
-        state.app.change((edit changed, edit rng) => changed.open(operation, edit rng))
+        state.app.change((edit changed, edit rng) => changed.open(topic, edit rng))
       }
     },
   )
 
-  key_line([("1 to {Operation.all.size}", "choose"), ("Q", "stop for now")])
+  key_line([("1 to {Topic.all.size}", "choose"), ("Q", "stop for now")])
 }
 
 fn progress(lesson: Lesson) -> Text {

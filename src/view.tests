@@ -87,7 +87,7 @@ fn keys_of(move: Move, learner: Learner) -> Text {
     :by_habit(is_first) => {
       some(:checking(question) | :practicing(question)) =
         learner.current_lesson()?.stage else return "\r"
-      habit = methods_in(question.problem.operation)[if is_first { 1 } else { 2 }]
+      habit = methods_in(question.problem.topic)[if is_first { 1 } else { 2 }]
       keys_for(:answer(habit.pick(question)))
     }
   }
@@ -98,7 +98,7 @@ fn has_two_answers_for(learner: Learner, habit: Str) -> Bool {
   answers = learner.lessons.flat_map(
     lesson => lesson.check
       + lesson.practice
-      + lesson.earlier_rounds().flat_map(round => round.check + round.practice)
+      + lesson.past_rounds().flat_map(round => round.check + round.practice)
   )
   Mistake.all.any(
     mistake => habit_of(mistake) == habit and answers.count(answer => answer.fits(mistake)) >= 2
@@ -130,7 +130,7 @@ test "whatever is typed, it fits the screen, it's saved, and one answer names no
 
 test "a long result fits the screen" {
   mistake = each(Mistake.all)
-  var computer = Computer.in_lesson("Ann", Int(mistake.operation) + 1)
+  var computer = Computer.in_lesson("Ann", Int(mistake.topic) + 1)
   computer.answer(:right, times: 2)
   computer.finish_check(:habit(mistake))
   expect computer.screen().contains("what your answers show") and not is_cut_off(computer.screen())
