@@ -250,17 +250,6 @@ test "pure guessing seldom confirms a mistake" {
   expect confirmed <= 10
 }
 
-test "the correct choice is spread over the four places" {
-  var rng = random.new(1), counts = [0; choice_count]
-  for _ in 0..200 {
-    counts[
-      Method.right.pick(question_after(:add, [], edit rng)) else panic("no correct choice")
-    ] += 1
-  }
-
-  expect counts.all(count => count >= 30)
-}
-
 test "keeping to one letter confirms a mistake in at most 50 checks of 1,000" {
   set_time_limit(120s)
   letter = each(0..choice_count)

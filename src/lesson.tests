@@ -181,7 +181,7 @@ test "each of 60 checks in a row confirms a habit that's right on many problems"
   for _ in 1..60 { expect_found_by_new_check(habit, edit pupil) }
 }
 
-test "so does a check after 105 practice problems, about half of them right" {
+test "a check confirms a habit after 105 practice problems, about half of them right" {
   habit = Mistake.subtract_multiplied_bottoms
   var pupil = Pupil.after_check(:subtract, :habit(habit), each(0..10))
   for _ in 0..105 {

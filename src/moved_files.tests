@@ -34,7 +34,7 @@ test "nobody is signed in while the class folder is away" {
   expect computer.press("qBo\r").contains("Is this your first time here?")
 }
 
-test "nor is anyone signed in if the folder goes away before they press Y" {
+test "nobody is signed in if the class folder goes away before they press Y" {
   var computer = Computer()
   _ = computer.ann_takes_two_checks()
   _ = computer.press(each("Ann\r", "Bo\r"))

@@ -7,12 +7,13 @@ import ./player { Player }
 
 with Fs, Disk, FileInfo, FileControl = FakeDisk.new()
 
-// An earlier release saved this after the check W W W R R R.
-const old_file: [u8] = embed "../test/old_learner.json"
+// The first release saved this after three answers that add the bottoms and three right ones. A
+// habit that later answers had cleared didn't count then, so its note has the all-clear.
+const file_before_cleared_habits: [u8] = embed "../test/learner_before_cleared_habits_counted.json"
 
 test "an older file opens at its place, and its note follows today's rules from its next save" {
   var computer = Computer()
-  io.save("class/ann.json", old_file)
+  io.save("class/ann.json", file_before_cleared_habits)
   screen = computer.press("Ann\ry")
   expect screen.contains("what your answers show") and screen.contains("don't point to one habit")
   _ = computer.press("\r")

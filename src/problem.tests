@@ -22,13 +22,13 @@ test "every problem is solved, over the least common bottom number" {
 
 test "there are 66 proper fractions to pair up" { expect every_problem(:add).size == 66 * 66 }
 
-// The ticket's fraction parts, in order of size.
+// The proper fractions in lowest terms over 2, 3, 4, 5, 6 or 8, in order of size.
 const parts = [
   "1/8", "1/6", "1/5", "1/4", "1/3", "3/8", "2/5", "1/2", "3/5", "5/8", "2/3", "3/4", "4/5", "5/6",
   "7/8",
 ]
 
-test "the problems with mixed numbers are just those in the ticket's ranges" {
+test "the problems with mixed numbers are just those within the ranges in NOTES.md" {
   (topic, sign, max_whole, max_bottom): (Topic, Str, Int, Int) = each(
     (:add_mixed, "+", 5, 8),
     (:subtract_mixed, "-", 5, 8),
