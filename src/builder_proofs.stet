@@ -41,8 +41,6 @@ proof fn allowed_in_any_order(
   claim separates(shuffled, suspected)
   claim if suspected.size < 3 and turns.untried.size > 0 {
     shuffled.choice_for(turns.waiting[0]) is not none
-  } by {
-    offered_in_any_order(question, shuffled, turns.waiting[0])
   }
 
   prove every mistake in turns.leading { singles_out(shuffled, mistake) } by {
@@ -108,13 +106,6 @@ proof fn singles_out_in_any_order(question: Question, shuffled: Question, mistak
     shuffled.problem == question.problem,
     is_permutation(shuffled.choices, question.choices)
   claim singles_out(shuffled, mistake)
-}
-
-proof fn offered_in_any_order(question: Question, shuffled: Question, mistake: Mistake) {
-  require question.choice_for(mistake) is not none,
-    shuffled.problem == question.problem,
-    is_permutation(shuffled.choices, question.choices)
-  claim shuffled.choice_for(mistake) is not none
 }
 
 proof fn singling_out_separates(question: Question, suspected: [Mistake]) {
