@@ -31,8 +31,6 @@ An answer *fits* a mistake if that mistake's wrong answer was picked. It *passes
 if that answer was offered and wasn't picked.
 
 ### Finding a habit
-- A check says nothing about right or wrong until it's over, so that it sees the learner's own
-  method. Practice gives feedback after each answer.
 - A mistake is suspected from an answer that fits it until two later answers have passed it over.
   That steers the next problem, and isn't enough to show the mistake to anyone. A new check starts
   with no suspects, and they carry on into its practice.
@@ -82,17 +80,16 @@ if that answer was offered and wasn't picked.
 ### The note
 - The note has the lessons on fractions and then those on mixed numbers, each in the order that they
   were started.
-- After a new check, it keeps each mistake that an earlier check confirmed, or that the practice
-  after one still confirmed at its end. Then come the possible mistakes of the check just before,
-  in their order, leaving out any that it already names for that lesson. Learners aren't shown
-  those.
+- The lines "Possible before this check" follow those "Before this check", in the order that their
+  check gave them, and leave out any habit that the lesson's lines already name. Learners aren't
+  shown them.
 - A lesson's lines end with its last miss, even during a check. The picked answer is as its method
   leaves it, or "none", and the correct one is simplified. If both confirmed habits give the picked
   answer, the one behind it is the check's.
 - `--notes` prints each note as it was last saved, so an older note follows today's rules only from
   that learner's next save.
 
-### Names and saving
+### Signing in and saving
 - No learner's screen lists anyone else's name or note.
 - A name has letters, combining marks, digits, spaces, hyphens, apostrophes, periods and commas,
   with at least one letter or digit. A letter and its accent count as one of its 40 characters if
@@ -101,18 +98,13 @@ if that answer was offered and wasn't picked.
   a hyphen or an accent does. A refusal gives the first character that isn't allowed, as a code such
   as U+00A0 if it can't be seen, or else says that the name is too long, or else that it needs a
   letter or a digit.
-- Work is saved after every step, and replaces only a version of the learner's file that was read or
-  written since they signed in. Any other is left alone, and opens at their next sign-in. That may
-  be a file that turns up after they signed in as new, or a backup that's restored during their
-  sitting. Their new work is then unsaved, even if it had been saved before, and they're told at
-  their next step, or in place of being signed out.
-- A learner whose work is unsaved is told and can carry on, and the save is tried every five
-  seconds. Q then doesn't sign them out, and X does, without the unsaved work.
-- While the class folder is missing, nobody can sign in, at their name or at Y, and they're told to
-  show their teacher. Starting the tutor makes a missing folder.
-- A learner whose file is damaged can't sign in until the teacher moves it. `--notes` reports such a
-  file, prints the other notes and exits with 1.
-- A learner whose work is saved is signed out after ten minutes with no key, counting Ctrl-C and
-  Ctrl-Z as keys. A name or a message that's left on the welcome screen is cleared then too.
-- Only Ctrl-Q at the welcome, a signal from outside or the end of the input closes the tutor.
-- Only one copy of the tutor can be open for a class. `--notes` works beside it.
+- A save replaces only a version of the learner's file that was read or written since they signed
+  in. Any other is left alone, and opens at their next sign-in. That may be a file that turns up
+  after they signed in as new, or a backup that's restored during their sitting. Their new work is
+  then unsaved, even if it had been saved before, and they're told at their next step, or in place
+  of being signed out. While the class folder is missing, nobody can sign in, at their name or at Y,
+  and they're told to show their teacher. Starting the tutor makes a missing folder.
+- Ten idle minutes also clear a name or a message that's left on the welcome screen. Any key starts
+  them again, even Ctrl-C or Ctrl-Z.
+- Besides Ctrl-Q at the welcome, only a signal from outside or the end of the input closes the
+  tutor.
